@@ -1,0 +1,37 @@
+import random
+import ./model
+
+fn spelled_windows(letters: [u8], length: Length) -> List<Text> {
+  var found = List<Text>()
+  each_window(letters, length, word => found.push(spell(word, length)))
+  found
+}
+
+test "a window is spelled as the strand that's first in the alphabet" {
+  expect spelled_windows("GATTC", 3) == ["ATC", "AAT", "GAA"]
+  expect spelled_windows("ACGT", 4) == ["ACGT"]
+  expect spelled_windows("ACG", 4).is_empty()
+}
+
+test "the longest window fills a word" {
+  expect spelled_windows("G".repeat(32) + "T", 32) == ["C".repeat(32), "A" + "C".repeat(31)]
+}
+
+test "a window with any other byte is skipped" {
+  byte = u8(each(0..256))
+  expected = if "ACGTUacgtu".has(byte) { 5 } else { 2 }
+  expect spelled_windows(['A', 'A', 'C', byte, 'A', 'A', 'G'], 3).size == expected
+}
+
+test "the windows are the model's, from either strand" (seed: u32, length: Length, size: u8) {
+  var rng = random.new(seed), letters = ""
+  for _ in 0..size {
+    letters.push(if rng.below(40) == 0 { 'N' } else { "ACGTacgtu"[rng.below(9)] })
+  }
+
+  expected = model.windows(letters, length)
+  expect spelled_windows(letters, length) == expected
+
+  opposite = model.opposite_strand(letters.upper_ascii().replace("U", "T"))
+  expect spelled_windows(opposite, length) == expected.reversed()
+}
