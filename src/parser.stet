@@ -1,0 +1,118 @@
+// Takes the letters out of FASTA or FASTQ. The input comes in chunks that may end anywhere, since
+// one line can be a whole chromosome.
+
+// This goes before each record's letters. It's an unknown letter, so no window crosses it.
+const record_break = '>'
+
+const letter_set = ascii_set_where(byte => byte.is_letter())
+const score_set = ascii_set_where(byte => byte is '!'..='~')
+const line_ends = ascii_set("\r\n")
+
+pub table Problem    | message: Str {
+  not_sequences      | "this isn't FASTA or FASTQ, plain or gzipped"
+  not_a_letter       | "a sequence has something that isn't a letter"
+  no_header          | "expected a FASTQ header, which starts with @"
+  mismatched_quality | "a read doesn't have one quality score for each letter"
+  cut_short          | "the file ends in the middle of a read"
+}
+
+pub data Malformed { line: Int, problem: Problem }
+
+type Format = fasta | fastq
+
+type Place =
+  | before_record
+  | header
+  | line_start  // A sequence can be wrapped over several lines, and so can its quality scores.
+  | sequence
+  | quality_header
+  | quality
+
+pub type Parser {
+  format: Format? = none,  // The first record decides this.
+  place: Place = :before_record,
+  line: Int = 1,
+  scores_due: Int = 0,  // the record's letters, less the quality scores that have been read
+}
+
+pub fn Parser.new() -> Parser { Parser {} }
+
+// Appends the chunk's sequence letters to `letters`.
+pub fn Parser.feed(edit self, chunk: [u8], edit letters: List<u8>) {
+  var at = 0
+  while at < chunk.size {
+    rest = chunk[at..]
+    at += match rest[0] {
+      '\n' | '\r' => @end_line(rest[0])
+      // A window that a stray space hid would look absent from this sample, so it joins across one.
+      ' ' | '\t' => 1
+      else => @read_run(rest, edit letters)
+    }
+  }
+}
+
+// Fails if the input can't end here.
+pub fn Parser.finish(self) {
+  is_complete = match @place {
+    :before_record => true
+    :header | :line_start | :sequence => @format == :fasta
+    :quality_header | :quality => @scores_due == 0
+  }
+
+  if not is_complete { fail @malformed(:cut_short) }
+}
+
+// Empty lines mean nothing, so CR LF can be read as two line ends. Returns the bytes that it used.
+fn Parser.end_line(edit self, byte: u8) -> Int {
+  @place = match @place {
+    :before_record => :before_record
+    :header | :line_start | :sequence => :line_start
+    :quality_header | :quality => if @scores_due == 0 { :before_record } else { :quality }
+  }
+
+  if byte == '\n' { @line += 1 }
+  1
+}
+
+// Reads bytes of one kind, from a line that hasn't ended, and returns how many it used.
+fn Parser.read_run(edit self, rest: [u8], edit letters: List<u8>) -> Int {
+  match @place {
+    :before_record => @begin_record(rest[0], edit letters)
+    :header | :quality_header => rest.find_in_or_end(line_ends)
+    :line_start if rest[0] == '>' and @format == :fasta => @begin_record(rest[0], edit letters)
+    :line_start if rest[0] == '+' and @format == :fastq => {
+      @place = :quality_header
+      1
+    }
+    :line_start | :sequence => {
+      size = rest.skip(0, letter_set)
+      if size == 0 { fail @malformed(:not_a_letter) }
+      letters.extend(rest[..size])
+      @scores_due += size
+      @place = :sequence
+      size
+    }
+    :quality => {
+      size = rest.skip(0, score_set)
+      if size == 0 or size > @scores_due { fail @malformed(:mismatched_quality) }
+      @scores_due -= size
+      size
+    }
+  }
+}
+
+fn Parser.begin_record(edit self, mark: u8, edit letters: List<u8>) -> Int {
+  if @format == :fastq and mark != '@' { fail @malformed(:no_header) }
+  @format = match mark {
+    '>' => :fasta
+    '@' => :fastq
+    else => fail @malformed(:not_sequences)
+  }
+
+  letters.push(record_break)
+  @scores_due = 0
+  @place = :header
+  1
+}
+
+fn Parser.malformed(self, problem: Problem) -> Malformed { Malformed { line: @line, problem } }

@@ -1,0 +1,79 @@
+import random
+
+fn parse(input: [u8], chunk_size: Int) -> Text {
+  var parser = Parser.new(), letters = List<u8>()
+  for chunk in input.chunks(chunk_size) { parser.feed(chunk, edit letters) }
+  parser.finish()
+  letters.utf8_lossy()
+}
+
+test "FASTA's lines are joined, and its records are kept apart" {
+  size = each(1, 3, 99)
+  expect parse(">a cat\nAC\ngn\n\n>tag\n>b\nTT", size) == ">ACgn>>TT"
+  expect parse("\n>a\r\nAC \r\n\tG T\r\n", size) == ">ACGT"
+  expect parse(">a\rAC\rGT\r>b\rA", size) == ">ACGT>A"
+  expect parse("", size) == ""
+}
+
+test "FASTQ's quality scores are never taken for letters or headers" {
+  size = each(1, 3, 99)
+  expect parse("@a\nACGT\n+a\nGGGG\n@b\nTT\n+\n@>\n@c\nA\n+\n+", size) == ">ACGT>TT>A"
+  expect parse("@wrapped\nAC\nGT\n+\nII\n@I\n@empty\n\n+\n\n@c\nA\n+\nI\n", size) == ">ACGT>>A"
+}
+
+test "malformed input is refused, with its line" {
+  size = each(1, 3, 99)
+  expect parse("\nACGT\n", size) fails Malformed { line: 2, problem: :not_sequences }
+  expect parse(">a\nAC-GT\n", size) fails Malformed { line: 2, problem: :not_a_letter }
+  expect parse(">a\r\nAC\r\nGT>b\r\n", size) fails Malformed { line: 3, problem: :not_a_letter }
+  expect parse(">a\nAC\n+\nII\n", size) fails Malformed { line: 3, problem: :not_a_letter }
+  expect parse("@a\nAC\n@b\nAC\n", size) fails Malformed { line: 3, problem: :not_a_letter }
+  expect parse("@a\nA\n+\nI\n>b\nA\n", size) fails Malformed { line: 5, problem: :no_header }
+  expect parse("@a\nAC\n+\nIII\n", size) fails Malformed { line: 4, problem: :mismatched_quality }
+  expect parse("@a\nAC\n+\nI\n@b\n", size) fails Malformed { line: 5, problem: :mismatched_quality }
+}
+
+test "a read that's cut anywhere is refused" {
+  whole = "@a\nACG\n+\nIII"
+  expect parse(whole[..each(1..whole.size)], 99) fails Malformed { problem: :cut_short, .. }
+}
+
+test "what's written in either format reads back" (
+  seed: u32,
+  sizes: List<u8>,
+  is_fastq: Bool,
+  width: u8,
+  chunk_size: u8,
+) {
+  var rng = random.new(seed), input = List<u8>(), expected = ""
+  line_end = ["\n", "\r\n", "\r"][rng.below(3)]
+  for size in sizes {
+    letters = List.filled_by(size, _ => "ACGTNacgtn"[rng.below(10)])
+    scores = List.filled_by(size, _ => "@+>ACGT!~"[rng.below(9)])
+    var lines: List<[u8]> = [if is_fastq { "@ACGT +>".bytes } else { ">ACGT +@".bytes }]
+    lines.append(letters.chunks(Int(width) + 1).list())
+    if is_fastq {
+      lines.push("+")
+      lines.append(scores.chunks(Int(width) + 1).list())
+    }
+
+    for line in lines { input.extend(concat([line, line_end])) }
+    expected.add(">{letters.utf8_lossy()}")
+  }
+
+  expect parse(input, Int(chunk_size) + 1) == expected
+}
+
+fn outcome(input: [u8], chunk_size: Int) -> Text {
+  parse(input, chunk_size) catch e { "{e.line}: {e.problem.message}" }
+}
+
+test "damaged input has the same outcome however it's cut into chunks" (
+  is_fastq: Bool,
+  damage: List<(u8, u8)>,
+) {
+  var input =
+    copy (if is_fastq { "@a\nACG\n+\nIII\n@b\nT\n+\nI\n" } else { ">a\nAC\nG\n>b\nT" }).bytes
+  for (position, byte) in damage.first_items(3) { input[Int(position) % input.size] = byte }
+  expect outcome(input, 1) == outcome(input, 99)
+}
