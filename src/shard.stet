@@ -1,0 +1,94 @@
+// One part of the hash table, which one thread fills at a time. It has open addressing: a word is
+// in the first bucket, from its home onward, that had room for it.
+import ./dna { Word }
+import ./hashing { home_bucket }
+import ./owners { Owner, Variety }
+
+pub const bucket_bytes = 64
+const bucket_slots = 5
+const count_span = 1 << 16
+
+// Searches get long in a fuller table than this.
+const max_load_percent = 85
+const prefetch_distance = 24
+
+// Five slots of 12 bytes, in the size of a cache line. The first `size` of them are in use.
+type Bucket {
+  words: [Word; bucket_slots] = [0; bucket_slots],
+  counts: [u16; bucket_slots] = [0; bucket_slots],
+  owners: [Owner; bucket_slots] = [0; bucket_slots],
+  size: u32 where it <= bucket_slots = 0,
+}
+
+pub type Shard {
+  buckets: List<Bucket>,
+  pub readonly size: Size = 0,
+  // How often a word's count has wrapped around. Few words are that common, so this keeps counts
+  // exact without making every slot wider.
+  carries: Map<Word, Int> = Map(),
+} where buckets.size > 0
+
+pub fn Shard.new(bucket_count: Size) -> Shard {
+  require bucket_count > 0
+
+  Shard { buckets: List.filled(bucket_count, Bucket {}) }
+}
+
+// The most words that it holds. Some slot is always free, so every search ends.
+pub fn Shard.capacity(self) -> Int { @buckets.size * bucket_slots * max_load_percent / 100 }
+
+// Counts one sighting of each word in the variety.
+pub fn Shard.add_all(edit self, words: [Word], variety: Variety) {
+  for i, word in words {
+    // The table is far larger than the cache, so fetch a later word's bucket meanwhile.
+    if words.get(i + prefetch_distance) is some(later) {
+      @buckets.prefetch(home_bucket(later, @buckets.size))
+    }
+
+    @add(word, variety)
+    if @size > @capacity() { panic("the table is full") }
+  }
+}
+
+// Visits each word that only one variety has, with that variety and the word's count.
+pub inline fn Shard.each_unshared(self, visit: fn(Word, Variety, Int)) {
+  for bucket in @buckets {
+    for slot in 0..Int(bucket.size) {
+      variety = Variety.of(bucket.owners[slot]) else continue
+      word = bucket.words[slot]
+      carried = if @carries.is_empty() { 0 } else { @carries.get(word) else 0 }
+      visit(word, variety, carried * count_span + Int(bucket.counts[slot]))
+    }
+  }
+}
+
+inline fn Shard.add(edit self, word: Word, variety: Variety) {
+  (at, slot) = find_slot(@buckets, word)
+  edit bucket = @buckets[at]
+  is_new = slot == Int(bucket.size)
+  count = bucket.counts[slot] +% 1
+  bucket.words[slot] = word
+  bucket.counts[slot] = count
+  bucket.owners[slot] = owners.after_sighting(is_new, bucket.owners[slot], variety)
+  bucket.size += u32(Int(is_new))
+  @size += Int(is_new)
+  if count == 0 { @carries.increment(word) }
+}
+
+// Returns the bucket and the slot that hold the word, or else the free slot where it belongs.
+inline fn find_slot(buckets: [Bucket], word: Word) -> (Int, Int) {
+  var at = home_bucket(word, buckets.size)
+  loop {
+    slot = buckets[at].slot_for(word)
+    if slot < bucket_slots { return (at, slot) }
+    at = if at + 1 == buckets.size { 0 } else { at + 1 }
+  }
+}
+
+// Returns the word's slot, or `size` if it isn't here. It compares every slot, so that there's no
+// branch to mispredict.
+inline fn Bucket.slot_for(self, word: Word) -> Int {
+  var matches = u32(1) << Int(@size)
+  for slot in 0..bucket_slots { matches |= u32(Int(@words[slot] == word)) << slot }
+  matches.trailing_zeros()
+}
