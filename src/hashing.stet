@@ -14,3 +14,9 @@ pub inline fn hash(word: Word) -> Hash {
 pub inline fn home_bucket(word: Word, bucket_count: Size) -> Int {
   Int((hash(word) *% 0xd6e8_feb8_6659_fd93).mul_high(u64(bucket_count)))
 }
+
+pub inline fn shard_of(hashed: Hash, shard_count: Size) -> Int {
+  require shard_count.is_power_of_two()
+
+  Int(hashed & u64(shard_count - 1))
+}

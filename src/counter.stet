@@ -1,0 +1,55 @@
+// The hash table of all windows, which is filled on every core without a lock.
+//
+// The table is divided into shards by hash, and each batch of letters has two phases. First each
+// part of the batch sorts its windows by shard. Then each shard counts the windows that are its
+// own.
+import ./dna { Length, Word }
+import ./hashing { hash, shard_of }
+import ./owners { Variety }
+import ./shard { Shard, bucket_bytes }
+
+const max_shards = 64
+const part_count = 16
+
+// Small shards would fill unevenly, so a small table has fewer.
+const min_shard_buckets = 256
+
+// `by_shard[i]` has the windows of one part of a batch that belong to shard i.
+type Outbox { by_shard: List<List<Word>> }
+
+pub type Counter { length: Length, pub readonly shards: List<Shard>, outboxes: List<Outbox> }
+
+// Returns an empty table that takes at most `max_bytes`.
+pub fn Counter.new(length: Length, max_bytes: Size) -> Counter {
+  require max_bytes >= bucket_bytes
+
+  bucket_count = max_bytes / bucket_bytes
+  var shard_count = max_shards
+  while shard_count > 1 and bucket_count / shard_count < min_shard_buckets { shard_count /= 2 }
+  Counter {
+    length,
+    shards: List.filled_by(shard_count, _ => Shard.new(bucket_count / shard_count)),
+    outboxes: List.filled(part_count, Outbox { by_shard: List.filled(shard_count, List<Word>()) }),
+  }
+}
+
+// Counts each window that lies wholly inside `letters`.
+pub fn Counter.add(edit self, letters: [u8], variety: Variety) {
+  // A part has the windows that start in it, so it reads a little way into the next.
+  part_size = letters.size.ceil_div(part_count)
+  @outboxes.parallel_each((part, edit outbox) => {
+    start = min(part * part_size, letters.size)
+    outbox.fill(letters[start..].first_items(part_size + @length - 1), @length)
+  })
+
+  @shards.parallel_each((number, edit own) => {
+    for outbox in @outboxes { own.add_all(outbox.by_shard[number], variety) }
+  })
+}
+
+fn Outbox.fill(edit self, letters: [u8], length: Length) {
+  for edit words in @by_shard { words.clear() }
+  dna.each_window(letters, length, word => {
+    @by_shard[shard_of(hash(word), @by_shard.size)].push(word)
+  })
+}

@@ -1,0 +1,36 @@
+import random
+import ./model
+
+fn unshared(counter: Counter) -> Map<Text, (Variety, Int)> {
+  var found = Map<Text, (Variety, Int)>()
+  for part in counter.shards {
+    part.each_unshared((word, variety, count) => {
+      found[dna.spell(word, counter.length)] = (variety, count)
+    })
+  }
+
+  found
+}
+
+test "a window on the other strand is the same string" {
+  var counter = Counter.new(4, 1024)
+  counter.add("AAACC", 0)
+  counter.add("GTTT>GGGG>CCCC", 1)
+  expect unshared(counter) == Map.of_pairs([("AACC", (0, 1)), ("CCCC", (1, 2))])
+}
+
+test "each window is counted once, wherever the parts meet" (seed: u32, length: Length, size: u8) {
+  var rng = random.new(seed), letters = ""
+  for _ in 0..size { letters.push("ACGT"[rng.below(4)]) }
+
+  var counter = Counter.new(length, 64 * 1024), expected = Map<Text, (Variety, Int)>()
+  counter.add(letters, 3)
+  for window in model.windows(letters, length) { expected.get_or_insert(window, (3, 0)).1 += 1 }
+  expect unshared(counter) == expected
+}
+
+test "the table is no larger than it's allowed to be" {
+  max_bytes = each(64, 127, 1000, 40_000, 3_000_000)
+  slots = Counter.new(31, max_bytes).shards.sum(part => part.capacity())
+  expect max_bytes / 2 <= 16 * slots and 12 * slots <= max_bytes
+}
