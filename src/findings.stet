@@ -39,9 +39,10 @@ pub fn collect(edit findings: [Finding], shards: [Shard], criteria: Criteria) {
 }
 
 // Returns the `top` best markers, with the best first.
-pub fn Finding.best(take self, top: Positive) -> List<Marker> {
-  @trim(top)
-  @shortlist
+pub fn Finding.best(self, top: Positive) -> List<Marker> {
+  var markers = copy @shortlist
+  keep_best(edit markers, top)
+  markers
 }
 
 // Ties go by the alphabet, so that the order in which markers were found can't show.
@@ -71,12 +72,13 @@ fn merge_all(edit findings: [Finding], others: [Finding], top: Positive) {
 inline fn Finding.consider(edit self, marker: Marker, top: Positive) {
   if @cutoff is some(cutoff) and ranks_before(cutoff, marker) { return }
   @shortlist.push(marker)
-  if @shortlist.size / 2 >= top { @trim(top) }
+  if @shortlist.size / 2 >= top {
+    keep_best(edit @shortlist, top)
+    @cutoff = @shortlist.last()
+  }
 }
 
-fn Finding.trim(edit self, top: Positive) {
-  parallel.sort_with(edit @shortlist, (a, b) => ranks_before(a, b))
-  if @shortlist.size < top { return }
-  @shortlist.truncate(top)
-  @cutoff = @shortlist.last()
+fn keep_best(edit markers: List<Marker>, top: Positive) {
+  parallel.sort_with(edit markers, (a, b) => ranks_before(a, b))
+  markers.truncate(top)
 }

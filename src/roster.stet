@@ -1,0 +1,49 @@
+// The varieties to compare, and the files that belong to each.
+import ./owners { Variety, max_varieties }
+import ./samples { Source }
+
+pub data Sample { variety: Variety, source: Source }
+
+// A mistake in which files were given, or what they're called.
+pub data Refused { message: Text }
+
+// A variety's number is the position of its name.
+pub type Roster { pub readonly names: List<Text> = [], pub readonly samples: List<Sample> = [] }
+
+pub fn Roster.new() -> Roster { Roster {} }
+
+// Adds a variety that's named after its one file.
+pub fn Roster.add_file(edit self, take source: Source) {
+  name = name_from(source.name)
+
+  // To pool a/reads.fq with b/reads.fq would pass off what they share as one variety's markers.
+  if @names.has(name) {
+    fail Refused { message: "two files would both be the variety {name}" }
+  }
+
+  variety = @add_variety(name)
+  @samples.push(Sample { variety, source })
+}
+
+fn Roster.add_variety(edit self, name: Str) -> Variety {
+  // Such a name would spoil the report's lines or columns.
+  if name.is_blank() or name.starts_with("#") or name.chars.any(c => c.is_unsafe_to_print()) {
+    fail Refused { message: "\"{name}\" can't be a variety's name" }
+  }
+
+  if @names.size >= max_varieties {
+    fail Refused { message: "at most {max_varieties.with_commas()} varieties can be compared" }
+  }
+
+  @names.push(name)
+  Variety(@names.size - 1)
+}
+
+// Returns a file's name without its folder or its extension.
+fn name_from(path: Str) -> Text {
+  file_name = path.cut_last('/').1 else path
+  file_name.cut_last('.').0
+}
+
+expect name_from("field.2/cv.yana.fa") == "cv.yana"
+expect name_from("field.2/yana") == "yana"
