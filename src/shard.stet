@@ -1,8 +1,12 @@
 // One part of the hash table, which one thread fills at a time. It has open addressing: a word is
 // in the first bucket, from its home onward, that had room for it.
+//
+// A shard never grows. When it's full it narrows its span and forgets the words outside that, so
+// it always has every sighting of every word in its span.
 import ./dna { Word }
-import ./hashing { home_bucket }
+import ./hashing { Hash, hash, home_bucket }
 import ./owners { Owner, Variety }
+import ./spans { Span }
 
 pub const bucket_bytes = 64
 const bucket_slots = 5
@@ -22,6 +26,7 @@ type Bucket {
 
 pub type Shard {
   buckets: List<Bucket>,
+  pub readonly span: Span = spans.whole,
   pub readonly size: Size = 0,
   // How often a word's count has wrapped around. Few words are that common, so this keeps counts
   // exact without making every slot wider.
@@ -34,20 +39,45 @@ pub fn Shard.new(bucket_count: Size) -> Shard {
   Shard { buckets: List.filled(bucket_count, Bucket {}) }
 }
 
-// The most words that it holds. Some slot is always free, so every search ends.
+// It's full at this many words. Some slot is free even then, so every search ends.
 pub fn Shard.capacity(self) -> Int { @buckets.size * bucket_slots * max_load_percent / 100 }
 
-// Counts one sighting of each word in the variety.
+// Empties the shard for another pass.
+pub fn Shard.reset(edit self, span: Span) {
+  @buckets.fill(Bucket {})
+  @span = span
+  @size = 0
+  @carries.clear()
+}
+
+// Counts one sighting in the variety of each word that's in the span.
 pub fn Shard.add_all(edit self, words: [Word], variety: Variety) {
+  capacity = @capacity()
   for i, word in words {
     // The table is far larger than the cache, so fetch a later word's bucket meanwhile.
     if words.get(i + prefetch_distance) is some(later) {
       @buckets.prefetch(home_bucket(later, @buckets.size))
     }
 
+    if not @span.has(hash(word)) { continue }
     @add(word, variety)
-    if @size > @capacity() { panic("the table is full") }
+    while @size >= capacity { @narrow_to(@span.narrowed().last) }
   }
+}
+
+// Ends the span at `last`, and forgets the words that are past it.
+pub fn Shard.narrow_to(edit self, last: Hash) {
+  require @span.has(last)
+
+  if last == @span.last { return }
+  @span = Span { first: @span.first, last }
+  @carries.retain((word, _) => hash(word) <= last)
+
+  // No search passes a bucket that has room. So going around from the one after it, a word's home
+  // has always been dealt with, and the word is put back no further on than it was.
+  open = @buckets.find_where(bucket => bucket.size < bucket_slots) else panic("no slot is free")
+  for at in open + 1..@buckets.size { @refill(at) }
+  for at in 0..=open { @refill(at) }
 }
 
 // Visits each word that only one variety has, with that variety and the word's count.
@@ -73,6 +103,25 @@ inline fn Shard.add(edit self, word: Word, variety: Variety) {
   bucket.size += u32(Int(is_new))
   @size += Int(is_new)
   if count == 0 { @carries.increment(word) }
+}
+
+// Empties a bucket, and puts each of its words that's in the span back as near to home as it can.
+inline fn Shard.refill(edit self, at: Int) {
+  before = replace(edit @buckets[at], Bucket {})
+  for from in 0..Int(before.size) {
+    word = before.words[from]
+    if not @span.has(hash(word)) {
+      @size -= 1
+      continue
+    }
+
+    (to, slot) = find_slot(@buckets, word)
+    edit bucket = @buckets[to]
+    bucket.words[slot] = word
+    bucket.counts[slot] = before.counts[from]
+    bucket.owners[slot] = before.owners[from]
+    bucket.size += 1
+  }
 }
 
 // Returns the bucket and the slot that hold the word, or else the free slot where it belongs.

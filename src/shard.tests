@@ -1,3 +1,5 @@
+import random
+
 fn unshared(shard: Shard) -> List<(Word, Variety, Int)> {
   var found = List<(Word, Variety, Int)>()
   shard.each_unshared((word, variety, count) => found.push((word, variety, count)))
@@ -13,11 +15,6 @@ fn plain_unshared(sightings: [(Word, Variety)]) -> List<(Word, Variety, Int)> {
   }
 
   found.keys().sorted()
-}
-
-// There are few words and varieties, so that they often meet.
-fn sightings_of(choices: [(u8, u8)]) -> List<(Word, Variety)> {
-  choices.map(((word, variety)) => (Word(word % 34), Variety(variety % 3)))
 }
 
 test "a word is shared for good once a second variety has it" {
@@ -42,10 +39,28 @@ test "a search wraps around from the last bucket to the first" {
   expect unshared(shard) == crowd.map(word => (word, Variety(0), 2))
 }
 
-test "it agrees with a list of every sighting" (choices: List<(u8, u8)>) {
-  sightings = sightings_of(choices)
-  var shard = Shard.new(8)
+test "it has every sighting in its span, however often it has been full" (seed: u32) {
+  var rng = random.new(seed), shard = Shard.new(rng.between(1, 12))
+
+  // There are few words and varieties, so that they often meet.
+  word_count = rng.between(1, 150)
+  sightings = List.filled_by(200, _ => (Word(rng.below(word_count)), Variety(rng.below(9) / 7)))
   for (word, variety) in sightings { shard.add_all([word], variety) }
-  expect unshared(shard) == plain_unshared(sightings)
-  expect shard.size == Set.of(sightings.map(sighting => sighting.0)).size
+
+  in_span = sightings.filter(sighting => hash(sighting.0) <= shard.span.last)
+  expect unshared(shard) == plain_unshared(in_span)
+  expect shard.size == Set.of(in_span.map(sighting => sighting.0)).size
+  expect word_count >= shard.capacity() or shard.span == spans.whole
+}
+
+test "a large count survives narrowing, and doesn't outlive its pass" {
+  (low, high) = if hash(1) < hash(2) { (Word(1), Word(2)) } else { (Word(2), Word(1)) }
+  var shard = Shard.new(1)
+  shard.add_all([low, high].repeat(70_000), 0)
+  shard.narrow_to(hash(low))
+  expect unshared(shard) == [(low, 0, 70_000)]
+
+  shard.reset(spans.whole)
+  shard.add_all([low, high], 1)
+  expect unshared(shard) == [(1, 1, 1), (2, 1, 1)]
 }

@@ -1,0 +1,47 @@
+// Which hashes a pass counts. Every sighting of a word has the same hash, so one pass sees them
+// all, and what it says about that word is final.
+import ./hashing { Hash }
+
+// It includes both ends, so that it can cover every hash.
+pub data Span { first: Hash, last: Hash } where first <= last
+
+pub const whole = Span { first: 0, last: Hash.max_value() }
+
+pub inline fn Span.has(self, hash: Hash) -> Bool { hash -% @first <= @last - @first }
+
+// Gives up the last eighth of the span, and leaves it to a later pass.
+pub fn Span.narrowed(self) -> Span {
+  require @first < @last
+
+  Span { first: @first, last: @last - (@last - @first).ceil_div(8) }
+}
+
+// Returns the span for the next pass, or none if this was the last. This span put `used` words in a
+// shard that holds `capacity`, and the next is sized to fill most of that.
+pub fn Span.following(self, used: Size, capacity: Size) -> Span? {
+  first = try @last.checked_add(1)
+  reach = @size() * capacity * 15 / (16 * max(used, 1))
+  Span { first, last: Hash(min(first + reach, i128(whole.last))) }
+}
+
+// Returns how many spans of this size it takes to reach the last hash.
+pub fn Span.passes_to_end(self) -> i128 { i128(whole.last - @first) / @size() + 1 }
+
+fn Span.size(self) -> i128 { i128(@last - @first) + 1 }
+
+test "a span has its ends, and nothing beyond them" {
+  span = Span { first: 5, last: 7 }
+  expect [0, 4, 5, 7, 8, whole.last].filter(hash => span.has(hash)) == [5, 7]
+  expect whole.has(0) and whole.has(whole.last)
+}
+
+test "a span can be narrowed to one hash" {
+  expect Span { first: 0, last: 80 }.narrowed() == Span { first: 0, last: 70 }
+  expect Span { first: 3, last: 4 }.narrowed() == Span { first: 3, last: 3 }
+}
+
+test "the next span is sized by how full this one was" {
+  expect Span { first: 0, last: 159 }.following(50, 100) == Span { first: 160, last: 460 }
+  expect whole.narrowed().following(0, 100)?.last == whole.last
+  expect whole.following(0, 100) is none
+}
