@@ -7,6 +7,7 @@ import ./dna { Length, Word }
 import ./hashing { hash, shard_of }
 import ./owners { Variety }
 import ./shard { Shard, bucket_bytes }
+import ./spans { Span }
 
 const max_shards = 64
 const part_count = 16
@@ -18,8 +19,9 @@ const min_shard_buckets = 256
 type Outbox { by_shard: List<List<Word>> }
 
 pub type Counter { length: Length, pub readonly shards: List<Shard>, outboxes: List<Outbox> }
+  where shards.size > 0
 
-// Returns an empty table that takes at most `max_bytes`.
+// Returns an empty table that takes at most `max_bytes`, and is ready for the first pass.
 pub fn Counter.new(length: Length, max_bytes: Size) -> Counter {
   require max_bytes >= bucket_bytes
 
@@ -33,13 +35,40 @@ pub fn Counter.new(length: Length, max_bytes: Size) -> Counter {
   }
 }
 
-// Counts each window that lies wholly inside `letters`.
+pub fn Counter.begin_pass(edit self, span: Span) {
+  @shards.parallel_each((_, edit own) => own.reset(span))
+}
+
+// Leaves just the words that this pass has counted in full. Returns the span for the next pass, or
+// none if this was the last.
+pub fn Counter.end_pass(edit self) -> Span? {
+  span = @span()
+  @shards.parallel_each((_, edit own) => own.narrow_to(span.last))
+
+  var fullest: Size = 0
+  for own in @shards { fullest = max(fullest, own.size) }
+  span.following(fullest, @shards[0].capacity())
+}
+
+// Returns the hashes that every shard still has room for.
+fn Counter.span(self) -> Span {
+  var narrowest = @shards[0].span
+  for own in @shards {
+    if own.span.last < narrowest.last { narrowest = own.span }
+  }
+
+  narrowest
+}
+
+// Counts each window that lies wholly inside `letters`, if it belongs to this pass.
 pub fn Counter.add(edit self, letters: [u8], variety: Variety) {
+  span = @span()
+
   // A part has the windows that start in it, so it reads a little way into the next.
   part_size = letters.size.ceil_div(part_count)
   @outboxes.parallel_each((part, edit outbox) => {
     start = min(part * part_size, letters.size)
-    outbox.fill(letters[start..].first_items(part_size + @length - 1), @length)
+    outbox.fill(letters[start..].first_items(part_size + @length - 1), @length, span)
   })
 
   @shards.parallel_each((number, edit own) => {
@@ -47,9 +76,10 @@ pub fn Counter.add(edit self, letters: [u8], variety: Variety) {
   })
 }
 
-fn Outbox.fill(edit self, letters: [u8], length: Length) {
+fn Outbox.fill(edit self, letters: [u8], length: Length, span: Span) {
   for edit words in @by_shard { words.clear() }
   dna.each_window(letters, length, word => {
-    @by_shard[shard_of(hash(word), @by_shard.size)].push(word)
+    hashed = hash(word)
+    if span.has(hashed) { @by_shard[shard_of(hashed, @by_shard.size)].push(word) }
   })
 }

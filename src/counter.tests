@@ -34,3 +34,29 @@ test "the table is no larger than it's allowed to be" {
   slots = Counter.new(31, max_bytes).shards.sum(part => part.capacity())
   expect max_bytes / 2 <= 16 * slots and 12 * slots <= max_bytes
 }
+
+test "passes over several shards count each word once, and nearly fill the table" {
+  var rng = random.new(1), letters = ""
+  for _ in 0..12_000 { letters.push("ACGT"[rng.below(4)]) }
+
+  var expected = Map<Text, (Variety, Int)>()
+  for window in model.windows(letters, 8) { expected.get_or_insert(window, (0, 0)).1 += 1 }
+
+  var counter = Counter.new(8, 2 * min_shard_buckets * bucket_bytes), passes = 1
+  var found = Map<Text, (Variety, Int)>()
+  expect counter.shards.size == 2
+  loop {
+    counter.add(letters, 0)
+    next = counter.end_pass()
+    for window, entry in unshared(counter) {
+      expect not found.has(window)
+      found[window] = entry
+    }
+
+    counter.begin_pass(next else break)
+    passes += 1
+  }
+
+  expect found == expected
+  expect passes == expected.size / (2 * counter.shards[0].capacity()) + 1
+}

@@ -3,6 +3,7 @@
 // Prints the short DNA strings that tell each potato variety from the others.
 import cli
 import io
+import settings
 import system
 import ./dna { Length }
 import ./findings { Criteria, Finding, Positive }
@@ -10,6 +11,7 @@ import ./report
 import ./roster { Roster }
 import ./samples { Source }
 import ./search
+import ./shard
 
 // Finds short DNA strings that only one variety has, on either strand.
 data Options {
@@ -17,10 +19,20 @@ data Options {
   length: Length = 31,      // letters in a marker, from 1 to 32
   min_count: Positive = 3,  // times a marker must be seen; use 1 for assembled genomes
   top: Positive = 10,       // markers to list for each variety
+  memory: Text = "2G",      // the most that the table may take; less means more passes
 } where files.size > 0, "give a sequence file for each variety"
 
 Options is cli.Cli {
-  files as "FILE", length as "-k --length", min_count as "-c --min-count", top as "-n --top"
+  files as "FILE",
+  length as "-k --length",
+  min_count as "-c --min-count",
+  top as "-n --top",
+  memory as "-m --memory SIZE"
+}
+
+fn parse_memory(text: Str) -> Size? {
+  bytes = try settings.SizeBase.binary.parse_size(text)
+  if bytes < shard.bucket_bytes { none } else { Size.of(bytes) }
 }
 
 fn read_roster(options: Options) -> Roster {
@@ -45,11 +57,15 @@ fn report_error(exit_code: u8, message: Str) -> u8 {
 fn main() -> u8 {
   options = cli.read<Options>("potato-markers") catch e { return cli.report(e) }
   criteria = Criteria { min_count: options.min_count, top: options.top }
+  memory = parse_memory(options.memory) else return report_error(
+    2,
+    "--memory has to be a size such as 500M or 8G, and at least 64 bytes",
+  )
 
   // Nothing is printed until every sample has been read, since any of them can rule a marker out.
   (names, found) = {
     varieties = read_roster(options)
-    (varieties.names, search.find_markers(varieties, options.length, criteria))
+    (varieties.names, search.find_markers(varieties, options.length, criteria, memory))
   } catch e {
     return match e {
       roster.Refused(refused) => report_error(2, refused.message)

@@ -1,5 +1,7 @@
 // These tests run the real main on a simulated machine.
+import random
 import server/scenarios { CommandResult, run_command, start_command, write_file }
+import ./model
 
 // Yana and puka differ by one letter, and puka was read from the other strand. Wira has nothing
 // that yana lacks.
@@ -56,6 +58,11 @@ test "a wrong command line is refused" with scenarios {
       expect run_command(arguments) is CommandResult { exit_code: 2, stdout: "", .. }
     }
 
+    for size in ["63", "lots", "-1G"] {
+      expect run_command("--memory={size} yana.fa")
+        == refused(2, "--memory has to be a size such as 500M or 8G, and at least 64 bytes")
+    }
+
     write_file("field/yana.fq", "")
     write_file("#2.fa", "")
     expect run_command("yana.fa field/yana.fq")
@@ -69,5 +76,72 @@ test "a reader that goes away ends the tool with 141" with scenarios {
     process = start_command("yana.fa")
     process.close_output()
     expect process.wait_for_exit(1m) == 141
+  })
+}
+
+test "a small table takes more passes, and says so" with scenarios {
+  with_tool(() => {
+    whole = run_command("-k 3 -c 1 yana.fa field/puka.fq")
+    expect run_command("-k 3 -c 1 --memory 64 yana.fa field/puka.fq") == CommandResult {
+      stdout: whole.stdout,
+      stderr: "potato-markers: this takes about 3 passes; more --memory would need fewer\n",
+    }
+  })
+}
+
+// Returns lookalikes: reads of one ancestor, from either strand, with a few letters changed.
+fn lookalikes(seed: u32) -> List<model.Variety> {
+  var rng = random.new(seed), ancestor = "", varieties = List<model.Variety>()
+  for _ in 0..60 { ancestor.push("ACGT"[rng.below(4)]) }
+
+  for number in 0..rng.between(1, 4) {
+    var genome = "", sequences = List<Text>()
+    for letter in ancestor.chars {
+      if rng.below(20) == 0 { genome.push("ACGTN"[rng.below(5)]) } else { genome.push_char(letter) }
+    }
+
+    for _ in 0..rng.below(6) {
+      piece: Text = genome[rng.below(20)..60 - rng.below(20)]
+      sequences.push(match rng.below(3) {
+        0 => piece
+        1 => piece.lower_ascii()
+        else => model.opposite_strand(piece)
+      })
+    }
+
+    varieties.push(model.Variety { name: "v{number}", sequences })
+  }
+
+  varieties
+}
+
+fn file_text(sequences: [Text], is_fastq: Bool) -> Text {
+  sequences
+    .map(letters => {
+      if is_fastq { "@r\n{letters}\n+\n{"G".repeat(letters.size)}\n" } else { ">r\n{letters}\n" }
+    })
+    .join("")
+}
+
+type MinCount = Int where 1 <= it <= 3
+
+test "the report is the model's, with any amount of memory" (
+  seed: u32,
+  length: Length,
+  min_count: MinCount,
+  top: Positive,
+) with scenarios {
+  varieties = lookalikes(seed)
+  expected = model.report(varieties, length, min_count, top)
+  files = varieties.map(variety => "{variety.name}.seq").join(" ")
+  with_tool(() => {
+    for number, variety in varieties {
+      write_file("{variety.name}.seq", file_text(variety.sequences, number % 2 == 0))
+    }
+
+    for memory in ["{64 * (1 + seed % 8)}", "1G"] {
+      result = run_command("-k {length} -c {min_count} -n {top} -m {memory} {files}")
+      expect (result.exit_code, result.stdout) == (0, expected)
+    }
   })
 }

@@ -28,3 +28,48 @@ pub fn windows(sequence: Str, length: Int) -> List<Text> {
 
   found
 }
+
+pub data Variety { name: Text, sequences: List<Text> }
+
+fn all_windows(variety: Variety, length: Int) -> List<Text> {
+  variety.sequences.flat_map(sequence => windows(sequence, length))
+}
+
+// Searches the letters themselves, so that it doesn't depend on how windows are found.
+fn has_string(variety: Variety, string: Str) -> Bool {
+  opposite = opposite_strand(string)
+  variety.sequences.any(sequence => {
+    letters = sequence.upper_ascii().replace("U", "T")
+    letters.contains(string) or letters.contains(opposite)
+  })
+}
+
+// Returns all that the program should print.
+pub fn report(varieties: [Variety], length: Int, min_count: Int, top: Int) -> Text {
+  var text = ""
+  for variety in varieties {
+    var own = Map<Text, Int>()
+    for window in all_windows(variety, length) {
+      if varieties.count(any_one => has_string(any_one, window)) == 1 { own.increment(window) }
+    }
+
+    markers = own.entry_list().filter(entry => entry.value >= min_count)
+    summary = if own.size == 0 {
+      "no markers (it has no string of its own)"
+    } else if markers.size == 0 {
+      strings = own.size.with_noun("string")
+      "no markers (it has {strings} of its own, seen fewer than {min_count} times)"
+    } else if markers.size > top {
+      "{markers.size.with_noun("marker")}, best {top} listed"
+    } else {
+      markers.size.with_noun("marker")
+    }
+
+    text.add("# {variety.name}: {summary}\n")
+    for marker in markers.sorted_by(entry => (-entry.value, entry.key[..])).first_items(top) {
+      text.add("{variety.name}\t{marker.key}\t{marker.value}\n")
+    }
+  }
+
+  text
+}

@@ -1,4 +1,4 @@
-// Reads every sample into the table, and collects the markers.
+// Reads every sample into the table and collects the markers, in as many passes as that takes.
 import ./counter { Counter }
 import ./dna { Length }
 import ./findings { Criteria, Finding }
@@ -11,15 +11,30 @@ const batch_size = 1 << 20
 const bytes_per_window = 20
 
 // Returns a finding for each variety, in the order of their numbers.
-pub fn find_markers(varieties: Roster, length: Length, criteria: Criteria) -> List<Finding> {
-  var counts = Counter.new(length, ample_table_bytes(varieties.samples))
-  for sample in varieties.samples {
-    sample.source.each_batch(length, batch_size, letters => counts.add(letters, sample.variety))
-  }
+pub fn find_markers(
+  varieties: Roster,
+  length: Length,
+  criteria: Criteria,
+  max_table_bytes: Size,
+) -> List<Finding> {
+  var counts = Counter.new(length, min(max_table_bytes, ample_table_bytes(varieties.samples)))
+  var found = findings.none_yet(varieties.names.size), is_first_pass = true
+  loop {
+    for sample in varieties.samples {
+      sample.source.each_batch(length, batch_size, letters => counts.add(letters, sample.variety))
+    }
 
-  var found = findings.none_yet(varieties.names.size)
-  findings.collect(edit found, counts.shards, criteria)
-  found
+    next = counts.end_pass()
+    findings.collect(edit found, counts.shards, criteria)
+    span = next else return found
+    if is_first_pass {
+      passes = 1 + span.passes_to_end()
+      Log.line("potato-markers: this takes about {passes} passes; more --memory would need fewer")
+    }
+
+    counts.begin_pass(span)
+    is_first_pass = false
+  }
 }
 
 // Returns the size of a table that would hold the samples even if no window were repeated.
