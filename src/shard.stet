@@ -3,6 +3,7 @@
 //
 // A shard never grows. When it's full it narrows its span and forgets the words outside that, so
 // it always has every sighting of every word in its span.
+import hint
 import ./dna { Word }
 import ./hashing { Hash, hash, home_bucket }
 import ./owners { Owner, Variety }
@@ -14,7 +15,8 @@ const count_span = 1 << 16
 
 // Searches get long in a fuller table than this.
 const max_load_percent = 85
-const prefetch_distance = 24
+const prefetch_distance = 64
+const max_group_size = 8192
 
 // Five slots of 12 bytes, in the size of a cache line. The first `size` of them are in use.
 type Bucket {
@@ -23,6 +25,9 @@ type Bucket {
   owners: [Owner; bucket_slots] = [0; bucket_slots],
   size: u32 where it <= bucket_slots = 0,
 }
+
+// A search for a word that has reached the bucket `at`.
+data Probe { word: Word, at: Int }
 
 pub type Shard {
   buckets: List<Bucket>,
@@ -52,16 +57,20 @@ pub fn Shard.reset(edit self, span: Span) {
 
 // Counts one sighting in the variety of each word that's in the span.
 pub fn Shard.add_all(edit self, words: [Word], variety: Variety) {
-  capacity = @capacity()
-  for i, word in words {
-    // The table is far larger than the cache, so fetch a later word's bucket meanwhile.
-    if words.get(i + prefetch_distance) is some(later) {
-      @buckets.prefetch(home_bucket(later, @buckets.size))
+  var probes = List<Probe>(), rest = words
+  while not rest.is_empty() {
+    // Narrowing moves words, so it has to wait for the end of a group. A group leaves a slot free
+    // even if all of its words are new.
+    group = rest.first_items(min(max_group_size, @buckets.size * bucket_slots - @size - 1))
+    rest = rest[group.size..]
+    for word in group {
+      if @span.has(hash(word)) {
+        probes.push(Probe { word, at: home_bucket(word, @buckets.size) })
+      }
     }
 
-    if not @span.has(hash(word)) { continue }
-    @add(word, variety)
-    while @size >= capacity { @narrow_to(@span.narrowed().last) }
+    while not probes.is_empty() { @try_probes(edit probes, variety) }
+    while @size >= @capacity() { @narrow_to(@span.narrowed().last) }
   }
 }
 
@@ -92,17 +101,41 @@ pub inline fn Shard.each_unshared(self, visit: fn(Word, Variety, Int)) {
   }
 }
 
-inline fn Shard.add(edit self, word: Word, variety: Variety) {
-  (at, slot) = find_slot(@buckets, word)
-  edit bucket = @buckets[at]
-  is_new = slot == Int(bucket.size)
-  count = bucket.counts[slot] +% 1
-  bucket.words[slot] = word
-  bucket.counts[slot] = count
-  bucket.owners[slot] = owners.after_sighting(is_new, bucket.owners[slot], variety)
-  bucket.size += u32(Int(is_new))
-  @size += Int(is_new)
-  if count == 0 { @carries.increment(word) }
+// Tries one bucket for each probe, and keeps the probes that have to try the next. The table is far
+// larger than the cache, and this way no search waits for a bucket that wasn't fetched ahead.
+fn Shard.try_probes(edit self, edit probes: List<Probe>, variety: Variety) {
+  for probe in probes.first_items(prefetch_distance) { @buckets.prefetch(probe.at) }
+
+  var kept = 0, added = 0
+  for i in 0..probes.size {
+    if probes.get(i + prefetch_distance) is some(later) { @buckets.prefetch(later.at) }
+
+    Probe { word, at } = probes[i]
+    edit bucket = @buckets[at]
+    slot = bucket.slot_for(word)
+    if slot >= bucket_slots {
+      probes[kept] = Probe { word, at: next_bucket(at, @buckets.size) }
+      kept += 1
+      continue
+    }
+
+    is_new = slot == Int(bucket.size)
+    count = bucket.counts[slot] +% 1
+    bucket.words[slot] = word
+    bucket.counts[slot] = count
+    bucket.owners[slot] = owners.after_sighting(is_new, bucket.owners[slot], variety)
+    bucket.size += u32(Int(is_new))
+    added += Int(is_new)
+    if count == 0 { @carry(word) }
+  }
+
+  @size += added
+  probes.truncate(kept)
+}
+
+fn Shard.carry(edit self, word: Word) {
+  hint.no_inline()
+  @carries.increment(word)
 }
 
 // Empties a bucket, and puts each of its words that's in the span back as near to home as it can.
@@ -130,8 +163,12 @@ inline fn find_slot(buckets: [Bucket], word: Word) -> (Int, Int) {
   loop {
     slot = buckets[at].slot_for(word)
     if slot < bucket_slots { return (at, slot) }
-    at = if at + 1 == buckets.size { 0 } else { at + 1 }
+    at = next_bucket(at, buckets.size)
   }
+}
+
+inline fn next_bucket(at: Int, bucket_count: Size) -> Int {
+  if at + 1 == bucket_count { 0 } else { at + 1 }
 }
 
 // Returns the word's slot, or `size` if it isn't here. It compares every slot, so that there's no
