@@ -3,6 +3,7 @@
 // The table is divided into shards by hash, and each batch of letters has two phases. First each
 // part of the batch sorts its windows by shard. Then each shard counts the windows that are its
 // own.
+import hint
 import ./dna { Length, Word }
 import ./hashing { hash, shard_of }
 import ./owners { Variety }
@@ -11,6 +12,7 @@ import ./spans { Span }
 
 const max_shards = 64
 const part_count = 16
+const block_size = 2048
 
 // Small shards would fill unevenly, so a small table has fewer.
 const min_shard_buckets = 256
@@ -72,14 +74,32 @@ pub fn Counter.add(edit self, letters: [u8], variety: Variety) {
   })
 
   @shards.parallel_each((number, edit own) => {
-    for outbox in @outboxes { own.add_all(outbox.by_shard[number], variety) }
+    // A shard is quicker with one long list than with many short ones.
+    var words = List<Word>()
+    words.reserve(@outboxes.sum(outbox => outbox.by_shard[number].size))
+    for outbox in @outboxes { words.extend(outbox.by_shard[number]) }
+    own.add_all(words, variety)
   })
 }
 
 fn Outbox.fill(edit self, letters: [u8], length: Length, span: Span) {
   for edit words in @by_shard { words.clear() }
+  var block = [Word(0); block_size]
+  for start in 0..letters.size by block_size {
+    size = gather(letters[start..].first_items(block_size + length - 1), length, span, edit block)
+    for word in block[..size] { @by_shard[shard_of(hash(word), @by_shard.size)].push(word) }
+  }
+}
+
+// Puts the windows that are in the span at the start of `block`, and returns how many there are.
+// Whether one is in it can't be predicted, so each is stored, and the next may overwrite it.
+fn gather(letters: [u8], length: Length, span: Span, edit block: [Word; block_size]) -> Int {
+  hint.no_inline()
+  var size = 0
   dna.each_window(letters, length, word => {
-    hashed = hash(word)
-    if span.has(hashed) { @by_shard[shard_of(hashed, @by_shard.size)].push(word) }
+    block[size] = word
+    size += Int(span.has(hash(word)))
   })
+
+  size
 }

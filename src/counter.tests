@@ -58,5 +58,14 @@ test "passes over several shards count each word once, and nearly fill the table
   }
 
   expect found == expected
-  expect passes == expected.size / (2 * counter.shards[0].capacity()) + 1
+
+  // A pass aims a little short of a full table, so that it seldom has to narrow.
+  expect passes == expected.size.ceil_div(2 * counter.shards[0].capacity() * 7 / 8)
+}
+
+test "each window is counted once, wherever the blocks meet" {
+  var counter = Counter.new(32, 1024)
+  size = part_count * block_size + each(0, 31, 600)
+  counter.add("A".repeat(size), 0)
+  expect unshared(counter) == Map.of_pairs([("A".repeat(32), (0, size - 31))])
 }

@@ -7,7 +7,7 @@ import ./shard
 
 const batch_size = 1 << 20
 
-// A slot takes 15 bytes when the table is at its fullest, and the shards fill a little unevenly.
+// A word takes 16 bytes when the table is at its fullest, and the shards fill a little unevenly.
 const bytes_per_window = 20
 
 // Returns a finding for each variety, in the order of their numbers.

@@ -14,9 +14,9 @@ const bucket_slots = 5
 const count_span = 1 << 16
 
 // Searches get long in a fuller table than this.
-const max_load_percent = 85
+const max_load_percent = 80
 const prefetch_distance = 64
-const max_group_size = 8192
+const max_group_size = 1 << 15
 
 // Five slots of 12 bytes, in the size of a cache line. The first `size` of them are in use.
 type Bucket {
