@@ -15,7 +15,7 @@ import ./shard
 
 // Finds short DNA strings that only one variety has, on either strand.
 data Options {
-  files: List<cli.File>,    // a FASTA or FASTQ file for each variety, which is named after it
+  files: List<cli.File>,    // FASTA or FASTQ, plain or gzipped: one variety, named after the file
   length: Length = 31,      // letters in a marker, from 1 to 32
   min_count: Positive = 3,  // times a marker must be seen; use 1 for assembled genomes
   top: Positive = 10,       // markers to list for each variety

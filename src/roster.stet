@@ -39,11 +39,12 @@ fn Roster.add_variety(edit self, name: Str) -> Variety {
   Variety(@names.size - 1)
 }
 
-// Returns a file's name without its folder or its extension.
+// Returns a file's name without its folder or its extension, which may be followed by .gz.
 fn name_from(path: Str) -> Text {
   file_name = path.cut_last('/').1 else path
-  file_name.cut_last('.').0
+  file_name.trim_suffix(".gz").cut_last('.').0
 }
 
 expect name_from("field.2/cv.yana.fa") == "cv.yana"
+expect name_from("yana.fq.gz") == "yana"
 expect name_from("field.2/yana") == "yana"

@@ -1,14 +1,24 @@
-// Reads the letters of a sequence file, in batches, so that its size doesn't matter.
+// Reads the letters of sequence files, in batches, so that their size doesn't matter.
+import gzip
 import io
+import ./decoder { Decoder }
 import ./dna { Length }
-import ./parser { Parser }
+import ./parser
 
-const byte_order_mark: [u8] = [0xef, 0xbb, 0xbf]
+// Unpacking a file takes longer than counting it, so several are decoded side by side.
+const max_streams = 8
+
+const gzip_magic: [u8] = [0x1f, 0x8b]
 
 pub data Unusable { file: Text, reason: Text }
 
 // A regular file, and how it looked when the run began.
-pub type Source { path: Path, pub readonly name: Text, pub readonly stat: io.Stat }
+pub type Source {
+  path: Path,
+  pub readonly name: Text,
+  pub readonly stat: io.Stat,
+  pub readonly is_gzipped: Bool,
+}
 
 pub fn Source.new(path: Path, name: Str) -> Source {
   stat = io.stat(path) else fail io.error(path, :missing)
@@ -17,37 +27,51 @@ pub fn Source.new(path: Path, name: Str) -> Source {
     fail Unusable { file: name, reason: "it isn't a regular file, so it can't be read again" }
   }
 
-  Source { path, name, stat }
+  start = io.open(path).read_exact(0, gzip_magic.size) else []
+  Source { path, name, stat, is_gzipped: start == gzip_magic }
 }
 
-// Visits the file's letters, about `batch_size` at a time. Each batch begins with the end of the
-// last one, so that every window of `length` letters is wholly inside exactly one batch.
-pub fn Source.each_batch(self, length: Length, batch_size: Size, visit: fn([u8])) {
-  var letters = List<u8>(), reading = Parser.new()
-  {
-    @each_chunk(chunk => {
-      reading.feed(chunk, edit letters)
-      if letters.size >= batch_size + length {
-        visit(letters)
-        letters.remove_range(0, letters.size - (length - 1))
-      }
-    })
+// A source that's being read, and its position in the list of sources.
+type Stream { number: Int, at: Size = 0, input: List<u8> = [], decoding: Decoder }
 
-    reading.finish()
-  } catch parser.Malformed(e) {
-    fail Unusable { file: @name, reason: "line {e.line}: {e.problem.message}" }
+// Visits batches of about `batch_size` letters, each with the position of its source. Every window
+// of `length` letters is wholly inside exactly one batch.
+pub fn each_batch(sources: [Source], length: Length, batch_size: Size, visit: fn(Int, [u8])) {
+  var streams = List<Stream>(), begun = 0
+  while begun < sources.size or not streams.is_empty() {
+    while begun < sources.size and streams.size < max_streams {
+      decoding = Decoder.new(sources[begun].is_gzipped, length)
+      streams.push(Stream { number: begun, decoding })
+      begun += 1
+    }
+
+    for edit stream in streams { stream.read(sources[stream.number], batch_size) }
+    streams.parallel_each((_, edit stream) => stream.decode(sources[stream.number], batch_size))
+    for stream in streams { visit(stream.number, stream.decoding.batch) }
+    streams.retain(stream => stream.decoding.state != :finished)
   }
-
-  visit(letters)
 }
 
-fn Source.each_chunk<E>(self, visit: fn([u8]) fails E) {
-  file = io.open(@path)
-  var at: Size = 0, is_first = true
-  while file.next_at(edit at) is some(chunk) {
-    visit(if is_first { chunk.strip_prefix(byte_order_mark) else chunk } else { chunk })
-    is_first = false
-  }
+fn Stream.read(edit self, source: Source, max_bytes: Size) {
+  if @decoding.state != :hungry { return @input.clear() }
 
-  if file.stat() != @stat { fail file.error(:changed) }
+  // A parallel loop can't be given an open file, so it's opened for each read.
+  file = io.open(source.path)
+  @input =
+    file.read_exact(@at, min(max_bytes, source.stat.size - @at)) else fail file.error(:changed)
+  @at += @input.size
+
+  // Passes that read different contents could miss that a string is shared.
+  if file.stat() != source.stat { fail file.error(:changed) }
+}
+
+fn Stream.decode(edit self, source: Source, batch_size: Size) {
+  @decoding.advance(@input, batch_size) catch e {
+    reason = match e {
+      parser.Malformed(malformed) => "line {malformed.line}: {malformed.problem.message}"
+      gzip.Error(damage) => "{damage}"
+    }
+
+    fail Unusable { file: source.name, reason }
+  }
 }

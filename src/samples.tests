@@ -10,25 +10,78 @@ fn source_of(contents: [u8]) -> Source {
 
 fn batches(source: Source, length: Length, batch_size: Size) -> List<Text> {
   var found = List<Text>()
-  source.each_batch(length, batch_size, letters => found.push(letters.utf8_lossy()))
+  each_batch([source], length, batch_size, (_, letters) => found.push(letters.utf8_lossy()))
   found
+}
+
+fn gzipped(text: [u8]) -> List<u8> {
+  var packed = List<u8>()
+  gzip.Compressor.new(:gzip).compress_to(chunk => packed.extend(chunk), pack => pack(text))
+  packed
+}
+
+// Checks that each batch begins with the end of the last, and returns the letters without that.
+fn joined(found: [Text], length: Length) -> Text {
+  var letters = ""
+  for batch in found {
+    overlap: Text = letters.last_bytes(length - 1)
+    expect batch.starts_with(overlap)
+    letters.add(batch[overlap.size..])
+  }
+
+  letters
 }
 
 test "every window is in exactly one batch" {
   length = each(1, 2, 32)
   var rng = random.new(1), letters = ""
-  for _ in 0..70_000 { letters.push("ACGT"[rng.below(4)]) }
+  for _ in 0..3000 { letters.push("ACGT"[rng.below(4)]) }
 
-  found = batches(source_of(">a\n{letters}\n"), length, 100)
+  text = copy ">a\n{letters}\n".bytes
+  found = batches(source_of(each(text, gzipped(text))), length, each(7, 100))
   expect found.size > 2
-  expect found[0] + found[1..].map(batch => Text(batch[length - 1..])).join("") == ">{letters}"
-  for i in 1..found.size {
-    expect found[i].first_bytes(length - 1) == found[i - 1].last_bytes(length - 1)
+  expect joined(found, length) == ">{letters}"
+}
+
+test "a little gzipped input can fill many batches" {
+  letters = "N".repeat(300_000)
+  found = batches(source_of(gzipped(">a\n{letters}")), 31, 1000)
+  expect found.all(batch => batch.size < 70_000)
+  expect joined(found, 31) == ">{letters}"
+}
+
+test "a gzipped file may have several parts, as bgzip writes" {
+  source = source_of(gzipped(">a\nAC") + gzipped("GT\n") + gzipped(""))
+  expect joined(batches(source, 2, each(1, 100)), 2) == ">ACGT"
+}
+
+test "a gzipped file that's cut short or damaged is refused" {
+  var packed = gzipped(">a\nACGT\n")
+  expect batches(source_of(packed[..each(2..packed.size)]), 2, 100) fails Unusable { .. }
+  packed[packed.size - 6] ^= 1
+  expect batches(source_of(packed), 2, 100) fails Unusable { .. }
+}
+
+test "files that are read side by side are kept apart" {
+  var sources = List<Source>(), expected = List<Text>()
+  for number in 0..2 * max_streams + 1 {
+    letters = "{Char(u8('A' + number))}".repeat(number * 37 % 50)
+    io.save(
+      "./{number}",
+      if number % 3 == 0 { gzipped(">\n{letters}") } else { copy ">\n{letters}".bytes },
+    )
+    sources.push(Source.new("./{number}", "{number}"))
+    expected.push(">{letters}")
   }
+
+  var found = List.filled(sources.size, List<Text>())
+  each_batch(sources, 3, 10, (number, letters) => found[number].push(letters.utf8_lossy()))
+  expect found.map(own => joined(own, 3)) == expected
 }
 
 test "a byte-order mark is passed over" {
-  expect batches(source_of(concat([byte_order_mark, ">a\nAC"])), 2, 100) == [">AC"]
+  text = concat([[0xef, 0xbb, 0xbf], ">a\nAC"])
+  expect joined(batches(source_of(each(text, gzipped(text))), 2, 100), 2) == ">AC"
 }
 
 test "a malformed file is named, with the line" {
@@ -40,12 +93,12 @@ test "a malformed file is named, with the line" {
 
 test "a file that has changed since the run began is refused" {
   source = source_of(">a\nACGT\n")
-  io.save("a.fa", each(">a\nACGTA\n", ">a\nTTTT\n"))
+  io.save("a.fa", each(">a\nACGTA\n", ">a\nTTTT\n", ">a\nA\n"))
   expect batches(source, 2, 100) fails io.Error { reason: :changed, .. }
 }
 
 test "a read that fails isn't taken for the end of the file" {
   source = source_of(">a\nACGT\n")
-  Disk.read_at_yielding.answer_next(:failed(:other))
+  Disk.read_at.answer_next(:failed(:other))
   expect batches(source, 2, 100) fails io.Error { reason: :other, .. }
 }

@@ -2,13 +2,15 @@
 import ./counter { Counter }
 import ./dna { Length }
 import ./findings { Criteria, Finding }
-import ./roster { Roster, Sample }
+import ./roster { Roster }
+import ./samples { Source }
 import ./shard
 
 const batch_size = 1 << 20
 
 // A word takes 16 bytes when the table is at its fullest, and the shards fill a little unevenly.
 const bytes_per_window = 20
+const windows_per_gzipped_byte = 5
 
 // Returns a finding for each variety, in the order of their numbers.
 pub fn find_markers(
@@ -17,12 +19,13 @@ pub fn find_markers(
   criteria: Criteria,
   max_table_bytes: Size,
 ) -> List<Finding> {
-  var counts = Counter.new(length, min(max_table_bytes, ample_table_bytes(varieties.samples)))
+  sources = varieties.samples.map(sample => sample.source)
+  var counts = Counter.new(length, min(max_table_bytes, ample_table_bytes(sources)))
   var found = findings.none_yet(varieties.names.size), is_first_pass = true
   loop {
-    for sample in varieties.samples {
-      sample.source.each_batch(length, batch_size, letters => counts.add(letters, sample.variety))
-    }
+    samples.each_batch(sources, length, batch_size, (number, letters) => {
+      counts.add(letters, varieties.samples[number].variety)
+    })
 
     next = counts.end_pass()
     findings.collect(edit found, counts.shards, criteria)
@@ -37,7 +40,11 @@ pub fn find_markers(
   }
 }
 
-// Returns the size of a table that would hold the samples even if no window were repeated.
-fn ample_table_bytes(inputs: [Sample]) -> Int {
-  bytes_per_window * inputs.sum(sample => sample.source.stat.size) + shard.bucket_bytes
+// Returns the size of a table that would hold the samples even if no window were repeated. For
+// gzipped files that's a guess, and a wrong one only costs passes.
+fn ample_table_bytes(sources: [Source]) -> Int {
+  windows = sources.sum(
+    source => source.stat.size * if source.is_gzipped { windows_per_gzipped_byte } else { 1 }
+  )
+  bytes_per_window * windows + shard.bucket_bytes
 }
