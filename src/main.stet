@@ -15,15 +15,17 @@ import ./shard
 
 // Finds short DNA strings that only one variety has, on either strand.
 data Options {
-  files: List<cli.File>,    // FASTA or FASTQ, plain or gzipped: one variety, named after the file
-  length: Length = 31,      // letters in a marker, from 1 to 32
+  files: List<cli.File>,  // FASTA or FASTQ, plain or gzipped: one variety, named after the file
+  samples: List<(Text, cli.File)>,  // a file of the variety NAME; repeat a name to pool its files
+  length: Length = 31,  // letters in a marker
   min_count: Positive = 3,  // times a marker must be seen; use 1 for assembled genomes
-  top: Positive = 10,       // markers to list for each variety
-  memory: Text = "2G",      // the most that the table may take; less means more passes
-} where files.size > 0, "give a sequence file for each variety"
+  top: Positive = 10,  // markers to list for each variety
+  memory: Text = "2G",  // the most that the table may take; less means more passes
+} where files.size + samples.size > 0, "give a sequence file for each variety"
 
 Options is cli.Cli {
   files as "FILE",
+  samples as "-s --sample NAME FILE",
   length as "-k --length",
   min_count as "-c --min-count",
   top as "-n --top",
@@ -38,6 +40,10 @@ fn parse_memory(text: Str) -> Size? {
 fn read_roster(options: Options) -> Roster {
   var varieties = Roster.new()
   for file in options.files { varieties.add_file(Source.new(file.path(), file.text())) }
+  for (name, file) in options.samples {
+    varieties.add_named(name, Source.new(file.path(), file.text()))
+  }
+
   varieties
 }
 

@@ -42,6 +42,20 @@ test "it lists each variety's markers, and names those that have none" with scen
   })
 }
 
+test "a variety's files are pooled, and no window runs from one into the next" with scenarios {
+  with_tool(() => {
+    write_file("1.fa", ">1\nGATTACC")
+    write_file("2.fa", ">2\nGGTAATC")
+    expect run_command("-k 5 -c 1 -s muru 1.fa -s wira wira.fasta -s muru 2.fa") == printed([
+      "# muru: 1 marker",
+      "muru\tGGTAA\t2",
+      "# wira: no markers (it has no string of its own)",
+    ])
+    expect run_command("yana.fa --sample yana ./yana.fa")
+      == refused(2, "./yana.fa is given twice for the variety yana")
+  })
+}
+
 test "one bad sample means no report" with scenarios {
   with_tool(() => {
     write_file("cut.fq", "@1\nACGT\n+\nII")
@@ -66,7 +80,7 @@ test "a wrong command line is refused" with scenarios {
     write_file("field/yana.fq", "")
     write_file("#2.fa", "")
     expect run_command("yana.fa field/yana.fq")
-      == refused(2, "two files would both be the variety yana")
+      == refused(2, "two files would both be the variety yana; name them with --sample")
     expect run_command("#2.fa") == refused(2, "\"#2\" can't be a variety's name")
   })
 }

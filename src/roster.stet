@@ -18,10 +18,24 @@ pub fn Roster.add_file(edit self, take source: Source) {
 
   // To pool a/reads.fq with b/reads.fq would pass off what they share as one variety's markers.
   if @names.has(name) {
-    fail Refused { message: "two files would both be the variety {name}" }
+    fail Refused { message: "two files would both be the variety {name}; name them with --sample" }
   }
 
   variety = @add_variety(name)
+  @samples.push(Sample { variety, source })
+}
+
+// Adds a file to the variety with this name, which may be new.
+pub fn Roster.add_named(edit self, name: Str, take source: Source) {
+  variety = if @names.find(name) is some(number) { Variety(number) } else { @add_variety(name) }
+
+  // Counting a file twice would double the support for its reading errors.
+  if @samples.any(
+    other => other.variety == variety and other.source.stat.is_same_file(source.stat)
+  ) {
+    fail Refused { message: "{source.name} is given twice for the variety {name}" }
+  }
+
   @samples.push(Sample { variety, source })
 }
 
