@@ -20,6 +20,7 @@ data Options {
   length: Length = 31,  // letters in a marker
   min_count: Positive = 3,  // times a marker must be seen; use 1 for assembled genomes
   top: Positive = 10,  // markers to list for each variety
+  all: Bool,  // list every marker, whatever --top says
   memory: Text = "2G",  // the most that the table may take; less means more passes
 } where files.size + samples.size > 0, "give a sequence file for each variety"
 
@@ -62,7 +63,8 @@ fn report_error(exit_code: u8, message: Str) -> u8 {
 
 fn main() -> u8 {
   options = cli.read<Options>("potato-markers") catch e { return cli.report(e) }
-  criteria = Criteria { min_count: options.min_count, top: options.top }
+  top = if options.all { Int.max_value() } else { options.top }
+  criteria = Criteria { min_count: options.min_count, top }
   memory = parse_memory(options.memory) else return report_error(
     2,
     "--memory has to be a size such as 500M or 8G, and at least 64 bytes",

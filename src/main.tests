@@ -42,6 +42,17 @@ test "it lists each variety's markers, and names those that have none" with scen
   })
 }
 
+test "--all lists more than the best ten" with scenarios {
+  with_tool(() => {
+    write_file("muru.fa", ">1\nAAAACCCAGATAGGACTTGC")
+    best = run_command("-k 8 -c 1 muru.fa").stdout.lines().map(line => Text(line))
+    all = run_command("-k 8 -c 1 --all muru.fa").stdout.lines().map(line => Text(line))
+    expect (best[0], best.size) == ("# muru: 13 markers, best 10 listed", 11)
+    expect (all[0], all.size) == ("# muru: 13 markers", 14)
+    expect all[1..11] == best[1..]
+  })
+}
+
 test "a variety's files are pooled, and no window runs from one into the next" with scenarios {
   with_tool(() => {
     write_file("1.fa", ">1\nGATTACC")
