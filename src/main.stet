@@ -62,6 +62,9 @@ fn report_error(exit_code: u8, message: Str) -> u8 {
 }
 
 fn main() -> u8 {
+  // Any sample can rule a marker out, so nothing is reported unless the whole search succeeded.
+  claim before io.with_stdout(_) { search.find_markers returned _ }
+
   options = cli.read<Options>("potato-markers") catch e { return cli.report(e) }
   top = if options.all { Int.max_value() } else { options.top }
   criteria = Criteria { min_count: options.min_count, top }
@@ -70,7 +73,6 @@ fn main() -> u8 {
     "--memory has to be a size such as 500M or 8G, and at least 64 bytes",
   )
 
-  // Nothing is printed until every sample has been read, since any of them can rule a marker out.
   (names, found) = {
     varieties = read_roster(options)
     (varieties.names, search.find_markers(varieties, options.length, criteria, memory))

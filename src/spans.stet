@@ -7,11 +7,17 @@ pub data Span { first: Hash, last: Hash } where first <= last
 
 pub const whole = Span { first: 0, last: Hash.max_value() }
 
-pub inline fn Span.has(self, hash: Hash) -> Bool { hash -% @first <= @last - @first }
+pub inline fn Span.has(self, hash: Hash) -> Bool {
+  claim result == (@first <= hash <= @last)
+
+  hash -% @first <= @last - @first
+}
 
 // Gives up the last eighth of the span, and leaves it to a later pass.
 pub fn Span.narrowed(self) -> Span {
   require @first < @last
+  claim result.first == @first and result.last < @last
+  claim never panics
 
   Span { first: @first, last: @last - (@last - @first).ceil_div(8) }
 }
@@ -19,6 +25,10 @@ pub fn Span.narrowed(self) -> Span {
 // Returns the span for the next pass, or none if this was the last. This span put `used` words in a
 // shard that holds `capacity`, and the next is sized to fill most of that.
 pub fn Span.following(self, used: Size, capacity: Size) -> Span? {
+  // No hash falls between two passes, or in both, and they don't stop short of the last one.
+  claim if result is some(next) { next.first == @last + 1 } else { @last == Hash.max_value() }
+  claim never panics
+
   first = try @last.checked_add(1)
   reach = @size() * capacity * 15 / (16 * max(used, 1))
   Span { first, last: Hash(min(first + reach, i128(whole.last))) }
