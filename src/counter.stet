@@ -3,7 +3,6 @@
 // The table is divided into shards by hash, and each batch of letters has two phases. First each
 // part of the batch sorts its windows by shard. Then each shard counts the windows that are its
 // own.
-import hint
 import ./dna { Length, Word }
 import ./hashing { hash, shard_of }
 import ./owners { Variety }
@@ -94,7 +93,6 @@ fn Outbox.fill(edit self, letters: [u8], length: Length, span: Span) {
 // Puts the windows that are in the span at the start of `block`, and returns how many there are.
 // Whether one is in it can't be predicted, so each is stored, and the next may overwrite it.
 fn gather(letters: [u8], length: Length, span: Span, edit block: [Word; block_size]) -> Int {
-  hint.no_inline()
   var size = 0
   dna.each_window(letters, length, word => {
     block[size] = word

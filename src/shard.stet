@@ -3,7 +3,6 @@
 //
 // A shard never grows. When it's full it narrows its span and forgets the words outside that, so
 // it always has every sighting of every word in its span.
-import hint
 import ./dna { Word }
 import ./hashing { Hash, hash, home_bucket }
 import ./owners { Owner, Variety }
@@ -18,7 +17,8 @@ const max_load_percent = 80
 const prefetch_distance = 64
 const max_group_size = 1 << 15
 
-// Five slots of 12 bytes, in the size of a cache line. The first `size` of them are in use.
+// Five slots of 12 bytes, in the size of a cache line. The first `size` of them are in use, and the
+// rest have a count of zero.
 type Bucket {
   words: [Word; bucket_slots] = [0; bucket_slots],
   counts: [u16; bucket_slots] = [0; bucket_slots],
@@ -126,16 +126,11 @@ fn Shard.try_probes(edit self, edit probes: List<Probe>, variety: Variety) {
     bucket.owners[slot] = owners.after_sighting(is_new, bucket.owners[slot], variety)
     bucket.size += u32(Int(is_new))
     added += Int(is_new)
-    if count == 0 { @carry(word) }
+    if count == 0 { @carries.increment(word) }
   }
 
   @size += added
   probes.truncate(kept)
-}
-
-fn Shard.carry(edit self, word: Word) {
-  hint.no_inline()
-  @carries.increment(word)
 }
 
 // Empties a bucket, and puts each of its words that's in the span back as near to home as it can.
