@@ -5,6 +5,8 @@
   leaves out most reading errors. An assembled genome has most strings once, so this is an option.
 - **Is a "sample" a file or a variety?** It's taken to be all the files of one variety. Their counts
   are added up, and a marker needn't be in each of them.
+- **Does `N` in another sample rule a marker out?** It's taken not to, since such windows are
+  skipped, though the letter that wasn't read might have matched.
 
 ## Rules that must always hold
 1. A marker that I'm given is in my variety, and in no other sample, on either strand. One sighting
@@ -15,3 +17,23 @@
 4. A marker's count is exact, and is at least the support that I asked for.
 5. Every variety is in the report, and it's said to have no markers only if it has none.
 6. If a file can't be read, is malformed or changes during the run, I get an error and no markers.
+
+## Other rules
+- A, C, G and T count in either case, and U is read as T. Every other letter is unknown.
+- Spaces and tabs in a sequence are ignored. Anything else that isn't a letter is refused, such as
+  an alignment's `-`, since skipping it could hide a string that the sample has.
+- Lines may end in LF, CR LF or CR, but an error's line number counts only LFs.
+- FASTQ's quality scores have to match the read's length, and are otherwise unused.
+- A file's format is told from its contents. An empty file is a sample with no strings.
+- Only regular files are read, and not pipes, since each pass reads them again.
+- A change to a file is noticed by its size, its modification time or its being replaced.
+- A plain FASTA file that was cut short can't be told from a whole one.
+- A variety is named after its file, without the folder, a final `.gz` and one extension. Two such
+  files with the same name are refused, and so is one file that's given twice for a variety.
+- A name can't be blank, start with `#` or have a control character.
+- Varieties are reported in the order given, with those that only `--sample` names last. There can
+  be 65,535 of them, as an owner has 16 bits.
+- A count is the number of windows, on both strands together. A window that's its own opposite
+  strand counts once. Markers with the same count are in alphabetical order.
+- `--memory` is in powers of 1,024, and is at least 64 bytes. If one pass isn't enough, a line on
+  standard error estimates how many it will take.
