@@ -25,10 +25,25 @@ fn code_table() -> [u8; 256] {
   by_letter
 }
 
+// Says the same as the table of codes, in a form that suits vectors.
+pub inline fn is_known(letter: u8) -> Bool {
+  upper = letter & 0xdf
+  (upper == 'A') | ((upper & 0xfb) == 'C') | ((upper & 0xfe) == 'T')
+}
+
+// Returns the bits that a word of this length uses.
+pub inline fn mask(length: Length) -> u64 { u64.max_value() >> (64 - 2 * length) }
+
+// Returns 32 packed letters in the other order.
+pub inline fn reversed(letters: u64) -> u64 {
+  bytes = letters.swap_bytes()
+  pairs = ((bytes >> 4) & 0x0f0f_0f0f_0f0f_0f0f) | ((bytes & 0x0f0f_0f0f_0f0f_0f0f) <<% 4)
+  ((pairs >> 2) & 0x3333_3333_3333_3333) | ((pairs & 0x3333_3333_3333_3333) <<% 2)
+}
+
 // Visits each window that has no unknown letter, in order. A window is given as whichever of its
 // two strands comes first in the alphabet, so it's the same word whichever strand was read.
 pub inline fn each_window(letters: [u8], length: Length, visit: fn(Word)) {
-  mask = u64.max_value() >> (64 - 2 * length)
   first_letter_shift = 2 * (length - 1)
   var forward: Word = 0, opposite: Word = 0, first_complete = length - 1
   for at, letter in letters {
@@ -39,7 +54,7 @@ pub inline fn each_window(letters: [u8], length: Length, visit: fn(Word)) {
     }
 
     // The opposite strand runs backward, and pairs A with T and C with G.
-    forward = ((forward <<% 2) | code) & mask
+    forward = ((forward <<% 2) | code) & mask(length)
     opposite = (opposite >> 2) | ((code ^ 3) <<% first_letter_shift)
     if at >= first_complete { visit(min(forward, opposite)) }
   }

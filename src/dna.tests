@@ -35,3 +35,8 @@ test "the windows are the model's, from either strand" (seed: u32, length: Lengt
   opposite = model.opposite_strand(letters.upper_ascii().replace("U", "T"))
   expect spelled_windows(opposite, length) == expected.reversed()
 }
+
+test "the known letters are those that have a code" {
+  byte = u8(each(0..256))
+  expect is_known(byte) == (code_of(byte) != unknown)
+}

@@ -1,0 +1,289 @@
+// Cuts letters into runs of windows that have the same key.
+//
+// It works on a block at a time. The block is divided into 16 stretches, and a vector slides a
+// window along all of them at once, with a stretch in each lane.
+import masks
+import ./dna { Length }
+import ./minimizers { Key, Rank, key_of, rank, seed_size, seeds_in_window }
+import ./owners { Variety }
+import ./runs { Run, RunSize }
+
+const lanes = 16
+const stretch = 256
+const block_windows = lanes * stretch
+
+// A block's last window reaches past the block, and letters are read 64 at a time.
+const block_letters = block_windows + 64
+const packed_bytes = block_letters / 4
+
+// A lane ranks the seeds of its stretch, and then those of the next stretch's first window.
+const steps = stretch + 32
+const row_count = steps + 32
+
+// A number for each stretch.
+type Row = [u32; lanes]
+
+// A bit for each window or letter of a block, with room to read a whole word at any of them.
+const bitmap_bytes = block_letters / 8 + 8
+type Bitmap = [u8; bitmap_bytes]
+
+type Position = u16 where it < block_windows
+
+pub type Cutter {
+  length: Length,
+  // They're in a list of their own so that each is a whole cache line.
+  rows: List<Row> where it.size == row_count = List.filled(row_count, [0; lanes]),
+  // The block's packed letters, followed by those of its opposite strand.
+  packed: [u8; 2 * packed_bytes + 16] = [0; 2 * packed_bytes + 16],
+  unknown: Bitmap = [0; bitmap_bytes],
+  wanted: Bitmap = [0; bitmap_bytes],
+  ends: Bitmap = [0; bitmap_bytes],  // the windows that are the last of a run
+  // These have an item for each run of the block. `starts` is first its window's position, and
+  // then its position in `packed`. `keys` is first its minimizer.
+  starts: [u16; block_windows + 8] = [0; block_windows + 8],
+  sizes: [RunSize; block_windows] = [0; block_windows],
+  keys: [Key; block_windows] = [0; block_windows],
+  lows: [u64; block_windows] = [0; block_windows],
+  highs: [u64; block_windows] = [0; block_windows],
+}
+
+pub fn Cutter.new(length: Length) -> Cutter { Cutter { length } }
+
+// Visits runs and their keys, some at a time. Between them they have each window in `letters` that
+// has no unknown letter, and whose key is from `first` to `last`.
+pub inline fn Cutter.cut(
+  edit self,
+  letters: [u8],
+  variety: Variety,
+  first: Key,
+  last: Key,
+  visit: fn(Run, Key),
+) {
+  require first <= last
+
+  for start in 0..letters.size - @length + 1 by block_windows {
+    block = letters[start..].first_items(block_letters)
+    if block.size == block_letters {
+      @pack(block)
+    } else {
+      var padded = [u8('N'); block_letters]
+      padded[..block.size].copy_from(block)
+      @pack(padded)
+    }
+
+    rank_seeds(@packed, @length, edit @rows)
+    find_minimizers(@length, edit @rows)
+    @mark_windows(first, last - first)
+    @spread_unknown()
+    count = @measure_runs(@find_starts())
+    @make_runs(count, variety)
+    for i in 0..count { visit(Run { low: @lows[i], high: @highs[i] }, @keys[i]) }
+  }
+}
+
+simd fn Cutter.pack(edit self, letters: [u8]) {
+  require letters.size == block_letters
+
+  for part in 0..block_letters / 64 {
+    at = 64 * part
+    @unknown.store_le64(8 * part, masks.bitmask_x64(k => not dna.is_known(letters[at + k])))
+
+    // Two bits of a letter give its code, and a product then moves four codes into its top byte.
+    var codes: Row = [0; lanes]
+    for k in 0..lanes {
+      four = letters.load_le32(at + 4 * k)
+      codes[k] = ((four >> 1) ^ (four >> 2)) & 0x0303_0303
+    }
+
+    (ahead, behind) = (lanes * part, 2 * packed_bytes - lanes * (part + 1))
+    for k in 0..lanes { @packed[ahead + k] = u8((codes[k] *% 0x0104_1040) >> 24) }
+    for k in 0..lanes {
+      @packed[behind + k] = u8(((codes[lanes - 1 - k] ^ 0x0303_0303) *% 0x4010_0401) >> 24)
+    }
+  }
+}
+
+// Row i gets the rank of each stretch's seed i.
+simd fn rank_seeds(packed: [u8], length: Length, edit rows: [Row]) {
+  require packed.size >= 2 * packed_bytes, rows.size == row_count
+
+  bits = 2 * seed_size(length)
+  mask = (u32(1) << bits) - 1
+  var letters: Row = [0; lanes]
+  for k in 0..lanes { letters[k] = packed.load_le32(k * stretch / 4) }
+  for word in 0..steps / 16 {
+    var next: Row = [0; lanes], early: Row = [0; lanes], late: Row = [0; lanes]
+    for k in 0..lanes { next[k] = packed.load_le32(k * stretch / 4 + 4 * word + 4) }
+
+    // These are the same 32 letters in the other order, with the first seed at the end of `early`.
+    for k in 0..lanes {
+      (first, second) = (reversed(letters[k]), reversed(next[k]))
+      (early[k], late[k]) = (first >> (32 - bits), (first <<% bits) | (second >> (32 - bits)))
+    }
+
+    for step in 0..16 {
+      for k in 0..lanes {
+        forward = (early[k] <<% (2 * step)) | (late[k] >> 1 >> (31 - 2 * step))
+        opposite = ~((letters[k] >> (2 * step)) | (next[k] <<% 1 <<% (31 - 2 * step)))
+        rows[16 * word + step][k] = rank(forward & mask, opposite & mask)
+      }
+    }
+
+    letters = next
+  }
+}
+
+// Returns 16 packed letters in the other order.
+inline fn reversed(letters: u32) -> u32 {
+  bytes = letters.swap_bytes()
+  pairs = ((bytes >> 4) & 0x0f0f_0f0f) | ((bytes & 0x0f0f_0f0f) <<% 4)
+  ((pairs >> 2) & 0x3333_3333) | ((pairs & 0x3333_3333) <<% 2)
+}
+
+// Row i gets the minimizer of each stretch's window i. The ranks are taken in groups as wide as a
+// window, so a window has the end of one group and the start of the next.
+simd fn find_minimizers(length: Length, edit rows: [Row]) {
+  require rows.size == row_count
+
+  width = seeds_in_window(length)
+  var at = 0
+  while at <= stretch {
+    var lowest: Row = [Rank.max_value(); lanes]
+    edit group = rows[at..][..width]
+    for i in reverse 0..width {
+      row = group[i]
+      for k in 0..lanes { lowest[k] = min(lowest[k], row[k]) }
+      group[i] = lowest
+    }
+
+    var ahead: Row = [Rank.max_value(); lanes]
+    for i in at..at + width {
+      var row = rows[i]
+      next = rows[i + width]
+      for k in 0..lanes { row[k] = min(ahead[k], row[k]) }
+      for k in 0..lanes { ahead[k] = min(ahead[k], next[k]) }
+      rows[i] = row
+    }
+
+    at += width
+  }
+}
+
+// Marks the windows whose key is at most `reach` past `first`, and those where a minimizer ends.
+simd fn Cutter.mark_windows(edit self, first: Key, reach: u32) {
+  for word in 0..stretch / 32 {
+    var wanted: Row = [0; lanes], ends: Row = [0; lanes]
+    for bit in 0..32 {
+      at = 32 * word + bit
+      for k in 0..lanes {
+        minimizer = @rows[at][k]
+        wanted[k] |= if key_of(minimizer) -% first <= reach { u32(1) << bit } else { 0 }
+        ends[k] |= if minimizer != @rows[at + 1][k] { u32(1) << bit } else { 0 }
+      }
+    }
+
+    for k in 0..lanes {
+      @wanted.store_le32(k * stretch / 8 + 4 * word, wanted[k])
+      @ends.store_le32(k * stretch / 8 + 4 * word, ends[k])
+    }
+  }
+}
+
+// Turns the mark for each unknown letter into marks for the windows that have it.
+simd fn Cutter.spread_unknown(edit self) {
+  var reach = 1
+  while reach < @length {
+    shift = min(reach, @length - reach)
+    before = @unknown
+    for at in 0..block_letters / 64 {
+      bits = before.load_le64(8 * at)
+      later = (bits >> shift) | (before.load_le64(8 * at + 8) <<% (64 - shift))
+      @unknown.store_le64(8 * at, bits | later)
+    }
+
+    reach += shift
+  }
+}
+
+// Lists where the wanted runs start, and returns how many there are.
+simd fn Cutter.find_starts(edit self) -> Int {
+  var count = 0, is_after_end: u64 = 1
+  for word in 0..block_windows / 64 {
+    skipped = @unknown.load_le64(8 * word)
+    before_skipped = (skipped >> 1) | (@unknown.load_le64(8 * word + 8) <<% 63)
+    ends = @ends.load_le64(8 * word) | skipped | before_skipped
+    @ends.store_le64(8 * word, ends)
+    var starts = ((ends <<% 1) | is_after_end) & ~skipped & @wanted.load_le64(8 * word)
+    is_after_end = ends >> 63
+
+    // How many there are can't be predicted, so it stores eight, and later ones overwrite the rest.
+    var at = count
+    count += starts.count_ones()
+    loop {
+      edit eight = @starts[at..at + 8]
+      for i in 0..8 {
+        eight[i] = u16(64 * word + starts.trailing_zeros())
+        starts &= starts -% 1
+      }
+
+      if starts == 0 { break }
+      at += 8
+    }
+  }
+
+  @ends[block_windows / 8 - 1] |= 0x80
+  count
+}
+
+// Finds each run's size and minimizer, and returns how many runs there are. Where a seed is
+// repeated, a minimizer can last for more windows than a run holds, and the rest become another.
+simd fn Cutter.measure_runs(edit self, start_count: Int) -> Int {
+  max_size = seeds_in_window(@length)
+  var count = start_count, i = 0
+  while i < count {
+    start = Int(Position(@starts[i]))
+    var size = (@ends.load_le64(start / 8) >> (start % 8)).trailing_zeros() + 1
+    if size > max_size {
+      size = max_size
+      @starts[count] = u16(start + size)
+      count += 1
+    }
+
+    @sizes[i] = RunSize(u8(size))
+    @keys[i] = @rows[start % stretch][start / stretch]
+    i += 1
+  }
+
+  count
+}
+
+// A run is taken from the strand that its minimizer names, so that it's the same whichever was
+// read.
+simd fn Cutter.make_runs(edit self, count: Int, variety: Variety) {
+  require 0 <= count <= block_windows
+
+  length = @length
+  last_start = u16(2 * block_letters - (length - 1))
+  for i in 0..count {
+    start = @starts[i]
+    @starts[i] = if @keys[i] & 1 == 0 { start } else { last_start -% start -% u16(@sizes[i]) }
+    @keys[i] = key_of(@keys[i])
+  }
+
+  for i in 0..count {
+    at = Int(@starts[i]) / 4
+    (@lows[i], @highs[i]) = (@packed.load_le64(at), @packed.load_le64(at + 8))
+  }
+
+  for group in 0..count.ceil_div(8) {
+    var lows = [u64(0); 8], highs = [u64(0); 8]
+    for k in 0..8 {
+      i = 8 * group + k
+      run = Run.sighting(@lows[i], @highs[i], Int(@starts[i] % 4), @sizes[i], length, variety)
+      (lows[k], highs[k]) = (run.low, run.high)
+    }
+
+    for k in 0..8 { @lows[8 * group + k] = lows[k] }
+    for k in 0..8 { @highs[8 * group + k] = highs[k] }
+  }
+}

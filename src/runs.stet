@@ -1,0 +1,55 @@
+// A run is a stretch of letters that holds several windows in a row, with a count and an owner that
+// apply to each of them. It takes 16 bytes, and usually stands for about ten windows.
+import ./dna { Length, Word }
+import ./owners { Owner, Variety }
+
+pub const max_letters = 50
+const size_shift = 2 * max_letters - 64
+const count_shift = size_shift + 5
+const owner_shift = count_shift + 7
+
+// The number of windows in a run.
+pub type RunSize = u8 where it < 32
+
+// The letters are packed at two bits apiece, from the lowest bits of `low` on into `high`, and any
+// bits left over are zero. Above them `high` has the size, the count and the owner.
+pub data Run { low: u64 = 0, high: u64 = 0 }
+
+// Returns one sighting of the `size` windows that come after the first `skipped` packed letters.
+pub inline fn Run.sighting(
+  low: u64,
+  high: u64,
+  skipped: Int,
+  size: RunSize,
+  length: Length,
+  variety: Variety,
+) -> Run {
+  require 0 <= skipped < 32
+
+  bits = 2 * (Int(size) + length - 1)
+  mask = ~(u64.max_value() <<% (bits % 64))
+  marks = (u64(size) << size_shift) | (1 << count_shift) | (u64(variety) << owner_shift)
+  Run {
+    low: letters_from(low, high, skipped) & if bits < 64 { mask } else { u64.max_value() },
+    high: ((high >> (2 * skipped)) & if bits < 64 { 0 } else { mask }) | marks,
+  }
+}
+
+// Returns the 32 letters that begin at letter `at`.
+inline fn letters_from(low: u64, high: u64, at: Int) -> u64 {
+  require 0 <= at < 32
+
+  (low >> (2 * at)) | (high <<% 1 <<% (63 - 2 * at))
+}
+
+pub inline fn Run.size(self) -> RunSize { u8((@high >> size_shift) & 31) }
+pub inline fn Run.count(self) -> Int { Int((@high >> count_shift) & 127) }
+pub inline fn Run.owner(self) -> Owner { u16(@high >> owner_shift) }
+
+// Returns a window as whichever of its strands comes first in the alphabet.
+pub fn Run.window(self, at: Int, length: Length) -> Word {
+  require 0 <= at < @size()
+
+  letters = letters_from(@low, @high, at)
+  min(dna.reversed(letters) >> (64 - 2 * length), ~letters & dna.mask(length))
+}
