@@ -6,7 +6,7 @@ fn windows(letters: [u8], length: Length, first: Key, last: Key) -> List<(Word, 
   var cutting = Cutter.new(length), found = List<(Word, Key)>()
   cutting.cut(letters, 7, first, last, (run, key) => {
     expect (run.count(), run.owner()) == (1, 7)
-    for at in 0..Int(run.size()) { found.push((run.window(at, length), key)) }
+    for word in run.windows(length)[..Int(run.size())] { found.push((word, key)) }
   })
 
   found.sorted()

@@ -15,6 +15,11 @@ pub inline fn after_sighting(is_new: Bool, owner: Owner, variety: Variety) -> Ow
   if is_new | (owner == variety) { variety } else { shared_mark }
 }
 
+// Returns a string's owner once two sets of its sightings have been put together.
+pub inline fn combined(one: Owner, other: Owner) -> Owner {
+  if one == other { one } else { shared_mark }
+}
+
 // What a slot records after a string has been seen in these varieties, in this order.
 spec fn recorded_owner(sightings: [Variety]) -> Owner {
   latest = sightings.last() else return 0

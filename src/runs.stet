@@ -4,6 +4,7 @@ import ./dna { Length, Word }
 import ./owners { Owner, Variety }
 
 pub const max_letters = 50
+pub const max_windows = 20
 const size_shift = 2 * max_letters - 64
 const count_shift = size_shift + 5
 const owner_shift = count_shift + 7
@@ -46,10 +47,34 @@ pub inline fn Run.size(self) -> RunSize { u8((@high >> size_shift) & 31) }
 pub inline fn Run.count(self) -> Int { Int((@high >> count_shift) & 127) }
 pub inline fn Run.owner(self) -> Owner { u16(@high >> owner_shift) }
 
-// Returns a window as whichever of its strands comes first in the alphabet.
-pub fn Run.window(self, at: Int, length: Length) -> Word {
-  require 0 <= at < @size()
+// A run's count has seven bits, and this has the rest, by the run's letters. Few runs are that
+// common in one variety alone, so this keeps counts exact without making every run wider.
+pub type Carries = Map<Run, Int>
 
-  letters = letters_from(@low, @high, at)
-  min(dna.reversed(letters) >> (64 - 2 * length), ~letters & dna.mask(length))
+// A run with a lower count than this has no carry.
+const carry_mark = 64
+
+pub inline fn Run.total_count(self, carries: Carries) -> Int {
+  if @count() < carry_mark { @count() } else { @count() + (carries.get(@letters()) else 0) }
+}
+
+// Returns the run without its count and owner.
+pub inline fn Run.letters(self) -> Run { Run { low: @low, high: @high & ((1 << count_shift) - 1) } }
+
+// Returns each window as whichever of its strands comes first in the alphabet. The items past the
+// run's size mean nothing.
+pub inline fn Run.windows(self, length: Length) -> [Word; 24] {
+  // These are the letters in the other order, with the first window at the end of `early`.
+  spare = 64 - 2 * length
+  (first, second) = (dna.reversed(@low), dna.reversed(@high))
+  (early, late) = (first >> spare, (first <<% 1 <<% (63 - spare)) | (second >> spare))
+
+  mask = dna.mask(length)
+  var words = [Word(0); 24]
+  for k in 0..24 {
+    forward = (early <<% (2 * k)) | (late >> 1 >> (63 - 2 * k))
+    words[k] = min(forward & mask, ~letters_from(@low, @high, k) & mask)
+  }
+
+  words
 }

@@ -1,0 +1,70 @@
+import random
+import ./cutter { Cutter }
+import ./minimizers { Key }
+import ./model
+import ./owners { Variety }
+
+fn runs_of(samples: [(Text, Variety)], length: Length) -> List<Run> {
+  var cutting = Cutter.new(length), found = List<Run>()
+  for (letters, variety) in samples {
+    cutting.cut(letters, variety, 0, Key.max_value(), (run, _) => found.push(run))
+  }
+
+  found
+}
+
+fn unshared(edit counts: Table, samples: [(Text, Variety)]) -> List<(Text, Owner, Int)> {
+  length = counts.length
+  var found = List<(Text, Owner, Int)>()
+  counts.count(runs_of(samples, length), Map(), slots => {
+    for slot in slots {
+      if slot.owner() == owners.shared_mark { continue }
+      found.push((dna.spell(slot.word, length), slot.owner(), slot.count()))
+    }
+  })
+
+  found.sorted()
+}
+
+// Works out the same from a list of every sighting.
+fn plain_unshared(samples: [(Text, Variety)], length: Length) -> List<(Text, Owner, Int)> {
+  var sightings = Map<Text, List<Variety>>(), found = List<(Text, Owner, Int)>()
+  for (letters, variety) in samples {
+    for window in model.windows(letters, length) {
+      sightings.get_or_insert(window, []).push(variety)
+    }
+  }
+
+  for window, seen in sightings {
+    if seen.all(variety => variety == seen[0]) { found.push((window, seen[0], seen.size)) }
+  }
+
+  found.sorted()
+}
+
+test "a word is shared for good once a second variety has it" {
+  var counts = Table.new(3, min_capacity)
+  expect unshared(edit counts, [("AAA>CAC>CAC", 0), ("GTG>GAA", 65_534), ("CAC>TTT", 0)])
+    == [("AAA", 0, 2), ("GAA", 65_534, 1)]
+}
+
+test "a count is exact past 16 bits" {
+  count = each(65_535, 65_536, 131_073)
+  var counts = Table.new(31, 1000)
+  expect unshared(edit counts, [("T".repeat(count + 30), 1)]) == [("A".repeat(31), 1, count)]
+}
+
+test "it counts every word, however often it has been full" (seed: u32, length: Length) {
+  var rng = random.new(seed), genome = ""
+  for _ in 0..300 { genome.push("ACGT"[rng.below(4)]) }
+
+  var counts = Table.new(length, rng.between(min_capacity, 400))
+  for _ in 0..2 {
+    samples = List.filled_by(6, _ => {
+      (Text(genome[rng.below(200)..][..rng.below(100)]), Variety(u16(rng.below(9) / 6)))
+    })
+
+    expect unshared(edit counts, samples) == plain_unshared(samples, length)
+    expect counts.slots.size <= counts.capacity
+  }
+}
