@@ -4,11 +4,10 @@
 // window along all of them at once, with a stretch in each lane.
 import masks
 import ./dna { Length }
-import ./minimizers { Key, Rank, key_of, rank, seed_size, seeds_in_window }
+import ./minimizers { Key, Rank, Row, each_rank, key_of, lanes, seeds_in_window }
 import ./owners { Variety }
 import ./runs { Run, RunSize }
 
-const lanes = 16
 const stretch = 256
 const block_windows = lanes * stretch
 
@@ -19,9 +18,6 @@ const packed_bytes = block_letters / 4
 // A lane ranks the seeds of its stretch, and then those of the next stretch's first window.
 const steps = stretch + 32
 const row_count = steps + 32
-
-// A number for each stretch.
-type Row = [u32; lanes]
 
 // A bit for each window or letter of a block, with room to read a whole word at any of them.
 const bitmap_bytes = block_letters / 8 + 8
@@ -107,37 +103,14 @@ simd fn Cutter.pack(edit self, letters: [u8]) {
 simd fn rank_seeds(packed: [u8], length: Length, edit rows: [Row]) {
   require packed.size >= 2 * packed_bytes, rows.size == row_count
 
-  bits = 2 * seed_size(length)
-  mask = (u32(1) << bits) - 1
   var letters: Row = [0; lanes]
   for k in 0..lanes { letters[k] = packed.load_le32(k * stretch / 4) }
   for word in 0..steps / 16 {
-    var next: Row = [0; lanes], early: Row = [0; lanes], late: Row = [0; lanes]
+    var next: Row = [0; lanes]
     for k in 0..lanes { next[k] = packed.load_le32(k * stretch / 4 + 4 * word + 4) }
-
-    // These are the same 32 letters in the other order, with the first seed at the end of `early`.
-    for k in 0..lanes {
-      (first, second) = (reversed(letters[k]), reversed(next[k]))
-      (early[k], late[k]) = (first >> (32 - bits), (first <<% bits) | (second >> (32 - bits)))
-    }
-
-    for step in 0..16 {
-      for k in 0..lanes {
-        forward = (early[k] <<% (2 * step)) | (late[k] >> 1 >> (31 - 2 * step))
-        opposite = ~((letters[k] >> (2 * step)) | (next[k] <<% 1 <<% (31 - 2 * step)))
-        rows[16 * word + step][k] = rank(forward & mask, opposite & mask)
-      }
-    }
-
+    each_rank(letters, next, length, (seed, ranks) => { rows[16 * word + seed] = ranks })
     letters = next
   }
-}
-
-// Returns 16 packed letters in the other order.
-inline fn reversed(letters: u32) -> u32 {
-  bytes = letters.swap_bytes()
-  pairs = ((bytes >> 4) & 0x0f0f_0f0f) | ((bytes & 0x0f0f_0f0f) <<% 4)
-  ((pairs >> 2) & 0x3333_3333) | ((pairs & 0x3333_3333) <<% 2)
 }
 
 // Row i gets the minimizer of each stretch's window i. The ranks are taken in groups as wide as a

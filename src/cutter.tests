@@ -17,8 +17,8 @@ fn plain_windows(letters: [u8], length: Length) -> List<(Word, Key)> {
   var found = List<(Word, Key)>()
   dna.each_window(letters, length, word => {
     var lowest = Rank.max_value()
-    dna.each_window(dna.spell(word, length), seed_size(length), seed => {
-      lowest = min(lowest, rank(u32(seed), u32.max_value()))
+    dna.each_window(dna.spell(word, length), minimizers.seed_size(length), seed => {
+      lowest = min(lowest, minimizers.rank(u32(seed), u32.max_value()))
     })
 
     found.push((word, key_of(lowest)))
@@ -70,4 +70,15 @@ test "the other strand gives the same runs" {
   cutting.cut(opposite, 0, 0, Key.max_value(), (run, _) => found[1].push(run))
   expect found[0] == found[1].reversed()
   expect found[0].size < letters.size / 8
+}
+
+test "a run's key can be found again from its letters" (seed: u32, length: Length) {
+  var cutting = Cutter.new(length), found = List<Run>(), keys = List<Key>(), again: List<Key> = [9]
+  cutting.cut(any_letters(seed, 400), 65_534, 0, Key.max_value(), (run, key) => {
+    found.push(run)
+    keys.push(key)
+  })
+
+  minimizers.find_keys(found, length, edit again)
+  expect again == keys
 }

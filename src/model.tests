@@ -29,6 +29,20 @@ pub fn windows(sequence: Str, length: Int) -> List<Text> {
   found
 }
 
+// Returns each window that only one owner's letters have, with that owner and its count, in order.
+pub fn unshared(samples: [(Text, u16)], length: Int) -> List<(Text, u16, Int)> {
+  var sightings = Map<Text, List<u16>>(), found = List<(Text, u16, Int)>()
+  for (letters, owner) in samples {
+    for window in windows(letters, length) { sightings.get_or_insert(window, []).push(owner) }
+  }
+
+  for window, seen in sightings {
+    if seen.all(owner => owner == seen[0]) { found.push((window, seen[0], seen.size)) }
+  }
+
+  found.sorted()
+}
+
 pub data Variety { name: Text, sequences: List<Text> }
 
 fn all_windows(variety: Variety, length: Int) -> List<Text> {

@@ -1,10 +1,14 @@
 // A run is a stretch of letters that holds several windows in a row, with a count and an owner that
 // apply to each of them. It takes 16 bytes, and usually stands for about ten windows.
+import hint
 import ./dna { Length, Word }
 import ./owners { Owner, Variety }
 
 pub const max_letters = 50
 pub const max_windows = 20
+pub const run_bytes = 16
+
+const max_count = 127
 const size_shift = 2 * max_letters - 64
 const count_shift = size_shift + 5
 const owner_shift = count_shift + 7
@@ -44,7 +48,7 @@ inline fn letters_from(low: u64, high: u64, at: Int) -> u64 {
 }
 
 pub inline fn Run.size(self) -> RunSize { u8((@high >> size_shift) & 31) }
-pub inline fn Run.count(self) -> Int { Int((@high >> count_shift) & 127) }
+pub inline fn Run.count(self) -> Int { Int((@high >> count_shift) & max_count) }
 pub inline fn Run.owner(self) -> Owner { u16(@high >> owner_shift) }
 
 // A run's count has seven bits, and this has the rest, by the run's letters. Few runs are that
@@ -60,6 +64,32 @@ pub inline fn Run.total_count(self, carries: Carries) -> Int {
 
 // Returns the run without its count and owner.
 pub inline fn Run.letters(self) -> Run { Run { low: @low, high: @high & ((1 << count_shift) - 1) } }
+
+// If the other run has the same letters, moves its sightings into this one, leaves it empty and
+// returns true. Which of those happens can't be predicted, so it doesn't branch on that.
+pub inline fn Run.absorb(edit self, edit other: Run, edit carries: Carries) -> Bool {
+  letters = @letters()
+  is_equal = (letters.low ^ other.low) | (letters.high ^ other.letters().high) == 0
+  owner = owners.combined(@owner(), other.owner())
+
+  // A shared run's count is never needed.
+  var count = if owner == owners.shared_mark { 1 } else { @count() + other.count() }
+  if count > max_count {
+    hint.cold_path()
+    if is_equal { carries.get_or_insert(letters, 0) += count - carry_mark }
+    count = carry_mark
+  }
+
+  sum = letters.high | (u64(count) << count_shift) | (u64(owner) << owner_shift)
+  @high = if is_equal { sum } else { @high }
+  other.high = if is_equal { 0 } else { other.high }
+  is_equal
+}
+
+// Mixes the run's letters with an odd number. Only the top bits of the result are well mixed.
+pub inline fn Run.hash(self, odd: u64) -> u64 {
+  (@low ^ (@letters().high *% odd).rotate_left(32)) *% odd
+}
 
 // Returns each window as whichever of its strands comes first in the alphabet. The items past the
 // run's size mean nothing.

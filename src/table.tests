@@ -4,16 +4,16 @@ import ./minimizers { Key }
 import ./model
 import ./owners { Variety }
 
-fn runs_of(samples: [(Text, Variety)], length: Length) -> List<Run> {
+fn runs_of(samples: [(Text, u16)], length: Length) -> List<Run> {
   var cutting = Cutter.new(length), found = List<Run>()
   for (letters, variety) in samples {
-    cutting.cut(letters, variety, 0, Key.max_value(), (run, _) => found.push(run))
+    cutting.cut(letters, Variety(variety), 0, Key.max_value(), (run, _) => found.push(run))
   }
 
   found
 }
 
-fn unshared(edit counts: Table, samples: [(Text, Variety)]) -> List<(Text, Owner, Int)> {
+fn unshared(edit counts: Table, samples: [(Text, u16)]) -> List<(Text, Owner, Int)> {
   length = counts.length
   var found = List<(Text, Owner, Int)>()
   counts.count(runs_of(samples, length), Map(), slots => {
@@ -22,22 +22,6 @@ fn unshared(edit counts: Table, samples: [(Text, Variety)]) -> List<(Text, Owner
       found.push((dna.spell(slot.word, length), slot.owner(), slot.count()))
     }
   })
-
-  found.sorted()
-}
-
-// Works out the same from a list of every sighting.
-fn plain_unshared(samples: [(Text, Variety)], length: Length) -> List<(Text, Owner, Int)> {
-  var sightings = Map<Text, List<Variety>>(), found = List<(Text, Owner, Int)>()
-  for (letters, variety) in samples {
-    for window in model.windows(letters, length) {
-      sightings.get_or_insert(window, []).push(variety)
-    }
-  }
-
-  for window, seen in sightings {
-    if seen.all(variety => variety == seen[0]) { found.push((window, seen[0], seen.size)) }
-  }
 
   found.sorted()
 }
@@ -61,10 +45,10 @@ test "it counts every word, however often it has been full" (seed: u32, length: 
   var counts = Table.new(length, rng.between(min_capacity, 400))
   for _ in 0..2 {
     samples = List.filled_by(6, _ => {
-      (Text(genome[rng.below(200)..][..rng.below(100)]), Variety(u16(rng.below(9) / 6)))
+      (Text(genome[rng.below(200)..][..rng.below(100)]), u16(rng.below(9) / 6))
     })
 
-    expect unshared(edit counts, samples) == plain_unshared(samples, length)
+    expect unshared(edit counts, samples) == model.unshared(samples, length)
     expect counts.slots.size <= counts.capacity
   }
 }

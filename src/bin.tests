@@ -1,0 +1,67 @@
+import random
+import ./cutter { Cutter }
+import ./model
+import ./owners { Owner, Variety }
+
+fn Bin.add(edit self, letters: Str, variety: Variety, length: Length) {
+  var cutting = Cutter.new(length), found = List<Run>()
+  cutting.cut(letters, variety, 0, Key.max_value(), (run, _) => found.push(run))
+  @receive(found.chunks(page_runs).map(page => page.list()))
+}
+
+fn Bin.unshared(self, length: Length) -> List<(Text, Owner, Int)> {
+  var scratch = Scratch.new(length), counts = Table.new(length, 10_000)
+  var found = List<(Text, Owner, Int)>()
+  @count(edit scratch, edit counts, slots => {
+    for slot in slots {
+      if slot.owner() == owners.shared_mark { continue }
+      found.push((dna.spell(slot.word, length), slot.owner(), slot.count()))
+    }
+  })
+
+  found.sorted()
+}
+
+test "merging leaves one of each run, and the same counts" (seed: u32, length: Length) {
+  var rng = random.new(seed), genome = "", bin = Bin.new(), scratch = Scratch.new(length)
+  for _ in 0..500 { genome.push("ACGT"[rng.below(4)]) }
+
+  var samples = List<(Text, u16)>()
+  for _ in 0..12 {
+    piece: Text = genome[50 * rng.below(6)..][..50 * rng.below(5)]
+    letters = if rng.below(2) == 0 { piece } else { model.opposite_strand(piece) }
+    variety = u16(rng.below(9) / 7)
+    samples.push((letters, variety))
+    bin.add(letters, Variety(variety), length)
+    if rng.below(3) == 0 { bin.merge(edit scratch) }
+  }
+
+  bin.merge(edit scratch)
+  stored = bin.pages.flatten()
+  expect Set.of(stored.map(run => run.letters())).size == stored.size
+  expect bin.unshared(length) == model.unshared(samples, length)
+}
+
+test "a run's count is exact past seven bits, however it's added up" {
+  (count, times) = (each(63, 64, 127, 128, 129, 1000), each(1, 3))
+  var bin = Bin.new(), scratch = Scratch.new(4)
+  for _ in 0..times {
+    bin.add("AAAA>".repeat(count) + "CCCC", 1, 4)
+    bin.merge(edit scratch)
+  }
+
+  expect bin.unshared(4) == [("AAAA", 1, count * times), ("CCCC", 1, times)]
+  expect bin.size() <= 2 + runs_per_carry
+}
+
+test "a large count stays with its run, and is forgotten with it" {
+  var bin = Bin.new(), scratch = Scratch.new(4)
+  bin.add("AAAA>CCCC>".repeat(300), 0, 4)
+  bin.merge(edit scratch)
+  bin.retain(edit scratch, (run, _) => run.windows(4)[0] == 0)
+  expect bin.unshared(4) == [("AAAA", 0, 300)]
+
+  bin.add("CCCC>".repeat(100), 1, 4)
+  bin.merge(edit scratch)
+  expect bin.unshared(4) == [("AAAA", 0, 300), ("CCCC", 1, 100)]
+}
