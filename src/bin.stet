@@ -40,6 +40,16 @@ pub fn Bin.size(self) -> Int {
 
 pub fn Bin.receive(edit self, take pages: List<Page>) { @pages.append(pages) }
 
+// Returns one run in every `spacing`, from a bin that's been merged.
+pub fn Bin.sample(self, spacing: Size) -> List<Run> {
+  var sample = List<Run>()
+  for at in 0..@pages.sum(page => page.size) by spacing {
+    sample.push(@pages[at / page_runs][at % page_runs])
+  }
+
+  sample
+}
+
 // Merges the runs that have the same letters.
 pub fn Bin.merge(edit self, edit scratch: Scratch) {
   @load(edit scratch.list)

@@ -1,103 +1,151 @@
-// The hash table of all windows, which is filled on every core without a lock.
+// Holds all that a pass has read, within the memory that it's allowed, on every core without a
+// lock.
 //
-// The table is divided into shards by hash, and each batch of letters has two phases. First each
-// part of the batch sorts its windows by shard. Then each shard counts the windows that are its
-// own.
-import ./dna { Length, Word }
-import ./hashing { hash, shard_of }
-import ./owners { Variety }
-import ./shard { Shard, bucket_bytes }
+// A pass goes in rounds. First each thread cuts letters into an outbox of its own. Then the
+// outboxes are emptied into the bins, and each bin merges its equal runs. If they still take too
+// much room, the pass narrows its span and forgets the runs outside that, so it always has every
+// sighting of every word in its span.
+import parallel
+import ./bin { Bin, Scratch, page_runs }
+import ./dna { Length }
+import ./minimizers
+import ./outbox { Outbox }
+import ./places { Place, has_only_whole_keys, has_whole_key, key_at, place_of }
+import ./runs { run_bytes }
 import ./spans { Span }
+import ./table { Slot, Table }
 
-const max_shards = 64
-const part_count = 16
-const block_size = 2048
+pub const min_bytes = 4 * run_bytes
 
-// Small shards would fill unevenly, so a small table has fewer.
-const min_shard_buckets = 256
+const max_bins = 2048
 
-// `by_shard[i]` has the windows of one part of a batch that belong to shard i.
-type Outbox { by_shard: List<List<Word>> }
+// A bin has a partly filled page for each thread, and one of its own. Those take at most one part
+// in this many of the memory.
+const spare_share = 24
 
-pub type Counter { length: Length, pub readonly shards: List<Shard>, outboxes: List<Outbox> }
-  where shards.size > 0
+// Merging reads every run that's held, so a round brings at least this many if there's room.
+const min_round_runs = 4 << 20
 
-// Returns an empty table that takes at most `max_bytes`, and is ready for the first pass.
-pub fn Counter.new(length: Length, max_bytes: Size) -> Counter {
-  require max_bytes >= bucket_bytes
+// The bins are shared out among the threads in this many parts.
+const part_count = 32
 
-  bucket_count = max_bytes / bucket_bytes
-  var shard_count = max_shards
-  while shard_count > 1 and bucket_count / shard_count < min_shard_buckets { shard_count /= 2 }
-  Counter {
-    length,
-    shards: List.filled_by(shard_count, _ => Shard.new(bucket_count / shard_count)),
-    outboxes: List.filled(part_count, Outbox { by_shard: List.filled(shard_count, List<Word>()) }),
-  }
+// The most runs that are looked at to choose where a span should end.
+const max_sampled_runs = 1 << 15
+
+const min_table_slots = 1 << 16
+
+pub type Counter {
+  length: Length,
+  capacity: Size where it > 0,  // in runs
+  bins: List<Bin> where it.size > 0,
+  pub readonly span: Span = spans.whole,
+  pub readonly size: Size = 0,
+}
+
+// Returns an empty counter that takes at most `max_bytes`, and is ready for the first pass.
+pub fn Counter.new(length: Length, max_bytes: Size, thread_count: Size) -> Counter {
+  require max_bytes >= min_bytes
+
+  max_runs = max_bytes / run_bytes
+  spare = max_runs / spare_share
+  bin_count = (spare / (page_runs * (thread_count + 1))).clamp(1, max_bins)
+  Counter { length, capacity: max_runs - spare, bins: List.filled(bin_count, Bin.new()) }
 }
 
 pub fn Counter.begin_pass(edit self, span: Span) {
-  @shards.parallel_each((_, edit own) => own.reset(span))
+  @bins.parallel_each((_, edit own) => { own = Bin.new() })
+  @span = span
+  @size = 0
 }
 
-// Leaves just the words that this pass has counted in full. Returns the span for the next pass, or
-// none if this was the last.
-pub fn Counter.end_pass(edit self) -> Span? {
-  span = @span()
-  @shards.parallel_each((_, edit own) => own.narrow_to(span.last))
+pub fn Counter.new_outbox(self) -> Outbox { Outbox.new(@length, @span, @bins.size) }
 
-  var fullest: Size = 0
-  for own in @shards { fullest = max(fullest, own.size) }
-  span.following(fullest, @shards[0].capacity())
-}
+// Returns how many runs the next round should bring.
+pub fn Counter.room(self) -> Size { (@capacity - @size).clamp(1, max(@size, min_round_runs)) }
 
-// Returns the hashes that every shard still has room for.
-fn Counter.span(self) -> Span {
-  var narrowest = @shards[0].span
-  for own in @shards {
-    if own.span.last < narrowest.last { narrowest = own.span }
+// Takes in a round's runs.
+pub fn Counter.merge(edit self, take outboxes: List<Outbox>) {
+  for edit outbox in outboxes {
+    for number, edit own in @bins { own.receive(outbox.take_pages(number)) }
   }
 
-  narrowest
+  @edit_bins((edit own, edit scratch) => own.merge(edit scratch))
 }
 
-// Counts each window that lies wholly inside `letters`, if it belongs to this pass.
-pub fn Counter.add(edit self, letters: [u8], variety: Variety) {
-  span = @span()
+// Narrows the span until it holds at most `max_size` runs. Returns false if that cut through a key
+// whose runs were whole, in which case it's left empty, and the pass has to begin again.
+pub fn Counter.narrow(edit self, max_size: Size) -> Bool {
+  while @size > max_size {
+    sample = @sample_places()
+    last = places.choose_cut(sample, sample.size * max_size / @size) else break
+    narrower = Span { first: @span.first, last }
+    if has_whole_key(@span, key_at(last)) and not has_whole_key(narrower, key_at(last)) {
+      @begin_pass(narrower)
+      return false
+    }
 
-  // A part has the windows that start in it, so it reads a little way into the next.
-  part_size = letters.size.ceil_div(part_count)
-  @outboxes.parallel_each((part, edit outbox) => {
-    start = min(part * part_size, letters.size)
-    outbox.fill(letters[start..].first_items(part_size + @length - 1), @length, span)
-  })
-
-  @shards.parallel_each((number, edit own) => {
-    // A shard is quicker with one long list than with many short ones.
-    var words = List<Word>()
-    words.reserve(@outboxes.sum(outbox => outbox.by_shard[number].size))
-    for outbox in @outboxes { words.extend(outbox.by_shard[number]) }
-    own.add_all(words, variety)
-  })
-}
-
-fn Outbox.fill(edit self, letters: [u8], length: Length, span: Span) {
-  for edit words in @by_shard { words.clear() }
-  var block = [Word(0); block_size]
-  for start in 0..letters.size by block_size {
-    size = gather(letters[start..].first_items(block_size + length - 1), length, span, edit block)
-    for word in block[..size] { @by_shard[shard_of(hash(word), @by_shard.size)].push(word) }
+    @span = narrower
+    length = @length
+    @edit_bins((edit own, edit scratch) => own.retain(edit scratch, (run, key) => {
+      if key == key_at(last) {
+        place_of(key, run.windows(length)[0]) <= last
+      } else {
+        key < key_at(last)
+      }
+    }))
   }
+
+  true
 }
 
-// Puts the windows that are in the span at the start of `block`, and returns how many there are.
-// Whether one is in it can't be predicted, so each is stored, and the next may overwrite it.
-fn gather(letters: [u8], length: Length, span: Span, edit block: [Word; block_size]) -> Int {
-  var size = 0
-  dna.each_window(letters, length, word => {
-    block[size] = word
-    size += Int(span.has(hash(word)))
+// Returns the span for the next pass, or none if this was the last.
+pub fn Counter.next_span(self) -> Span? {
+  next = try @span.following(@size, @limit())
+
+  // Part of one key says nothing about how many runs the others have.
+  last = if has_only_whole_keys(@span) {
+    places.end_of(key_at(next.last))
+  } else {
+    spans.whole.last
+  }
+
+  Span { first: next.first, last }
+}
+
+// A pass that holds more than this has too little room left for a round.
+pub fn Counter.limit(self) -> Size { @capacity - @capacity / 8 }
+
+// Counts the pass's words in tables, and folds their slots into one total.
+pub fn Counter.count<T: Owned + Copy>(
+  self,
+  nothing: T,
+  add: pure fn(edit T, [Slot]),
+  join: pure fn(edit T, take T),
+) -> T {
+  part_size = @bins.size.ceil_div(part_count)
+  table_slots = max(@capacity / (4 * part_count), min_table_slots)
+  parallel.fold(@bins.size.ceil_div(part_size), part_count, nothing, (edit total, part) => {
+    var scratch = Scratch.new(@length), counts = Table.new(@length, table_slots)
+    for own in @bins.chunk_up_to(part, part_size) {
+      own.count(edit scratch, edit counts, slots => add(edit total, slots))
+    }
+  }, join)
+}
+
+fn Counter.edit_bins(edit self, change: pure fn(edit Bin, edit Scratch)) {
+  length = @length
+  @bins.parallel_chunks(@bins.size.ceil_div(part_count), (_, edit part) => {
+    var scratch = Scratch.new(length)
+    for edit own in part { change(edit own, edit scratch) }
   })
 
-  size
+  @size = @bins.sum(own => own.size())
+}
+
+// Returns the places of some of the runs, in order.
+fn Counter.sample_places(self) -> List<Place> {
+  spacing = @size.ceil_div(max_sampled_runs)
+  var sample = @bins.flat_map(own => own.sample(spacing)), keys = List<minimizers.Key>()
+  minimizers.find_keys(sample, @length, edit keys)
+  List.filled_by(sample.size, i => place_of(keys[i], sample[i].windows(@length)[0])).sorted()
 }

@@ -1,71 +1,101 @@
 import random
 import ./model
+import ./owners { Owner, Variety }
 
-fn unshared(counter: Counter) -> Map<Text, (Variety, Int)> {
-  var found = Map<Text, (Variety, Int)>()
-  for part in counter.shards {
-    part.each_unshared((word, variety, count) => {
-      found[dna.spell(word, counter.length)] = (variety, count)
-    })
+fn unshared(counter: Counter) -> List<(Text, Owner, Int)> {
+  found = counter.count(
+    List<(Text, Owner, Int)>(),
+    (edit own, slots) => {
+      for slot in slots {
+        if slot.owner() == owners.shared_mark { continue }
+        own.push((dna.spell(slot.word, counter.length), slot.owner(), slot.count()))
+      }
+    },
+    (edit own, take later) => own.append(later),
+  )
+
+  found.sorted()
+}
+
+// Reads each sample in a round of its own. Returns false if the pass has to begin again.
+fn Counter.read(edit self, samples: [(Text, u16)]) -> Bool {
+  for (letters, variety) in samples {
+    var outbox = @new_outbox()
+    _ = outbox.add(letters, Variety(variety))
+    @merge([outbox])
+    if not @narrow(@limit()) { return false }
+    expect @size <= @limit()
   }
 
-  found
+  true
+}
+
+// Returns what all the passes found, and how many times the samples were read.
+fn Counter.read_in_passes(edit self, samples: [(Text, u16)]) -> (List<(Text, Owner, Int)>, Int) {
+  var found = List<(Text, Owner, Int)>(), passes = 0
+  loop {
+    passes += 1
+    if not @read(samples) { continue }
+    found.append(unshared(self))
+    span = @next_span() else return (found.sorted(), passes)
+    @begin_pass(span)
+  }
+}
+
+fn any_letters(edit rng: random.Rng, size: Int) -> Text {
+  var letters = ""
+  for _ in 0..size { letters.push("ACGT"[rng.below(4)]) }
+  letters
 }
 
 test "a window on the other strand is the same string" {
-  var counter = Counter.new(4, 1024)
-  counter.add("AAACC", 0)
-  counter.add("GTTT>GGGG>CCCC", 1)
-  expect unshared(counter) == Map.of_pairs([("AACC", (0, 1)), ("CCCC", (1, 2))])
+  var counter = Counter.new(4, 1024, 1)
+  expect counter.read([("AAACC", 0), ("GTTT>GGGG>CCCC", 1)])
+  expect unshared(counter) == [("AACC", 0, 1), ("CCCC", 1, 2)]
 }
 
-test "each window is counted once, wherever the parts meet" (seed: u32, length: Length, size: u8) {
-  var rng = random.new(seed), letters = ""
-  for _ in 0..size { letters.push("ACGT"[rng.below(4)]) }
-
-  var counter = Counter.new(length, 64 * 1024), expected = Map<Text, (Variety, Int)>()
-  counter.add(letters, 3)
-  for window in model.windows(letters, length) { expected.get_or_insert(window, (3, 0)).1 += 1 }
-  expect unshared(counter) == expected
+test "each window is counted once, however often the span narrows" (seed: u32, length: Length) {
+  var rng = random.new(seed), counter = Counter.new(length, rng.between(256, 2000), 1)
+  genome = any_letters(edit rng, 200)
+  samples = List.filled_by(4, _ => (Text(genome[rng.below(100)..][..100]), u16(rng.below(2))))
+  expect counter.read_in_passes(samples).0 == model.unshared(samples, length)
 }
 
-test "the table is no larger than it's allowed to be" {
-  max_bytes = each(64, 127, 1000, 40_000, 3_000_000)
-  slots = Counter.new(31, max_bytes).shards.sum(part => part.capacity())
-  expect max_bytes / 2 <= 16 * slots and 12 * slots <= max_bytes
+test "the runs and their spare pages take no more than they're allowed" {
+  (max_bytes, threads) = (each(64, 127, 1000, 40_000, 3_000_000, 1 << 31), each(1, 4, 64))
+  counter = Counter.new(31, max_bytes, threads)
+  spare = (counter.bins.size - 1) * (threads + 1) * page_runs
+  expect max_bytes * 3 / 4 <= run_bytes * counter.capacity
+  expect run_bytes * (counter.capacity + spare) <= max_bytes
 }
 
-test "passes over several shards count each word once, and nearly fill the table" {
-  var rng = random.new(1), letters = ""
-  for _ in 0..12_000 { letters.push("ACGT"[rng.below(4)]) }
-
-  var expected = Map<Text, (Variety, Int)>()
-  for window in model.windows(letters, 8) { expected.get_or_insert(window, (0, 0)).1 += 1 }
-
-  var counter = Counter.new(8, 2 * min_shard_buckets * bucket_bytes), passes = 1
-  var found = Map<Text, (Variety, Int)>()
-  expect counter.shards.size == 2
-  loop {
-    counter.add(letters, 0)
-    next = counter.end_pass()
-    for window, entry in unshared(counter) {
-      expect not found.has(window)
-      found[window] = entry
-    }
-
-    counter.begin_pass(next else break)
-    passes += 1
-  }
-
-  expect found == expected
-
-  // A pass aims a little short of a full table, so that it seldom has to narrow.
-  expect passes == expected.size.ceil_div(2 * counter.shards[0].capacity() * 7 / 8)
+test "passes over several bins count each word once, and nearly fill the memory" {
+  var rng = random.new(1), counter = Counter.new(8, 16 * 1024, 1)
+  counter.bins = List.filled(3, Bin.new())
+  samples = [(any_letters(edit rng, 6000), u16(0))]
+  (found, passes) = counter.read_in_passes(samples)
+  expect found == model.unshared(samples, 8)
+  expect passes == found.size.ceil_div(counter.limit())
 }
 
-test "each window is counted once, wherever the blocks meet" {
-  var counter = Counter.new(32, 1024)
-  size = part_count * block_size + each(0, 31, 600)
-  counter.add("A".repeat(size), 0)
-  expect unshared(counter) == Map.of_pairs([("A".repeat(32), (0, size - 31))])
+test "a key that has too many words for one pass is divided among several" {
+  var rng = random.new(1), counter = Counter.new(31, 2048, 1)
+
+  // Some window of each sample is sure to have its minimizer in the letters that they all have.
+  common = any_letters(edit rng, 30)
+  samples = List.filled_by(3, number => {
+    reads = List.filled_by(100, _ => any_letters(edit rng, 6) + common + any_letters(edit rng, 6))
+    (reads.join(">"), u16(number / 2))
+  })
+
+  var whole = Counter.new(31, 1 << 20, 1)
+  expect whole.read(samples)
+  keys = whole.sample_places().map(place => key_at(place))
+  expect keys.any(key => keys.count(other => other == key) > counter.capacity)
+  expect counter.read_in_passes(samples).0 == model.unshared(samples, 31)
+}
+
+test "one word that's seen many times needs only one pass" {
+  var counter = Counter.new(32, 1024, 1)
+  expect counter.read_in_passes([("A".repeat(33_000), 0)]) == ([("A".repeat(32), 0, 32_969)], 1)
 }

@@ -1,7 +1,7 @@
 // Picks each variety's markers out of the table.
 import parallel
 import ./dna { Word }
-import ./shard { Shard }
+import ./table { Slot }
 
 pub type Positive = Int where it >= 1
 
@@ -12,30 +12,54 @@ pub data Marker { word: Word, count: Int }
 
 // What's been found for one variety.
 pub type Finding {
-  pub readonly marker_count: Int = 0,
-  // The strings that only this variety has, but that were seen too seldom to be markers.
-  pub readonly rare_count: Int = 0,
+  // How many strings only this variety has: those that were seen too seldom, and then the markers.
+  counts: [Int; 2] = [0, 0],
+  // Only a marker that ranks before this one can be among the best.
+  cutoff: Marker,
   // This has the best markers among others, and is trimmed whenever it's twice as long as needed.
   shortlist: List<Marker> = [],
-  // A marker that ranks behind this one can't be among the best.
-  cutoff: Marker? = none,
 }
 
-pub fn none_yet(variety_count: Size) -> List<Finding> { List.filled(variety_count, Finding {}) }
+pub fn Finding.rare_count(self) -> Int { @counts[0] }
+pub fn Finding.marker_count(self) -> Int { @counts[1] }
 
-// Adds what the table has to the findings, which are in the order of the varieties' numbers.
-pub fn collect(edit findings: [Finding], shards: [Shard], criteria: Criteria) {
-  found = parallel.fold(
-    shards.size,
-    16,
-    none_yet(findings.size),
-    (edit own, number) => shards[number].each_unshared((word, variety, count) => {
-      own[Int(variety)].add(Marker { word, count }, criteria)
-    }),
-    (edit own, take later) => merge_all(edit own, later, criteria.top),
-  )
+// The first item is a stand-in for the shared mark, so that shared slots don't need a branch. Each
+// variety's comes after it.
+pub type Findings { criteria: Criteria, by_owner: List<Finding> }
 
-  merge_all(edit findings, found, criteria.top)
+pub fn Findings.new(variety_count: Size, criteria: Criteria) -> Findings {
+  nothing = Finding { cutoff: Marker { word: 0, count: criteria.min_count - 1 } }
+  var by_owner = List.filled(variety_count + 1, nothing)
+  by_owner[0].cutoff.count = Int.max_value()
+  Findings { criteria, by_owner }
+}
+
+// Returns the findings in the order of the varieties' numbers.
+pub fn Findings.into_list(take self) -> List<Finding> {
+  @by_owner.remove(0)
+  take @by_owner
+}
+
+pub simd fn Findings.add(edit self, slots: [Slot]) {
+  Criteria { min_count, top } = @criteria
+  edit by_owner = @by_owner[..]
+  for slot in slots {
+    edit finding = by_owner[Int(slot.owner() +% 1)]
+    marker = Marker { word: slot.word, count: slot.count() }
+    finding.counts[Int(marker.count >= min_count)] += 1
+    if ranks_before(marker, finding.cutoff) { finding.add_to_shortlist(marker, top) }
+  }
+}
+
+pub fn Findings.join(edit self, other: Findings) {
+  top = @criteria.top
+  for owner, more in other.by_owner {
+    edit finding = @by_owner[owner]
+    for kind in 0..2 { finding.counts[kind] += more.counts[kind] }
+    for marker in more.shortlist {
+      if ranks_before(marker, finding.cutoff) { finding.add_to_shortlist(marker, top) }
+    }
+  }
 }
 
 // Returns the `top` best markers, with the best first.
@@ -46,35 +70,13 @@ pub fn Finding.best(self, top: Positive) -> List<Marker> {
 }
 
 // Ties go by the alphabet, so that the order in which markers were found can't show.
-fn ranks_before(a: Marker, b: Marker) -> Bool {
-  a.count > b.count or (a.count == b.count and a.word < b.word)
-}
+inline fn ranks_before(a: Marker, b: Marker) -> Bool { a.count + Int(a.word < b.word) > b.count }
 
-inline fn Finding.add(edit self, unshared: Marker, criteria: Criteria) {
-  if unshared.count < criteria.min_count {
-    @rare_count += 1
-    return
-  }
-
-  @marker_count += 1
-  @consider(unshared, criteria.top)
-}
-
-fn merge_all(edit findings: [Finding], others: [Finding], top: Positive) {
-  for variety, other in others {
-    edit finding = findings[variety]
-    finding.marker_count += other.marker_count
-    finding.rare_count += other.rare_count
-    for marker in other.shortlist { finding.consider(marker, top) }
-  }
-}
-
-inline fn Finding.consider(edit self, marker: Marker, top: Positive) {
-  if @cutoff is some(cutoff) and ranks_before(cutoff, marker) { return }
+fn Finding.add_to_shortlist(edit self, marker: Marker, top: Positive) {
   @shortlist.push(marker)
   if @shortlist.size / 2 >= top {
     keep_best(edit @shortlist, top)
-    @cutoff = @shortlist.last()
+    @cutoff = @shortlist[top - 1]
   }
 }
 

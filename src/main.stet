@@ -5,13 +5,13 @@ import cli
 import io
 import settings
 import system
+import ./counter
 import ./dna { Length }
 import ./findings { Criteria, Finding, Positive }
 import ./report
 import ./roster { Roster }
 import ./samples { Source }
 import ./search
-import ./shard
 
 // Finds short DNA strings that only one variety has, on either strand.
 data Options {
@@ -35,7 +35,7 @@ Options is cli.Cli {
 
 fn parse_memory(text: Str) -> Size? {
   bytes = try settings.SizeBase.binary.parse_size(text)
-  if bytes < shard.bucket_bytes { none } else { Size.of(bytes) }
+  if bytes < counter.min_bytes { none } else { Size.of(bytes) }
 }
 
 fn read_roster(options: Options) -> Roster {

@@ -8,32 +8,22 @@ pub const max_varieties = Int(shared_mark)
 
 pub type Variety = u16 where it != shared_mark
 
-// Returns a string's owner once `variety` has been seen to have it. `owner` means nothing for a
-// string that's new.
-pub inline fn after_sighting(is_new: Bool, owner: Owner, variety: Variety) -> Owner {
-  // No branch, since whether a string is new can't be predicted.
-  if is_new | (owner == variety) { variety } else { shared_mark }
-}
-
 // Returns a string's owner once two sets of its sightings have been put together.
 pub inline fn combined(one: Owner, other: Owner) -> Owner {
   if one == other { one } else { shared_mark }
 }
 
-// What a slot records after a string has been seen in these varieties, in this order.
-spec fn recorded_owner(sightings: [Variety]) -> Owner {
-  latest = sightings.last() else return 0
-  earlier = sightings[..sightings.size - 1]
-  after_sighting(earlier.is_empty(), recorded_owner(earlier), latest)
+// What's recorded for a string once the runs or slots with these owners have been merged into one.
+spec fn recorded_owner(parts: [Owner]) -> Owner {
+  latest = parts.last() else return 0
+  if parts.size == 1 { latest } else { combined(recorded_owner(parts[..parts.size - 1]), latest) }
 }
 
-// One owner or a mark says all that a list of owners would: a variety is the owner exactly when
-// every sighting was in it.
-pub proof fn owner_is_the_only_one(sightings: [Variety], variety: Variety) {
-  require sightings.size > 0
-  claim (recorded_owner(sightings) == variety) == every seen in sightings { seen == variety }
+// One owner or a mark says all that a list of owners would: a variety is the owner exactly when it
+// owned every part. A part is one sighting, or else was merged in the same way.
+pub proof fn owner_is_the_only_one(parts: [Owner], variety: Variety) {
+  require parts.size > 0
+  claim (recorded_owner(parts) == variety) == every part in parts { part == variety }
 
-  if sightings.size > 1 {
-    owner_is_the_only_one(sightings[..sightings.size - 1], variety)
-  }
+  if parts.size > 1 { owner_is_the_only_one(parts[..parts.size - 1], variety) }
 }

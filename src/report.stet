@@ -16,11 +16,11 @@ pub fn write_variety<E>(
 }
 
 fn summary(finding: Finding, criteria: Criteria) -> Text {
-  total = finding.marker_count.with_noun("marker")
-  if finding.marker_count > criteria.top { return "{total}, best {criteria.top} listed" }
-  if finding.marker_count > 0 { return total }
-  if finding.rare_count == 0 { return "no markers (it has no string of its own)" }
+  total = finding.marker_count().with_noun("marker")
+  if finding.marker_count() > criteria.top { return "{total}, best {criteria.top} listed" }
+  if finding.marker_count() > 0 { return total }
+  if finding.rare_count() == 0 { return "no markers (it has no string of its own)" }
 
-  rare = finding.rare_count.with_noun("string")
+  rare = finding.rare_count().with_noun("string")
   "no markers (it has {rare} of its own, seen fewer than {criteria.min_count} times)"
 }

@@ -40,6 +40,12 @@ pub inline fn Run.sighting(
   }
 }
 
+// Returns one sighting of one window.
+pub fn Run.of_word(word: Word, length: Length, variety: Variety) -> Run {
+  // A word has its letters in the other order, so this is its opposite strand.
+  Run.sighting(~word, 0, 0, 1, length, variety)
+}
+
 // Returns the 32 letters that begin at letter `at`.
 inline fn letters_from(low: u64, high: u64, at: Int) -> u64 {
   require 0 <= at < 32
