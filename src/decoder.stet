@@ -1,8 +1,6 @@
-// Turns a file's bytes, plain or gzipped, into batches of letters. It uses no files itself, so
-// several can run at once.
+// Turns a file's bytes, plain or gzipped, into letters. It uses no files itself.
 import gzip
 import system
-import ./dna { Length }
 import ./parser { Parser }
 
 const byte_order_mark: [u8] = [0xef, 0xbb, 0xbf]
@@ -13,43 +11,34 @@ const unpack_size = 1 << 16
 pub type State = hungry | fed | finished
 
 pub type Decoder {
-  length: Length,
   pub readonly state: State = :hungry,
-  // Each batch begins with the end of the last, so that every window is inside exactly one.
-  pub readonly batch: List<u8> = [],
   unpacker: gzip.Decompressor?,  // A plain file has none.
   reading: Parser = Parser.new(),
   has_text_begun: Bool = false,
 }
 
-pub fn Decoder.new(is_gzipped: Bool, length: Length) -> Decoder {
+pub fn Decoder.new(is_gzipped: Bool) -> Decoder {
   Decoder {
-    length,
     unpacker: if is_gzipped { gzip.Decompressor.new(:gzip, system.no_limit) } else { none },
   }
 }
 
-// Moves on to the next batch. If it's hungry, `input` is the file's next bytes, or empty at the
-// end.
-pub fn Decoder.advance(edit self, input: [u8], batch_size: Size) {
+// Appends some more letters. If it's hungry, `input` is the file's next bytes, or empty at the end.
+pub fn Decoder.advance(edit self, input: [u8], edit letters: List<u8>) {
   require @state == :hungry or (@state == :fed and input.is_empty())
 
-  @batch.remove_range(0, max(@batch.size - (@length - 1), 0))
   if @state == :hungry and input.is_empty() {
     if @unpacker is some(unpacker) { unpacker.finish() }
     @reading.finish()
     @state = :finished
   } else if edit @unpacker is some(unpacker) {
-    // A little input can unpack to a great many letters, so some may wait for the next batch.
+    // A little input can unpack to a great many letters, so some may wait for the next call.
     unpacker.push(input)
-    loop {
-      text = unpacker.read(unpack_size)
-      @state = if text.is_empty() { :hungry } else { :fed }
-      @reading.feed(without_mark(text, edit @has_text_begun), edit @batch)
-      if @state == :hungry or @batch.size >= batch_size { break }
-    }
+    text = unpacker.read(unpack_size)
+    @state = if text.is_empty() { :hungry } else { :fed }
+    @reading.feed(without_mark(text, edit @has_text_begun), edit letters)
   } else {
-    @reading.feed(without_mark(input, edit @has_text_begun), edit @batch)
+    @reading.feed(without_mark(input, edit @has_text_begun), edit letters)
   }
 }
 

@@ -5,9 +5,7 @@ import ./decoder { Decoder }
 import ./dna { Length }
 import ./parser
 
-// Unpacking a file takes longer than counting it, so several are decoded side by side.
-const max_streams = 8
-
+const max_read_size = 1 << 17
 const gzip_magic: [u8] = [0x1f, 0x8b]
 
 pub data Unusable { file: Text, reason: Text }
@@ -31,47 +29,62 @@ pub fn Source.new(path: Path, name: Str) -> Source {
   Source { path, name, stat, is_gzipped: start == gzip_magic }
 }
 
-// A source that's being read, and its position in the list of sources.
-type Stream { number: Int, at: Size = 0, input: List<u8> = [], decoding: Decoder }
+// A thread's room for a file's bytes and for their letters, which stays in its own cache.
+pub type Buffers { input: List<u8>, pub readonly batch: List<u8> = [], batch_size: Size }
 
-// Visits batches of about `batch_size` letters, each with the position of its source. Every window
-// of `length` letters is wholly inside exactly one batch.
-pub fn each_batch(sources: [Source], length: Length, batch_size: Size, visit: fn(Int, [u8])) {
-  var streams = List<Stream>(), begun = 0
-  while begun < sources.size or not streams.is_empty() {
-    while begun < sources.size and streams.size < max_streams {
-      decoding = Decoder.new(sources[begun].is_gzipped, length)
-      streams.push(Stream { number: begun, decoding })
-      begun += 1
-    }
+pub fn Buffers.new(batch_size: Size) -> Buffers {
+  require batch_size > 0
 
-    for edit stream in streams { stream.read(sources[stream.number], batch_size) }
-    streams.parallel_each((_, edit stream) => stream.decode(sources[stream.number], batch_size))
-    for stream in streams { visit(stream.number, stream.decoding.batch) }
-    streams.retain(stream => stream.decoding.state != :finished)
-  }
+  Buffers { input: List.filled(min(batch_size, max_read_size), 0), batch_size }
 }
 
-fn Stream.read(edit self, source: Source, max_bytes: Size) {
-  if @decoding.state != :hungry { return @input.clear() }
+// A source that's being read.
+pub type Stream {
+  length: Length,
+  pub readonly at: Size = 0,
+  decoding: Decoder,
+  overlap: List<u8> = [],
+}
 
-  // A parallel loop can't be given an open file, so it's opened for each read.
+pub fn Stream.new(source: Source, length: Length) -> Stream {
+  Stream { length, decoding: Decoder.new(source.is_gzipped) }
+}
+
+pub fn Stream.is_finished(self) -> Bool { @decoding.state == :finished }
+
+// Reads the next batch of letters into the buffers. Each batch begins with the end of the last, so
+// that every window is wholly inside exactly one.
+pub fn Stream.read_batch(edit self, source: Source, edit buffers: Buffers) {
+  buffers.batch.clear()
+  buffers.batch.extend(@overlap)
+
+  // It's opened for each batch, so that a file that has been replaced is noticed.
   file = io.open(source.path)
-  @input =
-    file.read_exact(@at, min(max_bytes, source.stat.size - @at)) else fail file.error(:changed)
-  @at += @input.size
-
-  // Passes that read different contents could miss that a string is shared.
-  if file.stat() != source.stat { fail file.error(:changed) }
-}
-
-fn Stream.decode(edit self, source: Source, batch_size: Size) {
-  @decoding.advance(@input, batch_size) catch e {
-    reason = match e {
-      parser.Malformed(malformed) => "line {malformed.line}: {malformed.problem.message}"
-      gzip.Error(damage) => "{damage}"
+  while buffers.batch.size < @overlap.size + buffers.batch_size and not @is_finished() {
+    size = if @decoding.state == :hungry {
+      min(buffers.input.size, source.stat.size - @at)
+    } else {
+      0
     }
 
-    fail Unusable { file: source.name, reason }
+    if size > 0 and file.read_at(@at, edit buffers.input[..size]) < size {
+      fail file.error(:changed)
+    }
+
+    @at += size
+
+    // Passes that read different contents could miss that a string is shared.
+    if @decoding.state == :hungry and file.stat() != source.stat { fail file.error(:changed) }
+
+    @decoding.advance(buffers.input[..size], edit buffers.batch) catch e {
+      reason = match e {
+        parser.Malformed(malformed) => "line {malformed.line}: {malformed.problem.message}"
+        gzip.Error(damage) => "{damage}"
+      }
+
+      fail Unusable { file: source.name, reason }
+    }
   }
+
+  @overlap = buffers.batch.last_items(@length - 1)
 }

@@ -9,8 +9,12 @@ fn source_of(contents: [u8]) -> Source {
 }
 
 fn batches(source: Source, length: Length, batch_size: Size) -> List<Text> {
-  var found = List<Text>()
-  each_batch([source], length, batch_size, (_, letters) => found.push(letters.utf8_lossy()))
+  var stream = Stream.new(source, length), buffers = Buffers.new(batch_size), found = List<Text>()
+  while not stream.is_finished() {
+    stream.read_batch(source, edit buffers)
+    found.push(buffers.batch.utf8_lossy())
+  }
+
   found
 }
 
@@ -62,23 +66,6 @@ test "a gzipped file that's cut short or damaged is refused" {
   expect batches(source_of(packed), 2, 100) fails Unusable { .. }
 }
 
-test "files that are read side by side are kept apart" {
-  var sources = List<Source>(), expected = List<Text>()
-  for number in 0..2 * max_streams + 1 {
-    letters = "{Char(u8('A' + number))}".repeat(number * 37 % 50)
-    io.save(
-      "./{number}",
-      if number % 3 == 0 { gzipped(">\n{letters}") } else { copy ">\n{letters}".bytes },
-    )
-    sources.push(Source.new("./{number}", "{number}"))
-    expected.push(">{letters}")
-  }
-
-  var found = List.filled(sources.size, List<Text>())
-  each_batch(sources, 3, 10, (number, letters) => found[number].push(letters.utf8_lossy()))
-  expect found.map(own => joined(own, 3)) == expected
-}
-
 test "a byte-order mark is passed over" {
   text = concat([[0xef, 0xbb, 0xbf], ">a\nAC"])
   expect joined(batches(source_of(each(text, gzipped(text))), 2, 100), 2) == ">AC"
@@ -99,6 +86,14 @@ test "a file that has changed since the run began is refused" {
 
 test "a read that fails isn't taken for the end of the file" {
   source = source_of(">a\nACGT\n")
-  Disk.read_at.answer_next(:failed(:other))
+  Disk.read_at_yielding.answer_next(:failed(:other))
   expect batches(source, 2, 100) fails io.Error { reason: :other, .. }
+}
+
+test "a file that's replaced between two batches is refused" {
+  source = source_of(">a\nACGTACGT\n")
+  var stream = Stream.new(source, 2), buffers = Buffers.new(4)
+  stream.read_batch(source, edit buffers)
+  io.save("a.fa", ">a\nACGTTTTT\n")
+  expect stream.read_batch(source, edit buffers) fails io.Error { reason: :changed, .. }
 }

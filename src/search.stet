@@ -1,12 +1,14 @@
 // Reads every sample and collects the markers, in as many passes as that takes.
+import cores
 import ./counter { Counter }
 import ./dna { Length }
 import ./findings { Criteria, Finding, Findings }
+import ./reader { Reader }
 import ./roster { Roster }
 import ./runs { run_bytes }
 import ./samples { Source }
 
-const batch_size = 1 << 20
+const batch_size = 1 << 18
 
 const windows_per_gzipped_byte = 5
 
@@ -18,11 +20,17 @@ pub fn find_markers(
   max_bytes: Size,
 ) -> List<Finding> {
   sources = varieties.samples.map(sample => sample.source)
-  var counts = Counter.new(length, min(max_bytes, ample_bytes(sources)), 1)
+  windows = most_windows(sources)
+  thread_count = min(cores.count(), windows / batch_size + 1)
+
+  // Each window could be a run of its own, and the counter keeps some room to spare.
+  ample_bytes = 2 * run_bytes * windows + counter.min_bytes
+  var counts = Counter.new(length, min(max_bytes, ample_bytes), thread_count)
   nothing = Findings.new(varieties.names.size, criteria)
   var found = copy nothing, is_first_pass = true
   loop {
-    if not read_pass(varieties, sources, length, edit counts) { continue }
+    reading = Reader.new(sources, length, batch_size, thread_count)
+    if not read_pass(varieties, reading, edit counts) { continue }
     found.join(
       counts.count(
         nothing,
@@ -42,26 +50,24 @@ pub fn find_markers(
 }
 
 // Returns false if the pass has to begin again.
-fn read_pass(varieties: Roster, sources: [Source], length: Length, edit counts: Counter) -> Bool {
-  var outbox = counts.new_outbox(), added = 0, is_whole = true
-  samples.each_batch(sources, length, batch_size, (number, letters) => {
-    if not is_whole { return }
-    added += outbox.add(letters, varieties.samples[number].variety)
-    if added < counts.room() { return }
-    counts.merge([replace(edit outbox, counts.new_outbox())])
-    is_whole = counts.narrow(counts.limit())
-    (outbox, added) = (counts.new_outbox(), 0)
-  })
+fn read_pass(varieties: Roster, take reading: Reader, edit counts: Counter) -> Bool {
+  while not reading.is_finished() {
+    outboxes = reading.read(
+      counts.room(),
+      () => counts.new_outbox(),
+      (edit outbox, number, letters) => outbox.add(letters, varieties.samples[number].variety),
+    )
 
-  if is_whole { counts.merge([outbox]) }
-  is_whole
+    counts.merge(outboxes)
+    if not counts.narrow(counts.limit()) { return false }
+  }
+
+  true
 }
 
-// Returns room for the samples even if each window were a run of its own. For gzipped files that's
-// a guess, and a wrong one only costs passes.
-fn ample_bytes(sources: [Source]) -> Int {
-  windows = sources.sum(
+// For gzipped files this is a guess, and a wrong one only costs time.
+fn most_windows(sources: [Source]) -> Int {
+  sources.sum(
     source => source.stat.size * if source.is_gzipped { windows_per_gzipped_byte } else { 1 }
   )
-  2 * run_bytes * windows + counter.min_bytes
 }
