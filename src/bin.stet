@@ -1,16 +1,12 @@
 // The runs of some of the keys, which wait here until every sample has been read.
-//
-// They're kept in pages of one size, so that what merging frees is just what reading needs next.
 import ./dna { Length }
 import ./duplicates { Index }
 import ./minimizers { Key, find_keys }
+import ./owners { shared_mark }
+import ./pages { Pages }
 import ./runs { Carries, Run }
+import ./sieve { Sieve }
 import ./table { Slot, Table }
-
-pub const page_runs = 128
-
-// A page has room for `page_runs`, and needn't be full.
-pub type Page = List<Run>
 
 // The table is given about this many runs at a time.
 const group_runs = 256
@@ -18,48 +14,54 @@ const group_runs = 256
 // An entry in a Map takes about as much memory as this many runs.
 const runs_per_carry = 4
 
-pub type Bin { pages: List<Page> = [], carries: Carries = Map() }
+pub type Bin {
+  shared: Pages = Pages.new(),
+  unshared: Pages = Pages.new(),
+  arrivals: Pages = Pages.new(),
+  carries: Carries = Map(),
+}
 
 // Room for one bin's runs in a row. One thread uses it for bin after bin.
 pub type Scratch {
   length: Length,
   list: List<Run> = [],
+  other: List<Run> = [],
   keys: List<Key> = [],
   index: Index = Index.new(),
-  grouped: List<Run> = [],
+  sifting: Sieve,
 }
 
-pub fn Scratch.new(length: Length) -> Scratch { Scratch { length } }
+pub fn Scratch.new(length: Length) -> Scratch { Scratch { length, sifting: Sieve.new(length) } }
 
 pub fn Bin.new() -> Bin { Bin {} }
 
 // Returns how much it holds, in runs.
 pub fn Bin.size(self) -> Int {
-  @pages.sum(page => page.size) + runs_per_carry * @carries.size
+  @shared.size + @unshared.size + @arrivals.size + runs_per_carry * @carries.size
 }
 
-pub fn Bin.receive(edit self, take pages: List<Page>) { @pages.append(pages) }
+pub fn Bin.shared_size(self) -> Int { @shared.size }
 
-// Returns one run in every `spacing`, from a bin that's been merged.
-pub fn Bin.sample(self, spacing: Size) -> List<Run> {
-  var sample = List<Run>()
-  for at in 0..@pages.sum(page => page.size) by spacing {
-    sample.push(@pages[at / page_runs][at % page_runs])
-  }
+pub fn Bin.receive(edit self, take arrivals: Pages) { @arrivals.append(arrivals) }
 
-  sample
+// Appends one run in every `spacing`, from a bin that's been merged.
+pub fn Bin.sample_into(self, spacing: Size, edit sample: List<Run>) {
+  @shared.sample_into(spacing, edit sample)
+  @unshared.sample_into(spacing, edit sample)
 }
 
-// Merges the runs that have the same letters.
-pub fn Bin.merge(edit self, edit scratch: Scratch) {
-  @load(edit scratch.list)
-  merge_equal(edit scratch.list, edit scratch.index, edit @carries)
-  @store(scratch.list)
+// Merges the runs that have arrived. It's much quicker not to be thorough, but they're then only
+// compared with each other and with the shared runs.
+pub fn Bin.merge(edit self, edit scratch: Scratch, is_thorough: Bool) {
+  @take_merged(edit scratch, is_thorough)
+  @store(edit scratch)
 }
 
 // Forgets the runs that aren't wanted.
 pub fn Bin.retain(edit self, edit scratch: Scratch, is_wanted: fn(Run, Key) -> Bool) {
-  @load(edit scratch.list)
+  scratch.list.clear()
+  @shared.take().copy_into(edit scratch.list)
+  @unshared.take().copy_into(edit scratch.list)
   find_keys(scratch.list, scratch.length, edit scratch.keys)
   var kept = 0
   for i, key in scratch.keys {
@@ -68,42 +70,62 @@ pub fn Bin.retain(edit self, edit scratch: Scratch, is_wanted: fn(Run, Key) -> B
     kept += Int(is_wanted(run, key))
   }
 
-  @store(scratch.list[..kept])
+  scratch.list.truncate(kept)
+  @store(edit scratch)
   @carries.retain((run, _) => {
     find_keys([run], scratch.length, edit scratch.keys)
     is_wanted(run, scratch.keys[0])
   })
 }
 
-// Counts the windows of a bin that's been merged, and visits the table's slots, some at a time.
-pub fn Bin.count(self, edit scratch: Scratch, edit counts: Table, visit: fn([Slot])) {
-  @load(edit scratch.list)
+// Counts its windows, and visits the table's slots, some at a time. That leaves it empty.
+// Returns how much it held once it was merged.
+pub fn Bin.count(edit self, edit scratch: Scratch, edit counts: Table, visit: fn([Slot])) -> Int {
+  @take_merged(edit scratch, true)
   find_keys(scratch.list, scratch.length, edit scratch.keys)
   var start = 0
-  for end in sort_into_groups(scratch.list, scratch.keys, edit scratch.grouped) {
-    if end > start { counts.count(scratch.grouped[start..end], @carries, visit) }
+  for end in sort_into_groups(scratch.list, scratch.keys, edit scratch.other) {
+    if end > start { counts.count(scratch.other[start..end], @carries, visit) }
     start = end
   }
+
+  scratch.list.size + runs_per_carry * replace(edit @carries, Map()).size
 }
 
-fn Bin.load(self, edit list: List<Run>) {
-  list.clear()
-  for number, page in @pages {
-    if @pages.get(number + 2) is some(later) {
-      for at in 0..later.size by 4 { later.prefetch(at) }
-    }
-
-    list.extend(page)
+// Moves the arrivals into the scratch list, or all of the runs if it's thorough, and merges them.
+fn Bin.take_merged(edit self, edit scratch: Scratch, is_thorough: Bool) {
+  scratch.sifting.learn(@shared)
+  scratch.list.clear()
+  if is_thorough {
+    scratch.sifting.sift(@shared.take(), false, edit scratch.list)
+    scratch.sifting.sift(@unshared.take(), false, edit scratch.list)
   }
+
+  scratch.sifting.sift(@arrivals.take(), true, edit scratch.list)
+  merge_equal(edit scratch.list, edit scratch.index, edit @carries)
 }
 
-// The list is never longer than what was loaded, so the pages have room for it.
-fn Bin.store(edit self, list: [Run]) {
-  @pages.truncate(list.size.ceil_div(page_runs))
-  for number, edit page in @pages {
-    page.clear()
-    page.extend(list[number * page_runs..].first_items(page_runs))
+// Adds the runs in the scratch list.
+fn Bin.store(edit self, edit scratch: Scratch) {
+  scratch.other.grow_to(scratch.list.size, Run {})
+  (unshared, shared) = set_shared_aside(edit scratch.list, edit scratch.other)
+  @unshared.extend(scratch.list[..unshared])
+  @shared.extend(scratch.other[..shared])
+}
+
+// Moves the shared runs to the start of `aside`, and the rest to the start of the list. Returns how
+// many are in the list, and how many were set aside.
+simd fn set_shared_aside(edit list: [Run], edit aside: [Run]) -> (Int, Int) {
+  require aside.size >= list.size
+
+  var kept = 0
+  for i in 0..list.size {
+    run = list[i]
+    (list[kept], aside[i - kept]) = (run, run)
+    kept += Int(run.owner() != shared_mark)
   }
+
+  (kept, list.size - kept)
 }
 
 simd fn merge_equal(edit list: List<Run>, edit index: Index, edit carries: Carries) {

@@ -6,13 +6,15 @@ import ./owners { Owner, Variety }
 fn Bin.add(edit self, letters: Str, variety: Variety, length: Length) {
   var cutting = Cutter.new(length), found = List<Run>()
   cutting.cut(letters, variety, 0, Key.max_value(), (run, _) => found.push(run))
-  @receive(found.chunks(page_runs).map(page => page.list()))
+  var arrivals = Pages.new()
+  arrivals.extend(found)
+  @receive(arrivals)
 }
 
 fn Bin.unshared(self, length: Length) -> List<(Text, Owner, Int)> {
   var scratch = Scratch.new(length), counts = Table.new(length, 10_000)
-  var found = List<(Text, Owner, Int)>()
-  @count(edit scratch, edit counts, slots => {
+  var found = List<(Text, Owner, Int)>(), emptied = copy self
+  _ = emptied.count(edit scratch, edit counts, slots => {
     for slot in slots {
       if slot.owner() == owners.shared_mark { continue }
       found.push((dna.spell(slot.word, length), slot.owner(), slot.count()))
@@ -33,35 +35,39 @@ test "merging leaves one of each run, and the same counts" (seed: u32, length: L
     variety = u16(rng.below(9) / 7)
     samples.push((letters, variety))
     bin.add(letters, Variety(variety), length)
-    if rng.below(3) == 0 { bin.merge(edit scratch) }
+    if rng.below(2) == 0 { bin.merge(edit scratch, rng.below(2) == 0) }
   }
 
-  bin.merge(edit scratch)
-  stored = bin.pages.flatten()
+  expect bin.unshared(length) == model.unshared(samples, length)
+
+  bin.merge(edit scratch, true)
+  var stored = List<Run>()
+  bin.sample_into(1, edit stored)
   expect Set.of(stored.map(run => run.letters())).size == stored.size
   expect bin.unshared(length) == model.unshared(samples, length)
 }
 
 test "a run's count is exact past seven bits, however it's added up" {
-  (count, times) = (each(63, 64, 127, 128, 129, 1000), each(1, 3))
+  (count, times, is_thorough) = (each(63, 64, 127, 128, 129, 1000), each(1, 3), each(false, true))
   var bin = Bin.new(), scratch = Scratch.new(4)
   for _ in 0..times {
     bin.add("AAAA>".repeat(count) + "CCCC", 1, 4)
-    bin.merge(edit scratch)
+    bin.merge(edit scratch, is_thorough)
   }
 
   expect bin.unshared(4) == [("AAAA", 1, count * times), ("CCCC", 1, times)]
+  bin.merge(edit scratch, true)
   expect bin.size() <= 2 + runs_per_carry
 }
 
 test "a large count stays with its run, and is forgotten with it" {
   var bin = Bin.new(), scratch = Scratch.new(4)
   bin.add("AAAA>CCCC>".repeat(300), 0, 4)
-  bin.merge(edit scratch)
+  bin.merge(edit scratch, false)
   bin.retain(edit scratch, (run, _) => run.windows(4)[0] == 0)
   expect bin.unshared(4) == [("AAAA", 0, 300)]
 
   bin.add("CCCC>".repeat(100), 1, 4)
-  bin.merge(edit scratch)
+  bin.merge(edit scratch, false)
   expect bin.unshared(4) == [("AAAA", 0, 300), ("CCCC", 1, 100)]
 }

@@ -6,12 +6,13 @@
 // much room, the pass narrows its span and forgets the runs outside that, so it always has every
 // sighting of every word in its span.
 import parallel
-import ./bin { Bin, Scratch, page_runs }
+import ./bin { Bin, Scratch }
 import ./dna { Length }
 import ./minimizers
 import ./outbox { Outbox }
+import ./pages { page_runs }
 import ./places { Place, has_only_whole_keys, has_whole_key, key_at, place_of }
-import ./runs { run_bytes }
+import ./runs { Run, run_bytes }
 import ./spans { Span }
 import ./table { Slot, Table }
 
@@ -23,11 +24,12 @@ const max_bins = 2048
 // in this many of the memory.
 const spare_share = 24
 
-// Merging reads every run that's held, so a round brings at least this many if there's room.
-const min_round_runs = 4 << 20
+// Merging reads every shared run, so a round brings twice as many as that if there's room, and at
+// least this many.
+const min_round_runs = 8 << 20
 
 // The bins are shared out among the threads in this many parts.
-const part_count = 32
+const part_count = 16
 
 // The most runs that are looked at to choose where a span should end.
 const max_sampled_runs = 1 << 15
@@ -40,6 +42,7 @@ pub type Counter {
   bins: List<Bin> where it.size > 0,
   pub readonly span: Span = spans.whole,
   pub readonly size: Size = 0,
+  thorough_size: Size = 0,  // its size after the last thorough merge
 }
 
 // Returns an empty counter that takes at most `max_bytes`, and is ready for the first pass.
@@ -55,26 +58,46 @@ pub fn Counter.new(length: Length, max_bytes: Size, thread_count: Size) -> Count
 pub fn Counter.begin_pass(edit self, span: Span) {
   @bins.parallel_each((_, edit own) => { own = Bin.new() })
   @span = span
-  @size = 0
+  (@size, @thorough_size) = (0, 0)
 }
 
 pub fn Counter.new_outbox(self) -> Outbox { Outbox.new(@length, @span, @bins.size) }
 
 // Returns how many runs the next round should bring.
-pub fn Counter.room(self) -> Size { (@capacity - @size).clamp(1, max(@size, min_round_runs)) }
+pub fn Counter.room(self) -> Size {
+  (@capacity - @size).clamp(1, max(2 * @bins.sum(own => own.shared_size()), min_round_runs))
+}
 
-// Takes in a round's runs.
-pub fn Counter.merge(edit self, take outboxes: List<Outbox>) {
+// Takes in a round's runs, and makes room for more. `progress` is how much of the input has been
+// read, from 0 to 1. Returns false if the pass has to begin again.
+pub fn Counter.add(edit self, take outboxes: List<Outbox>, progress: F64) -> Bool {
+  // Runs that a quick merge misses add up, so it's thorough whenever the size has doubled.
+  is_due = @size > 2 * @thorough_size
   for edit outbox in outboxes {
     for number, edit own in @bins { own.receive(outbox.take_pages(number)) }
   }
 
-  @edit_bins((edit own, edit scratch) => own.merge(edit scratch))
+  // Counting begins with a thorough merge.
+  @size = @bins.sum(own => own.size())
+  if progress == 1.0 and @size <= @capacity { return true }
+
+  @merge(is_due)
+  if @size <= @capacity - @capacity / 8 { return true }
+  if not is_due { @merge(true) }
+  if @size <= @limit() { return true }
+
+  // More reads bring fewer and fewer new runs. If this leaves too many, it narrows again later.
+  @narrow((F64(@limit()) * progress.sqrt()).ceil().to_int_clamped(1, @limit()))
+}
+
+fn Counter.merge(edit self, is_thorough: Bool) {
+  @edit_bins((edit own, edit scratch) => own.merge(edit scratch, is_thorough))
+  if is_thorough { @thorough_size = @size }
 }
 
 // Narrows the span until it holds at most `max_size` runs. Returns false if that cut through a key
 // whose runs were whole, in which case it's left empty, and the pass has to begin again.
-pub fn Counter.narrow(edit self, max_size: Size) -> Bool {
+fn Counter.narrow(edit self, max_size: Size) -> Bool {
   while @size > max_size {
     sample = @sample_places()
     last = places.choose_cut(sample, sample.size * max_size / @size) else break
@@ -95,6 +118,7 @@ pub fn Counter.narrow(edit self, max_size: Size) -> Bool {
     }))
   }
 
+  @thorough_size = @size
   true
 }
 
@@ -112,24 +136,32 @@ pub fn Counter.next_span(self) -> Span? {
   Span { first: next.first, last }
 }
 
-// A pass that holds more than this has too little room left for a round.
-pub fn Counter.limit(self) -> Size { @capacity - @capacity / 8 }
+// A pass that holds more than this after a thorough merge would soon need another.
+fn Counter.limit(self) -> Size { @capacity - @capacity / 7 }
 
-// Counts the pass's words in tables, and folds their slots into one total.
+// Counts the pass's words in tables, which empties it. Each part of the bins adds its slots to a
+// copy of `nothing`, and those are returned.
 pub fn Counter.count<T: Owned + Copy>(
-  self,
+  edit self,
   nothing: T,
   add: pure fn(edit T, [Slot]),
-  join: pure fn(edit T, take T),
-) -> T {
-  part_size = @bins.size.ceil_div(part_count)
-  table_slots = max(@capacity / (4 * part_count), min_table_slots)
-  parallel.fold(@bins.size.ceil_div(part_size), part_count, nothing, (edit total, part) => {
-    var scratch = Scratch.new(@length), counts = Table.new(@length, table_slots)
-    for own in @bins.chunk_up_to(part, part_size) {
-      own.count(edit scratch, edit counts, slots => add(edit total, slots))
+) -> List<T> {
+  (length, table_slots) = (@length, max(@capacity / (4 * part_count), min_table_slots))
+  bounds = List.filled_by(part_count + 1, part => part * @bins.size / part_count)
+  parts = parallel.map_parts(edit @bins, bounds, (_, edit part) => {
+    var total = copy nothing, size = 0
+    var scratch = Scratch.new(length), counts = Table.new(length, table_slots)
+    for edit own in part {
+      size += own.count(edit scratch, edit counts, slots => add(edit total, slots))
     }
-  }, join)
+
+    (total, size)
+  })
+
+  @size = parts.sum(part => part.1)
+  var totals = List<T>()
+  for (total, _) in take parts { totals.push(total) }
+  totals
 }
 
 fn Counter.edit_bins(edit self, change: pure fn(edit Bin, edit Scratch)) {
@@ -145,7 +177,8 @@ fn Counter.edit_bins(edit self, change: pure fn(edit Bin, edit Scratch)) {
 // Returns the places of some of the runs, in order.
 fn Counter.sample_places(self) -> List<Place> {
   spacing = @size.ceil_div(max_sampled_runs)
-  var sample = @bins.flat_map(own => own.sample(spacing)), keys = List<minimizers.Key>()
+  var sample = List<Run>(), keys = List<minimizers.Key>()
+  for own in @bins { own.sample_into(spacing, edit sample) }
   minimizers.find_keys(sample, @length, edit keys)
   List.filled_by(sample.size, i => place_of(keys[i], sample[i].windows(@length)[0])).sorted()
 }

@@ -2,29 +2,25 @@ import random
 import ./model
 import ./owners { Owner, Variety }
 
-fn unshared(counter: Counter) -> List<(Text, Owner, Int)> {
-  found = counter.count(
-    List<(Text, Owner, Int)>(),
-    (edit own, slots) => {
-      for slot in slots {
-        if slot.owner() == owners.shared_mark { continue }
-        own.push((dna.spell(slot.word, counter.length), slot.owner(), slot.count()))
-      }
-    },
-    (edit own, take later) => own.append(later),
-  )
+fn unshared(edit counter: Counter) -> List<(Text, Owner, Int)> {
+  length = counter.length
+  found = counter.count(List<(Text, Owner, Int)>(), (edit own, slots) => {
+    for slot in slots {
+      if slot.owner() == owners.shared_mark { continue }
+      own.push((dna.spell(slot.word, length), slot.owner(), slot.count()))
+    }
+  })
 
-  found.sorted()
+  found.flatten().sorted()
 }
 
 // Reads each sample in a round of its own. Returns false if the pass has to begin again.
 fn Counter.read(edit self, samples: [(Text, u16)]) -> Bool {
-  for (letters, variety) in samples {
+  for number, (letters, variety) in samples {
     var outbox = @new_outbox()
     _ = outbox.add(letters, Variety(variety))
-    @merge([outbox])
-    if not @narrow(@limit()) { return false }
-    expect @size <= @limit()
+    if not @add([outbox], F64(number + 1) / F64(samples.size)) { return false }
+    expect @size <= @capacity
   }
 
   true
@@ -36,7 +32,7 @@ fn Counter.read_in_passes(edit self, samples: [(Text, u16)]) -> (List<(Text, Own
   loop {
     passes += 1
     if not @read(samples) { continue }
-    found.append(unshared(self))
+    found.append(unshared(edit self))
     span = @next_span() else return (found.sorted(), passes)
     @begin_pass(span)
   }
@@ -51,7 +47,7 @@ fn any_letters(edit rng: random.Rng, size: Int) -> Text {
 test "a window on the other strand is the same string" {
   var counter = Counter.new(4, 1024, 1)
   expect counter.read([("AAACC", 0), ("GTTT>GGGG>CCCC", 1)])
-  expect unshared(counter) == [("AACC", 0, 1), ("CCCC", 1, 2)]
+  expect unshared(edit counter) == [("AACC", 0, 1), ("CCCC", 1, 2)]
 }
 
 test "each window is counted once, however often the span narrows" (seed: u32, length: Length) {
@@ -90,6 +86,7 @@ test "a key that has too many words for one pass is divided among several" {
 
   var whole = Counter.new(31, 1 << 20, 1)
   expect whole.read(samples)
+  whole.merge(true)
   keys = whole.sample_places().map(place => key_at(place))
   expect keys.any(key => keys.count(other => other == key) > counter.capacity)
   expect counter.read_in_passes(samples).0 == model.unshared(samples, 31)

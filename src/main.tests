@@ -109,7 +109,7 @@ test "a small table takes more passes, and says so" with scenarios {
     whole = run_command("-k 3 -c 1 yana.fa field/puka.fq")
     expect run_command("-k 3 -c 1 --memory 64 yana.fa field/puka.fq") == CommandResult {
       stdout: whole.stdout,
-      stderr: "potato-markers: this takes about 3 passes; more --memory would need fewer\n",
+      stderr: "potato-markers: this takes about 4 passes; more --memory would need fewer\n",
     }
   })
 }

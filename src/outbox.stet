@@ -1,18 +1,22 @@
 // The runs that one thread has cut since the last merge, sorted by bin.
 import hint
-import ./bin { Page, page_runs }
 import ./cutter { Cutter }
 import ./dna { Length }
 import ./minimizers { Key }
 import ./owners { Variety }
+import ./pages { Page, Pages, new_page, page_runs }
 import ./places { has_whole_key, key_at, place_of }
 import ./runs { Run }
 import ./spans { Span }
 
-pub type Outbox { length: Length, span: Span, cutting: Box<Cutter>, pages: Pages }
-
-// Each bin has a page that's being filled, and a list of those that are full.
-type Pages { open: List<Page>, full: List<List<Page>> }
+// Each bin has a page that's being filled, and those that are full.
+pub type Outbox {
+  length: Length,
+  span: Span,
+  cutting: Box<Cutter>,
+  open: List<Page>,
+  full: List<Pages>,
+}
 
 pub fn Outbox.new(length: Length, span: Span, bin_count: Size) -> Outbox {
   require bin_count > 0
@@ -21,10 +25,8 @@ pub fn Outbox.new(length: Length, span: Span, bin_count: Size) -> Outbox {
     length,
     span,
     cutting: Box.of(Cutter.new(length)),
-    pages: Pages {
-      open: List.filled_by(bin_count, _ => new_page()),
-      full: List.filled(bin_count, List<Page>()),
-    },
+    open: List.filled_by(bin_count, _ => new_page()),
+    full: List.filled(bin_count, Pages.new()),
   }
 }
 
@@ -32,8 +34,8 @@ pub fn Outbox.new(length: Length, span: Span, bin_count: Size) -> Outbox {
 // that took.
 pub simd fn Outbox.add(edit self, letters: [u8], variety: Variety) -> Int {
   (length, span) = (@length, @span)
-  edit open = @pages.open[..]
-  edit full = @pages.full[..]
+  edit open = @open[..]
+  edit full = @full[..]
   var added = 0
   @cutting.cut(letters, variety, key_at(span.first), key_at(span.last), (run, key) => {
     if has_whole_key(span, key) {
@@ -48,20 +50,20 @@ pub simd fn Outbox.add(edit self, letters: [u8], variety: Variety) -> Int {
 }
 
 // Removes and returns one bin's pages.
-pub fn Outbox.take_pages(edit self, bin: Int) -> List<Page> {
-  var pages = @pages.full[bin].take()
-  pages.push(@pages.open[bin].take())
-  pages
+pub fn Outbox.take_pages(edit self, bin: Int) -> Pages {
+  var all = @full[bin].take()
+  all.add_page(@open[bin].take())
+  all
 }
 
-inline fn put(run: Run, key: Key, edit open: [Page], edit full: [List<Page>]) {
+inline fn put(run: Run, key: Key, edit open: [Page], edit full: [Pages]) {
   bin = bin_of(key, open.size)
   edit page = open[bin]
   page.push(run)
   page.prefetch(page.size + 3)
   if page.size == page_runs {
     hint.cold_path()
-    full[bin].push(replace(edit page, new_page()))
+    full[bin].add_page(replace(edit page, new_page()))
   }
 }
 
@@ -73,7 +75,7 @@ fn put_apart(
   length: Length,
   span: Span,
   edit open: [Page],
-  edit full: [List<Page>],
+  edit full: [Pages],
 ) -> Int {
   hint.no_inline()
 
@@ -85,12 +87,6 @@ fn put_apart(
   }
 
   added
-}
-
-fn new_page() -> Page {
-  var page = Page()
-  page.reserve_exact(page_runs)
-  page
 }
 
 // It mixes the key again, because the keys of one pass have their top bits in common.

@@ -28,6 +28,7 @@ type Lender {
   begun: Size = 0,
   waiting: Deque<Loan> = Deque(),
   lent: Int = 0,
+  bytes_read: Int = 0,
   quota: Int = 0,
   trouble: (Int, Trouble)? = none,
 }
@@ -56,6 +57,12 @@ pub fn Reader.new(
 }
 
 pub fn Reader.is_finished(self) -> Bool { @lending.is_finished() }
+
+// Returns how much has been read, from 0 to 1. It's only 1 at the end.
+pub fn Reader.progress(self) -> F64 {
+  if @is_finished() { return 1.0 }
+  F64(@lending.bytes_read) / F64(@sources.sum(source => source.stat.size) + 1)
+}
 
 // Reads batches of letters, and visits each with the position of its source. Each thread has a
 // state of its own, which `start` makes, and these are returned. `visit` returns how much of the
@@ -93,6 +100,7 @@ pub fn Reader.read<S: Copy + Owned>(
 fn read_batch(take loan: Loan, source: Source, length: Length, edit buffers: Buffers) -> Bool {
   Loan { number, stream } = take loan
   var reading = stream else Stream.new(source, length)
+  start = reading.at
   reading.read_batch(source, edit buffers) catch e {
     Streams.give_up(number, match e {
       io.Error(error) => :unreadable(error)
@@ -102,7 +110,7 @@ fn read_batch(take loan: Loan, source: Source, length: Length, edit buffers: Buf
     return false
   }
 
-  Streams.give_back(number, reading)
+  Streams.give_back(number, reading.at - start, reading)
   true
 }
 
@@ -124,7 +132,8 @@ fn Lender.borrow(edit self) -> Turn? {
   :work(loan)
 }
 
-fn Lender.give_back(edit self, number: Int, take stream: Stream) {
+fn Lender.give_back(edit self, number: Int, bytes_read: Int, take stream: Stream) {
+  @bytes_read += bytes_read
   @lent -= 1
   if not stream.is_finished() { @waiting.push_back(Loan { number, stream }) }
   changed.wake_all()

@@ -31,12 +31,11 @@ pub inline fn Run.sighting(
 ) -> Run {
   require 0 <= skipped < 32
 
-  bits = 2 * (Int(size) + length - 1)
-  mask = ~(u64.max_value() <<% (bits % 64))
+  (low_mask, high_mask) = letter_masks(Int(size), length)
   marks = (u64(size) << size_shift) | (1 << count_shift) | (u64(variety) << owner_shift)
   Run {
-    low: letters_from(low, high, skipped) & if bits < 64 { mask } else { u64.max_value() },
-    high: ((high >> (2 * skipped)) & if bits < 64 { 0 } else { mask }) | marks,
+    low: letters_from(low, high, skipped) & low_mask,
+    high: ((high >> (2 * skipped)) & high_mask) | marks,
   }
 }
 
@@ -71,15 +70,56 @@ pub inline fn Run.total_count(self, carries: Carries) -> Int {
 // Returns the run without its count and owner.
 pub inline fn Run.letters(self) -> Run { Run { low: @low, high: @high & ((1 << count_shift) - 1) } }
 
+pub inline fn Run.has_same_letters(self, other: Run) -> Bool {
+  (@low ^ other.low) | ((@high ^ other.high) & ((1 << count_shift) - 1)) == 0
+}
+
+// Says whether the other run starts with this one, and has at least `spare` more windows.
+pub inline fn Run.starts(self, other: Run, spare: u8, length: Length) -> Bool {
+  (other.wide_size() >= @wide_size() + u64(spare)) & @is_at(other, 0, length)
+}
+
+// Says whether the other run ends with this one, and has at least `spare` more windows.
+pub inline fn Run.ends(self, other: Run, spare: u8, length: Length) -> Bool {
+  skipped = (other.wide_size() -% @wide_size()) % 32
+  (other.wide_size() >= @wide_size() + u64(spare)) & @is_at(other, Int(skipped), length)
+}
+
+inline fn Run.is_at(self, other: Run, skipped: Int, length: Length) -> Bool {
+  require 0 <= skipped < 32
+
+  (low_mask, high_mask) = letter_masks(Int(@wide_size()), length)
+  low = letters_from(other.low, other.high, skipped) ^ @low
+  high = (other.high >> (2 * skipped)) ^ @high
+  (low & low_mask) | (high & high_mask) == 0
+}
+
+// Returns the bits of `low` and of `high` that hold the letters of so many windows.
+inline fn letter_masks(size: Int, length: Length) -> (u64, u64) {
+  require 0 <= size < 32
+
+  bits = 2 * (size + length - 1)
+  mask = ~(u64.max_value() <<% (bits & 63))
+  (if bits < 64 { mask } else { u64.max_value() }, if bits < 64 { 0 } else { mask })
+}
+
+// Returns the packed letters of its first window and of its last.
+pub inline fn Run.end_windows(self, length: Length) -> (u64, u64) {
+  last = Int((@wide_size() -% 1) % 32)
+  (@low & dna.mask(length), letters_from(@low, @high, last) & dna.mask(length))
+}
+
+inline fn Run.wide_size(self) -> u64 { (@high >> size_shift) & 31 }
+
 // If the other run has the same letters, moves its sightings into this one, leaves it empty and
 // returns true. Which of those happens can't be predicted, so it doesn't branch on that.
 pub inline fn Run.absorb(edit self, edit other: Run, edit carries: Carries) -> Bool {
   letters = @letters()
-  is_equal = (letters.low ^ other.low) | (letters.high ^ other.letters().high) == 0
+  is_equal = @has_same_letters(other)
   owner = owners.combined(@owner(), other.owner())
 
   // A shared run's count is never needed.
-  var count = if owner == owners.shared_mark { 1 } else { @count() + other.count() }
+  var count = 1 + (@count() + other.count() - 1) * Int(owner != owners.shared_mark)
   if count > max_count {
     hint.cold_path()
     if is_equal { carries.get_or_insert(letters, 0) += count - carry_mark }

@@ -31,13 +31,7 @@ pub fn find_markers(
   loop {
     reading = Reader.new(sources, length, batch_size, thread_count)
     if not read_pass(varieties, reading, edit counts) { continue }
-    found.join(
-      counts.count(
-        nothing,
-        (edit own, slots) => own.add(slots),
-        (edit own, take later) => own.join(later),
-      )
-    )
+    for part in counts.count(nothing, (edit own, slots) => own.add(slots)) { found.join(part) }
     span = counts.next_span() else return found.into_list()
     if is_first_pass {
       passes = 1 + span.passes_to_end()
@@ -58,8 +52,7 @@ fn read_pass(varieties: Roster, take reading: Reader, edit counts: Counter) -> B
       (edit outbox, number, letters) => outbox.add(letters, varieties.samples[number].variety),
     )
 
-    counts.merge(outboxes)
-    if not counts.narrow(counts.limit()) { return false }
+    if not counts.add(outboxes, reading.progress()) { return false }
   }
 
   true
