@@ -1,4 +1,5 @@
 // The runs of some of the keys, which wait here until every sample has been read.
+import cpu/simd512
 import ./dna { Length }
 import ./duplicates { Index }
 import ./minimizers { Key, find_keys }
@@ -10,6 +11,7 @@ import ./table { Slot, Table }
 
 // The table is given about this many runs at a time.
 const group_runs = 256
+const owner_classes = 32
 
 // An entry in a Map takes about as much memory as this many runs.
 const runs_per_carry = 4
@@ -84,7 +86,7 @@ pub fn Bin.count(edit self, edit scratch: Scratch, edit counts: Table, visit: fn
   @take_merged(edit scratch, true)
   find_keys(scratch.list, scratch.length, edit scratch.keys)
   var start = 0
-  for end in sort_into_groups(scratch.list, scratch.keys, edit scratch.other) {
+  for end in sort_into_groups(scratch.list, edit scratch.keys, edit scratch.other) {
     if end > start { counts.count(scratch.other[start..end], @carries, visit) }
     start = end
   }
@@ -129,6 +131,7 @@ simd fn set_shared_aside(edit list: [Run], edit aside: [Run]) -> (Int, Int) {
 }
 
 simd fn merge_equal(edit list: List<Run>, edit index: Index, edit carries: Carries) {
+  simd512.enable()
   index.merge_equal(
     edit list,
     (run, odd) => run.hash(odd),
@@ -146,24 +149,30 @@ simd fn merge_equal(edit list: List<Run>, edit index: Index, edit carries: Carri
 }
 
 // Copies the runs into groups, each of which has all the runs of its keys. Returns where each ends.
-simd fn sort_into_groups(list: [Run], keys: [Key], edit grouped: List<Run>) -> List<Int> {
+// Within a group they're mostly in order of their owners, with the shared ones first.
+simd fn sort_into_groups(list: [Run], edit keys: [Key], edit grouped: List<Run>) -> List<Int> {
   require keys.size == list.size
 
   group_count = list.size / group_runs + 1
-  var next = List.filled(group_count, 0)
-  for key in keys { next[group_of(key, group_count)] += 1 }
+  for i, edit key in keys {
+    key = u32(
+      group_of(key, group_count) * owner_classes + Int(list[i].owner() +% 1) % owner_classes
+    )
+  }
+
+  var next = List.filled(group_count * owner_classes, 0)
+  for class in keys { next[class] += 1 }
 
   var start = 0
   for edit place in next { start += replace(edit place, start) }
 
   grouped.grow_to(list.size, Run {})
-  for i, key in keys {
-    edit place = next[group_of(key, group_count)]
-    grouped[place] = list[i]
-    place += 1
+  for i, class in keys {
+    grouped[next[class]] = list[i]
+    next[class] += 1
   }
 
-  next
+  List.filled_by(group_count, group => next[(group + 1) * owner_classes - 1])
 }
 
 // It mixes the key again, because the keys of one bin have some of their bits in common.

@@ -8,8 +8,10 @@
 const first_multiplier: u64 = 0x9e37_79b9_7f4a_7c15
 const multiplier_step: u64 = 0xd6e8_feb8_6659_fd93
 
+data Loss { loser: u32, winner: u32 }
+
 // Scratch space, which grows to suit the longest list.
-pub type Index { cells: List<u32> = [], homes: List<u32> = [], losers: List<u32> = [] }
+pub type Index { cells: List<u32> = [], homes: List<u32> = [], losses: List<Loss> = [] }
 
 pub fn Index.new() -> Index { Index {} }
 
@@ -28,47 +30,51 @@ pub inline fn Index.merge_equal<T: Plain>(
   bits = u64(items.size).bit_width() + 1
   @cells.grow_to(1 << bits, 0)
   @homes.grow_to(items.size, 0)
-  @losers.grow_to(items.size, 0)
+  @losses.grow_to(items.size, Loss { loser: 0, winner: 0 })
   edit cells = @cells[..]
   edit homes = @homes[..items.size]
-  edit losers = @losers[..items.size]
+  edit losses = @losses[..items.size]
 
   var multiplier = first_multiplier
-  for i in reverse 0..items.size {
-    home = u32(hash(items[i], multiplier) >> (64 - bits))
-    homes[i] = home
-    cells[home] = u32(i)
+  for i in 0..items.size {
+    homes[i] = u32.wrap(hash(items[i], multiplier) >> (64 - bits))
   }
 
+  for i in reverse 0..items.size { cells[homes[i]] = u32(i) }
+
   var count = 0
-  for i in 0..items.size {
-    losers[count] = u32(i)
-    count += Int(cells[homes[i]] != u32(i))
+  for i, home in homes {
+    loss = Loss { loser: u32(i), winner: cells[home] }
+    losses[count] = loss
+    count += Int(loss.loser != loss.winner)
   }
 
   while count > 0 {
+    // If this loop dropped the losers that it merged, each pass would have to wait for the last.
+    for n, loss in losses[..count] {
+      var first = items[loss.winner], second = items[loss.loser]
+      homes[n] = u32(Int(not merge(edit first, edit second)))
+      (items[loss.winner], items[loss.loser]) = (first, second)
+    }
+
     var unmatched = 0
     for n in 0..count {
-      i = losers[n]
-      winner = cells[homes[i]]
-      var first = items[winner], second = items[i]
-      losers[unmatched] = i
-      unmatched += Int(not merge(edit first, edit second))
-      (items[winner], items[i]) = (first, second)
+      losses[unmatched].loser = losses[n].loser
+      unmatched += homes[n]
     }
 
     multiplier *%= multiplier_step
-    for i in reverse losers[..unmatched] {
-      home = u32(hash(items[i], multiplier) >> (64 - bits))
-      homes[i] = home
-      cells[home] = i
+    for n in reverse 0..unmatched {
+      i = losses[n].loser
+      homes[n] = u32.wrap(hash(items[i], multiplier) >> (64 - bits))
+      cells[homes[n]] = i
     }
 
     count = 0
     for n in 0..unmatched {
-      i = losers[n]
-      losers[count] = i
-      count += Int(cells[homes[i]] != i)
+      loss = Loss { loser: losses[n].loser, winner: cells[homes[n]] }
+      losses[count] = loss
+      count += Int(loss.loser != loss.winner)
     }
   }
 }

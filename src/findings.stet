@@ -1,7 +1,12 @@
 // Picks each variety's markers out of the table.
+import masks
 import parallel
+import cpu/simd512
 import ./dna { Word }
+import ./owners { Owner, shared_mark }
 import ./table { Slot }
+
+const lanes = 16
 
 pub type Positive = Int where it >= 1
 
@@ -40,15 +45,59 @@ pub fn Findings.into_list(take self) -> List<Finding> {
   take @by_owner
 }
 
+// This is quickest if each variety's slots are together, with any shared ones among them.
 pub simd fn Findings.add(edit self, slots: [Slot]) {
-  Criteria { min_count, top } = @criteria
-  edit by_owner = @by_owner[..]
-  for slot in slots {
-    edit finding = by_owner[Int(slot.owner() +% 1)]
-    marker = Marker { word: slot.word, count: slot.count() }
-    finding.counts[Int(marker.count >= min_count)] += 1
-    if ranks_before(marker, finding.cutoff) { finding.add_to_shortlist(marker, top) }
+  simd512.enable()
+
+  var at = 0
+  while at < slots.size {
+    var latest: Owner = shared_mark
+    for slot in slots[at..].first_items(lanes) {
+      @add_one(slot)
+      if slot.owner() != shared_mark { latest = slot.owner() }
+      at += 1
+    }
+
+    at += @by_owner[Int(latest +% 1)].count_while_usual(slots[at..], latest, @criteria.min_count)
   }
+}
+
+inline fn Findings.add_one(edit self, slot: Slot) {
+  edit finding = @by_owner[Int(slot.owner() +% 1)]
+  marker = Marker { word: slot.word, count: slot.count() }
+  finding.counts[Int(marker.count >= @criteria.min_count)] += 1
+  if ranks_before(marker, finding.cutoff) { finding.add_to_shortlist(marker, @criteria.top) }
+}
+
+// Counts slots a vector at a time, until one has another owner or has to be shortlisted. Returns
+// how many slots it has dealt with.
+inline fn Finding.count_while_usual(
+  edit self,
+  slots: [Slot],
+  owner: Owner,
+  min_count: Positive,
+) -> Int {
+  cutoff = @cutoff
+  var at = 0, own_count = 0, marker_count = 0
+  while at + lanes <= slots.size {
+    var words = [Word(0); lanes], counts = [0; lanes], holders = [u64(0); lanes]
+    for k in 0..lanes {
+      slot = slots[at + k]
+      (words[k], counts[k], holders[k]) = (slot.word, slot.count(), u64(slot.owner()))
+    }
+
+    own = masks.bitmask_x16(k => holders[k] == u64(owner))
+    shared = masks.bitmask_x16(k => holders[k] == u64(shared_mark))
+    best = masks.bitmask_x16(k => ranks_before(Marker { word: words[k], count: counts[k] }, cutoff))
+    if ~(own | shared) | (own & best) != 0 { break }
+    own_count += own.count_ones()
+    marker_count += (own & masks.bitmask_x16(k => counts[k] >= min_count)).count_ones()
+    at += lanes
+  }
+
+  @counts[0] += own_count - marker_count
+  @counts[1] += marker_count
+  at
 }
 
 pub fn Findings.join(edit self, other: Findings) {
@@ -70,7 +119,9 @@ pub fn Finding.best(self, top: Positive) -> List<Marker> {
 }
 
 // Ties go by the alphabet, so that the order in which markers were found can't show.
-inline fn ranks_before(a: Marker, b: Marker) -> Bool { a.count + Int(a.word < b.word) > b.count }
+inline fn ranks_before(a: Marker, b: Marker) -> Bool {
+  (a.count > b.count) | ((a.count == b.count) & (a.word < b.word))
+}
 
 fn Finding.add_to_shortlist(edit self, marker: Marker, top: Positive) {
   @shortlist.push(marker)

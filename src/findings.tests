@@ -1,5 +1,4 @@
 import random
-import ./owners { Owner }
 
 fn slots_with(markers: [Marker], owner: Owner) -> List<Slot> {
   markers.map(marker => Slot { word: marker.word, tally: u64(marker.count * 65_536 + owner) })
@@ -8,7 +7,7 @@ fn slots_with(markers: [Marker], owner: Owner) -> List<Slot> {
 test "a string needs the full support to be a marker, and mustn't be shared" {
   (rare, enough) = (Marker { word: 1, count: 2 }, Marker { word: 2, count: 3 })
   var sifting = Findings.new(2, Criteria { min_count: 3, top: 9 })
-  sifting.add(slots_with([rare, enough], 1) + slots_with([rare, enough], owners.shared_mark))
+  sifting.add(slots_with([rare, enough], 1) + slots_with([rare, enough], shared_mark))
   found = sifting.into_list()
   expect found.map(finding => (finding.marker_count(), finding.rare_count())) == [(0, 0), (1, 1)]
   expect found.map(finding => finding.best(9)) == [[], [enough]]
@@ -36,4 +35,32 @@ test "the best are those of a full sort, however they arrive" (
   expect found[0].marker_count() == supported.size
   expect found[0].rare_count() == markers.size - supported.size
   expect found[0].best(criteria.top) == ranked.first_items(criteria.top)
+}
+
+test "long stretches of one owner are counted as single slots would be" (seed: u32) {
+  var rng = random.new(seed), slots = List<Slot>()
+  for _ in 0..6 {
+    variety = Owner(rng.below(3))
+    for _ in 0..rng.below(120) {
+      marker = Marker {
+        word: Word(1024 * rng.below(1 << 20) + slots.size),
+        count: rng.between(1, 5),
+      }
+
+      slots.append(slots_with([marker], if rng.below(4) == 0 { shared_mark } else { variety }))
+    }
+  }
+
+  criteria = Criteria { min_count: rng.between(1, 6), top: rng.between(1, 4) }
+  var all = Findings.new(3, criteria)
+  all.add(slots)
+  for variety, finding in all.into_list() {
+    own = slots.filter(slot => Int(slot.owner()) == variety)
+    markers = own
+      .filter(slot => slot.count() >= criteria.min_count)
+      .map(slot => Marker { word: slot.word, count: slot.count() })
+    ranked = markers.sorted_by(marker => (-marker.count, marker.word))
+    expect (finding.marker_count(), finding.rare_count()) == (markers.size, own.size - markers.size)
+    expect finding.best(criteria.top) == ranked.first_items(criteria.top)
+  }
 }

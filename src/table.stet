@@ -2,6 +2,7 @@
 // have every sighting of their words, so it stays small enough for the processor's cache.
 //
 // The slots are dense: there's one for each window, in a row, and equal words are then merged.
+import cpu/simd512
 import ./dna { Length, Word }
 import ./duplicates { Index }
 import ./hashing { hash }
@@ -103,6 +104,7 @@ simd fn write_windows(group: [Run], carries: Carries, length: Length, edit slots
 }
 
 simd fn merge_equal(edit slots: [Slot], edit index: Index) {
+  simd512.enable()
   index.merge_equal(
     edit slots,
     (slot, odd) => slot.word *% odd,
