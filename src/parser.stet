@@ -1,5 +1,7 @@
 // Takes the letters out of FASTA or FASTQ. The input comes in chunks that may end anywhere, since
 // one line can be a whole chromosome.
+import masks
+import cpu/simd512
 
 // This goes before each record's letters. It's an unknown letter, so no window crosses it.
 const record_break = '>'
@@ -41,6 +43,12 @@ pub fn Parser.new() -> Parser { Parser {} }
 pub fn Parser.feed(edit self, chunk: [u8], edit letters: List<u8>) {
   var at = 0
   while at < chunk.size {
+    if @format == :fastq and @place == :before_record {
+      at += @read_usual_records(chunk[at..], edit letters)
+    } else if @format == :fasta and @place == :line_start {
+      at += @read_usual_lines(chunk[at..], edit letters)
+    }
+
     rest = chunk[at..]
     at += match rest[0] {
       '\n' | '\r' => @end_line(rest[0])
@@ -49,6 +57,78 @@ pub fn Parser.feed(edit self, chunk: [u8], edit letters: List<u8>) {
       else => @read_run(rest, edit letters)
     }
   }
+}
+
+// These two are shortcuts for what nearly all files look like. They stop at anything else, or near
+// the end of the chunk, so they always leave some of it. They return how many bytes they used.
+//
+// They go by the last line's width, and start again if that's wrong, so that the processor needn't
+// wait for one line's end before it begins the next.
+
+// Reads whole FASTQ records of four lines.
+simd fn Parser.read_usual_records(edit self, text: [u8], edit letters: List<u8>) -> Int {
+  simd512.enable()
+
+  var at = 0, width = 0
+  while text[at] == '@' {
+    start = line_after(text, at, is_in_header) else break
+    found = line_after(text, start, byte => byte.is_letter()) else break
+    if found != start + width {
+      width = found - start
+      continue
+    }
+
+    plus = start + width
+    if text[plus] != '+' { break }
+
+    is_bare = text.get(plus + 1) == '\n'
+    scores = if is_bare { plus + 2 } else { line_after(text, plus, is_in_header) else break }
+    if line_after(text, scores, byte => byte is '!'..='~') != scores + width { break }
+
+    letters.push(record_break)
+    letters.extend(text[start..plus - 1])
+    @line += 4
+    at = scores + width
+  }
+
+  at
+}
+
+// Reads whole lines of a FASTA sequence.
+simd fn Parser.read_usual_lines(edit self, text: [u8], edit letters: List<u8>) -> Int {
+  simd512.enable()
+
+  var at = 0, width = 0
+  while line_after(text, at, byte => byte.is_letter()) is some(found) {
+    if found != at + width {
+      width = found - at
+      continue
+    }
+
+    letters.extend(text[at..at + width - 1])
+    @line += 1
+    at += width
+  }
+
+  at
+}
+
+inline fn is_in_header(byte: u8) -> Bool { (byte != '\n') & (byte != '\r') }
+
+// Returns where the next line starts, if the bytes from `start` are all allowed until an LF.
+inline fn line_after(text: [u8], start: Size, is_allowed: fn(u8) -> Bool) -> Size? {
+  var at = start
+  while at + 64 < text.size {
+    others = masks.bitmask_x64(k => not is_allowed(text[at + k]))
+    if others != 0 {
+      end = at + masks.first_set_bit(others)
+      return if text[end] == '\n' { end + 1 } else { none }
+    }
+
+    at += 64
+  }
+
+  none
 }
 
 // Fails if the input can't end here.

@@ -77,3 +77,38 @@ test "damaged input has the same outcome however it's cut into chunks" (
   for (position, byte) in damage.first_items(3) { input[Int(position) % input.size] = byte }
   expect outcome(input, 1) == outcome(input, 99)
 }
+
+// The shortcuts need more than 64 bytes, so a byte at a time is the plain way.
+test "the shortcuts give what the plain way does, damaged or not" (
+  seed: u32,
+  is_fastq: Bool,
+  chunk_size: u8,
+) {
+  var rng = random.new(seed), text = ""
+  for _ in 0..8 {
+    size = [0, 1, 62, 63, 64, 65, 150][rng.below(7)]
+    (name, letters) =
+      ("x y".repeat(rng.below(3) * 20), "ACGTNacgtzZ".repeat(14).first_bytes(size).text())
+    text.add(
+      if is_fastq {
+        "@{name}\n{letters}\n+{["", name][rng.below(2)]}\n{"@+!~I".repeat(30).first_bytes(size)}\n"
+      } else {
+        ">{name}\n{letters}\n{letters}\n"
+      }
+    )
+  }
+
+  var input = copy text.bytes
+  for _ in 0..rng.below(3) {
+    odd_bytes = concat(["\n\r \t@+>-A[`\{", [0, 0x7f, 0xc1]])
+    (at, byte) = (rng.below(input.size), odd_bytes[rng.below(odd_bytes.size)])
+    match rng.below(3) {
+      0 => input[at] = byte
+      1 => input.insert(at, byte)
+      else => input.remove(at)
+    }
+  }
+
+  expect outcome(input, 10_000) == outcome(input, 1)
+  expect outcome(input, 100 + Int(chunk_size)) == outcome(input, 1)
+}
