@@ -74,24 +74,24 @@ pub inline fn Run.has_same_letters(self, other: Run) -> Bool {
   (@low ^ other.low) | ((@high ^ other.high) & ((1 << count_shift) - 1)) == 0
 }
 
-// Says whether the other run starts with this one, and has at least `spare` more windows.
-pub inline fn Run.starts(self, other: Run, spare: u8, length: Length) -> Bool {
-  (other.wide_size() >= @wide_size() + u64(spare)) & @is_at(other, 0, length)
+// Says whether `starter` starts with this run or `ender` ends with it, and has at least `spare`
+// more windows.
+pub inline fn Run.is_part_of(self, starter: Run, ender: Run, spare: u64, length: Length) -> Bool {
+  skipped = Int((ender.wide_size() -% @wide_size()) % 32)
+  least = @wide_size() +% spare
+  at_start = if starter.wide_size() < least { 1 } else { @difference(starter, 0, length) }
+  at_end = if ender.wide_size() < least { 1 } else { @difference(ender, skipped, length) }
+  min(at_start, at_end) == 0
 }
 
-// Says whether the other run ends with this one, and has at least `spare` more windows.
-pub inline fn Run.ends(self, other: Run, spare: u8, length: Length) -> Bool {
-  skipped = (other.wide_size() -% @wide_size()) % 32
-  (other.wide_size() >= @wide_size() + u64(spare)) & @is_at(other, Int(skipped), length)
-}
-
-inline fn Run.is_at(self, other: Run, skipped: Int, length: Length) -> Bool {
+// Returns zero if the other run has this one's letters after its first `skipped`.
+inline fn Run.difference(self, other: Run, skipped: Int, length: Length) -> u64 {
   require 0 <= skipped < 32
 
   (low_mask, high_mask) = letter_masks(Int(@wide_size()), length)
   low = letters_from(other.low, other.high, skipped) ^ @low
   high = (other.high >> (2 * skipped)) ^ @high
-  (low & low_mask) | (high & high_mask) == 0
+  (low & low_mask) | (high & high_mask)
 }
 
 // Returns the bits of `low` and of `high` that hold the letters of so many windows.

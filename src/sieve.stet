@@ -104,7 +104,7 @@ inline fn Sieve.drop_equal(edit self, size: Int, next: [Run]) -> Int {
 
 // Drops the block's runs that are the start or the end of a shared one with at least `spare` more
 // windows, and returns how many are left. The end of a read cuts a run short like that.
-inline fn Sieve.drop_parts(edit self, size: Int, spare: u8) -> Int {
+inline fn Sieve.drop_parts(edit self, size: Int, spare: u64) -> Int {
   require 0 <= size <= page_runs, spare <= 1
 
   @hash_ends(size)
@@ -115,15 +115,18 @@ inline fn Sieve.drop_parts(edit self, size: Int, spare: u8) -> Int {
   }
 
   for group in 0..size.ceil_div(lanes) {
-    var is_kept = [u32(0); lanes]
+    own = Lanes.of(@block, group)
+    (starters, enders) = (Lanes.of(@starters, group), Lanes.of(@enders, group))
+    var is_kept = [u64(0); lanes]
     for k in 0..lanes {
-      i = lanes * group + k
-      is_part =
-        @block[i].starts(@starters[i], spare, length) | @block[i].ends(@enders[i], spare, length)
-      is_kept[k] = if is_part { 0 } else { 1 }
+      is_kept[k] = if own.run(k).is_part_of(starters.run(k), enders.run(k), spare, length) {
+        0
+      } else {
+        1
+      }
     }
 
-    for k in 0..lanes { @cells[lanes * group + k] = is_kept[k] }
+    for k in 0..lanes { @cells[lanes * group + k] = u32.wrap(is_kept[k]) }
   }
 
   var kept = 0
@@ -165,3 +168,17 @@ inline fn Sieve.hash_ends(edit self, size: Int) {
     for k in 0..lanes { @last_cells[lanes * group + k] = lasts[k] }
   }
 }
+
+// Several runs, as two vectors.
+data Lanes { lows: [u64; lanes], highs: [u64; lanes] }
+
+inline fn Lanes.of(column: Column<Run>, group: Int) -> Lanes {
+  require 0 <= group < page_runs / lanes
+
+  var lows = [u64(0); lanes], highs = [u64(0); lanes]
+  for k in 0..lanes { lows[k] = column[lanes * group + k].low }
+  for k in 0..lanes { highs[k] = column[lanes * group + k].high }
+  Lanes { lows, highs }
+}
+
+inline fn Lanes.run(self, k: Int) -> Run { Run { low: @lows[k], high: @highs[k] } }
