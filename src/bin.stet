@@ -4,7 +4,7 @@ import ./dna { Length }
 import ./duplicates { Index }
 import ./minimizers { Key, find_keys }
 import ./owners { shared_mark }
-import ./pages { Pages }
+import ./pages { Pages, Spare }
 import ./runs { Carries, Run }
 import ./sieve { Sieve }
 import ./table { Slot, Table }
@@ -31,6 +31,7 @@ pub type Scratch {
   keys: List<Key> = [],
   index: Index = Index.new(),
   sifting: Sieve,
+  pub spare: Spare = Spare.new(),
 }
 
 pub fn Scratch.new(length: Length) -> Scratch { Scratch { length, sifting: Sieve.new(length) } }
@@ -62,8 +63,10 @@ pub fn Bin.merge(edit self, edit scratch: Scratch, is_thorough: Bool) {
 // Forgets the runs that aren't wanted.
 pub fn Bin.retain(edit self, edit scratch: Scratch, is_wanted: fn(Run, Key) -> Bool) {
   scratch.list.clear()
-  @shared.take().copy_into(edit scratch.list)
-  @unshared.take().copy_into(edit scratch.list)
+  @shared.copy_into(edit scratch.list)
+  @unshared.copy_into(edit scratch.list)
+  scratch.spare.recycle(@shared.take())
+  scratch.spare.recycle(@unshared.take())
   find_keys(scratch.list, scratch.length, edit scratch.keys)
   var kept = 0
   for i, key in scratch.keys {
@@ -99,20 +102,25 @@ fn Bin.take_merged(edit self, edit scratch: Scratch, is_thorough: Bool) {
   scratch.sifting.learn(@shared)
   scratch.list.clear()
   if is_thorough {
-    scratch.sifting.sift(@shared.take(), false, edit scratch.list)
-    scratch.sifting.sift(@unshared.take(), false, edit scratch.list)
+    scratch.sift(@shared.take(), false)
+    scratch.sift(@unshared.take(), false)
   }
 
-  scratch.sifting.sift(@arrivals.take(), true, edit scratch.list)
+  scratch.sift(@arrivals.take(), true)
   merge_equal(edit scratch.list, edit scratch.index, edit @carries)
+}
+
+fn Scratch.sift(edit self, take all: Pages, are_new: Bool) {
+  @sifting.sift(all, are_new, edit @list)
+  @spare.recycle(all)
 }
 
 // Adds the runs in the scratch list.
 fn Bin.store(edit self, edit scratch: Scratch) {
   scratch.other.grow_to(scratch.list.size, Run {})
   (unshared, shared) = set_shared_aside(edit scratch.list, edit scratch.other)
-  @unshared.extend(scratch.list[..unshared])
-  @shared.extend(scratch.other[..shared])
+  @unshared.extend(scratch.list[..unshared], edit scratch.spare)
+  @shared.extend(scratch.other[..shared], edit scratch.spare)
 }
 
 // Moves the shared runs to the start of `aside`, and the rest to the start of the list. Returns how

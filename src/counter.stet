@@ -10,7 +10,7 @@ import ./bin { Bin, Scratch }
 import ./dna { Length }
 import ./minimizers
 import ./outbox { Outbox }
-import ./pages { page_runs }
+import ./pages { Spare, page_runs }
 import ./places { Place, has_only_whole_keys, has_whole_key, key_at, place_of }
 import ./runs { Run, run_bytes }
 import ./spans { Span }
@@ -22,7 +22,7 @@ const max_bins = 2048
 
 // A bin has a partly filled page for each thread, and one of its own. Those take at most one part
 // in this many of the memory.
-const spare_share = 24
+const slack_share = 24
 
 // Merging reads every shared run, so a round brings twice as many as that if there's room, and at
 // least this many.
@@ -40,6 +40,7 @@ pub type Counter {
   length: Length,
   capacity: Size where it > 0,  // in runs
   bins: List<Bin> where it.size > 0,
+  spare: Spare = Spare.new(),
   pub readonly span: Span = spans.whole,
   pub readonly size: Size = 0,
   thorough_size: Size = 0,  // its size after the last thorough merge
@@ -50,9 +51,9 @@ pub fn Counter.new(length: Length, max_bytes: Size, thread_count: Size) -> Count
   require max_bytes >= min_bytes
 
   max_runs = max_bytes / run_bytes
-  spare = max_runs / spare_share
-  bin_count = (spare / (page_runs * (thread_count + 1))).clamp(1, max_bins)
-  Counter { length, capacity: max_runs - spare, bins: List.filled(bin_count, Bin.new()) }
+  slack = max_runs / slack_share
+  bin_count = (slack / (page_runs * (thread_count + 1))).clamp(1, max_bins)
+  Counter { length, capacity: max_runs - slack, bins: List.filled(bin_count, Bin.new()) }
 }
 
 pub fn Counter.begin_pass(edit self, span: Span) {
@@ -60,6 +61,9 @@ pub fn Counter.begin_pass(edit self, span: Span) {
   @span = span
   (@size, @thorough_size) = (0, 0)
 }
+
+// Removes and returns the pages that merging has freed, for the outboxes to use.
+pub fn Counter.take_spare(edit self) -> Spare { replace(edit @spare, Spare.new()) }
 
 pub fn Counter.new_outbox(self) -> Outbox { Outbox.new(@length, @span, @bins.size) }
 
@@ -147,31 +151,40 @@ pub fn Counter.count<T: Owned + Copy>(
   add: pure fn(edit T, [Slot]),
 ) -> List<T> {
   (length, table_slots) = (@length, max(@capacity / (4 * part_count), min_table_slots))
-  bounds = List.filled_by(part_count + 1, part => part * @bins.size / part_count)
-  parts = parallel.map_parts(edit @bins, bounds, (_, edit part) => {
+  parts = parallel.map_parts(edit @bins, @part_bounds(), (_, edit part) => {
     var total = copy nothing, size = 0
     var scratch = Scratch.new(length), counts = Table.new(length, table_slots)
     for edit own in part {
       size += own.count(edit scratch, edit counts, slots => add(edit total, slots))
     }
 
-    (total, size)
+    (total, size, take scratch.spare)
   })
 
   @size = parts.sum(part => part.1)
   var totals = List<T>()
-  for (total, _) in take parts { totals.push(total) }
+  for (total, _, freed) in take parts {
+    totals.push(total)
+    @spare.append(freed)
+  }
+
   totals
 }
 
 fn Counter.edit_bins(edit self, change: pure fn(edit Bin, edit Scratch)) {
   length = @length
-  @bins.parallel_chunks(@bins.size.ceil_div(part_count), (_, edit part) => {
+  freed = parallel.map_parts(edit @bins, @part_bounds(), (_, edit part) => {
     var scratch = Scratch.new(length)
     for edit own in part { change(edit own, edit scratch) }
+    take scratch.spare
   })
 
+  for more in take freed { @spare.append(more) }
   @size = @bins.sum(own => own.size())
+}
+
+fn Counter.part_bounds(self) -> List<Int> {
+  List.filled_by(part_count + 1, part => part * @bins.size / part_count)
 }
 
 // Returns the places of some of the runs, in order.

@@ -1,5 +1,6 @@
 import random
 import ./model
+import ./outbox { SparePages }
 import ./owners { Owner, Variety }
 
 fn unshared(edit counter: Counter) -> List<(Text, Owner, Int)> {
@@ -17,9 +18,13 @@ fn unshared(edit counter: Counter) -> List<(Text, Owner, Int)> {
 // Reads each sample in a round of its own. Returns false if the pass has to begin again.
 fn Counter.read(edit self, samples: [(Text, u16)]) -> Bool {
   for number, (letters, variety) in samples {
-    var outbox = @new_outbox()
-    _ = outbox.add(letters, Variety(variety))
-    if not @add([outbox], F64(number + 1) / F64(samples.size)) { return false }
+    filled = with SparePages = @take_spare() {
+      var empty = @new_outbox()
+      _ = empty.add(letters, Variety(variety))
+      empty
+    }
+
+    if not @add([filled], F64(number + 1) / F64(samples.size)) { return false }
     expect @size <= @capacity
   }
 

@@ -4,45 +4,43 @@ import ./cutter { Cutter }
 import ./dna { Length }
 import ./minimizers { Key }
 import ./owners { Variety }
-import ./pages { Page, Pages, new_page, page_runs }
+import ./pages { Page, Pages, Spare, page_runs }
 import ./places { has_whole_key, key_at, place_of }
 import ./runs { Run }
 import ./spans { Span }
 
+// The threads take pages from this, a few at a time.
+pub locked port SparePages = Spare { split_off }
+
+const pages_at_once = 32
+
+pub type Outbox { length: Length, span: Span, cutting: Box<Cutter>, sorter: Sorter }
+
 // Each bin has a page that's being filled, and those that are full.
-pub type Outbox {
-  length: Length,
-  span: Span,
-  cutting: Box<Cutter>,
-  open: List<Page>,
-  full: List<Pages>,
-}
+type Sorter { open: List<Page>, full: List<Pages>, spare: Spare }
 
 pub fn Outbox.new(length: Length, span: Span, bin_count: Size) -> Outbox {
   require bin_count > 0
 
-  Outbox {
-    length,
-    span,
-    cutting: Box.of(Cutter.new(length)),
-    open: List.filled_by(bin_count, _ => new_page()),
-    full: List.filled(bin_count, Pages.new()),
-  }
+  var spare = SparePages.split_off(bin_count)
+  open = List.filled_by(bin_count, _ => spare.take_page())
+  sorter = Sorter { open, full: List.filled(bin_count, Pages.new()), spare }
+  Outbox { length, span, cutting: Box.of(Cutter.new(length)), sorter }
 }
 
 // Adds each window that lies wholly inside `letters`, if it's in the span. Returns how many runs
 // that took.
 pub simd fn Outbox.add(edit self, letters: [u8], variety: Variety) -> Int {
   (length, span) = (@length, @span)
-  edit open = @open[..]
-  edit full = @full[..]
+  are_keys_whole = places.has_only_whole_keys(span)
   var added = 0
+  edit sorter = @sorter
   @cutting.cut(letters, variety, key_at(span.first), key_at(span.last), (run, key) => {
-    if has_whole_key(span, key) {
-      put(run, key, edit open, edit full)
+    if are_keys_whole or has_whole_key(span, key) {
+      sorter.put(run, key)
       added += 1
     } else {
-      added += put_apart(run, key, length, span, edit open, edit full)
+      added += sorter.put_apart(run, key, length, span)
     }
   })
 
@@ -51,38 +49,36 @@ pub simd fn Outbox.add(edit self, letters: [u8], variety: Variety) -> Int {
 
 // Removes and returns one bin's pages.
 pub fn Outbox.take_pages(edit self, bin: Int) -> Pages {
-  var all = @full[bin].take()
-  all.add_page(@open[bin].take())
+  var all = @sorter.full[bin].take()
+  all.add_page(@sorter.open[bin].take())
   all
 }
 
-inline fn put(run: Run, key: Key, edit open: [Page], edit full: [Pages]) {
-  bin = bin_of(key, open.size)
-  edit page = open[bin]
+inline fn Sorter.put(edit self, run: Run, key: Key) {
+  bin = bin_of(key, @open.size)
+  edit page = @open[bin]
   page.push(run)
   page.prefetch(page.size + 3)
-  if page.size == page_runs {
-    hint.cold_path()
-    full[bin].add_page(replace(edit page, new_page()))
-  }
+  if page.size == page_runs { @turn_page(bin) }
+}
+
+fn Sorter.turn_page(edit self, bin: Int) {
+  hint.no_inline()
+
+  if @spare.is_empty() { @spare = SparePages.split_off(pages_at_once) }
+  @full[bin].add_page(replace(edit @open[bin], @spare.take_page()))
+  @open[bin].prefetch(0)
 }
 
 // When a key's words are too many for one pass, each window is a run of its own. Returns how many
 // were in the span.
-fn put_apart(
-  run: Run,
-  key: Key,
-  length: Length,
-  span: Span,
-  edit open: [Page],
-  edit full: [Pages],
-) -> Int {
+fn Sorter.put_apart(edit self, run: Run, key: Key, length: Length, span: Span) -> Int {
   hint.no_inline()
 
   var added = 0
   for word in run.windows(length)[..Int(run.size())] {
     if not span.has(place_of(key, word)) { continue }
-    put(Run.of_word(word, length, Variety(run.owner())), key, edit open, edit full)
+    @put(Run.of_word(word, length, Variety(run.owner())), key)
     added += 1
   }
 

@@ -7,11 +7,29 @@ pub const page_runs = 256
 // A page has room for `page_runs`, and needn't be full.
 pub type Page = List<Run>
 
-pub fn new_page() -> Page {
-  var page = Page()
+// Empty pages. Passing them on by hand is much quicker than freeing them and allocating others.
+pub type Spare { list: List<Page> = [] }
+
+pub fn Spare.new() -> Spare { Spare {} }
+
+pub fn Spare.is_empty(self) -> Bool { @list.is_empty() }
+
+// Removes and returns a page, or makes one if there's none.
+pub fn Spare.take_page(edit self) -> Page {
+  var page = @list.pop() else Page()
+  page.clear()
   page.reserve_exact(page_runs)
   page
 }
+
+// Removes and returns at most this many.
+pub fn Spare.split_off(edit self, count: Size) -> Spare {
+  Spare { list: @list.split_off(max(@list.size - count, 0)) }
+}
+
+pub fn Spare.append(edit self, take more: Spare) { @list.append(take more.list) }
+
+pub fn Spare.recycle(edit self, take used: Pages) { @list.append(take used.list) }
 
 pub inline fn prefetch(page: [Run]) {
   for at in 0..page.size by 4 { page.prefetch(at) }
@@ -31,10 +49,10 @@ pub fn Pages.append(edit self, take more: Pages) {
   @list.append(take more.list)
 }
 
-pub fn Pages.extend(edit self, more: [Run]) {
+pub fn Pages.extend(edit self, more: [Run], edit spare: Spare) {
   var rest = more
   while not rest.is_empty() {
-    if (@list.last()?.size else page_runs) == page_runs { @list.push(new_page()) }
+    if (@list.last()?.size else page_runs) == page_runs { @list.push(spare.take_page()) }
     edit page = @list[@list.size - 1]
     part = rest.first_items(page_runs - page.size)
     page.extend(part)

@@ -3,6 +3,7 @@ import cores
 import ./counter { Counter }
 import ./dna { Length }
 import ./findings { Criteria, Finding, Findings }
+import ./outbox { SparePages }
 import ./reader { Reader }
 import ./roster { Roster }
 import ./runs { run_bytes }
@@ -46,11 +47,13 @@ pub fn find_markers(
 // Returns false if the pass has to begin again.
 fn read_pass(varieties: Roster, take reading: Reader, edit counts: Counter) -> Bool {
   while not reading.is_finished() {
-    outboxes = reading.read(
-      counts.room(),
-      () => counts.new_outbox(),
-      (edit outbox, number, letters) => outbox.add(letters, varieties.samples[number].variety),
-    )
+    outboxes = with SparePages = counts.take_spare() {
+      reading.read(
+        counts.room(),
+        () => counts.new_outbox(),
+        (edit outbox, number, letters) => outbox.add(letters, varieties.samples[number].variety),
+      )
+    }
 
     if not counts.add(outboxes, reading.progress()) { return false }
   }

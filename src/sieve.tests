@@ -10,8 +10,8 @@ fn run_of(letters: Str, length: Length) -> Run {
 }
 
 fn pages_of(list: [Text], length: Length) -> Pages {
-  var all = Pages.new()
-  all.extend(list.map(letters => run_of(letters, length)))
+  var all = Pages.new(), spare = pages.Spare.new()
+  all.extend(list.map(letters => run_of(letters, length)), edit spare)
   all
 }
 
