@@ -86,7 +86,7 @@ pub fn Counter.add(edit self, take outboxes: List<Outbox>, progress: F64) -> Boo
   if progress == 1.0 and @size <= @capacity { return true }
 
   @merge(is_due)
-  if @size <= @capacity - @capacity / 8 { return true }
+  if @size <= @crowded_size() { return true }
   if not is_due { @merge(true) }
   if @size <= @limit() { return true }
 
@@ -128,7 +128,7 @@ fn Counter.narrow(edit self, max_size: Size) -> Bool {
 
 // Returns the span for the next pass, or none if this was the last.
 pub fn Counter.next_span(self) -> Span? {
-  next = try @span.following(@size, @limit())
+  next = (try @span.following(@size, @crowded_size())).evened()
 
   // Part of one key says nothing about how many runs the others have.
   last = if has_only_whole_keys(@span) {
@@ -140,8 +140,11 @@ pub fn Counter.next_span(self) -> Span? {
   Span { first: next.first, last }
 }
 
+// Past this size, rounds are too short to be worth their merges, so it's time for a thorough one.
+fn Counter.crowded_size(self) -> Size { @capacity - @capacity / 16 }
+
 // A pass that holds more than this after a thorough merge would soon need another.
-fn Counter.limit(self) -> Size { @capacity - @capacity / 7 }
+fn Counter.limit(self) -> Size { @capacity - @capacity / 8 }
 
 // Counts the pass's words in tables, which empties it. Each part of the bins adds its slots to a
 // copy of `nothing`, and those are returned.

@@ -34,6 +34,13 @@ pub fn Span.following(self, used: Size, capacity: Size) -> Span? {
   Span { first, last: Hash(min(first + reach, i128(whole.last))) }
 }
 
+// Shortens the span so that the passes from here on are all alike, and no more of them are needed.
+pub fn Span.evened(self) -> Span {
+  claim result.first == @first
+
+  Span { first: @first, last: Hash(@first + i128(whole.last - @first) / @passes_to_end()) }
+}
+
 // Returns how many spans of this size it takes to reach the last hash.
 pub fn Span.passes_to_end(self) -> i128 { i128(whole.last - @first) / @size() + 1 }
 
@@ -54,4 +61,11 @@ test "the next span is sized by how full this one was" {
   expect Span { first: 0, last: 159 }.following(50, 100) == Span { first: 160, last: 460 }
   expect whole.narrowed().following(0, 100)?.last == whole.last
   expect whole.following(0, 100) is none
+}
+
+test "the remaining passes are made alike" {
+  first = whole.last - 99
+  expect Span { first, last: first + 44 }.evened() == Span { first, last: first + 33 }
+  expect Span { first, last: first + 49 }.evened() == Span { first, last: first + 49 }
+  expect whole.evened() == whole
 }
