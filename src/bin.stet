@@ -13,6 +13,11 @@ import ./table { Slot, Table }
 const group_runs = 256
 const owner_classes = 32
 
+const min_table_slots = 1 << 17
+
+// Working on a bin takes about this many times its own memory, in scratch space and the table.
+pub const scratch_factor = 7
+
 // An entry in a Map takes about as much memory as this many runs.
 const runs_per_carry = 4
 
@@ -31,10 +36,13 @@ pub type Scratch {
   keys: List<Key> = [],
   index: Index = Index.new(),
   sifting: Sieve,
+  counts: Table,
   pub spare: Spare = Spare.new(),
 }
 
-pub fn Scratch.new(length: Length) -> Scratch { Scratch { length, sifting: Sieve.new(length) } }
+pub fn Scratch.new(length: Length) -> Scratch {
+  Scratch { length, sifting: Sieve.new(length), counts: Table.new(length) }
+}
 
 pub fn Bin.new() -> Bin { Bin {} }
 
@@ -85,12 +93,13 @@ pub fn Bin.retain(edit self, edit scratch: Scratch, is_wanted: fn(Run, Key) -> B
 
 // Counts its windows, and visits the table's slots, some at a time. That leaves it empty.
 // Returns how much it held once it was merged.
-pub fn Bin.count(edit self, edit scratch: Scratch, edit counts: Table, visit: fn([Slot])) -> Int {
+pub fn Bin.count(edit self, edit scratch: Scratch, visit: fn([Slot])) -> Int {
   @take_merged(edit scratch, true)
   find_keys(scratch.list, scratch.length, edit scratch.keys)
+  max_slots = max(scratch.list.size, min_table_slots)
   var start = 0
   for end in sort_into_groups(scratch.list, edit scratch.keys, edit scratch.other) {
-    if end > start { counts.count(scratch.other[start..end], @carries, visit) }
+    scratch.counts.count(scratch.other[start..end], @carries, max_slots, visit)
     start = end
   }
 

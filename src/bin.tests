@@ -12,9 +12,9 @@ fn Bin.add(edit self, letters: Str, variety: Variety, length: Length) {
 }
 
 fn Bin.unshared(self, length: Length) -> List<(Text, Owner, Int)> {
-  var scratch = Scratch.new(length), counts = Table.new(length, 10_000)
+  var scratch = Scratch.new(length)
   var found = List<(Text, Owner, Int)>(), emptied = copy self
-  _ = emptied.count(edit scratch, edit counts, slots => {
+  _ = emptied.count(edit scratch, slots => {
     for slot in slots {
       if slot.owner() == owners.shared_mark { continue }
       found.push((dna.spell(slot.word, length), slot.owner(), slot.count()))

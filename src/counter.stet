@@ -6,7 +6,7 @@
 // much room, the pass narrows its span and forgets the runs outside that, so it always has every
 // sighting of every word in its span.
 import parallel
-import ./bin { Bin, Scratch }
+import ./bin { Bin, Scratch, scratch_factor }
 import ./dna { Length }
 import ./minimizers
 import ./outbox { Outbox }
@@ -14,7 +14,7 @@ import ./pages { Spare, page_runs }
 import ./places { Place, has_only_whole_keys, has_whole_key, key_at, place_of }
 import ./runs { Run, run_bytes }
 import ./spans { Span }
-import ./table { Slot, Table }
+import ./table { Slot }
 
 pub const min_bytes = 4 * run_bytes
 
@@ -28,32 +28,36 @@ const slack_share = 24
 // least this many.
 const min_round_runs = 8 << 20
 
-// The bins are shared out among the threads in this many parts.
-const part_count = 16
+// Scratch space for a bin of up to this many runs, or twice its share, isn't counted.
+const min_usual_size = 1 << 15
 
 // The most runs that are looked at to choose where a span should end.
 const max_sampled_runs = 1 << 15
 
-const min_table_slots = 1 << 16
-
 pub type Counter {
   length: Length,
+  thread_count: Size where it > 0,
   capacity: Size where it > 0,  // in runs
   bins: List<Bin> where it.size > 0,
   spare: Spare = Spare.new(),
-  pub readonly span: Span = spans.whole,
-  pub readonly size: Size = 0,
+  span: Span = spans.whole,
+  size: Size = 0,           // the memory that it takes, in runs
   thorough_size: Size = 0,  // its size after the last thorough merge
 }
 
+// Returns the most threads that so much memory suits. With more there are fewer and larger bins, so
+// their scratch space grows as the square of their number.
+pub fn max_threads(max_bytes: Size) -> Int { max((max_bytes / (6 << 20)).isqrt(), 4) }
+
 // Returns an empty counter that takes at most `max_bytes`, and is ready for the first pass.
 pub fn Counter.new(length: Length, max_bytes: Size, thread_count: Size) -> Counter {
-  require max_bytes >= min_bytes
+  require max_bytes >= min_bytes, 0 < thread_count <= max_bins
 
   max_runs = max_bytes / run_bytes
   slack = max_runs / slack_share
-  bin_count = (slack / (page_runs * (thread_count + 1))).clamp(1, max_bins)
-  Counter { length, capacity: max_runs - slack, bins: List.filled(bin_count, Bin.new()) }
+  bin_count = (slack / (page_runs * (thread_count + 1))).clamp(thread_count, max_bins)
+  bins = List.filled(bin_count, Bin.new())
+  Counter { length, thread_count, capacity: max_runs - slack, bins }
 }
 
 pub fn Counter.begin_pass(edit self, span: Span) {
@@ -65,7 +69,9 @@ pub fn Counter.begin_pass(edit self, span: Span) {
 // Removes and returns the pages that merging has freed, for the outboxes to use.
 pub fn Counter.take_spare(edit self) -> Spare { replace(edit @spare, Spare.new()) }
 
-pub fn Counter.new_outbox(self) -> Outbox { Outbox.new(@length, @span, @bins.size) }
+pub fn Counter.new_outbox(self) -> Outbox {
+  Outbox.new(@length, @span, @bins.size, @usual_size() / @thread_count)
+}
 
 // Returns how many runs the next round should bring.
 pub fn Counter.room(self) -> Size {
@@ -82,7 +88,7 @@ pub fn Counter.add(edit self, take outboxes: List<Outbox>, progress: F64) -> Boo
   }
 
   // Counting begins with a thorough merge.
-  @size = @bins.sum(own => own.size())
+  @measure()
   if progress == 1.0 and @size <= @capacity { return true }
 
   @merge(is_due)
@@ -94,6 +100,15 @@ pub fn Counter.add(edit self, take outboxes: List<Outbox>, progress: F64) -> Boo
   @narrow((F64(@limit()) * progress.sqrt()).ceil().to_int_clamped(1, @limit()))
 }
 
+// A few keys can have far more than their share of the runs, as in low-complexity DNA. Scratch
+// space for such a bin is large enough to count.
+fn Counter.measure(edit self) {
+  usual_size = @usual_size()
+  @size = @bins.sum(own => own.size() + scratch_factor * max(own.size() - usual_size, 0))
+}
+
+fn Counter.usual_size(self) -> Size { max(2 * @capacity / @bins.size, min_usual_size) }
+
 fn Counter.merge(edit self, is_thorough: Bool) {
   @edit_bins((edit own, edit scratch) => own.merge(edit scratch, is_thorough))
   if is_thorough { @thorough_size = @size }
@@ -104,7 +119,9 @@ fn Counter.merge(edit self, is_thorough: Bool) {
 fn Counter.narrow(edit self, max_size: Size) -> Bool {
   while @size > max_size {
     sample = @sample_places()
-    last = places.choose_cut(sample, sample.size * max_size / @size) else break
+    last = places.choose_cut(sample, sample.size * max_size / @size)
+    if last == @span.last { break }  // It's all one word, which can't be divided.
+
     narrower = Span { first: @span.first, last }
     if has_whole_key(@span, key_at(last)) and not has_whole_key(narrower, key_at(last)) {
       @begin_pass(narrower)
@@ -153,12 +170,11 @@ pub fn Counter.count<T: Owned + Copy>(
   nothing: T,
   add: pure fn(edit T, [Slot]),
 ) -> List<T> {
-  (length, table_slots) = (@length, max(@capacity / (4 * part_count), min_table_slots))
+  length = @length
   parts = parallel.map_parts(edit @bins, @part_bounds(), (_, edit part) => {
-    var total = copy nothing, size = 0
-    var scratch = Scratch.new(length), counts = Table.new(length, table_slots)
+    var total = copy nothing, size = 0, scratch = Scratch.new(length)
     for edit own in part {
-      size += own.count(edit scratch, edit counts, slots => add(edit total, slots))
+      size += own.count(edit scratch, slots => add(edit total, slots))
     }
 
     (total, size, take scratch.spare)
@@ -183,11 +199,11 @@ fn Counter.edit_bins(edit self, change: pure fn(edit Bin, edit Scratch)) {
   })
 
   for more in take freed { @spare.append(more) }
-  @size = @bins.sum(own => own.size())
+  @measure()
 }
 
 fn Counter.part_bounds(self) -> List<Int> {
-  List.filled_by(part_count + 1, part => part * @bins.size / part_count)
+  List.filled_by(@thread_count + 1, part => part * @bins.size / @thread_count)
 }
 
 // Returns the places of some of the runs, in order.

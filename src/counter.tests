@@ -56,7 +56,8 @@ test "a window on the other strand is the same string" {
 }
 
 test "each window is counted once, however often the span narrows" (seed: u32, length: Length) {
-  var rng = random.new(seed), counter = Counter.new(length, rng.between(256, 2000), 1)
+  var rng = random.new(seed)
+  var counter = Counter.new(length, rng.between(256, 2000), rng.between(1, 3))
   genome = any_letters(edit rng, 200)
   samples = List.filled_by(4, _ => (Text(genome[rng.below(100)..][..100]), u16(rng.below(2))))
   expect counter.read_in_passes(samples).0 == model.unshared(samples, length)
@@ -65,7 +66,7 @@ test "each window is counted once, however often the span narrows" (seed: u32, l
 test "the runs and their spare pages take no more than they're allowed" {
   (max_bytes, threads) = (each(64, 127, 1000, 40_000, 3_000_000, 1 << 31), each(1, 4, 64))
   counter = Counter.new(31, max_bytes, threads)
-  spare = (counter.bins.size - 1) * (threads + 1) * page_runs
+  spare = (counter.bins.size - threads) * (threads + 1) * page_runs
   expect max_bytes * 3 / 4 <= run_bytes * counter.capacity
   expect run_bytes * (counter.capacity + spare) <= max_bytes
 }
@@ -80,7 +81,7 @@ test "passes over several bins count each word once, and nearly fill the memory"
 }
 
 test "a key that has too many words for one pass is divided among several" {
-  var rng = random.new(1), counter = Counter.new(31, 2048, 1)
+  var rng = random.new(1), counter = Counter.new(31, 2048, each(1, 3))
 
   // Some window of each sample is sure to have its minimizer in the letters that they all have.
   common = any_letters(edit rng, 30)
@@ -100,4 +101,15 @@ test "a key that has too many words for one pass is divided among several" {
 test "one word that's seen many times needs only one pass" {
   var counter = Counter.new(32, 1024, 1)
   expect counter.read_in_passes([("A".repeat(33_000), 0)]) == ([("A".repeat(32), 0, 32_969)], 1)
+}
+
+test "a bin that has far more than its share also pays for its scratch space" {
+  var counter = Counter.new(1, 1 << 22, 1)
+  with SparePages = counter.take_spare() {
+    var filling = counter.new_outbox()
+    usual = counter.usual_size()
+    expect filling.add("A".repeat(usual / page_runs * page_runs), 0)
+      == usual / page_runs * page_runs
+    expect filling.add("A".repeat(page_runs), 0) == (1 + scratch_factor) * page_runs
+  }
 }

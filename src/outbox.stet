@@ -1,5 +1,6 @@
 // The runs that one thread has cut since the last merge, sorted by bin.
 import hint
+import ./bin { scratch_factor }
 import ./cutter { Cutter }
 import ./dna { Length }
 import ./minimizers { Key }
@@ -17,19 +18,20 @@ const pages_at_once = 32
 pub type Outbox { length: Length, span: Span, cutting: Box<Cutter>, sorter: Sorter }
 
 // Each bin has a page that's being filled, and those that are full.
-type Sorter { open: List<Page>, full: List<Pages>, spare: Spare }
+type Sorter { open: List<Page>, full: List<Pages>, spare: Spare, usual_size: Size, cost: Int = 0 }
 
-pub fn Outbox.new(length: Length, span: Span, bin_count: Size) -> Outbox {
+// Once a bin has had `usual_size` runs from this outbox, any more also cost their scratch space.
+pub fn Outbox.new(length: Length, span: Span, bin_count: Size, usual_size: Size) -> Outbox {
   require bin_count > 0
 
   var spare = SparePages.split_off(bin_count)
   open = List.filled_by(bin_count, _ => spare.take_page())
-  sorter = Sorter { open, full: List.filled(bin_count, Pages.new()), spare }
+  sorter = Sorter { open, full: List.filled(bin_count, Pages.new()), spare, usual_size }
   Outbox { length, span, cutting: Box.of(Cutter.new(length)), sorter }
 }
 
-// Adds each window that lies wholly inside `letters`, if it's in the span. Returns how many runs
-// that took.
+// Adds each window that lies wholly inside `letters`, if it's in the span. Returns how much memory
+// that cost, in runs.
 pub simd fn Outbox.add(edit self, letters: [u8], variety: Variety) -> Int {
   (length, span) = (@length, @span)
   are_keys_whole = places.has_only_whole_keys(span)
@@ -40,11 +42,11 @@ pub simd fn Outbox.add(edit self, letters: [u8], variety: Variety) -> Int {
       sorter.put(run, key)
       added += 1
     } else {
-      added += sorter.put_apart(run, key, length, span)
+      sorter.put_apart(run, key, length, span)
     }
   })
 
-  added
+  added + replace(edit sorter.cost, 0)
 }
 
 // Removes and returns one bin's pages.
@@ -68,21 +70,20 @@ fn Sorter.turn_page(edit self, bin: Int) {
   if @spare.is_empty() { @spare = SparePages.split_off(pages_at_once) }
   @full[bin].add_page(replace(edit @open[bin], @spare.take_page()))
   @open[bin].prefetch(0)
+  if @full[bin].size > @usual_size { @cost += scratch_factor * page_runs }
 }
 
-// When a key's words are too many for one pass, each window is a run of its own. Returns how many
-// were in the span.
-fn Sorter.put_apart(edit self, run: Run, key: Key, length: Length, span: Span) -> Int {
+// When a key's words are too many for one pass, each window is a run of its own. They can then
+// be spread over all the bins.
+fn Sorter.put_apart(edit self, run: Run, key: Key, length: Length, span: Span) {
   hint.no_inline()
 
-  var added = 0
   for word in run.windows(length)[..Int(run.size())] {
-    if not span.has(place_of(key, word)) { continue }
-    @put(Run.of_word(word, length, Variety(run.owner())), key)
-    added += 1
+    place = place_of(key, word)
+    if not span.has(place) { continue }
+    @put(Run.of_word(word, length, Variety(run.owner())), Key.wrap(place))
+    @cost += 1
   }
-
-  added
 }
 
 // It mixes the key again, because the keys of one pass have their top bits in common.

@@ -21,17 +21,16 @@ pub fn has_only_whole_keys(span: Span) -> Bool {
   has_whole_key(span, key_at(span.first)) and has_whole_key(span, key_at(span.last))
 }
 
-// Returns the last place to keep, so that about `kept` of the sorted places come before the cut and
-// at least one comes after it. Returns none if they're all the same. It cuts between two keys,
-// unless one key has so many places that this would keep far too few.
-pub fn choose_cut(sorted: [Place], kept: Size) -> Place? {
+// Returns the last place to keep, so that about `kept` of the sorted places come before the cut,
+// and the first always does. It cuts between two keys, unless one key has so many places that this
+// would keep far too few.
+pub fn choose_cut(sorted: [Place], kept: Size) -> Place {
   require kept < sorted.size
 
   first_dropped = sorted[kept]
   key_start = start_of(key_at(first_dropped))
   if sorted[kept / 2] < key_start { return key_start - 1 }
-  if sorted[0] < first_dropped { return first_dropped - 1 }
-  if sorted.last() == first_dropped { none } else { first_dropped }
+  if sorted[0] < first_dropped { first_dropped - 1 } else { first_dropped }
 }
 
 test "a cut is between two keys if that keeps enough" {
@@ -39,5 +38,5 @@ test "a cut is between two keys if that keeps enough" {
   expect choose_cut([one, one + 1, two, two + 5, two + 9], 3) == end_of(1)
   expect choose_cut([one, two, two + 3, two + 5, two + 9], 3) == two + 4
   expect choose_cut([two, two, two, two + 1], 1) == two
-  expect choose_cut([two, two, two], 1) is none
+  expect choose_cut([two, two, two], 1) == two
 }

@@ -22,7 +22,7 @@ pub fn find_markers(
 ) -> List<Finding> {
   sources = varieties.samples.map(sample => sample.source)
   windows = most_windows(sources)
-  thread_count = min(cores.count(), windows / batch_size + 1)
+  thread_count = min(min(cores.count(), counter.max_threads(max_bytes)), windows / batch_size + 1)
 
   // Each window could be a run of its own, and the counter keeps some room to spare.
   ample_bytes = 2 * run_bytes * windows + counter.min_bytes

@@ -28,49 +28,45 @@ pub inline fn Slot.owner(self) -> Owner { Owner.wrap(@tally) }
 
 pub type Table {
   length: Length,
-  capacity: Size where it >= min_capacity,
   slots: List<Slot> = [],
   size: Size = 0,
   index: Index = Index.new(),
 }
 
-// Returns a table that grows as it's needed, to at most `capacity` slots.
-pub fn Table.new(length: Length, capacity: Size) -> Table {
-  require capacity >= min_capacity
-
-  Table { length, capacity }
-}
+pub fn Table.new(length: Length) -> Table { Table { length } }
 
 // Counts the runs' windows, and visits the slots. A word that only one variety has is in exactly
-// one of them, and all other slots have the shared mark. If the words don't fit, they're counted
-// and visited a span of hashes at a time.
-pub fn Table.count(edit self, group: [Run], carries: Carries, visit: fn([Slot])) {
+// one of them, and all other slots have the shared mark. If the words don't fit in `capacity`
+// slots, they're counted and visited a span of hashes at a time.
+pub fn Table.count(edit self, group: [Run], carries: Carries, capacity: Size, visit: fn([Slot])) {
+  require capacity >= min_capacity
+
   var span = spans.whole
   loop {
-    span = @fill(group, carries, span)
+    span = @fill(group, carries, capacity, span)
     visit(@slots[..@size])
-    span = span.following(@size, @capacity / 2) else return
+    span = span.following(@size, capacity / 2) else return
   }
 }
 
 // Counts the words in as much of the span as it has room for, and returns that much of it.
-fn Table.fill(edit self, group: [Run], carries: Carries, wanted: Span) -> Span {
+fn Table.fill(edit self, group: [Run], carries: Carries, capacity: Size, wanted: Span) -> Span {
   var rest = group, span = wanted
   @size = 0
   loop {
-    some_runs = rest.first_items((@capacity - @size) / slots_per_run)
+    some_runs = rest.first_items((capacity - @size) / slots_per_run)
     rest = rest[some_runs.size..]
     start = @size
     @slots.grow_to(start + some_runs.size * slots_per_run, Slot { word: 0, tally: unused })
     @size += write_windows(some_runs, carries, @length, edit @slots[start..])
     if span != spans.whole { @keep_only(span, start) }
-    if not rest.is_empty() and @size < @capacity * 3 / 4 { continue }
+    if not rest.is_empty() and @size < capacity * 3 / 4 { continue }
 
     merge_equal(edit @slots[..@size], edit @index)
     if rest.is_empty() { return span }
 
     @keep_only(span, 0)
-    while @size > @capacity / 2 {
+    while @size > capacity / 2 {
       span = span.narrowed()
       @keep_only(span, 0)
     }

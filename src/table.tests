@@ -13,10 +13,14 @@ fn runs_of(samples: [(Text, u16)], length: Length) -> List<Run> {
   found
 }
 
-fn unshared(edit counts: Table, samples: [(Text, u16)]) -> List<(Text, Owner, Int)> {
+fn unshared(
+  edit counts: Table,
+  capacity: Size,
+  samples: [(Text, u16)],
+) -> List<(Text, Owner, Int)> {
   length = counts.length
   var found = List<(Text, Owner, Int)>()
-  counts.count(runs_of(samples, length), Map(), slots => {
+  counts.count(runs_of(samples, length), Map(), capacity, slots => {
     for slot in slots {
       if slot.owner() == owners.shared_mark { continue }
       found.push((dna.spell(slot.word, length), slot.owner(), slot.count()))
@@ -27,28 +31,32 @@ fn unshared(edit counts: Table, samples: [(Text, u16)]) -> List<(Text, Owner, In
 }
 
 test "a word is shared for good once a second variety has it" {
-  var counts = Table.new(3, min_capacity)
-  expect unshared(edit counts, [("AAA>CAC>CAC", 0), ("GTG>GAA", 65_534), ("CAC>TTT", 0)])
-    == [("AAA", 0, 2), ("GAA", 65_534, 1)]
+  var counts = Table.new(3)
+  expect unshared(edit counts, min_capacity, [
+    ("AAA>CAC>CAC", 0),
+    ("GTG>GAA", 65_534),
+    ("CAC>TTT", 0),
+  ]) == [("AAA", 0, 2), ("GAA", 65_534, 1)]
 }
 
 test "a count is exact past 16 bits" {
   count = each(65_535, 65_536, 131_073)
-  var counts = Table.new(31, 1000)
-  expect unshared(edit counts, [("T".repeat(count + 30), 1)]) == [("A".repeat(31), 1, count)]
+  var counts = Table.new(31)
+  expect unshared(edit counts, 1000, [("T".repeat(count + 30), 1)]) == [("A".repeat(31), 1, count)]
 }
 
 test "it counts every word, however often it has been full" (seed: u32, length: Length) {
   var rng = random.new(seed), genome = ""
   for _ in 0..300 { genome.push("ACGT"[rng.below(4)]) }
 
-  var counts = Table.new(length, rng.between(min_capacity, 400))
+  var counts = Table.new(length)
+  capacity = rng.between(min_capacity, 400)
   for _ in 0..2 {
     samples = List.filled_by(6, _ => {
       (Text(genome[rng.below(200)..][..rng.below(100)]), u16(rng.below(9) / 6))
     })
 
-    expect unshared(edit counts, samples) == model.unshared(samples, length)
-    expect counts.slots.size <= counts.capacity
+    expect unshared(edit counts, capacity, samples) == model.unshared(samples, length)
+    expect counts.slots.size <= capacity
   }
 }
