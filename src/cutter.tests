@@ -1,5 +1,6 @@
 import random
 import ./dna { Word }
+import ./plain
 
 // Returns the windows of the runs whose keys are from `first` to `last`, each with its key.
 fn windows(letters: [u8], length: Length, first: Key, last: Key) -> List<(Word, Key)> {
@@ -15,9 +16,9 @@ fn windows(letters: [u8], length: Length, first: Key, last: Key) -> List<(Word, 
 // Works out each window's key by itself, from its letters.
 fn plain_windows(letters: [u8], length: Length) -> List<(Word, Key)> {
   var found = List<(Word, Key)>()
-  dna.each_window(letters, length, word => {
+  plain.each_window(letters, length, word => {
     var lowest = Rank.max_value()
-    dna.each_window(dna.spell(word, length), minimizers.seed_size(length), seed => {
+    plain.each_window(dna.spell(word, length), minimizers.seed_size(length), seed => {
       lowest = min(lowest, minimizers.rank(u32(seed), u32.max_value()))
     })
 

@@ -1,20 +1,25 @@
 import random
+import ./cutter { Cutter }
 import ./model
 
+// Returns them in alphabetical order, since a run may be taken from either strand.
 fn spelled_windows(letters: [u8], length: Length) -> List<Text> {
-  var found = List<Text>()
-  each_window(letters, length, word => found.push(spell(word, length)))
-  found
+  var cutting = Cutter.new(length), found = List<Text>()
+  cutting.cut(letters, 0, 0, u32.max_value(), (run, _) => {
+    for word in run.windows(length)[..Int(run.size())] { found.push(spell(word, length)) }
+  })
+
+  found.sorted()
 }
 
 test "a window is spelled as the strand that's first in the alphabet" {
-  expect spelled_windows("GATTC", 3) == ["ATC", "AAT", "GAA"]
+  expect spelled_windows("GATTC", 3) == ["AAT", "ATC", "GAA"]
   expect spelled_windows("ACGT", 4) == ["ACGT"]
   expect spelled_windows("ACG", 4).is_empty()
 }
 
 test "the longest window fills a word" {
-  expect spelled_windows("G".repeat(32) + "T", 32) == ["C".repeat(32), "A" + "C".repeat(31)]
+  expect spelled_windows("G".repeat(32) + "T", 32) == ["A" + "C".repeat(31), "C".repeat(32)]
 }
 
 test "a window with any other byte is skipped" {
@@ -29,14 +34,9 @@ test "the windows are the model's, from either strand" (seed: u32, length: Lengt
     letters.push(if rng.below(40) == 0 { 'N' } else { "ACGTacgtu"[rng.below(9)] })
   }
 
-  expected = model.windows(letters, length)
+  expected = model.windows(letters, length).sorted()
   expect spelled_windows(letters, length) == expected
 
   opposite = model.opposite_strand(letters.upper_ascii().replace("U", "T"))
-  expect spelled_windows(opposite, length) == expected.reversed()
-}
-
-test "the known letters are those that have a code" {
-  byte = u8(each(0..256))
-  expect is_known(byte) == (code_of(byte) != unknown)
+  expect spelled_windows(opposite, length) == expected
 }

@@ -1,7 +1,7 @@
 #!/usr/bin/env python3
 """Plants known differences in copies of one large genome, and expects just those as markers.
 
-This runs on real threads, with many batches and shards, which the simulated tests don't.
+This runs on real threads, with many batches and bins, which the simulated tests don't.
 To try another size, give the genome's length, and the table sizes to compare.
 """
 import gzip
@@ -12,7 +12,7 @@ import sys
 
 LENGTH = 31
 GENOME_SIZE = int(sys.argv[1]) if len(sys.argv) > 1 else 12_000_000
-TABLE_SIZES = sys.argv[2:] or ["2G", "64M", "12M"]
+TABLE_SIZES = sys.argv[2:] or ["2G", "64M", "12M", "2M"]
 PAIRS = bytes.maketrans(b"ACGT", b"TGCA")
 
 
