@@ -1,5 +1,4 @@
 // The runs that one thread has cut since the last merge, sorted by bin.
-import hint
 import ./bin { scratch_factor }
 import ./cutter { Cutter }
 import ./dna { Length }
@@ -65,8 +64,6 @@ inline fn Sorter.put(edit self, run: Run, key: Key) {
 }
 
 fn Sorter.turn_page(edit self, bin: Int) {
-  hint.no_inline()
-
   if @spare.is_empty() { @spare = SparePages.split_off(pages_at_once) }
   @full[bin].add_page(replace(edit @open[bin], @spare.take_page()))
   @open[bin].prefetch(0)
@@ -76,8 +73,6 @@ fn Sorter.turn_page(edit self, bin: Int) {
 // When a key's words are too many for one pass, each window is a run of its own. They can then
 // be spread over all the bins.
 fn Sorter.put_apart(edit self, run: Run, key: Key, length: Length, span: Span) {
-  hint.no_inline()
-
   for word in run.windows(length)[..Int(run.size())] {
     place = place_of(key, word)
     if not span.has(place) { continue }

@@ -1,6 +1,5 @@
 // A run is a stretch of letters that holds several windows in a row, with a count and an owner that
 // apply to each of them. It takes 16 bytes, and usually stands for about ten windows.
-import hint
 import ./dna { Length, Word }
 import ./owners { Owner, Variety }
 
@@ -121,7 +120,6 @@ pub inline fn Run.absorb(edit self, edit other: Run, edit carries: Carries) -> B
   // A shared run's count is never needed.
   var count = 1 + (@count() + other.count() - 1) * Int(owner != owners.shared_mark)
   if count > max_count {
-    hint.cold_path()
     if is_equal { carries.get_or_insert(letters, 0) += count - carry_mark }
     count = carry_mark
   }
