@@ -117,7 +117,11 @@ fn Counter.merge(edit self, is_thorough: Bool) {
 // Narrows the span until it holds at most `max_size` runs. Returns false if that cut through a key
 // whose runs were whole, in which case it's left empty, and the pass has to begin again.
 fn Counter.narrow(edit self, max_size: Size) -> Bool {
+  claim @span.first == old @span.first
+
   while @size > max_size {
+    invariant @span.first == old @span.first
+
     sample = @sample_places()
     last = places.choose_cut(sample, sample.size * max_size / @size)
     if last == @span.last { break }  // It's all one word, which can't be divided.
@@ -145,6 +149,13 @@ fn Counter.narrow(edit self, max_size: Size) -> Bool {
 
 // Returns the span for the next pass, or none if this was the last.
 pub fn Counter.next_span(self) -> Span? {
+  // No place falls between two passes, or in both, and they don't stop short of the last one.
+  claim if result is some(span) {
+    span.first == @span.last + 1
+  } else {
+    @span.last == Place.max_value()
+  }
+
   next = (try @span.following(@size, @crowded_size())).evened()
 
   // Part of one key says nothing about how many runs the others have.
