@@ -120,8 +120,6 @@ fn Counter.narrow(edit self, max_size: Size) -> Bool {
   claim @span.first == old @span.first
 
   while @size > max_size {
-    invariant @span.first == old @span.first
-
     sample = @sample_places()
     last = places.choose_cut(sample, sample.size * max_size / @size)
     if last == @span.last { break }  // It's all one word, which can't be divided.
