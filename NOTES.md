@@ -7,6 +7,9 @@
   are added up, and a marker needn't be in each of them.
 - **Does `N` in another sample rule a marker out?** It's taken not to, since such windows are
   skipped, though the letter that wasn't read might have matched.
+- **Must "one dense hash table" hold every string at once?** It's taken not to, since the spec allows
+  passes. Strings wait in packed runs, and the table counts a small part of them at a time, on each
+  core. Every sighting of a string meets in one slot, unless it's already known to be shared.
 
 ## Rules that must always hold
 1. A marker that I'm given is in my variety, and in no other sample, on either strand. One sighting
@@ -26,6 +29,7 @@
 - FASTQ's quality scores have to match the read's length, and are otherwise unused.
 - A file's format is told from its contents. An empty file is a sample with no strings.
 - Only regular files are read, and not pipes, since each pass reads them again.
+- If several files are bad, the error names one of them, and which can differ between runs.
 - A change to a file is noticed by its size, its modification time or its being replaced.
 - A plain FASTA file that was cut short can't be told from a whole one.
 - A variety is named after its file, without the folder, a final `.gz` and one extension. Two such
@@ -36,4 +40,4 @@
 - A count is the number of windows, on both strands together. A window that's its own opposite
   strand counts once. Markers with the same count are in alphabetical order.
 - `--memory` is in powers of 1,024, and is at least 64 bytes. If one pass isn't enough, a line on
-  standard error estimates how many it will take.
+  standard error estimates how many it will take. The estimate can differ between runs.

@@ -27,7 +27,7 @@ come first. Each is spelled as whichever of its two strands is first in the alph
 | `-c`, `--min-count N` | 3 | Times that a marker must be seen. **Use 1 for assembled genomes** |
 | `-n`, `--top N` | 10 | Markers to list for each variety. `--all` lists every one |
 | `-s`, `--sample NAME FILE` | | A file of the variety NAME. Repeat a name to pool files, such as paired reads |
-| `-m`, `--memory SIZE` | 2G | The most that the table may take. With less, the files are read in more passes |
+| `-m`, `--memory SIZE` | 2G | The most that the stored strings may take. With less, the files are read in more passes |
 
 It exits with 1 if a file can't be used, with 2 for a wrong command line, and with 101 if the report
 couldn't be written.
@@ -37,30 +37,44 @@ in a part that wasn't read.
 
 ## Speed and memory
 
-A slot of the table has a packed string, a count, and an owner or a shared mark. Five slots take 64
-bytes, so each gigabyte holds up to 67 million strings. When it's full, the rest are left for
-another pass.
+Neighboring windows are kept together in *runs* of about ten, which take 16 bytes. Equal runs are
+merged, and one that's already known to be shared is dropped. If the runs don't fit in `--memory`,
+some are left for another pass over the files. At the end of a pass the windows are counted in a hash
+table, a small part at a time, so that it stays in the processor's cache. Each slot has a packed
+string, a count, and an owner or a shared mark.
 
-Four files that each covered a made-up genome of a potato's size, 840 million letters, took 51
-seconds and 2.2 GB on four cores with the default table, and 35 seconds with `--memory 16G`. The
-markers to be listed are held outside the table, so `--all` takes about 30 bytes more for each.
+These times are for made-up data, on four cores with AVX-512. `bench/time.sh` measures the first four.
+
+| Input | Options | Time | Memory |
+|-|-|-|-|
+| Reads of eight varieties, 3 billion letters, gzipped | | 2.6 s | 1.1 GB |
+| The same, which takes three passes | `--memory 256M` | 4.9 s | 0.33 GB |
+| The same, not gzipped | `--memory 16G` | 2.0 s | 1.1 GB |
+| Four genomes of 200 million letters | `--min-count 1` | 1.0 s | 0.88 GB |
+| Four files that each cover a potato's 840 million letters | `--min-count 1 --all` | 6.2 s | 2.4 GB |
+
+Buffers and each thread's working space come on top of `--memory`. So do the markers to be listed,
+so `--all` takes about 30 bytes more for each.
 
 ## What's proved, and what's tested
 
 Proved:
-- The rule for updating a slot's owner leaves a variety as the owner exactly when every sighting was
-  in that variety. That the table applies it to the right slot is only tested.
-- The range of hashes for the next pass begins just after the range that it follows, and there's no
-  next range only when the last hash has been reached. Narrowing a range keeps its start. That a
-  pass counts everything in its range is only tested.
+- The rule for merging owners leaves a variety as the owner exactly when it owned everything that was
+  merged. That it's applied to the right runs and slots, and that only runs which are already shared
+  are dropped, is only tested.
+- The range of strings for the next pass begins just after the range that it follows, and there's no
+  next range only when the last has been reached. Narrowing a range keeps its start. That a pass
+  counts everything in its range is only tested.
 - The report isn't begun unless the search returned without failing. That a bad file makes it fail
   is only tested.
 
 Tested:
 - The whole report equals that of a plain model, which searches the letters on both strands, for
-  generated lookalikes with unknown letters, with tiny tables and large ones.
+  generated lookalikes with unknown letters, with tiny amounts of memory and large ones.
+- It equals a plain count for deep reads with errors and repeats, on real threads.
 - Planted differences in a genome of 12 million letters, and nothing else, come back as markers,
-  on real threads and with three sizes of table.
+  on real threads and with four amounts of memory.
+- The vector code for parsing and for cutting runs gives what plain code does.
 - Packing, parsing, exact counts, ranking, and refusing files that are malformed, cut short,
   unreadable or changed.
 

@@ -27,7 +27,8 @@ type Position = u16 where it < block_windows
 
 pub type Cutter {
   length: Length,
-  // They're in a list of their own so that each is a whole cache line.
+  // A row has a number for each stretch. They're in a list of their own so that each is a whole
+  // cache line.
   rows: List<Row> where it.size == row_count = List.filled(row_count, [0; lanes]),
   // The block's packed letters, followed by those of its opposite strand.
   packed: [u8; 2 * packed_bytes + 16] = [0; 2 * packed_bytes + 16],
@@ -45,7 +46,7 @@ pub type Cutter {
 
 pub fn Cutter.new(length: Length) -> Cutter { Cutter { length } }
 
-// Visits runs and their keys, some at a time. Between them they have each window in `letters` that
+// Visits runs, each with its key. Between them they have each window in `letters` that
 // has no unknown letter, and whose key is from `first` to `last`.
 pub inline fn Cutter.cut(
   edit self,
@@ -235,6 +236,7 @@ simd fn Cutter.measure_runs(edit self, start_count: Int) -> Int {
 simd fn Cutter.make_runs(edit self, count: Int, variety: Variety) {
   require 0 <= count <= block_windows
 
+  // The loads are in a loop of their own, so that the other two can use vectors.
   length = @length
   last_start = u16(2 * block_letters - (length - 1))
   for i in 0..count {

@@ -1,4 +1,4 @@
-// Picks each variety's markers out of the table.
+// Picks each variety's markers out of the table's slots.
 import masks
 import parallel
 import cpu/simd512

@@ -1,4 +1,4 @@
-// Spreads words evenly over the hashes, however alike their letters are.
+// Spreads words evenly over the numbers, however alike their letters are.
 import ./dna { Word }
 
 pub type Hash = u64

@@ -21,7 +21,7 @@ data Options {
   min_count: Positive = 3,  // times a marker must be seen; use 1 for assembled genomes
   top: Positive = 10,  // markers to list for each variety
   all: Bool,  // list every marker, whatever --top says
-  memory: Text = "2G",  // the most that the table may take; less means more passes
+  memory: Text = "2G",  // the most that stored strings may take; less means more passes
 } where files.size + samples.size > 0, "give a sequence file for each variety"
 
 Options is cli.Cli {

@@ -1,5 +1,6 @@
 // Which hashes a pass counts. Every sighting of a word has the same hash, so one pass sees them
-// all, and what it says about that word is final.
+// all, and what it says about that word is final. Passes over the files go by a word's place, which
+// is a hash too, and the table divides a large group by plain hashes.
 import ./hashing { Hash }
 
 // It includes both ends, so that it can cover every hash.
@@ -22,8 +23,8 @@ pub fn Span.narrowed(self) -> Span {
   Span { first: @first, last: @last - (@last - @first).ceil_div(8) }
 }
 
-// Returns the span for the next pass, or none if this was the last. This span put `used` words in a
-// shard that holds `capacity`, and the next is sized to fill most of that.
+// Returns the span for the next pass, or none if this was the last. This span put `used` items in a
+// space that holds `capacity`, and the next is sized to fill most of that.
 pub fn Span.following(self, used: Size, capacity: Size) -> Span? {
   // No hash falls between two passes, or in both, and they don't stop short of the last one.
   claim if result is some(next) { next.first == @last + 1 } else { @last == Hash.max_value() }
