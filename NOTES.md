@@ -41,3 +41,5 @@
   strand counts once. Markers with the same count are in alphabetical order.
 - `--memory` is in powers of 1,024, and is at least 64 bytes. If one pass isn't enough, a line on
   standard error estimates how many it will take. The estimate can differ between runs.
+- A pass never divides one string's sightings. So with the least `--memory`, a string that's seen
+  over 127 times can take 80 bytes.

@@ -8,7 +8,7 @@
 import parallel
 import ./bin { Bin, Scratch, scratch_factor }
 import ./dna { Length }
-import ./minimizers
+import ./minimizers { Key }
 import ./outbox { Outbox }
 import ./pages { Spare, page_runs }
 import ./places { Place, has_only_whole_keys, has_whole_key, key_at, place_of }
@@ -132,17 +132,25 @@ fn Counter.narrow(edit self, max_size: Size) -> Bool {
 
     @span = narrower
     length = @length
-    @edit_bins((edit own, edit scratch) => own.retain(edit scratch, (run, key) => {
-      if key == key_at(last) {
-        place_of(key, run.windows(length)[0]) <= last
-      } else {
-        key < key_at(last)
-      }
-    }))
+    @edit_bins((edit own, edit scratch) => {
+      own.retain(edit scratch, (run, key) => is_up_to(last, run, key, length))
+    })
   }
 
   @thorough_size = @size
   true
+}
+
+// Says whether the run's first word is in a span that ends at `last`. The key nearly always decides
+// that. A span only ends inside a key if each of that key's runs is a single word.
+inline fn is_up_to(last: Place, run: Run, key: Key, length: Length) -> Bool {
+  claim result == (place_of(key, run.windows(length)[0]) <= last)
+
+  if key == key_at(last) {
+    place_of(key, run.windows(length)[0]) <= last
+  } else {
+    key < key_at(last)
+  }
 }
 
 // Returns the span for the next pass, or none if this was the last.
@@ -218,7 +226,7 @@ fn Counter.part_bounds(self) -> List<Int> {
 // Returns the places of some of the runs, in order.
 fn Counter.sample_places(self) -> List<Place> {
   spacing = @size.ceil_div(max_sampled_runs)
-  var sample = List<Run>(), keys = List<minimizers.Key>()
+  var sample = List<Run>(), keys = List<Key>()
   for own in @bins { own.sample_into(spacing, edit sample) }
   minimizers.find_keys(sample, @length, edit keys)
   List.filled_by(sample.size, i => place_of(keys[i], sample[i].windows(@length)[0])).sorted()

@@ -98,6 +98,16 @@ test "a key that has too many words for one pass is divided among several" {
   expect counter.read_in_passes(samples).0 == model.unshared(samples, 31)
 }
 
+test "a word that's last in a narrowed span keeps its sightings" {
+  var rng = random.new(1), counter = Counter.new(16, 5 * run_bytes, 1)
+  core = any_letters(edit rng, each(14, 21, 28))
+  reads = List.filled_by(4, _ => any_letters(edit rng, 3) + core + any_letters(edit rng, 3) + ">")
+
+  // One word and the carry of its count fill the memory, so a span ends at its first word.
+  samples = reads.map(letters => (letters.repeat(130), u16(0)))
+  expect counter.read_in_passes(samples).0 == model.unshared(samples, 16)
+}
+
 test "one word that's seen many times needs only one pass" {
   var counter = Counter.new(32, 1024, 1)
   expect counter.read_in_passes([("A".repeat(33_000), 0)]) == ([("A".repeat(32), 0, 32_969)], 1)

@@ -1,9 +1,5 @@
 #!/usr/bin/env python3
-"""Compares the whole report with a plain count, for deep reads of lookalike varieties.
-
-This runs on real threads. The reads have errors, unknown letters, a satellite and long stretches of
-one letter, so that runs are dropped as shared, counts overflow and one key fills a small memory.
-"""
+"""Compares the whole report with a plain count, on real threads."""
 import gzip
 import os
 import random
@@ -12,8 +8,6 @@ import sys
 from collections import Counter
 
 PAIRS = str.maketrans("ACGT", "TGCA")
-NAMES = ["yana", "puka", "wira", "muru"]
-MIN_COUNT = 3
 rng = random.Random(1)
 
 
@@ -41,31 +35,59 @@ def count_windows(reads, length):
     return Counter(min(window, opposite(window)) for window in windows if "N" not in window)
 
 
-def plain_report(samples, length):
+def plain_report(samples, length, min_count):
     counts = [count_windows(reads, length) for reads in samples]
     owners = Counter(window for own in counts for window in own)
     lines = []
-    for name, own in zip(NAMES, counts):
-        markers = sorted((-n, w) for w, n in own.items() if n >= MIN_COUNT and owners[w] == 1)
-        lines.append(f"# {name}: {len(markers):,} markers\n")
-        lines += [f"{name}\t{window}\t{-n}\n" for n, window in markers]
+    for number, own in enumerate(counts):
+        markers = sorted((-n, w) for w, n in own.items() if n >= min_count and owners[w] == 1)
+        lines.append(f"# v{number}: {len(markers):,} markers\n")
+        lines += [f"v{number}\t{window}\t{-n}\n" for n, window in markers]
     return "".join(lines)
 
 
-satellite = any_letters(20)
-ancestor = any_letters(15_000) + "".join(satellite + any_letters(4) for _ in range(300))
-samples, files = [], []
-for number, name in enumerate(NAMES):
-    genome = mutated(ancestor, 100, "ACGT") + ["A", "C", "AT", "AAG"][number] * 300
-    samples.append(list(reads_of(genome)))
-    files.append(name + [".fq", ".fq.gz"][number % 2])
-    with [open, gzip.open][number % 2](files[-1], "wt") as file:
-        file.writelines(f"@read\n{read}\n+\n{'F' * len(read)}\n" for read in samples[-1])
+def write_files(samples):
+    """Writes a file for each variety, of which every second is gzipped, and returns their names."""
+    files = []
+    for number, reads in enumerate(samples):
+        files.append(f"v{number}" + [".fq", ".fq.gz"][number % 2])
+        with [open, gzip.open][number % 2](files[-1], "wt") as file:
+            file.writelines(f"@read\n{read}\n+\n{'F' * len(read)}\n" for read in reads)
+    return files
 
-for length in [11, 31, 32]:
-    expected = plain_report(samples, length)
-    for size in ["2G", "300K", "16K"]:
-        command = [os.environ["PROGRAM"], "--all", "-k", str(length), "--memory", size, *files]
+
+def compare(samples, length, min_count, memory_sizes):
+    files = write_files(samples)
+    expected = plain_report(samples, length, min_count)
+    for size in memory_sizes:
+        options = f"--all -k {length} -c {min_count} -m {size}"
+        command = [os.environ["PROGRAM"], *options.split(), *files]
         report = subprocess.run(command, check=True, capture_output=True, text=True).stdout
         if report != expected:
-            sys.exit(f"with -k {length} and --memory {size}, the report isn't the plain one")
+            sys.exit(f"with {options} and {len(files)} varieties, the report isn't the plain one")
+
+
+def try_deep_reads():
+    """The reads have errors, unknown letters, a satellite and long stretches of one letter, so that
+    runs are dropped as shared, counts overflow and one key fills a small memory."""
+    satellite = any_letters(20)
+    ancestor = any_letters(15_000) + "".join(satellite + any_letters(4) for _ in range(300))
+    samples = [
+        list(reads_of(mutated(ancestor, 100, "ACGT") + repeat * 300))
+        for repeat in ["A", "C", "AT", "AAG"]
+    ]
+    for length in [11, 31, 32]:
+        compare(samples, length, 3, ["2G", "300K", "16K"])
+
+
+def try_common_core():
+    """Many strings have one key, so passes end in the middle of it, and then narrow again."""
+    for size in range(14, 29, 2):
+        core = any_letters(size)
+        flanks = [any_letters(rng.randrange(13)) for _ in range(600)]
+        reads = [left + core + right for left, right in zip(flanks[:300], flanks[300:])]
+        compare([reads], 16, 1, ["64"])
+
+
+try_deep_reads()
+try_common_core()
