@@ -71,3 +71,12 @@ test "a large count stays with its run, and is forgotten with it" {
   bin.merge(edit scratch, false)
   expect bin.unshared(4) == [("AAAA", 0, 300), ("CCCC", 1, 100)]
 }
+
+test "varieties whose numbers differ in any one bit are told apart" {
+  other = Variety(1 << each(0..16))
+  var bin = Bin.new(), scratch = Scratch.new(4)
+  bin.add("AAAC>CCCA", 0, 4)
+  bin.merge(edit scratch, each(false, true))
+  bin.add("GTTT>AGGA", other, 4)
+  expect bin.unshared(4) == [("AGGA", other, 1), ("CCCA", 0, 1)]
+}

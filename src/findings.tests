@@ -64,3 +64,19 @@ test "long stretches of one owner are counted as single slots would be" (seed: u
     expect finding.best(criteria.top) == ranked.first_items(criteria.top)
   }
 }
+
+test "each of the most varieties that there can be has its own findings" {
+  variety = each(0, 254, 255, 256, 32_767, 32_768, owners.max_varieties - 1)
+  var all = Findings.new(owners.max_varieties, Criteria { min_count: 2, top: 1 }), part = copy all
+
+  // Once the best has been found, the rest are counted a vector at a time.
+  markers = List.filled_by(100, i => Marker { word: Word(i), count: if i < 70 { 2 } else { 1 } })
+  part.add(slots_with(markers, Owner(variety)) + slots_with(markers, shared_mark))
+  all.join(part)
+
+  found = all.into_list()
+  expect found.size == owners.max_varieties
+  expect (found[variety].marker_count(), found[variety].rare_count()) == (70, 30)
+  expect found[variety].best(1) == markers[..1]
+  expect found.sum(finding => finding.marker_count() + finding.rare_count()) == 100
+}

@@ -35,14 +35,16 @@ def count_windows(reads, length):
     return Counter(min(window, opposite(window)) for window in windows if "N" not in window)
 
 
-def plain_report(samples, length, min_count):
+def plain_report(samples, length, min_count, top):
     counts = [count_windows(reads, length) for reads in samples]
     owners = Counter(window for own in counts for window in own)
     lines = []
     for number, own in enumerate(counts):
         markers = sorted((-n, w) for w, n in own.items() if n >= min_count and owners[w] == 1)
-        lines.append(f"# v{number}: {len(markers):,} markers\n")
-        lines += [f"v{number}\t{window}\t{-n}\n" for n, window in markers]
+        listed = markers[:top]
+        note = f", best {top} listed" if listed != markers else ""
+        lines.append(f"# v{number}: {len(markers):,} markers{note}\n")
+        lines += [f"v{number}\t{window}\t{-n}\n" for n, window in listed]
     return "".join(lines)
 
 
@@ -56,11 +58,11 @@ def write_files(samples):
     return files
 
 
-def compare(samples, length, min_count, memory_sizes):
+def compare(samples, length, min_count, memory_sizes, top=None):
     files = write_files(samples)
-    expected = plain_report(samples, length, min_count)
+    expected = plain_report(samples, length, min_count, top)
     for size in memory_sizes:
-        options = f"--all -k {length} -c {min_count} -m {size}"
+        options = f"-k {length} -c {min_count} -m {size} " + (f"-n {top}" if top else "--all")
         command = [os.environ["PROGRAM"], *options.split(), *files]
         report = subprocess.run(command, check=True, capture_output=True, text=True).stdout
         if report != expected:
@@ -89,5 +91,14 @@ def try_common_core():
         compare([reads], 16, 1, ["64"])
 
 
+def try_many_varieties():
+    """Owners need more than a byte, and some differ only in their high byte."""
+    samples = [[any_letters(5000)] for _ in range(300)]
+    for reads, later_reads in zip(samples, samples[256:]):
+        later_reads.append(opposite(reads[0][:500]))
+    compare(samples, 31, 1, ["2G", "1M"], top=3)
+
+
 try_deep_reads()
 try_common_core()
+try_many_varieties()
