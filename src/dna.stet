@@ -9,6 +9,8 @@ pub type Word = u64
 
 // Says whether it's A, C, G, T or U. Lower case only marks repeats, and U is how RNA spells T.
 pub inline fn is_known(letter: u8) -> Bool {
+  claim result == (letter is 'A' | 'C' | 'G' | 'T' | 'U' | 'a' | 'c' | 'g' | 't' | 'u')
+
   upper = letter & 0xdf
   (upper == 'A') | ((upper & 0xfb) == 'C') | ((upper & 0xfe) == 'T')
 }
@@ -24,7 +26,59 @@ pub inline fn reversed(letters: u64) -> u64 {
 }
 
 pub fn spell(word: Word, length: Length) -> Text {
+  claim result.size == length
+  claim every i in 0..length { result[i] == "ACGT"[Int(code_at(word, length - 1 - i))] }
+
   var letters = ""
   for place in reverse 0..length { letters.push("ACGT"[Int((word >> (2 * place)) & 3)]) }
   letters
+}
+
+// A window's letters as they were read, with the first in the lowest two bits.
+pub type Strand = u64
+
+// The letter that's `at` places from the lowest bits.
+pub spec fn code_at(letters: u64, at: Int) -> u64 {
+  require 0 <= at < 32
+
+  (letters >> (2 * at)) & 3
+}
+
+pub spec fn opposite(strand: Strand, length: Length) -> Strand {
+  ~reversed(strand) >> (64 - 2 * length)
+}
+
+// The word that a window is counted as.
+pub spec fn word_of(strand: Strand, length: Length) -> Word {
+  min(reversed(strand) >> (64 - 2 * length), ~strand & mask(length))
+}
+
+// The opposite strand runs backward, and pairs A with T and C with G.
+pub proof fn opposite_pairs_letters(strand: Strand, length: Length, at: Int) {
+  require 0 <= at < length
+  claim code_at(opposite(strand, length), at) == 3 - code_at(strand, length - 1 - at)
+}
+
+// Two windows are the same word exactly when they're equal, or on opposite strands.
+pub proof fn word_ignores_only_the_strand(one: Strand, other: Strand, length: Length) {
+  require one <= mask(length), other <= mask(length)
+  claim (word_of(one, length) == word_of(other, length))
+    == (one == other or one == opposite(other, length))
+
+  strands_mirror(one, length)
+  strands_mirror(other, length)
+}
+
+proof fn strands_mirror(strand: Strand, length: Length) {
+  require strand <= mask(length)
+
+  spec other = opposite(strand, length)
+  claim opposite(other, length) == strand
+  claim word_of(strand, length) == mask(length) - max(strand, other)
+  claim word_of(other, length) == word_of(strand, length)
+
+  prove reversed(strand) >> (64 - 2 * length) == mask(length) - other by bits
+  prove ~strand & mask(length) == mask(length) - strand by bits
+  prove reversed(other) >> (64 - 2 * length) == ~strand & mask(length) by bits
+  prove ~other & mask(length) == reversed(strand) >> (64 - 2 * length) by bits
 }
