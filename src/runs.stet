@@ -1,6 +1,6 @@
 // A run is a stretch of letters that holds several windows in a row, with a count and an owner that
 // apply to each of them. It takes 16 bytes, and usually stands for about ten windows.
-import ./dna { Length, Word }
+import ./dna { Length, Strand, Word }
 import ./owners { Owner, Variety }
 
 pub const max_letters = 50
@@ -19,6 +19,24 @@ pub type RunSize = u8 where it < 32
 // bits left over are zero. Above them `high` has the size, the count and the owner.
 pub data Run { low: u64 = 0, high: u64 = 0 }
 
+// A run of so many windows isn't empty, and has room for their letters.
+pub spec fn fits(size: Int, length: Length) -> Bool {
+  1 <= size <= max_windows and size + length - 1 <= max_letters
+}
+
+// The window that begins at letter `at`.
+pub spec fn Run.strand(self, at: Int, length: Length) -> Strand {
+  require 0 <= at < 32
+
+  letters_from(@low, @high, at) & dna.mask(length)
+}
+
+pub spec fn Run.word(self, at: Int, length: Length) -> Word {
+  require 0 <= at < 32
+
+  dna.word_of(@strand(at, length), length)
+}
+
 // Returns one sighting of the `size` windows that come after the first `skipped` packed letters.
 pub inline fn Run.sighting(
   low: u64,
@@ -28,7 +46,18 @@ pub inline fn Run.sighting(
   length: Length,
   variety: Variety,
 ) -> Run {
-  require 0 <= skipped < 32
+  require 0 <= skipped < 4
+
+  // Its letters, size, count and owner don't spill into each other.
+  claim if fits(size, length) {
+    result.size() == size and result.count() == 1 and result.owner() == variety
+  }
+
+  claim if fits(size, length) {
+    every at in 0..size {
+      result.strand(at, length) == Run { low, high }.strand(skipped + at, length)
+    }
+  }
 
   (low_mask, high_mask) = letter_masks(Int(size), length)
   marks = (u64(size) << size_shift) | (1 << count_shift) | (u64(variety) << owner_shift)
@@ -40,6 +69,9 @@ pub inline fn Run.sighting(
 
 // Returns one sighting of one window.
 pub fn Run.of_word(word: Word, length: Length, variety: Variety) -> Run {
+  claim result.size() == 1 and result.count() == 1 and result.owner() == variety
+  claim result.strand(0, length) == ~word & dna.mask(length)
+
   // A word has its letters in the other order, so this is its opposite strand.
   Run.sighting(~word, 0, 0, 1, length, variety)
 }
@@ -62,7 +94,12 @@ pub type Carries = Map<Run, Int>
 // A run with a lower count than this has no carry.
 const carry_mark = 64
 
+pub spec fn Run.may_carry(self) -> Bool { @count() >= carry_mark }
+pub spec fn Run.carry(self, carries: Carries) -> Int { carries.get(@letters()) else 0 }
+
 pub inline fn Run.total_count(self, carries: Carries) -> Int {
+  claim result == @count() + if @may_carry() { @carry(carries) } else { 0 }
+
   if @count() < carry_mark { @count() } else { @count() + (carries.get(@letters()) else 0) }
 }
 
@@ -70,6 +107,8 @@ pub inline fn Run.total_count(self, carries: Carries) -> Int {
 pub inline fn Run.letters(self) -> Run { Run { low: @low, high: @high & ((1 << count_shift) - 1) } }
 
 pub inline fn Run.has_same_letters(self, other: Run) -> Bool {
+  claim result == (@letters() == other.letters())
+
   (@low ^ other.low) | ((@high ^ other.high) & ((1 << count_shift) - 1)) == 0
 }
 
@@ -113,6 +152,33 @@ inline fn Run.wide_size(self) -> u64 { (@high >> size_shift) & 31 }
 // If the other run has the same letters, moves its sightings into this one, leaves it empty and
 // returns true. Which of those happens can't be predicted, so it doesn't branch on that.
 pub inline fn Run.absorb(edit self, edit other: Run, edit carries: Carries) -> Bool {
+  claim result == ((old self).letters() == (old other).letters())
+  claim @letters() == (old self).letters()
+  claim if not result {
+    self == old self and other == old other and identical(carries, old carries)
+  }
+
+  // A variety still owns it only if it owned both.
+  claim if result {
+    @owner() == owners.combined((old self).owner(), (old other).owner())
+  }
+
+  claim if result { other.high == 0 }
+
+  // Unless it's shared, the counts add up exactly, and what's past seven bits goes into its carry.
+  claim if result and @owner() != owners.shared_mark {
+    @count() + @carry(carries) == (old self).count() + (old other).count() + @carry(old carries)
+  }
+
+  // A carry isn't overlooked afterward, or given to other letters.
+  claim if result and @owner() != owners.shared_mark and not @may_carry() {
+    not (old self).may_carry() and not (old other).may_carry() and identical(carries, old carries)
+  }
+
+  claim every run: Run {
+    run.letters() == @letters() or run.carry(carries) == run.carry(old carries)
+  }
+
   letters = @letters()
   is_equal = @has_same_letters(other)
   owner = owners.combined(@owner(), other.owner())
@@ -138,6 +204,8 @@ pub inline fn Run.hash(self, odd: u64) -> u64 {
 // Returns each window as whichever of its strands comes first in the alphabet. The items past the
 // run's size mean nothing.
 pub inline fn Run.windows(self, length: Length) -> [Word; 24] {
+  claim every at in 0..24 { result[at] == @word(at, length) }
+
   // These are the letters in the other order, with the first window at the end of `early`.
   spare = 64 - 2 * length
   (first, second) = (dna.reversed(@low), dna.reversed(@high))
@@ -146,7 +214,11 @@ pub inline fn Run.windows(self, length: Length) -> [Word; 24] {
   mask = dna.mask(length)
   var words = [Word(0); 24]
   for k in 0..24 {
+    invariant every at in 0..k { words[at] == @word(at, length) }
+
     forward = (early <<% (2 * k)) | (late >> 1 >> (63 - 2 * k))
+    prove forward & mask == dna.reversed(@strand(k, length)) >> spare by bits
+    prove ~letters_from(@low, @high, k) & mask == ~@strand(k, length) & mask by bits
     words[k] = min(forward & mask, ~letters_from(@low, @high, k) & mask)
   }
 
