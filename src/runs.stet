@@ -3,6 +3,8 @@
 import ./dna { Length, Strand, Word }
 import ./owners { Owner, Variety }
 
+part proofs/runs
+
 pub const max_letters = 50
 pub const max_windows = 20
 pub const run_bytes = 16
@@ -24,6 +26,9 @@ pub spec fn fits(size: Int, length: Length) -> Bool {
   1 <= size <= max_windows and size + length - 1 <= max_letters
 }
 
+// It fits, or else is the empty run.
+pub spec fn Run.is_sound(self, length: Length) -> Bool { @size() == 0 or fits(@size(), length) }
+
 // The window that begins at letter `at`.
 pub spec fn Run.strand(self, at: Int, length: Length) -> Strand {
   require 0 <= at < 32
@@ -32,9 +37,28 @@ pub spec fn Run.strand(self, at: Int, length: Length) -> Strand {
 }
 
 pub spec fn Run.word(self, at: Int, length: Length) -> Word {
+  opaque
+
   require 0 <= at < 32
 
   dna.word_of(@strand(at, length), length)
+}
+
+pub spec fn Run.words(self, length: Length) -> [Word] {
+  opaque
+
+  claim result.size == if fits(@size(), length) { @size() } else { 0 }
+  claim every at in 0..result.size { result[at] == @word(at, length) }
+
+  if not fits(@size(), length) { return [] }
+  range_list(0, @size()).map(at => @word(at.clamp(0, 31), length))
+}
+
+// It has every word that the other has.
+pub spec fn Run.covers(self, other: Run, length: Length) -> Bool {
+  opaque
+
+  every word in other.words(length) { @words(length).has(word) }
 }
 
 // Returns one sighting of the `size` windows that come after the first `skipped` packed letters.
@@ -115,10 +139,17 @@ pub inline fn Run.has_same_letters(self, other: Run) -> Bool {
 // Says whether `starter` starts with this run or `ender` ends with it, and has at least `spare`
 // more windows.
 pub inline fn Run.is_part_of(self, starter: Run, ender: Run, spare: u64, length: Length) -> Bool {
+  claim if result and spare <= 1 and starter.is_sound(length) and ender.is_sound(length) {
+    (starter.covers(self, length) and starter.size() >= @size() + spare)
+      or (ender.covers(self, length) and ender.size() >= @size() + spare)
+  }
+
   skipped = Int((ender.wide_size() -% @wide_size()) % 32)
   least = @wide_size() +% spare
   at_start = if starter.wide_size() < least { 1 } else { @difference(starter, 0, length) }
   at_end = if ender.wide_size() < least { 1 } else { @difference(ender, skipped, length) }
+  proof no_difference_covers(self, starter, 0, length)
+  proof no_difference_covers(self, ender, skipped, length)
   min(at_start, at_end) == 0
 }
 

@@ -8,6 +8,8 @@ import ./dna { Length }
 import ./pages { Pages, page_runs }
 import ./runs { Run }
 
+part proofs/sieve
+
 const multiplier: u64 = 0x9e37_79b9_7f4a_7c15
 const lanes = 8
 
@@ -20,14 +22,25 @@ type Bits = Int where 1 <= it <= 32
 // A page's runs, or a number for each of them.
 type Column<T> = [T; page_runs]
 
-pub type Sieve {
+// The shared runs, and two ways to look one up.
+type Known {
   length: Length,
   // The first of these has no windows, and is what an empty cell leads to.
-  shared: List<Run> = [],
+  shared: List<Run> = [Run {}],
   bits: Bits = 1,
-  by_letters: List<u32> = [],
+  by_letters: List<u32> = [0, 0],
   // A run is here by its first window and by its last.
-  by_end: List<u32> = [],
+  by_end: List<u32> = [0, 0],
+}
+  // Every hash leads to a run.
+  claim @by_letters.size == 1 << @bits and @by_end.size == 1 << @bits
+  claim every position in @by_letters { position < @shared.size }
+  claim every entry in @by_end { position_in(entry) < @shared.size }
+
+inline fn position_in(entry: u32) -> u32 { (0 -% entry) % max_runs }
+
+pub type Sieve {
+  known: Known,
   block: Column<Run> = [Run {}; page_runs],
   starters: Column<Run> = [Run {}; page_runs],
   enders: Column<Run> = [Run {}; page_runs],
@@ -36,33 +49,47 @@ pub type Sieve {
   last_cells: Column<u32> = [0; page_runs],
 }
 
-pub fn Sieve.new(length: Length) -> Sieve { Sieve { length } }
+pub fn Sieve.new(length: Length) -> Sieve { Sieve { known: Known { length } } }
+
+pub spec fn Sieve.length(self) -> Length { @known.length }
+pub spec fn Sieve.has_learned(self, shared: [Run]) -> Bool { @known.shared == [Run {}] + shared }
+
+// The runs that get through. `drops_only_shared` says what that can leave out.
+pub spec fn Sieve.sifted(self, list: [Run], are_new: Bool) -> [Run] {
+  list.filter(run => not @known.drops(run, are_new))
+}
 
 // Sets it up to drop what these shared runs have.
 pub simd fn Sieve.learn(edit self, shared: Pages) {
+  claim @has_learned(shared.runs()) and @length() == (old self).length()
+
+  // That's so however many runs there are, though an entry only has room for some positions.
+  claim never panics
+
   size = min(1 + shared.size, max_runs)
-  @bits = u64(size).bit_width() + 2
-  @shared.clear()
-  @shared.push(Run {})
-  shared.copy_into(edit @shared)
-  @by_letters.clear()
-  @by_letters.grow_to(1 << @bits, 0)
-  @by_end.clear()
-  @by_end.grow_to(1 << @bits, 0)
+  @known.bits = u64(size).bit_width() + 2
+  @known.shared.clear()
+  @known.shared.push(Run {})
+  shared.copy_into(edit @known.shared)
+  @known.by_letters.clear()
+  @known.by_letters.grow_to(1 << @known.bits, 0)
+  @known.by_end.clear()
+  @known.by_end.grow_to(1 << @known.bits, 0)
 
   // Earlier runs win, since they were found sooner and so are seen more often. At the ends, longer
   // ones win before that.
   var end = size
   while end > 1 {
     start = max(end - page_runs, 1)
-    @block[..end - start].copy_from(@shared[start..end])
+    @block[..end - start].copy_from(@known.shared[start..end])
     @hash_letters(end - start)
     @hash_ends(end - start)
     for i in reverse 0..end - start {
-      @by_letters[@cells[i]] = u32(start + i)
+      @known.by_letters[@cells[i]] = u32(start + i)
       entry = (u32(@block[i].size()) << position_bits) | u32(max_runs - start - i)
-      @by_end[@first_cells[i]] = max(@by_end[@first_cells[i]], entry)
-      @by_end[@last_cells[i]] = max(@by_end[@last_cells[i]], entry)
+      prove position_in(entry) == start + i
+      @known.by_end[@first_cells[i]] = max(@known.by_end[@first_cells[i]], entry)
+      @known.by_end[@last_cells[i]] = max(@known.by_end[@last_cells[i]], entry)
     }
 
     end = start
@@ -72,13 +99,23 @@ pub simd fn Sieve.learn(edit self, shared: Pages) {
 // Appends the runs, apart from some that are part of a shared one. Those that equal one are dropped
 // too, unless these might be the shared runs themselves.
 pub simd fn Sieve.sift(edit self, all: Pages, are_new: Bool, edit list: List<Run>) {
+  claim list == old list + @sifted(all.runs(), are_new)
+  claim @known == old @known
+  claim never panics
+
   simd512.enable()
+  spec var done = 0
   all.each_page((page, next) => {
+    invariant @known == old @known
+    invariant list == old list + @sifted(pages.joined(all.list[..done]), are_new)
+
     @block[..page.size].copy_from(page)
     var size = page.size
     if are_new { size = @drop_equal(size, next) } else { pages.prefetch(next) }
     size = @drop_parts(size, if are_new { 0 } else { 1 })
+    prove @block[..size] == @sifted(page, are_new) by { steps_add_up(self, page) }
     list.extend(@block[..size])
+    spec done += 1
   })
 }
 
@@ -86,13 +123,25 @@ pub simd fn Sieve.sift(edit self, all: Pages, are_new: Bool, edit list: List<Run
 // fetches the next page.
 inline fn Sieve.drop_equal(edit self, size: Int, next: [Run]) -> Int {
   require 0 <= size <= page_runs
+  claim 0 <= result <= size and @known == old @known
+  claim @block[..result] == (old @block)[..size].filter(run => not @known.finds_equal(run))
+  claim never panics
 
   @hash_letters(size)
-  (shared, by_letters) = (@shared[..], @by_letters[..])
-  for i in 0..size { @cells[i] = by_letters[@cells[i]] }
+  (shared, by_letters) = (@known.shared[..], @known.by_letters[..])
+  for i in 0..size {
+    invariant every j in 0..i { @cells[j] == by_letters[@known.letters_cell(@block[j])] }
+    invariant every j in i..size { @cells[j] == @known.letters_cell(@block[j]) }
+
+    @cells[i] = by_letters[@cells[i]]
+  }
 
   var kept = 0
   for i in 0..size {
+    invariant 0 <= kept <= i
+    invariant every j in i..size { @block[j] == (old @block)[j] }
+    invariant @block[..kept] == (old @block)[..i].filter(run => not @known.finds_equal(run))
+
     next.prefetch(i)
     run = @block[i]
     @block[kept] = run
@@ -106,19 +155,33 @@ inline fn Sieve.drop_equal(edit self, size: Int, next: [Run]) -> Int {
 // windows, and returns how many are left. The end of a read cuts a run short like that.
 inline fn Sieve.drop_parts(edit self, size: Int, spare: u64) -> Int {
   require 0 <= size <= page_runs, spare <= 1
+  claim 0 <= result <= size and @known == old @known
+  claim @block[..result] == (old @block)[..size].filter(run => not @known.finds_whole(run, spare))
+  claim never panics
 
   @hash_ends(size)
-  (shared, by_end, length) = (@shared[..], @by_end[..], @length)
+  (shared, by_end, length) = (@known.shared[..], @known.by_end[..], @known.length)
   for i in 0..size {
-    @starters[i] = shared[(0 -% by_end[@first_cells[i]]) % max_runs]
-    @enders[i] = shared[(0 -% by_end[@last_cells[i]]) % max_runs]
+    invariant every j in 0..i { @starters[j] == @known.at_end(@known.first_cell(@block[j])) }
+    invariant every j in 0..i { @enders[j] == @known.at_end(@known.last_cell(@block[j])) }
+
+    @starters[i] = shared[position_in(by_end[@first_cells[i]])]
+    @enders[i] = shared[position_in(by_end[@last_cells[i]])]
   }
 
   for group in 0..size.ceil_div(lanes) {
+    invariant every j in 0..min(lanes * group, size) {
+      @cells[j] == Int(not @known.finds_whole(@block[j], spare))
+    }
+
     own = Lanes.of(@block, group)
     (starters, enders) = (Lanes.of(@starters, group), Lanes.of(@enders, group))
     var is_kept = [u64(0); lanes]
     for k in 0..lanes {
+      invariant every j in 0..min(k, size - lanes * group) {
+        is_kept[j] == Int(not @known.finds_whole(@block[lanes * group + j], spare))
+      }
+
       is_kept[k] = if own.run(k).is_part_of(starters.run(k), enders.run(k), spare, length) {
         0
       } else {
@@ -131,6 +194,10 @@ inline fn Sieve.drop_parts(edit self, size: Int, spare: u64) -> Int {
 
   var kept = 0
   for i in 0..size {
+    invariant 0 <= kept <= i
+    invariant every j in i..size { @block[j] == (old @block)[j] }
+    invariant @block[..kept] == (old @block)[..i].filter(run => not @known.finds_whole(run, spare))
+
     @block[kept] = @block[i]
     kept += @cells[i]
   }
@@ -140,8 +207,10 @@ inline fn Sieve.drop_parts(edit self, size: Int, spare: u64) -> Int {
 
 inline fn Sieve.hash_letters(edit self, size: Int) {
   require 0 <= size <= page_runs
+  claim every i in 0..size { @cells[i] == @known.letters_cell(@block[i]) }
+  claim self == Sieve { ..old self, cells: @cells }
 
-  shift = 64 - @bits
+  shift = 64 - @known.bits
   for group in 0..size.ceil_div(lanes) {
     var cells = [u32(0); lanes]
     for k in 0..lanes {
@@ -154,8 +223,11 @@ inline fn Sieve.hash_letters(edit self, size: Int) {
 
 inline fn Sieve.hash_ends(edit self, size: Int) {
   require 0 <= size <= page_runs
+  claim every i in 0..size { @first_cells[i] == @known.first_cell(@block[i]) }
+  claim every i in 0..size { @last_cells[i] == @known.last_cell(@block[i]) }
+  claim self == Sieve { ..old self, first_cells: @first_cells, last_cells: @last_cells }
 
-  (length, shift) = (@length, 64 - @bits)
+  (length, shift) = (@known.length, 64 - @known.bits)
   for group in 0..size.ceil_div(lanes) {
     var firsts = [u32(0); lanes], lasts = [u32(0); lanes]
     for k in 0..lanes {
@@ -174,6 +246,7 @@ data Lanes { lows: [u64; lanes], highs: [u64; lanes] }
 
 inline fn Lanes.of(column: Column<Run>, group: Int) -> Lanes {
   require 0 <= group < page_runs / lanes
+  claim every k in 0..lanes { result.run(k) == column[lanes * group + k] }
 
   var lows = [u64(0); lanes], highs = [u64(0); lanes]
   for k in 0..lanes { lows[k] = column[lanes * group + k].low }
