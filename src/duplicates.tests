@@ -1,16 +1,23 @@
-// An item is a key and a count, and has a count of zero once it's been merged.
+// An item has a count of zero once it's been merged.
+data Item { key: u8, count: Int }
+
+Item is Mergeable {
+  spec fn name(self) -> Name { (u64(@key), 0) }
+  spec fn is_used(self) -> Bool { @count != 0 }
+}
+
 fn merged(keys: [u8], edit index: Index, hash: fn(u8, u64) -> u64) -> List<(u8, Int)> {
-  var items = keys.map(key => (key, 1))
+  var items = keys.map(key => Item { key, count: 1 })
   index.merge_equal(
     edit items,
-    (item, odd) => hash(item.0, odd),
+    (item, odd) => hash(item.key, odd),
     (edit first, edit second) => {
-      if first.0 == second.0 { first.1 += replace(edit second.1, 0) }
-      first.0 == second.0
+      if first.key == second.key { first.count += replace(edit second.count, 0) }
+      first.key == second.key
     },
   )
 
-  items
+  items.map(item => (item.key, item.count))
 }
 
 fn plain_merged(keys: [u8]) -> List<(u8, Int)> {

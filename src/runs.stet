@@ -1,6 +1,7 @@
 // A run is a stretch of letters that holds several windows in a row, with a count and an owner that
 // apply to each of them. It takes 16 bytes, and usually stands for about ten windows.
 import ./dna { Length, Strand, Word }
+import ./duplicates { Mergeable }
 import ./owners { Owner, Variety }
 
 part proofs/runs
@@ -179,6 +180,11 @@ pub inline fn Run.end_windows(self, length: Length) -> (u64, u64) {
 }
 
 inline fn Run.wide_size(self) -> u64 { (@high >> size_shift) & 31 }
+
+pub Run is Mergeable {
+  spec fn name(self) -> duplicates.Name { (@low, @letters().high) }
+  spec fn is_used(self) -> Bool { @high != 0 }
+}
 
 // If the other run has the same letters, moves its sightings into this one, leaves it empty and
 // returns true. Which of those happens can't be predicted, so it doesn't branch on that.

@@ -4,7 +4,7 @@
 // The slots are dense: there's one for each window, in a row, and equal words are then merged.
 import cpu/simd512
 import ./dna { Length, Word }
-import ./duplicates { Index }
+import ./duplicates { Index, Mergeable }
 import ./hashing { hash }
 import ./owners { Owner }
 import ./runs { Carries, Run }
@@ -25,6 +25,11 @@ const unused = u64(owners.shared_mark)
 
 pub inline fn Slot.count(self) -> Int { Int(@tally >> owner_bits) }
 pub inline fn Slot.owner(self) -> Owner { Owner.wrap(@tally) }
+
+Slot is Mergeable {
+  spec fn name(self) -> duplicates.Name { (@word, 0) }
+  spec fn is_used(self) -> Bool { @tally != unused }
+}
 
 pub type Table {
   length: Length,
