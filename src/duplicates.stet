@@ -100,7 +100,7 @@ pub inline fn Index.merge_equal<T: Plain + Mergeable>(
     invariant every n in 0..count { is_fair(losses[n], names, has_won) }
     invariant every i in 0..items.size {
       if has_won[i] or places[i] != nowhere {
-        items[i].name() == names[i]
+        items[i].name() == names[i] and (items[i].is_used() or not (old items)[i].is_used())
       } else {
         not items[i].is_used()
       }
@@ -114,7 +114,7 @@ pub inline fn Index.merge_equal<T: Plain + Mergeable>(
 
       invariant every i in 0..items.size {
         if has_won[i] or places[i] >= n or (places[i] != nowhere and homes[places[i]] == 1) {
-          items[i].name() == names[i]
+          items[i].name() == names[i] and (items[i].is_used() or not (old items)[i].is_used())
         } else {
           not items[i].is_used()
         }

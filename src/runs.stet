@@ -27,6 +27,12 @@ pub spec fn fits(size: Int, length: Length) -> Bool {
   1 <= size <= max_windows and size + length - 1 <= max_letters
 }
 
+pub inline fn Run.is_valid(self, length: Length) -> Bool {
+  claim result == (fits(@size(), length) and @count() > 0)
+
+  (@count() > 0) & (1 <= Int(@size()) <= min(max_windows, max_letters + 1 - length))
+}
+
 // It fits, or else is the empty run.
 pub spec fn Run.is_sound(self, length: Length) -> Bool { @size() == 0 or fits(@size(), length) }
 
@@ -114,7 +120,7 @@ pub inline fn Run.owner(self) -> Owner { u16(@high >> owner_shift) }
 
 // A run's count has seven bits, and this has the rest, by the run's letters. Few runs are that
 // common in one variety alone, so this keeps counts exact without making every run wider.
-pub type Carries = Map<Run, Int>
+pub type Carries = Map<Run, Size>
 
 // A run with a lower count than this has no carry.
 const carry_mark = 64
@@ -122,8 +128,16 @@ const carry_mark = 64
 pub spec fn Run.may_carry(self) -> Bool { @count() >= carry_mark }
 pub spec fn Run.carry(self, carries: Carries) -> Int { carries.get(@letters()) else 0 }
 
+pub spec fn Run.times_seen(self, carries: Carries) -> Int {
+  opaque
+
+  claim result >= @count()
+
+  @count() + if @may_carry() { @carry(carries) } else { 0 }
+}
+
 pub inline fn Run.total_count(self, carries: Carries) -> Int {
-  claim result == @count() + if @may_carry() { @carry(carries) } else { 0 }
+  claim result == @times_seen(carries)
 
   if @count() < carry_mark { @count() } else { @count() + (carries.get(@letters()) else 0) }
 }
@@ -183,7 +197,7 @@ inline fn Run.wide_size(self) -> u64 { (@high >> size_shift) & 31 }
 
 pub Run is Mergeable {
   spec fn name(self) -> duplicates.Name { (@low, @letters().high) }
-  spec fn is_used(self) -> Bool { @high != 0 }
+  spec fn is_used(self) -> Bool { @size() > 0 }
 }
 
 // If the other run has the same letters, moves its sightings into this one, leaves it empty and

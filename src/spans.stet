@@ -16,7 +16,7 @@ pub inline fn Span.has(self, hash: Hash) -> Bool {
 
 // Gives up the last eighth of the span, and leaves it to a later pass.
 pub fn Span.narrowed(self) -> Span {
-  require @first < @last
+  proved require @first < @last
   claim result.first == @first and result.last < @last
   claim never panics
 

@@ -6,9 +6,11 @@ import cpu/simd512
 import ./dna { Length, Word }
 import ./duplicates { Index, Mergeable }
 import ./hashing { hash }
-import ./owners { Owner }
+import ./owners { Owner, Variety }
 import ./runs { Carries, Run }
 import ./spans { Span }
+
+part proofs/table
 
 // Every run writes this many slots, and the next run overwrites those that it didn't need.
 const slots_per_run = runs.max_windows
@@ -28,7 +30,7 @@ pub inline fn Slot.owner(self) -> Owner { Owner.wrap(@tally) }
 
 Slot is Mergeable {
   spec fn name(self) -> duplicates.Name { (@word, 0) }
-  spec fn is_used(self) -> Bool { @tally != unused }
+  spec fn is_used(self) -> Bool { @count() > 0 }
 }
 
 pub type Table {
@@ -39,6 +41,89 @@ pub type Table {
 }
 
 pub fn Table.new(length: Length) -> Table { Table { length } }
+
+// How often the slots have the word, leaving out those that the variety `except` owns.
+pub spec fn tallied(slots: [Slot], word: Word, except: Variety?) -> Int {
+  claim result >= 0
+
+  slots.sum(slot => if slot.word == word and not is_owner(except, slot.owner()) {
+    slot.count()
+  } else {
+    0
+  })
+}
+
+// The same, for runs.
+pub spec fn sighted(
+  group: [Run],
+  carries: Carries,
+  length: Length,
+  word: Word,
+  except: Variety?,
+) -> Int {
+  claim result >= 0
+
+  group.sum(run => if is_owner(except, run.owner()) {
+    0
+  } else {
+    sighted_in(run, carries, length, word)
+  })
+}
+
+spec fn sighted_in(run: Run, carries: Carries, length: Length, word: Word) -> Int {
+  opaque
+
+  claim result >= 0
+
+  run.words(length).sum(own => if own == word { run.times_seen(carries) } else { 0 })
+}
+
+spec fn is_owner(variety: Variety?, owner: Owner) -> Bool { variety is some(one) and one == owner }
+
+// A word's whole count has to be exact. Of its count outside one variety, all that matters is
+// whether there's any.
+spec fn agree(one: Int, other: Int, except: Variety?) -> Bool {
+  if except is none { one == other } else { (one == 0) == (other == 0) }
+}
+
+spec fn slots_with(slots: [Slot], word: Word) -> Int {
+  slots.count(slot => slot.word == word and slot.count() > 0)
+}
+
+// Each word in the span has at most one slot, which has all of its sightings. No other word has
+// one.
+pub spec fn is_tally(
+  slots: [Slot],
+  group: [Run],
+  carries: Carries,
+  length: Length,
+  span: Span,
+) -> Bool {
+  has_sightings(slots, group, carries, length, span)
+    and every word: Word { slots_with(slots, word) <= 1 }
+}
+
+spec fn has_sightings(
+  slots: [Slot],
+  group: [Run],
+  carries: Carries,
+  length: Length,
+  span: Span,
+) -> Bool {
+  opaque
+
+  every word: Word {
+    every except: Variety? {
+      if is_in(span, word) {
+        agree(tallied(slots, word, except), sighted(group, carries, length, word, except), except)
+      } else {
+        tallied(slots, word, except) == 0
+      }
+    }
+  }
+}
+
+spec fn is_in(span: Span, word: Word) -> Bool { span.first <= hash(word) <= span.last }
 
 // Counts the runs' windows, and visits the slots. A word that only one variety has is in exactly
 // one of them, and all other slots have the shared mark. If the words don't fit in `capacity`
@@ -56,32 +141,83 @@ pub fn Table.count(edit self, group: [Run], carries: Carries, capacity: Size, vi
 
 // Counts the words in as much of the span as it has room for, and returns that much of it.
 fn Table.fill(edit self, group: [Run], carries: Carries, capacity: Size, wanted: Span) -> Span {
-  var rest = group, span = wanted
+  require capacity >= min_capacity
+  require every run in group { run.is_valid(@length) }
+  claim result.first == wanted.first and @size <= @slots.size
+  claim is_tally(@slots[..@size], group, carries, @length, result)
+
+  var done = 0, span = wanted
   @size = 0
   loop {
-    some_runs = rest.first_items((capacity - @size) / slots_per_run)
-    rest = rest[some_runs.size..]
-    start = @size
-    @slots.grow_to(start + some_runs.size * slots_per_run, Slot { word: 0, tally: unused })
-    @size += write_windows(some_runs, carries, @length, edit @slots[start..])
-    if span != spans.whole { @keep_only(span, start) }
-    if not rest.is_empty() and @size < capacity * 3 / 4 { continue }
+    invariant 0 <= done <= group.size and @size <= @slots.size and span.first == wanted.first
+    invariant are_used(@slots[..@size])
+    invariant has_sightings(@slots[..@size], group[..done], carries, @length, span)
 
+    some_runs = group[done..].first_items((capacity - @size) / slots_per_run)
+    spec before = @slots[..@size]
+    @add_windows(some_runs, carries, span)
+    proof adding_keeps_sightings(
+      before,
+      @slots[before.size..@size],
+      group[..done],
+      some_runs,
+      carries,
+      @length,
+      span,
+    )
+    prove @slots[..@size] == before + @slots[before.size..@size]
+    prove group[..done + some_runs.size] == group[..done] + some_runs
+    done += some_runs.size
+    if done < group.size and @size < capacity * 3 / 4 { continue }
+
+    spec unmerged = @slots[..@size]
     merge_equal(edit @slots[..@size], edit @index)
-    if rest.is_empty() { return span }
+    proof merging_keeps_sightings(unmerged, @slots[..@size], group[..done], carries, @length, span)
+    if done == group.size { return span }
 
+    proof dropping_keeps_tally(@slots[..@size], group[..done], carries, @length, span, span)
     @keep_only(span, 0)
     while @size > capacity / 2 {
+      invariant @size <= @slots.size and span.first == wanted.first
+      invariant every slot in @slots[..@size] { slot.count() > 0 and is_in(span, slot.word) }
+      invariant is_tally(@slots[..@size], group[..done], carries, @length, span)
+
+      proof two_words_have_two_hashes(@slots[..@size], span)
+      spec wider = span
       span = span.narrowed()
+      proof dropping_keeps_tally(@slots[..@size], group[..done], carries, @length, wider, span)
       @keep_only(span, 0)
     }
   }
 }
 
+// Appends a slot for each of the runs' windows that's in the span.
+inline fn Table.add_windows(edit self, group: [Run], carries: Carries, span: Span) {
+  proved require @size <= @slots.size, every run in group { run.is_valid(@length) }
+  claim old @size <= @size <= @slots.size and @slots[..old @size] == (old @slots)[..old @size]
+  claim are_used(@slots[old @size..@size])
+  claim has_sightings(@slots[old @size..@size], group, carries, @length, span)
+
+  start = @size
+  @slots.grow_to(start + group.size * slots_per_run, Slot { word: 0, tally: unused })
+  @size += write_windows(group, carries, @length, edit @slots[start..])
+  prove @slots[start..@size] == @slots[start..][..@size - start]
+  proof dropping_keeps_sightings(@slots[start..@size], group, carries, @length, spans.whole, span)
+  if span != spans.whole { @keep_only(span, start) }
+}
+
 // From `start` on, drops the slots that are unused or outside the span.
 fn Table.keep_only(edit self, span: Span, start: Size) {
+  proved require start <= @size <= @slots.size
+  claim start <= @size <= @slots.size and @slots[..start] == (old @slots)[..start]
+  claim @slots[start..@size] == kept_in((old @slots)[start..old @size], span)
+
   var kept = start
   for i in start..@size {
+    invariant start <= kept <= i and @slots[..start] == (old @slots)[..start]
+    invariant every j in i..@size { @slots[j] == (old @slots)[j] }
+    invariant @slots[start..kept] == kept_in((old @slots)[start..i], span)
+
     slot = @slots[i]
     @slots[kept] = slot
     kept += Int((slot.tally != unused) & span.has(hash(slot.word)))
@@ -92,30 +228,70 @@ fn Table.keep_only(edit self, span: Span, start: Size) {
 
 // Writes a slot for each of the runs' windows, and returns how many there are.
 simd fn write_windows(group: [Run], carries: Carries, length: Length, edit slots: [Slot]) -> Int {
+  proved require every run in group { run.is_valid(length) }
+  claim 0 <= result <= slots.size and are_used(slots[..result])
+  claim has_sightings(slots[..result], group, carries, length, spans.whole)
+
   var size = 0
-  for run in group {
-    tally = (u64(run.total_count(carries)) << owner_bits) | u64(run.owner())
+  for done, run in group {
+    invariant 0 <= size <= slots.size and are_used(slots[..size])
+    invariant has_sightings(slots[..size], group[..done], carries, length, spans.whole)
+
+    spec before = slots[..size]
+    tally = tally_of(run.total_count(carries), run.owner())
     words = run.windows(length)
     edit own = slots[size..][..slots_per_run]
     for k in 0..slots_per_run { own[k] = Slot { word: words[k], tally } }
+    spec added = slots[size..size + run.size()]
+    proof slots_of_a_run(added, run, tally, carries, length)
+    proof adding_keeps_sightings(before, added, group[..done], [run], carries, length, spans.whole)
     size += Int(run.size())
+    prove slots[..size] == before + added and group[..done + 1] == group[..done] + [run]
   }
 
   size
 }
 
+inline fn tally_of(count: Int, owner: Owner) -> u64 {
+  claim result >> owner_bits == count and Owner.wrap(result) == owner
+
+  (u64(count) << owner_bits) | u64(owner)
+}
+
 simd fn merge_equal(edit slots: [Slot], edit index: Index) {
+  proved require are_used(slots)
+  claim are_tidy(slots) and are_alike(slots, old slots)
+  claim every word: Word { slots_with(slots, word) <= 1 }
+
   simd512.enable()
   index.merge_equal(
     edit slots,
     (slot, odd) => slot.word *% odd,
     (edit first, edit second) => {
-      is_equal = first.word == second.word
-      counts = u64(first.count() + second.count()) << owner_bits
-      sum = counts | u64(owners.combined(first.owner(), second.owner()))
-      first.tally = if is_equal { sum } else { first.tally }
-      second.tally = if is_equal { unused } else { second.tally }
-      is_equal
+      invariant are_tidy(slots) and are_alike(slots, old slots)
+
+      first.absorb(edit second)
     },
   )
+
+  prove every word: Word { slots_with(slots, word) <= 1 } by { has_one_slot(slots, word) }
+}
+
+// If the other slot has the same word, moves its sightings into this one and returns true.
+inline fn Slot.absorb(edit self, edit other: Slot) -> Bool {
+  claim result == (@word == other.word) and @word == old @word and other.word == old other.word
+  claim if result {
+    @count() == (old self).count() + (old other).count()
+      and @owner() == owners.combined((old self).owner(), (old other).owner())
+      and other.tally == unused
+      and other.count() == 0
+  } else {
+    self == old self and other == old other
+  }
+
+  is_equal = @word == other.word
+  sum = tally_of(@count() + other.count(), owners.combined(@owner(), other.owner()))
+  @tally = if is_equal { sum } else { @tally }
+  other.tally = if is_equal { unused } else { other.tally }
+  is_equal
 }

@@ -1,0 +1,166 @@
+part of table
+
+spec fn are_used(slots: [Slot]) -> Bool {
+  every slot in slots { slot.count() > 0 }
+}
+
+spec fn are_tidy(slots: [Slot]) -> Bool {
+  every slot in slots { slot.count() > 0 or slot.tally == unused }
+}
+
+spec fn are_alike(one: [Slot], other: [Slot]) -> Bool {
+  every word: Word {
+    every except: Variety? {
+      agree(tallied(one, word, except), tallied(other, word, except), except)
+    }
+  }
+}
+
+spec fn kept_in(slots: [Slot], span: Span) -> [Slot] {
+  slots.filter(slot => slot.tally != unused and is_in(span, slot.word))
+}
+
+proof fn slots_of_a_run(slots: [Slot], run: Run, tally: u64, carries: Carries, length: Length) {
+  require run.is_valid(length), slots.size == run.size()
+  require tally >> owner_bits == run.times_seen(carries), Owner.wrap(tally) == run.owner()
+  require every at in 0..slots.size {
+    slots[at].word == run.word(at, length) and slots[at].tally == tally
+  }
+
+  claim are_used(slots) and has_sightings(slots, [run], carries, length, spans.whole)
+
+  prove every word: Word {
+    every except: Variety? {
+      tallied(slots, word, except) == sighted([run], carries, length, word, except)
+    }
+  } by {
+    slots_of_words(slots, run.words(length), run.times_seen(carries), run.owner(), word, except)
+    unfold sighted_in(run, carries, length, word)
+  }
+}
+
+proof fn slots_of_words(
+  slots: [Slot],
+  words: [Word],
+  count: Int,
+  owner: Owner,
+  word: Word,
+  except: Variety?,
+) {
+  require slots.size == words.size
+  require every at in 0..slots.size {
+    slots[at].word == words[at] and slots[at].count() == count and slots[at].owner() == owner
+  }
+
+  claim tallied(slots, word, except)
+    == if is_owner(except, owner) {
+      0
+    } else {
+      words.sum(own => if own == word { count } else { 0 })
+    }
+
+  if slots.size > 0 {
+    slots_of_words(slots[..slots.size - 1], words[..slots.size - 1], count, owner, word, except)
+  }
+}
+
+proof fn adding_keeps_sightings(
+  slots: [Slot],
+  more_slots: [Slot],
+  group: [Run],
+  more_runs: [Run],
+  carries: Carries,
+  length: Length,
+  span: Span,
+) {
+  require has_sightings(slots, group, carries, length, span)
+  require has_sightings(more_slots, more_runs, carries, length, span)
+  claim has_sightings(slots + more_slots, group + more_runs, carries, length, span)
+}
+
+proof fn merging_keeps_sightings(
+  slots: [Slot],
+  merged: [Slot],
+  group: [Run],
+  carries: Carries,
+  length: Length,
+  span: Span,
+) {
+  require has_sightings(slots, group, carries, length, span), are_alike(merged, slots)
+  claim has_sightings(merged, group, carries, length, span)
+}
+
+proof fn dropping_keeps_sightings(
+  slots: [Slot],
+  group: [Run],
+  carries: Carries,
+  length: Length,
+  span: Span,
+  narrower: Span,
+) {
+  require has_sightings(slots, group, carries, length, span)
+  require span.first <= narrower.first, narrower.last <= span.last
+  claim has_sightings(kept_in(slots, narrower), group, carries, length, narrower)
+
+  prove every word: Word {
+    every except: Variety? {
+      tallied(kept_in(slots, narrower), word, except)
+        == if is_in(narrower, word) { tallied(slots, word, except) } else { 0 }
+    }
+  } by {
+    word_stays_or_goes(slots, narrower, word, except)
+  }
+}
+
+proof fn dropping_keeps_tally(
+  slots: [Slot],
+  group: [Run],
+  carries: Carries,
+  length: Length,
+  span: Span,
+  narrower: Span,
+) {
+  require is_tally(slots, group, carries, length, span), are_tidy(slots)
+  require span.first <= narrower.first, narrower.last <= span.last
+  claim is_tally(kept_in(slots, narrower), group, carries, length, narrower)
+  claim every slot in kept_in(slots, narrower) { slot.count() > 0 and is_in(narrower, slot.word) }
+
+  dropping_keeps_sightings(slots, group, carries, length, span, narrower)
+  prove every word: Word { slots_with(kept_in(slots, narrower), word) <= 1 } by {
+    word_stays_or_goes(slots, narrower, word, none)
+  }
+}
+
+proof fn word_stays_or_goes(slots: [Slot], span: Span, word: Word, except: Variety?) {
+  claim tallied(kept_in(slots, span), word, except)
+    == if is_in(span, word) { tallied(slots, word, except) } else { 0 }
+  claim slots_with(kept_in(slots, span), word) <= slots_with(slots, word)
+
+  if slots.size > 0 {
+    word_stays_or_goes(slots[..slots.size - 1], span, word, except)
+  }
+}
+
+proof fn has_one_slot(slots: [Slot], word: Word) {
+  require every j in 0..slots.size {
+    every i in 0..j {
+      if slots[i].count() > 0 and slots[j].count() > 0 { slots[i].word != slots[j].word }
+    }
+  }
+
+  claim slots_with(slots, word) <= 1
+
+  if slots.size > 0 { has_one_slot(slots[..slots.size - 1], word) }
+}
+
+// So a table that's too full can always narrow its span.
+proof fn two_words_have_two_hashes(slots: [Slot], span: Span) {
+  require slots.size >= 2, slots_with(slots, slots[0].word) <= 1
+  require every slot in slots { slot.count() > 0 and is_in(span, slot.word) }
+  claim span.first < span.last
+
+  prove slots == [slots[0], slots[1]] + slots[2..]
+  prove slots_with([slots[0], slots[1]], slots[0].word) <= 1
+
+  hashing.hashes_differ(slots[0].word, slots[1].word)
+}
