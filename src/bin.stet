@@ -99,7 +99,7 @@ pub fn Bin.count(edit self, edit scratch: Scratch, visit: fn([Slot])) -> Int {
   max_slots = max(scratch.list.size, min_table_slots)
   var start = 0
   for end in sort_into_groups(scratch.list, edit scratch.keys, edit scratch.other) {
-    scratch.counts.count(scratch.other[start..end], @carries, max_slots, visit)
+    _ = scratch.counts.count(scratch.other[start..end], @carries, max_slots, visit)
     start = end
   }
 

@@ -34,7 +34,7 @@ Slot is Mergeable {
 }
 
 pub type Table {
-  length: Length,
+  pub readonly length: Length,
   slots: List<Slot> = [],
   size: Size = 0,
   index: Index = Index.new(),
@@ -125,17 +125,55 @@ spec fn has_sightings(
 
 spec fn is_in(span: Span, word: Word) -> Bool { span.first <= hash(word) <= span.last }
 
+// A slot is a variety's own only if that variety has the word, and no other run does.
+pub proof fn no_false_owner(
+  slots: [Slot],
+  group: [Run],
+  carries: Carries,
+  length: Length,
+  slot: Slot,
+) {
+  require is_tally(slots, group, carries, length, spans.whole)
+  require slots.has(slot), slot.count() > 0, slot.owner() != owners.shared_mark
+  claim any run in group { run.words(length).has(slot.word) }
+  claim every run in group {
+    if run.count() > 0 and run.words(length).has(slot.word) { run.owner() == slot.owner() }
+  }
+
+  claim slot.count() == sighted(group, carries, length, slot.word, none)
+
+  variety = Variety(slot.owner())
+  only_slot(slots, slot, none)
+  only_slot(slots, slot, variety)
+  is_sighted(group, carries, length, slot.word, none)
+  is_sighted(group, carries, length, slot.word, variety)
+}
+
 // Counts the runs' windows, and visits the slots. A word that only one variety has is in exactly
 // one of them, and all other slots have the shared mark. If the words don't fit in `capacity`
 // slots, they're counted and visited a span of hashes at a time.
-pub fn Table.count(edit self, group: [Run], carries: Carries, capacity: Size, visit: fn([Slot])) {
+// It returns the slots that it visited, for claims.
+pub fn Table.count(
+  edit self,
+  group: [Run],
+  carries: Carries,
+  capacity: Size,
+  visit: fn([Slot]),
+) -> ProofOnly<List<Slot>> {
   require capacity >= min_capacity
+  claim is_tally(result, group, carries, @length, spans.whole)
 
   var span = spans.whole
+  spec var visited = List<Slot>()
   loop {
+    invariant is_tally_before(visited, group, carries, @length, span.first)
+
     span = @fill(group, carries, capacity, span)
-    visit(@slots[..@size])
-    span = span.following(@size, capacity / 2) else return
+    slots = @slots[..@size]
+    visit(slots)
+    proof spans_add_up(visited, slots, group, carries, @length, span)
+    spec visited = visited + slots
+    span = span.following(@size, capacity / 2) else return proof_only(visited)
   }
 }
 

@@ -20,7 +20,7 @@ fn unshared(
 ) -> List<(Text, Owner, Int)> {
   length = counts.length
   var found = List<(Text, Owner, Int)>()
-  counts.count(runs_of(samples, length), Map(), capacity, slots => {
+  _ = counts.count(runs_of(samples, length), Map(), capacity, slots => {
     for slot in slots {
       if slot.owner() == owners.shared_mark { continue }
       found.push((dna.spell(slot.word, length), slot.owner(), slot.count()))

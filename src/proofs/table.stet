@@ -164,3 +164,64 @@ proof fn two_words_have_two_hashes(slots: [Slot], span: Span) {
 
   hashing.hashes_differ(slots[0].word, slots[1].word)
 }
+
+spec fn is_tally_before(
+  slots: [Slot],
+  group: [Run],
+  carries: Carries,
+  length: Length,
+  next: u64,
+) -> Bool {
+  if next == 0 {
+    slots.size == 0
+  } else {
+    is_tally(slots, group, carries, length, Span { first: 0, last: next - 1 })
+  }
+}
+
+proof fn spans_add_up(
+  slots: [Slot],
+  more: [Slot],
+  group: [Run],
+  carries: Carries,
+  length: Length,
+  span: Span,
+) {
+  require is_tally_before(slots, group, carries, length, span.first)
+  require is_tally(more, group, carries, length, span)
+  claim is_tally(slots + more, group, carries, length, Span { first: 0, last: span.last })
+
+  prove every word: Word { slots_with(slots + more, word) <= 1 } by {
+    no_slot(slots, word, none)
+    no_slot(more, word, none)
+  }
+}
+
+proof fn no_slot(slots: [Slot], word: Word, except: Variety?) {
+  claim (slots_with(slots, word) == 0) == (tallied(slots, word, none) == 0)
+  claim tallied(slots, word, except) <= tallied(slots, word, none)
+
+  if slots.size > 0 { no_slot(slots[..slots.size - 1], word, except) }
+}
+
+proof fn only_slot(slots: [Slot], slot: Slot, except: Variety?) {
+  require slots.has(slot), slot.count() > 0, slots_with(slots, slot.word) <= 1
+  claim tallied(slots, slot.word, except)
+    == if is_owner(except, slot.owner()) { 0 } else { slot.count() }
+
+  if slots.find(slot) is some(at) { no_slot(slots.without(at), slot.word, except) }
+}
+
+proof fn is_sighted(group: [Run], carries: Carries, length: Length, word: Word, except: Variety?) {
+  claim (sighted(group, carries, length, word, except) > 0) == any run in group {
+    run.times_seen(carries) > 0
+      and run.words(length).has(word)
+      and not is_owner(except, run.owner())
+  }
+
+  if group.last() is some(run) {
+    is_sighted(group[..group.size - 1], carries, length, word, except)
+    prove (sighted_in(run, carries, length, word) > 0)
+      == (run.times_seen(carries) > 0 and run.words(length).has(word))
+  }
+}
