@@ -6,6 +6,8 @@ import ./dna { Word }
 import ./owners { Owner, shared_mark }
 import ./table { Slot }
 
+part proofs/findings
+
 const lanes = 16
 
 pub type Positive = Int where it >= 1
@@ -28,11 +30,53 @@ pub type Finding {
 pub fn Finding.rare_count(self) -> Int { @counts[0] }
 pub fn Finding.marker_count(self) -> Int { @counts[1] }
 
+// It's what these slots say of one variety: its totals are exact, and each marker that it can list
+// is one of that variety's slots, with the support that was asked for.
+pub spec fn Finding.describes(self, slots: [Slot], variety: Int, criteria: Criteria) -> Bool {
+  opaque
+
+  @rare_count() + @marker_count() == slots.count(slot => slot.owner() == variety)
+    and @marker_count() == slots.count(slot => is_marker(slot, variety, criteria.min_count))
+    and @can_list(@marker_count(), criteria)
+    and every marker in @shortlist { is_among(marker, slots, variety) }
+}
+
+pub spec fn is_marker(slot: Slot, variety: Int, min_count: Int) -> Bool {
+  slot.owner() == variety and slot.count() >= min_count
+}
+
+pub spec fn is_among(marker: Marker, slots: [Slot], variety: Int) -> Bool {
+  opaque
+
+  any slot in slots {
+    slot.owner() == variety and slot.word == marker.word and slot.count() == marker.count
+  }
+}
+
+// Of this many markers, it has as many as are to be listed, and nothing with too little support.
+pub spec fn Finding.can_list(self, marker_count: Int, criteria: Criteria) -> Bool {
+  min(marker_count, criteria.top) <= @shortlist.size <= marker_count
+    and (every marker in @shortlist { marker.count >= criteria.min_count })
+    and ((@cutoff.count == criteria.min_count - 1 and @cutoff.word == 0)
+      or (@cutoff.count >= criteria.min_count and @shortlist.size >= criteria.top))
+}
+
 // The first item is a stand-in for the shared mark, so that shared slots don't need a branch. Each
 // variety's comes after it.
-pub type Findings { criteria: Criteria, by_owner: List<Finding> }
+pub type Findings {
+  pub readonly criteria: Criteria,
+  by_owner: List<Finding>,
+  pub readonly slots: ProofOnly<List<Slot>> = proof_only([]),  // all that it has been given
+}
+  claim all_describe(@by_owner, @slots, @criteria)
+
+pub spec fn Findings.variety_count(self) -> Int { @by_owner.size - 1 }
 
 pub fn Findings.new(variety_count: Size, criteria: Criteria) -> Findings {
+  require variety_count <= owners.max_varieties
+  claim result.variety_count() == variety_count and result.criteria == criteria
+  claim result.slots.is_empty()
+
   nothing = Finding { cutoff: Marker { word: 0, count: criteria.min_count - 1 } }
   var by_owner = List.filled(variety_count + 1, nothing)
   by_owner[0].cutoff.count = Int.max_value()
@@ -41,32 +85,73 @@ pub fn Findings.new(variety_count: Size, criteria: Criteria) -> Findings {
 
 // Returns the findings in the order of the varieties' numbers.
 pub fn Findings.into_list(take self) -> List<Finding> {
-  @by_owner.remove(0)
-  take @by_owner
+  claim result.size == (old self).variety_count()
+  claim every variety, finding in result { finding.describes(old @slots, variety, old @criteria) }
+
+  var found = take @by_owner
+  found.remove(0)
+  found
 }
 
 // This is quickest if each variety's slots are together, with any shared ones among them.
 pub simd fn Findings.add(edit self, slots: [Slot]) {
+  claim @slots == old @slots + slots
+  claim @variety_count() == (old self).variety_count() and @criteria == old @criteria
+
   simd512.enable()
 
   var at = 0
   while at < slots.size {
+    invariant 0 <= at <= slots.size and all_describe(@by_owner, @slots + slots[..at], @criteria)
+
     var latest: Owner = shared_mark
-    for slot in slots[at..].first_items(lanes) {
-      @add_one(slot)
+    spec start = at
+    for done, slot in slots[at..].first_items(lanes) {
+      invariant at == start + done and all_describe(@by_owner, @slots + slots[..at], @criteria)
+
+      spec before = @by_owner
+      @by_owner[position_of(slot.owner())].add(slot, @criteria)
+      proof one_more(
+        before[position_of(slot.owner())],
+        @by_owner[position_of(slot.owner())],
+        @slots + slots[..at],
+        slot,
+        @criteria,
+      )
+      proof others_stand(before, @by_owner, @slots + slots[..at], [slot], slot.owner(), @criteria)
+      prove @slots + slots[..at] + [slot] == @slots + slots[..at + 1]
       if slot.owner() != shared_mark { latest = slot.owner() }
       at += 1
     }
 
-    at += @by_owner[Int(latest +% 1)].count_while_usual(slots[at..], latest, @criteria.min_count)
+    spec before = @by_owner
+    usual =
+      @by_owner[position_of(latest)].count_while_usual(slots[at..], latest, @criteria.min_count)
+    spec counted = slots[at..][..usual]
+    proof more_usual(
+      before[position_of(latest)],
+      @by_owner[position_of(latest)],
+      @slots + slots[..at],
+      counted,
+      latest,
+      @criteria,
+    )
+    proof others_stand(before, @by_owner, @slots + slots[..at], counted, latest, @criteria)
+    prove @slots + slots[..at] + counted == @slots + slots[..at + usual]
+    at += usual
   }
+
+  @slots = proof_only(@slots + slots)
 }
 
-inline fn Findings.add_one(edit self, slot: Slot) {
-  edit finding = @by_owner[Int(slot.owner() +% 1)]
+inline fn position_of(owner: Owner) -> Int { Int(owner +% 1) }
+
+inline fn Finding.add(edit self, slot: Slot, criteria: Criteria) {
+  claim @has_added(old self, slot, criteria)
+
   marker = Marker { word: slot.word, count: slot.count() }
-  finding.counts[Int(marker.count >= @criteria.min_count)] += 1
-  if ranks_before(marker, finding.cutoff) { finding.add_to_shortlist(marker, @criteria.top) }
+  @counts[Int(marker.count >= criteria.min_count)] += 1
+  @consider(marker, criteria)
 }
 
 // Counts slots a vector at a time, until one has another owner or has to be shortlisted. Returns
@@ -77,9 +162,15 @@ inline fn Finding.count_while_usual(
   owner: Owner,
   min_count: Positive,
 ) -> Int {
+  claim 0 <= result <= slots.size and @has_counted(old self, slots[..result], owner, min_count)
+
   cutoff = @cutoff
   var at = 0, own_count = 0, marker_count = 0
   while at + lanes <= slots.size {
+    invariant 0 <= at <= slots.size and are_usual(slots[..at], owner, cutoff)
+    invariant own_count == slots[..at].count(slot => slot.owner() == owner)
+    invariant marker_count == slots[..at].count(slot => is_marker(slot, owner, min_count))
+
     var words = [Word(0); lanes], counts = [0; lanes], holders = [u64(0); lanes]
     for k in 0..lanes {
       slot = slots[at + k]
@@ -90,8 +181,22 @@ inline fn Finding.count_while_usual(
     shared = masks.bitmask_x16(k => holders[k] == u64(shared_mark))
     best = masks.bitmask_x16(k => ranks_before(Marker { word: words[k], count: counts[k] }, cutoff))
     if ~(own | shared) | (own & best) != 0 { break }
+    supported = own & masks.bitmask_x16(k => counts[k] >= min_count)
+
+    spec row = slots[at..at + lanes]
+    prove every k in 0..lanes { has_bit(own, k) == (row[k].owner() == owner) }
+    prove every k in 0..lanes { has_bit(shared, k) == (row[k].owner() == shared_mark) }
+    prove every k in 0..lanes { has_bit(best, k) == ranks_before(marker_of(row[k]), cutoff) }
+    prove every k in 0..lanes {
+      (has_bit(own, k) or has_bit(shared, k)) and not (has_bit(own, k) and has_bit(best, k))
+    } by bits
+
+    prove are_usual(row, owner, cutoff)
+    prove slots[..at + lanes] == slots[..at] + row
+    proof ones_are_counted(own, row, slot => slot.owner() == owner)
+    proof ones_are_counted(supported, row, slot => is_marker(slot, owner, min_count))
     own_count += own.count_ones()
-    marker_count += (own & masks.bitmask_x16(k => counts[k] >= min_count)).count_ones()
+    marker_count += supported.count_ones()
     at += lanes
   }
 
@@ -101,18 +206,61 @@ inline fn Finding.count_while_usual(
 }
 
 pub fn Findings.join(edit self, other: Findings) {
-  top = @criteria.top
-  for owner, more in other.by_owner {
-    edit finding = @by_owner[owner]
-    for kind in 0..2 { finding.counts[kind] += more.counts[kind] }
-    for marker in more.shortlist {
-      if ranks_before(marker, finding.cutoff) { finding.add_to_shortlist(marker, top) }
+  require other.criteria == @criteria, other.by_owner.size == @by_owner.size
+  claim @slots == old @slots + other.slots
+  claim @variety_count() == (old self).variety_count() and @criteria == old @criteria
+
+  for position in 1..other.by_owner.size {
+    invariant @by_owner.size == other.by_owner.size
+    invariant every at in 1..@by_owner.size {
+      @by_owner[at].describes(
+        if at < position { @slots + other.slots } else { @slots },
+        at - 1,
+        @criteria,
+      )
     }
+
+    spec before = @by_owner[position]
+    @by_owner[position].join(other.by_owner[position], @criteria)
+    proof both_joined(
+      before,
+      other.by_owner[position],
+      @by_owner[position],
+      @slots,
+      other.slots,
+      position - 1,
+      @criteria,
+    )
+  }
+
+  @slots = proof_only(@slots + other.slots)
+}
+
+fn Finding.join(edit self, other: Finding, criteria: Criteria) {
+  claim @has_joined(old self, other, criteria)
+
+  @counts = [@rare_count() + other.rare_count(), @marker_count() + other.marker_count()]
+  spec (counts, own_count) = (@counts, (old self).marker_count())
+  for done, marker in other.shortlist {
+    invariant @counts == counts
+    invariant every listed in @shortlist {
+      (old @shortlist).has(listed) or other.shortlist.has(listed)
+    }
+
+    invariant if (old self).can_list(own_count, criteria)
+        and other.can_list(other.marker_count(), criteria) {
+      @can_list(own_count + done, criteria)
+    }
+
+    @consider(marker, criteria)
   }
 }
 
 // Returns the `top` best markers, with the best first.
 pub fn Finding.best(self, top: Positive) -> List<Marker> {
+  claim result.size == min(@shortlist.size, top)
+  claim every marker in result { @shortlist.has(marker) }
+
   var markers = copy @shortlist
   keep_best(edit markers, top)
   markers
@@ -121,6 +269,18 @@ pub fn Finding.best(self, top: Positive) -> List<Marker> {
 // Ties go by the alphabet, so that the order in which markers were found can't show.
 inline fn ranks_before(a: Marker, b: Marker) -> Bool {
   (a.count > b.count) | ((a.count == b.count) & (a.word < b.word))
+}
+
+inline fn Finding.consider(edit self, marker: Marker, criteria: Criteria) {
+  claim @counts == old @counts
+  claim every listed in @shortlist { listed == marker or (old @shortlist).has(listed) }
+  claim every count: Int {
+    if (old self).can_list(count, criteria) {
+      @can_list(count + Int(marker.count >= criteria.min_count), criteria)
+    }
+  }
+
+  if ranks_before(marker, @cutoff) { @add_to_shortlist(marker, criteria.top) }
 }
 
 fn Finding.add_to_shortlist(edit self, marker: Marker, top: Positive) {
@@ -132,6 +292,9 @@ fn Finding.add_to_shortlist(edit self, marker: Marker, top: Positive) {
 }
 
 fn keep_best(edit markers: List<Marker>, top: Positive) {
+  claim markers.size == min(old markers.size, top)
+  claim every marker in markers { (old markers).has(marker) }
+
   parallel.sort_with(edit markers, (a, b) => ranks_before(a, b))
   markers.truncate(top)
 }
