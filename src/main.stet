@@ -49,6 +49,12 @@ fn read_roster(options: Options) -> Roster {
 }
 
 fn print_report(names: [Text], found: [Finding], length: Length, criteria: Criteria) {
+  proved require found.size == names.size
+  proved require every finding in found { finding.can_list(finding.marker_count(), criteria) }
+
+  // Every variety is in the report.
+  claim if succeeds { report.write_variety.calls.size == names.size }
+
   io.with_stdout(add => {
     for variety, finding in found {
       report.write_variety(names[variety], finding, length, criteria, add)

@@ -1,6 +1,6 @@
 // The report: for each variety a line that begins with #, and then a line for each marker.
 import ./dna { Length }
-import ./findings { Criteria, Finding }
+import ./findings { Criteria, Finding, Marker }
 
 pub fn write_variety<E>(
   name: Str,
@@ -9,13 +9,26 @@ pub fn write_variety<E>(
   criteria: Criteria,
   add: fn([u8]) fails E,
 ) {
-  add("# {name}: {summary(finding, criteria)}\n")
-  for marker in finding.best(criteria.top) {
-    add("{name}\t{dna.spell(marker.word, length)}\t{marker.count}\n")
+  proved require finding.can_list(finding.marker_count(), criteria)
+
+  // Each listed marker has the support that was asked for, and only --top leaves any out.
+  claim before marker_line(_, marker, _) { marker.count >= criteria.min_count }
+  claim if succeeds {
+    marker_line.calls.size == min(finding.marker_count(), criteria.top)
   }
+
+  add("# {name}: {summary(finding, criteria)}\n")
+  for marker in finding.best(criteria.top) { add(marker_line(name, marker, length)) }
+}
+
+fn marker_line(name: Str, marker: Marker, length: Length) -> Text {
+  "{name}\t{dna.spell(marker.word, length)}\t{marker.count}\n"
 }
 
 fn summary(finding: Finding, criteria: Criteria) -> Text {
+  proved require finding.marker_count() >= 0
+  claim result.starts_with("no markers") == (finding.marker_count() == 0)
+
   total = finding.marker_count().with_noun("marker")
   if finding.marker_count() > criteria.top { return "{total}, best {criteria.top} listed" }
   if finding.marker_count() > 0 { return total }

@@ -20,6 +20,14 @@ pub fn find_markers(
   criteria: Criteria,
   max_bytes: Size,
 ) -> List<Finding> {
+  claim if succeeds { result.size == varieties.names.size }
+  claim if succeeds {
+    every finding in result { finding.can_list(finding.marker_count(), criteria) }
+  }
+
+  // If any reading fails, so does the search.
+  claim if succeeds { Reader.read never failed }
+
   sources = varieties.samples.map(sample => sample.source)
   windows = most_windows(sources)
   thread_count = min(min(cores.count(), counter.max_threads(max_bytes)), windows / batch_size + 1)
@@ -30,6 +38,8 @@ pub fn find_markers(
   nothing = Findings.new(varieties.names.size, criteria)
   var found = copy nothing, is_first_pass = true
   loop {
+    invariant found.variety_count() == varieties.names.size and found.criteria == criteria
+
     reading = Reader.new(sources, length, batch_size, thread_count)
     if not read_pass(varieties, reading, edit counts) { continue }
     for part in counts.count(nothing, (edit own, slots) => own.add(slots)) { found.join(part) }
