@@ -1,4 +1,5 @@
 // Windows of DNA, packed at two bits a letter.
+part proofs/dna
 
 // The number of letters in a window. At most 32 fit in a Word.
 pub type Length = Int where 1 <= it <= 32
@@ -39,7 +40,10 @@ pub type Strand = u64
 
 // The letter that's `at` places from the lowest bits.
 pub spec fn code_at(letters: u64, at: Int) -> u64 {
+  opaque
+
   require 0 <= at < 32
+  claim result < 4
 
   (letters >> (2 * at)) & 3
 }
@@ -54,9 +58,11 @@ pub spec fn word_of(strand: Strand, length: Length) -> Word {
 }
 
 // The opposite strand runs backward, and pairs A with T and C with G.
-pub proof fn opposite_pairs_letters(strand: Strand, length: Length, at: Int) {
-  require 0 <= at < length
-  claim code_at(opposite(strand, length), at) == 3 - code_at(strand, length - 1 - at)
+pub proof fn opposite_pairs_letters(strand: Strand, length: Length) {
+  claim every at in 0..32 {
+    code_at(opposite(strand, length), at)
+      == if at < length { 3 - code_at(strand, length - 1 - at) } else { 0 }
+  }
 }
 
 // Two windows are the same word exactly when they're equal, or on opposite strands.
@@ -67,18 +73,4 @@ pub proof fn word_ignores_only_the_strand(one: Strand, other: Strand, length: Le
 
   strands_mirror(one, length)
   strands_mirror(other, length)
-}
-
-proof fn strands_mirror(strand: Strand, length: Length) {
-  require strand <= mask(length)
-
-  spec other = opposite(strand, length)
-  claim opposite(other, length) == strand
-  claim word_of(strand, length) == mask(length) - max(strand, other)
-  claim word_of(other, length) == word_of(strand, length)
-
-  prove reversed(strand) >> (64 - 2 * length) == mask(length) - other by bits
-  prove ~strand & mask(length) == mask(length) - strand by bits
-  prove reversed(other) >> (64 - 2 * length) == ~strand & mask(length) by bits
-  prove ~other & mask(length) == reversed(strand) >> (64 - 2 * length) by bits
 }
