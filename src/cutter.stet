@@ -3,10 +3,12 @@
 // It works on a block at a time. The block is divided into 16 stretches, and a vector slides a
 // window along all of them at once, with a stretch in each lane.
 import masks
-import ./dna { Length }
-import ./minimizers { Key, Rank, Row, each_rank, key_of, lanes, seeds_in_window }
+import ./dna { Length, Strand }
+import ./minimizers { Key, Rank, Row, each_rank, key_of, lanes, lower, seeds_in_window }
 import ./owners { Variety }
 import ./runs { Run, RunSize }
+
+part proofs/cutter_letters
 
 const stretch = 256
 const block_windows = lanes * stretch
@@ -23,6 +25,9 @@ const row_count = steps + 32
 const bitmap_bytes = block_letters / 8 + 8
 type Bitmap = [u8; bitmap_bytes]
 
+// The block's packed letters, followed by those of its opposite strand.
+type Packed = [u8; 2 * packed_bytes + 16]
+
 type Position = u16 where it < block_windows
 
 pub type Cutter {
@@ -30,8 +35,7 @@ pub type Cutter {
   // A row has a number for each stretch. They're in a list of their own so that each is a whole
   // cache line.
   rows: List<Row> where it.size == row_count = List.filled(row_count, [0; lanes]),
-  // The block's packed letters, followed by those of its opposite strand.
-  packed: [u8; 2 * packed_bytes + 16] = [0; 2 * packed_bytes + 16],
+  packed: Packed = [0; 2 * packed_bytes + 16],
   unknown: Bitmap = [0; bitmap_bytes],
   wanted: Bitmap = [0; bitmap_bytes],
   ends: Bitmap = [0; bitmap_bytes],  // the windows that are the last of a run
@@ -80,36 +84,82 @@ pub inline fn Cutter.cut(
 
 simd fn Cutter.pack(edit self, letters: [u8]) {
   require letters.size == block_letters
+  claim is_packed(@packed, letters, block_letters)
+  claim every at in 0..block_letters { is_set(@unknown, at) == not dna.is_known(letters[at]) }
 
   for part in 0..block_letters / 64 {
+    invariant is_packed(@packed, letters, 64 * part)
+    invariant every i in 0..64 * part { is_set(@unknown, i) == not dna.is_known(letters[i]) }
+
     at = 64 * part
-    @unknown.store_le64(8 * part, masks.bitmask_x64(k => not dna.is_known(letters[at + k])))
+    store_64(edit @unknown, at, masks.bitmask_x64(k => not dna.is_known(letters[at + k])))
+    pack_64(letters, part, edit @packed)
+  }
+}
 
-    // Two bits of a letter give its code, and a product then moves four codes into its top byte.
-    var codes: Row = [0; lanes]
-    for k in 0..lanes {
-      four = letters.load_le32(at + 4 * k)
-      codes[k] = ((four >> 1) ^ (four >> 2)) & 0x0303_0303
-    }
+inline fn pack_64(letters: [u8], part: Int, edit packed: Packed) {
+  require letters.size == block_letters, 0 <= part < block_letters / 64
+  proved require is_packed(packed, letters, 64 * part)
+  claim is_packed(packed, letters, 64 * part + 64)
 
-    (ahead, behind) = (lanes * part, 2 * packed_bytes - lanes * (part + 1))
-    for k in 0..lanes { @packed[ahead + k] = u8((codes[k] *% 0x0104_1040) >> 24) }
-    for k in 0..lanes {
-      @packed[behind + k] = u8(((codes[lanes - 1 - k] ^ 0x0303_0303) *% 0x4010_0401) >> 24)
-    }
+  var codes: Row = [0; lanes]
+  for k in 0..lanes { codes[k] = four_codes(letters, lanes * part + k) }
+
+  (ahead, behind) = (lanes * part, 2 * packed_bytes - lanes * (part + 1))
+  for k in 0..lanes { packed[ahead + k] = forward_byte(codes[k]) }
+  for k in 0..lanes { packed[behind + k] = opposite_byte(codes[lanes - 1 - k]) }
+}
+
+// Two bits of a letter give its code, and a product then moves four codes into its top byte.
+inline fn four_codes(letters: [u8], byte: Int) -> u32 {
+  require 0 <= byte < letters.size / 4
+
+  four = letters.load_le32(4 * byte)
+  ((four >> 1) ^ (four >> 2)) & 0x0303_0303
+}
+
+inline fn forward_byte(codes: u32) -> u8 { u8((codes *% 0x0104_1040) >> 24) }
+inline fn opposite_byte(codes: u32) -> u8 { u8(((codes ^ 0x0303_0303) *% 0x4010_0401) >> 24) }
+
+inline fn store_64(edit bitmap: Bitmap, start: Int, bits: u64) {
+  require 0 <= start <= block_letters - 64, start % 64 == 0
+  claim every at in 0..block_letters {
+    is_set(bitmap, at)
+      == if start <= at < start + 64 { has_bit(bits, at - start) } else { is_set(old bitmap, at) }
+  }
+
+  bitmap.store_le64(start / 8, bits)
+  proof loaded_bits(bitmap, start / 8)
+  prove every at in 0..block_letters {
+    start <= at < start + 64 or bitmap[at / 8] == (old bitmap)[at / 8]
   }
 }
 
 // Row i gets the rank of each stretch's seed i.
-simd fn rank_seeds(packed: [u8], length: Length, edit rows: [Row]) {
-  require packed.size >= 2 * packed_bytes, rows.size == row_count
+simd fn rank_seeds(packed: Packed, length: Length, edit rows: [Row]) {
+  require rows.size == row_count
+  claim have_ranks(rows, packed, length, steps)
 
   var letters: Row = [0; lanes]
   for k in 0..lanes { letters[k] = packed.load_le32(k * stretch / 4) }
   for word in 0..steps / 16 {
+    invariant every k in 0..lanes { letters[k] == packed.load_le32(k * stretch / 4 + 4 * word) }
+    invariant have_ranks(rows, packed, length, 16 * word)
+
     var next: Row = [0; lanes]
     for k in 0..lanes { next[k] = packed.load_le32(k * stretch / 4 + 4 * word + 4) }
-    each_rank(letters, next, length, (seed, ranks) => { rows[16 * word + seed] = ranks })
+    each_rank(letters, next, length, (seed, ranks) => {
+      invariant have_ranks(rows, packed, length, 16 * word + seed)
+
+      prove every k in 0..lanes {
+        ranks[k] == rank_in(packed, k * stretch + 16 * word + seed, length)
+      } by {
+        loaded_seed(packed, k * stretch / 4 + 4 * word, seed, length)
+      }
+
+      rows[16 * word + seed] = ranks
+    })
+
     letters = next
   }
 }
@@ -118,24 +168,45 @@ simd fn rank_seeds(packed: [u8], length: Length, edit rows: [Row]) {
 // window, so a window has the end of one group and the start of the next.
 simd fn find_minimizers(length: Length, edit rows: [Row]) {
   require rows.size == row_count
+  claim have_least(rows, old rows, seeds_in_window(length), stretch + 1)
 
   width = seeds_in_window(length)
   var at = 0
   while at <= stretch {
+    invariant 0 <= at <= stretch + width and have_least(rows, old rows, width, at)
+    invariant every i in at..row_count { rows[i] == (old rows)[i] }
+
     var lowest: Row = [Rank.max_value(); lanes]
-    edit group = rows[at..][..width]
-    for i in reverse 0..width {
-      row = group[i]
-      for k in 0..lanes { lowest[k] = min(lowest[k], row[k]) }
-      group[i] = lowest
+    spec before = rows
+    for i in reverse at..at + width {
+      invariant every k in 0..lanes { lowest[k] == least(old rows, k, i, at + width) }
+      invariant every j in 0..row_count { i <= j < at + width or rows[j] == before[j] }
+      invariant every j in i..at + width {
+        every k in 0..lanes { rows[j][k] == least(old rows, k, j, at + width) }
+      }
+
+      lower(edit lowest, rows[i])
+      prove every k in 0..lanes { lowest[k] == least(old rows, k, i, at + width) } by {
+        least_splits(old rows, k, i, i + 1, at + width)
+      }
+
+      rows[i] = lowest
     }
 
     var ahead: Row = [Rank.max_value(); lanes]
+    spec halfway = rows
     for i in at..at + width {
+      invariant every k in 0..lanes { ahead[k] == least(old rows, k, at + width, i + width) }
+      invariant every j in i..row_count { rows[j] == halfway[j] }
+      invariant have_least(rows, old rows, width, i)
+
       var row = rows[i]
-      next = rows[i + width]
-      for k in 0..lanes { row[k] = min(ahead[k], row[k]) }
-      for k in 0..lanes { ahead[k] = min(ahead[k], next[k]) }
+      lower(edit row, ahead)
+      prove every k in 0..lanes { row[k] == least(old rows, k, i, i + width) } by {
+        least_splits(old rows, k, i, at + width, i + width)
+      }
+
+      lower(edit ahead, rows[i + width])
       rows[i] = row
     }
 

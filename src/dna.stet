@@ -48,6 +48,31 @@ pub spec fn code_at(letters: u64, at: Int) -> u64 {
   (letters >> (2 * at)) & 3
 }
 
+// A known letter's position in ACGT. An unknown one has a code too, which means nothing.
+pub spec fn code_of(letter: u8) -> u64 {
+  opaque
+
+  claim result < 4
+  claim if letter is 'A' | 'a' { result == 0 }
+  claim if letter is 'C' | 'c' { result == 1 }
+  claim if letter is 'G' | 'g' { result == 2 }
+  claim if letter is 'T' | 't' | 'U' | 'u' { result == 3 }
+
+  u64(((letter >> 1) ^ (letter >> 2)) & 3)
+}
+
+pub spec fn strand_of(codes: [u64]) -> Strand {
+  opaque
+
+  require codes.size <= 32, every code in codes { code < 4 }
+  claim every at in 0..32 {
+    code_at(result, at) == if at < codes.size { codes[at] } else { 0 }
+  }
+
+  last = codes.last() else return 0
+  with_code(strand_of(codes[..codes.size - 1]), codes.size - 1, last)
+}
+
 pub spec fn opposite(strand: Strand, length: Length) -> Strand {
   ~reversed(strand) >> (64 - 2 * length)
 }

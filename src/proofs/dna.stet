@@ -26,3 +26,14 @@ pub proof fn letters_of_part(letters: u64, start: Int, size: Length) {
       == if at < size { code_at(letters, start + at) } else { 0 }
   }
 }
+
+spec fn with_code(letters: u64, place: Int, code: u64) -> u64 {
+  opaque
+
+  require 0 <= place < 32, code < 4
+  claim every at in 0..32 {
+    code_at(result, at) == if at == place { code } else { code_at(letters, at) }
+  }
+
+  (letters & ~(u64(3) <<% (2 * place))) | (code <<% (2 * place))
+}
