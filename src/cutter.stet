@@ -8,7 +8,7 @@ import ./minimizers { Key, Rank, Row, each_rank, key_of, lanes, lower, seeds_in_
 import ./owners { Variety }
 import ./runs { Run, RunSize }
 
-part proofs/cutter_letters
+part proofs/cutter_letters, proofs/cutter_pieces
 
 const stretch = 256
 const block_windows = lanes * stretch
@@ -30,6 +30,9 @@ type Packed = [u8; 2 * packed_bytes + 16]
 
 type Position = u16 where it < block_windows
 
+// The windows that one run has.
+data Piece { start: u16, size: RunSize }
+
 pub type Cutter {
   length: Length,
   // A row has a number for each stretch. They're in a list of their own so that each is a whole
@@ -46,6 +49,7 @@ pub type Cutter {
   keys: [Key; block_windows] = [0; block_windows],
   lows: [u64; block_windows] = [0; block_windows],
   highs: [u64; block_windows] = [0; block_windows],
+  pieces: ProofOnly<List<Piece>> = proof_only([]),
 }
 
 pub fn Cutter.new(length: Length) -> Cutter { Cutter { length } }
@@ -216,34 +220,131 @@ simd fn find_minimizers(length: Length, edit rows: [Row]) {
 
 // Marks the windows whose key is at most `reach` past `first`, and those where a minimizer ends.
 simd fn Cutter.mark_windows(edit self, first: Key, reach: u32) {
+  claim every at in 0..block_windows { is_marked(@wanted, @ends, at, @rows, first, reach) }
+
   for word in 0..stretch / 32 {
-    var wanted: Row = [0; lanes], ends: Row = [0; lanes]
-    for bit in 0..32 {
-      at = 32 * word + bit
-      for k in 0..lanes {
-        minimizer = @rows[at][k]
-        wanted[k] |= if key_of(minimizer) -% first <= reach { u32(1) << bit } else { 0 }
-        ends[k] |= if minimizer != @rows[at + 1][k] { u32(1) << bit } else { 0 }
-      }
+    invariant every at in 0..block_windows {
+      if at % stretch < 32 * word { is_marked(@wanted, @ends, at, @rows, first, reach) }
     }
 
+    (wanted, ends) = mark_rows(@rows, 32 * word, first, reach)
     for k in 0..lanes {
-      @wanted.store_le32(k * stretch / 8 + 4 * word, wanted[k])
-      @ends.store_le32(k * stretch / 8 + 4 * word, ends[k])
+      invariant every at in 0..block_windows {
+        if at % stretch < 32 * word or (at % stretch < 32 * word + 32 and at < k * stretch) {
+          is_marked(@wanted, @ends, at, @rows, first, reach)
+        }
+      }
+
+      store_32(edit @wanted, k * stretch + 32 * word, wanted[k])
+      store_32(edit @ends, k * stretch + 32 * word, ends[k])
+      prove every at in k * stretch + 32 * word..k * stretch + 32 * word + 32 {
+        is_marked(@wanted, @ends, at, @rows, first, reach)
+      } by {
+        prove at / stretch == k and at % stretch == at - k * stretch
+      }
     }
   }
 }
 
+// Returns both kinds of mark for 32 windows of each stretch.
+inline fn mark_rows(rows: [Row], start: Int, first: Key, reach: u32) -> (Row, Row) {
+  require 0 <= start <= stretch - 32, rows.size == row_count
+  claim have_marks(result.0, result.1, 32, rows, start, first, reach)
+
+  var wanted: Row = [0; lanes], ends: Row = [0; lanes]
+  proof zero_has_no_bits()
+  for bit in 0..32 {
+    invariant have_marks(wanted, ends, bit, rows, start, first, reach)
+
+    at = start + bit
+    set_where(edit wanted, bit, k => is_wanted(rows[at][k], first, reach))
+    set_where(edit ends, bit, k => rows[at][k] != rows[at + 1][k])
+  }
+
+  (wanted, ends)
+}
+
+inline fn is_wanted(minimizer: Rank, first: Key, reach: u32) -> Bool {
+  key_of(minimizer) -% first <= reach
+}
+
+inline fn set_where(edit marks: Row, bit: Int, is_true: fn(masks.Lane16) -> Bool) {
+  require 0 <= bit < 32
+  claim every k in 0..lanes {
+    every at in 0..32 {
+      has_bit32(marks[k], at) == (has_bit32((old marks)[k], at) or (at == bit and is_true(k)))
+    }
+  }
+
+  for k in 0..lanes {
+    invariant every j in k..lanes { marks[j] == (old marks)[j] }
+    invariant every j in 0..k {
+      every at in 0..32 {
+        has_bit32(marks[j], at) == (has_bit32((old marks)[j], at) or (at == bit and is_true(j)))
+      }
+    }
+
+    is_on = is_true(k)
+    proof set_bit_if32(marks[k], bit, is_on)
+    marks[k] |= if is_on { u32(1) <<% bit } else { 0 }
+  }
+}
+
+inline fn store_32(edit bitmap: Bitmap, start: Int, bits: u32) {
+  require 0 <= start <= block_letters - 32, start % 32 == 0
+  claim every at in 0..block_letters {
+    is_set(bitmap, at)
+      == if start <= at < start + 32 { has_bit32(bits, at - start) } else { is_set(old bitmap, at) }
+  }
+
+  bitmap.store_le32(start / 8, bits)
+  proof loaded_bits(bitmap, start / 8)
+  prove u32.wrap(bitmap.load_le64(start / 8)) == bits
+  proof bits_of_low_half(bitmap.load_le64(start / 8))
+  prove every at in 0..block_letters {
+    start <= at < start + 32 or bitmap[at / 8] == (old bitmap)[at / 8]
+  }
+}
+
+// Returns the 64 bits that begin `shift` after `start`.
+inline fn load_64(bitmap: Bitmap, start: Int, shift: Int = 0) -> u64 {
+  require 0 <= start <= block_letters - 64, start % 64 == 0, 0 <= shift < 64
+  claim every bit in 0..64 { has_bit(result, bit) == is_set(bitmap, start + shift + bit) }
+
+  (low, high) = (bitmap.load_le64(start / 8), bitmap.load_le64(start / 8 + 8))
+  proof loaded_bits(bitmap, start / 8)
+  proof loaded_bits(bitmap, start / 8 + 8)
+  proof bits_of_pair(low, high, shift)
+  (low >> shift) | (high <<% 1 <<% (63 - shift))
+}
+
 // Turns the mark for each unknown letter into marks for the windows that have it.
 simd fn Cutter.spread_unknown(edit self) {
+  claim every at in 0..block_windows { is_set(@unknown, at) == any_set(old @unknown, at, @length) }
+
   var reach = 1
   while reach < @length {
+    invariant 1 <= reach <= @length
+    invariant every at in 0..block_letters - reach {
+      is_set(@unknown, at) == any_set(old @unknown, at, reach)
+    }
+
     shift = min(reach, @length - reach)
     before = @unknown
-    for at in 0..block_letters / 64 {
-      bits = before.load_le64(8 * at)
-      later = (bits >> shift) | (before.load_le64(8 * at + 8) <<% (64 - shift))
-      @unknown.store_le64(8 * at, bits | later)
+    for word in 0..block_letters / 64 {
+      invariant every at in 0..64 * word {
+        is_set(@unknown, at) == (is_set(before, at) or is_set(before, at + shift))
+      }
+
+      (bits, later) = (load_64(before, 64 * word), load_64(before, 64 * word, shift))
+      proof bits_combine(bits, later)
+      store_64(edit @unknown, 64 * word, bits | later)
+    }
+
+    prove every at in 0..block_letters - reach - shift {
+      is_set(@unknown, at) == any_set(old @unknown, at, reach + shift)
+    } by {
+      reaches_overlap(old @unknown, at, reach, shift)
     }
 
     reach += shift
@@ -252,42 +353,133 @@ simd fn Cutter.spread_unknown(edit self) {
 
 // Lists where the wanted runs start, and returns how many there are.
 simd fn Cutter.find_starts(edit self) -> Int {
-  var count = 0, is_after_end: u64 = 1
-  for word in 0..block_windows / 64 {
-    skipped = @unknown.load_le64(8 * word)
-    before_skipped = (skipped >> 1) | (@unknown.load_le64(8 * word + 8) <<% 63)
-    ends = @ends.load_le64(8 * word) | skipped | before_skipped
-    @ends.store_le64(8 * word, ends)
-    var starts = ((ends <<% 1) | is_after_end) & ~skipped & @wanted.load_le64(8 * word)
-    is_after_end = ends >> 63
-
-    // How many there are can't be predicted, so it stores eight, and later ones overwrite the rest.
-    var at = count
-    count += starts.count_ones()
-    loop {
-      edit eight = @starts[at..at + 8]
-      for i in 0..8 {
-        eight[i] = u16(64 * word + starts.trailing_zeros())
-        starts &= starts -% 1
-      }
-
-      if starts == 0 { break }
-      at += 8
-    }
+  claim every at in 0..block_windows {
+    is_set(@ends, at) == (is_end(old @ends, @unknown, at) or at == block_windows - 1)
   }
 
-  @ends[block_windows / 8 - 1] |= 0x80
+  claim 0 <= result <= block_windows
+  claim are_starts(@starts[..result], old @ends, @unknown, @wanted, block_windows)
+
+  var count = 0, is_after_end: u64 = 1
+  for word in 0..block_windows / 64 {
+    invariant every i in 0..block_windows {
+      is_set(@ends, i)
+        == if i < 64 * word { is_end(old @ends, @unknown, i) } else { is_set(old @ends, i) }
+    }
+
+    invariant is_after_end == Int(word == 0 or is_end(old @ends, @unknown, 64 * word - 1))
+    invariant 0 <= count <= 64 * word
+    invariant are_starts(@starts[..count], old @ends, @unknown, @wanted, 64 * word)
+
+    at = 64 * word
+    (skipped, before_skipped) = (load_64(@unknown, at), load_64(@unknown, at, 1))
+    (starts, ends) = starts_and_ends(
+      load_64(@wanted, at),
+      load_64(@ends, at),
+      skipped,
+      before_skipped,
+      is_after_end,
+    )
+    prove every bit in 0..64 { has_bit(ends, bit) == is_end(old @ends, @unknown, at + bit) }
+    prove every bit in 0..64 {
+      has_bit(starts, bit) == is_start(old @ends, @unknown, @wanted, at + bit)
+    }
+
+    store_64(edit @ends, at, ends)
+    is_after_end = ends >> 63
+    prove is_after_end == Int(has_bit(ends, 63))
+    proof more_starts(@starts[..count], old @ends, @unknown, @wanted, at, starts)
+    list_bits(starts, at, edit @starts, count)
+    count += starts.count_ones()
+  }
+
+  last_ends = load_64(@ends, block_windows - 64)
+  proof set_bit_if(last_ends, 63, true)
+  store_64(edit @ends, block_windows - 64, last_ends | (1 << 63))
   count
+}
+
+// For 64 windows, marks those that start a wanted run, and those that can't have another after them
+// in a run.
+inline fn starts_and_ends(
+  wanted: u64,
+  changes: u64,
+  skipped: u64,
+  before_skipped: u64,
+  is_after_end: u64,
+) -> (u64, u64) {
+  proved require is_after_end <= 1
+  claim every bit in 0..64 {
+    has_bit(result.1, bit)
+      == (has_bit(changes, bit) or has_bit(skipped, bit) or has_bit(before_skipped, bit))
+  }
+
+  claim every bit in 0..64 {
+    has_bit(result.0, bit)
+      == (has_bit(wanted, bit)
+        and not has_bit(skipped, bit)
+        and if bit == 0 { is_after_end == 1 } else { has_bit(result.1, bit - 1) })
+  }
+
+  ends = changes | skipped | before_skipped
+  (((ends <<% 1) | is_after_end) & ~skipped & wanted, ends)
+}
+
+// Writes the position of each bit that's set, after the first `count` items of the list.
+inline fn list_bits(bits: u64, offset: Int, edit list: [u16; block_windows + 8], count: Int) {
+  require 0 <= count <= offset <= block_windows - 64
+  claim list[..count + bits.count_ones()] == (old list)[..count] + positions(bits, offset)
+
+  // How many there are can't be predicted, so it stores eight, and later ones overwrite the rest.
+  var rest = bits, at = count
+  spec all = (old list)[..count] + positions(bits, offset)
+  loop {
+    invariant count <= at <= all.size and is_listing(list, at, rest, offset, all)
+
+    for i in 0..8 {
+      invariant is_listing(list, at + i, rest, offset, all)
+
+      spec before = list
+      list[at + i] = u16(offset + rest.trailing_zeros())
+      proof one_more_listed(before, list, at + i, rest, offset, all)
+      rest &= rest -% 1
+    }
+
+    at += 8
+    if rest == 0 { break }
+  }
 }
 
 // Finds each run's size and minimizer, and returns how many runs there are. Where a seed is
 // repeated, a minimizer can last for more windows than a run holds, and the rest become another.
 simd fn Cutter.measure_runs(edit self, start_count: Int) -> Int {
+  proved require 0 <= start_count <= block_windows, is_set(@ends, block_windows - 1)
+  claim result == @pieces.size and are_measured(@pieces, @starts, @sizes, @keys, @rows)
+  claim every piece in @pieces {
+    piece.is_unbroken(@ends) and piece.size <= seeds_in_window(@length)
+  }
+
+  // The runs have each window once for each start that leads to it.
+  claim every at in 0..block_windows {
+    times_cut(@pieces, at) == leading_to((old @starts)[..start_count], @ends, at)
+  }
+
   max_size = seeds_in_window(@length)
   var count = start_count, i = 0
+  @pieces = proof_only([])
   while i < count {
+    invariant i == @pieces.size
+      and i <= count <= @starts.size
+      and are_measured(@pieces, @starts, @sizes, @keys, @rows)
+    invariant every piece in @pieces { piece.is_unbroken(@ends) and piece.size <= max_size }
+    invariant every at in 0..block_windows {
+      times_cut(@pieces, at) + leading_to(@starts[i..count], @ends, at)
+        == leading_to((old @starts)[..start_count], @ends, at)
+    }
+
+    spec waiting = @starts[i..count]
     start = Int(Position(@starts[i]))
-    var size = (@ends.load_le64(start / 8) >> (start % 8)).trailing_zeros() + 1
+    var size = windows_to_end(@ends, start)
     if size > max_size {
       size = max_size
       @starts[count] = u16(start + size)
@@ -296,10 +488,26 @@ simd fn Cutter.measure_runs(edit self, start_count: Int) -> Int {
 
     @sizes[i] = RunSize(u8(size))
     @keys[i] = @rows[start % stretch][start / stretch]
+    spec piece = Piece { start: @starts[i], size: @sizes[i] }
+    prove piece.is_unbroken(@ends)
+    proof one_more_piece(@pieces, piece, waiting, @starts[i + 1..count], @ends)
+    @pieces = proof_only(@pieces + [piece])
     i += 1
   }
 
   count
+}
+
+// Counts the windows from `start` to the next end, inclusive. It only looks a little further than a
+// run can reach.
+inline fn windows_to_end(ends: Bitmap, start: Int) -> Int {
+  require 0 <= start < block_windows
+  claim result >= 1 and (result > 32 or is_set(ends, start + result - 1))
+  claim every at in start..start + min(result - 1, 32) { not is_set(ends, at) }
+
+  proof loaded_bits(ends, start / 8)
+  proof first_bit_from(ends.load_le64(start / 8), start % 8)
+  (ends.load_le64(start / 8) >> (start % 8)).trailing_zeros() + 1
 }
 
 // A run is taken from the strand that its minimizer names, so that it's the same whichever was
