@@ -5,7 +5,7 @@ import ./owners { Owner, Variety }
 
 fn Bin.add(edit self, letters: Str, variety: Variety, length: Length) {
   var cutting = Cutter.new(length), found = List<Run>()
-  cutting.cut(letters, variety, 0, Key.max_value(), (run, _) => found.push(run))
+  _ = cutting.cut(letters, variety, 0, Key.max_value(), (run, _) => found.push(run))
   var arrivals = Pages.new(), spare = Spare.new()
   arrivals.extend(found, edit spare)
   @receive(arrivals)

@@ -3,12 +3,12 @@
 // It works on a block at a time. The block is divided into 16 stretches, and a vector slides a
 // window along all of them at once, with a stretch in each lane.
 import masks
-import ./dna { Length, Strand }
+import ./dna { Length, Strand, Word }
 import ./minimizers { Key, Rank, Row, each_rank, key_of, lanes, lower, seeds_in_window }
 import ./owners { Variety }
 import ./runs { Run, RunSize }
 
-part proofs/cutter_letters, proofs/cutter_pieces
+part proofs/cutter_letters, proofs/cutter_pieces, proofs/cutter_runs
 
 const stretch = 256
 const block_windows = lanes * stretch
@@ -34,7 +34,7 @@ type Position = u16 where it < block_windows
 data Piece { start: u16, size: RunSize }
 
 pub type Cutter {
-  length: Length,
+  pub readonly length: Length,
   // A row has a number for each stretch. They're in a list of their own so that each is a whole
   // cache line.
   rows: List<Row> where it.size == row_count = List.filled(row_count, [0; lanes]),
@@ -54,8 +54,23 @@ pub type Cutter {
 
 pub fn Cutter.new(length: Length) -> Cutter { Cutter { length } }
 
-// Visits runs, each with its key. Between them they have each window in `letters` that
-// has no unknown letter, and whose key is from `first` to `last`.
+pub data Cut { run: Run, key: Key }
+
+// It's one sighting, by this variety, of windows that all have its key.
+pub spec fn Cut.is_sighting(self, variety: Variety, length: Length) -> Bool {
+  opaque
+
+  @run.is_valid(length)
+    and @run.count() == 1
+    and @run.owner() == variety
+    and every word in @run.words(length) { minimizers.word_key(word, length) == @key }
+}
+
+pub spec fn times_among(cuts: [Cut], word: Word, length: Length) -> Int {
+  cuts.sum(cut => cut.run.words(length).count_of(word))
+}
+
+// Visits runs, each with its key. It returns what it visited, for claims.
 pub inline fn Cutter.cut(
   edit self,
   letters: [u8],
@@ -63,27 +78,92 @@ pub inline fn Cutter.cut(
   first: Key,
   last: Key,
   visit: fn(Run, Key),
-) {
+) -> ProofOnly<List<Cut>> {
   require first <= last
+  claim are_cut_from(result, letters, letters.size, variety, first, last, @length)
 
-  for start in 0..letters.size - @length + 1 by block_windows {
+  spec var visited = List<Cut>()
+  var start = 0
+  while start + @length <= letters.size {
+    invariant start >= 0 and are_cut_from(visited, letters, start, variety, first, last, @length)
+
     block = letters[start..].first_items(block_letters)
-    if block.size == block_letters {
-      @pack(block)
-    } else {
-      var padded = [u8('N'); block_letters]
-      padded[..block.size].copy_from(block)
-      @pack(padded)
+    count = @cut_block(block, variety, first, last)
+    for i in 0..count {
+      cut = @cut_at(i)
+      visit(cut.run, cut.key)
     }
 
-    rank_seeds(@packed, @length, edit @rows)
-    find_minimizers(@length, edit @rows)
-    @mark_windows(first, last - first)
-    @spread_unknown()
-    count = @measure_runs(@find_starts())
-    @make_runs(count, variety)
-    for i in 0..count { visit(Run { low: @lows[i], high: @highs[i] }, @keys[i]) }
+    proof one_more_block(visited, @cuts(count), letters, start, variety, first, last, @length)
+    spec visited = visited + @cuts(count)
+    start += block_windows
   }
+
+  proof no_more_windows(visited, letters, start, variety, first, last, @length)
+  proof_only(visited)
+}
+
+// Between them they have each of the first `end` windows that has no unknown letter, and whose key
+// is from `first` to `last`. They have it once, and have nothing else.
+pub spec fn are_cut_from(
+  cuts: [Cut],
+  letters: [u8],
+  end: Int,
+  variety: Variety,
+  first: Key,
+  last: Key,
+  length: Length,
+) -> Bool {
+  opaque
+
+  (every cut in cuts { cut.is_sighting(variety, length) }) and every word: Word {
+    times_among(cuts, word, length)
+      == if first <= minimizers.word_key(word, length) <= last {
+        dna.times_in(letters, end, word, length)
+      } else {
+        0
+      }
+  }
+}
+
+inline fn Cutter.cut_at(self, i: Int) -> Cut {
+  Cut { run: Run { low: @lows[i], high: @highs[i] }, key: @keys[i] }
+}
+
+// Returns how many runs it has cut.
+inline fn Cutter.cut_block(edit self, block: [u8], variety: Variety, first: Key, last: Key) -> Int {
+  require first <= last, block.size <= block_letters
+  claim 0 <= result <= block_windows
+  claim are_cut_from(@cuts(result), block, block_windows, variety, first, last, @length)
+
+  if block.size == block_letters {
+    @pack(block)
+    proof padding_is_unknown(@packed, @unknown, block, block)
+  } else {
+    var padded = [u8('N'); block_letters]
+    padded[..block.size].copy_from(block)
+    @pack(padded)
+    proof padding_is_unknown(@packed, @unknown, block, padded)
+  }
+
+  prove has_letters(@packed, @unknown, block)
+  rank_seeds(@packed, @length, edit @rows)
+  spec ranks = @rows
+  find_minimizers(@length, edit @rows)
+  proof least_ranks_are_minimizers(@rows, ranks, @packed, @length)
+  @mark_windows(first, last - first)
+  spec unknown_letters = @unknown
+  @spread_unknown()
+  proof known_windows_are_words(@packed, unknown_letters, @unknown, block, @length)
+  spec changes = @ends
+  start_count = @find_starts()
+  spec starts = @starts[..start_count]
+  count = @measure_runs(start_count)
+  proof pieces_cover(self, starts, changes, first, last)
+  spec measured = self
+  @make_runs(count, variety)
+  proof runs_cover(self, measured.keys, block, variety, first, last)
+  count
 }
 
 simd fn Cutter.pack(edit self, letters: [u8]) {
@@ -466,14 +546,14 @@ simd fn Cutter.measure_runs(edit self, start_count: Int) -> Int {
 
   max_size = seeds_in_window(@length)
   var count = start_count, i = 0
-  @pieces = proof_only([])
+  spec var pieces = List<Piece>()
   while i < count {
-    invariant i == @pieces.size
+    invariant i == pieces.size
       and i <= count <= @starts.size
-      and are_measured(@pieces, @starts, @sizes, @keys, @rows)
-    invariant every piece in @pieces { piece.is_unbroken(@ends) and piece.size <= max_size }
+      and are_measured(pieces, @starts, @sizes, @keys, @rows)
+    invariant every piece in pieces { piece.is_unbroken(@ends) and piece.size <= max_size }
     invariant every at in 0..block_windows {
-      times_cut(@pieces, at) + leading_to(@starts[i..count], @ends, at)
+      times_cut(pieces, at) + leading_to(@starts[i..count], @ends, at)
         == leading_to((old @starts)[..start_count], @ends, at)
     }
 
@@ -490,11 +570,12 @@ simd fn Cutter.measure_runs(edit self, start_count: Int) -> Int {
     @keys[i] = @rows[start % stretch][start / stretch]
     spec piece = Piece { start: @starts[i], size: @sizes[i] }
     prove piece.is_unbroken(@ends)
-    proof one_more_piece(@pieces, piece, waiting, @starts[i + 1..count], @ends)
-    @pieces = proof_only(@pieces + [piece])
+    proof one_more_piece(pieces, piece, waiting, @starts[i + 1..count], @ends)
+    spec pieces = pieces + [piece]
     i += 1
   }
 
+  @pieces = proof_only(pieces)
   count
 }
 
@@ -514,24 +595,53 @@ inline fn windows_to_end(ends: Bitmap, start: Int) -> Int {
 // read.
 simd fn Cutter.make_runs(edit self, count: Int, variety: Variety) {
   require 0 <= count <= block_windows
+  proved require count == @pieces.size, are_measured(@pieces, @starts, @sizes, @keys, @rows)
+  claim every i, piece in @pieces {
+    @cut_at(i) == piece.cut((old @keys)[i], @packed, variety, @length)
+  }
 
   // The loads are in a loop of their own, so that the other two can use vectors.
   length = @length
-  last_start = u16(2 * block_letters - (length - 1))
   for i in 0..count {
-    start = @starts[i]
-    @starts[i] = if @keys[i] & 1 == 0 { start } else { last_start -% start -% u16(@sizes[i]) }
+    invariant every j in i..count {
+      @starts[j] == (old @starts)[j] and @keys[j] == (old @keys)[j]
+    }
+
+    invariant every j in 0..i {
+      @starts[j] == @pieces[j].packed_start((old @keys)[j], length)
+        and @keys[j] == key_of((old @keys)[j])
+    }
+
+    @starts[i] = Piece { start: @starts[i], size: @sizes[i] }.packed_start(@keys[i], length)
     @keys[i] = key_of(@keys[i])
   }
 
   for i in 0..count {
+    invariant every j in 0..i {
+      Run { low: @lows[j], high: @highs[j] } == loaded(@packed, @starts[j] / 4)
+    }
+
     at = Int(@starts[i]) / 4
     (@lows[i], @highs[i]) = (@packed.load_le64(at), @packed.load_le64(at + 8))
   }
 
   for group in 0..count.ceil_div(8) {
+    invariant every j in 0..count {
+      Run { low: @lows[j], high: @highs[j] }
+        == if j < 8 * group {
+          run_from(@packed, @starts[j], @sizes[j], variety, length)
+        } else {
+          loaded(@packed, @starts[j] / 4)
+        }
+    }
+
     var lows = [u64(0); 8], highs = [u64(0); 8]
     for k in 0..8 {
+      invariant every j in 8 * group..min(8 * group + k, count) {
+        Run { low: lows[j - 8 * group], high: highs[j - 8 * group] }
+          == run_from(@packed, @starts[j], @sizes[j], variety, length)
+      }
+
       i = 8 * group + k
       run = Run.sighting(@lows[i], @highs[i], Int(@starts[i] % 4), @sizes[i], length, variety)
       (lows[k], highs[k]) = (run.low, run.high)
@@ -540,4 +650,9 @@ simd fn Cutter.make_runs(edit self, count: Int, variety: Variety) {
     for k in 0..8 { @lows[8 * group + k] = lows[k] }
     for k in 0..8 { @highs[8 * group + k] = highs[k] }
   }
+}
+
+inline fn Piece.packed_start(self, minimizer: Rank, length: Length) -> u16 {
+  last_start = u16(2 * block_letters - (length - 1))
+  if minimizer & 1 == 0 { @start } else { last_start -% @start -% u16(@size) }
 }

@@ -5,7 +5,7 @@ import ./plain
 // Returns the windows of the runs whose keys are from `first` to `last`, each with its key.
 fn windows(letters: [u8], length: Length, first: Key, last: Key) -> List<(Word, Key)> {
   var cutting = Cutter.new(length), found = List<(Word, Key)>()
-  cutting.cut(letters, 7, first, last, (run, key) => {
+  _ = cutting.cut(letters, 7, first, last, (run, key) => {
     expect (run.count(), run.owner()) == (1, 7)
     for word in run.windows(length)[..Int(run.size())] { found.push((word, key)) }
   })
@@ -67,15 +67,15 @@ test "the other strand gives the same runs" {
   var cutting = Cutter.new(31), found = [List<Run>(), List<Run>()], rng = random.new(1)
   letters = List.filled_by(500, _ => "ACGT"[rng.below(4)])
   opposite = letters.reversed().map(letter => "TGCA"["ACGT".bytes.find_or_end(letter)])
-  cutting.cut(letters, 0, 0, Key.max_value(), (run, _) => found[0].push(run))
-  cutting.cut(opposite, 0, 0, Key.max_value(), (run, _) => found[1].push(run))
+  _ = cutting.cut(letters, 0, 0, Key.max_value(), (run, _) => found[0].push(run))
+  _ = cutting.cut(opposite, 0, 0, Key.max_value(), (run, _) => found[1].push(run))
   expect found[0] == found[1].reversed()
   expect found[0].size < letters.size / 8
 }
 
 test "a run's key can be found again from its letters" (seed: u32, length: Length) {
   var cutting = Cutter.new(length), found = List<Run>(), keys = List<Key>(), again: List<Key> = [9]
-  cutting.cut(any_letters(seed, 400), 65_534, 0, Key.max_value(), (run, key) => {
+  _ = cutting.cut(any_letters(seed, 400), 65_534, 0, Key.max_value(), (run, key) => {
     found.push(run)
     keys.push(key)
   })

@@ -82,6 +82,20 @@ pub spec fn word_of(strand: Strand, length: Length) -> Word {
   min(reversed(strand) >> (64 - 2 * length), ~strand & mask(length))
 }
 
+// The word of the window that begins at this letter, if it's whole and has no unknown letter.
+pub spec fn word_at(letters: [u8], start: Int, length: Length) -> Word? {
+  opaque
+
+  if start < 0 or start + length > letters.size { return none }
+  if any at in start..start + length { not is_known(letters[at]) } { return none }
+  word_of(strand_of(letters[start..start + length].map(letter => code_of(letter))), length)
+}
+
+// How many of the first `end` windows are this word.
+pub spec fn times_in(letters: [u8], end: Int, word: Word, length: Length) -> Int {
+  range_list(0, end).count(start => word_at(letters, start, length) == word)
+}
+
 // The opposite strand runs backward, and pairs A with T and C with G.
 pub proof fn opposite_pairs_letters(strand: Strand, length: Length) {
   claim every at in 0..32 {

@@ -5,7 +5,7 @@ import ./model
 // Returns them in alphabetical order, since a run may be taken from either strand.
 fn spelled_windows(letters: [u8], length: Length) -> List<Text> {
   var cutting = Cutter.new(length), found = List<Text>()
-  cutting.cut(letters, 0, 0, u32.max_value(), (run, _) => {
+  _ = cutting.cut(letters, 0, 0, u32.max_value(), (run, _) => {
     for word in run.windows(length)[..Int(run.size())] { found.push(spell(word, length)) }
   })
 

@@ -36,7 +36,7 @@ pub simd fn Outbox.add(edit self, letters: [u8], variety: Variety) -> Int {
   are_keys_whole = places.has_only_whole_keys(span)
   var added = 0
   edit sorter = @sorter
-  @cutting.cut(letters, variety, key_at(span.first), key_at(span.last), (run, key) => {
+  _ = @cutting.cut(letters, variety, key_at(span.first), key_at(span.last), (run, key) => {
     if are_keys_whole or has_whole_key(span, key) {
       sorter.put(run, key)
       added += 1

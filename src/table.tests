@@ -7,7 +7,7 @@ import ./owners { Variety }
 fn runs_of(samples: [(Text, u16)], length: Length) -> List<Run> {
   var cutting = Cutter.new(length), found = List<Run>()
   for (letters, variety) in samples {
-    cutting.cut(letters, Variety(variety), 0, Key.max_value(), (run, _) => found.push(run))
+    _ = cutting.cut(letters, Variety(variety), 0, Key.max_value(), (run, _) => found.push(run))
   }
 
   found

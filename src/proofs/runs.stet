@@ -61,3 +61,17 @@ proof fn masks_keep_windows(one: Run, other: Run, size: Int, at: Int, length: Le
   prove Run { low: other.low & low_mask, high: other.high & high_mask }.strand(at, length)
     == other.strand(at, length) by bits
 }
+
+pub proof fn letters_of_window(run: Run, start: Int, length: Length) {
+  require 0 <= start < 32
+  claim every at in 0..32 {
+    dna.code_at(run.strand(start, length), at)
+      == if at >= length {
+        0
+      } else if start + at < 32 {
+        dna.code_at(run.low, start + at)
+      } else {
+        dna.code_at(run.high, start + at - 32)
+      }
+  }
+}
