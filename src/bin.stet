@@ -1,13 +1,15 @@
 // The runs of some of the keys, which wait here until every sample has been read.
 import cpu/simd512
-import ./dna { Length }
+import ./dna { Length, Word }
 import ./duplicates { Index }
 import ./minimizers { Key, find_keys }
-import ./owners { shared_mark }
+import ./owners { Variety, shared_mark }
 import ./pages { Pages, Spare }
 import ./runs { Carries, Run }
 import ./sieve { Sieve }
 import ./table { Slot, Table }
+
+part proofs/bin_merging
 
 // The table is given about this many runs at a time.
 const group_runs = 256
@@ -27,6 +29,88 @@ pub type Bin {
   arrivals: Pages = Pages.new(),
   carries: Carries = Map(),
 }
+  claim every run in @shared.runs() { run.owner() == shared_mark }
+
+spec fn Bin.runs(self) -> [Run] { @shared.runs() + @unshared.runs() + @arrivals.runs() }
+
+// All of its words have one key, as is true of the runs that the cutter makes.
+spec fn is_keyed(run: Run, length: Length) -> Bool {
+  opaque
+
+  claim if result { run.is_valid(length) }
+
+  run.is_valid(length)
+    and every word in run.words(length) { minimizers.word_key(word, length) == key_in(run, length) }
+}
+
+spec fn key_in(run: Run, length: Length) -> Key { minimizers.word_key(run.word(0, length), length) }
+
+spec fn are_keyed(list: [Run], length: Length) -> Bool {
+  every run in list { is_keyed(run, length) }
+}
+
+// How many runs rule this word out as the variety's marker.
+spec fn rivals(list: [Run], word: Word, variety: Variety, length: Length) -> Int {
+  list.count(run => run.owner() != variety and run.words(length).has(word))
+}
+
+spec fn counted(list: [Run], letters: Run) -> Int {
+  list.sum(run => if run.letters() == letters { run.count() } else { 0 })
+}
+
+spec fn carriers(list: [Run], letters: Run) -> Int {
+  list.count(run => run.letters() == letters and run.may_carry())
+}
+
+// The same words are ruled out for each variety, before and after. Letters that have a word which
+// isn't shared keep their exact count, and a run that leads to their carry.
+spec fn loses_nothing(
+  before: [Run],
+  old_carries: Carries,
+  after: [Run],
+  carries: Carries,
+  length: Length,
+) -> Bool {
+  (every word: Word {
+    every variety: Variety {
+      (rivals(before, word, variety, length) == 0) == (rivals(after, word, variety, length) == 0)
+    }
+  })
+    and every word: Word {
+      every variety: Variety {
+        every letters: Run {
+          if rivals(before, word, variety, length) == 0 and letters.words(length).has(word) {
+            keeps_count(
+              before,
+              old_carries.get(letters) else 0,
+              after,
+              carries.get(letters) else 0,
+              letters,
+            )
+          }
+        }
+      }
+    }
+}
+
+spec fn keeps_count(before: [Run], old_carry: Int, after: [Run], carry: Int, letters: Run) -> Bool {
+  counted(after, letters) + carry == counted(before, letters) + old_carry
+    and (carriers(after, letters) > 0 or (carriers(before, letters) == 0 and carry == old_carry))
+}
+
+// If the runs were as the cutter makes them, they still are, and nothing has been lost.
+spec fn is_merged_from(
+  before: [Run],
+  old_carries: Carries,
+  after: [Run],
+  carries: Carries,
+  length: Length,
+) -> Bool {
+  opaque
+
+  not are_keyed(before, length)
+    or (are_keyed(after, length) and loses_nothing(before, old_carries, after, carries, length))
+}
 
 // Room for one bin's runs in a row. One thread uses it for bin after bin.
 pub type Scratch {
@@ -39,6 +123,7 @@ pub type Scratch {
   counts: Table,
   pub spare: Spare = Spare.new(),
 }
+  claim @sifting.length() == @length and @counts.length == @length
 
 pub fn Scratch.new(length: Length) -> Scratch {
   Scratch { length, sifting: Sieve.new(length), counts: Table.new(length) }
@@ -53,7 +138,11 @@ pub fn Bin.size(self) -> Int {
 
 pub fn Bin.shared_size(self) -> Int { @shared.size }
 
-pub fn Bin.receive(edit self, take arrivals: Pages) { @arrivals.append(arrivals) }
+pub fn Bin.receive(edit self, take arrivals: Pages) {
+  claim @runs() == (old self).runs() + (old arrivals).runs()
+
+  @arrivals.append(arrivals)
+}
 
 // Appends one run in every `spacing`, from a bin that's been merged.
 pub fn Bin.sample_into(self, spacing: Size, edit sample: List<Run>) {
@@ -64,8 +153,12 @@ pub fn Bin.sample_into(self, spacing: Size, edit sample: List<Run>) {
 // Merges the runs that have arrived. It's much quicker not to be thorough, but they're then only
 // compared with each other and with the shared runs.
 pub fn Bin.merge(edit self, edit scratch: Scratch, is_thorough: Bool) {
+  claim is_merged_from((old self).runs(), old @carries, @runs(), @carries, scratch.length)
+
   @take_merged(edit scratch, is_thorough)
+  spec merged = @runs() + scratch.list
   @store(edit scratch)
+  proof order_is_ignored((old self).runs(), old @carries, merged, @runs(), @carries, scratch.length)
 }
 
 // Forgets the runs that aren't wanted.
@@ -108,7 +201,42 @@ pub fn Bin.count(edit self, edit scratch: Scratch, visit: fn([Slot])) -> Int {
 
 // Moves the arrivals into the scratch list, or all of the runs if it's thorough, and merges them.
 fn Bin.take_merged(edit self, edit scratch: Scratch, is_thorough: Bool) {
+  claim is_merged_from(
+    (old self).runs(),
+    old @carries,
+    @runs() + scratch.list,
+    @carries,
+    scratch.length,
+  )
+  claim if is_thorough { @runs().size == 0 }
+  claim have_own_letters(scratch.list)
+
+  @take_sifted(edit scratch, is_thorough)
+  spec sifted = scratch.list
+  merge_equal(edit scratch.list, edit scratch.index, edit @carries, scratch.length)
+  proof rest_is_untouched(@runs(), sifted, old @carries, scratch.list, @carries, scratch.length)
+  proof merges_follow_on(
+    (old self).runs(),
+    @runs() + sifted,
+    old @carries,
+    @runs() + scratch.list,
+    @carries,
+    scratch.length,
+  )
+}
+
+fn Bin.take_sifted(edit self, edit scratch: Scratch, is_thorough: Bool) {
+  claim is_merged_from(
+    (old self).runs(),
+    @carries,
+    @runs() + scratch.list,
+    @carries,
+    scratch.length,
+  )
+  claim if is_thorough { @runs().size == 0 }
+
   scratch.sifting.learn(@shared)
+  spec sifting = scratch.sifting
   scratch.list.clear()
   if is_thorough {
     scratch.sift(@shared.take(), false)
@@ -116,29 +244,49 @@ fn Bin.take_merged(edit self, edit scratch: Scratch, is_thorough: Bool) {
   }
 
   scratch.sift(@arrivals.take(), true)
-  merge_equal(edit scratch.list, edit scratch.index, edit @carries)
+  spec (shared, unshared, arrivals) =
+    ((old @shared).runs(), (old @unshared).runs(), (old @arrivals).runs())
+  prove @runs() + scratch.list == after_sifting(sifting, shared, unshared, arrivals, is_thorough)
+  proof sifting_loses_nothing(sifting, shared, unshared, arrivals, is_thorough, @carries)
 }
 
 fn Scratch.sift(edit self, take all: Pages, are_new: Bool) {
+  claim @list == old @list + (old @sifting).sifted((old all).runs(), are_new)
+  claim @sifting.knows_same_as(old @sifting)
+
   @sifting.sift(all, are_new, edit @list)
   @spare.recycle(all)
 }
 
 // Adds the runs in the scratch list.
 fn Bin.store(edit self, edit scratch: Scratch) {
+  claim is_permutation(@runs(), (old self).runs() + old scratch.list)
+
   scratch.other.grow_to(scratch.list.size, Run {})
   (unshared, shared) = set_shared_aside(edit scratch.list, edit scratch.other)
   @unshared.extend(scratch.list[..unshared], edit scratch.spare)
   @shared.extend(scratch.other[..shared], edit scratch.spare)
+  prove every run: Run {
+    @runs().count_of(run) == ((old self).runs() + old scratch.list).count_of(run)
+  } by {
+    is_shared_or_not(old scratch.list, run)
+  }
 }
 
 // Moves the shared runs to the start of `aside`, and the rest to the start of the list. Returns how
 // many are in the list, and how many were set aside.
 simd fn set_shared_aside(edit list: [Run], edit aside: [Run]) -> (Int, Int) {
   require aside.size >= list.size
+  claim 0 <= result.0 <= list.size and 0 <= result.1 <= list.size
+  claim list[..result.0] == (old list).filter(run => run.owner() != shared_mark)
+  claim aside[..result.1] == (old list).filter(run => run.owner() == shared_mark)
 
   var kept = 0
   for i in 0..list.size {
+    invariant 0 <= kept <= i and every j in i..list.size { list[j] == (old list)[j] }
+    invariant list[..kept] == (old list)[..i].filter(run => run.owner() != shared_mark)
+    invariant aside[..i - kept] == (old list)[..i].filter(run => run.owner() == shared_mark)
+
     run = list[i]
     (list[kept], aside[i - kept]) = (run, run)
     kept += Int(run.owner() != shared_mark)
@@ -147,22 +295,52 @@ simd fn set_shared_aside(edit list: [Run], edit aside: [Run]) -> (Int, Int) {
   (kept, list.size - kept)
 }
 
-simd fn merge_equal(edit list: List<Run>, edit index: Index, edit carries: Carries) {
+simd fn merge_equal(
+  edit list: List<Run>,
+  edit index: Index,
+  edit carries: Carries,
+  length: Length,
+) {
+  claim is_merged_from(old list, old carries, list, carries, length)
+  claim have_own_letters(list)
+
   simd512.enable()
   index.merge_equal(
     edit list,
     (run, odd) => run.hash(odd),
-    (edit first, edit second) => first.absorb(edit second, edit carries),
+    (edit first, edit second) => {
+      invariant is_being_merged(old list, old carries, list, carries, length)
+
+      spec (pair, earlier_carries) = ((first, second), carries)
+      is_equal = first.absorb(edit second, edit carries)
+      proof one_more_merge(
+        old list,
+        old carries,
+        list,
+        earlier_carries,
+        pair,
+        (first, second),
+        carries,
+        length,
+      )
+      is_equal
+    },
   )
 
+  spec merged = list
   var kept = 0
   for i in 0..list.size {
+    invariant 0 <= kept <= i and every j in i..list.size { list[j] == merged[j] }
+    invariant list[..kept] == used(merged[..i])
+
     run = list[i]
     list[kept] = run
     kept += Int(run.high != 0)
   }
 
   list.truncate(kept)
+  proof unused_runs_can_go(old list, old carries, merged, carries, length)
+  proof used_runs_differ(merged)
 }
 
 // Copies the runs into groups, each of which has all the runs of its keys. Returns where each ends.

@@ -215,6 +215,7 @@ pub inline fn Run.absorb(edit self, edit other: Run, edit carries: Carries) -> B
   }
 
   claim if result { other.high == 0 }
+  claim if (old self).count() > 0 { @count() > 0 }
 
   // Unless it's shared, the counts add up exactly, and what's past seven bits goes into its carry.
   claim if result and @owner() != owners.shared_mark {
@@ -227,7 +228,7 @@ pub inline fn Run.absorb(edit self, edit other: Run, edit carries: Carries) -> B
   }
 
   claim every run: Run {
-    run.letters() == @letters() or run.carry(carries) == run.carry(old carries)
+    run == @letters() or carries.get(run) == (old carries).get(run)
   }
 
   letters = @letters()

@@ -54,9 +54,12 @@ pub fn Sieve.new(length: Length) -> Sieve { Sieve { known: Known { length } } }
 pub spec fn Sieve.length(self) -> Length { @known.length }
 pub spec fn Sieve.has_learned(self, shared: [Run]) -> Bool { @known.shared == [Run {}] + shared }
 
+pub spec fn Sieve.knows_same_as(self, other: Sieve) -> Bool { @known == other.known }
+pub spec fn Sieve.drops(self, run: Run, is_new: Bool) -> Bool { @known.drops(run, is_new) }
+
 // The runs that get through. `drops_only_shared` says what that can leave out.
 pub spec fn Sieve.sifted(self, list: [Run], are_new: Bool) -> [Run] {
-  list.filter(run => not @known.drops(run, are_new))
+  list.filter(run => not @drops(run, are_new))
 }
 
 // Sets it up to drop what these shared runs have.
@@ -100,7 +103,7 @@ pub simd fn Sieve.learn(edit self, shared: Pages) {
 // too, unless these might be the shared runs themselves.
 pub simd fn Sieve.sift(edit self, all: Pages, are_new: Bool, edit list: List<Run>) {
   claim list == old list + @sifted(all.runs(), are_new)
-  claim @known == old @known
+  claim @knows_same_as(old self)
   claim never panics
 
   simd512.enable()

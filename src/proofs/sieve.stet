@@ -8,7 +8,7 @@ pub proof fn drops_only_shared(sifting: Sieve, shared: [Run], run: Run, are_new:
   require sifting.has_learned(shared), runs.fits(run.size(), length)
   require every other in shared { runs.fits(other.size(), length) }
 
-  claim if sifting.known.drops(run, are_new) {
+  claim if sifting.drops(run, are_new) {
     any other in shared {
       other.covers(run, length) and (are_new or other.size() > run.size())
     }
