@@ -7,9 +7,10 @@ import ./owners { Variety, shared_mark }
 import ./pages { Pages, Spare }
 import ./runs { Carries, Run }
 import ./sieve { Sieve }
+import ./spans
 import ./table { Slot, Table }
 
-part proofs/bin_merging
+part proofs/bin_merging, proofs/bin_counting
 
 // The table is given about this many runs at a time.
 const group_runs = 256
@@ -184,19 +185,107 @@ pub fn Bin.retain(edit self, edit scratch: Scratch, is_wanted: fn(Run, Key) -> B
   })
 }
 
+// A bin's runs once they were merged, and the slots that were then visited.
+pub spec data Counting { merged: List<Run>, carries: Carries, slots: List<Slot> }
+
+// The variety has the word, and no other does.
+spec fn is_own(list: [Run], word: Word, variety: Variety, length: Length) -> Bool {
+  rivals(list, word, variety, length) == 0 and any run in list { run.words(length).has(word) }
+}
+
+spec fn has_slot(slots: [Slot], word: Word, variety: Variety) -> Bool {
+  any slot in slots {
+    slot.word == word and slot.owner() == variety and slot.count() > 0
+  }
+}
+
 // Counts its windows, and visits the table's slots, some at a time. That leaves it empty.
-// Returns how much it held once it was merged.
-pub fn Bin.count(edit self, edit scratch: Scratch, visit: fn([Slot])) -> Int {
+// Returns how much it held once it was merged, and what it did, for claims.
+pub fn Bin.count(
+  edit self,
+  edit scratch: Scratch,
+  visit: fn([Slot]),
+) -> (Int, ProofOnly<Counting>) {
+  spec held = (old self).runs()
+  spec length = old scratch.length
+
+  // A word gets a variety's slot exactly when that variety has it, and no other does.
+  claim if are_keyed(held, length) {
+    every word: Word {
+      every variety: Variety {
+        has_slot(result.1.slots, word, variety) == is_own(held, word, variety, length)
+      }
+    }
+  }
+
+  // Its one slot has its whole count.
+  claim is_merged_from(held, old @carries, result.1.merged, result.1.carries, length)
+  claim have_own_letters(result.1.merged)
+  claim if are_keyed(held, length) {
+    table.is_tally(result.1.slots, result.1.merged, result.1.carries, length, spans.whole)
+  }
+
   @take_merged(edit scratch, true)
-  find_keys(scratch.list, scratch.length, edit scratch.keys)
-  max_slots = max(scratch.list.size, min_table_slots)
+  spec merged = scratch.list
+  prove @runs() + merged == merged
+  carries = replace(edit @carries, Map())
+  slots = scratch.count_list(carries, visit)
+  proof slots_are_own_words(held, old @carries, merged, carries, slots, length)
+  (
+    scratch.list.size + runs_per_carry * carries.size,
+    proof_only(Counting { merged, carries, slots }),
+  )
+}
+
+// After a thorough merge, a run that has a word of one variety's alone is counted as often as its
+// letters were seen, however far past seven bits that is.
+pub proof fn count_is_exact(
+  before: [Run],
+  old_carries: Carries,
+  after: [Run],
+  carries: Carries,
+  length: Length,
+  run: Run,
+  word: Word,
+  variety: Variety,
+) {
+  require are_keyed(before, length),
+    is_merged_from(before, old_carries, after, carries, length),
+    have_own_letters(after)
+  require after.has(run), run.words(length).has(word), is_own(before, word, variety, length)
+  require run.carry(old_carries) == 0 or carriers(before, run.letters()) > 0
+  claim run.times_seen(carries) == counted(before, run.letters()) + run.carry(old_carries)
+
+  unfold is_merged_from(before, old_carries, after, carries, length)
+  runs.letters_decide_words(run, length)
+  prove keeps_count(before, run.carry(old_carries), after, run.carry(carries), run.letters())
+  only_run(after, run)
+}
+
+// Counts the list's windows, a group of keys at a time. Returns the slots that it visited.
+fn Scratch.count_list(edit self, carries: Carries, visit: fn([Slot])) -> ProofOnly<List<Slot>> {
+  claim if are_keyed(@list, @length) {
+    table.is_tally(result, @list, carries, @length, spans.whole)
+  }
+
+  find_keys(@list, @length, edit @keys)
+  ends = sort_into_groups(@list, edit @keys, edit @other, @length)
+  max_slots = max(@list.size, min_table_slots)
   var start = 0
-  for end in sort_into_groups(scratch.list, edit scratch.keys, edit scratch.other) {
-    _ = scratch.counts.count(scratch.other[start..end], @carries, max_slots, visit)
+  spec var visited = List<Slot>()
+  spec sorting = Sorting { group_count: ends.size, length: @length }
+  for group, end in ends {
+    invariant start == sorting.below(@list, group * owner_classes)
+    invariant sorting.has_counted(visited, @list, carries, group)
+
+    slots = @counts.count(@other[start..end], carries, max_slots, visit)
+    proof one_more_group(sorting, visited, slots, @list, @other, carries, group)
+    spec visited = visited + slots
     start = end
   }
 
-  scratch.list.size + runs_per_carry * replace(edit @carries, Map()).size
+  proof all_groups_are_counted(sorting, visited, @list, carries)
+  proof_only(visited)
 }
 
 // Moves the arrivals into the scratch list, or all of the runs if it's thorough, and merges them.
@@ -345,32 +434,67 @@ simd fn merge_equal(
 
 // Copies the runs into groups, each of which has all the runs of its keys. Returns where each ends.
 // Within a group they're mostly in order of their owners, with the shared ones first.
-simd fn sort_into_groups(list: [Run], edit keys: [Key], edit grouped: List<Run>) -> List<Int> {
+simd fn sort_into_groups(
+  list: [Run],
+  edit keys: [Key],
+  edit grouped: List<Run>,
+  _length: Length,
+) -> List<Int> {
+  spec sorting = Sorting { group_count: list.size / group_runs + 1, length: _length }
   require keys.size == list.size
+  proved require every i, run in list { keys[i] == key_in(run, _length) }
+  claim result.size == sorting.group_count and sorting.is_done(list, grouped, list.size)
+  claim every group, end in result { end == sorting.below(list, (group + 1) * owner_classes) }
 
   group_count = list.size / group_runs + 1
-  for i, edit key in keys {
-    key = u32(
-      group_of(key, group_count) * owner_classes + Int(list[i].owner() +% 1) % owner_classes
-    )
-  }
+  for i, edit key in keys { key = u32(class_of(list[i], key, group_count)) }
+  prove every i, run in list { keys[i] == sorting.class(run) }
 
   var next = List.filled(group_count * owner_classes, 0)
-  for class in keys { next[class] += 1 }
+  for i, class in keys {
+    invariant every c in 0..next.size { next[c] == sorting.members(list[..i], c).size }
+
+    next[class] += 1
+  }
 
   var start = 0
-  for edit place in next { start += replace(edit place, start) }
+  for class, edit place in next {
+    invariant start == sorting.below(list, class)
+    invariant every c in 0..next.size {
+      next[c] == if c < class { sorting.below(list, c) } else { sorting.members(list, c).size }
+    }
+
+    proof classes_follow_on(sorting, list, class, class + 1)
+    start += replace(edit place, start)
+  }
 
   grouped.grow_to(list.size, Run {})
   for i, class in keys {
+    invariant every c in 0..next.size {
+      next[c] == sorting.below(list, c) + sorting.members(list[..i], c).size
+    }
+
+    invariant sorting.is_done(list, grouped, i)
+
+    proof one_more_sorted(sorting, list, grouped, i)
     grouped[next[class]] = list[i]
     next[class] += 1
+  }
+
+  prove every c in 0..next.size { next[c] == sorting.below(list, c + 1) } by {
+    classes_follow_on(sorting, list, c, c + 1)
   }
 
   List.filled_by(group_count, group => next[(group + 1) * owner_classes - 1])
 }
 
+inline fn class_of(run: Run, key: Key, group_count: Size) -> Int {
+  group_of(key, group_count) * owner_classes + Int(run.owner() +% 1) % owner_classes
+}
+
 // It mixes the key again, because the keys of one bin have some of their bits in common.
 inline fn group_of(key: Key, group_count: Size) -> Int {
+  claim 0 <= result and (result < group_count or group_count == 0)
+
   Int((u64(key) *% 0xd6e8_feb8_6659_fd93).mul_high(u64(group_count)))
 }

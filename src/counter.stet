@@ -191,7 +191,7 @@ pub fn Counter.count<T: Owned + Copy>(
   parts = parallel.map_parts(edit @bins, @part_bounds(), (_, edit part) => {
     var total = copy nothing, size = 0, scratch = Scratch.new(length)
     for edit own in part {
-      size += own.count(edit scratch, slots => add(edit total, slots))
+      size += own.count(edit scratch, slots => add(edit total, slots)).0
     }
 
     (total, size, take scratch.spare)

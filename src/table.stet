@@ -82,11 +82,11 @@ spec fn is_owner(variety: Variety?, owner: Owner) -> Bool { variety is some(one)
 
 // A word's whole count has to be exact. Of its count outside one variety, all that matters is
 // whether there's any.
-spec fn agree(one: Int, other: Int, except: Variety?) -> Bool {
+pub spec fn agree(one: Int, other: Int, except: Variety?) -> Bool {
   if except is none { one == other } else { (one == 0) == (other == 0) }
 }
 
-spec fn slots_with(slots: [Slot], word: Word) -> Int {
+pub spec fn slots_with(slots: [Slot], word: Word) -> Int {
   slots.count(slot => slot.word == word and slot.count() > 0)
 }
 
@@ -147,6 +147,33 @@ pub proof fn no_false_owner(
   only_slot(slots, slot, variety)
   is_sighted(group, carries, length, slot.word, none)
   is_sighted(group, carries, length, slot.word, variety)
+}
+
+// A word that only one variety has is in a slot of that variety's.
+pub proof fn no_lost_word(
+  slots: [Slot],
+  group: [Run],
+  carries: Carries,
+  length: Length,
+  word: Word,
+  variety: Variety,
+) {
+  require is_tally(slots, group, carries, length, spans.whole)
+  require any run in group { run.count() > 0 and run.words(length).has(word) }
+  require every run in group {
+    if run.words(length).has(word) { run.owner() == variety }
+  }
+
+  claim any slot in slots {
+    slot.word == word and slot.owner() == variety and slot.count() > 0
+  }
+
+  is_sighted(group, carries, length, word, none)
+  is_sighted(group, carries, length, word, variety)
+  tally_of_word(slots, group, carries, length, word)
+  if slots.first_where(slot => slot.word == word and slot.count() > 0) is some(slot) {
+    only_slot(slots, slot, variety)
+  }
 }
 
 // Counts the runs' windows, and visits the slots. A word that only one variety has is in exactly

@@ -212,7 +212,13 @@ proof fn only_slot(slots: [Slot], slot: Slot, except: Variety?) {
   if slots.find(slot) is some(at) { no_slot(slots.without(at), slot.word, except) }
 }
 
-proof fn is_sighted(group: [Run], carries: Carries, length: Length, word: Word, except: Variety?) {
+pub proof fn is_sighted(
+  group: [Run],
+  carries: Carries,
+  length: Length,
+  word: Word,
+  except: Variety?,
+) {
   claim (sighted(group, carries, length, word, except) > 0) == any run in group {
     run.times_seen(carries) > 0
       and run.words(length).has(word)
@@ -224,4 +230,21 @@ proof fn is_sighted(group: [Run], carries: Carries, length: Length, word: Word, 
     prove (sighted_in(run, carries, length, word) > 0)
       == (run.times_seen(carries) > 0 and run.words(length).has(word))
   }
+}
+
+pub proof fn tally_of_word(
+  slots: [Slot],
+  group: [Run],
+  carries: Carries,
+  length: Length,
+  word: Word,
+) {
+  require is_tally(slots, group, carries, length, spans.whole)
+  claim every except: Variety? {
+    agree(tallied(slots, word, except), sighted(group, carries, length, word, except), except)
+  }
+
+  claim slots_with(slots, word) == min(tallied(slots, word, none), 1)
+
+  no_slot(slots, word, none)
 }
