@@ -1,5 +1,6 @@
 // The runs of some of the keys, which wait here until every sample has been read.
 import cpu/simd512
+import ./cutter { Cut }
 import ./dna { Length, Word }
 import ./duplicates { Index }
 import ./minimizers { Key, find_keys }
@@ -45,6 +46,14 @@ spec fn is_keyed(run: Run, length: Length) -> Bool {
 }
 
 spec fn key_in(run: Run, length: Length) -> Key { minimizers.word_key(run.word(0, length), length) }
+
+// The key that `find_keys` works out for a run is the one that the cutter gave it.
+pub proof fn cuts_are_keyed(cut: Cut, variety: Variety, length: Length) {
+  require cut.is_sighting(variety, length)
+  claim is_keyed(cut.run, length) and key_in(cut.run, length) == cut.key
+
+  prove cut.run.words(length)[0] == cut.run.word(0, length)
+}
 
 spec fn are_keyed(list: [Run], length: Length) -> Bool {
   every run in list { is_keyed(run, length) }
@@ -162,16 +171,36 @@ pub fn Bin.merge(edit self, edit scratch: Scratch, is_thorough: Bool) {
   proof order_is_ignored((old self).runs(), old @carries, merged, @runs(), @carries, scratch.length)
 }
 
-// Forgets the runs that aren't wanted.
+// Forgets the runs that aren't wanted, from a bin that's been merged.
 pub fn Bin.retain(edit self, edit scratch: Scratch, is_wanted: fn(Run, Key) -> Bool) {
+  spec length = old scratch.length
+  require @arrivals.size == 0
+  claim every run: Run {
+    @runs().count_of(run)
+      == if is_wanted(run, key_in(run, length)) { (old self).runs().count_of(run) } else { 0 }
+  }
+
+  claim every run: Run {
+    @carries.get(run)
+      == if is_wanted(run, key_in(run, length)) { (old @carries).get(run) } else { none }
+  }
+
   scratch.list.clear()
   @shared.copy_into(edit scratch.list)
   @unshared.copy_into(edit scratch.list)
   scratch.spare.recycle(@shared.take())
   scratch.spare.recycle(@unshared.take())
   find_keys(scratch.list, scratch.length, edit scratch.keys)
+  spec held = scratch.list
+  prove held == (old self).runs() and @runs().size == 0
   var kept = 0
   for i, key in scratch.keys {
+    invariant 0 <= kept <= i and every j in i..held.size { scratch.list[j] == held[j] }
+    invariant every one: Run {
+      scratch.list[..kept].count_of(one)
+        == if is_wanted(one, key_in(one, length)) { held[..i].count_of(one) } else { 0 }
+    }
+
     run = scratch.list[i]
     scratch.list[kept] = run
     kept += Int(is_wanted(run, key))
@@ -179,10 +208,7 @@ pub fn Bin.retain(edit self, edit scratch: Scratch, is_wanted: fn(Run, Key) -> B
 
   scratch.list.truncate(kept)
   @store(edit scratch)
-  @carries.retain((run, _) => {
-    find_keys([run], scratch.length, edit scratch.keys)
-    is_wanted(run, scratch.keys[0])
-  })
+  @carries.retain((run, _) => is_wanted(run, minimizers.find_key(run, scratch.length)))
 }
 
 // A bin's runs once they were merged, and the slots that were then visited.

@@ -113,3 +113,21 @@ pub proof fn word_ignores_only_the_strand(one: Strand, other: Strand, length: Le
   strands_mirror(one, length)
   strands_mirror(other, length)
 }
+
+// A marker is spelled as a window that was read, or as its opposite strand.
+pub proof fn word_spells_a_strand(strand: Strand, length: Length) {
+  spec word = word_of(strand, length)
+  claim (every at in 0..length { code_at(word, length - 1 - at) == code_at(strand, at) })
+    or every at in 0..length {
+      code_at(word, length - 1 - at) == code_at(opposite(strand, length), at)
+    }
+
+  opposite_pairs_letters(strand, length)
+  prove every at in 0..length {
+    code_at(reversed(strand) >> (64 - 2 * length), length - 1 - at) == code_at(strand, at)
+  }
+
+  prove every at in 0..length {
+    code_at(~strand & mask(length), at) == 3 - code_at(strand, at)
+  }
+}

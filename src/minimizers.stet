@@ -187,6 +187,12 @@ pub simd fn find_keys(list: [Run], length: Length, edit keys: List<Key>) {
   keys.truncate(list.size)
 }
 
+pub fn find_key(run: Run, length: Length) -> Key {
+  claim result == word_key(run.word(0, length), length)
+
+  keys_of_group([run], length)[0]
+}
+
 inline fn keys_of_group(group: [Run], length: Length) -> Row {
   require group.size <= lanes
   claim every k, run in group { result[k] == word_key(run.word(0, length), length) }
