@@ -29,6 +29,12 @@ pub fn Source.new(path: Path, name: Str) -> Source {
   Source { path, name, stat, is_gzipped: start == gzip_magic }
 }
 
+// Fails if the file isn't as it was when the run began.
+pub fn Source.check_unchanged(self) {
+  file = io.open(@path)
+  if file.stat() != @stat { fail file.error(:changed) }
+}
+
 // A thread's room for a file's bytes and for their letters, which stays in its own cache.
 pub type Buffers { input: List<u8>, pub readonly batch: List<u8> = [], batch_size: Size }
 

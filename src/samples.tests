@@ -1,5 +1,6 @@
 import random
 import system { FakeDisk }
+import tasks
 
 with Fs, Disk, FileInfo, FileControl = FakeDisk.new()
 
@@ -96,4 +97,15 @@ test "a file that's replaced between two batches is refused" {
   stream.read_batch(source, edit buffers)
   io.save("a.fa", ">a\nACGTTTTT\n")
   expect stream.read_batch(source, edit buffers) fails io.Error { reason: :changed, .. }
+}
+
+test "a file that changes in place is refused, even once it has been read" {
+  source = source_of(">a\nACGT\n")
+  expect batches(source, 2, 100) == [">ACGT"]
+  expect source.check_unchanged() succeeds
+
+  _ = tasks.sleep(1s)
+  io.open_to_write("a.fa").write_at(each(3, 8), "T")
+  expect source.check_unchanged() fails io.Error { reason: :changed, .. }
+  expect batches(source, 2, 100) fails io.Error { reason: :changed, .. }
 }

@@ -28,6 +28,10 @@ pub fn find_markers(
   // If any reading fails, so does the search.
   claim if succeeds { Reader.read never failed }
 
+  // It only succeeds once each file has passed a last check.
+  claim if succeeds { Source.check_unchanged.calls.size == varieties.samples.size }
+  claim if succeeds { Source.check_unchanged never failed }
+
   sources = varieties.samples.map(sample => sample.source)
   windows = most_windows(sources)
   thread_count = min(min(cores.count(), counter.max_threads(max_bytes)), windows / batch_size + 1)
@@ -43,7 +47,7 @@ pub fn find_markers(
     reading = Reader.new(sources, length, batch_size, thread_count)
     if not read_pass(varieties, reading, edit counts) { continue }
     for part in counts.count(nothing, (edit own, slots) => own.add(slots)) { found.join(part) }
-    span = counts.next_span() else return found.into_list()
+    span = counts.next_span() else break
     if is_first_pass {
       passes = 1 + span.passes_to_end()
       Log.line("potato-markers: this takes about {passes} passes; more --memory would need fewer")
@@ -52,6 +56,10 @@ pub fn find_markers(
     counts.begin_pass(span)
     is_first_pass = false
   }
+
+  // A file that was still being written may have grown since it was read to its end.
+  for source in sources { source.check_unchanged() }
+  found.into_list()
 }
 
 // Returns false if the pass has to begin again.
