@@ -108,6 +108,17 @@ test "a word that's last in a narrowed span keeps its sightings" {
   expect counter.read_in_passes(samples).0 == model.unshared(samples, 16)
 }
 
+test "a word of a divided key keeps its owner, whatever its number" {
+  var rng = random.new(1), counter = Counter.new(16, min_bytes, 1)
+  core = any_letters(edit rng, 14)
+  numbers: [u16] = [0, 256, 32_768, 65_534]
+  samples = List.filled_by(24, read => {
+    (any_letters(edit rng, 2) + core + any_letters(edit rng, 2), numbers[read % 4])
+  })
+
+  expect counter.read_in_passes(samples).0 == model.unshared(samples, 16)
+}
+
 test "one word that's seen many times needs only one pass" {
   var counter = Counter.new(32, 1024, 1)
   expect counter.read_in_passes([("A".repeat(33_000), 0)]) == ([("A".repeat(32), 0, 32_969)], 1)

@@ -67,6 +67,15 @@ test "a variety's files are pooled, and no window runs from one into the next" w
   })
 }
 
+test "a file that's given for two varieties leaves neither a marker" with scenarios {
+  with_tool(() => {
+    expect run_command("-k 5 -c 1 yana.fa -s muru yana.fa") == printed([
+      "# yana: no markers (it has no string of its own)",
+      "# muru: no markers (it has no string of its own)",
+    ])
+  })
+}
+
 test "one bad sample means no report" with scenarios {
   with_tool(() => {
     write_file("cut.fq", "@1\nACGT\n+\nII")

@@ -72,6 +72,11 @@ test "a byte-order mark is passed over" {
   expect joined(batches(source_of(each(text, gzipped(text))), 2, 100), 2) == ">AC"
 }
 
+test "a byte-order mark anywhere else is refused, even where a read begins" {
+  text = concat([">a\nA", [0xef, 0xbb, 0xbf], "C"])
+  expect batches(source_of(text), 2, each(4, 100)) fails Unusable { .. }
+}
+
 test "a malformed file is named, with the line" {
   expect batches(source_of("@a\nAC\n+\nI"), 2, 100) fails Unusable {
     file: "a.fa",

@@ -99,6 +99,14 @@ def try_many_varieties():
     compare(samples, 31, 1, ["2G", "1M"], top=3)
 
 
+def try_most_varieties():
+    """Each of the 65,535 has one read of its own, and one that it may share with any other."""
+    common = [any_letters(32) for _ in range(60_000)]
+    samples = [[any_letters(33), rng.choice(common)] for _ in range(65_535)]
+    compare(samples, 31, 1, ["2G"])
+
+
 try_deep_reads()
 try_common_core()
 try_many_varieties()
+try_most_varieties()
