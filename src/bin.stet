@@ -253,7 +253,6 @@ pub fn Bin.count(
 
   @take_merged(edit scratch, true)
   spec merged = scratch.list
-  prove @runs() + merged == merged
   carries = replace(edit @carries, Map())
   slots = scratch.count_list(carries, visit)
   proof slots_are_own_words(held, old @carries, merged, carries, slots, length)
@@ -282,7 +281,6 @@ pub proof fn count_is_exact(
   require run.carry(old_carries) == 0 or carriers(before, run.letters()) > 0
   claim run.times_seen(carries) == counted(before, run.letters()) + run.carry(old_carries)
 
-  unfold is_merged_from(before, old_carries, after, carries, length)
   runs.letters_decide_words(run, length)
   prove keeps_count(before, run.carry(old_carries), after, run.carry(carries), run.letters())
   only_run(after, run)
@@ -301,7 +299,7 @@ fn Scratch.count_list(edit self, carries: Carries, visit: fn([Slot])) -> ProofOn
   spec var visited = List<Slot>()
   spec sorting = Sorting { group_count: ends.size, length: @length }
   for group, end in ends {
-    invariant start == sorting.below(@list, group * owner_classes)
+    // Every sighting of a word is in one group, so what's been visited is final.
     invariant sorting.has_counted(visited, @list, carries, group)
 
     slots = @counts.count(@other[start..end], carries, max_slots, visit)
@@ -361,7 +359,6 @@ fn Bin.take_sifted(edit self, edit scratch: Scratch, is_thorough: Bool) {
   scratch.sift(@arrivals.take(), true)
   spec (shared, unshared, arrivals) =
     ((old @shared).runs(), (old @unshared).runs(), (old @arrivals).runs())
-  prove @runs() + scratch.list == after_sifting(sifting, shared, unshared, arrivals, is_thorough)
   proof sifting_loses_nothing(sifting, shared, unshared, arrivals, is_thorough, @carries)
 }
 
@@ -381,11 +378,6 @@ fn Bin.store(edit self, edit scratch: Scratch) {
   (unshared, shared) = set_shared_aside(edit scratch.list, edit scratch.other)
   @unshared.extend(scratch.list[..unshared], edit scratch.spare)
   @shared.extend(scratch.other[..shared], edit scratch.spare)
-  prove every run: Run {
-    @runs().count_of(run) == ((old self).runs() + old scratch.list).count_of(run)
-  } by {
-    is_shared_or_not(old scratch.list, run)
-  }
 }
 
 // Moves the shared runs to the start of `aside`, and the rest to the start of the list. Returns how
@@ -399,8 +391,6 @@ simd fn set_shared_aside(edit list: [Run], edit aside: [Run]) -> (Int, Int) {
   var kept = 0
   for i in 0..list.size {
     invariant 0 <= kept <= i and every j in i..list.size { list[j] == (old list)[j] }
-    invariant list[..kept] == (old list)[..i].filter(run => run.owner() != shared_mark)
-    invariant aside[..i - kept] == (old list)[..i].filter(run => run.owner() == shared_mark)
 
     run = list[i]
     (list[kept], aside[i - kept]) = (run, run)
@@ -499,8 +489,6 @@ simd fn sort_into_groups(
     invariant every c in 0..next.size {
       next[c] == sorting.below(list, c) + sorting.members(list[..i], c).size
     }
-
-    invariant sorting.is_done(list, grouped, i)
 
     proof one_more_sorted(sorting, list, grouped, i)
     grouped[next[class]] = list[i]

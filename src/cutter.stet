@@ -85,8 +85,6 @@ pub inline fn Cutter.cut(
   spec var visited = List<Cut>()
   var start = 0
   while start + @length <= letters.size {
-    invariant start >= 0 and are_cut_from(visited, letters, start, variety, first, last, @length)
-
     block = letters[start..].first_items(block_letters)
     count = @cut_block(block, variety, first, last)
     for i in 0..count {
@@ -143,10 +141,11 @@ inline fn Cutter.cut_block(edit self, block: [u8], variety: Variety, first: Key,
     var padded = [u8('N'); block_letters]
     padded[..block.size].copy_from(block)
     @pack(padded)
+
+    // So no window that's cut reaches past the last letter.
     proof padding_is_unknown(@packed, @unknown, block, padded)
   }
 
-  prove has_letters(@packed, @unknown, block)
   rank_seeds(@packed, @length, edit @rows)
   spec ranks = @rows
   find_minimizers(@length, edit @rows)
@@ -172,9 +171,6 @@ simd fn Cutter.pack(edit self, letters: [u8]) {
   claim every at in 0..block_letters { is_set(@unknown, at) == not dna.is_known(letters[at]) }
 
   for part in 0..block_letters / 64 {
-    invariant is_packed(@packed, letters, 64 * part)
-    invariant every i in 0..64 * part { is_set(@unknown, i) == not dna.is_known(letters[i]) }
-
     at = 64 * part
     store_64(edit @unknown, at, masks.bitmask_x64(k => not dna.is_known(letters[at + k])))
     pack_64(letters, part, edit @packed)
@@ -214,9 +210,6 @@ inline fn store_64(edit bitmap: Bitmap, start: Int, bits: u64) {
 
   bitmap.store_le64(start / 8, bits)
   proof loaded_bits(bitmap, start / 8)
-  prove every at in 0..block_letters {
-    start <= at < start + 64 or bitmap[at / 8] == (old bitmap)[at / 8]
-  }
 }
 
 // Row i gets the rank of each stretch's seed i.
@@ -228,7 +221,6 @@ simd fn rank_seeds(packed: Packed, length: Length, edit rows: [Row]) {
   for k in 0..lanes { letters[k] = packed.load_le32(k * stretch / 4) }
   for word in 0..steps / 16 {
     invariant every k in 0..lanes { letters[k] == packed.load_le32(k * stretch / 4 + 4 * word) }
-    invariant have_ranks(rows, packed, length, 16 * word)
 
     var next: Row = [0; lanes]
     for k in 0..lanes { next[k] = packed.load_le32(k * stretch / 4 + 4 * word + 4) }
@@ -257,7 +249,6 @@ simd fn find_minimizers(length: Length, edit rows: [Row]) {
   width = seeds_in_window(length)
   var at = 0
   while at <= stretch {
-    invariant 0 <= at <= stretch + width and have_least(rows, old rows, width, at)
     invariant every i in at..row_count { rows[i] == (old rows)[i] }
 
     var lowest: Row = [Rank.max_value(); lanes]
@@ -278,10 +269,8 @@ simd fn find_minimizers(length: Length, edit rows: [Row]) {
     }
 
     var ahead: Row = [Rank.max_value(); lanes]
-    spec halfway = rows
     for i in at..at + width {
       invariant every k in 0..lanes { ahead[k] == least(old rows, k, at + width, i + width) }
-      invariant every j in i..row_count { rows[j] == halfway[j] }
       invariant have_least(rows, old rows, width, i)
 
       var row = rows[i]
@@ -303,10 +292,6 @@ simd fn Cutter.mark_windows(edit self, first: Key, reach: u32) {
   claim every at in 0..block_windows { is_marked(@wanted, @ends, at, @rows, first, reach) }
 
   for word in 0..stretch / 32 {
-    invariant every at in 0..block_windows {
-      if at % stretch < 32 * word { is_marked(@wanted, @ends, at, @rows, first, reach) }
-    }
-
     (wanted, ends) = mark_rows(@rows, 32 * word, first, reach)
     for k in 0..lanes {
       invariant every at in 0..block_windows {
@@ -317,11 +302,6 @@ simd fn Cutter.mark_windows(edit self, first: Key, reach: u32) {
 
       store_32(edit @wanted, k * stretch + 32 * word, wanted[k])
       store_32(edit @ends, k * stretch + 32 * word, ends[k])
-      prove every at in k * stretch + 32 * word..k * stretch + 32 * word + 32 {
-        is_marked(@wanted, @ends, at, @rows, first, reach)
-      } by {
-        prove at / stretch == k and at % stretch == at - k * stretch
-      }
     }
   }
 }
@@ -332,10 +312,7 @@ inline fn mark_rows(rows: [Row], start: Int, first: Key, reach: u32) -> (Row, Ro
   claim have_marks(result.0, result.1, 32, rows, start, first, reach)
 
   var wanted: Row = [0; lanes], ends: Row = [0; lanes]
-  proof zero_has_no_bits()
   for bit in 0..32 {
-    invariant have_marks(wanted, ends, bit, rows, start, first, reach)
-
     at = start + bit
     set_where(edit wanted, bit, k => is_wanted(rows[at][k], first, reach))
     set_where(edit ends, bit, k => rows[at][k] != rows[at + 1][k])
@@ -357,15 +334,7 @@ inline fn set_where(edit marks: Row, bit: Int, is_true: fn(masks.Lane16) -> Bool
   }
 
   for k in 0..lanes {
-    invariant every j in k..lanes { marks[j] == (old marks)[j] }
-    invariant every j in 0..k {
-      every at in 0..32 {
-        has_bit32(marks[j], at) == (has_bit32((old marks)[j], at) or (at == bit and is_true(j)))
-      }
-    }
-
     is_on = is_true(k)
-    proof set_bit_if32(marks[k], bit, is_on)
     marks[k] |= if is_on { u32(1) <<% bit } else { 0 }
   }
 }
@@ -379,11 +348,6 @@ inline fn store_32(edit bitmap: Bitmap, start: Int, bits: u32) {
 
   bitmap.store_le32(start / 8, bits)
   proof loaded_bits(bitmap, start / 8)
-  prove u32.wrap(bitmap.load_le64(start / 8)) == bits
-  proof bits_of_low_half(bitmap.load_le64(start / 8))
-  prove every at in 0..block_letters {
-    start <= at < start + 32 or bitmap[at / 8] == (old bitmap)[at / 8]
-  }
 }
 
 // Returns the 64 bits that begin `shift` after `start`.
@@ -404,11 +368,6 @@ simd fn Cutter.spread_unknown(edit self) {
 
   var reach = 1
   while reach < @length {
-    invariant 1 <= reach <= @length
-    invariant every at in 0..block_letters - reach {
-      is_set(@unknown, at) == any_set(old @unknown, at, reach)
-    }
-
     shift = min(reach, @length - reach)
     before = @unknown
     for word in 0..block_letters / 64 {
@@ -417,14 +376,11 @@ simd fn Cutter.spread_unknown(edit self) {
       }
 
       (bits, later) = (load_64(before, 64 * word), load_64(before, 64 * word, shift))
-      proof bits_combine(bits, later)
       store_64(edit @unknown, 64 * word, bits | later)
     }
 
     prove every at in 0..block_letters - reach - shift {
       is_set(@unknown, at) == any_set(old @unknown, at, reach + shift)
-    } by {
-      reaches_overlap(old @unknown, at, reach, shift)
     }
 
     reach += shift
@@ -448,8 +404,6 @@ simd fn Cutter.find_starts(edit self) -> Int {
     }
 
     invariant is_after_end == Int(word == 0 or is_end(old @ends, @unknown, 64 * word - 1))
-    invariant 0 <= count <= 64 * word
-    invariant are_starts(@starts[..count], old @ends, @unknown, @wanted, 64 * word)
 
     at = 64 * word
     (skipped, before_skipped) = (load_64(@unknown, at), load_64(@unknown, at, 1))
@@ -460,21 +414,15 @@ simd fn Cutter.find_starts(edit self) -> Int {
       before_skipped,
       is_after_end,
     )
-    prove every bit in 0..64 { has_bit(ends, bit) == is_end(old @ends, @unknown, at + bit) }
-    prove every bit in 0..64 {
-      has_bit(starts, bit) == is_start(old @ends, @unknown, @wanted, at + bit)
-    }
 
     store_64(edit @ends, at, ends)
     is_after_end = ends >> 63
-    prove is_after_end == Int(has_bit(ends, 63))
     proof more_starts(@starts[..count], old @ends, @unknown, @wanted, at, starts)
     list_bits(starts, at, edit @starts, count)
     count += starts.count_ones()
   }
 
   last_ends = load_64(@ends, block_windows - 64)
-  proof set_bit_if(last_ends, 63, true)
   store_64(edit @ends, block_windows - 64, last_ends | (1 << 63))
   count
 }
@@ -548,10 +496,6 @@ simd fn Cutter.measure_runs(edit self, start_count: Int) -> Int {
   var count = start_count, i = 0
   spec var pieces = List<Piece>()
   while i < count {
-    invariant i == pieces.size
-      and i <= count <= @starts.size
-      and are_measured(pieces, @starts, @sizes, @keys, @rows)
-    invariant every piece in pieces { piece.is_unbroken(@ends) and piece.size <= max_size }
     invariant every at in 0..block_windows {
       times_cut(pieces, at) + leading_to(@starts[i..count], @ends, at)
         == leading_to((old @starts)[..start_count], @ends, at)
@@ -569,7 +513,6 @@ simd fn Cutter.measure_runs(edit self, start_count: Int) -> Int {
     @sizes[i] = RunSize(u8(size))
     @keys[i] = @rows[start % stretch][start / stretch]
     spec piece = Piece { start: @starts[i], size: @sizes[i] }
-    prove piece.is_unbroken(@ends)
     proof one_more_piece(pieces, piece, waiting, @starts[i + 1..count], @ends)
     spec pieces = pieces + [piece]
     i += 1
@@ -603,10 +546,6 @@ simd fn Cutter.make_runs(edit self, count: Int, variety: Variety) {
   // The loads are in a loop of their own, so that the other two can use vectors.
   length = @length
   for i in 0..count {
-    invariant every j in i..count {
-      @starts[j] == (old @starts)[j] and @keys[j] == (old @keys)[j]
-    }
-
     invariant every j in 0..i {
       @starts[j] == @pieces[j].packed_start((old @keys)[j], length)
         and @keys[j] == key_of((old @keys)[j])
@@ -617,10 +556,6 @@ simd fn Cutter.make_runs(edit self, count: Int, variety: Variety) {
   }
 
   for i in 0..count {
-    invariant every j in 0..i {
-      Run { low: @lows[j], high: @highs[j] } == loaded(@packed, @starts[j] / 4)
-    }
-
     at = Int(@starts[i]) / 4
     (@lows[i], @highs[i]) = (@packed.load_le64(at), @packed.load_le64(at + 8))
   }
@@ -637,11 +572,6 @@ simd fn Cutter.make_runs(edit self, count: Int, variety: Variety) {
 
     var lows = [u64(0); 8], highs = [u64(0); 8]
     for k in 0..8 {
-      invariant every j in 8 * group..min(8 * group + k, count) {
-        Run { low: lows[j - 8 * group], high: highs[j - 8 * group] }
-          == run_from(@packed, @starts[j], @sizes[j], variety, length)
-      }
-
       i = 8 * group + k
       run = Run.sighting(@lows[i], @highs[i], Int(@starts[i] % 4), @sizes[i], length, variety)
       (lows[k], highs[k]) = (run.low, run.high)

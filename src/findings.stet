@@ -102,13 +102,11 @@ pub simd fn Findings.add(edit self, slots: [Slot]) {
 
   var at = 0
   while at < slots.size {
+    // Each variety's finding is right for the slots so far.
     invariant 0 <= at <= slots.size and all_describe(@by_owner, @slots + slots[..at], @criteria)
 
     var latest: Owner = shared_mark
-    spec start = at
-    for done, slot in slots[at..].first_items(lanes) {
-      invariant at == start + done and all_describe(@by_owner, @slots + slots[..at], @criteria)
-
+    for slot in slots[at..].first_items(lanes) {
       spec before = @by_owner
       @by_owner[position_of(slot.owner())].add(slot, @criteria)
       proof one_more(
@@ -119,7 +117,6 @@ pub simd fn Findings.add(edit self, slots: [Slot]) {
         @criteria,
       )
       proof others_stand(before, @by_owner, @slots + slots[..at], [slot], slot.owner(), @criteria)
-      prove @slots + slots[..at] + [slot] == @slots + slots[..at + 1]
       if slot.owner() != shared_mark { latest = slot.owner() }
       at += 1
     }
@@ -137,7 +134,6 @@ pub simd fn Findings.add(edit self, slots: [Slot]) {
       @criteria,
     )
     proof others_stand(before, @by_owner, @slots + slots[..at], counted, latest, @criteria)
-    prove @slots + slots[..at] + counted == @slots + slots[..at + usual]
     at += usual
   }
 
@@ -184,15 +180,8 @@ inline fn Finding.count_while_usual(
     supported = own & masks.bitmask_x16(k => counts[k] >= min_count)
 
     spec row = slots[at..at + lanes]
-    prove every k in 0..lanes { has_bit(own, k) == (row[k].owner() == owner) }
     prove every k in 0..lanes { has_bit(shared, k) == (row[k].owner() == shared_mark) }
-    prove every k in 0..lanes { has_bit(best, k) == ranks_before(marker_of(row[k]), cutoff) }
-    prove every k in 0..lanes {
-      (has_bit(own, k) or has_bit(shared, k)) and not (has_bit(own, k) and has_bit(best, k))
-    } by bits
 
-    prove are_usual(row, owner, cutoff)
-    prove slots[..at + lanes] == slots[..at] + row
     proof ones_are_counted(own, row, slot => slot.owner() == owner)
     proof ones_are_counted(supported, row, slot => is_marker(slot, owner, min_count))
     own_count += own.count_ones()
@@ -211,15 +200,6 @@ pub fn Findings.join(edit self, other: Findings) {
   claim @variety_count() == (old self).variety_count() and @criteria == old @criteria
 
   for position in 1..other.by_owner.size {
-    invariant @by_owner.size == other.by_owner.size
-    invariant every at in 1..@by_owner.size {
-      @by_owner[at].describes(
-        if at < position { @slots + other.slots } else { @slots },
-        at - 1,
-        @criteria,
-      )
-    }
-
     spec before = @by_owner[position]
     @by_owner[position].join(other.by_owner[position], @criteria)
     proof both_joined(
@@ -242,11 +222,6 @@ fn Finding.join(edit self, other: Finding, criteria: Criteria) {
   @counts = [@rare_count() + other.rare_count(), @marker_count() + other.marker_count()]
   spec (counts, own_count) = (@counts, (old self).marker_count())
   for done, marker in other.shortlist {
-    invariant @counts == counts
-    invariant every listed in @shortlist {
-      (old @shortlist).has(listed) or other.shortlist.has(listed)
-    }
-
     invariant if (old self).can_list(own_count, criteria)
         and other.can_list(other.marker_count(), criteria) {
       @can_list(own_count + done, criteria)

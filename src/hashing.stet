@@ -37,7 +37,6 @@ proof fn product_is_undone(number: u64) {
   claim number *% multiplier *% inverse == number
 
   wraps = number * multiplier / (1 << 64)
-  prove number *% multiplier == number * multiplier - wraps * (1 << 64)
   quotient = number * (multiplier * inverse / (1 << 64)) - wraps * inverse
   division_is_unique((number *% multiplier) * inverse, 1 << 64, quotient, number)
   wrapped_product(number *% multiplier)

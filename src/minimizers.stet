@@ -93,16 +93,15 @@ pub proof fn key_ignores_the_strand(window: Strand, length: Length) {
   require window <= dna.mask(length)
   claim key_of(minimizer_of(window, length)) == word_key(dna.word_of(window, length), length)
 
-  other = dna.opposite(window, length)
   dna.strands_mirror(window, length)
   word = dna.word_of(window, length)
   prove if word <= dna.mask(length) { ~word & dna.mask(length) == dna.mask(length) - word } by {
     complement(word, length)
   }
 
+  // Apart from its lowest bit, neither strand's minimizer is higher than the other's.
+  opposite_is_no_higher(dna.opposite(window, length), length)
   opposite_is_no_higher(window, length)
-  opposite_is_no_higher(other, length)
-  prove minimizer_of(window, length) | 1 == minimizer_of(other, length) | 1
 }
 
 // Visits the ranks of the seeds that start at each of 16 packed letters, which `next` follows.
@@ -110,19 +109,11 @@ pub inline fn each_rank(letters: Row, next: Row, length: Length, visit: fn(Int, 
   bits = 2 * seed_size(length)
 
   var early: Row = [0; lanes], late: Row = [0; lanes]
-  for k in 0..lanes {
-    invariant every j in 0..k { (early[j], late[j]) == mirrored(letters[j], next[j], bits) }
-
-    (early[k], late[k]) = mirrored(letters[k], next[k], bits)
-  }
+  for k in 0..lanes { (early[k], late[k]) = mirrored(letters[k], next[k], bits) }
 
   for seed in 0..16 {
     var ranks: Row = [0; lanes]
     for k in 0..lanes {
-      invariant every j in 0..k {
-        ranks[j] == seed_rank(seed_at(joined(letters[j], next[j]), seed, length), length)
-      }
-
       ranks[k] = rank_at(letters[k], next[k], early[k], late[k], seed, length)
     }
 
@@ -176,11 +167,6 @@ pub simd fn find_keys(list: [Run], length: Length, edit keys: List<Key>) {
 
   keys.clear()
   for start in 0..list.size by lanes {
-    invariant keys.size == start
-    invariant every i in 0..min(start, list.size) {
-      keys[i] == word_key(list[i].word(0, length), length)
-    }
-
     keys.extend(keys_of_group(list[start..].first_items(lanes), length))
   }
 

@@ -164,7 +164,6 @@ pub inline fn Run.is_part_of(self, starter: Run, ender: Run, spare: u64, length:
   at_start = if starter.wide_size() < least { 1 } else { @difference(starter, 0, length) }
   at_end = if ender.wide_size() < least { 1 } else { @difference(ender, skipped, length) }
   proof no_difference_covers(self, starter, 0, length)
-  proof no_difference_covers(self, ender, skipped, length)
   min(at_start, at_end) == 0
 }
 
@@ -266,8 +265,6 @@ pub inline fn Run.windows(self, length: Length) -> [Word; 24] {
   mask = dna.mask(length)
   var words = [Word(0); 24]
   for k in 0..24 {
-    invariant every at in 0..k { words[at] == @word(at, length) }
-
     forward = (early <<% (2 * k)) | (late >> 1 >> (63 - 2 * k))
     prove forward & mask == dna.reversed(@strand(k, length)) >> spare by bits
     prove ~letters_from(@low, @high, k) & mask == ~@strand(k, length) & mask by bits

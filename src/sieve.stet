@@ -109,7 +109,6 @@ pub simd fn Sieve.sift(edit self, all: Pages, are_new: Bool, edit list: List<Run
   simd512.enable()
   spec var done = 0
   all.each_page((page, next) => {
-    invariant @known == old @known
     invariant list == old list + @sifted(pages.joined(all.list[..done]), are_new)
 
     @block[..page.size].copy_from(page)
@@ -132,17 +131,10 @@ inline fn Sieve.drop_equal(edit self, size: Int, next: [Run]) -> Int {
 
   @hash_letters(size)
   (shared, by_letters) = (@known.shared[..], @known.by_letters[..])
-  for i in 0..size {
-    invariant every j in 0..i { @cells[j] == by_letters[@known.letters_cell(@block[j])] }
-    invariant every j in i..size { @cells[j] == @known.letters_cell(@block[j]) }
-
-    @cells[i] = by_letters[@cells[i]]
-  }
+  for i in 0..size { @cells[i] = by_letters[@cells[i]] }
 
   var kept = 0
   for i in 0..size {
-    invariant 0 <= kept <= i
-    invariant every j in i..size { @block[j] == (old @block)[j] }
     invariant @block[..kept] == (old @block)[..i].filter(run => not @known.finds_equal(run))
 
     next.prefetch(i)
@@ -165,9 +157,6 @@ inline fn Sieve.drop_parts(edit self, size: Int, spare: u64) -> Int {
   @hash_ends(size)
   (shared, by_end, length) = (@known.shared[..], @known.by_end[..], @known.length)
   for i in 0..size {
-    invariant every j in 0..i { @starters[j] == @known.at_end(@known.first_cell(@block[j])) }
-    invariant every j in 0..i { @enders[j] == @known.at_end(@known.last_cell(@block[j])) }
-
     @starters[i] = shared[position_in(by_end[@first_cells[i]])]
     @enders[i] = shared[position_in(by_end[@last_cells[i]])]
   }
@@ -199,7 +188,6 @@ inline fn Sieve.drop_parts(edit self, size: Int, spare: u64) -> Int {
   for i in 0..size {
     invariant 0 <= kept <= i
     invariant every j in i..size { @block[j] == (old @block)[j] }
-    invariant @block[..kept] == (old @block)[..i].filter(run => not @known.finds_whole(run, spare))
 
     @block[kept] = @block[i]
     kept += @cells[i]

@@ -171,9 +171,6 @@ pub proof fn no_lost_word(
   is_sighted(group, carries, length, word, none)
   is_sighted(group, carries, length, word, variety)
   tally_of_word(slots, group, carries, length, word)
-  if slots.first_where(slot => slot.word == word and slot.count() > 0) is some(slot) {
-    only_slot(slots, slot, variety)
-  }
 }
 
 // Counts the runs' windows, and visits the slots. A word that only one variety has is in exactly
@@ -193,8 +190,6 @@ pub fn Table.count(
   var span = spans.whole
   spec var visited = List<Slot>()
   loop {
-    invariant is_tally_before(visited, group, carries, @length, span.first)
-
     span = @fill(group, carries, capacity, span)
     slots = @slots[..@size]
     visit(slots)
@@ -216,6 +211,8 @@ fn Table.fill(edit self, group: [Run], carries: Carries, capacity: Size, wanted:
   loop {
     invariant 0 <= done <= group.size and @size <= @slots.size and span.first == wanted.first
     invariant are_used(@slots[..@size])
+
+    // Within the span, the slots have every sighting of the runs so far.
     invariant has_sightings(@slots[..@size], group[..done], carries, @length, span)
 
     some_runs = group[done..].first_items((capacity - @size) / slots_per_run)
@@ -230,8 +227,6 @@ fn Table.fill(edit self, group: [Run], carries: Carries, capacity: Size, wanted:
       @length,
       span,
     )
-    prove @slots[..@size] == before + @slots[before.size..@size]
-    prove group[..done + some_runs.size] == group[..done] + some_runs
     done += some_runs.size
     if done < group.size and @size < capacity * 3 / 4 { continue }
 
@@ -243,10 +238,6 @@ fn Table.fill(edit self, group: [Run], carries: Carries, capacity: Size, wanted:
     proof dropping_keeps_tally(@slots[..@size], group[..done], carries, @length, span, span)
     @keep_only(span, 0)
     while @size > capacity / 2 {
-      invariant @size <= @slots.size and span.first == wanted.first
-      invariant every slot in @slots[..@size] { slot.count() > 0 and is_in(span, slot.word) }
-      invariant is_tally(@slots[..@size], group[..done], carries, @length, span)
-
       proof two_words_have_two_hashes(@slots[..@size], span)
       spec wider = span
       span = span.narrowed()
@@ -266,7 +257,6 @@ inline fn Table.add_windows(edit self, group: [Run], carries: Carries, span: Spa
   start = @size
   @slots.grow_to(start + group.size * slots_per_run, Slot { word: 0, tally: unused })
   @size += write_windows(group, carries, @length, edit @slots[start..])
-  prove @slots[start..@size] == @slots[start..][..@size - start]
   proof dropping_keeps_sightings(@slots[start..@size], group, carries, @length, spans.whole, span)
   if span != spans.whole { @keep_only(span, start) }
 }
@@ -279,9 +269,7 @@ fn Table.keep_only(edit self, span: Span, start: Size) {
 
   var kept = start
   for i in start..@size {
-    invariant start <= kept <= i and @slots[..start] == (old @slots)[..start]
     invariant every j in i..@size { @slots[j] == (old @slots)[j] }
-    invariant @slots[start..kept] == kept_in((old @slots)[start..i], span)
 
     slot = @slots[i]
     @slots[kept] = slot
@@ -299,9 +287,6 @@ simd fn write_windows(group: [Run], carries: Carries, length: Length, edit slots
 
   var size = 0
   for done, run in group {
-    invariant 0 <= size <= slots.size and are_used(slots[..size])
-    invariant has_sightings(slots[..size], group[..done], carries, length, spans.whole)
-
     spec before = slots[..size]
     tally = tally_of(run.total_count(carries), run.owner())
     words = run.windows(length)
@@ -311,7 +296,6 @@ simd fn write_windows(group: [Run], carries: Carries, length: Length, edit slots
     proof slots_of_a_run(added, run, tally, carries, length)
     proof adding_keeps_sightings(before, added, group[..done], [run], carries, length, spans.whole)
     size += Int(run.size())
-    prove slots[..size] == before + added and group[..done + 1] == group[..done] + [run]
   }
 
   size

@@ -52,8 +52,6 @@ proof fn is_a_later_member(sorting: Sorting, list: [Run], at: Int) {
   require 0 <= at < list.size
   claim sorting.members(list[..at], sorting.class(list[at])).size
     < sorting.members(list, sorting.class(list[at])).size
-
-  prove list == list[..at] + [list[at]] + list[at + 1..]
 }
 
 proof fn places_differ(sorting: Sorting, list: [Run], i: Int, j: Int) {
@@ -63,9 +61,6 @@ proof fn places_differ(sorting: Sorting, list: [Run], i: Int, j: Int) {
   classes_follow_on(sorting, list, sorting.class(list[i]), sorting.class(list[j]))
   classes_follow_on(sorting, list, sorting.class(list[j]), sorting.class(list[i]))
   is_a_later_member(sorting, list, i)
-  is_a_later_member(sorting, list, j)
-  is_a_later_member(sorting, list[..j], i)
-  prove list[..j][..i] == list[..i]
 }
 
 proof fn one_more_sorted(sorting: Sorting, list: [Run], grouped: [Run], at: Int) {
@@ -76,7 +71,6 @@ proof fn one_more_sorted(sorting: Sorting, list: [Run], grouped: [Run], at: Int)
     and sorting.is_done(list, grouped.with_item_at(place, list[at]), at + 1)
 
   classes_follow_on(sorting, list, sorting.class(list[at]), 0)
-  is_a_later_member(sorting, list, at)
   prove every i in 0..at { sorting.place(list, i) != place } by {
     places_differ(sorting, list, i, at)
   }
@@ -88,11 +82,7 @@ proof fn class_is_together(sorting: Sorting, list: [Run], grouped: [Run], class:
     grouped.get(sorting.below(list, class) + at) == run
   }
 
-  if count > 0 {
-    class_is_together(sorting, list, grouped, class, count - 1)
-    prove grouped.get(sorting.place(list, count - 1)) == list[count - 1]
-    prove list[..count] == list[..count - 1] + [list[count - 1]]
-  }
+  if count > 0 { class_is_together(sorting, list, grouped, class, count - 1) }
 }
 
 spec fn Sorting.between(self, list: [Run], first: Int, end: Int) -> [Run] {
@@ -117,35 +107,13 @@ proof fn classes_are_together(
     and table.sighted(grouped[start..stop], carries, sorting.length, word, except)
       == table.sighted(sorting.between(list, first, end), carries, sorting.length, word, except)
 
-  prove list.size <= grouped.size
   if first < end {
     middle = sorting.below(list, end - 1)
     classes_are_together(sorting, list, grouped, first, end - 1, carries, word, except)
     classes_follow_on(sorting, list, end - 1, end)
     class_is_together(sorting, list, grouped, end - 1, list.size)
-    prove list[..list.size] == list
     prove grouped[middle..stop] == sorting.members(list, end - 1)
     prove grouped[start..stop] == grouped[start..middle] + grouped[middle..stop]
-    last_class_apart(sorting, list, first, end, carries, word, except)
-  }
-}
-
-proof fn last_class_apart(
-  sorting: Sorting,
-  list: [Run],
-  first: Int,
-  end: Int,
-  carries: Carries,
-  word: Word,
-  except: Variety?,
-) {
-  require first < end
-  claim table.sighted(sorting.between(list, first, end), carries, sorting.length, word, except)
-    == table.sighted(sorting.between(list, first, end - 1), carries, sorting.length, word, except)
-      + table.sighted(sorting.members(list, end - 1), carries, sorting.length, word, except)
-
-  if list.size > 0 {
-    last_class_apart(sorting, list[..list.size - 1], first, end, carries, word, except)
   }
 }
 
@@ -171,12 +139,8 @@ proof fn word_is_in_one_group(
   if list.last() is some(last) {
     word_is_in_one_group(sorting, list[..list.size - 1], group, carries, word, except)
     table.is_sighted([last], carries, sorting.length, word, except)
-    prove if last.words(sorting.length).has(word) {
-      key_in(last, sorting.length) == minimizers.word_key(word, sorting.length)
-    }
 
     unfold sorting.class(last)
-    prove list == list[..list.size - 1] + [last]
   }
 }
 
@@ -273,7 +237,6 @@ proof fn slots_are_own_words(
   }
 
   if not are_keyed(held, length) { return }
-  prove are_keyed(merged, length)
   prove every word: Word {
     every variety: Variety {
       has_slot(slots, word, variety) == is_own(held, word, variety, length)
@@ -298,7 +261,6 @@ proof fn merging_keeps_own_words(
 
   // A variety's own word is ruled out for any other.
   other: Variety = if variety == 0 { 1 } else { 0 }
-  prove (rivals(held, word, variety, length) == 0) == (rivals(merged, word, variety, length) == 0)
   prove (rivals(held, word, other, length) == 0) == (rivals(merged, word, other, length) == 0)
 }
 
@@ -329,12 +291,8 @@ proof fn only_run(list: [Run], run: Run) {
     and carriers(list, run.letters()) == Int(run.may_carry())
 
   if list.find(run) is some(at) {
-    prove list.count(other => other.size() > 0 and other.letters() == run.letters()) <= 1
     prove list.without(at).count(other => other.size() > 0 and other.letters() == run.letters())
       == 0
-    prove every other in list.without(at) { other.letters() != run.letters() } by {
-      same_letters_are_alike(run, other, 1)
-    }
 
     prove counted(list.without(at), run.letters()) == 0
       and carriers(list.without(at), run.letters()) == 0

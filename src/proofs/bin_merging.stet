@@ -23,9 +23,6 @@ proof fn same_letters_are_alike(one: Run, other: Run, length: Length) {
 
   runs.letters_decide_words(one, length)
   runs.letters_decide_words(other, length)
-  prove if one.letters() == other.letters() and one.is_valid(length) {
-    one.words(length)[0] == other.word(0, length)
-  }
 }
 
 spec fn is_being_merged(
@@ -117,14 +114,9 @@ proof fn pair_loses_nothing(
   claim loses_nothing(list, old_carries, after, carries, length)
   claim every run in after { run.high == 0 or is_keyed(run, length) }
 
-  if list[i].letters() != list[j].letters() {
-    prove after == list
-    return
-  }
+  if list[i].letters() != list[j].letters() { return }
 
-  same_letters_are_alike(list[i], list[j], length)
   same_letters_are_alike(list[i], merged.0, length)
-  prove merged.0.high == 0 or is_keyed(merged.0, length)
   prove every word: Word {
     every variety: Variety {
       (rivals(list, word, variety, length) == 0) == (rivals(after, word, variety, length) == 0)
@@ -181,7 +173,6 @@ proof fn pair_keeps_word(
   prove merged.1.size() == 0 and merged.1.count() == 0 and not merged.1.words(length).has(word)
   one_run_changes(list, i, merged.0, length, word, variety, letters)
   one_run_changes(list.with_item_at(i, merged.0), j, merged.1, length, word, variety, letters)
-  one_run_changes(list, j, list[j], length, word, variety, letters)
   one_run_changes(after, i, merged.0, length, word, variety, letters)
 }
 
@@ -222,7 +213,6 @@ proof fn used_runs_differ(list: [Run]) {
     used(list).count(run => run.size() > 0 and run.letters() == letters) <= 1
   } by {
     has_one_run(list, letters)
-    unused_runs_count_for_nothing(list, 0, 0, letters, 1)
   }
 }
 
@@ -314,12 +304,6 @@ proof fn order_is_ignored(
   prove have_same_totals(after, shuffled, length)
 }
 
-proof fn is_shared_or_not(list: [Run], one: Run) {
-  claim list.count_of(one)
-    == list.filter(run => run.owner() != shared_mark).count_of(one)
-      + list.filter(run => run.owner() == shared_mark).count_of(one)
-}
-
 proof fn rest_is_untouched(
   rest: [Run],
   before: [Run],
@@ -377,7 +361,6 @@ proof fn sifting_loses_nothing(
   claim is_merged_from(before, carries, after, carries, length)
 
   if not are_keyed(before, length) { return }
-  prove are_keyed(shared, length) and are_keyed(unshared, length) and are_keyed(arrivals, length)
   prove are_keyed(after, length)
   prove every word: Word {
     every variety: Variety {
@@ -447,8 +430,6 @@ proof fn longest_stays(sifting: Sieve, shared: [Run], holder: Run, word: Word, v
   if shared.first_where(run => run.covers(holder, length) and run.size() > holder.size())
       is some(longer) {
     longest_stays(sifting, shared, longer, word, variety)
-  } else {
-    prove sifting.sifted(shared, false).has(holder)
   }
 }
 

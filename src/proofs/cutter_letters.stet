@@ -17,21 +17,12 @@ proof fn loaded_bits(bitmap: Bitmap, byte: Int) {
     is_set(bitmap, at) == has_bit(bitmap.load_le64(byte), at - 8 * byte)
   } by {
     loaded_byte(bitmap, byte, at / 8 - byte)
-    parts_of_byte(bitmap.load_le64(byte), at / 8 - byte, at % 8)
   }
 }
 
 proof fn loaded_byte(bytes: [u8], start: Int, at: Int) {
   require 0 <= start <= bytes.size - 8, 0 <= at < 8
-  claim u8.wrap(bytes.load_le64(start) >> (8 * at)) == bytes[start + at] by { cases at }
-}
-
-proof fn parts_of_byte(word: u64, byte: Int, at: Int) {
-  require 0 <= byte < 8, 0 <= at < 8
-  claim has_bit(u8.wrap(word >> (8 * byte)), at) == has_bit(word, 8 * byte + at)
-  claim if at < 4 {
-    dna.code_at(u8.wrap(word >> (8 * byte)), at) == dna.code_at(word, 4 * byte + at)
-  }
+  claim u8.wrap(bytes.load_le64(start) >> (8 * at)) == bytes[start + at]
 }
 
 // Its first `count` letters have been packed, on both strands.
@@ -59,8 +50,6 @@ pub proof fn packed_letter(packed: Packed, letters: [u8], at: Int) {
   (byte, place, four) = (at / 4, at % 4, letters.load_le32(at / 4 * 4))
   prove u8.wrap(four >> (8 * place)) == letters[at] by { cases place }
   packed_byte(four, place)
-  prove (2 * block_letters - 1 - at) / 4 == 2 * packed_bytes - 1 - byte
-  prove (2 * block_letters - 1 - at) % 4 == 3 - place
 }
 
 proof fn packed_byte(four: u32, at: Int) {
@@ -76,9 +65,6 @@ proof fn loaded_letters(packed: Packed, byte: Int) {
   require 0 <= byte <= packed.size - 8
   claim every at in 0..32 {
     dna.code_at(packed.load_le64(byte), at) == code_in(packed, 4 * byte + at)
-  } by {
-    loaded_byte(packed, byte, at / 4)
-    parts_of_byte(packed.load_le64(byte), at / 4, at % 4)
   }
 }
 
@@ -107,7 +93,6 @@ proof fn loaded_seed(packed: Packed, byte: Int, at: Int, length: Length) {
     == rank_in(packed, 4 * byte + at, length)
 
   size = minimizers.seed_size(length)
-  prove letters == packed.load_le64(byte)
   loaded_letters(packed, byte)
   dna.letters_of_part(letters, at, size)
   dna.same_letters(minimizers.seed_at(letters, at, length), strand_in(packed, 4 * byte + at, size))

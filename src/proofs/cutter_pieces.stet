@@ -36,21 +36,11 @@ spec fn have_marks(
   }
 }
 
-proof fn bits_of_low_half(word: u64) {
-  claim every bit in 0..32 { has_bit32(u32.wrap(word), bit) == has_bit(word, bit) }
-}
-
 proof fn bits_of_pair(low: u64, high: u64, shift: Int) {
   require 0 <= shift < 64
   claim every bit in 0..64 {
     has_bit((low >> shift) | (high <<% 1 <<% (63 - shift)), bit)
       == if shift + bit < 64 { has_bit(low, shift + bit) } else { has_bit(high, shift + bit - 64) }
-  }
-}
-
-proof fn bits_combine(one: u64, other: u64) {
-  claim every bit in 0..64 {
-    has_bit(one | other, bit) == (has_bit(one, bit) or has_bit(other, bit))
   }
 }
 
@@ -70,12 +60,6 @@ spec fn any_set(bitmap: Bitmap, start: Int, size: Int) -> Bool {
   claim if size == 1 { result == is_set(bitmap, start) }
 
   any at in start..start + size { is_set(bitmap, at) }
-}
-
-proof fn reaches_overlap(bitmap: Bitmap, start: Int, size: Int, shift: Int) {
-  require 0 <= shift <= size
-  claim any_set(bitmap, start, size + shift)
-    == (any_set(bitmap, start, size) or any_set(bitmap, start + shift, size))
 }
 
 spec fn is_end(changes: Bitmap, unknown: Bitmap, at: Int) -> Bool {
@@ -173,8 +157,6 @@ proof fn one_more_listed(
     is_listing(before, done, rest, offset, all)
   require list == before.with_item_at(done, u16(offset + rest.trailing_zeros()))
   claim is_listing(list, done + 1, rest & (rest -% 1), offset, all)
-
-  unfold positions(rest, offset)
 }
 
 spec fn Piece.is_unbroken(self, ends: Bitmap) -> Bool {
@@ -238,10 +220,5 @@ proof fn one_more_piece(
   claim every at in 0..block_windows {
     times_cut(pieces + [piece], at) + leading_to(still_waiting, ends, at)
       == times_cut(pieces, at) + leading_to(waiting, ends, at)
-  } by {
-    prove waiting == [piece.start] + waiting[1..]
-    prove Int(origin(ends, at) <= piece.start <= at)
-      == Int(piece.start <= at < next)
-        + Int(not is_set(ends, next - 1) and origin(ends, at) <= next <= at)
   }
 }

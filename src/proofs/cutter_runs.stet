@@ -86,8 +86,6 @@ proof fn padding_is_unknown(packed: Packed, unknown: Bitmap, block: [u8], padded
   } by {
     packed_letter(packed, padded, at)
   }
-
-  prove is_mirrored(packed)
 }
 
 spec fn has_words(packed: Packed, unknown: Bitmap, block: [u8], length: Length) -> Bool {
@@ -141,8 +139,6 @@ proof fn known_window_is_word(
     dna.word_at(block, at, length) == word_in(packed, at, length)
   }
 
-  unfold has_letters(packed, unknown, block)
-  unfold any_set(unknown, at, length)
   if not any_set(unknown, at, length) {
     prove not is_set(unknown, at + length - 1)
     dna.same_letters(
@@ -208,7 +204,6 @@ proof fn strand_fits(packed: Packed, at: Int, length: Length) {
   claim strand_in(packed, at, length) <= dna.mask(length)
 
   window = strand_in(packed, at, length)
-  dna.letters_of_part(window, 0, length)
   dna.same_letters(window, window & dna.mask(length))
 }
 
@@ -272,10 +267,7 @@ proof fn likeness_lasts(cutting: Cutter, start: Int, at: Int) {
   claim key_in(cutting.packed, at, cutting.length) == key_in(cutting.packed, start, cutting.length)
   claim is_set(cutting.unknown, at) == is_set(cutting.unknown, start)
 
-  if start < at {
-    likeness_lasts(cutting, start, at - 1)
-    prove not is_set(cutting.ends, at - 1)
-  }
+  if start < at { likeness_lasts(cutting, start, at - 1) }
 }
 
 proof fn pieces_cover(cutting: Cutter, starts: [u16], changes: Bitmap, first: Key, last: Key) {
@@ -313,7 +305,6 @@ proof fn pieces_cover(cutting: Cutter, starts: [u16], changes: Bitmap, first: Ke
     marks_follow_keys(cutting, changes, at, first, last)
   }
 
-  prove cutting.joins_only_likes()
   prove every at in 0..block_windows {
     times_cut(pieces, at) == Int(is_good(packed, unknown, at, first, last, length))
   } by {
@@ -322,7 +313,6 @@ proof fn pieces_cover(cutting: Cutter, starts: [u16], changes: Bitmap, first: Ke
   }
 
   prove every i, piece in pieces { piece.has_key(key_of(keys[i]), packed, length) } by {
-    marks_follow_keys(cutting, changes, piece.start, first, last)
     prove every at in Int(piece.start)..piece.start + piece.size {
       key_in(packed, at, length) == key_in(packed, piece.start, length)
     } by {
@@ -344,9 +334,7 @@ proof fn marks_follow_keys(cutting: Cutter, changes: Bitmap, at: Int, first: Key
   claim is_set(wanted, at) == (first <= key_in(packed, at, length) <= last)
   claim is_set(changes, at) or key_in(packed, at, length) == key_in(packed, at + 1, length)
 
-  unfold have_minimizers(rows, packed, length)
   minimizer_gives_key(packed, at, length)
-  minimizer_gives_key(packed, at + 1, length)
 }
 
 proof fn only_first_starts(
@@ -365,16 +353,9 @@ proof fn only_first_starts(
 
   prove starts.count_of(u16(last)) == Int(is_start(changes, unknown, wanted, last))
 
-  last_is_counted_apart(starts, first, u16(last))
   if first < last {
     only_first_starts(starts, changes, unknown, wanted, first, last - 1)
   }
-}
-
-proof fn last_is_counted_apart(starts: [u16], first: Int, last: u16) {
-  require first <= last
-  claim starts.count(start => first <= start <= last)
-    == starts.count(start => first <= start <= last - 1) + starts.count_of(last)
 }
 
 proof fn run_has_windows(
@@ -390,7 +371,6 @@ proof fn run_has_windows(
   claim run.size() == size and run.count() == 1 and run.owner() == variety
   claim every at in 0..size { run.word(at, length) == word_in(packed, start + at, length) }
 
-  unfold run_from(packed, start, size, variety, length)
   prove every at in 0..size {
     run.strand(at, length) == strand_in(packed, start + at, length)
   } by {
@@ -402,7 +382,6 @@ proof fn loaded_window(packed: Packed, byte: Int, at: Int, length: Length) {
   require 0 <= byte <= packed.size - 16, 0 <= at < 32
   claim loaded(packed, byte).strand(at, length) == strand_in(packed, 4 * byte + at, length)
 
-  unfold loaded(packed, byte)
   loaded_letters(packed, byte)
   loaded_letters(packed, byte + 8)
   runs.letters_of_window(loaded(packed, byte), at, length)
@@ -417,11 +396,7 @@ proof fn mirror_has_same_word(packed: Packed, at: Int, length: Length) {
   claim word_in(packed, 2 * block_letters - length - at, length) == word_in(packed, at, length)
 
   (window, start) = (strand_in(packed, at, length), 2 * block_letters - length - at)
-  unfold is_mirrored(packed)
   dna.opposite_pairs_letters(window, length)
-  prove every i in 0..length {
-    code_in(packed, start + i) == 3 - code_in(packed, at + length - 1 - i)
-  }
 
   dna.same_letters(strand_in(packed, start, length), dna.opposite(window, length))
   strand_fits(packed, at, length)
@@ -451,15 +426,12 @@ proof fn cut_has_piece(
   if minimizer & 1 == 0 {
     prove cut.run.words(length) == words
   } else {
-    prove start == 2 * block_letters - length + 1 - piece.start - piece.size
     prove every at in 0..piece.size { cut.run.words(length)[at] == words[piece.size - 1 - at] } by {
       mirror_has_same_word(packed, piece.start + piece.size - 1 - at, length)
     }
 
     prove cut.run.words(length) == words.reversed()
   }
-
-  prove cut.run.words(length).count_of(word) == words.count_of(word)
 }
 
 proof fn runs_cover(
@@ -483,8 +455,6 @@ proof fn runs_cover(
   claim are_cut_from(cutting.cuts(pieces.size), block, block_windows, variety, first, last, length)
 
   cuts = cutting.cuts(pieces.size)
-  prove is_mirrored(packed)
-  prove every i, piece in pieces { piece.has_key(key_of(lowest[i]), packed, length) }
   prove every i, cut in cuts { cut.is_sighting(variety, length) } by {
     cut_has_piece(pieces[i], lowest[i], packed, variety, length, 0)
   }
@@ -550,7 +520,6 @@ proof fn cover_counts_words(
       0
     }
 
-  unfold is_cover(pieces, lowest, packed, unknown, first, last, length)
   cover_counts_first_words(cutting, block, first, last, word, block_windows)
   positions_are_inside(pieces)
   count_same(
@@ -674,10 +643,6 @@ proof fn block_has_window(letters: [u8], start: Int, at: Int, length: Length) {
   require 0 <= start <= letters.size, 0 <= at < block_windows
   claim dna.word_at(block_at(letters, start), at, length)
     == dna.word_at(letters, start + at, length)
-
-  if start + at + length <= letters.size {
-    prove block_at(letters, start)[at..at + length] == letters[start + at..start + at + length]
-  }
 }
 
 proof fn no_more_windows(

@@ -63,9 +63,6 @@ proof fn one_more(before: Finding, after: Finding, slots: [Slot], slot: Slot, cr
   claim if before.describes(slots, slot.owner(), criteria) {
     after.describes(slots + [slot], slot.owner(), criteria)
   }
-
-  stays_among(slots, [slot], slot.owner())
-  prove is_among(marker_of(slot), [slot], slot.owner())
 }
 
 proof fn more_usual(
@@ -80,9 +77,6 @@ proof fn more_usual(
   claim if before.describes(slots, owner, criteria) {
     after.describes(slots + more, owner, criteria)
   }
-
-  stays_among(slots, more, owner)
-  count_range(more, slot => is_marker(slot, owner, criteria.min_count))
 }
 
 proof fn both_joined(
@@ -121,24 +115,6 @@ proof fn others_stand(
   }
 
   claim all_describe(after, slots + more, criteria)
-
-  prove every at in 1..after.size { after[at].describes(slots + more, at - 1, criteria) } by {
-    if at != owner + 1 { one_stands(before[at], slots, more, at - 1, criteria) }
-  }
-}
-
-proof fn one_stands(
-  finding: Finding,
-  slots: [Slot],
-  more: [Slot],
-  variety: Int,
-  criteria: Criteria,
-) {
-  require finding.describes(slots, variety, criteria),
-    every slot in more { slot.owner() != variety }
-  claim finding.describes(slots + more, variety, criteria)
-
-  stays_among(slots, more, variety)
 }
 
 proof fn ones_are_counted(mask: u16, slots: [Slot], is_set: fn(Slot) -> Bool) {
@@ -147,9 +123,7 @@ proof fn ones_are_counted(mask: u16, slots: [Slot], is_set: fn(Slot) -> Bool) {
   claim mask.count_ones() == slots.count(is_set)
 
   if slots.size > 0 {
-    prove every k in 0..15 { has_bit(mask >> 1, k) == has_bit(mask, k + 1) } by bits
     ones_are_counted(mask >> 1, slots[1..], is_set)
     prove mask.count_ones() == (mask >> 1).count_ones() + Int(has_bit(mask, 0)) by bits
-    prove slots == [slots[0]] + slots[1..]
   }
 }

@@ -13,16 +13,7 @@ proof fn opposite_is_no_higher(window: Strand, length: Length) {
   } by {
     seeds_mirror(window, at, length)
     ranks_mirror(seed_at(window, at, length), length)
-    last_bit_keeps_order(
-      lowest_rank(other, width, length),
-      seed_rank(seed_at(other, width - 1 - at, length), length),
-    )
   }
-}
-
-proof fn last_bit_keeps_order(low: Rank, high: Rank) {
-  require low <= high
-  claim low | 1 <= high | 1
 }
 
 proof fn seeds_mirror(window: Strand, at: Int, length: Length) {
@@ -55,7 +46,6 @@ proof fn rank_ignores_order(one: u32, other: u32) {
   claim rank(one, other) | 1 == rank(other, one) | 1
 
   product = min(one, other) *% rank_multiplier
-  prove product % 2 == 0
   offsets_differ_in_last_bit(product)
 }
 

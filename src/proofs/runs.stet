@@ -5,8 +5,6 @@ pub proof fn letters_decide_words(run: Run, length: Length) {
   claim run.letters().size() == run.size()
   claim run.letters().words(length) == run.words(length)
 
-  prove run.letters().size() == run.size()
-
   if fits(run.size(), length) {
     prove every at in 0..run.size() { run.letters().word(at, length) == run.word(at, length) } by {
       prove run.letters().strand(at, length) == run.strand(at, length) by bits

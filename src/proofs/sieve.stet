@@ -18,8 +18,6 @@ pub proof fn drops_only_shared(sifting: Sieve, shared: [Run], run: Run, are_new:
   equal = known.shared[known.by_letters[known.letters_cell(run)]]
   runs.letters_decide_words(run, length)
   runs.letters_decide_words(equal, length)
-  prove every other in known.shared { other.size() == 0 or shared.has(other) }
-  prove every other in known.shared { other.is_sound(length) }
   prove if known.finds_equal(run) { equal.covers(run, length) and shared.has(equal) }
 }
 

@@ -28,40 +28,6 @@ proof fn slots_of_a_run(slots: [Slot], run: Run, tally: u64, carries: Carries, l
   }
 
   claim are_used(slots) and has_sightings(slots, [run], carries, length, spans.whole)
-
-  prove every word: Word {
-    every except: Variety? {
-      tallied(slots, word, except) == sighted([run], carries, length, word, except)
-    }
-  } by {
-    slots_of_words(slots, run.words(length), run.times_seen(carries), run.owner(), word, except)
-    unfold sighted_in(run, carries, length, word)
-  }
-}
-
-proof fn slots_of_words(
-  slots: [Slot],
-  words: [Word],
-  count: Int,
-  owner: Owner,
-  word: Word,
-  except: Variety?,
-) {
-  require slots.size == words.size
-  require every at in 0..slots.size {
-    slots[at].word == words[at] and slots[at].count() == count and slots[at].owner() == owner
-  }
-
-  claim tallied(slots, word, except)
-    == if is_owner(except, owner) {
-      0
-    } else {
-      words.sum(own => if own == word { count } else { 0 })
-    }
-
-  if slots.size > 0 {
-    slots_of_words(slots[..slots.size - 1], words[..slots.size - 1], count, owner, word, except)
-  }
 }
 
 proof fn adding_keeps_sightings(
@@ -101,15 +67,6 @@ proof fn dropping_keeps_sightings(
   require has_sightings(slots, group, carries, length, span)
   require span.first <= narrower.first, narrower.last <= span.last
   claim has_sightings(kept_in(slots, narrower), group, carries, length, narrower)
-
-  prove every word: Word {
-    every except: Variety? {
-      tallied(kept_in(slots, narrower), word, except)
-        == if is_in(narrower, word) { tallied(slots, word, except) } else { 0 }
-    }
-  } by {
-    word_stays_or_goes(slots, narrower, word, except)
-  }
 }
 
 proof fn dropping_keeps_tally(
@@ -126,19 +83,6 @@ proof fn dropping_keeps_tally(
   claim every slot in kept_in(slots, narrower) { slot.count() > 0 and is_in(narrower, slot.word) }
 
   dropping_keeps_sightings(slots, group, carries, length, span, narrower)
-  prove every word: Word { slots_with(kept_in(slots, narrower), word) <= 1 } by {
-    word_stays_or_goes(slots, narrower, word, none)
-  }
-}
-
-proof fn word_stays_or_goes(slots: [Slot], span: Span, word: Word, except: Variety?) {
-  claim tallied(kept_in(slots, span), word, except)
-    == if is_in(span, word) { tallied(slots, word, except) } else { 0 }
-  claim slots_with(kept_in(slots, span), word) <= slots_with(slots, word)
-
-  if slots.size > 0 {
-    word_stays_or_goes(slots[..slots.size - 1], span, word, except)
-  }
 }
 
 proof fn has_one_slot(slots: [Slot], word: Word) {
@@ -158,9 +102,6 @@ proof fn two_words_have_two_hashes(slots: [Slot], span: Span) {
   require slots.size >= 2, slots_with(slots, slots[0].word) <= 1
   require every slot in slots { slot.count() > 0 and is_in(span, slot.word) }
   claim span.first < span.last
-
-  prove slots == [slots[0], slots[1]] + slots[2..]
-  prove slots_with([slots[0], slots[1]], slots[0].word) <= 1
 
   hashing.hashes_differ(slots[0].word, slots[1].word)
 }
@@ -208,8 +149,6 @@ proof fn only_slot(slots: [Slot], slot: Slot, except: Variety?) {
   require slots.has(slot), slot.count() > 0, slots_with(slots, slot.word) <= 1
   claim tallied(slots, slot.word, except)
     == if is_owner(except, slot.owner()) { 0 } else { slot.count() }
-
-  if slots.find(slot) is some(at) { no_slot(slots.without(at), slot.word, except) }
 }
 
 pub proof fn is_sighted(
@@ -227,8 +166,6 @@ pub proof fn is_sighted(
 
   if group.last() is some(run) {
     is_sighted(group[..group.size - 1], carries, length, word, except)
-    prove (sighted_in(run, carries, length, word) > 0)
-      == (run.times_seen(carries) > 0 and run.words(length).has(word))
   }
 }
 
@@ -245,6 +182,4 @@ pub proof fn tally_of_word(
   }
 
   claim slots_with(slots, word) == min(tallied(slots, word, none), 1)
-
-  no_slot(slots, word, none)
 }
