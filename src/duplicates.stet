@@ -163,7 +163,7 @@ pub inline fn Index.merge_equal<T: Plain + Mergeable>(
       cells[homes[n]] = i
     }
 
-    spec (tried, tried_places, had_won) = (losses, places, has_won)
+    spec (tried, tried_places) = (losses, places)
     prove every n in 0..unmatched {
       every m in 0..unmatched {
         if names[tried[n].loser] == names[tried[m].loser] { homes[n] == homes[m] }
