@@ -30,7 +30,8 @@
 - A file's format is told from its contents. An empty file is a sample with no strings.
 - Only regular files are read, and not pipes, since each pass reads them again.
 - If several files are bad, the error names one of them, and which can differ between runs.
-- A change to a file is noticed by its size, its modification time or its being replaced.
+- A change to a file is noticed by its size, its modification time or its being replaced. Every
+  file is checked for the last time just before the report.
 - A plain FASTA file that was cut short can't be told from a whole one.
 - A variety is named after its file, without the folder, a final `.gz` and one extension. Two such
   files with the same name are refused, and so is one file that's given twice for a variety.

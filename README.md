@@ -58,25 +58,56 @@ so `--all` takes about 30 bytes more for each.
 
 ## What's proved, and what's tested
 
+Letters are cut into runs, each run waits in the *bin* of its *key*, and each bin is counted into
+slots. These stages are proved one by one. No proof goes all the way from the files to the report.
+The claims are beside the code, and their lemmas are in src/proofs/.
+
 Proved:
-- The rule for merging owners leaves a variety as the owner exactly when it owned everything that was
-  merged. That it's applied to the right runs and slots, and that only runs which are already shared
-  are dropped, is only tested.
-- The range of strings for the next pass begins just after the range that it follows, and there's no
-  next range only when the last has been reached. Narrowing a range keeps its start. That a pass
-  counts everything in its range is only tested.
-- The report isn't begun unless the search returned without failing. That a bad file makes it fail
-  is only tested.
+- **Strands.** Two windows count as one string exactly when they're equal or on opposite strands. A
+  string has the same key on either strand, wherever it's read, and when it's worked out again from
+  a stored run.
+- **Cutting.** Of a batch's windows that have the keys asked for, the runs have each one once, apart
+  from those with an unknown letter, and have nothing else. A run's letters, size, count and owner
+  don't spill into each other.
+- **Merging.** A run is only dropped if a shared run has all of its strings. Merging a bin's runs
+  never changes which strings are one variety's alone, and keeps their runs' counts exact. For a
+  count past seven bits, that's proved for one merge, given that the excess could be found before it.
+- **Counting.** A bin gives a string a variety's slot exactly when that variety's runs have it, and
+  no other run in the bin does. That one slot has all the sightings in the bin's merged runs, however
+  often the table fills up. No two strings have the same hash, so a full table can always be divided.
+- **Totals.** Each variety's totals are exactly those of its own slots, and each marker that it can
+  list is one of those slots, with the same count.
+- **The report.** Every variety has an entry. Each listed marker has the support that was asked for,
+  and there are as many as the variety has, up to `--top`. It says "no markers" exactly when the
+  total is zero.
+- **Passes.** The range of strings for the next pass begins just after the range that it follows, and
+  there's no next range only when the last has been reached. Narrowing a range keeps its start. A bin
+  then keeps just the runs that pass a test, which asks whether a run's first string is in the range.
+- **Failures.** The report isn't begun if a round of reading has failed, or until there's been a last
+  check for changes for each file.
+
+Where the proofs stop, so that this is only tested:
+- Getting each file's letters into batches, with records kept apart, and noticing that a file is bad
+  or has changed.
+- Handing each stage's results to the next. That includes giving a batch its file's variety, sending
+  every sighting of a string to the same bin, and counting every bin.
+- That a pass counts everything in its range, and nothing else, even where that ends inside a key.
+- That the listed markers are the best ones, in order and without repeats, and the report's wording.
+- That the program ends. Most claims are about calls that return.
+
+The prover also assumes that the cutter's proof-only list of runs can be worked out.
 
 Tested:
 - The whole report equals that of a plain model, which searches the letters on both strands, for
   generated lookalikes with unknown letters, with tiny amounts of memory and large ones.
-- It equals a plain count for deep reads with errors and repeats, on real threads.
+- On real threads, it equals a plain count for deep reads with errors and repeats, for reads that
+  share a core with the least memory allowed, and for 300 and for 65,535 varieties.
 - Planted differences in a genome of 12 million letters, and nothing else, come back as markers,
   on real threads and with four amounts of memory.
 - The vector code for parsing and for cutting runs gives what plain code does.
 - Packing, parsing, exact counts, ranking, and refusing files that are malformed, cut short,
   unreadable or changed.
 
-Indexes and arithmetic that the compiler can't prove safe are checked at run time. The program can
-only read the files on its command line.
+Checked at run time: that each run the table counts has a possible size and count, and any index or
+arithmetic that the compiler can't prove safe. Looking up shared runs is proved never to fail such a
+check, however many there are. The program can only read the files on its command line.
