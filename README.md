@@ -60,7 +60,8 @@ so `--all` takes about 30 bytes more for each.
 
 Letters are cut into runs, each run waits in the *bin* of its *key*, and each bin is counted into
 slots. These stages are proved one by one. No proof goes all the way from the files to the report.
-The claims are beside the code, and their lemmas are in src/proofs/.
+What's proved of a bin holds for runs like those that cutting is proved to make. The claims are
+beside the code, and most of their lemmas are in src/proofs/.
 
 Proved:
 - **Strands.** Two windows count as one string exactly when they're equal or on opposite strands. A
@@ -77,25 +78,26 @@ Proved:
   often the table fills up. No two strings have the same hash, so a full table can always be divided.
 - **Totals.** Each variety's totals are exactly those of its own slots, and each marker that it can
   list is one of those slots, with the same count.
-- **The report.** Every variety has an entry. Each listed marker has the support that was asked for,
-  and there are as many as the variety has, up to `--top`. It says "no markers" exactly when the
-  total is zero.
+- **The report.** It has as many entries as there are varieties. Each listed marker has the support
+  that was asked for, and an entry lists as many as its total, up to `--top`. It says "no markers"
+  exactly when that total is zero.
 - **Passes.** The range of strings for the next pass begins just after the range that it follows, and
   there's no next range only when the last has been reached. Narrowing a range keeps its start. A bin
-  then keeps just the runs that pass a test, which asks whether a run's first string is in the range.
-- **Failures.** The report isn't begun if a round of reading has failed, or until there's been a last
-  check for changes for each file.
+  keeps just the runs that it's asked to, and the test for that says exactly whether a run's first
+  string is past the range's end.
+- **Failures.** The report isn't begun if a round of reading has failed, or the last check for
+  changed files has.
 
 Where the proofs stop, so that this is only tested:
 - Getting each file's letters into batches, with records kept apart, and noticing that a file is bad
   or has changed.
 - Handing each stage's results to the next. That includes giving a batch its file's variety, sending
-  every sighting of a string to the same bin, and counting every bin.
+  every sighting of a string to the same bin, counting every bin, and giving each entry its name.
 - That a pass counts everything in its range, and nothing else, even where that ends inside a key.
 - That the listed markers are the best ones, in order and without repeats, and the report's wording.
 - That the program ends. Most claims are about calls that return.
 
-The prover also assumes that the cutter's proof-only list of runs can be worked out.
+The prover also assumes that the cutter's proof-only values can be worked out.
 
 Tested:
 - The whole report equals that of a plain model, which searches the letters on both strands, for
