@@ -33,6 +33,11 @@ test "malformed input is refused, with its line" {
   expect parse("@a\nAC\n+\nI\n@b\n", size) fails Malformed { line: 5, problem: :mismatched_quality }
 }
 
+// This is what `sed 's/^>.*/& cv Yana/'` makes of a file whose lines end in CR LF.
+test "a header that goes on after a CR is refused" {
+  expect parse(">1\r cv Yana\r\nGGCT\r\n", each(1, 3, 99)) fails Malformed { line: 1, .. }
+}
+
 test "a read that's cut anywhere is refused" {
   whole = "@a\nACG\n+\nIII"
   expect parse(whole[..each(1..whole.size)], 99) fails Malformed { problem: :cut_short, .. }
