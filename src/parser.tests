@@ -1,5 +1,7 @@
 import random
 
+const blanks = ascii_set(" \t\r")
+
 fn parse(input: [u8], chunk_size: Int) -> Text {
   var parser = Parser.new(), letters = List<u8>()
   for chunk in input.chunks(chunk_size) { parser.feed(chunk, edit letters) }
@@ -67,6 +69,43 @@ test "what's written in either format reads back" (
   }
 
   expect parse(input, Int(chunk_size) + 1) == expected
+}
+
+test "no part of a header is taken for letters, whatever bytes it has" (
+  seed: u32,
+  is_fastq: Bool,
+  chunk_size: u8,
+) {
+  var rng = random.new(seed), input = List<u8>(), expected = "", has_inner_cr = false
+  line_end = ["\n", "\r\n", "\r\r\n"][rng.below(3)]
+  for _ in 0..rng.between(1, 3) {
+    header = List
+      .filled_by(rng.below(6), _ => {
+        if rng.below(4) == 0 { u8(rng.below(256)) } else { "\r\r \t>@+catG"[rng.below(11)] }
+      })
+      .filter(byte => byte != '\n')
+    has_inner_cr = has_inner_cr or concat([">", header]).trim_chars(blanks).has('\r')
+
+    // The longer sequence leaves room for the shortcuts.
+    letters = "ACGT".repeat([1, 40][rng.below(2)])
+    lines: List<List<u8>> = if is_fastq {
+      [concat(["@", header]), concat([letters]), concat(["+", header]), concat([letters])]
+    } else {
+      [concat([">", header]), concat([letters])]
+    }
+
+    for line in lines { input.extend(concat([line, line_end])) }
+    expected.add(">{letters}")
+  }
+
+  for size in [Int(chunk_size) + 1, 10_000] {
+    found = parse(input, size) catch _ {
+      expect has_inner_cr
+      continue
+    }
+
+    expect found == expected
+  }
 }
 
 fn outcome(input: [u8], chunk_size: Int) -> Text {
