@@ -26,6 +26,8 @@
 - Spaces and tabs in a sequence are ignored. Anything else that isn't a letter is refused, such as
   an alignment's `-`, since skipping it could hide a string that the sample has.
 - Lines may end in LF, CR LF or CR, but an error's line number counts only LFs.
+- If a file has any LF, a header that ends in CR alone is refused, since what follows may be more of
+  the header.
 - FASTQ's quality scores have to match the read's length, and are otherwise unused.
 - A file's format is told from its contents. An empty file is a sample with no strings.
 - Only regular files are read, and not pipes, since each pass reads them again.

@@ -15,6 +15,7 @@ pub table Problem    | message: Str {
   not_a_letter       | "a sequence has something that isn't a letter"
   no_header          | "expected a FASTQ header, which starts with @"
   mismatched_quality | "a read doesn't have one quality score for each letter"
+  split_header       | "a header has a CR inside it, though the file's lines end in LF"
   cut_short          | "the file ends in the middle of a read"
 }
 
@@ -25,6 +26,7 @@ type Format = fasta | fastq
 type Place =
   | before_record
   | header
+  | header_end  // This follows a CR, which may or may not have an LF after it.
   | line_start  // A sequence can be wrapped over several lines, and so can its quality scores.
   | sequence
   | quality_header
@@ -35,6 +37,7 @@ pub type Parser {
   place: Place = :before_record,
   line: Int = 1,
   scores_due: Int = 0,  // the record's letters, less the quality scores that have been read
+  split_header_line: Int? = none,  // where a CR alone first ended a header
 }
 
 pub fn Parser.new() -> Parser { Parser {} }
@@ -131,11 +134,16 @@ inline fn line_after(text: [u8], start: Size, is_allowed: fn(u8) -> Bool) -> Siz
   none
 }
 
-// Fails if the input can't end here.
+// Fails if the input can't end here, or if it's now clear that a header was misread.
 pub fn Parser.finish(self) {
+  // In a file that has LFs, what followed that CR may be more of the header, and not letters.
+  if @split_header_line is some(line) and @line > 1 {
+    fail Malformed { line, problem: :split_header }
+  }
+
   is_complete = match @place {
     :before_record => true
-    :header | :line_start | :sequence => @format == :fasta
+    :header | :header_end | :line_start | :sequence => @format == :fasta
     :quality_header | :quality => @scores_due == 0
   }
 
@@ -146,7 +154,8 @@ pub fn Parser.finish(self) {
 fn Parser.end_line(edit self, byte: u8) -> Int {
   @place = match @place {
     :before_record => :before_record
-    :header | :line_start | :sequence => :line_start
+    :header | :header_end => if byte == '\r' { :header_end } else { :line_start }
+    :line_start | :sequence => :line_start
     :quality_header | :quality => if @scores_due == 0 { :before_record } else { :quality }
   }
 
@@ -159,6 +168,11 @@ fn Parser.read_run(edit self, rest: [u8], edit letters: List<u8>) -> Int {
   match @place {
     :before_record => @begin_record(rest[0], edit letters)
     :header | :quality_header => rest.find_in_or_end(line_ends)
+    :header_end => {
+      @split_header_line = @split_header_line else @line
+      @place = :line_start
+      0
+    }
     :line_start if rest[0] == '>' and @format == :fasta => @begin_record(rest[0], edit letters)
     :line_start if rest[0] == '+' and @format == :fastq => {
       @place = :quality_header

@@ -14,6 +14,7 @@ test "FASTA's lines are joined, and its records are kept apart" {
   expect parse(">a cat\nAC\ngn\n\n>tag\n>b\nTT", size) == ">ACgn>>TT"
   expect parse("\n>a\r\nAC \r\n\tG T\r\n", size) == ">ACGT"
   expect parse(">a\rAC\rGT\r>b\rA", size) == ">ACGT>A"
+  expect parse(">a\r\nAC\rGT\r\n", size) == ">ACGT"
   expect parse("", size) == ""
 }
 
@@ -37,7 +38,9 @@ test "malformed input is refused, with its line" {
 
 // This is what `sed 's/^>.*/& cv Yana/'` makes of a file whose lines end in CR LF.
 test "a header that goes on after a CR is refused" {
-  expect parse(">1\r cv Yana\r\nGGCT\r\n", each(1, 3, 99)) fails Malformed { line: 1, .. }
+  size = each(1, 3, 99)
+  expect parse(">1\r cv Yana\r\nGGCT\r\n", size) fails Malformed { line: 1, problem: :split_header }
+  expect parse(">1\nGGCT\n>2\rcat", size) fails Malformed { line: 3, problem: :split_header }
 }
 
 test "a read that's cut anywhere is refused" {
