@@ -29,6 +29,7 @@ test "malformed input is refused, with its line" {
   expect parse("\nACGT\n", size) fails Malformed { line: 2, problem: :not_sequences }
   expect parse(">a\nAC-GT\n", size) fails Malformed { line: 2, problem: :not_a_letter }
   expect parse(">a\r\nAC\r\nGT>b\r\n", size) fails Malformed { line: 3, problem: :not_a_letter }
+  expect parse(">a\rAC\rGT>b\r", size) fails Malformed { line: 3, problem: :not_a_letter }
   expect parse(">a\nAC\n+\nII\n", size) fails Malformed { line: 3, problem: :not_a_letter }
   expect parse("@a\nAC\n@b\nAC\n", size) fails Malformed { line: 3, problem: :not_a_letter }
   expect parse("@a\nA\n+\nI\n>b\nA\n", size) fails Malformed { line: 5, problem: :no_header }
