@@ -126,6 +126,24 @@ test "damaged input has the same outcome however it's cut into chunks" (
   expect outcome(input, 1) == outcome(input, 99)
 }
 
+test "an error names the line that was damaged, however lines end" (seed: u32, chunk_size: u8) {
+  var rng = random.new(seed), lines = List<Text>()
+  is_fastq = rng.below(2) == 0
+  for _ in 0..rng.between(1, 4) {
+    letters = "ACGT".repeat([1, 20][rng.below(2)])
+    lines.append(if is_fastq { ["@r", letters, "+", letters] } else { [">r", letters, letters] })
+    if rng.below(3) == 0 { lines.push("") }
+  }
+
+  // Only a header may have this byte, so a line that starts with it is never right.
+  damaged = rng.below(lines.size)
+  lines[damaged].insert(0, "\u{7f}")
+  input = lines.join(each("\n", "\r\n", "\r"))
+  for size in [Int(chunk_size) + 1, 10_000] {
+    expect outcome(input, size).starts_with("{damaged + 1}: ")
+  }
+}
+
 // The shortcuts need more than 64 bytes, so a byte at a time is the plain way.
 test "the shortcuts give what the plain way does, damaged or not" (
   seed: u32,
