@@ -25,7 +25,8 @@
 - A, C, G and T count in either case, and U is read as T. Every other letter is unknown.
 - Spaces and tabs in a sequence are ignored. Anything else that isn't a letter is refused, such as
   an alignment's `-`, since skipping it could hide a string that the sample has.
-- Lines may end in LF, CR LF or CR, but an error's line number counts only LFs.
+- Lines may end in LF, CR LF or CR. An error's line number counts the LFs before it, or the CRs if
+  there are none.
 - If a file has any LF, a header that ends in CR alone is refused, since what follows may be more of
   the header.
 - FASTQ's quality scores have to match the read's length, and are otherwise unused.

@@ -35,7 +35,8 @@ type Place =
 pub type Parser {
   format: Format? = none,  // The first record decides this.
   place: Place = :before_record,
-  line: Int = 1,
+  lf_count: Int = 0,
+  cr_count: Int = 0,
   scores_due: Int = 0,  // the record's letters, less the quality scores that have been read
   split_header_line: Int? = none,  // where a CR alone first ended a header
 }
@@ -90,7 +91,7 @@ simd fn Parser.read_usual_records(edit self, text: [u8], edit letters: List<u8>)
 
     letters.push(record_break)
     letters.extend(text[start..plus - 1])
-    @line += 4
+    @lf_count += 4
     at = scores + width
   }
 
@@ -109,7 +110,7 @@ simd fn Parser.read_usual_lines(edit self, text: [u8], edit letters: List<u8>) -
     }
 
     letters.extend(text[at..at + width - 1])
-    @line += 1
+    @lf_count += 1
     at += width
   }
 
@@ -137,7 +138,7 @@ inline fn line_after(text: [u8], start: Size, is_allowed: fn(u8) -> Bool) -> Siz
 // Fails if the input can't end here, or if it's now clear that a header was misread.
 pub fn Parser.finish(self) {
   // In a file that has LFs, what followed that CR may be more of the header, and not letters.
-  if @split_header_line is some(line) and @line > 1 {
+  if @split_header_line is some(line) and @lf_count > 0 {
     fail Malformed { line, problem: :split_header }
   }
 
@@ -159,7 +160,7 @@ fn Parser.end_line(edit self, byte: u8) -> Int {
     :quality_header | :quality => if @scores_due == 0 { :before_record } else { :quality }
   }
 
-  if byte == '\n' { @line += 1 }
+  if byte == '\n' { @lf_count += 1 } else { @cr_count += 1 }
   1
 }
 
@@ -169,7 +170,7 @@ fn Parser.read_run(edit self, rest: [u8], edit letters: List<u8>) -> Int {
     :before_record => @begin_record(rest[0], edit letters)
     :header | :quality_header => rest.find_in_or_end(line_ends)
     :header_end => {
-      @split_header_line = @split_header_line else @line
+      @split_header_line = @split_header_line else (@lf_count + 1)
       @place = :line_start
       0
     }
@@ -209,4 +210,7 @@ fn Parser.begin_record(edit self, mark: u8, edit letters: List<u8>) -> Int {
   1
 }
 
-fn Parser.malformed(self, problem: Problem) -> Malformed { Malformed { line: @line, problem } }
+// Lines are counted by their LFs, unless they end in CR alone.
+fn Parser.malformed(self, problem: Problem) -> Malformed {
+  Malformed { line: 1 + if @lf_count > 0 { @lf_count } else { @cr_count }, problem }
+}
