@@ -28,6 +28,11 @@ mkfifo pipe.fa
 expect_exit 1 "$PROGRAM" yana.fa pipe.fa
 expect_text err "isn't a regular file"
 
+# The system gives this file's size as 0, as some mounted archives and drives do for theirs.
+if [ -f /proc/version ]; then
+  expect_exit 1 "$PROGRAM" yana.fa /proc/version
+fi
+
 expect_exit 1 "$PROGRAM" missing
 expect_text err 'no such file or folder'
 
