@@ -61,6 +61,11 @@ pub fn Stream.is_finished(self) -> Bool { @decoding.state == :finished }
 // Reads the next batch of letters into the buffers. Each batch begins with the end of the last, so
 // that every window is wholly inside exactly one.
 pub fn Stream.read_batch(edit self, source: Source, edit buffers: Buffers) {
+  // It only finishes once a read has come up short, which says that no more of the file is left.
+  claim if succeeds and @is_finished() and not (old self).is_finished() {
+    last io.File.read_at(_, _, room) returned size and size < room.size
+  }
+
   buffers.batch.clear()
   buffers.batch.extend(@overlap)
 
