@@ -31,7 +31,8 @@
   the header.
 - FASTQ's quality scores have to match the read's length, and are otherwise unused.
 - A file's format is told from its contents. An empty file is a sample with no strings.
-- Only regular files are read, and not pipes, since each pass reads them again.
+- Only regular files are read, and not pipes, since each pass reads them again. A file that isn't
+  the size that the system gives for it is refused, since a change to it couldn't be noticed.
 - If several files are bad, the error names one of them, and which can differ between runs.
 - A change to a file is noticed by its size, its modification time or its being replaced. Every
   file is checked for the last time just before the report.

@@ -36,7 +36,11 @@ pub fn Source.check_unchanged(self) {
 }
 
 // A thread's room for a file's bytes and for their letters, which stays in its own cache.
-pub type Buffers { input: List<u8>, pub readonly batch: List<u8> = [], batch_size: Size }
+pub type Buffers {
+  input: List<u8> where it.size > 0,
+  pub readonly batch: List<u8> = [],
+  batch_size: Size,
+}
 
 pub fn Buffers.new(batch_size: Size) -> Buffers {
   require batch_size > 0
@@ -73,19 +77,10 @@ pub fn Stream.read_batch(edit self, source: Source, edit buffers: Buffers) {
   file = io.open(source.path)
   while buffers.batch.size < @overlap.size + buffers.batch_size and not @is_finished() {
     size = if @decoding.state == :hungry {
-      min(buffers.input.size, source.stat.size - @at)
+      @read_input(source, file, edit buffers.input)
     } else {
       0
     }
-
-    if size > 0 and file.read_at(@at, edit buffers.input[..size]) < size {
-      fail file.error(:changed)
-    }
-
-    @at += size
-
-    // Passes that read different contents could miss that a string is shared.
-    if @decoding.state == :hungry and file.stat() != source.stat { fail file.error(:changed) }
 
     @decoding.advance(buffers.input[..size], edit buffers.batch) catch e {
       reason = match e {
@@ -98,4 +93,18 @@ pub fn Stream.read_batch(edit self, source: Source, edit buffers: Buffers) {
   }
 
   @overlap = buffers.batch.last_items(@length - 1)
+}
+
+// Reads the file's next bytes, and returns how many there were.
+fn Stream.read_input(edit self, source: Source, file: io.File, edit input: [u8]) -> Int {
+  size = file.read_at(@at, edit input)
+
+  // Passes that read different contents could miss that a string is shared.
+  if file.stat() != source.stat { fail file.error(:changed) }
+  if size != min(input.size, source.stat.size - @at) {
+    fail Unusable { file: source.name, reason: "it isn't the size that the system says it is" }
+  }
+
+  @at += size
+  size
 }

@@ -31,6 +31,7 @@ expect_text err "isn't a regular file"
 # The system gives this file's size as 0, as some mounted archives and drives do for theirs.
 if [ -f /proc/version ]; then
   expect_exit 1 "$PROGRAM" yana.fa /proc/version
+  expect_text err "isn't the size"
 fi
 
 expect_exit 1 "$PROGRAM" missing
