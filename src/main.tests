@@ -1,5 +1,6 @@
 // These tests run the real main on a simulated machine.
 import random
+import sim
 import server/scenarios { CommandResult, run_command, start_command, write_file }
 import ./model
 
@@ -83,6 +84,31 @@ test "one bad sample means no report" with scenarios {
       == refused(1, "cut.fq: line 4: the file ends in the middle of a read")
     expect run_command("yana.fa lost.fa") == refused(1, "lost.fa: no such file or folder")
     expect run_command("yana.fa field") == refused(1, "field: it's a folder")
+  })
+}
+
+test "a file that grows while any file is being read means no report" with scenarios {
+  // The exit code is only 0 if it grows before it's first looked at, or after its last check.
+  (files, early, late) = each(("yana.fa long.fa", "0", "00"), ("long.fa yana.fa", "0000", ""))
+  with_tool(() => {
+    // This is still being read long after yana.fa has ended.
+    write_file("long.fa", ">1\n" + "N".repeat(600_000))
+
+    var codes = ""
+    for operation in 1..1000 {
+      write_file("yana.fa", ">1\nGATTACAG")
+      (result, growth) = sim.pause_at_file_operation(
+        operation,
+        1m,
+        () => run_command(files),
+        _ => write_file("yana.fa", ">1\nGATTACAGG"),
+      )
+
+      if growth is none { break }
+      codes.add("{result.exit_code}")
+    }
+
+    expect codes == early + "1".repeat(codes.size - early.size - late.size) + late
   })
 }
 

@@ -28,8 +28,12 @@ pub fn find_markers(
   // If any reading fails, so does the search.
   claim if succeeds { Reader.read never failed }
 
-  // It only succeeds once each file has passed a last check.
+  // It only succeeds once each file has passed a last check, after which nothing is read.
   claim if succeeds { Source.check_unchanged.calls.size == varieties.samples.size }
+  claim before Source.check_unchanged(source) {
+    source == varieties.samples[Source.check_unchanged.calls.size].source
+  }
+  claim before Reader.read(_, _, _, _) { Source.check_unchanged never called }
   claim if succeeds { Source.check_unchanged never failed }
 
   sources = varieties.samples.map(sample => sample.source)
