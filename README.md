@@ -97,8 +97,6 @@ Where the proofs stop, so that this is only tested:
 - That the listed markers are the best ones, in order and without repeats, and the report's wording.
 - That the program ends. Most claims are about calls that return.
 
-The prover also assumes that the cutter's proof-only values can be worked out.
-
 Tested:
 - The whole report equals that of a plain model, which searches the letters on both strands, for
   generated lookalikes with unknown letters, with tiny amounts of memory and large ones.

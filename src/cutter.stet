@@ -87,13 +87,16 @@ pub inline fn Cutter.cut(
   while start + @length <= letters.size {
     block = letters[start..].first_items(block_letters)
     count = @cut_block(block, variety, first, last)
+    spec earlier = visited
     for i in 0..count {
+      invariant visited == earlier + @cuts(i)
+
       cut = @cut_at(i)
       visit(cut.run, cut.key)
+      spec visited = visited + [cut]
     }
 
-    proof one_more_block(visited, @cuts(count), letters, start, variety, first, last, @length)
-    spec visited = visited + @cuts(count)
+    proof one_more_block(earlier, @cuts(count), letters, start, variety, first, last, @length)
     start += block_windows
   }
 

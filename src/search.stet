@@ -33,6 +33,7 @@ pub fn find_markers(
   claim before Source.check_unchanged(source) {
     source == varieties.samples[Source.check_unchanged.calls.size].source
   }
+
   claim before Reader.read(_, _, _, _) { Source.check_unchanged never called }
   claim if succeeds { Source.check_unchanged never failed }
 
