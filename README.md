@@ -80,7 +80,7 @@ Proved:
   list is one of those slots, with the same count.
 - **The report.** It has as many entries as there are varieties. Each listed marker has the support
   that was asked for, and an entry lists as many as its total, up to `--top`. It says "no markers"
-  exactly when that total is zero.
+  exactly when that total is zero. The markers that are picked for an entry are in order.
 - **Passes.** The range of strings for the next pass begins just after the range that it follows, and
   there's no next range only when the last has been reached. Narrowing a range keeps its start. A bin
   keeps just the runs that it's asked to, and the test for that says exactly whether a run's first
@@ -94,7 +94,7 @@ Where the proofs stop, so that this is only tested:
 - Handing each stage's results to the next. That includes giving a batch its file's variety, sending
   every sighting of a string to the same bin, counting every bin, and giving each entry its name.
 - That a pass counts everything in its range, and nothing else, even where that ends inside a key.
-- That the listed markers are the best ones, in order and without repeats, and the report's wording.
+- That the listed markers are the best ones, without repeats, and the report's wording.
 - That the program ends. Most claims are about calls that return.
 
 Tested:

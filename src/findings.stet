@@ -235,10 +235,18 @@ fn Finding.join(edit self, other: Finding, criteria: Criteria) {
 pub fn Finding.best(self, top: Positive) -> List<Marker> {
   claim result.size == min(@shortlist.size, top)
   claim every marker in result { @shortlist.has(marker) }
+  claim are_in_order(result)
 
   var markers = copy @shortlist
   keep_best(edit markers, top)
   markers
+}
+
+// The most often seen come first, and those with the same count are in alphabetical order.
+spec fn are_in_order(markers: [Marker]) -> Bool {
+  every at in 1..markers.size {
+    (-markers[at - 1].count, markers[at - 1].word) <= (-markers[at].count, markers[at].word)
+  }
 }
 
 // Ties go by the alphabet, so that the order in which markers were found can't show.
@@ -269,6 +277,7 @@ fn Finding.add_to_shortlist(edit self, marker: Marker, top: Positive) {
 fn keep_best(edit markers: List<Marker>, top: Positive) {
   claim markers.size == min(old markers.size, top)
   claim every marker in markers { (old markers).has(marker) }
+  claim are_in_order(markers)
 
   parallel.sort_with(edit markers, (a, b) => ranks_before(a, b))
   markers.truncate(top)
