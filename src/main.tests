@@ -1,4 +1,5 @@
 // These tests run the real main on a simulated machine.
+import codec
 import random
 import sim
 import server/scenarios { CommandResult, run_command, start_command, write_file }
@@ -77,6 +78,21 @@ test "a file that's given for two varieties leaves neither a marker" with scenar
   })
 }
 
+// Two blocks in bgzip's format, and the empty one that it ends with.
+const bgzip_blocks: List<Text> = [
+  "1f8b08040000000000ff0600424302002200b333e472770c0901001647ec2507000000",
+  "1f8b08040000000000ff060042430200200073747674e702001ca6a50405000000",
+  "1f8b08040000000000ff0600424302001b0003000000000000000000",
+]
+
+test "a gzipped file that another program wrote is read" with scenarios {
+  with_tool(() => {
+    write_file("muru.fa.gz", codec.from_hex(bgzip_blocks.join("")) else panic("it's hex"))
+    expect run_command("-k 7 -c 1 muru.fa.gz")
+      == printed(["# muru: 2 markers", "muru\tATTACAG\t1", "muru\tGATTACA\t1"])
+  })
+}
+
 test "one bad sample means no report" with scenarios {
   with_tool(() => {
     write_file("cut.fq", "@1\nACGT\n+\nII")
@@ -125,11 +141,13 @@ test "a wrong command line is refused" with scenarios {
 
     write_file("field/yana.fq", "")
     write_file("#2.fa", "")
-    expect run_command("yana.fa field/yana.fq")
+    expect run_command("yana.fa " + each("", "wira.fasta ") + "field/yana.fq")
       == refused(2, "two files would both be the variety yana; name them with --sample")
     expect run_command("#2.fa") == refused(2, "\"#2\" can't be a variety's name")
   })
 }
+
+expect parse_memory("2G") == 2 * 1024 * 1024 * 1024
 
 test "a reader that goes away ends the tool with 141" with scenarios {
   with_tool(() => {

@@ -78,7 +78,8 @@ test "a byte-order mark anywhere else is refused, even where a read begins" {
 }
 
 test "a malformed file is named, with the line" {
-  expect batches(source_of("@a\nAC\n+\nI"), 2, 100) fails Unusable {
+  text = copy "@a\nAC\n+\nI".bytes
+  expect batches(source_of(each(text, gzipped(text))), 2, 100) fails Unusable {
     file: "a.fa",
     reason: "line 4: the file ends in the middle of a read",
   }

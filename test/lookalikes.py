@@ -91,6 +91,13 @@ def try_common_core():
         compare([reads], 16, 1, ["64"])
 
 
+def try_large_numbers():
+    """More than 65,535 strings have one key, and one string is seen more often than that."""
+    core = any_letters(22)
+    reads = [any_letters(10) + core + any_letters(10) for _ in range(40_000)]
+    compare([reads[100:] + ["A" * 70_000], reads[:200]], 32, 1, ["2G", "1M"])
+
+
 def try_many_varieties():
     """Owners need more than a byte, and some differ only in their high byte."""
     samples = [[any_letters(5000)] for _ in range(300)]
@@ -108,5 +115,6 @@ def try_most_varieties():
 
 try_deep_reads()
 try_common_core()
+try_large_numbers()
 try_many_varieties()
 try_most_varieties()

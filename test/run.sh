@@ -24,6 +24,11 @@ printf '# yana: 1 marker\nyana\tCTGTA\t1\n# puka: no markers (it has no string o
 expect_exit 0 "$PROGRAM" -k 5 -c 1 yana.fa puka.fa
 diff expected out
 
+if [ -c /dev/full ]; then
+  expect_exit 101 sh -c '"$PROGRAM" yana.fa > /dev/full'
+  expect_text err 'the report is incomplete'
+fi
+
 mkfifo pipe.fa
 expect_exit 1 "$PROGRAM" yana.fa pipe.fa
 expect_text err "isn't a regular file"
