@@ -10,6 +10,14 @@
 - **Must "one dense hash table" hold every string at once?** It's taken not to, since the spec allows
   passes. Strings wait in packed runs, and the table counts a small part of them at a time, on each
   core. Every sighting of a string meets in one slot, unless it's already known to be shared.
+- **Should a sample with no strings be refused?** It's accepted, be it an empty file or reads shorter
+  than a window. But a failed download then rules no marker out, and is reported in the same words
+  as a variety whose strings are all shared.
+- **Should bgzip's last, empty block be required?** It isn't, so such a file that's cut between two
+  blocks passes for whole. Requiring it would catch that, but refuse files from writers that omit it.
+- **Should a rewrite that keeps a file's size and time be noticed?** It isn't, so the report can then
+  mix both versions. The file's status time would show it, but `chmod` or a new hard link would then
+  stop a run too.
 
 ## Rules that must always hold
 1. A marker that I'm given is in my variety, and in no other sample, on either strand. One sighting
@@ -20,6 +28,7 @@
 4. A marker's count is exact, and is at least the support that I asked for.
 5. Every variety is in the report, and it's said to have no markers only if it has none.
 6. If a file can't be read, is malformed or changes during the run, I get an error and no markers.
+   The last two open questions are the known exceptions.
 
 ## Other rules
 - A, C, G and T count in either case, and U is read as T. Every other letter is unknown.
@@ -36,7 +45,8 @@
 - If several files are bad, the error names one of them, and which can differ between runs.
 - A change to a file is noticed by its size, its modification time or its being replaced. Every
   file is checked for the last time just before the report.
-- A plain FASTA file that was cut short can't be told from a whole one.
+- A file that was cut short is taken for whole, unless the cut is inside a FASTQ read or inside one
+  part of a gzipped file.
 - A variety is named after its file, without the folder, a final `.gz` and one extension. Two such
   files with the same name are refused, and so is one file that's given twice for a variety.
 - A name can't be blank, start with `#` or have a control character.

@@ -30,7 +30,7 @@ come first. Each is spelled as whichever of its two strands is first in the alph
 | `-m`, `--memory SIZE` | 2G | The most that the stored strings may take. With less, the files are read in more passes |
 
 It exits with 1 if a file can't be used, with 2 for a wrong command line, and with 101 if the report
-couldn't be written.
+couldn't be written, or 141 if that's because a pipe was closed.
 
 A marker is only as good as the samples: if another variety was read thinly, it may have the string
 in a part that wasn't read.
@@ -54,7 +54,7 @@ These times are for made-up data, on four cores with AVX-512. `bench/time.sh` me
 | Four files that each cover a potato's 840 million letters | `--min-count 1 --all` | 6.2 s | 2.4 GB |
 
 Buffers and each thread's working space come on top of `--memory`. So do the markers to be listed,
-so `--all` takes about 30 bytes more for each.
+so `--all` takes up to about 50 bytes more for each, if one variety has most of them.
 
 ## What's proved, and what's tested
 
@@ -86,13 +86,16 @@ Proved:
   keeps just the runs that it's asked to, and the test for that says exactly whether a run's first
   string is past the range's end.
 - **Failures.** The report isn't begun if a round of reading has failed, or the last check for
-  changed files has.
+  changed files has. That check is made of each file, after all the reading. Reading a file only
+  finishes once a read has found its end.
 
 Where the proofs stop, so that this is only tested:
 - Getting each file's letters into batches, with records kept apart, and noticing that a file is bad
   or has changed.
 - Handing each stage's results to the next. That includes giving a batch its file's variety, sending
-  every sighting of a string to the same bin, counting every bin, and giving each entry its name.
+  every sighting of a string to the same bin, counting every bin, passing on every slot that was
+  counted, and giving each entry its name.
+- That a count past seven bits stays exact through a whole pass.
 - That a pass counts everything in its range, and nothing else, even where that ends inside a key.
 - That the listed markers are the best ones, without repeats, and the report's wording.
 - That the program ends. Most claims are about calls that return.
@@ -101,12 +104,13 @@ Tested:
 - The whole report equals that of a plain model, which searches the letters on both strands, for
   generated lookalikes with unknown letters, with tiny amounts of memory and large ones.
 - On real threads, it equals a plain count for deep reads with errors and repeats, for reads that
-  share a core with the least memory allowed, and for 300 and for 65,535 varieties.
+  share a core with the least memory allowed, for counts past 16 bits, and for 300 and for 65,535
+  varieties.
 - Planted differences in a genome of 12 million letters, and nothing else, come back as markers,
   on real threads and with four amounts of memory.
 - The vector code for parsing and for cutting runs gives what plain code does.
-- Packing, parsing, exact counts, ranking, and refusing files that are malformed, cut short,
-  unreadable or changed.
+- Packing, parsing, exact counts, ranking, and refusing files that are malformed, unreadable or
+  changed, or that end in the middle of a FASTQ read or of gzip data.
 
 Checked at run time: that each run the table counts has a possible size and count, and any index or
 arithmetic that the compiler can't prove safe. Looking up shared runs is proved never to fail such a
