@@ -257,7 +257,6 @@ simd fn find_minimizers(length: Length, edit rows: [Row]) {
     var lowest: Row = [Rank.max_value(); lanes]
     spec before = rows
     for i in reverse at..at + width {
-      invariant every k in 0..lanes { lowest[k] == least(old rows, k, i, at + width) }
       invariant every j in 0..row_count { i <= j < at + width or rows[j] == before[j] }
       invariant every j in i..at + width {
         every k in 0..lanes { rows[j][k] == least(old rows, k, j, at + width) }

@@ -180,7 +180,6 @@ inline fn Finding.count_while_usual(
     supported = own & masks.bitmask_x16(k => counts[k] >= min_count)
 
     spec row = slots[at..at + lanes]
-    prove every k in 0..lanes { has_bit(shared, k) == (row[k].owner() == shared_mark) }
 
     proof ones_are_counted(own, row, slot => slot.owner() == owner)
     proof ones_are_counted(supported, row, slot => is_marker(slot, owner, min_count))

@@ -170,10 +170,6 @@ inline fn Sieve.drop_parts(edit self, size: Int, spare: u64) -> Int {
     (starters, enders) = (Lanes.of(@starters, group), Lanes.of(@enders, group))
     var is_kept = [u64(0); lanes]
     for k in 0..lanes {
-      invariant every j in 0..min(k, size - lanes * group) {
-        is_kept[j] == Int(not @known.finds_whole(@block[lanes * group + j], spare))
-      }
-
       is_kept[k] = if own.run(k).is_part_of(starters.run(k), enders.run(k), spare, length) {
         0
       } else {

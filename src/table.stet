@@ -170,7 +170,6 @@ pub proof fn no_lost_word(
 
   is_sighted(group, carries, length, word, none)
   is_sighted(group, carries, length, word, variety)
-  tally_of_word(slots, group, carries, length, word)
 }
 
 // Counts the runs' windows, and visits the slots. A word that only one variety has is in exactly
