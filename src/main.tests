@@ -1,5 +1,6 @@
 // These tests run the real main on a simulated machine.
 import codec
+import gzip
 import random
 import sim
 import server/scenarios { CommandResult, run_command, start_command, write_file }
@@ -100,6 +101,76 @@ test "one bad sample means no report" with scenarios {
       == refused(1, "cut.fq: line 4: the file ends in the middle of a read")
     expect run_command("yana.fa lost.fa") == refused(1, "lost.fa: no such file or folder")
     expect run_command("yana.fa field") == refused(1, "field: it's a folder")
+  })
+}
+
+fn lacks_window(file: Str, length: Length) -> CommandResult {
+  refused(1, "{file}: it has no string of {length} known letters, so it can rule nothing out")
+}
+
+fn gzipped(text: [u8]) -> List<u8> {
+  var packed = List<u8>()
+  gzip.Compressor.new(:gzip).compress_to(chunk => packed.extend(chunk), pack => pack(text))
+  packed
+}
+
+test "a file with no window of known letters is refused" with scenarios {
+  text = each("", ">GATTACAG\n>2\nNNNNNNNN\n", ">1\nGATT\n>2\nACAG\n>3\nGATTNACAG\n")
+  with_tool(() => {
+    write_file("puka.fa", text)
+    write_file("puka.fa.gz", gzipped(text))
+    expect run_command("-k 5 -c 1 yana.fa puka.fa") == lacks_window("puka.fa", 5)
+    expect run_command("-k 5 -c 1 puka.fa yana.fa") == lacks_window("puka.fa", 5)
+    expect run_command("-k 5 -c 1 yana.fa puka.fa.gz") == lacks_window("puka.fa.gz", 5)
+    expect run_command("puka.fa") == lacks_window("puka.fa", 31)
+  })
+}
+
+test "a file with no window is refused even if it's pooled with a good one" with scenarios {
+  with_tool(() => {
+    write_file("puka_1.fq", "@1\nCTCTAATC\n+\nFFFFFFFF\n")
+    write_file("puka_2.fq", "@1\nGATT\n+\nACGT\n")
+    expect run_command("-k 5 -c 1 yana.fa -s puka puka_1.fq -s puka puka_2.fq")
+      == lacks_window("puka_2.fq", 5)
+  })
+}
+
+test "one window is enough, even if it's shared or seen too seldom" with scenarios {
+  with_tool(() => {
+    write_file("yana.fa", ">1\nGATTACAG\n")
+    write_file("puka.fa", ">1\nGATT\n>2\nACAG\n>3\nGATTNACAG\n")
+    expect run_command("-k 4 -c 1 yana.fa puka.fa") == printed([
+      "# yana: 3 markers",
+      "yana\tATTA\t1",
+      "yana\tGTAA\t1",
+      "yana\tTACA\t1",
+      "# puka: no markers (it has no string of its own)",
+    ])
+
+    write_file("puka.fa", ">1\nNN\n>2\nNua\r\na uc\n")
+    shared = run_command("-k 5 -c 1 -m 64 yana.fa puka.fa")
+    expect CommandResult { ..shared, stderr: "" } == printed([
+      "# yana: 3 markers",
+      "yana\tATTAC\t1",
+      "yana\tCTGTA\t1",
+      "yana\tTGTAA\t1",
+      "# puka: no markers (it has no string of its own)",
+    ])
+
+    write_file("puka.fa", ">1\nGGGGG")
+    rare = run_command("-k 5 -m 64 yana.fa puka.fa")
+    expect CommandResult { ..rare, stderr: "" } == printed([
+      "# yana: no markers (it has 4 strings of its own, seen fewer than 3 times)",
+      "# puka: no markers (it has 1 string of its own, seen fewer than 3 times)",
+    ])
+  })
+}
+
+test "a malformed file is refused as that, even if it has no window" with scenarios {
+  with_tool(() => {
+    write_file("puka.fa", ">1\nAC-G\n")
+    expect run_command("-k 5 -c 1 yana.fa puka.fa")
+      == refused(1, "puka.fa: line 2: a sequence has something that isn't a letter")
   })
 }
 
