@@ -280,7 +280,12 @@ test "the report is the model's, with any amount of memory" (
   min_count: MinCount,
   top: Positive,
 ) with scenarios {
-  varieties = lookalikes(seed)
+  // A file with no window would be refused, and then there would be no report to compare.
+  var varieties = lookalikes(seed)
+  for edit variety in varieties {
+    if model.lacks_window(variety.sequences, length) { variety.sequences.push("A".repeat(length)) }
+  }
+
   expected = model.report(varieties, length, min_count, top)
   files = varieties.map(variety => "{variety.name}.seq").join(" ")
   with_tool(() => {
@@ -291,6 +296,43 @@ test "the report is the model's, with any amount of memory" (
     for memory in ["{64 * (1 + seed % 8)}", "1G"] {
       result = run_command("-k {length} -c {min_count} -n {top} -m {memory} {files}")
       expect (result.exit_code, result.stdout) == (0, expected)
+    }
+  })
+}
+
+// Returns records whose stretches of known letters are about as long as a window, or shorter.
+fn scraps(edit rng: random.Rng, length: Length) -> List<Text> {
+  List.filled_by(rng.below(4), _ => {
+    var letters = ""
+    for stretch in 0..rng.below(4) {
+      if stretch > 0 { letters.push("NnRx"[rng.below(4)]) }
+      size = [rng.below(length), length - 1, length][rng.below(3)]
+      for _ in 0..size { letters.push("ACGTUacgtu"[rng.below(10)]) }
+    }
+
+    letters
+  })
+}
+
+test "there's a report just if every file has a window, with any amount of memory" (
+  seed: u32,
+  length: Length,
+  min_count: MinCount,
+) with scenarios {
+  var rng = random.new(seed), arguments = "-k {length} -c {min_count}"
+  var refusals = List<CommandResult>()
+  with_tool(() => {
+    for number in 0..rng.between(1, 3) {
+      (file, sequences) = ("{number}.seq", scraps(edit rng, length))
+      text = copy file_text(sequences, rng.below(2) == 0).bytes
+      write_file(file, if rng.below(2) == 0 { gzipped(text) } else { text })
+      arguments.add(if rng.below(2) == 0 { " {file}" } else { " -s pooled {file}" })
+      if model.lacks_window(sequences, length) { refusals.push(lacks_window(file, length)) }
+    }
+
+    for memory in ["64", "1G"] {
+      result = run_command("-m {memory} {arguments}")
+      if refusals.is_empty() { expect result.exit_code == 0 } else { expect refusals.has(result) }
     }
   })
 }

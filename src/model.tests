@@ -29,6 +29,11 @@ pub fn windows(sequence: Str, length: Int) -> List<Text> {
   found
 }
 
+// Says whether a file with these sequences has to be refused.
+pub fn lacks_window(sequences: [Text], length: Int) -> Bool {
+  sequences.all(sequence => windows(sequence, length).is_empty())
+}
+
 // Returns each window that only one owner's letters have, with that owner and its count, in order.
 pub fn unshared(samples: [(Text, u16)], length: Int) -> List<(Text, u16, Int)> {
   var sightings = Map<Text, List<u16>>(), found = List<(Text, u16, Int)>()
