@@ -10,9 +10,6 @@
 - **Must "one dense hash table" hold every string at once?** It's taken not to, since the spec allows
   passes. Strings wait in packed runs, and the table counts a small part of them at a time, on each
   core. Every sighting of a string meets in one slot, unless it's already known to be shared.
-- **Should a sample with no strings be refused?** It's accepted, be it an empty file or reads shorter
-  than a window. But a failed download then rules no marker out, and is reported in the same words
-  as a variety whose strings are all shared.
 - **Should bgzip's last, empty block be required?** It isn't, so such a file that's cut between two
   blocks passes for whole. Requiring it would catch that, but refuse files from writers that omit it.
 - **Should a rewrite that keeps a file's size and time be noticed?** It isn't, so the report can then
@@ -29,6 +26,8 @@
 5. Every variety is in the report, and it's said to have no markers only if it has none.
 6. If a file can't be read, is malformed or changes during the run, I get an error and no markers.
    The last two open questions are the known exceptions.
+7. If I get a report, every file that I gave had at least one window of known letters.
+8. Whether a file is refused never depends on the memory that I allow.
 
 ## Other rules
 - A, C, G and T count in either case, and U is read as T. Every other letter is unknown.
@@ -39,7 +38,9 @@
 - If a file has any LF, a header that ends in CR alone is refused, since what follows may be more of
   the header.
 - FASTQ's quality scores have to match the read's length, and are otherwise unused.
-- A file's format is told from its contents. An empty file is a sample with no strings.
+- A file's format is told from its contents.
+- One window is enough for a file, even if it's shared or seen too seldom. Each file that `--sample`
+  pools needs its own. A malformed file is refused as malformed, whether or not it has one.
 - Only regular files are read, and not pipes, since each pass reads them again. A file that isn't
   the size that the system gives for it is refused, since a change to it couldn't be noticed.
 - If several files are bad, the error names one of them, and which can differ between runs.

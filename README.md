@@ -33,7 +33,8 @@ It exits with 1 if a file can't be used, with 2 for a wrong command line, and wi
 couldn't be written, or 141 if that's because a pipe was closed.
 
 A marker is only as good as the samples: if another variety was read thinly, it may have the string
-in a part that wasn't read.
+in a part that wasn't read. A file that hasn't one window of `--length` known letters, such as an
+empty one, is refused, since it could rule nothing out.
 
 ## Speed and memory
 
@@ -87,7 +88,7 @@ Proved:
   string is past the range's end.
 - **Failures.** The report isn't begun if a round of reading has failed, or the last check for
   changed files has. That check is made of each file, after all the reading. Reading a file only
-  finishes once a read has found its end.
+  finishes once a read has found its end, and one of its batches has had a window of known letters.
 
 Where the proofs stop, so that this is only tested:
 - Getting each file's letters into batches, with records kept apart, and noticing that a file is bad
@@ -108,6 +109,7 @@ Tested:
   varieties.
 - Planted differences in a genome of 12 million letters, and nothing else, come back as markers,
   on real threads and with four amounts of memory.
+- There's a report just if every file has a window, with the least memory and with plenty.
 - The vector code for parsing and for cutting runs gives what plain code does.
 - Packing, parsing, exact counts, ranking, and refusing files that are malformed, unreadable or
   changed, or that end in the middle of a FASTQ read or of gzip data.

@@ -16,6 +16,23 @@ pub inline fn is_known(letter: u8) -> Bool {
   (upper == 'A') | ((upper & 0xfb) == 'C') | ((upper & 0xfe) == 'T')
 }
 
+// Says whether any window has only known letters.
+pub fn has_window(letters: [u8], length: Length) -> Bool {
+  claim result == any start in 0..letters.size { word_at(letters, start, length) is not none }
+
+  // Looking from a window's end skips through a long gap a window at a time.
+  var start = 0
+  while start + length <= letters.size {
+    invariant start >= 0 and every earlier in 0..start { word_at(letters, earlier, length) is none }
+
+    window = letters[start..start + length]
+    unknown = window.find_last_where(letter => not is_known(letter)) else return true
+    start += unknown + 1
+  }
+
+  false
+}
+
 // Returns the bits that a word of this length uses.
 pub inline fn mask(length: Length) -> u64 { u64.max_value() >> (64 - 2 * length) }
 

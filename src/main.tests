@@ -179,7 +179,7 @@ test "a file that grows while any file is being read means no report" with scena
   (files, early, late) = each(("yana.fa long.fa", "0", "00"), ("long.fa yana.fa", "0000", ""))
   with_tool(() => {
     // This is still being read long after yana.fa has ended.
-    write_file("long.fa", ">1\n" + "N".repeat(600_000))
+    write_file("long.fa", ">1\nGGGGG" + "N".repeat(600_000))
 
     var codes = ""
     for operation in 1..1000 {
@@ -187,7 +187,7 @@ test "a file that grows while any file is being read means no report" with scena
       (result, growth) = sim.pause_at_file_operation(
         operation,
         1m,
-        () => run_command(files),
+        () => run_command("-k 5 {files}"),
         _ => write_file("yana.fa", ">1\nGATTACAGG"),
       )
 
@@ -222,7 +222,7 @@ expect parse_memory("2G") == 2 * 1024 * 1024 * 1024
 
 test "a reader that goes away ends the tool with 141" with scenarios {
   with_tool(() => {
-    process = start_command("yana.fa")
+    process = start_command("-k 5 yana.fa")
     process.close_output()
     expect process.wait_for_exit(1m) == 141
   })

@@ -37,7 +37,7 @@ fn windows(sources: [Source], thread_count: Size, quota: Int) -> (List<(Int, Tex
 test "files that several threads read side by side are kept apart, and each is read once" {
   var texts = List<Text>(), expected = List<(Int, Text)>()
   for number in 0..each(1, 2 * min_streams + 1) {
-    letters = ">" + "{Char(u8('A' + number))}bcdefg".repeat((number + 1) * 37 % 10)
+    letters = ">ACG" + "{Char(u8('A' + number))}bcdefg".repeat((number + 1) * 37 % 10)
     texts.push(">\n{letters[1..]}")
     for at in 0..letters.size - 2 { expected.push((number, letters[at..at + 3])) }
   }
@@ -52,7 +52,7 @@ test "files that several threads read side by side are kept apart, and each is r
 }
 
 test "a round ends once its quota has been spent" {
-  sources = sources_of([">", ">\n" + "A".repeat(98)])
+  sources = sources_of([">\nAAA", ">\n" + "A".repeat(98)])
   expect windows(sources, 1, 2).1 == 6
 }
 

@@ -54,9 +54,12 @@ pub type Stream {
   pub readonly at: Size = 0,
   decoding: Decoder,
   overlap: List<u8> = [],
+  has_window: Bool = false,
 }
 
 pub fn Stream.new(source: Source, length: Length) -> Stream {
+  claim not result.has_window and not result.is_finished()
+
   Stream { length, decoding: Decoder.new(source.is_gzipped) }
 }
 
@@ -69,6 +72,13 @@ pub fn Stream.read_batch(edit self, source: Source, edit buffers: Buffers) {
   claim if succeeds and @is_finished() and not (old self).is_finished() {
     last io.File.read_at(_, _, room) returned size and size < room.size
   }
+
+  // It only finishes if one of its batches has had a window of known letters.
+  claim if succeeds {
+    @has_window == (old @has_window or dna.has_window(buffers.batch, @length))
+  }
+
+  claim if succeeds and @is_finished() { @has_window }
 
   buffers.batch.clear()
   buffers.batch.extend(@overlap)
@@ -93,6 +103,16 @@ pub fn Stream.read_batch(edit self, source: Source, edit buffers: Buffers) {
   }
 
   @overlap = buffers.batch.last_items(@length - 1)
+  @has_window = @has_window or dna.has_window(buffers.batch, @length)
+  if @is_finished() { @check_usable(source) }
+}
+
+// Fails if a well-formed file lacks letters, since other varieties could get markers that it has.
+fn Stream.check_usable(self, source: Source) {
+  if not @has_window {
+    reason = "it has no string of {@length} known letters, so it can rule nothing out"
+    fail Unusable { file: source.name, reason }
+  }
 }
 
 // Reads the file's next bytes, and returns how many there were.

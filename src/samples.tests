@@ -48,8 +48,17 @@ test "every window is in exactly one batch" {
   expect joined(found, length) == ">{letters}"
 }
 
+test "a file's only window is found wherever its batches end, and a letter less is refused" {
+  (length, batch_size) = (each(1, 5, 32), each(1, 7, 100))
+  before = ">a\n" + "N".repeat(each(0..8))
+  after = each("", "N".repeat(40))
+  window = "ACGT".repeat(8).first_bytes(length).text()
+  expect batches(source_of(before + window + after), length, batch_size) succeeds
+  expect batches(source_of(before + window[1..] + after), length, batch_size) fails Unusable { .. }
+}
+
 test "a little gzipped input can fill many batches" {
-  letters = "N".repeat(300_000)
+  letters = "A".repeat(300_000)
   found = batches(source_of(gzipped(">a\n{letters}")), 31, 1000)
   expect found.all(batch => batch.size < 70_000)
   expect joined(found, 31) == ">{letters}"

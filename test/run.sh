@@ -25,7 +25,7 @@ expect_exit 0 "$PROGRAM" -k 5 -c 1 yana.fa puka.fa
 diff expected out
 
 if [ -c /dev/full ]; then
-  expect_exit 101 sh -c '"$PROGRAM" yana.fa > /dev/full'
+  expect_exit 101 sh -c '"$PROGRAM" -k 5 yana.fa > /dev/full'
   expect_text err 'the report is incomplete'
 fi
 
@@ -35,7 +35,7 @@ expect_text err "isn't a regular file"
 
 # The system gives this file's size as 0, as some mounted archives and drives do for theirs.
 if [ -f /proc/version ]; then
-  expect_exit 1 "$PROGRAM" yana.fa /proc/version
+  expect_exit 1 "$PROGRAM" -k 5 yana.fa /proc/version
   expect_text err "isn't the size"
 fi
 
