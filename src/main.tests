@@ -1,10 +1,10 @@
 // These tests run the real main on a simulated machine.
 import codec
-import gzip
 import random
 import sim
 import server/scenarios { CommandResult, run_command, start_command, write_file }
 import ./model
+import ./packing { bgzip_block, final_block, gzipped }
 
 // Yana and puka differ by one letter, and puka was read from the other strand. Wira has nothing
 // that yana lacks.
@@ -94,6 +94,42 @@ test "a gzipped file that another program wrote is read" with scenarios {
   })
 }
 
+test "FASTA in bgzip's format is refused if it's cut between two blocks" with scenarios {
+  var rng = random.new(1), record = ">1\n"
+  for _ in 0..200_000 { record.push("ACGT"[rng.below(4)]) }
+  record.add("\n")
+  blocks = record.bytes.chunks(65_280).map(text => bgzip_block(text))
+  whole = blocks.flatten() + final_block()
+  expect blocks.size == 4
+
+  with_tool(() => {
+    write_file("muru.fa", record)
+    for contents in [whole, whole + whole] {
+      write_file("whole.fa.gz", contents)
+      expect run_command("-c 1 whole.fa.gz muru.fa") == printed([
+        "# whole: no markers (it has no string of its own)",
+        "# muru: no markers (it has no string of its own)",
+      ])
+    }
+
+    cuts = List.filled_by(4, last => blocks[..last + 1].flatten())
+    for contents in cuts + [whole + cuts[1]] {
+      write_file("cut.fa.gz", contents)
+      expect run_command("-c 1 cut.fa.gz muru.fa") == refused(
+        1,
+        "cut.fa.gz: bgzip's final block is missing, so the file may have been cut short",
+      )
+    }
+  })
+}
+
+test "FASTQ in bgzip's format needs no final block" with scenarios {
+  with_tool(() => {
+    write_file("muru.fq.gz", bgzip_block("@1\nGATTACA\n+\nFF") + bgzip_block("FFFFF\n"))
+    expect run_command("-k 7 -c 1 muru.fq.gz") == printed(["# muru: 1 marker", "muru\tGATTACA\t1"])
+  })
+}
+
 test "one bad sample means no report" with scenarios {
   with_tool(() => {
     write_file("cut.fq", "@1\nACGT\n+\nII")
@@ -106,12 +142,6 @@ test "one bad sample means no report" with scenarios {
 
 fn lacks_window(file: Str, length: Length) -> CommandResult {
   refused(1, "{file}: it has no string of {length} known letters, so it can rule nothing out")
-}
-
-fn gzipped(text: [u8]) -> List<u8> {
-  var packed = List<u8>()
-  gzip.Compressor.new(:gzip).compress_to(chunk => packed.extend(chunk), pack => pack(text))
-  packed
 }
 
 test "a file with no window of known letters is refused" with scenarios {

@@ -1,6 +1,7 @@
 import random
 import system { FakeDisk }
 import tasks
+import ./packing { gzipped }
 
 with Fs, Disk, FileInfo, FileControl = FakeDisk.new()
 
@@ -17,12 +18,6 @@ fn batches(source: Source, length: Length, batch_size: Size) -> List<Text> {
   }
 
   found
-}
-
-fn gzipped(text: [u8]) -> List<u8> {
-  var packed = List<u8>()
-  gzip.Compressor.new(:gzip).compress_to(chunk => packed.extend(chunk), pack => pack(text))
-  packed
 }
 
 // Checks that each batch begins with the end of the last, and returns the letters without that.
