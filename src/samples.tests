@@ -1,7 +1,7 @@
 import random
 import system { FakeDisk }
 import tasks
-import ./packing { gzipped }
+import ./packing { bgzip_block, final_block, gzipped, gzipped_with }
 
 with Fs, Disk, FileInfo, FileControl = FakeDisk.new()
 
@@ -69,6 +69,47 @@ test "a gzipped file that's cut short or damaged is refused" {
   expect batches(source_of(packed[..each(2..packed.size)]), 2, 100) fails Unusable { .. }
   packed[packed.size - 6] ^= 1
   expect batches(source_of(packed), 2, 100) fails Unusable { .. }
+}
+
+// Returns a few extra fields that aren't bgzip's, though their names or contents look like it.
+fn other_fields(edit rng: random.Rng) -> List<u8> {
+  choices = [
+    concat(["BD", [2, 0, 9, 9]]),
+    concat(["RA", [6, 0], "BC", [2, 0, 9, 9]]),
+    concat(["AC", [0, 0]]),
+  ]
+  List.filled_by(rng.below(3), _ => choices[rng.below(3)]).flatten()
+}
+
+test "FASTA in bgzip's format is only read if it ends where a whole file does" (seed: u32) {
+  var rng = random.new(seed), packed = List<u8>(), letters = "", letters_by_end = Map<Int, Text>()
+  for _ in 0..rng.between(1, 2) {
+    sequence = "ACGT".repeat(rng.between(1, 5))
+    for text in ">a\n{sequence}\n".bytes.chunks(rng.between(4, 25)) {
+      packed.append(bgzip_block(text, other_fields(edit rng), other_fields(edit rng)))
+    }
+
+    packed.append(final_block())
+    letters.add(">{sequence}")
+    letters_by_end[packed.size] = letters
+  }
+
+  batch_size = rng.between(1, 100)
+  for end in 0..=packed.size {
+    source = source_of(packed[..end])
+    if letters_by_end.get(end) is some(expected) {
+      expect joined(batches(source, 2, batch_size), 2) == expected
+    } else {
+      expect batches(source, 2, batch_size) fails Unusable { .. }
+    }
+  }
+}
+
+test "a file whose first part is ordinary gzip needs no final block" (seed: u32) {
+  var rng = random.new(seed)
+  first = each(gzipped(">a\nAC"), gzipped_with(other_fields(edit rng), ">a\nAC"))
+  source = source_of(first + each(gzipped("GT"), bgzip_block("GT")))
+  expect joined(batches(source, 2, 100), 2) == ">ACGT"
 }
 
 test "a byte-order mark is passed over" {
