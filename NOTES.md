@@ -10,8 +10,6 @@
 - **Must "one dense hash table" hold every string at once?** It's taken not to, since the spec allows
   passes. Strings wait in packed runs, and the table counts a small part of them at a time, on each
   core. Every sighting of a string meets in one slot, unless it's already known to be shared.
-- **Should bgzip's last, empty block be required?** It isn't, so such a file that's cut between two
-  blocks passes for whole. Requiring it would catch that, but refuse files from writers that omit it.
 - **Should a rewrite that keeps a file's size and time be noticed?** It isn't, so the report can then
   mix both versions. The file's status time would show it, but `chmod` or a new hard link would then
   stop a run too.
@@ -25,7 +23,7 @@
 4. A marker's count is exact, and is at least the support that I asked for.
 5. Every variety is in the report, and it's said to have no markers only if it has none.
 6. If a file can't be read, is malformed or changes during the run, I get an error and no markers.
-   The last two open questions are the known exceptions.
+   The exceptions are the cuts that README.md lists, and the last open question.
 7. If I get a report, every file that I gave had at least one window of known letters.
 8. Whether a file is refused never depends on the memory that I allow.
 
@@ -46,8 +44,9 @@
 - If several files are bad, the error names one of them, and which can differ between runs.
 - A change to a file is noticed by its size, its modification time or its being replaced. Every
   file is checked for the last time just before the report.
-- A file that was cut short is taken for whole, unless the cut is inside a FASTQ read or inside one
-  part of a gzipped file.
+- If a FASTA file's first gzip part is a bgzip block, its last 28 bytes have to be bgzip's final
+  block. So it's also refused if ordinary gzip or a padding of zeros follows that. A cut inside a
+  block is reported as truncated gzip data.
 - A variety is named after its file, without the folder, a final `.gz` and one extension. Two such
   files with the same name are refused, and so is one file that's given twice for a variety.
 - A name can't be blank, start with `#` or have a control character.

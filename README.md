@@ -36,6 +36,16 @@ A marker is only as good as the samples: if another variety was read thinly, it 
 in a part that wasn't read. A file that hasn't one window of `--length` known letters, such as an
 empty one, is refused, since it could rule nothing out.
 
+A file that was cut short is refused if the cut is inside a FASTQ read or inside one part of gzip
+data. So is FASTA that begins with a bgzip block, and doesn't end with bgzip's final, empty one.
+These cuts can't be noticed, so check a download against its checksum:
+- Plain FASTA that's cut anywhere, or plain FASTQ that's cut between two reads. The same goes for
+  a file that was cut before it was packed.
+- A cut between two gzip parts, if the first part is ordinary gzip, or the file is FASTQ. In FASTQ
+  it has to fall between two reads as well.
+- Joined bgzip files that are cut just where one of them ends, or of which one was cut between two
+  blocks before a whole one was added.
+
 ## Speed and memory
 
 Neighboring windows are kept together in *runs* of about ten, which take 16 bytes. Equal runs are
@@ -113,6 +123,7 @@ Tested:
 - The vector code for parsing and for cutting runs gives what plain code does.
 - Packing, parsing, exact counts, ranking, and refusing files that are malformed, unreadable or
   changed, or that end in the middle of a FASTQ read or of gzip data.
+- FASTA in bgzip's format, cut at every byte, is only read if it ends where a whole file does.
 
 Checked at run time: that each run the table counts has a possible size and count, and any index or
 arithmetic that the compiler can't prove safe. Looking up shared runs is proved never to fail such a

@@ -23,6 +23,8 @@ pub fn Decoder.new(is_gzipped: Bool) -> Decoder {
   }
 }
 
+pub fn Decoder.is_fasta(self) -> Bool { @reading.is_fasta() }
+
 // Appends some more letters. If it's hungry, `input` is the file's next bytes, or empty at the end.
 pub fn Decoder.advance(edit self, input: [u8], edit letters: List<u8>) {
   require @state == :hungry or (@state == :fed and input.is_empty())

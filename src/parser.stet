@@ -43,6 +43,8 @@ pub type Parser {
 
 pub fn Parser.new() -> Parser { Parser {} }
 
+pub fn Parser.is_fasta(self) -> Bool { @format == :fasta }
+
 // Appends the chunk's sequence letters to `letters`.
 pub fn Parser.feed(edit self, chunk: [u8], edit letters: List<u8>) {
   var at = 0

@@ -1,6 +1,7 @@
 // Reads the letters of sequence files, in batches, so that their size doesn't matter.
 import gzip
 import io
+import ./bgzip
 import ./decoder { Decoder }
 import ./dna { Length }
 import ./parser
@@ -16,6 +17,7 @@ pub type Source {
   pub readonly name: Text,
   pub readonly stat: io.Stat,
   pub readonly is_gzipped: Bool,
+  lacks_final_block: Bool,
 }
 
 pub fn Source.new(path: Path, name: Str) -> Source {
@@ -25,8 +27,11 @@ pub fn Source.new(path: Path, name: Str) -> Source {
     fail Unusable { file: name, reason: "it isn't a regular file, so it can't be read again" }
   }
 
-  start = io.open(path).read_exact(0, gzip_magic.size) else []
-  Source { path, name, stat, is_gzipped: start == gzip_magic }
+  file = io.open(path)
+  start = file.read_exact(0, gzip_magic.size) else []
+  is_gzipped = start == gzip_magic
+  lacks_final_block = is_gzipped and bgzip.lacks_final_block(file, stat.size)
+  Source { path, name, stat, is_gzipped, lacks_final_block }
 }
 
 // Fails if the file isn't as it was when the run began.
@@ -109,6 +114,12 @@ pub fn Stream.read_batch(edit self, source: Source, edit buffers: Buffers) {
 
 // Fails if a well-formed file lacks letters, since other varieties could get markers that it has.
 fn Stream.check_usable(self, source: Source) {
+  // A cut in FASTQ nearly always falls inside a read, which the parser refuses.
+  if source.lacks_final_block and @decoding.is_fasta() {
+    reason = "bgzip's final block is missing, so the file may have been cut short"
+    fail Unusable { file: source.name, reason }
+  }
+
   if not @has_window {
     reason = "it has no string of {@length} known letters, so it can rule nothing out"
     fail Unusable { file: source.name, reason }

@@ -105,6 +105,23 @@ test "FASTA in bgzip's format is only read if it ends where a whole file does" (
   }
 }
 
+test "a file that's cut inside a bgzip block is refused as damaged gzip data" {
+  packed = bgzip_block(">a\nACGT\n")
+  expect batches(source_of(packed[..each(2..packed.size)]), 2, 100) fails Unusable {
+    reason: "the gzip data is truncated",
+    ..,
+  }
+}
+
+test "nothing may follow bgzip's last final block" {
+  whole = bgzip_block(">a\nACGT\n") + final_block()
+  source = source_of(whole + each(gzipped(">b\nAC\n"), List.filled(100, u8(0))))
+  expect batches(source, 2, 100) fails Unusable {
+    reason: "bgzip's final block is missing, so the file may have been cut short",
+    ..,
+  }
+}
+
 test "a file whose first part is ordinary gzip needs no final block" (seed: u32) {
   var rng = random.new(seed)
   first = each(gzipped(">a\nAC"), gzipped_with(other_fields(edit rng), ">a\nAC"))
