@@ -90,8 +90,9 @@ Proved:
 - **Totals.** Each variety's totals are exactly those of its own slots, and each marker that it can
   list is one of those slots, with the same count.
 - **The report.** It has as many entries as there are varieties. Each listed marker has the support
-  that was asked for, and an entry lists as many as its total, up to `--top`. It says "no markers"
-  exactly when that total is zero. The markers that are picked for an entry are in order.
+  that was asked for, and an entry lists as many as its total, up to `--top`, or without limit for
+  `--all`. It says "no markers" exactly when that total is zero. The markers that are picked for an
+  entry are in order.
 - **Passes.** The range of strings for the next pass begins just after the range that it follows, and
   there's no next range only when the last has been reached. Narrowing a range keeps its start. A bin
   keeps just the runs that it's asked to, and the test for that says exactly whether a run's first
@@ -115,8 +116,8 @@ Tested:
 - The whole report equals that of a plain model, which searches the letters on both strands, for
   generated lookalikes with unknown letters, with tiny amounts of memory and large ones.
 - On real threads, it equals a plain count for deep reads with errors and repeats, for reads that
-  share a core with the least memory allowed, for counts past 16 bits, and for 300 and for 65,535
-  varieties.
+  share a core with the least memory allowed, for counts past 16 bits, for 300 and for 65,535
+  varieties, and for more than a million markers with `--all`.
 - Planted differences in a genome of 12 million letters, and nothing else, come back as markers,
   on real threads and with four amounts of memory.
 - There's a report just if every file has a window, with the least memory and with plenty.

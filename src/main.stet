@@ -71,6 +71,15 @@ fn main() -> u8 {
   // Any sample can rule a marker out, so nothing is reported unless the whole search succeeded.
   claim before io.with_stdout(_) { search.find_markers returned _ }
 
+  // With --all, no variety has more markers than are listed.
+  claim before print_report(_, found, _, criteria) {
+    any cli.read<Options>(_, _, _, _, _) returned options {
+      if options.all {
+        every finding in found { finding.marker_count() <= criteria.top }
+      }
+    }
+  }
+
   options = cli.read<Options>("potato-markers") catch e { return cli.report(e) }
   top = if options.all { Int.max_value() } else { options.top }
   criteria = Criteria { min_count: options.min_count, top }

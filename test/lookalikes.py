@@ -113,8 +113,20 @@ def try_most_varieties():
     compare(samples, 31, 1, ["2G"])
 
 
+def try_many_markers():
+    """--all lists every marker, even of a variety that has more than a million."""
+    genome = any_letters(1_200_000)
+    with open("v0.fa", "w") as file:
+        file.write(f">1\n{genome}\n")
+    command = [os.environ["PROGRAM"], "-c", "1", "--all", "v0.fa"]
+    report = subprocess.run(command, check=True, capture_output=True, text=True).stdout
+    if report.count("\n") != 1 + 1_199_970 or report != plain_report([[genome]], 31, 1, None):
+        sys.exit("--all didn't list the 1,199,970 markers of one long record")
+
+
 try_deep_reads()
 try_common_core()
 try_large_numbers()
 try_many_varieties()
 try_most_varieties()
+try_many_markers()
