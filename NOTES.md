@@ -1,18 +1,7 @@
 # Notes
 
 ## Open questions about the spec
-- **What is "well-supported"?** It's taken to mean seen at least three times in the variety, which
-  leaves out most reading errors. An assembled genome has most strings once, so this is an option.
-- **Is a "sample" a file or a variety?** It's taken to be all the files of one variety. Their counts
-  are added up, and a marker needn't be in each of them.
-- **Does `N` in another sample rule a marker out?** It's taken not to, since such windows are
-  skipped, though the letter that wasn't read might have matched.
-- **Must "one dense hash table" hold every string at once?** It's taken not to, since the spec allows
-  passes. Strings wait in packed runs, and the table counts a small part of them at a time, on each
-  core. Every sighting of a string meets in one slot, unless it's already known to be shared.
-- **Should a rewrite that keeps a file's size and time be noticed?** It isn't, so the report can then
-  mix both versions. The file's status time would show it, but `chmod` or a new hard link would then
-  stop a run too.
+None.
 
 ## Rules that must always hold
 1. A marker that I'm given is in my variety, and in no other sample, on either strand. One sighting
@@ -23,11 +12,17 @@
 4. A marker's count is exact, and is at least the support that I asked for.
 5. Every variety is in the report, and it's said to have no markers only if it has none.
 6. If a file can't be read, is malformed or changes during the run, I get an error and no markers.
-   The exceptions are the cuts that README.md lists, and the last open question.
+   The exceptions are the cuts and the rewrite that README.md says can't be noticed.
 7. If I get a report, every file that I gave had at least one window of known letters.
 8. Whether a file is refused never depends on the memory that I allow.
 
 ## Other rules
+- "Well-supported" means seen at least three times in the variety, unless `--min-count` says
+  otherwise.
+- A sample is all of a variety's files. Their counts are added up, and a marker needn't be in each.
+- An `N` in another sample rules nothing out, though the letter that wasn't read might have matched.
+- The table may count a part of the strings at a time. Every sighting of a string meets in one slot,
+  unless it's already known to be shared.
 - A, C, G and T count in either case, and U is read as T. Every other letter is unknown.
 - Spaces and tabs in a sequence are ignored. Anything else that isn't a letter is refused, such as
   an alignment's `-`, since skipping it could hide a string that the sample has.
@@ -43,7 +38,8 @@
   the size that the system gives for it is refused, since a change to it couldn't be noticed.
 - If several files are bad, the error names one of them, and which can differ between runs.
 - A change to a file is noticed by its size, its modification time or its being replaced. Every
-  file is checked for the last time just before the report.
+  file is checked for the last time just before the report. A rewrite that keeps a file's size and
+  time needn't be noticed.
 - If a FASTA file's first gzip part is a bgzip block, its last 28 bytes have to be bgzip's final
   block. So it's also refused if ordinary gzip or a padding of zeros follows that. A cut inside a
   block is reported as truncated gzip data.

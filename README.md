@@ -46,6 +46,9 @@ These cuts can't be noticed, so check a download against its checksum:
 - Joined bgzip files that are cut just where one of them ends, or of which one was cut between two
   blocks before a whole one was added.
 
+A file that changes during the run is refused too. But a rewrite in place that keeps its size and
+its modification time isn't noticed, and the report can then mix both versions.
+
 ## Speed and memory
 
 Neighboring windows are kept together in *runs* of about ten, which take 16 bytes. Equal runs are
