@@ -52,8 +52,9 @@ fn print_report(names: [Text], found: [Finding], length: Length, criteria: Crite
   proved require found.size == names.size
   proved require every finding in found { finding.can_list(finding.marker_count(), criteria) }
 
-  // Every variety is in the report.
+  // Every variety is in the report, with as many markers as were asked for.
   claim if succeeds { report.write_variety.calls.size == names.size }
+  claim before report.write_variety(_, _, _, used, _) { used == criteria }
 
   io.with_stdout(add => {
     for variety, finding in found {
