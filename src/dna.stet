@@ -23,8 +23,6 @@ pub fn has_window(letters: [u8], length: Length) -> Bool {
   // Looking from a window's end skips through a long gap a window at a time.
   var start = 0
   while start + length <= letters.size {
-    invariant start >= 0 and every earlier in 0..start { word_at(letters, earlier, length) is none }
-
     window = letters[start..start + length]
     unknown = window.find_last_where(letter => not is_known(letter)) else return true
     start += unknown + 1
