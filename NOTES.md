@@ -11,10 +11,17 @@ None.
 3. I get the same report however little memory I allow, and however many passes that takes.
 4. A marker's count is exact, and is at least the support that I asked for.
 5. Every variety is in the report, and it's said to have no markers only if it has none.
-6. If a file can't be read, is malformed or changes during the run, I get an error and no markers.
-   The exceptions are the cuts and the rewrite that README.md says can't be noticed.
-7. If I get a report, every file that I gave had at least one window of known letters.
-8. Whether a file is refused never depends on the memory that I allow.
+6. If a file can't be read, is malformed or changes during the run, I get an error, and no markers
+   or answer. That goes for a saved list too. The exceptions are the cuts and the rewrite that
+   README.md says can't be noticed.
+7. If I get a report or an answer, every sequence file that I gave had at least one window of known
+   letters.
+8. Whether a file or a list is refused never depends on the memory that I allow.
+9. A tuber is given a variety's name exactly when that variety matches, and no other does.
+10. A tuber's answer depends only on its own files and the list, for given options: never on other
+    tubers, or on `--memory`.
+11. If I identify a variety's own files against the list that they helped make, with the same
+    `--min-count`, all of its markers are found, and no other variety's.
 
 ## Other rules
 - "Well-supported" means seen at least three times in the variety, unless `--min-count` says
@@ -54,3 +61,17 @@ None.
   standard error estimates how many it will take. The estimate can differ between runs.
 - A pass never divides one string's sightings. So with the least `--memory`, a string that's seen
   over 127 times can take 80 bytes.
+
+With `--identify`:
+- The rules above for a variety's name and files hold for a tuber's, and the messages are the same.
+  A tuber may have the name of a variety in the list.
+- A list has to be spelled as the report spells it. So a heading's number has its commas and the
+  right plural, a marker's letters are the capitals A, C, G and T, and a name is one that a variety
+  could have. A marker's count is unused, so any digits will do.
+- A list's lines end in LF or CR LF, and the last needs neither. A line of spaces isn't empty. A
+  byte-order mark at the start is ignored, as in a sequence file. A gzipped list is refused.
+- A list can have any number of varieties.
+- If a heading's number is wrong, the error names the heading's line. If a marker comes twice, it
+  names the second line and the first. If a list has several faults, it names one of them.
+- A stored marker takes 32 bytes of `--memory`, with its count. Each pass reads the list and every
+  tuber again, and a marker that comes twice may only be noticed in a later pass.
