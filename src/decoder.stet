@@ -3,7 +3,7 @@ import gzip
 import system
 import ./parser { Parser }
 
-const byte_order_mark: [u8] = [0xef, 0xbb, 0xbf]
+pub const byte_order_mark: [u8] = [0xef, 0xbb, 0xbf]
 const unpack_size = 1 << 16
 
 // `hungry` needs more input, `fed` has some that it hasn't decoded yet, and `finished` has reached

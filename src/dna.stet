@@ -50,6 +50,21 @@ pub fn spell(word: Word, length: Length) -> Text {
   letters
 }
 
+const capitals = ascii_set("ACGT")
+
+// Returns the word for a marker that's spelled in capitals, on either strand.
+pub fn read_word(letters: [u8]) -> Word? {
+  length = try Length.of(letters.size)
+  if letters.skip(0, capitals) < length { return none }
+
+  var strand: Strand = 0
+  for at, letter in letters {
+    strand |= u64(((letter >> 1) ^ (letter >> 2)) & 3) <<% (2 * at)
+  }
+
+  min(reversed(strand) >> (64 - 2 * length), ~strand & mask(length))
+}
+
 // A window's letters as they were read, with the first in the lowest two bits.
 pub type Strand = u64
 

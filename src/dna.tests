@@ -40,3 +40,18 @@ test "the windows are the model's, from either strand" (seed: u32, length: Lengt
   opposite = model.opposite_strand(letters.upper_ascii().replace("U", "T"))
   expect spelled_windows(opposite, length) == expected
 }
+
+test "a marker is read as the word that its window is counted as" (seed: u32, length: Length) {
+  var rng = random.new(seed), letters = ""
+  for _ in 0..length { letters.push("ACGT"[rng.below(4)]) }
+
+  word = read_word(letters) else panic("they're all capitals")
+  expect [spell(word, length)] == spelled_windows(letters, length)
+  expect read_word(model.opposite_strand(letters)) == word
+}
+
+test "a marker has from 1 to 32 of the capitals A, C, G and T" {
+  expect read_word("") is none and read_word("A".repeat(33)) is none
+  byte = u8(each(0..256))
+  expect (read_word(['A', byte, 'C']) is not none) == "ACGT".has(byte)
+}

@@ -40,8 +40,7 @@ pub fn Roster.add_named(edit self, name: Str, take source: Source) {
 }
 
 fn Roster.add_variety(edit self, name: Str) -> Variety {
-  // Such a name would spoil the report's lines or columns.
-  if name.is_blank() or name.starts_with("#") or name.chars.any(c => c.is_unsafe_to_print()) {
+  if not is_name(name) {
     fail Refused { message: "\"{name}\" can't be a variety's name" }
   }
 
@@ -51,6 +50,11 @@ fn Roster.add_variety(edit self, name: Str) -> Variety {
 
   @names.push(name)
   Variety(@names.size - 1)
+}
+
+// Any other name would spoil the report's lines or columns.
+pub fn is_name(name: Str) -> Bool {
+  not (name.is_blank() or name.starts_with("#") or name.chars.any(c => c.is_unsafe_to_print()))
 }
 
 // Returns a file's name without its folder or its extension, which may be followed by .gz.

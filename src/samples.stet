@@ -1,13 +1,16 @@
 // Reads the letters of sequence files, in batches, so that their size doesn't matter.
 import gzip
 import io
+import streams
+import system
 import ./bgzip
-import ./decoder { Decoder }
+import ./decoder { Decoder, byte_order_mark }
 import ./dna { Length }
 import ./parser
 
 const max_read_size = 1 << 17
 const gzip_magic: [u8] = [0x1f, 0x8b]
+const wrong_size = "it isn't the size that the system says it is"
 
 pub data Unusable { file: Text, reason: Text }
 
@@ -38,6 +41,21 @@ pub fn Source.new(path: Path, name: Str) -> Source {
 pub fn Source.check_unchanged(self) {
   file = io.open(@path)
   if file.stat() != @stat { fail file.error(:changed) }
+}
+
+// Visits each line of a text file, without its LF or CR LF.
+pub fn Source.each_line<E>(self, visit: fn([u8]) fails E) {
+  file = io.open(@path)
+  if file.stat() != @stat { fail file.error(:changed) }
+
+  var lines = streams.LineReader.new_fail_fast(system.no_limit)
+  while file.next_line(edit lines) {
+    line = lines.line()
+    visit(if lines.number == 1 { line.strip_prefix(byte_order_mark) else line } else { line })
+  }
+
+  if file.stat() != @stat { fail file.error(:changed) }
+  if lines.at != @stat.size { fail Unusable { file: @name, reason: wrong_size } }
 }
 
 // A thread's room for a file's bytes and for their letters, which stays in its own cache.
@@ -133,7 +151,7 @@ fn Stream.read_input(edit self, source: Source, file: io.File, edit input: [u8])
   // Passes that read different contents could miss that a string is shared.
   if file.stat() != source.stat { fail file.error(:changed) }
   if size != min(input.size, source.stat.size - @at) {
-    fail Unusable { file: source.name, reason: "it isn't the size that the system says it is" }
+    fail Unusable { file: source.name, reason: wrong_size }
   }
 
   @at += size

@@ -1,0 +1,124 @@
+// Reads a saved report, as a list of markers. Its markers may not fit in memory, so they're handed
+// on one at a time, and only its headings are kept.
+import ./dna { Length, Word }
+import ./roster
+import ./samples { Source, Unusable }
+
+const digits = ascii_set("0123456789")
+
+pub data Heading { name: Text, marker_count: Size, line: Int }
+
+// A variety's number is the position of its heading.
+pub data Catalog { headings: List<Heading>, length: Length }
+
+pub data Listed { word: Word, variety: Int, line: Int }
+
+// Visits each marker in turn, and fails if the list is malformed. It doesn't notice a marker that
+// comes twice, which takes memory.
+pub fn read(list: Source, visit: fn(Listed)) -> Catalog {
+  var reading = Parser {}
+  {
+    list.each_line(line => {
+      if reading.read_line(line) is some(marker) { visit(marker) }
+    })
+
+    reading.finish()
+  } catch Malformed(malformed) {
+    fail Unusable { file: list.name, reason: malformed.reason }
+  }
+}
+
+data Malformed { reason: Text }
+
+fn fault_at(line: Int, problem: Str) -> Malformed { Malformed { reason: "line {line}: {problem}" } }
+
+type Parser {
+  line: Int = 0,
+  headings: List<Heading> = [],
+  names: Set<Text> = Set(),
+  length: Length? = none,  // The first marker decides this.
+  marker_count: Int = 0,   // under the latest heading
+}
+
+// Returns the line's marker, if it has one.
+fn Parser.read_line(edit self, line: [u8]) -> Listed? {
+  @line += 1
+  if line.is_empty() { return none }
+
+  text = line.utf8() else fail @not_in_form()
+  heading = text.strip_prefix("# ") else return @read_marker(text)
+  @read_heading(heading)
+  none
+}
+
+fn Parser.read_heading(edit self, text: Str) {
+  // A name may have a colon, and a summary never does.
+  (name, some(summary)) = text.cut_last_text(": ") else fail @not_in_form()
+  if not roster.is_name(name) { fail @not_in_form() }
+  if is_partial(summary) {
+    fail fault_at(@line, "only the best markers of {name} are listed; make the list with --all")
+  }
+
+  marker_count = total_in(summary) else fail @not_in_form()
+  @check_marker_count()
+  if not @names.add(name) { fail fault_at(@line, "{name} has a heading already") }
+  @headings.push(Heading { name, marker_count, line: @line })
+  @marker_count = 0
+}
+
+fn Parser.read_marker(edit self, text: Str) -> Listed {
+  (name, some(columns)) = text.cut('\t') else fail @not_in_form()
+  (letters, some(count)) = columns.cut('\t') else fail @not_in_form()
+  word = dna.read_word(letters) else fail @not_in_form()
+  if count.is_empty() or count.bytes.skip(0, digits) < count.size { fail @not_in_form() }
+  if not (@headings.last() is some(heading) and heading.name == name) {
+    fail fault_at(@line, "this marker isn't under its own variety's heading")
+  }
+
+  length = @length else Length(letters.size)
+  if letters.size != length {
+    size = letters.size.with_noun("letter")
+    fail fault_at(@line, "this marker has {size}, and those before it have {length}")
+  }
+
+  @length = length
+  @marker_count += 1
+  Listed { word, variety: @headings.size - 1, line: @line }
+}
+
+fn Parser.finish(self) -> Catalog {
+  @check_marker_count()
+  length = @length else fail Malformed { reason: "it has no markers" }
+  Catalog { headings: @headings, length }
+}
+
+fn Parser.check_marker_count(self) {
+  if @headings.last() is some(heading) and heading.marker_count != @marker_count {
+    (given, listed) = (heading.marker_count.with_noun("marker"), @marker_count.with_commas())
+    fail fault_at(heading.line, "the heading gives {given}, but it has {listed} under it")
+  }
+}
+
+fn Parser.not_in_form(self) -> Malformed {
+  fault_at(@line, "this is neither a heading nor a marker's line of a report")
+}
+
+// Says whether it's a summary such as "12 markers, best 10 listed".
+fn is_partial(summary: Str) -> Bool { summary.contains(", best ") and summary.ends_with(" listed") }
+
+// Returns how many markers a summary gives, if it's one of a whole list.
+fn total_in(summary: Str) -> Size? {
+  if summary == "no markers (it has no string of its own)" { return 0 }
+
+  rest = summary.strip_prefix("no markers (it has ") else return count_in(summary, "marker")
+  (rare, support) = rest.cut_text(" of its own, seen fewer than ")
+  _ = try count_in(rare, "string")
+  _ = try (try (try support).strip_suffix(" times)")).parse_digits(10)
+  0
+}
+
+// Reads a count with its noun, such as "1 marker" or "1,204 markers".
+fn count_in(text: Str, noun: Str) -> Size? {
+  count = try text.cut(' ').0.replace(",", "").parse_digits(10)
+  if count > 0 and count.with_noun(noun) == text { Size.of(count) } else { none }
+}
