@@ -73,5 +73,6 @@ With `--identify`:
 - A list can have any number of varieties.
 - If a heading's number is wrong, the error names the heading's line. If a marker comes twice, it
   names the second line and the first. If a list has several faults, it names one of them.
+- A heading's number of matching varieties has commas, as the report's headings do.
 - A stored marker takes 32 bytes of `--memory`, with its count. Each pass reads the list and every
   tuber again, and a marker that comes twice may only be noticed in a later pass.

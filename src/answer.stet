@@ -1,0 +1,38 @@
+// What --identify prints: for each tuber a line that begins with #, and then a line for each share.
+import ./catalog { Heading }
+import ./findings { Positive }
+import ./shares { Found, Percent, Share, Verdict }
+
+pub fn write_unrecognizable<E>(headings: [Heading], add: fn([u8]) fails E) {
+  for heading in headings {
+    if heading.marker_count > 0 { continue }
+    add("# {heading.name}: can't be recognized (it has no markers)\n")
+  }
+}
+
+pub fn write_tuber<E>(
+  tuber: Str,
+  found: Found,
+  headings: [Heading],
+  min_share: Percent,
+  top: Positive,
+  add: fn([u8]) fails E,
+) {
+  all = shares.shares_of(headings, found)
+  add(heading_line(tuber, shares.verdict(all, min_share), headings))
+  for share in shares.highest(all, top) { add(share_line(tuber, share, headings)) }
+}
+
+fn heading_line(tuber: Str, verdict: Verdict, headings: [Heading]) -> Text {
+  match verdict {
+    :no_match => "# {tuber}: no match\n"
+    :named(variety) => "# {tuber}: matches {headings[variety].name}\n"
+    :mixture(count) =>
+      "# {tuber}: matches {count.with_commas()} varieties, so it may be a mixture\n"
+  }
+}
+
+fn share_line(tuber: Str, share: Share, headings: [Heading]) -> Text {
+  (name, tenths) = (headings[share.variety].name, share.tenths_of_percent())
+  "{tuber}\t{name}\t{share.found}\t{share.total}\t{tenths / 10}.{tenths % 10}\n"
+}
