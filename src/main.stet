@@ -1,32 +1,46 @@
 // potato-markers [OPTIONS] FILE...
+// potato-markers --identify LIST [OPTIONS] FILE...
 //
-// Prints the short DNA strings that tell each potato variety from the others.
+// Prints the short DNA strings that tell each potato variety from the others, or names tubers from
+// a saved list of them.
 import cli
 import io
 import settings
 import system
+import ./answer
+import ./catalog { Heading }
 import ./counter
 import ./dna { Length }
 import ./findings { Criteria, Finding, Positive }
+import ./identify
 import ./report
 import ./roster { Roster }
 import ./samples { Source }
 import ./search
+import ./shares { Found, Percent }
 
 // Finds short DNA strings that only one variety has, on either strand.
 data Options {
   files: List<cli.File>,  // FASTA or FASTQ, plain or gzipped: one variety, named after the file
   samples: List<(Text, cli.File)>,  // a file of the variety NAME; repeat a name to pool its files
-  length: Length = 31,  // letters in a marker
-  min_count: Positive = 3,  // times a marker must be seen; use 1 for assembled genomes
-  top: Positive = 10,  // markers to list for each variety
-  all: Bool,  // list every marker, whatever --top says
+  identify: cli.File?,  // take the files as tubers, and name them from a report made with --all
+  length: Length?,  // letters in a marker; 31 by default, and not for --identify
+  // times a marker must be seen; 3 by default, but use 1 for assembled genomes; 1 with --identify
+  min_count: Positive?,
+  // with --identify, percent of its markers for a variety to match; 80 by default
+  min_share: Percent?,
+  top: Positive = 10,   // markers to list for each variety, or varieties for each tuber
+  all: Bool,            // list them all, whatever --top says
   memory: Text = "2G",  // the most that stored strings may take; less means more passes
-} where files.size + samples.size > 0, "give a sequence file for each variety"
+}
+  where files.size + samples.size > 0, "give a sequence file for each variety",
+    identify is none or length is none, "--length can't go with --identify, which uses the list's",
+    identify is not none or min_share is none, "--min-share needs --identify"
 
 Options is cli.Cli {
   files as "FILE",
   samples as "-s --sample NAME FILE",
+  identify as "--identify LIST",
   length as "-k --length",
   min_count as "-c --min-count",
   top as "-n --top",
@@ -63,14 +77,57 @@ fn print_report(names: [Text], found: [Finding], length: Length, criteria: Crite
   })
 }
 
+fn print_answer(
+  tubers: [Text],
+  found: [Found],
+  headings: [Heading],
+  min_share: Percent,
+  top: Positive,
+) {
+  io.with_stdout(add => {
+    answer.write_unrecognizable(headings, add)
+    for tuber, name in tubers {
+      answer.write_tuber(name, found[tuber], headings, min_share, top, add)
+    }
+  })
+}
+
 // Prints the message on standard error, with any control characters escaped, and returns the code.
 fn report_error(exit_code: u8, message: Str) -> u8 {
   io.report(exit_code, "potato-markers: {system.unquoted_line(message)}")
 }
 
+fn list_markers(options: Options, top: Positive, memory: Size) -> u8 {
+  length = options.length else 31
+  criteria = Criteria { min_count: options.min_count else 3, top }
+  varieties = read_roster(options)
+  found = search.find_markers(varieties, length, criteria, memory)
+  print_report(varieties.names, found, length, criteria) catch e {
+    return report_error(101, "the report is incomplete: {e.text()}")
+  }
+
+  0
+}
+
+fn name_tubers(list: cli.File, options: Options, top: Positive, memory: Size) -> u8 {
+  tubers = read_roster(options)
+  source = Source.new(list.path(), list.text())
+  (contents, found) = identify.search_tubers(source, tubers, options.min_count else 1, memory)
+  print_answer(tubers.names, found, contents.headings, options.min_share else 80, top) catch e {
+    return report_error(101, "the answer is incomplete: {e.text()}")
+  }
+
+  0
+}
+
 fn main() -> u8 {
   // Any sample can rule a marker out, so nothing is reported unless the whole search succeeded.
-  claim before io.with_stdout(_) { search.find_markers returned _ }
+  claim before print_report(_, _, _, _) { search.find_markers returned _ }
+
+  // Nothing at all is printed unless one of the two searches succeeded.
+  claim before io.with_stdout(_) {
+    search.find_markers returned _ or identify.search_tubers returned _
+  }
 
   // With --all, no variety has more markers than are listed.
   claim before print_report(_, found, _, criteria) {
@@ -83,26 +140,22 @@ fn main() -> u8 {
 
   options = cli.read<Options>("potato-markers") catch e { return cli.report(e) }
   top = if options.all { Int.max_value() } else { options.top }
-  criteria = Criteria { min_count: options.min_count, top }
   memory = parse_memory(options.memory) else return report_error(
     2,
     "--memory has to be a size such as 500M or 8G, and at least 64 bytes",
   )
 
-  (names, found) = {
-    varieties = read_roster(options)
-    (varieties.names, search.find_markers(varieties, options.length, criteria, memory))
+  {
+    if options.identify is some(list) {
+      name_tubers(list, options, top, memory)
+    } else {
+      list_markers(options, top, memory)
+    }
   } catch e {
-    return match e {
+    match e {
       roster.Refused(refused) => report_error(2, refused.message)
       samples.Unusable(unusable) => report_error(1, "{unusable.file}: {unusable.reason}")
       io.Error(error) => report_error(1, "{error.unquoted()}")
     }
   }
-
-  print_report(names, found, options.length, criteria) catch e {
-    return report_error(101, "the report is incomplete: {e.text()}")
-  }
-
-  0
 }

@@ -366,3 +366,162 @@ test "there's a report just if every file has a window, with any amount of memor
     }
   })
 }
+
+const saved_list = """
+  # yana: 5 markers
+  yana\tACAGG\t1
+  yana\tATTAC\t1
+  yana\tCAGGC\t1
+  yana\tCTGTA\t1
+  yana\tTGTAA\t1
+  # puka: 3 markers
+  puka\tATTAG\t1
+  puka\tCTCTA\t1
+  puka\tTCTAA\t1
+  # wira: no markers (it has no string of its own)
+
+  """
+
+fn with_list(scene: fn()) {
+  files: [(Str, [u8])] = [("list.txt", saved_list), ("t1.fa", ">1\nGATTACAGGC\n")]
+  scenarios.run(main, autostart: false, files: files, scene)
+}
+
+test "a tuber is named if it has enough of one variety's markers" with scenarios {
+  with_list(() => {
+    write_file("t1.fq", "@1\nCCTGTAAT\n+\nFFFFFFFF\n")
+    write_file("t2.fa", ">1\nGATTACAG\n>2\nCTCTAA\n")
+    write_file("yana.fa", ">1\nGATTACAGGC\n")
+    expect run_command("--identify list.txt t1.fq t2.fa yana.fa") == printed([
+      "# wira: can't be recognized (it has no markers)",
+      "# t1: matches yana",
+      "t1\tyana\t4\t5\t80.0",
+      "t1\tpuka\t0\t3\t0.0",
+      "# t2: no match",
+      "t2\tpuka\t2\t3\t66.6",
+      "t2\tyana\t3\t5\t60.0",
+      "# yana: matches yana",
+      "yana\tyana\t5\t5\t100.0",
+      "yana\tpuka\t0\t3\t0.0",
+    ])
+  })
+}
+
+test "a tuber may match several varieties or none, whatever --top says" with scenarios {
+  with_list(() => {
+    write_file("sack.fa", ">1\nCTCTAATC\n>2\nGATTACAGGC\n")
+    write_file("far.fa", ">1\nCCCCCC\n")
+    expect run_command("--identify list.txt -n 1 sack.fa far.fa") == printed([
+      "# wira: can't be recognized (it has no markers)",
+      "# sack: matches 2 varieties, so it may be a mixture",
+      "sack\tyana\t5\t5\t100.0",
+      "# far: no match",
+      "far\tyana\t0\t5\t0.0",
+    ])
+  })
+}
+
+test "a tuber's files are pooled, and counted as a variety's are" with scenarios {
+  with_list(() => {
+    yana = "# yana: 2 markers\nyana\tACGT\t3\nyana\tAAAC\t3\n"
+    write_file("list.txt", "{yana}# puka: 3 markers\npuka\tAGGA\t4\npuka\tCATC\t3\npuka\tCCGA\t3\n")
+    write_file("bag_1.fa", file_text(["ACGT", "aaac", "AGGA", "CATC", "CCGA", "CC"], false))
+    write_file("bag_2.fq", file_text(["GA", "GUUU", "TCCT", "CANTC", "GA", "TG"], true))
+    write_file("solo.fa", ">1\nAAAC\n")
+    files = "-s bag bag_1.fa -s bag bag_2.fq solo.fa"
+    result = run_command("--identify list.txt -c 2 -m 64 --min-share 50 {files}")
+    expect result.stderr
+      == "potato-markers: this takes about 3 passes; more --memory would need fewer\n"
+    expect CommandResult { ..result, stderr: "" } == printed([
+      "# solo: no match",
+      "solo\tyana\t0\t2\t0.0",
+      "solo\tpuka\t0\t3\t0.0",
+      "# bag: matches yana",
+      "bag\tyana\t1\t2\t50.0",
+      "bag\tpuka\t1\t3\t33.3",
+    ])
+  })
+}
+
+test "a list may have CR LF, empty lines, and markers in any order on either strand"
+    with scenarios {
+  lines = [
+    "# plot 2: puka: 3 markers",
+    "plot 2: puka\tTTAGA\t7",
+    "plot 2: puka\tCTCTA\t9",
+    "plot 2: puka\tATTAG\t1",
+    "",
+    "# wira: no markers (it has 1,204 strings of its own, seen fewer than 3 times)",
+    "# yana: 1 marker",
+    "yana\tCTGTA\t3",
+  ]
+  with_list(() => {
+    write_file("list.txt", lines.join("\r\n") + "\r\n")
+    write_file("t1.fa", ">1\nCTCTAA\n")
+    write_file("t2.fa", ">1\nCTCTAAT\n")
+    expect run_command("--identify list.txt --min-share 67 --all t1.fa t2.fa") == printed([
+      "# wira: can't be recognized (it has no markers)",
+      "# t1: no match",
+      "t1\tplot 2: puka\t2\t3\t66.6",
+      "t1\tyana\t0\t1\t0.0",
+      "# t2: matches plot 2: puka",
+      "t2\tplot 2: puka\t3\t3\t100.0",
+      "t2\tyana\t0\t1\t0.0",
+    ])
+  })
+}
+
+test "a bad list means no answer" with scenarios {
+  with_list(() => {
+    best = saved_list.replace("5 markers", "5 markers, best 3 listed")
+    write_file("list.txt", best.replace("yana\tCTGTA\t1\nyana\tTGTAA\t1\n", ""))
+    expect run_command("--identify list.txt t1.fa") == refused(
+      1,
+      "list.txt: line 1: only the best markers of yana are listed; make the list with --all",
+    )
+
+    write_file("list.txt", saved_list.cut_text("puka\tTCTAA").0)
+    expect run_command("--identify list.txt t1.fa")
+      == refused(1, "list.txt: line 7: the heading gives 3 markers, but it has 2 under it")
+    expect run_command("--identify lost.txt t1.fa")
+      == refused(1, "lost.txt: no such file or folder")
+  })
+}
+
+test "a marker that comes twice is refused, with any amount of memory" with scenarios {
+  with_list(() => {
+    write_file("list.txt", saved_list.replace("TCTAA", "CCTGT"))
+    result = run_command("--identify list.txt -m {each("64", "128", "1G")} t1.fa")
+    expect (result.exit_code, result.stdout) == (1, "")
+    expect result.stderr.lines().last()
+      == "potato-markers: list.txt: line 10: this marker is on line 2 too, on one strand or the other"
+  })
+}
+
+test "one bad tuber means no answer" with scenarios {
+  with_list(() => {
+    write_file("t2.fa", ">1\nGATT\n>2\nACAGNGC\n")
+    expect run_command("--identify list.txt t1.fa t2.fa") == lacks_window("t2.fa", 5)
+    expect run_command("--identify list.txt t1.fa -s t1 t2.fa") == lacks_window("t2.fa", 5)
+    write_file("cut.fq", "@1\nACGT\n+\nII")
+    expect run_command("--identify list.txt t1.fa cut.fq")
+      == refused(1, "cut.fq: line 4: the file ends in the middle of a read")
+  })
+}
+
+test "a wrong command line for --identify is refused" with scenarios {
+  arguments = each(
+    "--identify list.txt",
+    "--identify list.txt -k 5 t1.fa",
+    "--identify list.txt -k 31 t1.fa",
+    "--identify list.txt --min-share 0 t1.fa",
+    "--identify list.txt --min-share 101 t1.fa",
+    "--identify list.txt --min-share 79.5 t1.fa",
+    "--identify list.txt -m 63 t1.fa",
+    "--identify list.txt t1.fa ./t1.fa",
+    "-k 5 --min-share 80 t1.fa",
+  )
+  with_list(() => {
+    expect run_command(arguments) is CommandResult { exit_code: 2, stdout: "", .. }
+  })
+}

@@ -39,6 +39,13 @@ pub fn Roster.add_named(edit self, name: Str, take source: Source) {
   @samples.push(Sample { variety, source })
 }
 
+// Returns each variety's files, in the order of their numbers.
+pub fn Roster.grouped_sources(self) -> List<List<Source>> {
+  var sources = List.filled(@names.size, List<Source>())
+  for sample in @samples { sources[Int(sample.variety)].push(sample.source) }
+  sources
+}
+
 fn Roster.add_variety(edit self, name: Str) -> Variety {
   if not is_name(name) {
     fail Refused { message: "\"{name}\" can't be a variety's name" }

@@ -9,7 +9,7 @@ import ./roster { Roster }
 import ./runs { run_bytes }
 import ./samples { Source }
 
-const batch_size = 1 << 18
+pub const batch_size = 1 << 18
 
 const windows_per_gzipped_byte = 5
 
@@ -53,11 +53,7 @@ pub fn find_markers(
     if not read_pass(varieties, reading, edit counts) { continue }
     for part in counts.count(nothing, (edit own, slots) => own.add(slots)) { found.join(part) }
     span = counts.next_span() else break
-    if is_first_pass {
-      passes = 1 + span.passes_to_end()
-      Log.line("potato-markers: this takes about {passes} passes; more --memory would need fewer")
-    }
-
+    if is_first_pass { log_passes(1 + span.passes_to_end()) }
     counts.begin_pass(span)
     is_first_pass = false
   }
@@ -65,6 +61,10 @@ pub fn find_markers(
   // A file that was still being written may have grown since it was read to its end.
   for source in sources { source.check_unchanged() }
   found.into_list()
+}
+
+pub fn log_passes(passes: i128) {
+  Log.line("potato-markers: this takes about {passes} passes; more --memory would need fewer")
 }
 
 // Returns false if the pass has to begin again.
@@ -85,7 +85,7 @@ fn read_pass(varieties: Roster, take reading: Reader, edit counts: Counter) -> B
 }
 
 // For gzipped files this is a guess, and a wrong one only costs time.
-fn most_windows(sources: [Source]) -> Int {
+pub fn most_windows(sources: [Source]) -> Int {
   sources.sum(
     source => source.stat.size * if source.is_gzipped { windows_per_gzipped_byte } else { 1 }
   )

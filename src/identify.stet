@@ -1,0 +1,101 @@
+// Looks for a list's markers in each tuber, in as many passes as the markers take.
+import cores
+import ./catalog { Catalog }
+import ./cutter { Cutter }
+import ./dna { Length }
+import ./findings { Positive }
+import ./hashing { Hash, hash }
+import ./lookup { Capacity, Index, Position, Repeated, Selection }
+import ./reader { Reader }
+import ./roster { Roster }
+import ./samples { Source, Unusable }
+import ./search { batch_size }
+import ./shares { Found }
+import ./spans
+
+// The threads stop to have their hits counted once they have this many between them.
+const hits_per_round = 1 << 20
+
+// Returns the list's headings, and what each tuber has, in the order of their numbers.
+pub fn search_tubers(
+  list: Source,
+  tubers: Roster,
+  min_count: Positive,
+  max_bytes: Size,
+) -> (Catalog, List<Found>) {
+  contents = catalog.read(list, _ => {})
+  marker_count = contents.headings.sum(heading => heading.marker_count)
+  capacity = lookup.capacity_of(max_bytes)
+  if marker_count > capacity { search.log_passes(marker_count.ceil_div(capacity)) }
+
+  files = tubers.grouped_sources()
+  var found = List.filled(files.size, Found()), span = spans.whole
+  loop {
+    index = read_index(list, Selection.new(span, capacity, marker_count))
+    for tuber, sources in files {
+      counts = count_markers(index, sources, contents.length, hits_per_round)
+      add_found(edit found[tuber], index, counts, min_count)
+    }
+
+    span = index.span.following(index.entries.size, capacity) else break
+  }
+
+  // A file that was still being written may have grown since it was read to its end.
+  list.check_unchanged()
+  for sample in tubers.samples { sample.source.check_unchanged() }
+  (contents, found)
+}
+
+fn read_index(list: Source, take selection: Selection) -> Index {
+  _ = catalog.read(list, marker => selection.add(marker.word, marker.variety))
+  Index.new(selection) catch Repeated(repeated) {
+    fail Unusable { file: list.name, reason: describe_repeat(list, repeated.hash) }
+  }
+}
+
+// An index has no room for line numbers, so this reads the list again.
+fn describe_repeat(list: Source, repeated: Hash) -> Text {
+  var lines = List<Int>()
+  _ = catalog.read(list, marker => {
+    if hash(marker.word) == repeated and lines.size < 2 { lines.push(marker.line) }
+  })
+
+  [first, second] = lines[..] else return "it changed while it was being read"
+  "line {second}: this marker is on line {first} too, on one strand or the other"
+}
+
+// Returns how many times one tuber's files have each of the index's markers.
+fn count_markers(index: Index, sources: [Source], length: Length, quota: Positive) -> List<Int> {
+  thread_count = min(cores.count(), search.most_windows(sources) / batch_size + 1)
+  var reading = Reader.new(sources, length, batch_size, thread_count)
+  var counts = List.filled(index.entries.size, 0)
+  while not reading.is_finished() {
+    workers = reading.read(
+      quota,
+      () => Worker { cutting: Box.of(Cutter.new(length)) },
+      (edit worker, _, letters) => worker.add(index, letters),
+    )
+
+    for worker in workers {
+      for hit in worker.hits { counts[Int(hit)] += 1 }
+    }
+  }
+
+  counts
+}
+
+// A thread keeps a list of hits, since a count for every marker would multiply their memory.
+type Worker { cutting: Box<Cutter>, hits: List<Position> = [] }
+
+// Returns how many more hits it has.
+fn Worker.add(edit self, index: Index, letters: [u8]) -> Int {
+  earlier = @hits.size
+  index.find_all(letters, edit @cutting, edit @hits)
+  @hits.size - earlier
+}
+
+fn add_found(edit found: Found, index: Index, counts: [Int], min_count: Positive) {
+  for at, count in counts {
+    if count >= min_count { found.increment(index.entries[at].variety) }
+  }
+}
