@@ -126,3 +126,11 @@ test "a list that changes is refused" {
   io.save("list.txt", yana + "\n")
   expect read(list, _ => {}) fails io.Error { reason: :changed, .. }
 }
+
+test "if the disk fails, that's reported, and no variety is quietly left out" {
+  list = list_of(yana + "\n".repeat(70_000) + "# puka: 1 marker\npuka\tATTAG\t1\n")
+  simulate(only: [:error], () => {
+    contents = read(list, _ => {}) catch io.Error(_) { return }
+    expect contents.headings.size == 2
+  })
+}

@@ -33,7 +33,7 @@ pub fn search_tubers(
   loop {
     index = read_index(list, Selection.new(span, capacity, marker_count))
     for tuber, sources in files {
-      counts = count_markers(index, sources, contents.length, hits_per_round)
+      counts = count_markers(index, sources, contents.length)
       add_found(edit found[tuber], index, counts, min_count)
     }
 
@@ -65,13 +65,13 @@ fn describe_repeat(list: Source, repeated: Hash) -> Text {
 }
 
 // Returns how many times one tuber's files have each of the index's markers.
-fn count_markers(index: Index, sources: [Source], length: Length, quota: Positive) -> List<Int> {
+fn count_markers(index: Index, sources: [Source], length: Length) -> List<Int> {
   thread_count = min(cores.count(), search.most_windows(sources) / batch_size + 1)
   var reading = Reader.new(sources, length, batch_size, thread_count)
   var counts = List.filled(index.entries.size, 0)
   while not reading.is_finished() {
     workers = reading.read(
-      quota,
+      hits_per_round,
       () => Worker { cutting: Box.of(Cutter.new(length)) },
       (edit worker, _, letters) => worker.add(index, letters),
     )

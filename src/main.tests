@@ -3,6 +3,7 @@ import codec
 import random
 import sim
 import server/scenarios { CommandResult, run_command, start_command, write_file }
+import ./dna
 import ./model
 import ./packing { bgzip_block, final_block, gzipped }
 
@@ -523,5 +524,126 @@ test "a wrong command line for --identify is refused" with scenarios {
   )
   with_list(() => {
     expect run_command(arguments) is CommandResult { exit_code: 2, stdout: "", .. }
+  })
+}
+
+// Writes a file for each, and returns their names. One that has no window is given one.
+fn write_samples(edit samples: [model.Variety], length: Length) -> Text {
+  for number, edit sample in samples {
+    if model.lacks_window(sample.sequences, length) { sample.sequences.push("A".repeat(length)) }
+    write_file("{sample.name}.seq", file_text(sample.sequences, number % 2 == 0))
+  }
+
+  samples.map(sample => "{sample.name}.seq").join(" ")
+}
+
+// Shares out some of the tubers' windows, and a few other strings, in any order and on any strand.
+fn any_list(edit rng: random.Rng, tubers: [model.Variety], length: Length) -> List<model.Listed> {
+  sequences = tubers.flat_map(tuber => tuber.sequences) + ["C".repeat(length) + "AGT".repeat(3)]
+  var strings = Set.of(sequences.flat_map(letters => model.windows(letters, length))).keys()
+  rng.shuffle(edit strings)
+
+  var list = List.filled_by(rng.between(1, 6), n => model.Listed { name: "v{n}", markers: [] })
+  for string in strings.first_items(rng.between(1, 20)) {
+    marker = if rng.below(2) == 0 { model.opposite_strand(string) } else { string }
+    list[rng.below(list.size)].markers.push(marker)
+  }
+
+  list
+}
+
+fn list_text(variety: model.Listed) -> Text {
+  total = variety.markers.size
+  summary = if total > 0 {
+    total.with_noun("marker")
+  } else {
+    "no markers (it has no string of its own)"
+  }
+
+  lines = variety.markers.map(marker => "{variety.name}\t{marker}\t1\n")
+  "# {variety.name}: {summary}\n{lines.join("")}"
+}
+
+test "the answer is the model's, with any amount of memory" (
+  seed: u32,
+  length: Length,
+  min_count: MinCount,
+  min_share: Percent,
+  top: Positive,
+) with scenarios {
+  with_list(() => {
+    var rng = random.new(seed), tubers = lookalikes(seed)
+    files = write_samples(edit tubers, length)
+    list = any_list(edit rng, tubers, length)
+    write_file("list.txt", list.map(variety => list_text(variety)).join(""))
+
+    expected = model.answer(list, tubers, min_count, min_share, top)
+    options = "--identify list.txt -c {min_count} --min-share {min_share} -n {top}"
+    for memory in ["{64 + seed % 200}", "1G"] {
+      result = run_command("{options} -m {memory} {files}")
+      expect (result.exit_code, result.stdout) == (0, expected)
+    }
+  })
+}
+
+test "a variety's own files have all of its markers, and none of another's" (
+  seed: u32,
+  length: Length,
+  min_count: MinCount,
+) with scenarios {
+  with_list(() => {
+    var varieties = lookalikes(seed)
+    files = write_samples(edit varieties, length)
+    saved = run_command("-k {length} -c {min_count} --all {files}").stdout
+    write_file("list.txt", saved)
+
+    result = run_command("--identify list.txt -c {min_count} --min-share 100 --all {files}")
+    if not saved.contains("\t") {
+      expect result == refused(1, "list.txt: it has no markers")
+      return
+    }
+
+    totals = varieties.map(one => saved.lines().count(line => line.starts_with("{one.name}\t")))
+    for own, tuber in varieties {
+      verdict = if totals[own] > 0 { "matches {tuber.name}" } else { "no match" }
+      expect result.stdout.contains("# {tuber.name}: {verdict}\n")
+      for other, total in totals {
+        columns = if other == own { "{total}\t{total}\t100.0" } else { "0\t{total}\t0.0" }
+        expect result.stdout.contains("{tuber.name}\tv{other}\t{columns}\n") == (total > 0)
+      }
+    }
+  })
+}
+
+test "a tuber gets ten shares, unless --top or --all says otherwise" with scenarios {
+  list = List.filled_by(12, n => model.Listed { name: "v{n}", markers: [dna.spell(u64(n), 5)] })
+  with_list(() => {
+    write_file("list.txt", list.map(variety => list_text(variety)).join(""))
+    expect run_command("--identify list.txt t1.fa").stdout.lines().size == 1 + 10
+    expect run_command("--identify list.txt -n 2 --all t1.fa").stdout.lines().size == 1 + 12
+  })
+}
+
+test "a list or a tuber that grows during any pass means no answer" with scenarios {
+  // The exit code is only 0 if it grows before it's first looked at, or after its last check.
+  (file, text) = each(("list.txt", saved_list), ("t1.fa", ">1\nGATTACAGGC\n"))
+  (early, late) = if file == "list.txt" { ("0000", "00") } else { ("0", "") }
+  with_list(() => {
+    var codes = ""
+    for operation in 1..1000 {
+      write_file(file, text)
+      (result, growth) = sim.pause_at_file_operation(
+        operation,
+        1m,
+        () => run_command("--identify list.txt -m 192 t1.fa"),
+        _ => write_file(file, "{text}\n"),
+      )
+
+      if growth is none { break }
+      expect result.stdout.is_empty() == (result.exit_code != 0)
+      codes.add("{result.exit_code}")
+    }
+
+    expect codes == early + "1".repeat(codes.size - early.size - late.size) + late
   })
 }

@@ -1,4 +1,5 @@
-// A slow, plain version of SPEC.md that works on text. It calls nothing of the program's.
+// A slow, plain version of SPEC.md and of --identify, that works on text. It calls nothing of the
+// program's.
 
 pub fn opposite_strand(letters: Str) -> Text {
   var opposite = ""
@@ -87,6 +88,47 @@ pub fn report(varieties: [Variety], length: Int, min_count: Int, top: Int) -> Te
     text.add("# {variety.name}: {summary}\n")
     for marker in markers.sorted_by(entry => (-entry.value, entry.key[..])).first_items(top) {
       text.add("{variety.name}\t{marker.key}\t{marker.value}\n")
+    }
+  }
+
+  text
+}
+
+// A variety of a saved list, whose markers may be spelled on either strand.
+pub data Listed { name: Text, markers: List<Text> }
+
+// Counts the windows that are this string on one strand or the other.
+fn times_seen(tuber: Variety, string: Str) -> Int {
+  opposite = opposite_strand(string)
+  all_windows(tuber, string.size).count(window => window == string or window == opposite)
+}
+
+// Returns all that --identify should print.
+pub fn answer(list: [Listed], tubers: [Variety], min_count: Int, min_share: Int, top: Int) -> Text {
+  var text = ""
+  for variety in list.filter(listed => listed.markers.is_empty()) {
+    text.add("# {variety.name}: can't be recognized (it has no markers)\n")
+  }
+
+  for tuber in tubers {
+    var rows = List<(Text, Int, Int)>()
+    for variety in list.filter(listed => not listed.markers.is_empty()) {
+      found = variety.markers.count(marker => times_seen(tuber, marker) >= min_count)
+      rows.push((variety.name, found, variety.markers.size))
+    }
+
+    matching = rows.filter(((_, found, total)) => 100 * found / total >= min_share)
+    text.add(match matching.size {
+      0 => "# {tuber.name}: no match\n"
+      1 => "# {tuber.name}: matches {matching[0].0}\n"
+      else => "# {tuber.name}: matches {matching.size} varieties, so it may be a mixture\n"
+    })
+
+    // These numbers are so small that floats tell all their shares apart.
+    rows.sort_by(((_, found, total)) => -F64(found) / F64(total))
+    for (name, found, total) in rows.first_items(top) {
+      share = "{100 * found / total}.{1000 * found / total % 10}"
+      text.add("{tuber.name}\t{name}\t{found}\t{total}\t{share}\n")
     }
   }
 

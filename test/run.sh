@@ -24,13 +24,21 @@ printf '# yana: 1 marker\nyana\tCTGTA\t1\n# puka: no markers (it has no string o
 expect_exit 0 "$PROGRAM" -k 5 -c 1 yana.fa puka.fa
 diff expected out
 
+cp out list.txt
+expect_exit 0 "$PROGRAM" --identify list.txt yana.fa
+expect_text out '# yana: matches yana'
+
 if [ -c /dev/full ]; then
   expect_exit 101 sh -c '"$PROGRAM" -k 5 yana.fa > /dev/full'
   expect_text err 'the report is incomplete'
+  expect_exit 101 sh -c '"$PROGRAM" --identify list.txt yana.fa > /dev/full'
+  expect_text err 'the answer is incomplete'
 fi
 
 mkfifo pipe.fa
 expect_exit 1 "$PROGRAM" yana.fa pipe.fa
+expect_text err "isn't a regular file"
+expect_exit 1 "$PROGRAM" --identify pipe.fa yana.fa
 expect_text err "isn't a regular file"
 
 # The system gives this file's size as 0, as some mounted archives and drives do for theirs.
