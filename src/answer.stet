@@ -18,9 +18,18 @@ pub fn write_tuber<E>(
   top: Positive,
   add: fn([u8]) fails E,
 ) {
-  all = shares.shares_of(headings, found)
-  add(heading_line(tuber, shares.verdict(all, min_share), headings))
-  for share in shares.highest(all, top) { add(share_line(tuber, share, headings)) }
+  // The heading goes by all the varieties, however few of their lines are asked for.
+  claim before heading_line(_, given, _) { given == shares.verdict(headings, found, min_share) }
+  claim before share_line(_, share, _) { share.is_from(headings, found) }
+  claim if succeeds {
+    heading_line.calls.size == 1
+      and share_line.calls.size == min(headings.count(heading => heading.marker_count > 0), top)
+  }
+
+  add(heading_line(tuber, shares.verdict(headings, found, min_share), headings))
+  for share in shares.highest(shares.shares_of(headings, found), top) {
+    add(share_line(tuber, share, headings))
+  }
 }
 
 fn heading_line(tuber: Str, verdict: Verdict, headings: [Heading]) -> Text {

@@ -23,6 +23,25 @@ pub fn search_tubers(
   min_count: Positive,
   max_bytes: Size,
 ) -> (Catalog, List<Found>) {
+  // If any reading fails, or a marker comes twice, so does the search.
+  claim if succeeds { Reader.read never failed and catalog.read never failed }
+  claim if succeeds { Index.new never failed }
+
+  // It only succeeds once the list and each file have passed a last check, after which nothing is
+  // read.
+  claim if succeeds { Source.check_unchanged.calls.size == 1 + tubers.samples.size }
+  claim before Source.check_unchanged(source) {
+    if Source.check_unchanged.calls.size == 0 {
+      source == list
+    } else {
+      source == tubers.samples[Source.check_unchanged.calls.size - 1].source
+    }
+  }
+
+  claim before Reader.read(_, _, _, _) { Source.check_unchanged never called }
+  claim before catalog.read(_, _) { Source.check_unchanged never called }
+  claim if succeeds { Source.check_unchanged never failed }
+
   contents = catalog.read(list, _ => {})
   marker_count = contents.headings.sum(heading => heading.marker_count)
   capacity = lookup.capacity_of(max_bytes)

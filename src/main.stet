@@ -84,6 +84,12 @@ fn print_answer(
   min_share: Percent,
   top: Positive,
 ) {
+  // Each tuber is judged by its own findings.
+  claim if succeeds { answer.write_tuber.calls.size == tubers.size }
+  claim before answer.write_tuber(name, own, _, _, _, _) {
+    name == tubers[answer.write_tuber.calls.size] and own == found[answer.write_tuber.calls.size]
+  }
+
   io.with_stdout(add => {
     answer.write_unrecognizable(headings, add)
     for tuber, name in tubers {

@@ -12,10 +12,50 @@ pub data Share { variety: Int, found: Int, total: Positive }
 
 pub type Verdict = no_match | named(variety: Int) | mixture(match_count: Int)
 
+// The variety has markers, and the tuber has at least `min_share` percent of them.
+pub spec fn is_match(variety: Int, headings: [Heading], found: Found, min_share: Int) -> Bool {
+  0 <= variety < headings.size
+    and headings[variety].marker_count > 0
+    and 100 * (found.get(variety) else 0) >= min_share * headings[variety].marker_count
+}
+
+// How many of the first `end` varieties match.
+pub spec fn match_count(end: Int, headings: [Heading], found: Found, min_share: Int) -> Int {
+  range_list(0, end).count(variety => is_match(variety, headings, found, min_share))
+}
+
+pub spec fn Share.is_from(self, headings: [Heading], found: Found) -> Bool {
+  0 <= @variety < headings.size
+    and @total == headings[@variety].marker_count
+    and @found == (found.get(@variety) else 0)
+}
+
+spec fn are_in_list_order(shares: [Share]) -> Bool {
+  every later in 0..shares.size {
+    every at in 0..later { shares[at].variety < shares[later].variety }
+  }
+}
+
 // Returns a share for each variety that has markers, in the list's order.
 pub fn shares_of(headings: [Heading], found: Found) -> List<Share> {
+  claim are_in_list_order(result) and every share in result { share.is_from(headings, found) }
+  claim result.size == headings.count(heading => heading.marker_count > 0)
+  claim every variety, heading in headings {
+    heading.marker_count == 0 or any share in result { share.variety == variety }
+  }
+
+  claim every min_share: Percent {
+    result.count(share => share.matches(min_share))
+      == match_count(headings.size, headings, found, min_share)
+  }
+
   var shares = List<Share>()
   for variety, heading in headings {
+    invariant every min_share: Percent {
+      shares.count(share => share.matches(min_share))
+        == match_count(variety, headings, found, min_share)
+    }
+
     if heading.marker_count == 0 { continue }
     shares.push(Share { variety, found: found.get(variety) else 0, total: heading.marker_count })
   }
@@ -23,8 +63,33 @@ pub fn shares_of(headings: [Heading], found: Found) -> List<Share> {
   shares
 }
 
-pub fn verdict(shares: [Share], min_share: Percent) -> Verdict {
-  matching = shares.filter(share => share.matches(min_share))
+pub fn verdict(headings: [Heading], found: Found, min_share: Percent) -> Verdict {
+  // A tuber is given a variety's name exactly when that variety matches, and no other does.
+  claim every variety: Int {
+    (result is :named(given) and given == variety)
+      == (is_match(variety, headings, found, min_share) and every other in 0..headings.size {
+        other == variety or not is_match(other, headings, found, min_share)
+      })
+  }
+
+  claim (result is :no_match)
+    == every variety in 0..headings.size { not is_match(variety, headings, found, min_share) }
+
+  claim if result is :mixture(count) {
+    count == match_count(headings.size, headings, found, min_share)
+  }
+
+  // A tuber is never given the name of a variety that it has nothing of, or if it has every marker
+  // of another.
+  claim if result is :named(given) {
+    (found.get(given) else 0) > 0 and every other, heading in headings {
+      other == given
+        or heading.marker_count == 0
+        or (found.get(other) else 0) < heading.marker_count
+    }
+  }
+
+  matching = shares_of(headings, found).filter(share => share.matches(min_share))
   match matching[..] {
     [] => :no_match
     [only] => :named(only.variety)
@@ -38,9 +103,25 @@ fn Share.matches(self, min_share: Percent) -> Bool {
 
 // Returns the `top` highest shares, with the highest first. Those that tie keep their order.
 pub fn highest(take shares: List<Share>, top: Positive) -> List<Share> {
+  proved require are_in_list_order(shares)
+  claim result.size == min(old shares.size, top)
+  claim every share in result { (old shares).has(share) }
+  claim every later in 0..result.size {
+    every at in 0..later { result[at].ranks_before(result[later]) }
+  }
+
+  claim every other in old shares {
+    result.has(other) or every share in result { share.ranks_before(other) }
+  }
+
   shares.sort_with((a, b) => a.is_above(b))
   shares.truncate(top)
   shares
+}
+
+spec fn Share.ranks_before(self, other: Share) -> Bool {
+  @found * other.total > other.found * @total
+    or (@found * other.total == other.found * @total and @variety < other.variety)
 }
 
 fn Share.is_above(self, other: Share) -> Bool {
@@ -48,4 +129,8 @@ fn Share.is_above(self, other: Share) -> Bool {
 }
 
 // It's rounded down, so that a share which just fails to match never looks as if it did.
-pub fn Share.tenths_of_percent(self) -> Int { Int(1000 * i128(@found) / @total) }
+pub fn Share.tenths_of_percent(self) -> Int {
+  claim if @found >= 0 { result * @total <= 1000 * @found < (result + 1) * @total }
+
+  Int(1000 * i128(@found) / @total)
+}
