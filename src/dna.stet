@@ -54,13 +54,27 @@ const capitals = ascii_set("ACGT")
 
 // Returns the word for a marker that's spelled in capitals, on either strand.
 pub fn read_word(letters: [u8]) -> Word? {
+  claim (result is not none)
+    == (1 <= letters.size <= 32 and every letter in letters { letter is 'A' | 'C' | 'G' | 'T' })
+
+  // It's the word that the same letters are counted as in a sequence.
+  claim if result is some(word) { word_at(letters, 0, letters.size) == word }
+
   length = try Length.of(letters.size)
   if letters.skip(0, capitals) < length { return none }
 
   var strand: Strand = 0
   for at, letter in letters {
-    strand |= u64(((letter >> 1) ^ (letter >> 2)) & 3) <<% (2 * at)
+    invariant every place in 0..32 {
+      code_at(strand, place) == if place < at { code_of(letters[place]) } else { 0 }
+    }
+
+    code = u64(((letter >> 1) ^ (letter >> 2)) & 3)
+    proof one_more_code(strand, at, code)
+    strand |= code <<% (2 * at)
   }
+
+  proof same_letters(strand, strand_of(letters.map(letter => code_of(letter))))
 
   min(reversed(strand) >> (64 - 2 * length), ~strand & mask(length))
 }

@@ -66,7 +66,7 @@ pub fn search_tubers(
 }
 
 fn read_index(list: Source, take selection: Selection) -> Index {
-  _ = catalog.read(list, marker => selection.add(marker.word, marker.variety))
+  _ = catalog.read(list, marker => selection.add(marker.word, u64(marker.variety)))
   Index.new(selection) catch Repeated(repeated) {
     fail Unusable { file: list.name, reason: describe_repeat(list, repeated.hash) }
   }
@@ -114,7 +114,18 @@ fn Worker.add(edit self, index: Index, letters: [u8]) -> Int {
 }
 
 fn add_found(edit found: Found, index: Index, counts: [Int], min_count: Positive) {
+  require counts.size == index.entries.size
+
+  // A variety gains one for each of its markers that was seen often enough, and nothing else.
+  claim every variety: Int {
+    (found.get(variety) else 0) == min(
+      ((old found).get(variety) else 0) + range_list(0, counts.size)
+        .count(at => counts[at] >= min_count and index.entries[at].variety == variety),
+      Int.max_value(),
+    )
+  }
+
   for at, count in counts {
-    if count >= min_count { found.increment(index.entries[at].variety) }
+    if count >= min_count { found.increment(Int(index.entries[at].variety)) }
   }
 }

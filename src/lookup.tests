@@ -7,7 +7,7 @@ fn passes(words: [Word], capacity: Capacity) -> List<Index> {
   var indexes = List<Index>(), span = spans.whole
   loop {
     var selection = Selection.new(span, capacity, words.size)
-    for variety, word in words { selection.add(word, variety) }
+    for variety, word in words { selection.add(word, u64(variety)) }
 
     index = Index.new(selection)
     indexes.push(index)
@@ -24,7 +24,7 @@ test "each marker is in just one pass, and no pass has too many" (seed: u32, cou
   expect count > capacity or indexes.size == 1
   for variety, word in words {
     found = indexes.filter_map(index => index.entries[Int(try index.find(hash(word)))].variety)
-    expect found == if variety < count { [variety] } else { List<Int>() }
+    expect found == if variety < count { [u64(variety)] } else { List<u64>() }
   }
 }
 
@@ -52,7 +52,7 @@ test "a marker is hit once for each window that has it" (seed: u32, length: Leng
   for index in passes(words, 100) {
     var hits = List<Position>()
     index.find_all(letters, edit cutting, edit hits)
-    for hit in hits { found.push(markers[index.entries[Int(hit)].variety]) }
+    for hit in hits { found.push(markers[Int(index.entries[Int(hit)].variety)]) }
   }
 
   expect found.sorted() == windows.filter(window => markers.has(window)).sorted()

@@ -37,3 +37,11 @@ spec fn with_code(letters: u64, place: Int, code: u64) -> u64 {
 
   (letters & ~(u64(3) <<% (2 * place))) | (code <<% (2 * place))
 }
+
+proof fn one_more_code(letters: u64, place: Int, code: u64) {
+  require 0 <= place < 32, code < 4, code_at(letters, place) == 0
+  claim every at in 0..32 {
+    code_at(letters | (code <<% (2 * place)), at)
+      == if at == place { code } else { code_at(letters, at) }
+  }
+}
