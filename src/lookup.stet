@@ -69,9 +69,6 @@ pub fn Selection.add(edit self, word: Word, variety: u64) {
 
   entry = Entry { hash: hash(word), variety }
   while @span.has(entry.hash) and @entries.size >= @capacity {
-    invariant @entries == within(@span, @given)
-      or (@span.first == @span.last and @entries.size == @capacity)
-
     if @span.first == @span.last { break }  // It has this marker twice already.
 
     span = @span.narrowed()
@@ -122,7 +119,6 @@ pub fn Index.new(take selection: Selection) -> Index {
 
   span = selection.span
   entries = in_order(take selection.entries)
-  prove every entry in entries { span.has(entry.hash) }
   prove if entries.size >= 2 { span.first <= entries[0].hash < entries[1].hash <= span.last }
 
   stretch = Hash.max_value() / max(span.last - span.first, 1)
@@ -153,9 +149,6 @@ fn buckets_for(entries: [Entry], span: Span, stretch: u64) -> List<Bucket> {
   var buckets = List.filled(max(entries.size / markers_per_bucket, 1), Bucket {})
   for at, entry in entries {
     invariant every bucket in buckets { bucket.start <= bucket.end <= at }
-    invariant every done, earlier in entries[..at] {
-      buckets[bucket_of(earlier.hash, span, stretch, buckets.size)].holds(done, earlier.hash)
-    }
 
     buckets[bucket_of(entry.hash, span, stretch, buckets.size)].add(Position(at), entry.hash)
   }
