@@ -130,6 +130,9 @@ fn main() -> u8 {
   // Any sample can rule a marker out, so nothing is reported unless the whole search succeeded.
   claim before print_report(_, _, _, _) { search.find_markers returned _ }
 
+  // A tuber that was only partly read could be given the wrong name.
+  claim before print_answer(_, _, _, _, _) { identify.search_tubers returned _ }
+
   // Nothing at all is printed unless one of the two searches succeeded.
   claim before io.with_stdout(_) {
     search.find_markers returned _ or identify.search_tubers returned _
