@@ -1,7 +1,8 @@
 # potato-markers
 
 Finds short DNA strings that tell potato varieties apart. A *marker* is a string that's seen often
-enough in one variety, and never in any other that you supply, on either strand.
+enough in one variety, and never in any other that you supply, on either strand. A saved list of
+markers can then name an unknown tuber.
 
 ## Running it
 
@@ -49,6 +50,60 @@ These cuts can't be noticed, so check a download against its checksum:
 A file that changes during the run is refused too. But a rewrite in place that keeps its size and
 its modification time isn't noticed, and the report can then mix both versions.
 
+## Naming a tuber
+
+First save every marker of your collection, with `--all`. Then give that list to `--identify`, with
+a file for each tuber. The collection isn't read again.
+
+    $ printf '>1\nGATTACAGGC\n' > yana.fa
+    $ printf '>1\nCTCTAATC\n' > puka.fa
+    $ printf '>1\nGATTA\n' > wira.fa
+    $ ./potato-markers --length 5 --min-count 1 --all yana.fa puka.fa wira.fa > list.txt
+    $ printf '>1\nCCTGTAAT\n' > t1.fa
+    $ printf '>1\nGATTACAG\n>2\nCTCTAA\n' > t2.fa
+    $ printf '>1\nCTCTAATC\n>2\nGATTACAGGC\n' > sack.fa
+    $ ./potato-markers --identify list.txt t1.fa t2.fa sack.fa
+    # wira: can't be recognized (it has no markers)
+    # t1: matches yana
+    t1	yana	4	5	80.0
+    t1	puka	0	3	0.0
+    # t2: no match
+    t2	puka	2	3	66.6
+    t2	yana	3	5	60.0
+    # sack: matches 2 varieties, so it may be a mixture
+    sack	yana	5	5	100.0
+    sack	puka	3	3	100.0
+
+Under a tuber's heading, each line has the tuber, a variety, how many of that variety's markers were
+found, how many it has, and that *share* in percent, rounded down. The highest exact share comes
+first, and ties keep the list's order. It exits with 0 whatever the headings say.
+
+Tubers are named, pooled with `--sample`, read and refused as varieties are. The length is that of
+the list's markers, so `--length` can't be given.
+
+| Option | Default | Meaning |
+|-|-|-|
+| `-c`, `--min-count N` | 1 | Times that a tuber must have a marker for it to be found |
+| `--min-share N` | 80 | The share at which a variety matches, from 1 to 100 |
+| `-n`, `--top N` | 10 | Lines for each tuber. `--all` gives every one. Neither changes a heading |
+| `-m`, `--memory SIZE` | 2G | The most that the stored markers may take. With less, there are more passes |
+
+No share settles every tuber. On made-up reads at a depth of 15, the right variety got 87 to 90
+percent, and a seedling got 78 for its parent. At a depth of 5, the right one got 56. So **a close
+relative can match**, and **a thinly read tuber may match nothing**. Look at the shares too.
+
+The list is plain text in a regular file, which mustn't change during the run. Its markers may come
+in any order under their heading, on either strand, and their counts are unused. It's refused, with
+exit code 1, if:
+- A heading says "best N listed". Make the list with `--all`.
+- A line that isn't empty is neither a heading nor a marker's line, as the report writes them.
+- A heading's number isn't that of the markers under it, a marker is under another variety's
+  heading, or a variety has two headings.
+- Markers differ in length, one comes twice on either strand, or there are none at all.
+
+**A list that's cut between two varieties isn't noticed.** The later ones are then just missing, so
+a tuber of one of them may get no match, and a mixture may get one name.
+
 ## Speed and memory
 
 Neighboring windows are kept together in *runs* of about ten, which take 16 bytes. Equal runs are
@@ -69,6 +124,17 @@ These times are for made-up data, on four cores with AVX-512. `bench/time.sh` me
 
 Buffers and each thread's working space come on top of `--memory`. So do the markers to be listed,
 so `--all` takes up to about 50 bytes more for each, if one variety has most of them.
+
+`--identify` stores each marker in 32 bytes, and looks up each of a tuber's windows. If the markers
+don't fit in `--memory`, each pass takes some of them, and reads the list and the tubers again.
+Buffers, the varieties' names and each tuber's totals come on top.
+
+| Tuber | Markers | Options | Time | Memory |
+|-|-|-|-|-|
+| Reads of 375 million letters, gzipped | A million | | 1.5 s | 45 MB |
+| The same, which takes about eight passes | A million | `--memory 4M` | 5.5 s | 21 MB |
+| 300 million letters, in which every window is a marker | A million | | 6 s | 53 MB |
+| A genome of 200 million letters | 206 million | | 60 s | 1.8 GB |
 
 ## What's proved, and what's tested
 
@@ -129,6 +195,34 @@ Tested:
   changed, or that end in the middle of a FASTQ read or of gzip data.
 - FASTA in bgzip's format, cut at every byte, is only read if it ends where a whole file does.
 
-Checked at run time: that each run the table counts has a possible size and count, and any index or
-arithmetic that the compiler can't prove safe. Looking up shared runs is proved never to fail such a
-check, however many there are. The program can only read the files on its command line.
+For `--identify`, the stages are proved one by one too. Strands, cutting, the ranges of passes and
+reading a file to its end use the code above. Also proved:
+- **The verdict.** Given how many of each variety's markers were found, a tuber is given a variety's
+  name exactly when that variety matches and no other does. There's no match exactly when none does,
+  and a mixture's number is exact. `--top` has no part in that.
+- **Shares.** A tuber gets a line for each variety that has markers, up to `--top`, with that
+  variety's numbers. The shares that are picked are the highest, in order, with ties in the list's
+  order. A percentage is rounded down.
+- **Markers.** A marker in the list is read as the string that the same letters are counted as in a
+  sequence. Of the markers that a pass is offered, it holds exactly those in its range, and never
+  more than its limit. It doesn't go ahead if one of those comes twice.
+- **Looking up.** Each string that's looked up gives one hit for the pass's marker that it is, if
+  any, and none for another. A variety's total grows by just its markers whose counts are enough.
+- **Failures.** The answer isn't begun if reading the list or a tuber has failed, or the last check
+  for changed files has. That check is made of the list and of each file, after all the reading.
+
+That a tuber's answer doesn't depend on other tubers or on `--memory`, and that a variety's own
+files have all of its markers and no other's, are only tested. So are parsing the list, handing each
+stage's results to the next, adding up the threads' hits, and the answer's wording. That a marker
+takes 32 bytes was only measured. Tested:
+- The whole answer equals that of a plain model, for generated lists and tubers, with tiny amounts
+  of memory and large ones.
+- Generated varieties' own files, against the list that they made.
+- On real threads, a tuber of 300 million letters against a million markers, pooled counts with
+  three amounts of memory, and a list of 70,000 varieties.
+- Each reason to refuse a list, and a list or a tuber that grows at any point in a run.
+
+Checked at run time: that a pass's markers have been put in order, that each run the table counts
+has a possible size and count, and any index or arithmetic that the compiler can't prove safe.
+Looking up shared runs is proved never to fail such a check, however many there are. The program can
+only read the files on its command line.
