@@ -1,15 +1,18 @@
 # Notes
 
 ## Open questions about the spec
-None.
+- Should a poorly read window in another sample still rule a marker out? `--min-quality` was asked
+  for as a rule about counts, and SPEC.md says that a marker is in no other sample, so it does. If
+  it didn't, there would be more markers, but rules 1 and 11 would no longer hold.
 
 ## Rules that must always hold
 1. A marker that I'm given is in my variety, and in no other sample, on either strand. One sighting
-   in another sample is enough to rule it out.
+   in another sample is enough to rule it out, however poorly it was read.
 2. No marker or count comes from a window with an unknown letter, or from one that runs from one
    record or file into the next.
 3. I get the same report however little memory I allow, and however many passes that takes.
-4. A marker's count is exact, and is at least the support that I asked for.
+4. A marker's count is exactly the number of its variety's windows that spell it, on either strand,
+   and have no poorly read letter. It's at least the support that I asked for.
 5. Every variety is in the report, and it's said to have no markers only if it has none.
 6. If a file can't be read, is malformed or changes during the run, I get an error, and no markers
    or answer. That goes for a saved list too. The exceptions are the cuts and the rewrite that
@@ -22,6 +25,7 @@ None.
     tubers, or on `--memory`.
 11. If I identify a variety's own files against the list that they helped make, with the same
     `--min-count`, all of its markers are found, and no other variety's.
+12. With `--min-quality 0`, I get the same report as without the option.
 
 ## Other rules
 - "Well-supported" means seen at least three times in the variety, unless `--min-count` says
@@ -37,10 +41,14 @@ None.
   there are none.
 - If a file has any LF, a header that ends in CR alone is refused, since what follows may be more of
   the header.
-- FASTQ's quality scores have to match the read's length, and are otherwise unused.
+- FASTQ's quality scores have to match the read's length. They go with its letters in order, unknown
+  ones included, however the lines are wrapped.
+- A letter is poorly read if its score is below `--min-quality`. No letter of FASTA is.
+- A string that a variety only has in poorly read windows isn't among its "strings of its own".
 - A file's format is told from its contents.
-- One window is enough for a file, even if it's shared or seen too seldom. Each file that `--sample`
-  pools needs its own. A malformed file is refused as malformed, whether or not it has one.
+- One window is enough for a file, even if it's shared, poorly read or seen too seldom. Each file
+  that `--sample` pools needs its own. A malformed file is refused as malformed, whether or not it
+  has one.
 - Only regular files are read, and not pipes, since each pass reads them again. A file that isn't
   the size that the system gives for it is refused, since a change to it couldn't be noticed.
 - If several files are bad, the error names one of them, and which can differ between runs.
@@ -65,6 +73,7 @@ None.
 With `--identify`:
 - The rules above for a variety's name and files hold for a tuber's, and the messages are the same.
   A tuber may have the name of a variety in the list.
+- `--min-quality` can't be given, even as 0, so a tuber's scores are unused.
 - A list has to be spelled as the report spells it. So a heading's number has its commas and the
   right plural, a marker's letters are the capitals A, C, G and T, and a name is one that a variety
   could have. A marker's count is unused, so any digits will do.
