@@ -3,9 +3,12 @@ import ./cutter { Cutter }
 import ./model
 import ./owners { Owner, Variety }
 
-fn Bin.add(edit self, letters: Str, variety: Variety, length: Length) {
+fn Bin.add(edit self, letters: Str, variety: Variety, length: Length, is_counted: Bool = true) {
   var cutting = Cutter.new(length), found = List<Run>()
-  _ = cutting.cut(letters, variety, 0, Key.max_value(), (run, _) => found.push(run))
+  _ = cutting.cut(letters, variety, 0, Key.max_value(), (run, _) => {
+    found.push(if is_counted { run } else { run.uncounted() })
+  })
+
   var arrivals = Pages.new(), spare = Spare.new()
   arrivals.extend(found, edit spare)
   @receive(arrivals)
@@ -58,6 +61,18 @@ test "a run's count is exact past seven bits, however it's added up" {
   expect bin.unshared(4) == [("AAAA", 1, count * times), ("CCCC", 1, times)]
   bin.merge(edit scratch, true)
   expect bin.size() <= 2 + runs_per_carry
+}
+
+test "merging an uncounted run changes no count, but can make a run shared" {
+  (count, is_thorough) = (each(1, 127, 1000), each(false, true))
+  var bin = Bin.new(), scratch = Scratch.new(4)
+  bin.add("AAAA>CCCC>AGGA>AGGA", 0, 4, is_counted: false)
+  bin.add("CCCC", 1, 4, is_counted: false)
+  bin.merge(edit scratch, is_thorough)
+  bin.add("AAAA>CCCC>".repeat(count), 0, 4)
+  bin.merge(edit scratch, is_thorough)
+  bin.add("AAAA", 0, 4, is_counted: false)
+  expect bin.unshared(4) == [("AAAA", 0, count), ("AGGA", 0, 0)]
 }
 
 test "a large count stays with its run, and is forgotten with it" {

@@ -20,6 +20,7 @@ pub data Marker { word: Word, count: Int }
 // What's been found for one variety.
 pub type Finding {
   // How many strings only this variety has: those that were seen too seldom, and then the markers.
+  // A string whose count is zero is neither.
   counts: [Int; 2] = [0, 0],
   // Only a marker that ranks before this one can be among the best.
   cutoff: Marker,
@@ -146,7 +147,7 @@ inline fn Finding.add(edit self, slot: Slot, criteria: Criteria) {
   claim @has_added(old self, slot, criteria)
 
   marker = Marker { word: slot.word, count: slot.count() }
-  @counts[Int(marker.count >= criteria.min_count)] += 1
+  @counts[Int(marker.count >= criteria.min_count)] += Int(marker.count > 0)
   @consider(marker, criteria)
 }
 
@@ -177,13 +178,14 @@ inline fn Finding.count_while_usual(
     shared = masks.bitmask_x16(k => holders[k] == u64(shared_mark))
     best = masks.bitmask_x16(k => ranks_before(Marker { word: words[k], count: counts[k] }, cutoff))
     if ~(own | shared) | (own & best) != 0 { break }
+    seen = own & masks.bitmask_x16(k => counts[k] > 0)
     supported = own & masks.bitmask_x16(k => counts[k] >= min_count)
 
     spec row = slots[at..at + lanes]
 
     proof ones_are_counted(own, row, slot => slot.owner() == owner)
     proof ones_are_counted(supported, row, slot => is_marker(slot, owner, min_count))
-    own_count += own.count_ones()
+    own_count += seen.count_ones()
     marker_count += supported.count_ones()
     at += lanes
   }

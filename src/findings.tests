@@ -1,7 +1,10 @@
 import random
 
 fn slots_with(markers: [Marker], owner: Owner) -> List<Slot> {
-  markers.map(marker => Slot { word: marker.word, tally: u64(marker.count * 65_536 + owner) })
+  markers.map(marker => Slot {
+    word: marker.word,
+    tally: u64((2 * marker.count + 1) * 65_536 + owner),
+  })
 }
 
 test "a string needs the full support to be a marker, and mustn't be shared" {
@@ -11,6 +14,15 @@ test "a string needs the full support to be a marker, and mustn't be shared" {
   found = sifting.into_list()
   expect found.map(finding => (finding.marker_count(), finding.rare_count())) == [(0, 0), (1, 1)]
   expect found.map(finding => finding.best(9)) == [[], [enough]]
+}
+
+test "a string whose count is zero is neither a marker nor a rare string" {
+  // The longer list is counted a vector at a time.
+  uncounted = List.filled_by(each(1, 100), i => Marker { word: Word(i), count: 0 })
+  var all = Findings.new(1, Criteria { min_count: each(1, 3), top: 9 })
+  all.add(slots_with(uncounted, 0))
+  found = all.into_list()
+  expect (found[0].marker_count(), found[0].rare_count(), found[0].best(9)) == (0, 0, [])
 }
 
 test "the best are those of a full sort, however they arrive" (
@@ -44,7 +56,7 @@ test "long stretches of one owner are counted as single slots would be" (seed: u
     for _ in 0..rng.below(120) {
       marker = Marker {
         word: Word(1024 * rng.below(1 << 20) + slots.size),
-        count: rng.between(1, 5),
+        count: rng.between(0, 5),
       }
 
       slots.append(slots_with([marker], if rng.below(4) == 0 { shared_mark } else { variety }))
@@ -55,7 +67,7 @@ test "long stretches of one owner are counted as single slots would be" (seed: u
   var all = Findings.new(3, criteria)
   all.add(slots)
   for variety, finding in all.into_list() {
-    own = slots.filter(slot => Int(slot.owner()) == variety)
+    own = slots.filter(slot => Int(slot.owner()) == variety and slot.count() > 0)
     markers = own
       .filter(slot => slot.count() >= criteria.min_count)
       .map(slot => Marker { word: slot.word, count: slot.count() })

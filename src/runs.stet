@@ -28,9 +28,9 @@ pub spec fn fits(size: Int, length: Length) -> Bool {
 }
 
 pub inline fn Run.is_valid(self, length: Length) -> Bool {
-  claim result == (fits(@size(), length) and @count() > 0)
+  claim result == fits(@size(), length)
 
-  (@count() > 0) & (1 <= Int(@size()) <= min(max_windows, max_letters + 1 - length))
+  1 <= Int(@size()) <= min(max_windows, max_letters + 1 - length)
 }
 
 // It fits, or else is the empty run.
@@ -105,6 +105,13 @@ pub fn Run.of_word(word: Word, length: Length, variety: Variety) -> Run {
 
   // A word has its letters in the other order, so this is its opposite strand.
   Run.sighting(~word, 0, 0, 1, length, variety)
+}
+
+// Returns the run with a count of zero. It still shows that its owner has those words.
+pub inline fn Run.uncounted(self) -> Run {
+  claim result.letters() == @letters() and result.owner() == @owner() and result.count() == 0
+
+  Run { low: @low, high: @high & ~(u64(max_count) << count_shift) }
 }
 
 // Returns the 32 letters that begin at letter `at`.

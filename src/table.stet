@@ -17,20 +17,22 @@ const slots_per_run = runs.max_windows
 
 pub const min_capacity = 4 * slots_per_run
 
-// `tally` has the count, and below it the owner or the shared mark.
+// `tally` has the count, then a bit that says it's in use, and then the owner or the shared mark.
+// The count may be zero, and the slot then only says who has the word.
 pub data Slot { word: Word, tally: u64 }
 
-const owner_bits = 16
+const used_bit: u64 = 1 << 16
+const count_shift = 17
 
-// The tally of a slot that's been merged into another. It alone has a count of zero.
+// The tally of a slot that's been merged into another.
 const unused = u64(owners.shared_mark)
 
-pub inline fn Slot.count(self) -> Int { Int(@tally >> owner_bits) }
+pub inline fn Slot.count(self) -> Int { Int(@tally >> count_shift) }
 pub inline fn Slot.owner(self) -> Owner { Owner.wrap(@tally) }
 
 Slot is Mergeable {
   spec fn name(self) -> duplicates.Name { (@word, 0) }
-  spec fn is_used(self) -> Bool { @count() > 0 }
+  spec fn is_used(self) -> Bool { @tally != unused }
 }
 
 pub type Table {
@@ -301,9 +303,9 @@ simd fn write_windows(group: [Run], carries: Carries, length: Length, edit slots
 }
 
 inline fn tally_of(count: Int, owner: Owner) -> u64 {
-  claim result >> owner_bits == count and Owner.wrap(result) == owner
+  claim result >> count_shift == count and Owner.wrap(result) == owner and result != unused
 
-  (u64(count) << owner_bits) | u64(owner)
+  (u64(count) << count_shift) | used_bit | u64(owner)
 }
 
 simd fn merge_equal(edit slots: [Slot], edit index: Index) {

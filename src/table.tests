@@ -13,14 +13,17 @@ fn runs_of(samples: [(Text, u16)], length: Length) -> List<Run> {
   found
 }
 
+// The windows of `uncounted` come first, with a count of zero.
 fn unshared(
   edit counts: Table,
   capacity: Size,
   samples: [(Text, u16)],
+  uncounted: [(Text, u16)] = [],
 ) -> List<(Text, Owner, Int)> {
   length = counts.length
   var found = List<(Text, Owner, Int)>()
-  _ = counts.count(runs_of(samples, length), Map(), capacity, slots => {
+  group = runs_of(uncounted, length).map(run => run.uncounted()) + runs_of(samples, length)
+  _ = counts.count(group, Map(), capacity, slots => {
     for slot in slots {
       if slot.owner() == owners.shared_mark { continue }
       found.push((dna.spell(slot.word, length), slot.owner(), slot.count()))
@@ -37,6 +40,18 @@ test "a word is shared for good once a second variety has it" {
     ("GTG>GAA", 65_534),
     ("CAC>TTT", 0),
   ]) == [("AAA", 0, 2), ("GAA", 65_534, 1)]
+}
+
+test "an uncounted sighting adds nothing to a word's count, but can make it shared" {
+  var counts = Table.new(3)
+  expect unshared(edit counts, min_capacity, [("AAA>CAC", 0)], [("AAA>AGA", 0), ("CAC", 1)])
+    == [("AAA", 0, 1), ("AGA", 0, 0)]
+}
+
+test "a shared word whose count is zero is kept when the table is full" {
+  var counts = Table.new(3)
+  uncounted: [(Text, u16)] = [("CAC", 0), ("CAC", 1), ("AAA>".repeat(2 * min_capacity), 0)]
+  expect unshared(edit counts, min_capacity, [("CAC", 0)], uncounted) == [("AAA", 0, 0)]
 }
 
 test "a count is exact past 16 bits" {

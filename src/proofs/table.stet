@@ -22,7 +22,7 @@ spec fn kept_in(slots: [Slot], span: Span) -> [Slot] {
 
 proof fn slots_of_a_run(slots: [Slot], run: Run, tally: u64, carries: Carries, length: Length) {
   require run.is_valid(length), slots.size == run.size()
-  require tally >> owner_bits == run.times_seen(carries), Owner.wrap(tally) == run.owner()
+  require tally >> count_shift == run.times_seen(carries), Owner.wrap(tally) == run.owner()
   require every at in 0..slots.size {
     slots[at].word == run.word(at, length) and slots[at].tally == tally
   }
