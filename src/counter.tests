@@ -2,6 +2,9 @@ import random
 import ./model
 import ./outbox { SparePages }
 import ./owners { Owner, Variety }
+import ./quality
+
+const lower = ascii_set("acgt")
 
 fn unshared(edit counter: Counter) -> List<(Text, Owner, Int)> {
   length = counter.length
@@ -15,12 +18,20 @@ fn unshared(edit counter: Counter) -> List<(Text, Owner, Int)> {
   found.flatten().sorted()
 }
 
+// In these tests, a letter in lower case is poorly read.
+fn marked(letters: Str) -> List<u8> {
+  var batch = copy letters.bytes
+  scores = batch.map(letter => if letter is 'a'..='z' { u8('!') } else { u8('~') })
+  quality.mark(edit batch, scores, 1)
+  batch
+}
+
 // Reads each sample in a round of its own. Returns false if the pass has to begin again.
 fn Counter.read(edit self, samples: [(Text, u16)]) -> Bool {
   for number, (letters, variety) in samples {
     filled = with SparePages = @take_spare() {
       var empty = @new_outbox()
-      _ = empty.add(letters, Variety(variety))
+      _ = empty.add(marked(letters), Variety(variety))
       empty
     }
 
@@ -61,6 +72,27 @@ test "each window is counted once, however often the span narrows" (seed: u32, l
   genome = any_letters(edit rng, 200)
   samples = List.filled_by(4, _ => (Text(genome[rng.below(100)..][..100]), u16(rng.below(2))))
   expect counter.read_in_passes(samples).0 == model.unshared(samples, length)
+}
+
+test "a poorly read window isn't counted, but rules out another variety's" {
+  var counter = Counter.new(4, 1024, 1)
+  expect counter.read([("AAACc>AAAC>GGGG", 0), ("CCcC", 1)])
+  expect unshared(edit counter) == [("AAAC", 0, 2), ("AACC", 0, 0)]
+}
+
+test "poorly read windows are left uncounted in every pass, even in a divided key" (seed: u32) {
+  var rng = random.new(seed), counter = Counter.new(16, each(min_bytes, 1024), 1)
+  core = any_letters(edit rng, 14)
+  samples = List.filled_by(16, _ => {
+    letters = any_letters(edit rng, 2) + core + any_letters(edit rng, 2)
+    end = rng.between(14, 18)
+    (letters[..end] + letters[end..].lower_ascii(), u16(rng.below(2)))
+  })
+
+  well_read = samples.flat_map(((letters, _)) => model.windows(letters.trim_chars(lower), 16))
+  expect counter.read_in_passes(samples).0
+    == model.unshared(samples, 16)
+      .map(((word, owner, _)) => { (word, owner, well_read.count(window => window == word)) })
 }
 
 test "the runs and their spare pages take no more than they're allowed" {

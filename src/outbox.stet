@@ -6,6 +6,7 @@ import ./minimizers { Key }
 import ./owners { Variety }
 import ./pages { Page, Pages, Spare, page_runs }
 import ./places { has_whole_key, key_at, place_of }
+import ./quality
 import ./runs { Run }
 import ./spans { Span }
 
@@ -31,12 +32,21 @@ pub fn Outbox.new(length: Length, span: Span, bin_count: Size, usual_size: Size)
 
 // Adds each window that lies wholly inside `letters`, if it's in the span. Returns how much memory
 // that cost, in runs.
-pub simd fn Outbox.add(edit self, letters: [u8], variety: Variety) -> Int {
+pub fn Outbox.add(edit self, letters: [u8], variety: Variety) -> Int {
+  // The marks hide each window that has a poorly read letter. But even such a window rules out
+  // another variety's marker, so all the windows are added again, with a count of zero.
+  cost = @add_windows(letters, variety, true)
+  if not quality.has_marks(letters) { return cost }
+  cost + @add_windows(quality.unmarked(letters), variety, false)
+}
+
+simd fn Outbox.add_windows(edit self, letters: [u8], variety: Variety, is_counted: Bool) -> Int {
   (length, span) = (@length, @span)
   are_keys_whole = places.has_only_whole_keys(span)
   var added = 0
   edit sorter = @sorter
-  _ = @cutting.cut(letters, variety, key_at(span.first), key_at(span.last), (run, key) => {
+  _ = @cutting.cut(letters, variety, key_at(span.first), key_at(span.last), (sighting, key) => {
+    run = if is_counted { sighting } else { sighting.uncounted() }
     if are_keys_whole or has_whole_key(span, key) {
       sorter.put(run, key)
       added += 1
@@ -76,7 +86,8 @@ fn Sorter.put_apart(edit self, run: Run, key: Key, length: Length, span: Span) {
   for word in run.windows(length)[..Int(run.size())] {
     place = place_of(key, word)
     if not span.has(place) { continue }
-    @put(Run.of_word(word, length, Variety(run.owner())), Key.wrap(place))
+    single = Run.of_word(word, length, Variety(run.owner()))
+    @put(if run.count() > 0 { single } else { single.uncounted() }, Key.wrap(place))
     @cost += 1
   }
 }

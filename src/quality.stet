@@ -1,0 +1,22 @@
+// Which letters were poorly read. Letters are ASCII, so a batch marks those by their top bit, and
+// to the cutter a marked letter is an unknown one.
+
+// The ASCII code of a FASTQ quality character, less 33.
+pub type Score = Int where 0 <= it <= 93
+
+const poor_bit: u8 = 0x80
+
+// Marks each letter whose score is below `min_quality`. `scores` has their quality characters.
+pub inline fn mark(edit letters: [u8], scores: [u8], min_quality: Score) {
+  require letters.size == scores.size
+
+  lowest = u8('!' + min_quality)
+  for at, edit letter in letters {
+    letter |= if scores[at] < lowest { poor_bit } else { 0 }
+  }
+}
+
+pub fn has_marks(letters: [u8]) -> Bool { not letters.is_ascii() }
+
+// Returns the letters as they were before any was marked.
+pub simd fn unmarked(letters: [u8]) -> List<u8> { letters.map(letter => letter & ~poor_bit) }
