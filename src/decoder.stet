@@ -13,13 +13,14 @@ pub type State = hungry | fed | finished
 pub type Decoder {
   pub readonly state: State = :hungry,
   unpacker: gzip.Decompressor?,  // A plain file has none.
-  reading: Parser = Parser.new(),
+  reading: Parser,
   has_text_begun: Bool = false,
 }
 
 pub fn Decoder.new(is_gzipped: Bool) -> Decoder {
   Decoder {
     unpacker: if is_gzipped { gzip.Decompressor.new(:gzip, system.no_limit) } else { none },
+    reading: Parser.new(0),
   }
 }
 

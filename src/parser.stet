@@ -2,6 +2,7 @@
 // one line can be a whole chromosome.
 import masks
 import cpu/simd512
+import ./quality { Score }
 
 // This goes before each record's letters. It's an unknown letter, so no window crosses it.
 const record_break = '>'
@@ -33,19 +34,24 @@ type Place =
   | quality
 
 pub type Parser {
+  min_quality: Score,
   format: Format? = none,  // The first record decides this.
   place: Place = :before_record,
   lf_count: Int = 0,
   cr_count: Int = 0,
   scores_due: Int = 0,  // the record's letters, less the quality scores that have been read
+  held: List<u8> = [],  // the record's letters, if they have to wait for their scores
   split_header_line: Int? = none,  // where a CR alone first ended a header
 }
 
-pub fn Parser.new() -> Parser { Parser {} }
+pub fn Parser.new(min_quality: Score) -> Parser { Parser { min_quality } }
 
 pub fn Parser.is_fasta(self) -> Bool { @format == :fasta }
 
-// Appends the chunk's sequence letters to `letters`.
+fn Parser.uses_scores(self) -> Bool { @min_quality > 0 and @format == :fastq }
+
+// Appends the chunk's sequence letters to `letters`, with the poorly read ones marked. If scores
+// are used, a letter is only appended once its score has come.
 pub fn Parser.feed(edit self, chunk: [u8], edit letters: List<u8>) {
   var at = 0
   while at < chunk.size {
@@ -93,6 +99,7 @@ simd fn Parser.read_usual_records(edit self, text: [u8], edit letters: List<u8>)
 
     letters.push(record_break)
     letters.extend(text[start..plus - 1])
+    if @uses_scores() { @mark_last(edit letters, text[scores..scores + width - 1]) }
     @lf_count += 4
     at = scores + width
   }
@@ -117,6 +124,11 @@ simd fn Parser.read_usual_lines(edit self, text: [u8], edit letters: List<u8>) -
   }
 
   at
+}
+
+// Marks those of the last letters that these scores say were poorly read.
+inline fn Parser.mark_last(self, edit letters: [u8], scores: [u8]) {
+  quality.mark(edit letters[letters.size - scores.size..], scores, @min_quality)
 }
 
 inline fn is_in_header(byte: u8) -> Bool { (byte != '\n') & (byte != '\r') }
@@ -184,7 +196,7 @@ fn Parser.read_run(edit self, rest: [u8], edit letters: List<u8>) -> Int {
     :line_start | :sequence => {
       size = rest.skip(0, letter_set)
       if size == 0 { fail @malformed(:not_a_letter) }
-      letters.extend(rest[..size])
+      if @uses_scores() { @held.extend(rest[..size]) } else { letters.extend(rest[..size]) }
       @scores_due += size
       @place = :sequence
       size
@@ -192,6 +204,11 @@ fn Parser.read_run(edit self, rest: [u8], edit letters: List<u8>) -> Int {
     :quality => {
       size = rest.skip(0, score_set)
       if size == 0 or size > @scores_due { fail @malformed(:mismatched_quality) }
+      if @uses_scores() {
+        letters.extend(@held[@held.size - @scores_due..][..size])
+        @mark_last(edit letters, rest[..size])
+      }
+
       @scores_due -= size
       size
     }
@@ -207,6 +224,7 @@ fn Parser.begin_record(edit self, mark: u8, edit letters: List<u8>) -> Int {
   }
 
   letters.push(record_break)
+  @held.clear()
   @scores_due = 0
   @place = :header
   1

@@ -2,11 +2,14 @@ import random
 
 const blanks = ascii_set(" \t\r")
 
-fn parse(input: [u8], chunk_size: Int) -> Text {
-  var parser = Parser.new(), letters = List<u8>()
+// A letter that's marked as poorly read comes after a `?`.
+fn parse(input: [u8], chunk_size: Int, min_quality: Score = 0) -> Text {
+  var parser = Parser.new(min_quality), letters = List<u8>()
   for chunk in input.chunks(chunk_size) { parser.feed(chunk, edit letters) }
   parser.finish()
-  letters.utf8_lossy()
+  letters
+    .flat_map(byte => if byte < 128 { concat([[byte]]) } else { concat(["?", [byte - 128]]) })
+    .utf8_lossy()
 }
 
 test "FASTA's lines are joined, and its records are kept apart" {
@@ -22,6 +25,13 @@ test "FASTQ's quality scores are never taken for letters or headers" {
   size = each(1, 3, 99)
   expect parse("@a\nACGT\n+a\nGGGG\n@b\nTT\n+\n@>\n@c\nA\n+\n+", size) == ">ACGT>TT>A"
   expect parse("@wrapped\nAC\nGT\n+\nII\n@I\n@empty\n\n+\n\n@c\nA\n+\nI\n", size) == ">ACGT>>A"
+}
+
+test "scores go with a read's letters in order, however the lines are wrapped" {
+  size = each(1, 3, 99)
+  expect parse("@a\nACGT\n+\n45!~\n@b\nTT\n+\n54", size, 20) == ">?AC?GT>T?T"
+  expect parse("@a\r\nAN\r\nc G\r\n+\r\n@\r\n+ @\t+\r\n@b\n\n+\n", size, 20) == ">A?Nc?G>"
+  expect parse(">a\nACGT\n", size, 93) == ">ACGT"
 }
 
 test "malformed input is refused, with its line" {
@@ -55,8 +65,9 @@ test "what's written in either format reads back" (
   is_fastq: Bool,
   width: u8,
   chunk_size: u8,
+  min_quality: Score,
 ) {
-  var rng = random.new(seed), input = List<u8>(), expected = ""
+  var rng = random.new(seed), input = List<u8>(), expected = "", marked = ""
   line_end = ["\n", "\r\n", "\r"][rng.below(3)]
   for size in sizes {
     letters = List.filled_by(size, _ => "ACGTNacgtn"[rng.below(10)])
@@ -70,9 +81,16 @@ test "what's written in either format reads back" (
 
     for line in lines { input.extend(concat([line, line_end])) }
     expected.add(">{letters.utf8_lossy()}")
+    marked.add(">")
+    for at, letter in letters {
+      if is_fastq and scores[at] - 33 < min_quality { marked.add("?") }
+      marked.push_char(Char(letter))
+    }
   }
 
   expect parse(input, Int(chunk_size) + 1) == expected
+  expect parse(input, Int(chunk_size) + 1, min_quality) == marked
+  expect parse(input, 10_000, min_quality) == marked
 }
 
 test "no part of a header is taken for letters, whatever bytes it has" (
@@ -112,8 +130,8 @@ test "no part of a header is taken for letters, whatever bytes it has" (
   }
 }
 
-fn outcome(input: [u8], chunk_size: Int) -> Text {
-  parse(input, chunk_size) catch e { "{e.line}: {e.problem.message}" }
+fn outcome(input: [u8], chunk_size: Int, min_quality: Score = 0) -> Text {
+  parse(input, chunk_size, min_quality) catch e { "{e.line}: {e.problem.message}" }
 }
 
 test "damaged input has the same outcome however it's cut into chunks" (
@@ -149,6 +167,7 @@ test "the shortcuts give what the plain way does, damaged or not" (
   seed: u32,
   is_fastq: Bool,
   chunk_size: u8,
+  min_quality: Score,
 ) {
   var rng = random.new(seed), text = ""
   for _ in 0..8 {
@@ -177,4 +196,10 @@ test "the shortcuts give what the plain way does, damaged or not" (
 
   expect outcome(input, 10_000) == outcome(input, 1)
   expect outcome(input, 100 + Int(chunk_size)) == outcome(input, 1)
+
+  // Using the scores changes nothing but the marks, so the same input is refused in the same way.
+  scored = outcome(input, 1, min_quality)
+  expect scored.replace("?", "") == outcome(input, 1)
+  expect outcome(input, 10_000, min_quality) == scored
+  expect outcome(input, 100 + Int(chunk_size), min_quality) == scored
 }
