@@ -2,6 +2,7 @@
 import gzip
 import system
 import ./parser { Parser }
+import ./quality { Score }
 
 pub const byte_order_mark: [u8] = [0xef, 0xbb, 0xbf]
 const unpack_size = 1 << 16
@@ -17,10 +18,10 @@ pub type Decoder {
   has_text_begun: Bool = false,
 }
 
-pub fn Decoder.new(is_gzipped: Bool) -> Decoder {
+pub fn Decoder.new(is_gzipped: Bool, min_quality: Score) -> Decoder {
   Decoder {
     unpacker: if is_gzipped { gzip.Decompressor.new(:gzip, system.no_limit) } else { none },
-    reading: Parser.new(0),
+    reading: Parser.new(min_quality),
   }
 }
 

@@ -13,6 +13,7 @@ import ./counter
 import ./dna { Length }
 import ./findings { Criteria, Finding, Positive }
 import ./identify
+import ./quality { Score }
 import ./report
 import ./roster { Roster }
 import ./samples { Source }
@@ -27,6 +28,8 @@ data Options {
   length: Length?,  // letters in a marker; 31 by default, and not for --identify
   // times a marker must be seen; 3 by default, but use 1 for assembled genomes; 1 with --identify
   min_count: Positive?,
+  // count no window that has a FASTQ score below this; 0 by default, and not for --identify
+  min_quality: Score?,
   // with --identify, percent of its markers for a variety to match; 80 by default
   min_share: Percent?,
   top: Positive = 10,   // markers to list for each variety, or varieties for each tuber
@@ -35,6 +38,7 @@ data Options {
 }
   where files.size + samples.size > 0, "give a sequence file for each variety",
     identify is none or length is none, "--length can't go with --identify, which uses the list's",
+    identify is none or min_quality is none, "--min-quality can't go with --identify",
     identify is not none or min_share is none, "--min-share needs --identify"
 
 Options is cli.Cli {
@@ -107,7 +111,7 @@ fn list_markers(options: Options, top: Positive, memory: Size) -> u8 {
   length = options.length else 31
   criteria = Criteria { min_count: options.min_count else 3, top }
   varieties = read_roster(options)
-  found = search.find_markers(varieties, length, criteria, memory)
+  found = search.find_markers(varieties, length, options.min_quality else 0, criteria, memory)
   print_report(varieties.names, found, length, criteria) catch e {
     return report_error(101, "the report is incomplete: {e.text()}")
   }

@@ -368,6 +368,160 @@ test "there's a report just if every file has a window, with any amount of memor
   })
 }
 
+fn one_read(letters: Str, scores: Str) -> Text { "@r\n{letters}\n+\n{scores}\n" }
+
+test "a reading mistake that has a low score isn't a marker" with scenarios {
+  with_tool(() => {
+    (right, wrong) = (one_read("GATTACAG", "IIIIIIII"), one_read("GATTACAC", "IIIIIII#"))
+    write_file("yana.fq", right.repeat(3) + wrong.repeat(3))
+    write_file("puka.fq", one_read("CTCTAATC", "IIIIIIII").repeat(3))
+    expect run_command("-k 5 --min-quality 20 yana.fq puka.fq") == printed([
+      "# yana: 3 markers",
+      "yana\tATTAC\t6",
+      "yana\tTGTAA\t6",
+      "yana\tCTGTA\t3",
+      "# puka: 3 markers",
+      "puka\tATTAG\t3",
+      "puka\tCTCTA\t3",
+      "puka\tTCTAA\t3",
+    ])
+  })
+}
+
+test "only the windows that have a score below --min-quality go uncounted" with scenarios {
+  reads = [
+    one_read("AACCGATTACA", "55555555555"),
+    one_read("AACCGATTACA", "55555455555"),
+    one_read("TGTAATCGGTT", "45555555555"),
+  ]
+  with_tool(() => {
+    write_file("yana.fq", reads.join(""))
+    expect run_command("-k 5 -c 2 --min-quality 20 yana.fq") == printed([
+      "# yana: 7 markers",
+      "yana\tAACCG\t3",
+      "yana\tAATCG\t2",
+      "yana\tACCGA\t2",
+      "yana\tATCGG\t2",
+      "yana\tATTAC\t2",
+      "yana\tGATTA\t2",
+      "yana\tTGTAA\t2",
+    ])
+  })
+}
+
+test "scores go with unknown letters too, however the lines are wrapped" with scenarios {
+  lines = "@1,GANT,TACA,GGC,+,@I!,+IIIIII,*,@2,tta cag,+,++++++,"
+  with_tool(() => {
+    write_file("yana.fq", lines.replace(",", "\r\n"))
+    expect run_command("-k 5 -c 1 --min-quality 10 yana.fq")
+      == printed(["# yana: 3 markers", "yana\tCTGTA\t2", "yana\tTGTAA\t2", "yana\tACAGG\t1"])
+  })
+}
+
+test "no letter of FASTA is poorly read, even if it's pooled with FASTQ" with scenarios {
+  with_tool(() => {
+    write_file("a.fq", one_read("GATTACA", "~~~~~~}"))
+    write_file("b.fa", ">1\nGATTACA\n")
+    expect run_command("-k 5 -c 1 --min-quality 93 -s yana a.fq -s yana b.fa")
+      == printed(["# yana: 3 markers", "yana\tATTAC\t2", "yana\tGATTA\t2", "yana\tTGTAA\t1"])
+  })
+}
+
+test "a poorly read file isn't refused, and has no string of its own" with scenarios {
+  with_tool(() => {
+    write_file("yana.fq", one_read("GATTACAG", "########").repeat(3))
+    write_file("puka.fq", one_read("CCCTCTCC", "IIIIII##").repeat(2))
+    expect run_command("-k 5 --min-quality 3 yana.fq puka.fq") == printed([
+      "# yana: no markers (it has no string of its own)",
+      "# puka: no markers (it has 2 strings of its own, seen fewer than 3 times)",
+    ])
+
+    write_file("puka.fq", one_read("CCCTNCTCC", "IIII#IIII"))
+    expect run_command("-k 5 --min-quality 3 yana.fq puka.fq") == lacks_window("puka.fq", 5)
+  })
+}
+
+test "a poorly read window still rules out another variety's marker" with scenarios {
+  with_tool(() => {
+    write_file("yana.fq", one_read("GATTACA", "IIIIIII"))
+    write_file("puka.fq", one_read("GTAATC", "I#IIII"))
+    expect run_command("-k 5 -c 1 --min-quality 20 yana.fq puka.fq") == printed([
+      "# yana: 1 marker",
+      "yana\tTGTAA\t1",
+      "# puka: no markers (it has no string of its own)",
+    ])
+  })
+}
+
+test "no score is too low for --min-quality 0, which is the default" with scenarios {
+  with_tool(() => {
+    write_file("yana.fq", one_read("GATTAC", "!!!!!!"))
+    expect run_command("-k 5 -c 1 {each("--min-quality 0 ", "")}yana.fq")
+      == printed(["# yana: 2 markers", "yana\tATTAC\t1", "yana\tGATTA\t1"])
+  })
+}
+
+test "--min-quality has to be a score, and can't go with --identify" with scenarios {
+  arguments = each(
+    "-k 5 --min-quality 94",
+    "-k 5 --min-quality -1",
+    "-k 5 --min-quality 19.5",
+    "-k 5 --min-quality high",
+    "--identify list.txt --min-quality 0",
+    "--identify list.txt --min-quality 20",
+  )
+  with_list(() => {
+    result = run_command("{arguments} t1.fa")
+    expect (result.exit_code, result.stdout) == (2, "")
+    expect result.stderr.contains("--min-quality")
+  })
+}
+
+// Writes a FASTQ file for each, and returns their names. Most scores are `usual` or just above it,
+// and the rest are anything. A variety that has no window is given one.
+fn write_scored(edit varieties: [model.Variety], length: Length, usual: Score, seed: u32) -> Text {
+  var rng = random.new(seed)
+  for edit variety in varieties {
+    if model.lacks_window(variety.sequences, length) { variety.sequences.push("A".repeat(length)) }
+
+    var text = ""
+    for letters in variety.sequences {
+      scores = List.filled_by(letters.size, _ => {
+        score = if rng.below(length + 4) == 0 { rng.below(94) } else { usual + rng.below(2) }
+        u8(33 + min(score, 93))
+      })
+
+      variety.scores.push(scores.utf8_lossy())
+      text.add(one_read(letters, scores.utf8_lossy()))
+    }
+
+    write_file("{variety.name}.fq", text)
+  }
+
+  varieties.map(variety => "{variety.name}.fq").join(" ")
+}
+
+test "the report is the model's, with any --min-quality and any amount of memory" (
+  seed: u32,
+  length: Length,
+  min_count: MinCount,
+  top: Positive,
+  min_quality: Score,
+) with scenarios {
+  with_tool(() => {
+    var varieties = lookalikes(seed)
+    files = write_scored(edit varieties, length, min_quality, seed)
+    expected = model.report(varieties, length, min_count, top, min_quality)
+    arguments = "-k {length} -c {min_count} -n {top} {files}"
+    for memory in ["{64 * (1 + seed % 8)}", "1G"] {
+      result = run_command("--min-quality {min_quality} -m {memory} {arguments}")
+      expect (result.exit_code, result.stdout) == (0, expected)
+    }
+
+    expect run_command("--min-quality 0 {arguments}").stdout == run_command(arguments).stdout
+  })
+}
+
 const saved_list = """
   # yana: 5 markers
   yana\tACAGG\t1
@@ -590,11 +744,18 @@ test "a variety's own files have all of its markers, and none of another's" (
   seed: u32,
   length: Length,
   min_count: MinCount,
+  min_quality: Score,
 ) with scenarios {
+  uses_scores = each(false, true)
   with_list(() => {
     var varieties = lookalikes(seed)
-    files = write_samples(edit varieties, length)
-    saved = run_command("-k {length} -c {min_count} --all {files}").stdout
+    (files, option) = if uses_scores {
+      (write_scored(edit varieties, length, min_quality, seed), "--min-quality {min_quality} ")
+    } else {
+      (write_samples(edit varieties, length), "")
+    }
+
+    saved = run_command("-k {length} -c {min_count} --all {option}{files}").stdout
     write_file("list.txt", saved)
 
     result = run_command("--identify list.txt -c {min_count} --min-share 100 --all {files}")

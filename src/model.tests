@@ -49,10 +49,27 @@ pub fn unshared(samples: [(Text, u16)], length: Int) -> List<(Text, u16, Int)> {
   found.sorted()
 }
 
-pub data Variety { name: Text, sequences: List<Text> }
+// `scores` has each sequence's quality characters, or nothing if they're in FASTA.
+pub data Variety { name: Text, sequences: List<Text>, scores: List<Text> = [] }
 
 fn all_windows(variety: Variety, length: Int) -> List<Text> {
   variety.sequences.flat_map(sequence => windows(sequence, length))
+}
+
+// Leaves out each window that has a letter whose score is below `min_quality`.
+fn counted_windows(variety: Variety, length: Int, min_quality: Int) -> List<Text> {
+  if variety.scores.is_empty() { return all_windows(variety, length) }
+
+  var found = List<Text>()
+  for number, sequence in variety.sequences {
+    for start in 0..sequence.size - length + 1 {
+      scores = variety.scores[number].bytes[start..start + length]
+      if scores.any(character => Int(character) - 33 < min_quality) { continue }
+      found.append(windows(sequence[start..start + length], length))
+    }
+  }
+
+  found
 }
 
 // Searches the letters themselves, so that it doesn't depend on how windows are found.
@@ -65,11 +82,17 @@ fn has_string(variety: Variety, string: Str) -> Bool {
 }
 
 // Returns all that the program should print.
-pub fn report(varieties: [Variety], length: Int, min_count: Int, top: Int) -> Text {
+pub fn report(
+  varieties: [Variety],
+  length: Int,
+  min_count: Int,
+  top: Int,
+  min_quality: Int = 0,
+) -> Text {
   var text = ""
   for variety in varieties {
     var own = Map<Text, Int>()
-    for window in all_windows(variety, length) {
+    for window in counted_windows(variety, length, min_quality) {
       if varieties.count(any_one => has_string(any_one, window)) == 1 { own.increment(window) }
     }
 

@@ -6,6 +6,7 @@ import cores
 import io
 import tasks
 import ./dna { Length }
+import ./quality { Score }
 import ./samples { Buffers, Source, Stream, Unusable }
 
 // Lookalikes that are read side by side soon show which of their strings are shared.
@@ -39,6 +40,7 @@ locked port Streams = Lender { borrow, give_back, give_up, spend, hand_over }
 pub type Reader {
   sources: [Source],
   length: Length,
+  min_quality: Score,
   batch_size: Size where it > 0,
   thread_count: Size where it > 0,
   lending: Lender,
@@ -49,11 +51,12 @@ pub fn Reader.new(
   length: Length,
   batch_size: Size,
   thread_count: Size,
+  min_quality: Score = 0,
 ) -> Reader {
   require batch_size > 0, thread_count > 0
 
   lending = Lender { source_count: sources.size, max_streams: max(min_streams, thread_count) }
-  Reader { sources, length, batch_size, thread_count, lending }
+  Reader { sources, length, min_quality, batch_size, thread_count, lending }
 }
 
 pub fn Reader.is_finished(self) -> Bool { @lending.is_finished() }
@@ -74,13 +77,13 @@ pub fn Reader.read<S: Copy + Owned>(
   visit: concurrent fn(edit S, Int, [u8]) -> Int,
 ) -> List<S> {
   @lending.quota = quota
-  (sources, length, batch_size) = (@sources, @length, @batch_size)
+  (sources, length, min_quality, batch_size) = (@sources, @length, @min_quality, @batch_size)
   with Streams = @lending.hand_over() {
     states = cores.map(List.filled(@thread_count, 0), _ => {
       var state = start(), buffers = Buffers.new(batch_size)
       while changed.wait_for_item(() => Streams.borrow()) is :ok(:work(loan)) {
         number = loan.number
-        if not read_batch(loan, sources[number], length, edit buffers) { break }
+        if not read_batch(loan, sources[number], length, min_quality, edit buffers) { break }
         Streams.spend(visit(edit state, number, buffers.batch))
       }
 
@@ -97,9 +100,15 @@ pub fn Reader.read<S: Copy + Owned>(
 }
 
 // Reads a batch and gives the stream back. Returns false if the source has failed.
-fn read_batch(take loan: Loan, source: Source, length: Length, edit buffers: Buffers) -> Bool {
+fn read_batch(
+  take loan: Loan,
+  source: Source,
+  length: Length,
+  min_quality: Score,
+  edit buffers: Buffers,
+) -> Bool {
   Loan { number, stream } = take loan
-  var reading = stream else Stream.new(source, length)
+  var reading = stream else Stream.new(source, length, min_quality)
   start = reading.at
   reading.read_batch(source, edit buffers) catch e {
     Streams.give_up(number, match e {

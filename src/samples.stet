@@ -7,6 +7,7 @@ import ./bgzip
 import ./decoder { Decoder, byte_order_mark }
 import ./dna { Length }
 import ./parser
+import ./quality { Score }
 
 const max_read_size = 1 << 17
 const gzip_magic: [u8] = [0x1f, 0x8b]
@@ -80,25 +81,25 @@ pub type Stream {
   has_window: Bool = false,
 }
 
-pub fn Stream.new(source: Source, length: Length) -> Stream {
+pub fn Stream.new(source: Source, length: Length, min_quality: Score = 0) -> Stream {
   claim not result.has_window and not result.is_finished()
 
-  Stream { length, decoding: Decoder.new(source.is_gzipped) }
+  Stream { length, decoding: Decoder.new(source.is_gzipped, min_quality) }
 }
 
 pub fn Stream.is_finished(self) -> Bool { @decoding.state == :finished }
 
 // Reads the next batch of letters into the buffers. Each batch begins with the end of the last, so
-// that every window is wholly inside exactly one.
+// that every window is wholly inside exactly one. Its poorly read letters are marked.
 pub fn Stream.read_batch(edit self, source: Source, edit buffers: Buffers) {
   // It only finishes once a read has come up short, which says that no more of the file is left.
   claim if succeeds and @is_finished() and not (old self).is_finished() {
     last io.File.read_at(_, _, room) returned size and size < room.size
   }
 
-  // It only finishes if one of its batches has had a window of known letters.
+  // It only finishes if one of its batches has had a window of known letters, however poorly read.
   claim if succeeds {
-    @has_window == (old @has_window or dna.has_window(buffers.batch, @length))
+    @has_window == (old @has_window or dna.has_window(quality.unmarked(buffers.batch), @length))
   }
 
   claim if succeeds and @is_finished() { @has_window }
@@ -126,7 +127,7 @@ pub fn Stream.read_batch(edit self, source: Source, edit buffers: Buffers) {
   }
 
   @overlap = buffers.batch.last_items(@length - 1)
-  @has_window = @has_window or dna.has_window(buffers.batch, @length)
+  @has_window = @has_window or dna.has_window(quality.unmarked(buffers.batch), @length)
   if @is_finished() { @check_usable(source) }
 }
 

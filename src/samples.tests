@@ -52,6 +52,23 @@ test "a file's only window is found wherever its batches end, and a letter less 
   expect batches(source_of(before + window[1..] + after), length, batch_size) fails Unusable { .. }
 }
 
+test "a long read keeps its marks, wherever its batches end" {
+  (letters, scores) = ("ACGTN".repeat(60), "II#".repeat(100))
+  text = copy "@a\n{letters}\n+\n{scores}\n".bytes
+  source = source_of(each(text, gzipped(text)))
+  var stream = Stream.new(source, 4, 20), buffers = Buffers.new(each(7, 100)), found = List<u8>()
+  while not stream.is_finished() {
+    stream.read_batch(source, edit buffers)
+    overlap = copy found.last_items(3)
+    expect buffers.batch.starts_with(overlap)
+    found.extend(buffers.batch[overlap.size..])
+  }
+
+  var expected = copy ">{letters}".bytes
+  quality.mark(edit expected[1..], scores, 20)
+  expect found == expected
+}
+
 test "a little gzipped input can fill many batches" {
   letters = "A".repeat(300_000)
   found = batches(source_of(gzipped(">a\n{letters}")), 31, 1000)

@@ -4,6 +4,7 @@ import ./counter { Counter }
 import ./dna { Length }
 import ./findings { Criteria, Finding, Findings }
 import ./outbox { SparePages }
+import ./quality { Score }
 import ./reader { Reader }
 import ./roster { Roster }
 import ./runs { run_bytes }
@@ -17,6 +18,7 @@ const windows_per_gzipped_byte = 5
 pub fn find_markers(
   varieties: Roster,
   length: Length,
+  min_quality: Score,
   criteria: Criteria,
   max_bytes: Size,
 ) -> List<Finding> {
@@ -49,7 +51,7 @@ pub fn find_markers(
   loop {
     invariant found.variety_count() == varieties.names.size and found.criteria == criteria
 
-    reading = Reader.new(sources, length, batch_size, thread_count)
+    reading = Reader.new(sources, length, batch_size, thread_count, min_quality)
     if not read_pass(varieties, reading, edit counts) { continue }
     for part in counts.count(nothing, (edit own, slots) => own.add(slots)) { found.join(part) }
     span = counts.next_span() else break
