@@ -25,5 +25,6 @@ measure() {
 
 measure "gzipped" "$folder"/v?.fq.gz
 measure "gzipped, 256M" --memory 256M "$folder"/v?.fq.gz
+measure "gzipped, quality 20" --min-quality 20 "$folder"/v?.fq.gz
 measure "plain, 16G" --memory 16G "$folder"/v?.fq
 measure "assembled" --min-count 1 "$folder"/g?.fa

@@ -35,9 +35,12 @@ def count_windows(reads, length):
     return Counter(min(window, opposite(window)) for window in windows if "N" not in window)
 
 
-def plain_report(samples, length, min_count, top):
+def plain_report(samples, length, min_count, top, counted=None):
+    """If `counted` is given, the counts come from it, but any window of `samples` rules one out."""
     counts = [count_windows(reads, length) for reads in samples]
     owners = Counter(window for own in counts for window in own)
+    if counted:
+        counts = [count_windows(reads, length) for reads in counted]
     lines = []
     for number, own in enumerate(counts):
         markers = sorted((-n, w) for w, n in own.items() if n >= min_count and owners[w] == 1)
@@ -48,21 +51,34 @@ def plain_report(samples, length, min_count, top):
     return "".join(lines)
 
 
-def write_files(samples):
+def write_files(samples, scores=None):
     """Writes a file for each variety, of which every second is gzipped, and returns their names."""
     files = []
     for number, reads in enumerate(samples):
         files.append(f"v{number}" + [".fq", ".fq.gz"][number % 2])
+        lines = scores[number] if scores else ["F" * len(read) for read in reads]
         with [open, gzip.open][number % 2](files[-1], "wt") as file:
-            file.writelines(f"@read\n{read}\n+\n{'F' * len(read)}\n" for read in reads)
+            file.writelines(f"@read\n{read}\n+\n{line}\n" for read, line in zip(reads, lines))
     return files
 
 
-def compare(samples, length, min_count, memory_sizes, top=None):
-    files = write_files(samples)
-    expected = plain_report(samples, length, min_count, top)
+def well_read(read, scores, min_quality):
+    return "".join(c if ord(score) - 33 >= min_quality else "N" for c, score in zip(read, scores))
+
+
+def compare(samples, length, min_count, memory_sizes, top=None, min_quality=None):
+    scores = counted = None
+    if min_quality:
+        scores = [[mutated("F" * len(read), 30, "!45~") for read in reads] for reads in samples]
+        counted = [
+            [well_read(read, line, min_quality) for read, line in zip(reads, lines)]
+            for reads, lines in zip(samples, scores)
+        ]
+    files = write_files(samples, scores)
+    expected = plain_report(samples, length, min_count, top, counted)
     for size in memory_sizes:
         options = f"-k {length} -c {min_count} -m {size} " + (f"-n {top}" if top else "--all")
+        options += f" --min-quality {min_quality}" if min_quality else ""
         command = [os.environ["PROGRAM"], *options.split(), *files]
         report = subprocess.run(command, check=True, capture_output=True, text=True).stdout
         if report != expected:
@@ -124,9 +140,22 @@ def try_many_markers():
         sys.exit("--all didn't list the 1,199,970 markers of one long record")
 
 
+def try_poor_letters():
+    """Deep reads have low scores here and there, and so do reads that are longer than a batch."""
+    ancestor = any_letters(15_000)
+    samples = [list(reads_of(mutated(ancestor, 100, "ACGT") + repeat * 300)) for repeat in "ACA"]
+    for length in [11, 32]:
+        compare(samples, length, 2, ["2G", "16K"], min_quality=20)
+
+    ancestor = any_letters(600_000)
+    samples = [[mutated(ancestor, 100, "ACGTN")] for _ in range(2)]
+    compare(samples, 31, 1, ["2G", "1M"], min_quality=20)
+
+
 try_deep_reads()
 try_common_core()
 try_large_numbers()
 try_many_varieties()
 try_most_varieties()
 try_many_markers()
+try_poor_letters()
