@@ -220,9 +220,7 @@ spec fn is_own(list: [Run], word: Word, variety: Variety, length: Length) -> Boo
 }
 
 spec fn has_slot(slots: [Slot], word: Word, variety: Variety) -> Bool {
-  any slot in slots {
-    slot.word == word and slot.owner() == variety and slot.count() > 0
-  }
+  any slot in slots { slot.word == word and slot.owner() == variety }
 }
 
 // Counts its windows, and visits the table's slots, some at a time. That leaves it empty.

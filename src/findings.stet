@@ -36,10 +36,14 @@ pub fn Finding.marker_count(self) -> Int { @counts[1] }
 pub spec fn Finding.describes(self, slots: [Slot], variety: Int, criteria: Criteria) -> Bool {
   opaque
 
-  @rare_count() + @marker_count() == slots.count(slot => slot.owner() == variety)
+  @rare_count() + @marker_count() == slots.count(slot => is_counted(slot, variety))
     and @marker_count() == slots.count(slot => is_marker(slot, variety, criteria.min_count))
     and @can_list(@marker_count(), criteria)
     and every marker in @shortlist { is_among(marker, slots, variety) }
+}
+
+spec fn is_counted(slot: Slot, variety: Int) -> Bool {
+  slot.owner() == variety and slot.count() > 0
 }
 
 pub spec fn is_marker(slot: Slot, variety: Int, min_count: Int) -> Bool {
@@ -165,7 +169,7 @@ inline fn Finding.count_while_usual(
   var at = 0, own_count = 0, marker_count = 0
   while at + lanes <= slots.size {
     invariant 0 <= at <= slots.size and are_usual(slots[..at], owner, cutoff)
-    invariant own_count == slots[..at].count(slot => slot.owner() == owner)
+    invariant own_count == slots[..at].count(slot => is_counted(slot, owner))
     invariant marker_count == slots[..at].count(slot => is_marker(slot, owner, min_count))
 
     var words = [Word(0); lanes], counts = [0; lanes], holders = [u64(0); lanes]
@@ -183,7 +187,7 @@ inline fn Finding.count_while_usual(
 
     spec row = slots[at..at + lanes]
 
-    proof ones_are_counted(own, row, slot => slot.owner() == owner)
+    proof ones_are_counted(seen, row, slot => is_counted(slot, owner))
     proof ones_are_counted(supported, row, slot => is_marker(slot, owner, min_count))
     own_count += seen.count_ones()
     marker_count += supported.count_ones()

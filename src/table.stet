@@ -44,12 +44,18 @@ pub type Table {
 
 pub fn Table.new(length: Length) -> Table { Table { length } }
 
-// How often the slots have the word, leaving out those that the variety `except` owns.
+// With no `except`, this is a slot's or a run's count. With one, it says whether anyone but that
+// variety has it, even with a count of zero.
+spec fn weight(count: Int, owner: Owner, except: Variety?) -> Int {
+  if except is none { count } else { Int(not is_owner(except, owner)) }
+}
+
+// The weight of the slots that have the word.
 pub spec fn tallied(slots: [Slot], word: Word, except: Variety?) -> Int {
   claim result >= 0
 
-  slots.sum(slot => if slot.word == word and not is_owner(except, slot.owner()) {
-    slot.count()
+  slots.sum(slot => if slot.word == word and slot.is_used() {
+    weight(slot.count(), slot.owner(), except)
   } else {
     0
   })
@@ -65,31 +71,34 @@ pub spec fn sighted(
 ) -> Int {
   claim result >= 0
 
-  group.sum(run => if is_owner(except, run.owner()) {
-    0
-  } else {
-    sighted_in(run, carries, length, word)
-  })
+  group.sum(run => sighted_in(run, carries, length, word, except))
 }
 
-spec fn sighted_in(run: Run, carries: Carries, length: Length, word: Word) -> Int {
+spec fn sighted_in(
+  run: Run,
+  carries: Carries,
+  length: Length,
+  word: Word,
+  except: Variety?,
+) -> Int {
   opaque
 
   claim result >= 0
 
-  run.words(length).sum(own => if own == word { run.times_seen(carries) } else { 0 })
+  run.words(length)
+    .sum(own => if own == word { weight(run.times_seen(carries), run.owner(), except) } else { 0 })
 }
 
 spec fn is_owner(variety: Variety?, owner: Owner) -> Bool { variety is some(one) and one == owner }
 
-// A word's whole count has to be exact. Of its count outside one variety, all that matters is
-// whether there's any.
+// A word's whole count has to be exact. Of its sightings outside one variety, all that matters is
+// whether there are any.
 pub spec fn agree(one: Int, other: Int, except: Variety?) -> Bool {
   if except is none { one == other } else { (one == 0) == (other == 0) }
 }
 
 pub spec fn slots_with(slots: [Slot], word: Word) -> Int {
-  slots.count(slot => slot.word == word and slot.count() > 0)
+  slots.count(slot => slot.word == word and slot.is_used())
 }
 
 // Each word in the span has at most one slot, which has all of its sightings. No other word has
@@ -136,10 +145,10 @@ pub proof fn no_false_owner(
   slot: Slot,
 ) {
   require is_tally(slots, group, carries, length, spans.whole)
-  require slots.has(slot), slot.count() > 0, slot.owner() != owners.shared_mark
+  require slots.has(slot), slot.owner() != owners.shared_mark
   claim any run in group { run.words(length).has(slot.word) }
   claim every run in group {
-    if run.count() > 0 and run.words(length).has(slot.word) { run.owner() == slot.owner() }
+    if run.words(length).has(slot.word) { run.owner() == slot.owner() }
   }
 
   claim slot.count() == sighted(group, carries, length, slot.word, none)
@@ -147,7 +156,8 @@ pub proof fn no_false_owner(
   variety = Variety(slot.owner())
   only_slot(slots, slot, none)
   only_slot(slots, slot, variety)
-  is_sighted(group, carries, length, slot.word, none)
+  only_slot(slots, slot, another(variety))
+  is_sighted(group, carries, length, slot.word, another(variety))
   is_sighted(group, carries, length, slot.word, variety)
 }
 
@@ -161,16 +171,14 @@ pub proof fn no_lost_word(
   variety: Variety,
 ) {
   require is_tally(slots, group, carries, length, spans.whole)
-  require any run in group { run.count() > 0 and run.words(length).has(word) }
+  require any run in group { run.words(length).has(word) }
   require every run in group {
     if run.words(length).has(word) { run.owner() == variety }
   }
 
-  claim any slot in slots {
-    slot.word == word and slot.owner() == variety and slot.count() > 0
-  }
+  claim any slot in slots { slot.word == word and slot.owner() == variety }
 
-  is_sighted(group, carries, length, word, none)
+  is_sighted(group, carries, length, word, another(variety))
   is_sighted(group, carries, length, word, variety)
 }
 
@@ -310,7 +318,7 @@ inline fn tally_of(count: Int, owner: Owner) -> u64 {
 
 simd fn merge_equal(edit slots: [Slot], edit index: Index) {
   proved require are_used(slots)
-  claim are_tidy(slots) and are_alike(slots, old slots)
+  claim are_alike(slots, old slots)
   claim every word: Word { slots_with(slots, word) <= 1 }
 
   simd512.enable()
@@ -318,7 +326,7 @@ simd fn merge_equal(edit slots: [Slot], edit index: Index) {
     edit slots,
     (slot, odd) => slot.word *% odd,
     (edit first, edit second) => {
-      invariant are_tidy(slots) and are_alike(slots, old slots)
+      invariant are_alike(slots, old slots)
 
       first.absorb(edit second)
     },
@@ -333,6 +341,7 @@ inline fn Slot.absorb(edit self, edit other: Slot) -> Bool {
   claim if result {
     @count() == (old self).count() + (old other).count()
       and @owner() == owners.combined((old self).owner(), (old other).owner())
+      and @is_used()
       and other.tally == unused
       and other.count() == 0
   } else {

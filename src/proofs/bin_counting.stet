@@ -260,7 +260,7 @@ proof fn merging_keeps_own_words(
   claim is_own(merged, word, variety, length) == is_own(held, word, variety, length)
 
   // A variety's own word is ruled out for any other.
-  other: Variety = if variety == 0 { 1 } else { 0 }
+  other = table.another(variety)
   prove (rivals(held, word, other, length) == 0) == (rivals(merged, word, other, length) == 0)
 }
 
@@ -279,8 +279,7 @@ proof fn slot_is_own_word(
     table.no_lost_word(slots, list, carries, length, word, variety)
   }
 
-  if slots.first_where(slot => slot.word == word and slot.owner() == variety and slot.count() > 0)
-      is some(slot) {
+  if slots.first_where(slot => slot.word == word and slot.owner() == variety) is some(slot) {
     table.no_false_owner(slots, list, carries, length, slot)
   }
 }

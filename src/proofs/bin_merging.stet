@@ -17,9 +17,7 @@ proof fn same_letters_are_alike(one: Run, other: Run, length: Length) {
     one.words(length) == other.words(length) and one.size() == other.size()
   }
 
-  claim if one.letters() == other.letters() and is_keyed(one, length) and other.count() > 0 {
-    is_keyed(other, length)
-  }
+  claim if one.letters() == other.letters() and is_keyed(one, length) { is_keyed(other, length) }
 
   runs.letters_decide_words(one, length)
   runs.letters_decide_words(other, length)

@@ -19,7 +19,7 @@ spec fn are_usual(slots: [Slot], owner: Owner, cutoff: Marker) -> Bool {
 
 spec fn Finding.has_added(self, before: Finding, slot: Slot, criteria: Criteria) -> Bool {
   @marker_count() == before.marker_count() + Int(slot.count() >= criteria.min_count)
-    and @rare_count() == before.rare_count() + Int(slot.count() < criteria.min_count)
+    and @rare_count() == before.rare_count() + Int(0 < slot.count() < criteria.min_count)
     and (every listed in @shortlist { listed == marker_of(slot) or before.shortlist.has(listed) })
     and (not before.can_list(before.marker_count(), criteria)
       or @can_list(@marker_count(), criteria))
@@ -38,7 +38,7 @@ spec fn Finding.has_counted(
     and @marker_count()
       == before.marker_count() + slots.count(slot => is_marker(slot, owner, min_count))
     and @marker_count() + @rare_count()
-      == before.marker_count() + before.rare_count() + slots.count(slot => slot.owner() == owner)
+      == before.marker_count() + before.rare_count() + slots.count(slot => is_counted(slot, owner))
 }
 
 spec fn Finding.has_joined(self, one: Finding, other: Finding, criteria: Criteria) -> Bool {

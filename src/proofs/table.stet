@@ -1,11 +1,11 @@
 part of table
 
 spec fn are_used(slots: [Slot]) -> Bool {
-  every slot in slots { slot.count() > 0 }
+  every slot in slots { slot.is_used() }
 }
 
-spec fn are_tidy(slots: [Slot]) -> Bool {
-  every slot in slots { slot.count() > 0 or slot.tally == unused }
+pub spec fn another(variety: Variety) -> Variety {
+  if variety == 0 { 1 } else { 0 }
 }
 
 spec fn are_alike(one: [Slot], other: [Slot]) -> Bool {
@@ -23,6 +23,7 @@ spec fn kept_in(slots: [Slot], span: Span) -> [Slot] {
 proof fn slots_of_a_run(slots: [Slot], run: Run, tally: u64, carries: Carries, length: Length) {
   require run.is_valid(length), slots.size == run.size()
   require tally >> count_shift == run.times_seen(carries), Owner.wrap(tally) == run.owner()
+  require tally != unused
   require every at in 0..slots.size {
     slots[at].word == run.word(at, length) and slots[at].tally == tally
   }
@@ -77,10 +78,10 @@ proof fn dropping_keeps_tally(
   span: Span,
   narrower: Span,
 ) {
-  require is_tally(slots, group, carries, length, span), are_tidy(slots)
+  require is_tally(slots, group, carries, length, span)
   require span.first <= narrower.first, narrower.last <= span.last
   claim is_tally(kept_in(slots, narrower), group, carries, length, narrower)
-  claim every slot in kept_in(slots, narrower) { slot.count() > 0 and is_in(narrower, slot.word) }
+  claim every slot in kept_in(slots, narrower) { slot.is_used() and is_in(narrower, slot.word) }
 
   dropping_keeps_sightings(slots, group, carries, length, span, narrower)
 }
@@ -88,7 +89,7 @@ proof fn dropping_keeps_tally(
 proof fn has_one_slot(slots: [Slot], word: Word) {
   require every j in 0..slots.size {
     every i in 0..j {
-      if slots[i].count() > 0 and slots[j].count() > 0 { slots[i].word != slots[j].word }
+      if slots[i].is_used() and slots[j].is_used() { slots[i].word != slots[j].word }
     }
   }
 
@@ -100,7 +101,7 @@ proof fn has_one_slot(slots: [Slot], word: Word) {
 // So a table that's too full can always narrow its span.
 proof fn two_words_have_two_hashes(slots: [Slot], span: Span) {
   require slots.size >= 2, slots_with(slots, slots[0].word) <= 1
-  require every slot in slots { slot.count() > 0 and is_in(span, slot.word) }
+  require every slot in slots { slot.is_used() and is_in(span, slot.word) }
   claim span.first < span.last
 
   hashing.hashes_differ(slots[0].word, slots[1].word)
@@ -133,22 +134,21 @@ proof fn spans_add_up(
   claim is_tally(slots + more, group, carries, length, Span { first: 0, last: span.last })
 
   prove every word: Word { slots_with(slots + more, word) <= 1 } by {
-    no_slot(slots, word, none)
-    no_slot(more, word, none)
+    no_slot(slots, word)
+    no_slot(more, word)
   }
 }
 
-proof fn no_slot(slots: [Slot], word: Word, except: Variety?) {
-  claim (slots_with(slots, word) == 0) == (tallied(slots, word, none) == 0)
-  claim tallied(slots, word, except) <= tallied(slots, word, none)
+// No slot is the first variety's and the second's too.
+proof fn no_slot(slots: [Slot], word: Word) {
+  claim (slots_with(slots, word) == 0) == (tallied(slots, word, 0) + tallied(slots, word, 1) == 0)
 
-  if slots.size > 0 { no_slot(slots[..slots.size - 1], word, except) }
+  if slots.size > 0 { no_slot(slots[..slots.size - 1], word) }
 }
 
 proof fn only_slot(slots: [Slot], slot: Slot, except: Variety?) {
-  require slots.has(slot), slot.count() > 0, slots_with(slots, slot.word) <= 1
-  claim tallied(slots, slot.word, except)
-    == if is_owner(except, slot.owner()) { 0 } else { slot.count() }
+  require slots.has(slot), slot.is_used(), slots_with(slots, slot.word) <= 1
+  claim tallied(slots, slot.word, except) == weight(slot.count(), slot.owner(), except)
 }
 
 pub proof fn is_sighted(
@@ -159,9 +159,7 @@ pub proof fn is_sighted(
   except: Variety?,
 ) {
   claim (sighted(group, carries, length, word, except) > 0) == any run in group {
-    run.times_seen(carries) > 0
-      and run.words(length).has(word)
-      and not is_owner(except, run.owner())
+    run.words(length).has(word) and weight(run.times_seen(carries), run.owner(), except) > 0
   }
 
   if group.last() is some(run) {
@@ -181,5 +179,7 @@ pub proof fn tally_of_word(
     agree(tallied(slots, word, except), sighted(group, carries, length, word, except), except)
   }
 
-  claim slots_with(slots, word) == min(tallied(slots, word, none), 1)
+  claim slots_with(slots, word) == min(tallied(slots, word, 0) + tallied(slots, word, 1), 1)
+
+  no_slot(slots, word)
 }
