@@ -51,8 +51,6 @@ spec fn key_in(run: Run, length: Length) -> Key { minimizers.word_key(run.word(0
 pub proof fn cuts_are_keyed(cut: Cut, variety: Variety, length: Length) {
   require cut.is_sighting(variety, length)
   claim is_keyed(cut.run, length) and key_in(cut.run, length) == cut.key
-
-  prove cut.run.words(length)[0] == cut.run.word(0, length)
 }
 
 spec fn are_keyed(list: [Run], length: Length) -> Bool {

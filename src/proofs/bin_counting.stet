@@ -138,7 +138,6 @@ proof fn word_is_in_one_group(
 
   if list.last() is some(last) {
     word_is_in_one_group(sorting, list[..list.size - 1], group, carries, word, except)
-    table.is_sighted([last], carries, sorting.length, word, except)
 
     unfold sorting.class(last)
   }

@@ -50,14 +50,6 @@ spec fn Finding.has_joined(self, one: Finding, other: Finding, criteria: Criteri
       or @can_list(@marker_count(), criteria))
 }
 
-proof fn stays_among(slots: [Slot], more: [Slot], variety: Int) {
-  claim every marker: Marker {
-    if is_among(marker, slots, variety) or is_among(marker, more, variety) {
-      is_among(marker, slots + more, variety)
-    }
-  }
-}
-
 proof fn one_more(before: Finding, after: Finding, slots: [Slot], slot: Slot, criteria: Criteria) {
   require after.has_added(before, slot, criteria)
   claim if before.describes(slots, slot.owner(), criteria) {
@@ -91,8 +83,6 @@ proof fn both_joined(
   require joined.has_joined(one, other, criteria)
   require one.describes(slots, variety, criteria), other.describes(more, variety, criteria)
   claim joined.describes(slots + more, variety, criteria)
-
-  stays_among(slots, more, variety)
 }
 
 // Slots that are one owner's, or shared, change no other variety's finding.

@@ -180,6 +180,4 @@ pub proof fn tally_of_word(
   }
 
   claim slots_with(slots, word) == min(tallied(slots, word, 0) + tallied(slots, word, 1), 1)
-
-  no_slot(slots, word)
 }
