@@ -26,6 +26,7 @@ come first. Each is spelled as whichever of its two strands is first in the alph
 |-|-|-|
 | `-k`, `--length N` | 31 | Letters in a marker, from 1 to 32 |
 | `-c`, `--min-count N` | 3 | Times that a marker must be seen. **Use 1 for assembled genomes** |
+| `--min-quality N` | 0 | The lowest FASTQ score, from 0 to 93, that a counted window may have |
 | `-n`, `--top N` | 10 | Markers to list for each variety. `--all` lists every one |
 | `-s`, `--sample NAME FILE` | | A file of the variety NAME. Repeat a name to pool files, such as paired reads |
 | `-m`, `--memory SIZE` | 2G | The most that the stored strings may take. With less, the files are read in more passes |
@@ -49,6 +50,29 @@ These cuts can't be noticed, so check a download against its checksum:
 
 A file that changes during the run is refused too. But a rewrite in place that keeps its size and
 its modification time isn't noticed, and the report can then mix both versions.
+
+## Leaving out poorly read letters
+
+A reading mistake can pass for a marker, but FASTQ says which letters are doubtful. A letter's *score*
+is the ASCII code of its quality character, less 33, so `!` is 0, `5` is 20 and `~` is 93. With
+`--min-quality N`, a letter is *poorly read* if its score is below N, and a window that has one isn't
+counted. The read's other windows count as usual.
+
+    $ printf '@1\nGATTACAC\n+\nIIIIIII#\n' > yana.fq
+    $ printf '@1\nGATTA\n+\nII#II\n' > puka.fq
+    $ ./potato-markers --length 5 --min-count 1 --min-quality 20 yana.fq puka.fq
+    # yana: 2 markers
+    yana	ATTAC	1
+    yana	TGTAA	1
+    # puka: no markers (it has no string of its own)
+
+**A poorly read window still rules a marker out for other varieties,** as puka's GATTA does here,
+since it may have been read correctly. So the option never adds a marker. A string whose count is
+zero isn't among a heading's "strings of its own", and no file is refused for its low scores. FASTA
+has no scores, so all of its windows count, even if it's pooled with FASTQ.
+
+**Old files whose scores start at 64 aren't told apart.** Their scores are taken as 31 higher than
+they are, so convert such a file first.
 
 ## Naming a tuber
 
@@ -79,7 +103,7 @@ found, how many it has, and that *share* in percent, rounded down. The highest e
 first, and ties keep the list's order. It exits with 0 whatever the headings say.
 
 Tubers are named, pooled with `--sample`, read and refused as varieties are. The length is that of
-the list's markers, so `--length` can't be given.
+the list's markers, so `--length` can't be given. Nor can `--min-quality`.
 
 | Option | Default | Meaning |
 |-|-|-|
@@ -112,18 +136,21 @@ some are left for another pass over the files. At the end of a pass the windows 
 table, a small part at a time, so that it stays in the processor's cache. Each slot has a packed
 string, a count, and an owner or a shared mark.
 
-These times are for made-up data, on four cores with AVX-512. `bench/time.sh` measures the first four.
+These times are for made-up data, on four cores with AVX-512. `bench/time.sh` measures the first five.
 
 | Input | Options | Time | Memory |
 |-|-|-|-|
 | Reads of eight varieties, 3 billion letters, gzipped | | 2.6 s | 1.1 GB |
 | The same, which takes three passes | `--memory 256M` | 4.9 s | 0.33 GB |
+| The same, with one letter in 36 poorly read | `--min-quality 20` | 3.1 s | 1.3 GB |
 | The same, not gzipped | `--memory 16G` | 2.0 s | 1.1 GB |
 | Four genomes of 200 million letters | `--min-count 1` | 1.0 s | 0.88 GB |
 | Four files that each cover a potato's 840 million letters | `--min-count 1 --all` | 6.2 s | 2.4 GB |
 
 Buffers and each thread's working space come on top of `--memory`. So do the markers to be listed,
-so `--all` takes up to about 50 bytes more for each, if one variety has most of them.
+so `--all` takes up to about 50 bytes more for each, if one variety has most of them. With
+`--min-quality`, so does the longest read of each file that's being read, since its letters have to
+wait for their scores.
 
 `--identify` stores each marker in 32 bytes, and looks up each of a tuber's windows. If the markers
 don't fit in `--memory`, each pass takes some of them, and reads the list and the tubers again.
@@ -147,6 +174,8 @@ Proved:
 - **Strands.** Two windows count as one string exactly when they're equal or on opposite strands. A
   string has the same key on either strand, wherever it's read, and when it's worked out again from
   a stored run.
+- **Poorly read letters.** Given letters and their scores, marking them hides just the windows that
+  have a score below `--min-quality`, and taking the marks off gives every letter back.
 - **Cutting.** Of a batch's windows that have the keys asked for, the runs have each one once, apart
   from those with an unknown letter, and have nothing else. A run's letters, size, count and owner
   don't spill into each other.
@@ -154,10 +183,11 @@ Proved:
   never changes which strings are one variety's alone, and keeps their runs' counts exact. For a
   count past seven bits, that's proved for one merge, given that the excess could be found before it.
 - **Counting.** A bin gives a string a variety's slot exactly when that variety's runs have it, and
-  no other run in the bin does. That one slot has all the sightings in the bin's merged runs, however
-  often the table fills up. No two strings have the same hash, so a full table can always be divided.
-- **Totals.** Each variety's totals are exactly those of its own slots, and each marker that it can
-  list is one of those slots, with the same count.
+  no other run in the bin does, even one whose count is zero. That one slot has the string's whole
+  count in the bin's merged runs, however often the table fills up. No two strings have the same
+  hash, so a full table can always be divided.
+- **Totals.** Each variety's totals are exactly those of its own slots whose counts aren't zero,
+  and each marker that it can list is one of those slots, with the same count.
 - **The report.** It has as many entries as there are varieties. Each listed marker has the support
   that was asked for, and an entry lists as many as its total, up to `--top`, or without limit for
   `--all`. It says "no markers" exactly when that total is zero. The markers that are picked for an
@@ -173,6 +203,9 @@ Proved:
 Where the proofs stop, so that this is only tested:
 - Getting each file's letters into batches, with records kept apart, and noticing that a file is bad
   or has changed.
+- Pairing each letter with its score, and cutting a batch that has marks a second time without them,
+  into runs whose count is zero. So it's only tested that the report counts just the well-read
+  windows, that the others still rule markers out, and that `--min-quality 0` changes nothing.
 - Handing each stage's results to the next. That includes giving a batch its file's variety, sending
   every sighting of a string to the same bin, counting every bin, passing on every slot that was
   counted, and giving each entry its name.
@@ -183,10 +216,12 @@ Where the proofs stop, so that this is only tested:
 
 Tested:
 - The whole report equals that of a plain model, which searches the letters on both strands, for
-  generated lookalikes with unknown letters, with tiny amounts of memory and large ones.
+  generated lookalikes with unknown letters, with tiny amounts of memory and large ones, and with
+  any `--min-quality`.
 - On real threads, it equals a plain count for deep reads with errors and repeats, for reads that
   share a core with the least memory allowed, for counts past 16 bits, for 300 and for 65,535
-  varieties, and for more than a million markers with `--all`.
+  varieties, for more than a million markers with `--all`, and for short and very long reads with
+  poorly read letters.
 - Planted differences in a genome of 12 million letters, and nothing else, come back as markers,
   on real threads and with four amounts of memory.
 - There's a report just if every file has a window, with the least memory and with plenty.
@@ -217,12 +252,12 @@ stage's results to the next, adding up the threads' hits, and the answer's wordi
 takes 32 bytes was only measured. Tested:
 - The whole answer equals that of a plain model, for generated lists and tubers, with tiny amounts
   of memory and large ones.
-- Generated varieties' own files, against the list that they made.
+- Generated varieties' own files, against the list that they made, with `--min-quality` or without.
 - On real threads, a tuber of 300 million letters against a million markers, pooled counts with
   three amounts of memory, and a list of 70,000 varieties.
 - Each reason to refuse a list, and a list or a tuber that grows at any point in a run.
 
 Checked at run time: that a pass's markers have been put in order, that each run the table counts
-has a possible size and count, and any index or arithmetic that the compiler can't prove safe.
+has a possible size, and any index or arithmetic that the compiler can't prove safe.
 Looking up shared runs is proved never to fail such a check, however many there are. The program can
 only read the files on its command line.
