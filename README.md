@@ -165,63 +165,99 @@ Buffers, the varieties' names and each tuber's totals come on top.
 
 ## What's proved, and what's tested
 
-Letters are cut into runs, each run waits in the *bin* of its *key*, and each bin is counted into
-slots. These stages are proved one by one. No proof goes all the way from the files to the report.
-What's proved of a bin holds for runs like those that cutting is proved to make. The claims are
-beside the code, and most of their lemmas are in src/proofs/.
+**No proof goes all the way from the files to the report or the answer.** Single stages are proved,
+each given the right input. So the rules that matter most are only tested as a whole:
+- A marker is in its variety and in no other sample, and its count is exact.
+- With `--min-quality`, just the well-read windows count, and the others still rule markers out.
+  `--min-quality 0` changes nothing.
+- `--memory` never changes the report or the answer.
+- A tuber's answer doesn't depend on other tubers.
+- A variety's own files have all of its markers, and no other variety's.
 
-Proved:
+The claims are beside the code, and most of their lemmas are in src/proofs/.
+
+### Proved for finding markers
+
+A file's letters are read in *batches*, and cut into runs of windows. Each string has a *key*, a
+number that picks the *bin* where its runs wait. A bin's equal runs are merged, and its strings are
+then counted in the table's *slots*. Each pass takes one range of the strings.
+
 - **Strands.** Two windows count as one string exactly when they're equal or on opposite strands. A
-  string has the same key on either strand, wherever it's read, and when it's worked out again from
-  a stored run.
-- **Poorly read letters.** Given letters and their scores, marking them hides just the windows that
-  have a score below `--min-quality`, and taking the marks off gives every letter back.
-- **Cutting.** Of a batch's windows that have the keys asked for, the runs have each one once, apart
-  from those with an unknown letter, and have nothing else. A run's letters, size, count and owner
-  don't spill into each other.
-- **Merging.** A run is only dropped if a shared run has all of its strings. Merging a bin's runs
-  never changes which strings are one variety's alone, and keeps their runs' counts exact. For a
-  count past seven bits, that's proved for one merge, given that the excess could be found before it.
-- **Counting.** A bin gives a string a variety's slot exactly when that variety's runs have it, and
-  no other run in the bin does, even one whose count is zero. That one slot has the string's whole
-  count in the bin's merged runs, however often the table fills up. No two strings have the same
-  hash, so a full table can always be divided.
-- **Totals.** Each variety's totals are exactly those of its own slots whose counts aren't zero,
-  and each marker that it can list is one of those slots, with the same count.
-- **The report.** It has as many entries as there are varieties. Each listed marker has the support
-  that was asked for, and an entry lists as many as its total, up to `--top`, or without limit for
-  `--all`. It says "no markers" exactly when that total is zero. The markers that are picked for an
-  entry are in order.
-- **Passes.** The range of strings for the next pass begins just after the range that it follows, and
-  there's no next range only when the last has been reached. Narrowing a range keeps its start. A bin
-  keeps just the runs that it's asked to, and the test for that says exactly whether a run's first
-  string is past the range's end.
-- **Failures.** The report isn't begun if a round of reading has failed, or the last check for
-  changed files has. That check is made of each file, after all the reading. Reading a file only
-  finishes once a read has found its end, and one of its batches has had a window of known letters.
+  string always has the same key, on either strand and wherever it's read.
+- **Poorly read letters.** Given letters and their scores, just the windows that have too low a
+  score are hidden. No letter is lost by that.
+- **Cutting.** Each of a batch's windows whose key is asked for goes into the runs once, unless it
+  has an unknown letter. Nothing else does.
+- **Merging.** It never changes which of a bin's strings are one variety's alone, and keeps the
+  counts of their runs exact. For a count above 127, that's only proved of a single merge that
+  starts with the count intact.
+- **Counting.** A string gets a variety's slot exactly when that variety has it in the bin, and no
+  other does, even with a count of zero. That one slot has its whole count in the merged bin, however
+  often the table fills up.
+- **Totals.** A variety's numbers of markers and of rarer strings are exactly those of its slots,
+  leaving out counts of zero. Each marker that it can list is one of those slots, with that count.
+- **The report.** It has as many headings as there are varieties. One says "no markers" exactly when
+  its total is zero. Under it are as many lines as that total, up to `--top`, or with no limit for
+  `--all`. Each line's count reaches `--min-count`, and the markers that are picked are in order.
+- **Passes.** The next range begins just after the one before, and there's a next one until the last
+  string has been reached. Narrowing a range keeps its start, and a bin keeps just the runs that
+  it's asked to.
 
-Where the proofs stop, so that this is only tested:
-- Getting each file's letters into batches, with records kept apart, and noticing that a file is bad
-  or has changed.
-- Pairing each letter with its score, and cutting a batch that has marks a second time without them,
-  into runs whose count is zero. So it's only tested that the report counts just the well-read
-  windows, that the others still rule markers out, and that `--min-quality 0` changes nothing.
-- Handing each stage's results to the next. That includes giving a batch its file's variety, sending
-  every sighting of a string to the same bin, counting every bin, passing on every slot that was
-  counted, and giving each entry its name.
-- That a count past seven bits stays exact through a whole pass.
-- That a pass counts everything in its range, and nothing else, even where that ends inside a key.
-- That the listed markers are the best ones, without repeats, and the report's wording.
-- That the program ends. Most claims are about calls that return.
+### Proved for naming a tuber
 
-Tested:
+`--identify` uses the same code for strands, for cutting and for finding the next range.
+
+- **Markers.** A marker in the list stands for the same string as its letters do in a sequence. Of
+  the markers that a pass is offered, it holds exactly those in its range, and never more than its
+  limit. It doesn't go ahead if one of those comes twice.
+- **Looking up.** A string that's looked up gives one hit if it's one of the pass's markers, and
+  otherwise none. Given the hits, a marker is found exactly when they reach `--min-count`.
+- **The verdict.** Given how many markers were found, a tuber is given a variety's name exactly when
+  that variety matches and no other does. There's no match exactly when none does, and a mixture's
+  number is exact. `--top` has no part in that.
+- **Shares.** A tuber gets as many lines as there are varieties with markers, up to `--top`, and each
+  has one variety's own numbers. The shares that are picked are the highest, in order, with ties in
+  the list's order. A percentage is rounded down.
+
+### Proved for both
+
+- **Failures.** Nothing is reported or answered once the reading has told the search of a failure,
+  or a file has failed the last check for changes. That check is made of every file, and of the
+  list, after all the reading.
+- **Whole files.** A sequence file only counts as finished once a read has found its end, and it has
+  had a window of known letters.
+- **Access.** The program can only read the files on its command line.
+
+### Where the proofs stop
+
+These are only tested:
+- **Reading.** That every file is read to its finish, with its records kept apart and each letter
+  paired with its score, and that the list is parsed correctly.
+- **Refusing.** Noticing that a file or a list is bad or has changed, and passing that on from the
+  thread that noticed. Also that good ones are accepted.
+- **Options.** That the values on the command line, or their defaults, are the ones that the stages
+  are given. Only `--all` for a report is proved that far.
+- **Handing each stage's results to the next.** That includes giving a batch its file's variety,
+  adding poorly read windows with a count of zero, sending all of a string's sightings to one bin,
+  counting every bin and slot, and adding up the threads' hits.
+- **A whole pass.** That it counts everything in its range and nothing else, keeps counts above 127
+  exact, and keeps its runs within `--memory`. That a stored marker takes 32 bytes was only measured.
+- **Printing.** That the listed markers are the best ones, that the markers and shares that were
+  picked are each printed once and in order, under the right name, and the wording.
+- **Ending.** That the program ends, and doesn't crash. An index or a sum that the compiler can't
+  prove safe is checked as it runs, and a failed check stops the program. So are the size of each
+  run that the table counts, and the order of a pass's markers.
+
+### The tests
+
+For finding markers:
 - The whole report equals that of a plain model, which searches the letters on both strands, for
   generated lookalikes with unknown letters, with tiny amounts of memory and large ones, and with
   any `--min-quality`.
 - On real threads, it equals a plain count for deep reads with errors and repeats, for reads that
-  share a core with the least memory allowed, for counts past 16 bits, for 300 and for 65,535
-  varieties, for more than a million markers with `--all`, and for short and very long reads with
-  poorly read letters.
+  all have the same middle (with the least memory allowed), for counts past 16 bits, for 300 and for
+  65,535 varieties, for more than a million markers with `--all`, and for short and very long reads
+  with poorly read letters.
 - Planted differences in a genome of 12 million letters, and nothing else, come back as markers,
   on real threads and with four amounts of memory.
 - There's a report just if every file has a window, with the least memory and with plenty.
@@ -230,34 +266,10 @@ Tested:
   changed, or that end in the middle of a FASTQ read or of gzip data.
 - FASTA in bgzip's format, cut at every byte, is only read if it ends where a whole file does.
 
-For `--identify`, the stages are proved one by one too. Strands, cutting, the ranges of passes and
-reading a file to its end use the code above. Also proved:
-- **The verdict.** Given how many of each variety's markers were found, a tuber is given a variety's
-  name exactly when that variety matches and no other does. There's no match exactly when none does,
-  and a mixture's number is exact. `--top` has no part in that.
-- **Shares.** A tuber gets a line for each variety that has markers, up to `--top`, with that
-  variety's numbers. The shares that are picked are the highest, in order, with ties in the list's
-  order. A percentage is rounded down.
-- **Markers.** A marker in the list is read as the string that the same letters are counted as in a
-  sequence. Of the markers that a pass is offered, it holds exactly those in its range, and never
-  more than its limit. It doesn't go ahead if one of those comes twice.
-- **Looking up.** Each string that's looked up gives one hit for the pass's marker that it is, if
-  any, and none for another. A variety's total grows by just its markers whose counts are enough.
-- **Failures.** The answer isn't begun if reading the list or a tuber has failed, or the last check
-  for changed files has. That check is made of the list and of each file, after all the reading.
-
-That a tuber's answer doesn't depend on other tubers or on `--memory`, and that a variety's own
-files have all of its markers and no other's, are only tested. So are parsing the list, handing each
-stage's results to the next, adding up the threads' hits, and the answer's wording. That a marker
-takes 32 bytes was only measured. Tested:
+For naming a tuber:
 - The whole answer equals that of a plain model, for generated lists and tubers, with tiny amounts
   of memory and large ones.
 - Generated varieties' own files, against the list that they made, with `--min-quality` or without.
 - On real threads, a tuber of 300 million letters against a million markers, pooled counts with
   three amounts of memory, and a list of 70,000 varieties.
 - Each reason to refuse a list, and a list or a tuber that grows at any point in a run.
-
-Checked at run time: that a pass's markers have been put in order, that each run the table counts
-has a possible size, and any index or arithmetic that the compiler can't prove safe.
-Looking up shared runs is proved never to fail such a check, however many there are. The program can
-only read the files on its command line.
