@@ -51,3 +51,43 @@ leaves yana no markers at `--min-quality 20`.
 Short lengths are slower than README.md's times. With `--min-quality 20`, 600 million letters of
 reads took 1.5 s at the default length, 3.5 s at 16 and 7.4 s at 12. The worst was 5 billion Gs at
 `-k 1`, which took three minutes. I don't count that as input that a user would have.
+
+## 2027-01-09, a second review, of d836a27
+
+**No bug found.** I looked where the first review didn't, and its gaps are still open.
+
+### What I tried
+- 96 collections, of up to 100 million letters and 40 varieties, against a separate model. They had
+  adapters, amplicons and repeats, and ran as if on 1 to 256 cores. For 28 of them the program was
+  built without AVX-512. All agreed.
+- About 77,000 small FASTA and FASTQ files, most of them damaged, against a separate parser, with
+  `--min-quality` and without. In half, the first 128 KB ended inside the text. All agreed.
+- 2,500 gzip files with every kind of block and header, empty parts, padding, flipped bits and cuts,
+  against `gzip -t`. Only cuts that README.md says can't be noticed gave a wrong report. One good
+  file was refused, with a byte-order mark divided between two parts, which a user wouldn't have.
+- About 2,600 lists, whole or damaged, with awkward names. None panicked or gave a wrong share. Also
+  four genomes against their own 54 million markers, in one pass and in nine.
+- Signals, a pause of two minutes, a slow reader, a full disk, closed streams, few file handles,
+  names that aren't UTF-8, and paths through links. No report was wrong, or short with exit code 0.
+
+### Gaps for the owner to decide
+Each can mislead, with exit code 0. Unless it says otherwise, the options are `-k 5 -c 1`.
+
+1. **A variety with few markers matches strangers, at 100 percent.** I made a list, at length 31,
+   from yana, with 100,000 random letters, and a sport of it that differs in one letter. Each got 31
+   markers, all across that letter. Of 100 tubers that each differ from yana in 1,000 letters, 63
+   were said to match yana. That follows the rule, but README.md only warns of close relatives, and
+   lookalikes are what the program is for. Should a match on so few markers carry a warning?
+2. **A slip with `--sample` makes a variety its own rival.** Let y1.fa and y2.fa both have `GATTACAG`,
+   and puka.fa `CTCTAATC`. Pooled properly, yana has three markers. With `-s yana y1.fa y2.fa puka.fa`,
+   y2 is another variety, and yana "has no string of its own". So it is with
+   `y1.fa puka.fa -s yana y1.fa`, as when `*.fa` takes in a pooled file. Only the extra heading shows
+   it. Should one file be refused for two varieties, as it is when it's given twice for one?
+3. **A second `--identify` silently replaces the first.** With `--identify a.txt --identify b.txt`, a
+   tuber that matches in a.txt got "no match", since only b.txt was used. Should that be refused?
+4. **Two names that look the same can be two varieties.** Files named piña.fa, with ñ as one character
+   and as n with a combining tilde, gave two headings for piña, and ruled out each other's markers.
+
+Reads with adapters are slower than README.md's times. With adapters in half of them, 3.6 billion
+letters took 25 s, and 9 s with none. With `--memory 128M` it estimated 7 passes, and read the files
+about 20 times. The report was the same.
