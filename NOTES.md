@@ -1,9 +1,7 @@
 # Notes
 
 ## Open questions about the spec
-- Should a poorly read window in another sample still rule a marker out? `--min-quality` was asked
-  for as a rule about counts, and SPEC.md says that a marker is in no other sample, so it does. If
-  it didn't, there would be more markers, but rules 1 and 11 would no longer hold.
+None.
 
 ## Rules that must always hold
 1. A marker that I'm given is in my variety, and in no other sample, on either strand. One sighting
@@ -26,6 +24,9 @@
 11. If I identify a variety's own files against the list that they helped make, with the same
     `--min-count`, all of its markers are found, and no other variety's.
 12. With `--min-quality 0`, I get the same report as without the option.
+13. With a report, I'm warned once of each file that has mixed letters, with their exact number, and
+    of no other, whatever `--memory` is.
+14. A tuber's name carries the caution exactly when that variety has fewer than 1,000 markers.
 
 ## Other rules
 - "Well-supported" means seen at least three times in the variety, unless `--min-count` says
@@ -35,6 +36,10 @@
 - The table may count a part of the strings at a time. Every sighting of a string meets in one slot,
   unless it's already known to be shared.
 - A, C, G and T count in either case, and U is read as T. Every other letter is unknown.
+- R, Y, S, W, K, M, B, D, H and V, in either case, are also *mixed*. Those in a file's sequences are
+  counted whatever their scores, and even in a record that's too short for a window.
+- The warnings of mixed letters come just before the report, so a run that's refused has none. They
+  follow the order in which the files were given, with those of `--sample` last.
 - Spaces and tabs in a sequence are ignored. Anything else that isn't a letter is refused, such as
   an alignment's `-`, since skipping it could hide a string that the sample has.
 - Lines may end in LF, CR LF or CR. An error's line number counts the LFs before it, or the CRs if
@@ -74,6 +79,8 @@ With `--identify`:
 - The rules above for a variety's name and files hold for a tuber's, and the messages are the same.
   A tuber may have the name of a variety in the list.
 - `--min-quality` can't be given, even as 0, so a tuber's scores are unused.
+- The caution goes by the variety's markers in the list, and not by those that were found. A
+  mixture's heading never has it.
 - A list has to be spelled as the report spells it. So a heading's number has its commas and the
   right plural, a marker's letters are the capitals A, C, G and T, and a name is one that a variety
   could have. A marker's count is unused, so any digits will do.
