@@ -141,6 +141,17 @@ test "one bad sample means no report" with scenarios {
   })
 }
 
+const wrapped_scores = "a read's scores are too few, or are wrapped though its letters aren't"
+
+test "a read with no scores doesn't swallow the next" with scenarios {
+  with_tool(() => {
+    write_file("yana.fa", ">1\nGATTACAG\n")
+    write_file("puka.fq", "@1\nCTCTAATCCCCCCCCCCCC\n+\n\n@2\nGATTACAG\n+\nIIIIIIII\n")
+    expect run_command("-k 5 -c 1 yana.fa puka.fq")
+      == refused(1, "puka.fq: line 6: {wrapped_scores}")
+  })
+}
+
 fn lacks_window(file: Str, length: Length) -> CommandResult {
   refused(1, "{file}: it has no string of {length} known letters, so it can rule nothing out")
 }
@@ -661,6 +672,13 @@ test "one bad tuber means no answer" with scenarios {
     write_file("cut.fq", "@1\nACGT\n+\nII")
     expect run_command("--identify list.txt t1.fa cut.fq")
       == refused(1, "cut.fq: line 4: the file ends in the middle of a read")
+  })
+}
+
+test "a tuber's read with too few scores doesn't swallow the next" with scenarios {
+  with_list(() => {
+    write_file("t1.fq", "@1\nCTCTAATCCCCCCCCCCCCCC\n+\nII\n@2\nGATTACAG\n+\nIIIIIIII\n")
+    expect run_command("--identify list.txt t1.fq") == refused(1, "t1.fq: line 5: {wrapped_scores}")
   })
 }
 
