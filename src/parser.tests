@@ -93,6 +93,63 @@ test "what's written in either format reads back" (
   expect parse(input, 10_000, min_quality) == marked
 }
 
+// The scores that are lost are as many as the next lines have characters, so the count is right.
+test "a read on one line can't make up for lost scores with the lines after it" (
+  seed: u32,
+  chunk_size: u8,
+  min_quality: Score,
+) {
+  var rng = random.new(seed), later = List<Text>()
+  for _ in 0..rng.between(1, 3) {
+    letters = "ACGT".repeat([1, 2, 40][rng.below(3)])
+    later.append(["@" + "r".repeat(rng.below(9)), letters, "+", "I".repeat(letters.size)])
+  }
+
+  (kept, lost) = (rng.below(3), later[..rng.between(1, later.size)].sum(line => line.size))
+  lines = ["@1", "C".repeat(kept + lost), "+", "I".repeat(kept)] + later
+  input = lines.join(each("\n", "\r\n", "\r", "\n\n"))
+  for size in [Int(chunk_size) + 1, 10_000] {
+    expect parse(input, size, min_quality) fails Malformed { .. }
+  }
+}
+
+// Returns the text on so many lines, among which may be blank ones.
+fn spread(edit rng: random.Rng, text: Str, line_count: Int) -> List<Text> {
+  var lines = List<Text>()
+  for line in 0..line_count {
+    if rng.below(4) == 0 { lines.push(["", " \t"][rng.below(2)]) }
+    lines.push(text[line * text.size / line_count..(line + 1) * text.size / line_count])
+  }
+
+  if rng.below(4) == 0 { lines.push("") }
+  lines
+}
+
+test "a read's scores may be wrapped just if its letters are" (
+  seed: u32,
+  chunk_size: u8,
+  min_quality: Score,
+) {
+  var rng = random.new(seed), lines = List<Text>(), expected = "", is_allowed = true
+  for _ in 0..rng.between(1, 4) {
+    letters = "ACGT".repeat([1, 40][rng.below(2)])
+    (letter_lines, score_lines) = (rng.between(1, 3), max(rng.below(4), 1))
+    lines.append(["@r"] + spread(edit rng, letters, letter_lines))
+    lines.append(["+"] + spread(edit rng, "~".repeat(letters.size), score_lines))
+    expected.add(">{letters}")
+    is_allowed = is_allowed and (letter_lines > 1 or score_lines == 1)
+  }
+
+  input = lines.join(each("\n", "\r\n", "\r"))
+  for size in [Int(chunk_size) + 1, 10_000] {
+    if is_allowed {
+      expect parse(input, size, min_quality) == expected
+    } else {
+      expect parse(input, size, min_quality) fails Malformed { .. }
+    }
+  }
+}
+
 test "no part of a header is taken for letters, whatever bytes it has" (
   seed: u32,
   is_fastq: Bool,
