@@ -13,8 +13,8 @@ None.
    and have no poorly read letter. It's at least the support that I asked for.
 5. Every variety is in the report, and it's said to have no markers only if it has none.
 6. If a file can't be read, is malformed or changes during the run, I get an error, and no markers
-   or answer. That goes for a saved list too. The exceptions are the cuts and the rewrite that
-   README.md says can't be noticed.
+   or answer. That goes for a saved list too. The exceptions are the cuts, the rewrite and the lost
+   scores that README.md says can't be noticed.
 7. If I get a report or an answer, every sequence file that I gave had at least one window of known
    letters.
 8. Whether a file or a list is refused never depends on the memory that I allow.
@@ -48,6 +48,8 @@ None.
   the header.
 - FASTQ's quality scores have to match the read's length. They go with its letters in order, unknown
   ones included, however the lines are wrapped.
+- If a read's letters are on one line, its scores have to be too. A line that's empty, or has only
+  spaces and tabs, doesn't count. The error names the line that the scores would go on to.
 - A letter is poorly read if its score is below `--min-quality`. No letter of FASTA is.
 - A string that a variety only has in poorly read windows isn't among its "strings of its own".
 - A file's format is told from its contents.

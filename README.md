@@ -48,6 +48,11 @@ These cuts can't be noticed, so check a download against its checksum:
 - Joined bgzip files that are cut just where one of them ends, or of which one was cut between two
   blocks before a whole one was added.
 
+If a FASTQ read's letters are on one line, its scores have to be on one line too, not counting empty
+lines. If its letters are wrapped, its scores are only counted. So **a wrapped read that has lost
+scores can swallow the next read,** if the lines that follow have just as many characters as it
+lacks. That can't be noticed, and the swallowed read then rules nothing out.
+
 A file that changes during the run is refused too. But a rewrite in place that keeps its size and
 its modification time isn't noticed, and the report can then mix both versions.
 
@@ -264,6 +269,8 @@ For finding markers:
 - The vector code for parsing and for cutting runs gives what plain code does.
 - Packing, parsing, exact counts, ranking, and refusing files that are malformed, unreadable or
   changed, or that end in the middle of a FASTQ read or of gzip data.
+- A read's scores may be wrapped just if its letters are, and one on a single line can't make up for
+  lost scores with the lines after it.
 - FASTA in bgzip's format, cut at every byte, is only read if it ends where a whole file does.
 
 For naming a tuber:

@@ -152,6 +152,22 @@ test "a read with no scores doesn't swallow the next" with scenarios {
   })
 }
 
+test "wrapped letters may have wrapped scores, and empty lines don't count" with scenarios {
+  with_tool(() => {
+    for file in ["yana.fq", "copy.fq"] { write_file(file, "@1\nGATT\nACAG\n+\nIII\nIII\nII\n") }
+    lines = "@1,,CTCTAATC,,+,,@IIIIIII,,@2,CTC,TA,+,IIIII,"
+    write_file("puka.fq", lines.replace(",", "\r\n"))
+    expect run_command("-k 5 -c 1 yana.fq copy.fq puka.fq") == printed([
+      "# yana: no markers (it has no string of its own)",
+      "# copy: no markers (it has no string of its own)",
+      "# puka: 3 markers",
+      "puka\tCTCTA\t2",
+      "puka\tATTAG\t1",
+      "puka\tTCTAA\t1",
+    ])
+  })
+}
+
 fn lacks_window(file: Str, length: Length) -> CommandResult {
   refused(1, "{file}: it has no string of {length} known letters, so it can rule nothing out")
 }

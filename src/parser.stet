@@ -16,6 +16,7 @@ pub table Problem    | message: Str {
   not_a_letter       | "a sequence has something that isn't a letter"
   no_header          | "expected a FASTQ header, which starts with @"
   mismatched_quality | "a read doesn't have one quality score for each letter"
+  wrapped_quality    | "a read's scores are too few, or are wrapped though its letters aren't"
   split_header       | "a header has a CR inside it, though the file's lines end in LF"
   cut_short          | "the file ends in the middle of a read"
 }
@@ -28,9 +29,10 @@ type Place =
   | before_record
   | header
   | header_end  // This follows a CR, which may or may not have an LF after it.
-  | line_start  // A sequence can be wrapped over several lines, and so can its quality scores.
+  | line_start  // A sequence can be wrapped over several lines, and then so can its quality scores.
   | sequence
   | quality_header
+  | quality_start  // This line has had no score yet.
   | quality
 
 pub type Parser {
@@ -40,6 +42,8 @@ pub type Parser {
   lf_count: Int = 0,
   cr_count: Int = 0,
   scores_due: Int = 0,  // the record's letters, less the quality scores that have been read
+  letter_lines: Int = 0,  // the record's lines that have letters
+  score_lines: Int = 0,  // and those that have scores
   held: List<u8> = [],  // the record's letters, if they have to wait for their scores
   split_header_line: Int? = none,  // where a CR alone first ended a header
 }
@@ -159,7 +163,7 @@ pub fn Parser.finish(self) {
   is_complete = match @place {
     :before_record => true
     :header | :header_end | :line_start | :sequence => @format == :fasta
-    :quality_header | :quality => @scores_due == 0
+    :quality_header | :quality_start | :quality => @scores_due == 0
   }
 
   if not is_complete { fail @malformed(:cut_short) }
@@ -171,7 +175,11 @@ fn Parser.end_line(edit self, byte: u8) -> Int {
     :before_record => :before_record
     :header | :header_end => if byte == '\r' { :header_end } else { :line_start }
     :line_start | :sequence => :line_start
-    :quality_header | :quality => if @scores_due == 0 { :before_record } else { :quality }
+    :quality_header | :quality_start | :quality => if @scores_due == 0 {
+      :before_record
+    } else {
+      :quality_start
+    }
   }
 
   if byte == '\n' { @lf_count += 1 } else { @cr_count += 1 }
@@ -198,8 +206,16 @@ fn Parser.read_run(edit self, rest: [u8], edit letters: List<u8>) -> Int {
       if size == 0 { fail @malformed(:not_a_letter) }
       if @uses_scores() { @held.extend(rest[..size]) } else { letters.extend(rest[..size]) }
       @scores_due += size
+      if @place == :line_start { @letter_lines += 1 }
       @place = :sequence
       size
+    }
+    :quality_start => {
+      // Otherwise a read that lacks scores could take the next read's lines for them.
+      if @letter_lines == 1 and @score_lines == 1 { fail @malformed(:wrapped_quality) }
+      @score_lines += 1
+      @place = :quality
+      0
     }
     :quality => {
       size = rest.skip(0, score_set)
@@ -225,7 +241,7 @@ fn Parser.begin_record(edit self, mark: u8, edit letters: List<u8>) -> Int {
 
   letters.push(record_break)
   @held.clear()
-  @scores_due = 0
+  (@scores_due, @letter_lines, @score_lines) = (0, 0, 0)
   @place = :header
   1
 }

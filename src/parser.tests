@@ -44,7 +44,8 @@ test "malformed input is refused, with its line" {
   expect parse("@a\nAC\n@b\nAC\n", size) fails Malformed { line: 3, problem: :not_a_letter }
   expect parse("@a\nA\n+\nI\n>b\nA\n", size) fails Malformed { line: 5, problem: :no_header }
   expect parse("@a\nAC\n+\nIII\n", size) fails Malformed { line: 4, problem: :mismatched_quality }
-  expect parse("@a\nAC\n+\nI\n@b\n", size) fails Malformed { line: 5, problem: :mismatched_quality }
+  expect parse("@a\nAC\n+\nI\n@b\n", size) fails Malformed { line: 5, problem: :wrapped_quality }
+  expect parse("@a\nA\nC\n+\nI\n@b", size) fails Malformed { line: 6, problem: :mismatched_quality }
 }
 
 // This is what `sed 's/^>.*/& cv Yana/'` makes of a file whose lines end in CR LF.
