@@ -715,6 +715,26 @@ test "a wrong command line for --identify is refused" with scenarios {
   })
 }
 
+test "a second --identify is refused, even for the same list" with scenarios {
+  second = each("--identify other.txt", "--identify list.txt", "--identify=other.txt")
+  with_list(() => {
+    write_file("other.txt", "# wira: 1 marker\nwira\tCCCCC\t1\n")
+    result = run_command("--identify list.txt {second} t1.fa")
+    expect (result.exit_code, result.stdout) == (2, "")
+    expect result.stderr.starts_with("potato-markers: --identify can be given only once")
+  })
+}
+
+test "of another option that's repeated, the last is used" with scenarios {
+  with_list(() => {
+    expect run_command(
+      "-k 9 -c 7 -n 3 -m 1 --min-quality 9 -k 5 -c 1 -n 1 -m 1G --min-quality 0 t1.fa"
+    ) == printed(["# t1: 6 markers, best 1 listed", "t1\tACAGG\t1"])
+    expect run_command("--min-share 1 --all --identify list.txt --min-share 80 --all t1.fa")
+      == run_command("--identify list.txt t1.fa")
+  })
+}
+
 // Writes a file for each, and returns their names. One that has no window is given one.
 fn write_samples(edit samples: [model.Variety], length: Length) -> Text {
   for number, edit sample in samples {
