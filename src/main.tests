@@ -725,6 +725,26 @@ test "a second --identify is refused, even for the same list" with scenarios {
   })
 }
 
+test "no file on the command line is passed over, wherever it stands" (seed: u32) with scenarios {
+  var rng = random.new(seed), arguments = List<Text>()
+  count = rng.between(2, 5)
+  damaged = rng.below(count)
+  with_list(() => {
+    for number in 0..count {
+      option = ["", "--sample pooled ", "--identify ", "--identify="][rng.below(4)]
+      good = if option.starts_with("--identify") { saved_list } else { ">1\n" + "AC".repeat(20) }
+      write_file(
+        "{number}.txt",
+        if number == damaged { "neither letters nor a list" } else { good },
+      )
+      arguments.push("{option}{number}.txt")
+    }
+
+    result = run_command(arguments.join(" "))
+    expect result is CommandResult { exit_code: 1 | 2, stdout: "", .. }
+  })
+}
+
 test "of another option that's repeated, the last is used" with scenarios {
   with_list(() => {
     expect run_command(
