@@ -80,6 +80,8 @@ None.
 With `--identify`:
 - The rules above for a variety's name and files hold for a tuber's, and the messages are the same.
   A tuber may have the name of a variety in the list.
+- A second `--identify` is refused, even for the same list. Of any other option that's repeated,
+  except `--sample`, the last is used.
 - `--min-quality` can't be given, even as 0, so a tuber's scores are unused.
 - The caution goes by the variety's markers in the list, and not by those that were found. A
   mixture's heading never has it.

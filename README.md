@@ -108,7 +108,8 @@ found, how many it has, and that *share* in percent, rounded down. The highest e
 first, and ties keep the list's order. It exits with 0 whatever the headings say.
 
 Tubers are named, pooled with `--sample`, read and refused as varieties are. The length is that of
-the list's markers, so `--length` can't be given. Nor can `--min-quality`.
+the list's markers, so `--length` can't be given. Nor can `--min-quality`. `--identify` can be given
+only once, and a second one is refused with exit code 2.
 
 | Option | Default | Meaning |
 |-|-|-|

@@ -24,7 +24,8 @@ import ./shares { Found, Percent }
 data Options {
   files: List<cli.File>,  // FASTA or FASTQ, plain or gzipped: one variety, named after the file
   samples: List<(Text, cli.File)>,  // a file of the variety NAME; repeat a name to pool its files
-  identify: cli.File?,  // take the files as tubers, and name them from a report made with --all
+  // take the files as tubers, and name them from a report made with --all
+  identify: List<cli.File>,
   length: Length?,  // letters in a marker; 31 by default, and not for --identify
   // times a marker must be seen; 3 by default, but use 1 for assembled genomes; 1 with --identify
   min_count: Positive?,
@@ -37,9 +38,10 @@ data Options {
   memory: Text = "2G",  // the most that stored strings may take; less means more passes
 }
   where files.size + samples.size > 0, "give a sequence file for each variety",
-    identify is none or length is none, "--length can't go with --identify, which uses the list's",
-    identify is none or min_quality is none, "--min-quality can't go with --identify",
-    identify is not none or min_share is none, "--min-share needs --identify"
+    identify.is_empty() or length is none,
+    "--length can't go with --identify, which uses the list's",
+    identify.is_empty() or min_quality is none, "--min-quality can't go with --identify",
+    not identify.is_empty() or min_share is none, "--min-share needs --identify"
 
 Options is cli.Cli {
   files as "FILE",
@@ -49,6 +51,17 @@ Options is cli.Cli {
   min_count as "-c --min-count",
   top as "-n --top",
   memory as "-m --memory SIZE"
+}
+
+// --identify is only a List so that a second one is noticed, but std/cli's help would invite that.
+fn print_help(lines: [LogLine]) -> u8 {
+  for line in lines {
+    text: Text = "{line}"
+    is_list = text.contains("--identify LIST")
+    Console.print(if is_list { text.trim_suffix(" (can be repeated)") } else { text })
+  }
+
+  0
 }
 
 fn parse_memory(text: Str) -> Size? {
@@ -151,7 +164,10 @@ fn main() -> u8 {
     }
   }
 
-  options = cli.read<Options>("potato-markers") catch e { return cli.report(e) }
+  options = cli.read<Options>("potato-markers", prints_help: false) catch e {
+    return if e.reason == :help { print_help(e.help) } else { cli.report(e) }
+  }
+
   top = if options.all { Int.max_value() } else { options.top }
   memory = parse_memory(options.memory) else return report_error(
     2,
@@ -159,10 +175,10 @@ fn main() -> u8 {
   )
 
   {
-    if options.identify is some(list) {
-      name_tubers(list, options, top, memory)
-    } else {
-      list_markers(options, top, memory)
+    match options.identify[..] {
+      [] => list_markers(options, top, memory)
+      [list] => name_tubers(list, options, top, memory)
+      else => report_error(2, "--identify can be given only once")
     }
   } catch e {
     match e {

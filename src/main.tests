@@ -719,9 +719,17 @@ test "a second --identify is refused, even for the same list" with scenarios {
   second = each("--identify other.txt", "--identify list.txt", "--identify=other.txt")
   with_list(() => {
     write_file("other.txt", "# wira: 1 marker\nwira\tCCCCC\t1\n")
-    result = run_command("--identify list.txt {second} t1.fa")
-    expect (result.exit_code, result.stdout) == (2, "")
-    expect result.stderr.starts_with("potato-markers: --identify can be given only once")
+    expect run_command("--identify list.txt {second} t1.fa")
+      == refused(2, "--identify can be given only once")
+  })
+}
+
+test "the help says that only --sample can be repeated" with scenarios {
+  with_list(() => {
+    result = run_command(each("--help", "-h"))
+    repeatable = result.stdout.lines().filter(line => line.contains("can be repeated"))
+    expect result.exit_code == 0 and result.stdout.contains("--identify LIST")
+    expect repeatable.size == 1 and repeatable[0].contains("--sample")
   })
 }
 
