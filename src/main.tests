@@ -71,9 +71,18 @@ test "a variety's files are pooled, and no window runs from one into the next" w
   })
 }
 
-test "a file that's given for two varieties leaves neither a marker" with scenarios {
+test "a file that's given for two varieties is refused" with scenarios {
   with_tool(() => {
-    expect run_command("-k 5 -c 1 yana.fa -s muru yana.fa") == printed([
+    write_file("y1.fa", ">1\nGATTACAG\n")
+    expect run_command("-k 5 -c 1 field/puka.fq y1.fa -s yana ./y1.fa")
+      == refused(2, "one file can't stand for two varieties: y1.fa for y1, and ./y1.fa for yana")
+  })
+}
+
+test "a copy is another file, so it leaves neither variety a marker" with scenarios {
+  with_tool(() => {
+    for file in ["yana.fa", "copy.fa"] { write_file(file, ">1\nGATTACAG\n") }
+    expect run_command("-k 5 -c 1 yana.fa -s muru copy.fa") == printed([
       "# yana: no markers (it has no string of its own)",
       "# muru: no markers (it has no string of its own)",
     ])
