@@ -1,5 +1,6 @@
 // These tests run the real main on a simulated machine.
 import codec
+import file_details
 import random
 import sim
 import server/scenarios { CommandResult, run_command, start_command, write_file }
@@ -76,6 +77,44 @@ test "a file that's given for two varieties is refused" with scenarios {
     write_file("y1.fa", ">1\nGATTACAG\n")
     expect run_command("-k 5 -c 1 field/puka.fq y1.fa -s yana ./y1.fa")
       == refused(2, "one file can't stand for two varieties: y1.fa for y1, and ./y1.fa for yana")
+  })
+}
+
+test "files are refused just if one stands for two varieties, but tubers may share one" (seed: u32)
+    with scenarios {
+  var rng = random.new(seed), arguments = List<Text>(), given = Set<(Int, Text)>()
+  with_list(() => {
+    // The files are copies of each other, and each has three names.
+    for file in 0..3 {
+      write_file("file{file}.fa", ">1\nGATTACAG\n")
+      scenarios.main_host().run_function(() => {
+        file_details.make_hard_link("./file{file}.fa", "./hard{file}.fa")
+        here = io.Folder.open_to_edit(".")
+        file_details.make_symlink_below(here, "soft{file}.fa", "file{file}.fa")
+      })
+    }
+
+    for _ in 0..rng.between(2, 4) {
+      (file, is_pooled) = (rng.below(3), rng.below(2) == 0)
+      stem = "{["file", "hard", "soft"][rng.below(3)]}{file}"
+      name = if is_pooled { "v{rng.below(2)}" } else { stem }
+      path = "./".repeat(rng.below(2)) + "{stem}.fa"
+
+      // To give a file twice for one name is another mistake.
+      if given.has((file, name)) { continue }
+      given.add((file, name))
+      arguments.push(if is_pooled { "-s {name} {path}" } else { path })
+    }
+
+    result = run_command("-k 5 {arguments.join(" ")}")
+    if Set.of(given.map(((file, _)) => file)).size == given.size {
+      expect result.exit_code == 0
+    } else {
+      expect (result.exit_code, result.stdout) == (2, "")
+      expect result.stderr.contains("one file can't stand for two varieties")
+    }
+
+    expect run_command("--identify list.txt {arguments.join(" ")}").exit_code == 0
   })
 }
 

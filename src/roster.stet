@@ -39,6 +39,15 @@ pub fn Roster.add_named(edit self, name: Str, take source: Source) {
   @samples.push(Sample { variety, source })
 }
 
+// No file stands for two varieties, by any spelling or link.
+pub spec fn are_apart(samples: [Sample]) -> Bool {
+  every one in samples {
+    every other in samples {
+      one.variety == other.variety or not one.source.stat.is_same_file(other.source.stat)
+    }
+  }
+}
+
 // Returns each variety's files, in the order of their numbers.
 pub fn Roster.grouped_sources(self) -> List<List<Source>> {
   var sources = List.filled(@names.size, List<Source>())

@@ -22,6 +22,9 @@ pub fn find_markers(
   criteria: Criteria,
   max_bytes: Size,
 ) -> List<Finding> {
+  // A file that stood for two varieties would rule out its own markers.
+  proved require roster.are_apart(varieties.samples)
+
   claim if succeeds { result.size == varieties.names.size }
   claim if succeeds {
     every finding in result { finding.can_list(finding.marker_count(), criteria) }
