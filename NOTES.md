@@ -27,6 +27,7 @@ None.
 13. With a report, I'm warned once of each file that has mixed letters, with their exact number, and
     of no other, whatever `--memory` is.
 14. A tuber's name carries the caution exactly when that variety has fewer than 1,000 markers.
+15. If I get a report, no file stood for two varieties.
 
 ## Other rules
 - "Well-supported" means seen at least three times in the variety, unless `--min-count` says
@@ -67,6 +68,8 @@ None.
   block is reported as truncated gzip data.
 - A variety is named after its file, without the folder, a final `.gz` and one extension. Two such
   files with the same name are refused, and so is one file that's given twice for a variety.
+- Two names are one file if they have the same device and inode, so a link is and a copy isn't. If
+  several files each stand for two varieties, the error names one of them.
 - A name can't be blank, start with `#` or have a control character.
 - Varieties are reported in the order given, with those that only `--sample` names last. There can
   be 65,535 of them, as an owner has 16 bits.
@@ -79,7 +82,7 @@ None.
 
 With `--identify`:
 - The rules above for a variety's name and files hold for a tuber's, and the messages are the same.
-  A tuber may have the name of a variety in the list.
+  But two tubers may share a file, and a tuber may have the name of a variety in the list.
 - A second `--identify` is refused, even for the same list. Of any other option that's repeated,
   except `--sample`, the last is used.
 - `--min-quality` can't be given, even as 0, so a tuber's scores are unused.

@@ -28,8 +28,13 @@ come first. Each is spelled as whichever of its two strands is first in the alph
 | `-c`, `--min-count N` | 3 | Times that a marker must be seen. **Use 1 for assembled genomes** |
 | `--min-quality N` | 0 | The lowest FASTQ score, from 0 to 93, that a counted window may have |
 | `-n`, `--top N` | 10 | Markers to list for each variety. `--all` lists every one |
-| `-s`, `--sample NAME FILE` | | A file of the variety NAME. Repeat a name to pool files, such as paired reads |
+| `-s`, `--sample NAME FILE` | | One file of the variety NAME. Repeat the option to pool files, such as paired reads |
 | `-m`, `--memory SIZE` | 2G | The most that the stored strings may take. With less, the files are read in more passes |
+
+**Each `--sample` takes just one file.** So write `-s yana y1.fa -s yana y2.fa`, since in
+`-s yana y1.fa y2.fa`, y2 is another variety, and rules out yana's markers. One file that's given
+for two varieties, by any spelling or link, is refused as a wrong command line. That happens if
+`*.fa` takes in a pooled file too. A copy is another file, and isn't noticed.
 
 It exits with 1 if a file can't be used, with 2 for a wrong command line, and with 101 if the report
 couldn't be written, or 141 if that's because a pipe was closed.
@@ -107,9 +112,9 @@ Under a tuber's heading, each line has the tuber, a variety, how many of that va
 found, how many it has, and that *share* in percent, rounded down. The highest exact share comes
 first, and ties keep the list's order. It exits with 0 whatever the headings say.
 
-Tubers are named, pooled with `--sample`, read and refused as varieties are. The length is that of
-the list's markers, so `--length` can't be given. Nor can `--min-quality`. `--identify` can be given
-only once, and a second one is refused with exit code 2.
+Tubers are named, pooled with `--sample`, read and refused as varieties are, but two of them may
+share a file. The length is that of the list's markers, so `--length` can't be given. Nor can
+`--min-quality`. `--identify` can be given only once, and a second one is refused with exit code 2.
 
 | Option | Default | Meaning |
 |-|-|-|

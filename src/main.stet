@@ -124,6 +124,7 @@ fn list_markers(options: Options, top: Positive, memory: Size) -> u8 {
   length = options.length else 31
   criteria = Criteria { min_count: options.min_count else 3, top }
   varieties = read_roster(options)
+  varieties.check_apart()
   found = search.find_markers(varieties, length, options.min_quality else 0, criteria, memory)
   print_report(varieties.names, found, length, criteria) catch e {
     return report_error(101, "the report is incomplete: {e.text()}")

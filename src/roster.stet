@@ -48,6 +48,32 @@ pub spec fn are_apart(samples: [Sample]) -> Bool {
   }
 }
 
+// Fails if a variety would be its own rival. Tubers needn't pass this, since they have no rivals.
+pub fn Roster.check_apart(self) {
+  claim succeeds == are_apart(@samples)
+
+  var first_uses = Map<(Int, Int), Int>()
+  for at, sample in @samples {
+    invariant every file, use in first_uses { 0 <= use < at and @samples[use].file_id() == file }
+    invariant every earlier in 0..at {
+      first_uses.get(@samples[earlier].file_id()) is some(use)
+        and @samples[use].variety == @samples[earlier].variety
+    }
+
+    first = @samples[first_uses.get_or_insert(sample.file_id(), at)]
+    if first.variety != sample.variety {
+      both = "{@describe(first)}, and {@describe(sample)}"
+      fail Refused { message: "one file can't stand for two varieties: {both}" }
+    }
+  }
+}
+
+fn Sample.file_id(self) -> (Int, Int) { (@source.stat.device, @source.stat.inode) }
+
+fn Roster.describe(self, sample: Sample) -> Text {
+  "{sample.source.name} for {@names[Int(sample.variety)]}"
+}
+
 // Returns each variety's files, in the order of their numbers.
 pub fn Roster.grouped_sources(self) -> List<List<Source>> {
   var sources = List.filled(@names.size, List<Source>())

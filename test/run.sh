@@ -28,6 +28,13 @@ cp out list.txt
 expect_exit 0 "$PROGRAM" --identify list.txt yana.fa
 expect_text out '# yana: matches yana'
 
+ln yana.fa hard.fa
+ln -s yana.fa soft.fa
+for link in hard soft; do
+  expect_exit 2 "$PROGRAM" -k 5 yana.fa puka.fa $link.fa
+  expect_text err "yana.fa for yana, and $link.fa for $link"
+done
+
 if [ -c /dev/full ]; then
   expect_exit 101 sh -c '"$PROGRAM" -k 5 yana.fa > /dev/full'
   expect_text err 'the report is incomplete'
