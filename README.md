@@ -98,7 +98,7 @@ a file for each tuber. The collection isn't read again.
     $ printf '>1\nCTCTAATC\n>2\nGATTACAGGC\n' > sack.fa
     $ ./potato-markers --identify list.txt t1.fa t2.fa sack.fa
     # wira: can't be recognized (it has no markers)
-    # t1: matches yana
+    # t1: matches yana (which has only 5 markers, so a stranger may match too)
     t1	yana	4	5	80.0
     t1	puka	0	3	0.0
     # t2: no match
@@ -126,6 +126,11 @@ share a file. The length is that of the list's markers, so `--length` can't be g
 No share settles every tuber. On made-up reads at a depth of 15, the right variety got 87 to 90
 percent, and a seedling got 78 for its parent. At a depth of 5, the right one got 56. So **a close
 relative can match**, and **a thinly read tuber may match nothing**. Look at the shares too.
+
+If the variety that's named has fewer than 1,000 markers in the list, the heading says so, since a
+stranger may easily have so few. Two lookalikes that differ in one letter get just 31 each. But no
+number settles this: **a plant that isn't in the list can match even a variety with many markers.**
+Against a list made with `--min-quality 20`, a variety's seedling got 84, and so matched its parent.
 
 The list is plain text in a regular file, which mustn't change during the run. Its markers may come
 in any order under their heading, on either strand, and their counts are unused. It's refused, with

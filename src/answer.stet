@@ -3,6 +3,9 @@ import ./catalog { Heading }
 import ./findings { Positive }
 import ./shares { Found, Percent, Share, Verdict }
 
+// A variety with fewer markers than this is only named with a caution.
+const ample_markers = 1000
+
 pub fn write_unrecognizable<E>(headings: [Heading], add: fn([u8]) fails E) {
   for heading in headings {
     if heading.marker_count > 0 { continue }
@@ -33,12 +36,23 @@ pub fn write_tuber<E>(
 }
 
 fn heading_line(tuber: Str, verdict: Verdict, headings: [Heading]) -> Text {
+  // A name stands alone exactly when its variety has at least 1,000 markers.
+  claim if verdict is :named(variety) {
+    (result == "# {tuber}: matches {headings[variety].name}\n")
+      == (headings[variety].marker_count >= 1000)
+  }
+
   match verdict {
     :no_match => "# {tuber}: no match\n"
-    :named(variety) => "# {tuber}: matches {headings[variety].name}\n"
+    :named(variety) => "# {tuber}: matches {headings[variety].name}{caution(headings[variety])}\n"
     :mixture(count) =>
       "# {tuber}: matches {count.with_commas()} varieties, so it may be a mixture\n"
   }
+}
+
+fn caution(heading: Heading) -> Text {
+  if heading.marker_count >= ample_markers { return "" }
+  " (which has only {heading.marker_count.with_noun("marker")}, so a stranger may match too)"
 }
 
 fn share_line(tuber: Str, share: Share, headings: [Heading]) -> Text {

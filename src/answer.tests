@@ -12,10 +12,14 @@ fn lines_for(counts: [(Int, Size)], min_share: Percent = 80, top: Positive = 10)
 }
 
 test "a variety matches by its exact share, which is shown rounded down" {
-  expect lines_for([(4, 5)]) == ["# t: matches v0", "t\tv0\t4\t5\t80.0"]
+  expect lines_for([(4, 5)]) == [
+    "# t: matches v0 (which has only 5 markers, so a stranger may match too)",
+    "t\tv0\t4\t5\t80.0",
+  ]
   expect lines_for([(79_999, 100_000)]) == ["# t: no match", "t\tv0\t79999\t100000\t79.9"]
   expect lines_for([(2, 3)], 67) == ["# t: no match", "t\tv0\t2\t3\t66.6"]
-  expect lines_for([(2, 3)], 66)[0] == "# t: matches v0"
+  expect lines_for([(2, 3)], 66)[0]
+    == "# t: matches v0 (which has only 3 markers, so a stranger may match too)"
   expect lines_for([(9999, 10_000)], 100) == ["# t: no match", "t\tv0\t9999\t10000\t99.9"]
   expect lines_for([(1, 1001)], 1) == ["# t: no match", "t\tv0\t1\t1001\t0.0"]
 }
@@ -24,9 +28,16 @@ test "a variety with no markers never matches, and has no share" {
   expect lines_for([(0, 0), (1, 1), (0, 0)], 1) == [
     "# v0: can't be recognized (it has no markers)",
     "# v2: can't be recognized (it has no markers)",
-    "# t: matches v1",
+    "# t: matches v1 (which has only 1 marker, so a stranger may match too)",
     "t\tv1\t1\t1\t100.0",
   ]
+}
+
+test "a name has a caution if the list, whatever was found, has fewer than 1,000 of its markers" {
+  expect lines_for([(0, 5000), (999, 999)])[0]
+    == "# t: matches v1 (which has only 999 markers, so a stranger may match too)"
+  expect lines_for([(0, 1), (800, 1000)])[0] == "# t: matches v1"
+  expect lines_for([(1, 1), (1001, 1001)])[0] == "# t: matches 2 varieties, so it may be a mixture"
 }
 
 test "the highest exact share comes first, and ties keep the list's order" {

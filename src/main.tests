@@ -624,13 +624,13 @@ test "a tuber is named if it has enough of one variety's markers" with scenarios
     write_file("yana.fa", ">1\nGATTACAGGC\n")
     expect run_command("--identify list.txt t1.fq t2.fa yana.fa") == printed([
       "# wira: can't be recognized (it has no markers)",
-      "# t1: matches yana",
+      "# t1: matches yana (which has only 5 markers, so a stranger may match too)",
       "t1\tyana\t4\t5\t80.0",
       "t1\tpuka\t0\t3\t0.0",
       "# t2: no match",
       "t2\tpuka\t2\t3\t66.6",
       "t2\tyana\t3\t5\t60.0",
-      "# yana: matches yana",
+      "# yana: matches yana (which has only 5 markers, so a stranger may match too)",
       "yana\tyana\t5\t5\t100.0",
       "yana\tpuka\t0\t3\t0.0",
     ])
@@ -651,6 +651,27 @@ test "a tuber may match several varieties or none, whatever --top says" with sce
   })
 }
 
+test "a name that rests on few markers has a caution, and a mixture has none" with scenarios {
+  with_list(() => {
+    yana = "# yana: 3 markers\nyana\tATTAC\t1\nyana\tCTGTA\t1\nyana\tTGTAA\t1\n"
+    write_file("list.txt", "{yana}# puka: 1 marker\npuka\tCTCTA\t1\n")
+    write_file("t1.fa", ">1\nTTACAGR\n")
+    write_file("t2.fa", ">1\nCTCTAATC\n")
+    files = "t1.fa t2.fa -s bag t1.fa -s bag t2.fa"
+    expect run_command("--identify list.txt --min-share 60 {files}") == printed([
+      "# t1: matches yana (which has only 3 markers, so a stranger may match too)",
+      "t1\tyana\t2\t3\t66.6",
+      "t1\tpuka\t0\t1\t0.0",
+      "# t2: matches puka (which has only 1 marker, so a stranger may match too)",
+      "t2\tpuka\t1\t1\t100.0",
+      "t2\tyana\t0\t3\t0.0",
+      "# bag: matches 2 varieties, so it may be a mixture",
+      "bag\tpuka\t1\t1\t100.0",
+      "bag\tyana\t2\t3\t66.6",
+    ])
+  })
+}
+
 test "a tuber's files are pooled, and counted as a variety's are" with scenarios {
   with_list(() => {
     yana = "# yana: 2 markers\nyana\tACGT\t3\nyana\tAAAC\t3\n"
@@ -666,7 +687,7 @@ test "a tuber's files are pooled, and counted as a variety's are" with scenarios
       "# solo: no match",
       "solo\tyana\t0\t2\t0.0",
       "solo\tpuka\t0\t3\t0.0",
-      "# bag: matches yana",
+      "# bag: matches yana (which has only 2 markers, so a stranger may match too)",
       "bag\tyana\t1\t2\t50.0",
       "bag\tpuka\t1\t3\t33.3",
     ])
@@ -694,7 +715,7 @@ test "a list may have CR LF, empty lines, and markers in any order on either str
       "# t1: no match",
       "t1\tplot 2: puka\t2\t3\t66.6",
       "t1\tyana\t0\t1\t0.0",
-      "# t2: matches plot 2: puka",
+      "# t2: matches plot 2: puka (which has only 3 markers, so a stranger may match too)",
       "t2\tplot 2: puka\t3\t3\t100.0",
       "t2\tyana\t0\t1\t0.0",
     ])
@@ -896,7 +917,8 @@ test "a variety's own files have all of its markers, and none of another's" (
 
     totals = varieties.map(one => saved.lines().count(line => line.starts_with("{one.name}\t")))
     for own, tuber in varieties {
-      verdict = if totals[own] > 0 { "matches {tuber.name}" } else { "no match" }
+      caution = model.caution(totals[own])
+      verdict = if totals[own] > 0 { "matches {tuber.name}{caution}" } else { "no match" }
       expect result.stdout.contains("# {tuber.name}: {verdict}\n")
       for other, total in totals {
         columns = if other == own { "{total}\t{total}\t100.0" } else { "0\t{total}\t0.0" }

@@ -126,6 +126,15 @@ fn times_seen(tuber: Variety, string: Str) -> Int {
   all_windows(tuber, string.size).count(window => window == string or window == opposite)
 }
 
+// Returns what follows the name of a variety that has so many markers.
+pub fn caution(marker_count: Int) -> Text {
+  match marker_count {
+    1 => " (which has only 1 marker, so a stranger may match too)"
+    2..=999 => " (which has only {marker_count} markers, so a stranger may match too)"
+    else => ""
+  }
+}
+
 // Returns all that --identify should print.
 pub fn answer(list: [Listed], tubers: [Variety], min_count: Int, min_share: Int, top: Int) -> Text {
   var text = ""
@@ -143,7 +152,7 @@ pub fn answer(list: [Listed], tubers: [Variety], min_count: Int, min_share: Int,
     matching = rows.filter(((_, found, total)) => 100 * found / total >= min_share)
     text.add(match matching.size {
       0 => "# {tuber.name}: no match\n"
-      1 => "# {tuber.name}: matches {matching[0].0}\n"
+      1 => "# {tuber.name}: matches {matching[0].0}{caution(matching[0].2)}\n"
       else => "# {tuber.name}: matches {matching.size} varieties, so it may be a mixture\n"
     })
 

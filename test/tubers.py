@@ -87,7 +87,10 @@ def try_large_numbers():
             marker = b"T" * LENGTH if number == 69_999 else any_letters(LENGTH)
             file.write(f"# v{number}: 1 marker\nv{number}\t{marker.decode()}\t1\n")
     write_fasta("t.fa", [b"A" * (70_000 + LENGTH - 1)])
-    expect("-c 70000 -n 1 t.fa", ["# t: matches v69999", "t\tv69999\t1\t1\t100.0"])
+    expect("-c 70000 -n 1 t.fa", [
+        "# t: matches v69999 (which has only 1 marker, so a stranger may match too)",
+        "t\tv69999\t1\t1\t100.0",
+    ])
     expect("-c 70001 -n 1 t.fa", ["# t: no match", "t\tv0\t0\t1\t0.0"])
 
 
