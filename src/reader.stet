@@ -30,6 +30,7 @@ type Lender {
   waiting: Deque<Loan> = Deque(),
   lent: Int = 0,
   bytes_read: Int = 0,
+  mixed_counts: List<Int> = [],  // for each source that has been begun
   quota: Int = 0,
   trouble: (Int, Trouble)? = none,
 }
@@ -65,6 +66,13 @@ pub fn Reader.is_finished(self) -> Bool { @lending.is_finished() }
 pub fn Reader.progress(self) -> F64 {
   if @is_finished() { return 1.0 }
   F64(@lending.bytes_read) / F64(@sources.sum(source => source.stat.size) + 1)
+}
+
+// Returns how many mixed letters each source has.
+pub fn Reader.mixed_counts(self) -> [Int] {
+  require @is_finished()
+
+  @lending.mixed_counts
 }
 
 // Reads batches of letters, and visits each with the position of its source. Each thread has a
@@ -133,6 +141,7 @@ fn Lender.borrow(edit self) -> Turn? {
 
   if @begun < @source_count and @lent + @waiting.size < @max_streams {
     @waiting.push_front(Loan { number: @begun, stream: none })
+    @mixed_counts.push(0)
     @begun += 1
   }
 
@@ -143,6 +152,7 @@ fn Lender.borrow(edit self) -> Turn? {
 
 fn Lender.give_back(edit self, number: Int, bytes_read: Int, take stream: Stream) {
   @bytes_read += bytes_read
+  @mixed_counts[number] = stream.mixed_count
   @lent -= 1
   if not stream.is_finished() { @waiting.push_back(Loan { number, stream }) }
   changed.wake_all()

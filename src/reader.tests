@@ -51,6 +51,17 @@ test "files that several threads read side by side are kept apart, and each is r
   })
 }
 
+test "files that several threads read side by side each get their own count of mixed letters" {
+  expected = List.filled_by(2 * min_streams + 1, number => number * 7 % 12)
+  sources = sources_of(expected.map(count => ">\nACG" + "Rn".repeat(count)))
+  (thread_count, quota) = (each(1, 3), each(1, 1000))
+  simulate(only: [], () => {
+    var reading = Reader.new(sources, 3, 10, thread_count)
+    while not reading.is_finished() { _ = reading.read(quota, () => 0, (edit _own, _, _) => 1) }
+    expect reading.mixed_counts() == expected
+  })
+}
+
 test "a round ends once its quota has been spent" {
   sources = sources_of([">\nAAA", ">\n" + "A".repeat(98)])
   expect windows(sources, 1, 2).1 == 6

@@ -6,6 +6,7 @@ import system
 import ./bgzip
 import ./decoder { Decoder, byte_order_mark }
 import ./dna { Length }
+import ./mixed
 import ./parser
 import ./quality { Score }
 
@@ -76,6 +77,7 @@ pub fn Buffers.new(batch_size: Size) -> Buffers {
 pub type Stream {
   length: Length,
   pub readonly at: Size = 0,
+  pub readonly mixed_count: Int = 0,
   decoding: Decoder,
   overlap: List<u8> = [],
   has_window: Bool = false,
@@ -104,6 +106,11 @@ pub fn Stream.read_batch(edit self, source: Source, edit buffers: Buffers) {
 
   claim if succeeds and @is_finished() { @has_window }
 
+  // The letters that it repeats from the last batch aren't counted again.
+  claim if succeeds {
+    @mixed_count == old @mixed_count + mixed.count(buffers.batch[(old @overlap).size..])
+  }
+
   buffers.batch.clear()
   buffers.batch.extend(@overlap)
 
@@ -126,6 +133,7 @@ pub fn Stream.read_batch(edit self, source: Source, edit buffers: Buffers) {
     }
   }
 
+  @mixed_count += mixed.count(buffers.batch[@overlap.size..])
   @overlap = buffers.batch.last_items(@length - 1)
   @has_window = @has_window or dna.has_window(quality.unmarked(buffers.batch), @length)
   if @is_finished() { @check_usable(source) }

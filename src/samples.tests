@@ -69,6 +69,15 @@ test "a long read keeps its marks, wherever its batches end" {
   expect found == expected
 }
 
+test "each mixed letter is counted once, whatever its score and wherever its batches end" {
+  letters = "ACGTU" + "RYSWKMBDHVryswkmbdhvNXnxEFIJLOPQZ".repeat(9)
+  text = copy "@MY\n{letters}\n+MY\n{"R#".repeat(151)}\n@DRY\nY\n+\nY\n".bytes
+  source = source_of(each(text, gzipped(text)))
+  var stream = Stream.new(source, each(1, 5), each(0, 20)), buffers = Buffers.new(each(1, 7, 1000))
+  while not stream.is_finished() { stream.read_batch(source, edit buffers) }
+  expect stream.mixed_count == 20 * 9 + 1
+}
+
 test "a little gzipped input can fill many batches" {
   letters = "A".repeat(300_000)
   found = batches(source_of(gzipped(">a\n{letters}")), 31, 1000)
