@@ -43,6 +43,13 @@ A marker is only as good as the samples: if another variety was read thinly, it 
 in a part that wasn't read. A file that hasn't one window of `--length` known letters, such as an
 empty one, is refused, since it could rule nothing out.
 
+**Use reads, or a sequence for each separate copy of the genome, in place of a consensus.** A
+consensus has R where a plant has both A and G, and so on. These *mixed letters* are R, Y, S, W, K,
+M, B, D, H and V, in either case. They're unknown letters, so the strings that they stand for rule
+nothing out. With a report, each file that has any gets a line on standard error:
+
+    potato-markers: puka.fa: it has 1,204 mixed letters, such as R or Y, so other varieties may get markers that it has
+
 A file that was cut short is refused if the cut is inside a FASTQ read or inside one part of gzip
 data. So is FASTA that begins with a bgzip block, and doesn't end with bgzip's final, empty one.
 These cuts can't be noticed, so check a download against its checksum:

@@ -120,12 +120,25 @@ fn report_error(exit_code: u8, message: Str) -> u8 {
   io.report(exit_code, "potato-markers: {system.unquoted_line(message)}")
 }
 
+fn warn_of_mixed(file: Str, count: Int) {
+  cause = "it has {count.with_noun("mixed letter")}, such as R or Y"
+  message = "{file}: {cause}, so other varieties may get markers that it has"
+  Log.line("potato-markers: {system.unquoted_line(message)}")
+}
+
 fn list_markers(options: Options, top: Positive, memory: Size) -> u8 {
   length = options.length else 31
   criteria = Criteria { min_count: options.min_count else 3, top }
   varieties = read_roster(options)
   varieties.check_apart()
-  found = search.find_markers(varieties, length, options.min_quality else 0, criteria, memory)
+  (found, mixed_counts) =
+    search.find_markers(varieties, length, options.min_quality else 0, criteria, memory)
+
+  // The warnings come first, since a reader such as `head` may end the program during the report.
+  for number, sample in varieties.samples {
+    if mixed_counts[number] > 0 { warn_of_mixed(sample.source.name, mixed_counts[number]) }
+  }
+
   print_report(varieties.names, found, length, criteria) catch e {
     return report_error(101, "the report is incomplete: {e.text()}")
   }

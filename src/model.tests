@@ -35,6 +35,16 @@ pub fn lacks_window(sequences: [Text], length: Int) -> Bool {
   sequences.all(sequence => windows(sequence, length).is_empty())
 }
 
+// Returns the line that a report comes with for a file with these sequences, if there is one.
+pub fn warning(file: Str, sequences: [Text]) -> Text {
+  count = sequences.join("").upper_ascii().bytes.count(letter => "RYSWKMBDHV".has(letter))
+  if count == 0 { return "" }
+
+  letters = if count == 1 { "1 mixed letter" } else { "{count.with_commas()} mixed letters" }
+  harm = "so other varieties may get markers that it has"
+  "potato-markers: {file}: it has {letters}, such as R or Y, {harm}\n"
+}
+
 // Returns each window that only one owner's letters have, with that owner and its count, in order.
 pub fn unshared(samples: [(Text, u16)], length: Int) -> List<(Text, u16, Int)> {
   var sightings = Map<Text, List<u16>>(), found = List<(Text, u16, Int)>()

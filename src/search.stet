@@ -14,20 +14,21 @@ pub const batch_size = 1 << 18
 
 const windows_per_gzipped_byte = 5
 
-// Returns a finding for each variety, in the order of their numbers.
+// Returns a finding for each variety, in the order of their numbers, and how many mixed letters
+// each sample has.
 pub fn find_markers(
   varieties: Roster,
   length: Length,
   min_quality: Score,
   criteria: Criteria,
   max_bytes: Size,
-) -> List<Finding> {
+) -> (List<Finding>, List<Int>) {
   // A file that stood for two varieties would rule out its own markers.
   proved require roster.are_apart(varieties.samples)
 
-  claim if succeeds { result.size == varieties.names.size }
+  claim if succeeds { result.0.size == varieties.names.size }
   claim if succeeds {
-    every finding in result { finding.can_list(finding.marker_count(), criteria) }
+    every finding in result.0 { finding.can_list(finding.marker_count(), criteria) }
   }
 
   // If any reading fails, so does the search.
@@ -50,12 +51,13 @@ pub fn find_markers(
   ample_bytes = 2 * run_bytes * windows + counter.min_bytes
   var counts = Counter.new(length, min(max_bytes, ample_bytes), thread_count)
   nothing = Findings.new(varieties.names.size, criteria)
-  var found = copy nothing, is_first_pass = true
+  var found = copy nothing, mixed_counts = List<Int>(), is_first_pass = true
   loop {
     invariant found.variety_count() == varieties.names.size and found.criteria == criteria
 
-    reading = Reader.new(sources, length, batch_size, thread_count, min_quality)
-    if not read_pass(varieties, reading, edit counts) { continue }
+    var reading = Reader.new(sources, length, batch_size, thread_count, min_quality)
+    if not read_pass(varieties, edit reading, edit counts) { continue }
+    mixed_counts = reading.mixed_counts()  // Every whole pass finds the same.
     for part in counts.count(nothing, (edit own, slots) => own.add(slots)) { found.join(part) }
     span = counts.next_span() else break
     if is_first_pass { log_passes(1 + span.passes_to_end()) }
@@ -65,7 +67,7 @@ pub fn find_markers(
 
   // A file that was still being written may have grown since it was read to its end.
   for source in sources { source.check_unchanged() }
-  found.into_list()
+  (found.into_list(), mixed_counts)
 }
 
 pub fn log_passes(passes: i128) {
@@ -73,7 +75,7 @@ pub fn log_passes(passes: i128) {
 }
 
 // Returns false if the pass has to begin again.
-fn read_pass(varieties: Roster, take reading: Reader, edit counts: Counter) -> Bool {
+fn read_pass(varieties: Roster, edit reading: Reader, edit counts: Counter) -> Bool {
   while not reading.is_finished() {
     outboxes = with SparePages = counts.take_spare() {
       reading.read(

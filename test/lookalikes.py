@@ -8,6 +8,8 @@ import sys
 from collections import Counter
 
 PAIRS = str.maketrans("ACGT", "TGCA")
+MIXED = "RYSWKMBDHVryswkmbdhv"
+MIXED_AS_UNKNOWN = str.maketrans(MIXED, "N" * len(MIXED))
 rng = random.Random(1)
 
 
@@ -31,6 +33,7 @@ def reads_of(genome):
 
 
 def count_windows(reads, length):
+    reads = (read.translate(MIXED_AS_UNKNOWN) for read in reads)
     windows = (read[at : at + length] for read in reads for at in range(len(read) - length + 1))
     return Counter(min(window, opposite(window)) for window in windows if "N" not in window)
 
@@ -49,6 +52,16 @@ def plain_report(samples, length, min_count, top, counted=None):
         lines.append(f"# v{number}: {len(markers):,} markers{note}\n")
         lines += [f"v{number}\t{window}\t{-n}\n" for n, window in listed]
     return "".join(lines)
+
+
+def plain_warnings(files, samples):
+    counts = [sum(map("".join(reads).count, MIXED)) for reads in samples]
+    return [
+        f"potato-markers: {file}: it has {count:,} mixed letter{'s' * (count > 1)}, such as R or Y,"
+        " so other varieties may get markers that it has"
+        for file, count in zip(files, counts)
+        if count
+    ]
 
 
 def write_files(samples, scores=None):
@@ -80,9 +93,12 @@ def compare(samples, length, min_count, memory_sizes, top=None, min_quality=None
         options = f"-k {length} -c {min_count} -m {size} " + (f"-n {top}" if top else "--all")
         options += f" --min-quality {min_quality}" if min_quality else ""
         command = [os.environ["PROGRAM"], *options.split(), *files]
-        report = subprocess.run(command, check=True, capture_output=True, text=True).stdout
-        if report != expected:
+        result = subprocess.run(command, check=True, capture_output=True, text=True)
+        if result.stdout != expected:
             sys.exit(f"with {options} and {len(files)} varieties, the report isn't the plain one")
+        warnings = [line for line in result.stderr.splitlines() if "this takes about" not in line]
+        if warnings != plain_warnings(files, samples):
+            sys.exit(f"with {options} and {len(files)} varieties, the warnings are {warnings[:9]}")
 
 
 def try_deep_reads():
@@ -152,6 +168,17 @@ def try_poor_letters():
     compare(samples, 31, 1, ["2G", "1M"], min_quality=20)
 
 
+def try_mixed_letters():
+    """They're in records that are longer than a batch, and in reads whose passes begin again."""
+    ancestor = any_letters(300_000)
+    samples = [[mutated(ancestor, 100, choices)] for choices in [MIXED, "ACGTN", "ACGT" + MIXED]]
+    compare(samples, 31, 1, ["2G", "1M"], min_quality=20)
+
+    core = any_letters(20)
+    reads = [any_letters(8) + core + any_letters(8) + rng.choice(MIXED) for _ in range(300)]
+    compare([reads], 16, 1, ["64"])
+
+
 try_deep_reads()
 try_common_core()
 try_large_numbers()
@@ -159,3 +186,4 @@ try_many_varieties()
 try_most_varieties()
 try_many_markers()
 try_poor_letters()
+try_mixed_letters()

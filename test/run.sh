@@ -38,6 +38,9 @@ done
 if [ -c /dev/full ]; then
   expect_exit 101 sh -c '"$PROGRAM" -k 5 yana.fa > /dev/full'
   expect_text err 'the report is incomplete'
+  printf '>1\nGATTACAGR\n' > mixed.fa
+  expect_exit 101 sh -c '"$PROGRAM" -k 5 mixed.fa > /dev/full'
+  expect_text err 'mixed.fa: it has 1 mixed letter,'
   expect_exit 101 sh -c '"$PROGRAM" --identify list.txt yana.fa > /dev/full'
   expect_text err 'the answer is incomplete'
 fi
