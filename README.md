@@ -194,6 +194,7 @@ each given the right input. So the rules that matter most are only tested as a w
 - With `--min-quality`, just the well-read windows count, and the others still rule markers out.
   `--min-quality 0` changes nothing.
 - `--memory` never changes the report or the answer.
+- With a report, each file that has mixed letters gets one warning, with their exact number.
 - A tuber's answer doesn't depend on other tubers.
 - A variety's own files have all of its markers, and no other variety's.
 
@@ -205,6 +206,10 @@ A file's letters are read in *batches*, and cut into runs of windows. Each strin
 number that picks the *bin* where its runs wait. A bin's equal runs are merged, and its strings are
 then counted in the table's *slots*. Each pass takes one range of the strings.
 
+- **One variety for a file.** The search never begins with one file for two varieties, going by the
+  device and inode that the system gave. That check refuses nothing else.
+- **Mixed letters.** Each batch adds just its new mixed letters to its file's count, in either case
+  and whatever their scores.
 - **Strands.** Two windows count as one string exactly when they're equal or on opposite strands. A
   string always has the same key, on either strand and wherever it's read.
 - **Poorly read letters.** Given letters and their scores, just the windows that have too low a
@@ -237,7 +242,8 @@ then counted in the table's *slots*. Each pass takes one range of the strings.
   otherwise none. Given the hits, a marker is found exactly when they reach `--min-count`.
 - **The verdict.** Given how many markers were found, a tuber is given a variety's name exactly when
   that variety matches and no other does. There's no match exactly when none does, and a mixture's
-  number is exact. `--top` has no part in that.
+  number is exact. `--top` has no part in that. A name stands alone in its heading exactly when that
+  variety has at least 1,000 markers. The caution's wording is only tested.
 - **Shares.** A tuber gets as many lines as there are varieties with markers, up to `--top`, and each
   has one variety's own numbers. The shares that are picked are the highest, in order, with ties in
   the list's order. A percentage is rounded down.
@@ -262,7 +268,8 @@ These are only tested:
   are given. Only `--all` for a report is proved that far.
 - **Handing each stage's results to the next.** That includes giving a batch its file's variety,
   adding poorly read windows with a count of zero, sending all of a string's sightings to one bin,
-  counting every bin and slot, and adding up the threads' hits.
+  counting every bin and slot, adding up the threads' hits, and taking each file's count of mixed
+  letters to its warning.
 - **A whole pass.** That it counts everything in its range and nothing else, keeps counts above 127
   exact, and keeps its runs within `--memory`. That a stored marker takes 32 bytes was only measured.
 - **Printing.** That the listed markers are the best ones, that the markers and shares that were
@@ -283,6 +290,10 @@ For finding markers:
   with poorly read letters.
 - Planted differences in a genome of 12 million letters, and nothing else, come back as markers,
   on real threads and with four amounts of memory.
+- The warnings of mixed letters equal the model's, with any `--min-quality` and amount of memory,
+  and a plain count's on real threads.
+- Generated command lines, with copies and both kinds of link, are refused just if one file stands
+  for two varieties. None passes over a damaged file or list.
 - There's a report just if every file has a window, with the least memory and with plenty.
 - The vector code for parsing and for cutting runs gives what plain code does.
 - Packing, parsing, exact counts, ranking, and refusing files that are malformed, unreadable or
