@@ -191,7 +191,6 @@ proof fn one_more_group(
   prove every word: Word {
     sorting.has_counted_word(slots + more, list, carries, group + 1, word)
   } by {
-    prove sorting.has_counted_word(slots, list, carries, group, word)
     table.tally_of_word(more, grouped[start..stop], carries, sorting.length, word)
     prove every except: Variety? {
       table.sighted(grouped[start..stop], carries, sorting.length, word, except)
