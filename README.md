@@ -28,7 +28,7 @@ come first. Each is spelled as whichever of its two strands is first in the alph
 | `-c`, `--min-count N` | 3 | Times that a marker must be seen. **Use 1 for assembled genomes** |
 | `--min-quality N` | 0 | The lowest FASTQ score, from 0 to 93, that a counted window may have |
 | `-n`, `--top N` | 10 | Markers to list for each variety. `--all` lists every one |
-| `-s`, `--sample NAME FILE` | | One file of the variety NAME. Repeat the option to pool files, such as paired reads |
+| `-s`, `--sample NAME FILE` | | One file of the variety NAME. Repeat it with that name to pool files, such as paired reads |
 | `-m`, `--memory SIZE` | 2G | The most that the stored strings may take. With less, the files are read in more passes |
 
 **Each `--sample` takes just one file.** So write `-s yana y1.fa -s yana y2.fa`, since in
