@@ -1,5 +1,6 @@
 import random
 import ./cutter { Cutter }
+import ./made_up { any_letters }
 import ./model
 import ./owners { Owner, Variety }
 
@@ -28,8 +29,8 @@ fn Bin.unshared(self, length: Length) -> List<(Text, Owner, Int)> {
 }
 
 test "merging leaves one of each run, and the same counts" (seed: u32, length: Length) {
-  var rng = random.new(seed), genome = "", bin = Bin.new(), scratch = Scratch.new(length)
-  for _ in 0..500 { genome.push("ACGT"[rng.below(4)]) }
+  var rng = random.new(seed), bin = Bin.new(), scratch = Scratch.new(length)
+  genome = any_letters(edit rng, 500)
 
   var samples = List<(Text, u16)>()
   for _ in 0..12 {

@@ -1,4 +1,5 @@
 import random
+import ./made_up { any_letters }
 import ./model
 import ./outbox { SparePages }
 import ./owners { Owner, Variety }
@@ -52,12 +53,6 @@ fn Counter.read_in_passes(edit self, samples: [(Text, u16)]) -> (List<(Text, Own
     span = @next_span() else return (found.sorted(), passes)
     @begin_pass(span)
   }
-}
-
-fn any_letters(edit rng: random.Rng, size: Int) -> Text {
-  var letters = ""
-  for _ in 0..size { letters.push("ACGT"[rng.below(4)]) }
-  letters
 }
 
 test "a window on the other strand is the same string" {

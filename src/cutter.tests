@@ -1,5 +1,6 @@
 import random
 import ./dna { Word }
+import ./made_up { any_letters }
 import ./plain
 
 // Returns the windows of the runs whose keys are from `first` to `last`, each with its key.
@@ -29,7 +30,7 @@ fn plain_windows(letters: [u8], length: Length) -> List<(Word, Key)> {
 }
 
 // Some of the letters repeat the last few, so that minimizers tie.
-fn any_letters(seed: u32, size: Int) -> List<u8> {
+fn repetitive_letters(seed: u32, size: Int) -> List<u8> {
   var rng = random.new(seed), letters = List<u8>()
   while letters.size < size {
     match rng.below(200) {
@@ -44,12 +45,12 @@ fn any_letters(seed: u32, size: Int) -> List<u8> {
 }
 
 test "the runs have each window once, with its own key" (seed: u32, length: Length, size: u8) {
-  letters = any_letters(seed, 3 * Int(size))
+  letters = repetitive_letters(seed, 3 * Int(size))
   expect windows(letters, length, 0, Key.max_value()) == plain_windows(letters, length)
 }
 
 test "only the keys that were asked for are cut" (seed: u32, length: Length) {
-  letters = any_letters(seed, 300)
+  letters = repetitive_letters(seed, 300)
   all = plain_windows(letters, length)
   (a, b) = (all.first() else return, all.last() else return)
   (first, last) = (min(a.1, b.1), max(a.1, b.1))
@@ -59,13 +60,13 @@ test "only the keys that were asked for are cut" (seed: u32, length: Length) {
 test "each window is cut once, wherever the blocks meet" {
   length = each(1, 13, 31, 32)
   size = each(block_windows + length - 1, block_windows + length, 2 * block_letters)
-  letters = each(any_letters(1, size), List.filled(size, u8('T')))
+  letters = each(repetitive_letters(1, size), List.filled(size, u8('T')))
   expect windows(letters, length, 0, Key.max_value()) == plain_windows(letters, length)
 }
 
 test "the other strand gives the same runs" {
   var cutting = Cutter.new(31), found = [List<Run>(), List<Run>()], rng = random.new(1)
-  letters = List.filled_by(500, _ => "ACGT"[rng.below(4)])
+  letters = any_letters(edit rng, 500).into_bytes()
   opposite = letters.reversed().map(letter => "TGCA"["ACGT".bytes.find_or_end(letter)])
   _ = cutting.cut(letters, 0, 0, Key.max_value(), (run, _) => found[0].push(run))
   _ = cutting.cut(opposite, 0, 0, Key.max_value(), (run, _) => found[1].push(run))
@@ -75,7 +76,7 @@ test "the other strand gives the same runs" {
 
 test "a run's key can be found again from its letters" (seed: u32, length: Length) {
   var cutting = Cutter.new(length), found = List<Run>(), keys = List<Key>(), again: List<Key> = [9]
-  _ = cutting.cut(any_letters(seed, 400), 65_534, 0, Key.max_value(), (run, key) => {
+  _ = cutting.cut(repetitive_letters(seed, 400), 65_534, 0, Key.max_value(), (run, key) => {
     found.push(run)
     keys.push(key)
   })

@@ -1,5 +1,6 @@
 import random
 import ./cutter { Cutter }
+import ./made_up { any_letters, untidy_letters }
 import ./model
 
 // Returns them in alphabetical order, since a run may be taken from either strand.
@@ -29,11 +30,8 @@ test "a window with any other byte is skipped" {
 }
 
 test "the windows are the model's, from either strand" (seed: u32, length: Length, size: u8) {
-  var rng = random.new(seed), letters = ""
-  for _ in 0..size {
-    letters.push(if rng.below(40) == 0 { 'N' } else { "ACGTacgtu"[rng.below(9)] })
-  }
-
+  var rng = random.new(seed)
+  letters = untidy_letters(edit rng, size)
   expected = model.windows(letters, length).sorted()
   expect spelled_windows(letters, length) == expected
 
@@ -42,9 +40,8 @@ test "the windows are the model's, from either strand" (seed: u32, length: Lengt
 }
 
 test "a marker is read as the word that its window is counted as" (seed: u32, length: Length) {
-  var rng = random.new(seed), letters = ""
-  for _ in 0..length { letters.push("ACGT"[rng.below(4)]) }
-
+  var rng = random.new(seed)
+  letters = any_letters(edit rng, length)
   word = read_word(letters) else panic("they're all capitals")
   expect [spell(word, length)] == spelled_windows(letters, length)
   expect read_word(model.opposite_strand(letters)) == word

@@ -1,5 +1,6 @@
 import random
 import ./dna { Length }
+import ./made_up { untidy_letters }
 import ./model
 
 // Returns each pass's index for a list of these words, whose varieties are their positions.
@@ -39,11 +40,7 @@ test "the least memory holds two markers" {
 }
 
 test "a marker is hit once for each window that has it" (seed: u32, length: Length, size: u8) {
-  var rng = random.new(seed), letters = ""
-  for _ in 0..size {
-    letters.push(if rng.below(40) == 0 { 'N' } else { "ACGTacgtu"[rng.below(9)] })
-  }
-
+  var rng = random.new(seed), letters = untidy_letters(edit rng, size)
   letters.add(model.opposite_strand(letters[..size / 2].upper_ascii()))
   windows = model.windows(letters, length)
   markers = Set.of(windows).keys().filter(_ => rng.below(2) == 0)

@@ -5,6 +5,7 @@ import random
 import sim
 import server/scenarios { CommandResult, run_command, start_command, write_file }
 import ./dna
+import ./made_up { any_letters }
 import ./model
 import ./packing { bgzip_block, final_block, gzipped }
 
@@ -144,9 +145,8 @@ test "a gzipped file that another program wrote is read" with scenarios {
 }
 
 test "FASTA in bgzip's format is refused if it's cut between two blocks" with scenarios {
-  var rng = random.new(1), record = ">1\n"
-  for _ in 0..200_000 { record.push("ACGT"[rng.below(4)]) }
-  record.add("\n")
+  var rng = random.new(1)
+  record = ">1\n{any_letters(edit rng, 200_000)}\n"
   blocks = record.bytes.chunks(65_280).map(text => bgzip_block(text))
   whole = blocks.flatten() + final_block()
   expect blocks.size == 4
@@ -346,8 +346,8 @@ test "a small table takes more passes, and says so" with scenarios {
 
 // Returns lookalikes: reads of one ancestor, from either strand, with a few letters changed.
 fn lookalikes(seed: u32) -> List<model.Variety> {
-  var rng = random.new(seed), ancestor = "", varieties = List<model.Variety>()
-  for _ in 0..60 { ancestor.push("ACGT"[rng.below(4)]) }
+  var rng = random.new(seed), varieties = List<model.Variety>()
+  ancestor = any_letters(edit rng, 60)
 
   for number in 0..rng.between(1, 4) {
     var genome = "", sequences = List<Text>()
@@ -413,7 +413,7 @@ fn scraps(edit rng: random.Rng, length: Length) -> List<Text> {
     for stretch in 0..rng.below(4) {
       if stretch > 0 { letters.push("NnRx"[rng.below(4)]) }
       size = [rng.below(length), length - 1, length][rng.below(3)]
-      for _ in 0..size { letters.push("ACGTUacgtu"[rng.below(10)]) }
+      letters.add(any_letters(edit rng, size, "ACGTUacgtu"))
     }
 
     letters

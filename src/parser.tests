@@ -1,4 +1,5 @@
 import random
+import ./made_up { any_letters }
 
 const blanks = ascii_set(" \t\r")
 
@@ -71,8 +72,8 @@ test "what's written in either format reads back" (
   var rng = random.new(seed), input = List<u8>(), expected = "", marked = ""
   line_end = ["\n", "\r\n", "\r"][rng.below(3)]
   for size in sizes {
-    letters = List.filled_by(size, _ => "ACGTNacgtn"[rng.below(10)])
-    scores = List.filled_by(size, _ => "@+>ACGT!~"[rng.below(9)])
+    letters = any_letters(edit rng, size, "ACGTNacgtn").into_bytes()
+    scores = any_letters(edit rng, size, "@+>ACGT!~").into_bytes()
     var lines: List<[u8]> = [if is_fastq { "@ACGT +>".bytes } else { ">ACGT +@".bytes }]
     lines.append(letters.chunks(Int(width) + 1).list())
     if is_fastq {

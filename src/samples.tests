@@ -1,6 +1,7 @@
 import random
 import system { FakeDisk }
 import tasks
+import ./made_up { any_letters }
 import ./packing { bgzip_block, final_block, gzipped, gzipped_with }
 
 with Fs, Disk, FileInfo, FileControl = FakeDisk.new()
@@ -34,9 +35,8 @@ fn joined(found: [Text], length: Length) -> Text {
 
 test "every window is in exactly one batch" {
   length = each(1, 2, 32)
-  var rng = random.new(1), letters = ""
-  for _ in 0..3000 { letters.push("ACGT"[rng.below(4)]) }
-
+  var rng = random.new(1)
+  letters = any_letters(edit rng, 3000)
   text = copy ">a\n{letters}\n".bytes
   found = batches(source_of(each(text, gzipped(text))), length, each(7, 100))
   expect found.size > 2

@@ -1,4 +1,5 @@
 import random
+import ./made_up { any_letters }
 
 fn run_of(letters: Str, length: Length) -> Run {
   var halves = [u64(0), 0]
@@ -36,8 +37,8 @@ test "a run is only dropped if a shared one has all its letters" (
   are_new: Bool,
 ) {
   // The letters are mostly alike, so that many runs only just differ.
-  var rng = random.new(seed), genome = "", list = List<Text>()
-  for _ in 0..90 { genome.push("AAAAAAAAAAACGT"[rng.below(14)]) }
+  var rng = random.new(seed), list = List<Text>()
+  genome = any_letters(edit rng, 90, "AAAAAAAAAAACGT")
   for _ in 0..300 {
     size = rng.between(length, min(length + runs.max_windows - 1, runs.max_letters))
     list.push(genome[rng.below(40)..][..size])

@@ -1,5 +1,6 @@
 import random
 import ./cutter { Cutter }
+import ./made_up { any_letters }
 import ./minimizers { Key }
 import ./model
 import ./owners { Variety }
@@ -61,8 +62,8 @@ test "a count is exact past 16 bits" {
 }
 
 test "it counts every word, however often it has been full" (seed: u32, length: Length) {
-  var rng = random.new(seed), genome = ""
-  for _ in 0..300 { genome.push("ACGT"[rng.below(4)]) }
+  var rng = random.new(seed)
+  genome = any_letters(edit rng, 300)
 
   var counts = Table.new(length)
   capacity = rng.between(min_capacity, 400)
