@@ -18,13 +18,7 @@ fn Bin.add(edit self, letters: Str, variety: Variety, length: Length, is_counted
 fn Bin.unshared(self, length: Length) -> List<(Text, Owner, Int)> {
   var scratch = Scratch.new(length)
   var found = List<(Text, Owner, Int)>(), emptied = copy self
-  _ = emptied.count(edit scratch, slots => {
-    for slot in slots {
-      if slot.owner() == owners.shared_mark { continue }
-      found.push((dna.spell(slot.word, length), slot.owner(), slot.count()))
-    }
-  })
-
+  _ = emptied.count(edit scratch, slots => found.append(table.unshared_among(slots, length)))
   found.sorted()
 }
 

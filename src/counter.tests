@@ -10,10 +10,7 @@ const lower = ascii_set("acgt")
 fn unshared(edit counter: Counter) -> List<(Text, Owner, Int)> {
   length = counter.length
   found = counter.count(List<(Text, Owner, Int)>(), (edit own, slots) => {
-    for slot in slots {
-      if slot.owner() == owners.shared_mark { continue }
-      own.push((dna.spell(slot.word, length), slot.owner(), slot.count()))
-    }
+    own.append(table.unshared_among(slots, length))
   })
 
   found.flatten().sorted()

@@ -1,15 +1,13 @@
-import gzip
 import system { FakeDisk }
+import ./packing { gzipped }
 
 with Fs, Disk, FileInfo, FileControl = FakeDisk.new()
 
 // Every third file is gzipped.
 fn sources_of(texts: [Text]) -> List<Source> {
   List.filled_by(texts.size, number => {
-    var packed = List<u8>()
-    gzip.Compressor.new(:gzip)
-      .compress_to(chunk => packed.extend(chunk), pack => pack(texts[number]))
-    io.save("./{number}", if number % 3 == 0 { packed[..] } else { texts[number].bytes })
+    text = copy texts[number].bytes
+    io.save("./{number}", if number % 3 == 0 { gzipped(text) } else { text })
     Source.new("./{number}", "{number}")
   })
 }

@@ -5,6 +5,14 @@ import ./minimizers { Key }
 import ./model
 import ./owners { Variety }
 
+// Returns the string, the owner and the count of each slot that isn't shared. The tests of bins and
+// of the counter use this too.
+pub fn unshared_among(slots: [Slot], length: Length) -> List<(Text, Owner, Int)> {
+  slots
+    .filter(slot => slot.owner() != owners.shared_mark)
+    .map(slot => (dna.spell(slot.word, length), slot.owner(), slot.count()))
+}
+
 fn runs_of(samples: [(Text, u16)], length: Length) -> List<Run> {
   var cutting = Cutter.new(length), found = List<Run>()
   for (letters, variety) in samples {
@@ -24,13 +32,7 @@ fn unshared(
   length = counts.length
   var found = List<(Text, Owner, Int)>()
   group = runs_of(uncounted, length).map(run => run.uncounted()) + runs_of(samples, length)
-  _ = counts.count(group, Map(), capacity, slots => {
-    for slot in slots {
-      if slot.owner() == owners.shared_mark { continue }
-      found.push((dna.spell(slot.word, length), slot.owner(), slot.count()))
-    }
-  })
-
+  _ = counts.count(group, Map(), capacity, slots => found.append(unshared_among(slots, length)))
   found.sorted()
 }
 
