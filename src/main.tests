@@ -8,6 +8,10 @@ import ./dna
 import ./made_up { any_letters }
 import ./model
 import ./packing { bgzip_block, final_block, gzipped }
+import ./scenes/helpers {
+  MinCount, add_scores, file_text, lacks_window, lookalikes, one_read, printed, refused,
+  with_windows, wrapped_scores, write_samples,
+}
 
 // Yana and puka differ by one letter, and puka was read from the other strand. Wira has nothing
 // that yana lacks.
@@ -18,14 +22,6 @@ fn with_tool(scene: fn()) {
     ("wira.fasta", ">1\nGATTAC\n"),
   ]
   scenarios.run(main, autostart: false, files: files, scene)
-}
-
-fn printed(lines: [Str]) -> CommandResult {
-  CommandResult { stdout: lines.map(line => "{line}\n").join("") }
-}
-
-fn refused(exit_code: Int, message: Str) -> CommandResult {
-  CommandResult { exit_code, stderr: "potato-markers: {message}\n" }
 }
 
 test "it lists each variety's markers, and names those that have none" with scenarios {
@@ -189,8 +185,6 @@ test "one bad sample means no report" with scenarios {
   })
 }
 
-const wrapped_scores = "a read's scores are too few, or are wrapped though its letters aren't"
-
 test "a read with no scores doesn't swallow the next" with scenarios {
   with_tool(() => {
     write_file("yana.fa", ">1\nGATTACAG\n")
@@ -214,10 +208,6 @@ test "wrapped letters may have wrapped scores, and empty lines don't count" with
       "puka\tTCTAA\t1",
     ])
   })
-}
-
-fn lacks_window(file: Str, length: Length) -> CommandResult {
-  refused(1, "{file}: it has no string of {length} known letters, so it can rule nothing out")
 }
 
 test "a file with no window of known letters is refused" with scenarios {
@@ -344,61 +334,16 @@ test "a small table takes more passes, and says so" with scenarios {
   })
 }
 
-// Returns lookalikes: reads of one ancestor, from either strand, with a few letters changed.
-fn lookalikes(seed: u32) -> List<model.Variety> {
-  var rng = random.new(seed), varieties = List<model.Variety>()
-  ancestor = any_letters(edit rng, 60)
-
-  for number in 0..rng.between(1, 4) {
-    var genome = "", sequences = List<Text>()
-    for letter in ancestor.chars {
-      if rng.below(20) == 0 { genome.push("ACGTN"[rng.below(5)]) } else { genome.push_char(letter) }
-    }
-
-    for _ in 0..rng.below(6) {
-      piece: Text = genome[rng.below(20)..60 - rng.below(20)]
-      sequences.push(match rng.below(3) {
-        0 => piece
-        1 => piece.lower_ascii()
-        else => model.opposite_strand(piece)
-      })
-    }
-
-    varieties.push(model.Variety { name: "v{number}", sequences })
-  }
-
-  varieties
-}
-
-fn file_text(sequences: [Text], is_fastq: Bool) -> Text {
-  sequences
-    .map(letters => {
-      if is_fastq { "@r\n{letters}\n+\n{"G".repeat(letters.size)}\n" } else { ">r\n{letters}\n" }
-    })
-    .join("")
-}
-
-type MinCount = Int where 1 <= it <= 3
-
 test "the report is the model's, with any amount of memory" (
   seed: u32,
   length: Length,
   min_count: MinCount,
   top: Positive,
 ) with scenarios {
-  // A file with no window would be refused, and then there would be no report to compare.
-  var varieties = lookalikes(seed)
-  for edit variety in varieties {
-    if model.lacks_window(variety.sequences, length) { variety.sequences.push("A".repeat(length)) }
-  }
-
+  varieties = with_windows(lookalikes(seed), length)
   expected = model.report(varieties, length, min_count, top)
-  files = varieties.map(variety => "{variety.name}.seq").join(" ")
   with_tool(() => {
-    for number, variety in varieties {
-      write_file("{variety.name}.seq", file_text(variety.sequences, number % 2 == 0))
-    }
-
+    files = write_samples(varieties)
     for memory in ["{64 * (1 + seed % 8)}", "1G"] {
       result = run_command("-k {length} -c {min_count} -n {top} -m {memory} {files}")
       expect (result.exit_code, result.stdout) == (0, expected)
@@ -442,8 +387,6 @@ test "there's a report just if every file has a window, with any amount of memor
     }
   })
 }
-
-fn one_read(letters: Str, scores: Str) -> Text { "@r\n{letters}\n+\n{scores}\n" }
 
 test "a reading mistake that has a low score isn't a marker" with scenarios {
   with_tool(() => {
@@ -552,30 +495,6 @@ test "--min-quality has to be a score, and can't go with --identify" with scenar
   })
 }
 
-// Writes a FASTQ file for each, and returns their names. Most scores are `usual` or just above it,
-// and the rest are anything. A variety that has no window is given one.
-fn write_scored(edit varieties: [model.Variety], length: Length, usual: Score, seed: u32) -> Text {
-  var rng = random.new(seed)
-  for edit variety in varieties {
-    if model.lacks_window(variety.sequences, length) { variety.sequences.push("A".repeat(length)) }
-
-    var text = ""
-    for letters in variety.sequences {
-      scores = List.filled_by(letters.size, _ => {
-        score = if rng.below(length + 4) == 0 { rng.below(94) } else { usual + rng.below(2) }
-        u8(33 + min(score, 93))
-      })
-
-      variety.scores.push(scores.utf8_lossy())
-      text.add(one_read(letters, scores.utf8_lossy()))
-    }
-
-    write_file("{variety.name}.fq", text)
-  }
-
-  varieties.map(variety => "{variety.name}.fq").join(" ")
-}
-
 test "the report is the model's, with any --min-quality and any amount of memory" (
   seed: u32,
   length: Length,
@@ -584,8 +503,9 @@ test "the report is the model's, with any --min-quality and any amount of memory
   min_quality: Score,
 ) with scenarios {
   with_tool(() => {
-    var varieties = lookalikes(seed)
-    files = write_scored(edit varieties, length, min_quality, seed)
+    var varieties = with_windows(lookalikes(seed), length)
+    add_scores(edit varieties, length, min_quality, seed)
+    files = write_samples(varieties)
     expected = model.report(varieties, length, min_count, top, min_quality)
     arguments = "-k {length} -c {min_count} -n {top} {files}"
     for memory in ["{64 * (1 + seed % 8)}", "1G"] {
@@ -672,10 +592,12 @@ test "the warnings are the model's, with any --min-quality and any amount of mem
     }
   }
 
+  varieties = with_windows(varieties, length)
+  add_scores(edit varieties, length, min_quality, seed)
   with_tool(() => {
-    _ = write_scored(edit varieties, length, min_quality, seed)
-    files = varieties.map(one => "-s pool{rng.below(2)} {one.name}.fq").join(" ")
-    expected = varieties.map(one => model.warning("{one.name}.fq", one.sequences)).join("")
+    _ = write_samples(varieties)
+    files = varieties.map(one => "-s pool{rng.below(2)} {one.name}.seq").join(" ")
+    expected = varieties.map(one => model.warning("{one.name}.seq", one.sequences)).join("")
     for memory in ["{64 * (1 + seed % 8)}", "1G"] {
       result = run_command("-k {length} --min-quality {min_quality} -m {memory} {files}")
       expect (result.exit_code, warnings(result)) == (0, expected)
@@ -918,16 +840,6 @@ test "of another option that's repeated, the last is used" with scenarios {
   })
 }
 
-// Writes a file for each, and returns their names. One that has no window is given one.
-fn write_samples(edit samples: [model.Variety], length: Length) -> Text {
-  for number, edit sample in samples {
-    if model.lacks_window(sample.sequences, length) { sample.sequences.push("A".repeat(length)) }
-    write_file("{sample.name}.seq", file_text(sample.sequences, number % 2 == 0))
-  }
-
-  samples.map(sample => "{sample.name}.seq").join(" ")
-}
-
 // Shares out some of the tubers' windows, and a few other strings, in any order and on any strand.
 fn any_list(edit rng: random.Rng, tubers: [model.Variety], length: Length) -> List<model.Listed> {
   sequences = tubers.flat_map(tuber => tuber.sequences) + ["C".repeat(length) + "AGT".repeat(3)]
@@ -963,8 +875,9 @@ test "the answer is the model's, with any amount of memory" (
   top: Positive,
 ) with scenarios {
   with_list(() => {
-    var rng = random.new(seed), tubers = lookalikes(seed)
-    files = write_samples(edit tubers, length)
+    var rng = random.new(seed)
+    tubers = with_windows(lookalikes(seed), length)
+    files = write_samples(tubers)
     list = any_list(edit rng, tubers, length)
     write_file("list.txt", list.map(variety => list_text(variety)).join(""))
 
@@ -985,13 +898,10 @@ test "a variety's own files have all of its markers, and none of another's" (
 ) with scenarios {
   uses_scores = each(false, true)
   with_list(() => {
-    var varieties = lookalikes(seed)
-    (files, option) = if uses_scores {
-      (write_scored(edit varieties, length, min_quality, seed), "--min-quality {min_quality} ")
-    } else {
-      (write_samples(edit varieties, length), "")
-    }
-
+    var varieties = with_windows(lookalikes(seed), length)
+    if uses_scores { add_scores(edit varieties, length, min_quality, seed) }
+    files = write_samples(varieties)
+    option = if uses_scores { "--min-quality {min_quality} " } else { "" }
     saved = run_command("-k {length} -c {min_count} --all {option}{files}").stdout
     write_file("list.txt", saved)
 
