@@ -1,9 +1,8 @@
 // These tests run the real main on a simulated machine.
 import codec
-import file_details
 import random
 import sim
-import server/scenarios { CommandResult, run_command, start_command, write_file }
+import server/scenarios { CommandResult, run_command, write_file }
 import ./dna
 import ./made_up { any_letters }
 import ./model
@@ -15,114 +14,13 @@ import ./scenes/helpers {
 
 // Yana and puka differ by one letter, and puka was read from the other strand. Wira has nothing
 // that yana lacks.
-fn with_tool(scene: fn()) {
+pub fn with_tool(scene: fn()) {
   files: [(Str, [u8])] = [
     ("yana.fa", ">1\nGATTACAG\n>2\ngatt\nacag\n>3\nTTACAGNNNNN\n"),
     ("field/puka.fq", "@1\nCTCTAATC\n+\nIIIIIIII\n@2\nCTCTA\n+\nIIIII\n"),
     ("wira.fasta", ">1\nGATTAC\n"),
   ]
   scenarios.run(main, autostart: false, files: files, scene)
-}
-
-test "it lists each variety's markers, and names those that have none" with scenarios {
-  with_tool(() => {
-    expect run_command("-k 5 yana.fa field/puka.fq wira.fasta") == printed([
-      "# yana: 2 markers",
-      "yana\tCTGTA\t3",
-      "yana\tTGTAA\t3",
-      "# puka: no markers (it has 3 strings of its own, seen fewer than 3 times)",
-      "# wira: no markers (it has no string of its own)",
-    ])
-    expect run_command("-k 5 --min-count 1 --top 2 field/puka.fq yana.fa") == printed([
-      "# puka: 3 markers, best 2 listed",
-      "puka\tCTCTA\t2",
-      "puka\tATTAG\t1",
-      "# yana: 3 markers, best 2 listed",
-      "yana\tCTGTA\t3",
-      "yana\tTGTAA\t3",
-    ])
-  })
-}
-
-test "--all lists more than the best ten" with scenarios {
-  with_tool(() => {
-    write_file("muru.fa", ">1\nAAAACCCAGATAGGACTTGC")
-    best = run_command("-k 8 -c 1 muru.fa").stdout.lines().map(line => Text(line))
-    all = run_command("-k 8 -c 1 --all muru.fa").stdout.lines().map(line => Text(line))
-    expect (best[0], best.size) == ("# muru: 13 markers, best 10 listed", 11)
-    expect (all[0], all.size) == ("# muru: 13 markers", 14)
-    expect all[1..11] == best[1..]
-  })
-}
-
-test "a variety's files are pooled, and no window runs from one into the next" with scenarios {
-  with_tool(() => {
-    write_file("1.fa", ">1\nGATTACC")
-    write_file("2.fa", ">2\nGGTAATC")
-    expect run_command("-k 5 -c 1 -s muru 1.fa -s wira wira.fasta -s muru 2.fa") == printed([
-      "# muru: 1 marker",
-      "muru\tGGTAA\t2",
-      "# wira: no markers (it has no string of its own)",
-    ])
-    expect run_command("yana.fa --sample yana ./yana.fa")
-      == refused(2, "./yana.fa is given twice for the variety yana")
-  })
-}
-
-test "a file that's given for two varieties is refused" with scenarios {
-  with_tool(() => {
-    write_file("y1.fa", ">1\nGATTACAG\n")
-    expect run_command("-k 5 -c 1 field/puka.fq y1.fa -s yana ./y1.fa")
-      == refused(2, "one file can't stand for two varieties: y1.fa for y1, and ./y1.fa for yana")
-  })
-}
-
-test "files are refused just if one stands for two varieties, but tubers may share one" (seed: u32)
-    with scenarios {
-  var rng = random.new(seed), arguments = List<Text>(), given = Set<(Int, Text)>()
-  with_list(() => {
-    // The files are copies of each other, and each has three names.
-    for file in 0..3 {
-      write_file("file{file}.fa", ">1\nGATTACAG\n")
-      scenarios.main_host().run_function(() => {
-        file_details.make_hard_link("./file{file}.fa", "./hard{file}.fa")
-        here = io.Folder.open_to_edit(".")
-        file_details.make_symlink_below(here, "soft{file}.fa", "file{file}.fa")
-      })
-    }
-
-    for _ in 0..rng.between(2, 4) {
-      (file, is_pooled) = (rng.below(3), rng.below(2) == 0)
-      stem = "{["file", "hard", "soft"][rng.below(3)]}{file}"
-      name = if is_pooled { "v{rng.below(2)}" } else { stem }
-      path = "./".repeat(rng.below(2)) + "{stem}.fa"
-
-      // To give a file twice for one name is another mistake.
-      if given.has((file, name)) { continue }
-      given.add((file, name))
-      arguments.push(if is_pooled { "-s {name} {path}" } else { path })
-    }
-
-    result = run_command("-k 5 {arguments.join(" ")}")
-    if Set.of(given.map(((file, _)) => file)).size == given.size {
-      expect result.exit_code == 0
-    } else {
-      expect (result.exit_code, result.stdout) == (2, "")
-      expect result.stderr.contains("one file can't stand for two varieties")
-    }
-
-    expect run_command("--identify list.txt {arguments.join(" ")}").exit_code == 0
-  })
-}
-
-test "a copy is another file, so it leaves neither variety a marker" with scenarios {
-  with_tool(() => {
-    for file in ["yana.fa", "copy.fa"] { write_file(file, ">1\nGATTACAG\n") }
-    expect run_command("-k 5 -c 1 yana.fa -s muru copy.fa") == printed([
-      "# yana: no markers (it has no string of its own)",
-      "# muru: no markers (it has no string of its own)",
-    ])
-  })
 }
 
 // Two blocks in bgzip's format, and the empty one that it ends with.
@@ -295,61 +193,7 @@ test "a file that grows while any file is being read means no report" with scena
   })
 }
 
-test "a wrong command line is refused" with scenarios {
-  with_tool(() => {
-    for arguments in ["", "-k 0 yana.fa", "-k 33 yana.fa", "-c 0 yana.fa", "-n 0 yana.fa"] {
-      expect run_command(arguments) is CommandResult { exit_code: 2, stdout: "", .. }
-    }
-
-    for size in ["63", "lots", "-1G"] {
-      expect run_command("--memory={size} yana.fa")
-        == refused(2, "--memory has to be a size such as 500M or 8G, and at least 64 bytes")
-    }
-
-    write_file("field/yana.fq", "")
-    write_file("#2.fa", "")
-    expect run_command("yana.fa " + each("", "wira.fasta ") + "field/yana.fq")
-      == refused(2, "two files would both be the variety yana; name them with --sample")
-    expect run_command("#2.fa") == refused(2, "\"#2\" can't be a variety's name")
-  })
-}
-
 expect parse_memory("2G") == 2 * 1024 * 1024 * 1024
-
-test "a reader that goes away ends the tool with 141" with scenarios {
-  with_tool(() => {
-    process = start_command("-k 5 yana.fa")
-    process.close_output()
-    expect process.wait_for_exit(1m) == 141
-  })
-}
-
-test "a small table takes more passes, and says so" with scenarios {
-  with_tool(() => {
-    whole = run_command("-k 3 -c 1 yana.fa field/puka.fq")
-    expect run_command("-k 3 -c 1 --memory 64 yana.fa field/puka.fq") == CommandResult {
-      stdout: whole.stdout,
-      stderr: "potato-markers: this takes about 4 passes; more --memory would need fewer\n",
-    }
-  })
-}
-
-test "the report is the model's, with any amount of memory" (
-  seed: u32,
-  length: Length,
-  min_count: MinCount,
-  top: Positive,
-) with scenarios {
-  varieties = with_windows(lookalikes(seed), length)
-  expected = model.report(varieties, length, min_count, top)
-  with_tool(() => {
-    files = write_samples(varieties)
-    for memory in ["{64 * (1 + seed % 8)}", "1G"] {
-      result = run_command("-k {length} -c {min_count} -n {top} -m {memory} {files}")
-      expect (result.exit_code, result.stdout) == (0, expected)
-    }
-  })
-}
 
 // Returns records whose stretches of known letters are about as long as a window, or shorter.
 fn scraps(edit rng: random.Rng, length: Length) -> List<Text> {
@@ -479,22 +323,6 @@ test "no score is too low for --min-quality 0, which is the default" with scenar
   })
 }
 
-test "--min-quality has to be a score, and can't go with --identify" with scenarios {
-  arguments = each(
-    "-k 5 --min-quality 94",
-    "-k 5 --min-quality -1",
-    "-k 5 --min-quality 19.5",
-    "-k 5 --min-quality high",
-    "--identify list.txt --min-quality 0",
-    "--identify list.txt --min-quality 20",
-  )
-  with_list(() => {
-    result = run_command("{arguments} t1.fa")
-    expect (result.exit_code, result.stdout) == (2, "")
-    expect result.stderr.contains("--min-quality")
-  })
-}
-
 test "the report is the model's, with any --min-quality and any amount of memory" (
   seed: u32,
   length: Length,
@@ -605,7 +433,7 @@ test "the warnings are the model's, with any --min-quality and any amount of mem
   })
 }
 
-const saved_list = """
+pub const saved_list = """
   # yana: 5 markers
   yana\tACAGG\t1
   yana\tATTAC\t1
@@ -620,7 +448,7 @@ const saved_list = """
 
   """
 
-fn with_list(scene: fn()) {
+pub fn with_list(scene: fn()) {
   files: [(Str, [u8])] = [("list.txt", saved_list), ("t1.fa", ">1\nGATTACAGGC\n")]
   scenarios.run(main, autostart: false, files: files, scene)
 }
@@ -772,71 +600,6 @@ test "a tuber's read with too few scores doesn't swallow the next" with scenario
   with_list(() => {
     write_file("t1.fq", "@1\nCTCTAATCCCCCCCCCCCCCC\n+\nII\n@2\nGATTACAG\n+\nIIIIIIII\n")
     expect run_command("--identify list.txt t1.fq") == refused(1, "t1.fq: line 5: {wrapped_scores}")
-  })
-}
-
-test "a wrong command line for --identify is refused" with scenarios {
-  arguments = each(
-    "--identify list.txt",
-    "--identify list.txt -k 5 t1.fa",
-    "--identify list.txt -k 31 t1.fa",
-    "--identify list.txt --min-share 0 t1.fa",
-    "--identify list.txt --min-share 101 t1.fa",
-    "--identify list.txt --min-share 79.5 t1.fa",
-    "--identify list.txt -m 63 t1.fa",
-    "--identify list.txt t1.fa ./t1.fa",
-    "-k 5 --min-share 80 t1.fa",
-  )
-  with_list(() => {
-    expect run_command(arguments) is CommandResult { exit_code: 2, stdout: "", .. }
-  })
-}
-
-test "a second --identify is refused, even for the same list" with scenarios {
-  second = each("--identify other.txt", "--identify list.txt", "--identify=other.txt")
-  with_list(() => {
-    write_file("other.txt", "# wira: 1 marker\nwira\tCCCCC\t1\n")
-    expect run_command("--identify list.txt {second} t1.fa")
-      == refused(2, "--identify can be given only once")
-  })
-}
-
-test "the help says that only --sample can be repeated" with scenarios {
-  with_list(() => {
-    result = run_command(each("--help", "-h"))
-    repeatable = result.stdout.lines().filter(line => line.contains("can be repeated"))
-    expect result.exit_code == 0 and result.stdout.contains("--identify LIST")
-    expect repeatable.size == 1 and repeatable[0].contains("--sample")
-  })
-}
-
-test "no file on the command line is passed over, wherever it stands" (seed: u32) with scenarios {
-  var rng = random.new(seed), arguments = List<Text>()
-  count = rng.between(2, 5)
-  damaged = rng.below(count)
-  with_list(() => {
-    for number in 0..count {
-      option = ["", "--sample pooled ", "--identify ", "--identify="][rng.below(4)]
-      good = if option.starts_with("--identify") { saved_list } else { ">1\n" + "AC".repeat(20) }
-      write_file(
-        "{number}.txt",
-        if number == damaged { "neither letters nor a list" } else { good },
-      )
-      arguments.push("{option}{number}.txt")
-    }
-
-    result = run_command(arguments.join(" "))
-    expect result is CommandResult { exit_code: 1 | 2, stdout: "", .. }
-  })
-}
-
-test "of another option that's repeated, the last is used" with scenarios {
-  with_list(() => {
-    expect run_command(
-      "-k 9 -c 7 -n 3 -m 1 --min-quality 9 -k 5 -c 1 -n 1 -m 1G --min-quality 0 t1.fa"
-    ) == printed(["# t1: 6 markers, best 1 listed", "t1\tACAGG\t1"])
-    expect run_command("--min-share 1 --all --identify list.txt --min-share 80 --all t1.fa")
-      == run_command("--identify list.txt t1.fa")
   })
 }
 
