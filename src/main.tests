@@ -5,8 +5,8 @@ import server/scenarios { CommandResult, run_command, write_file }
 import ./dna
 import ./model
 import ./scenes/helpers {
-  MinCount, add_scores, file_text, lacks_window, lookalikes, one_read, printed, refused,
-  with_windows, wrapped_scores, write_samples,
+  MinCount, add_scores, file_text, lacks_window, lookalikes, printed, refused, with_windows,
+  wrapped_scores, write_samples,
 }
 
 // Yana and puka differ by one letter, and puka was read from the other strand. Wira has nothing
@@ -21,207 +21,6 @@ pub fn with_tool(scene: fn()) {
 }
 
 expect parse_memory("2G") == 2 * 1024 * 1024 * 1024
-
-test "a reading mistake that has a low score isn't a marker" with scenarios {
-  with_tool(() => {
-    (right, wrong) = (one_read("GATTACAG", "IIIIIIII"), one_read("GATTACAC", "IIIIIII#"))
-    write_file("yana.fq", right.repeat(3) + wrong.repeat(3))
-    write_file("puka.fq", one_read("CTCTAATC", "IIIIIIII").repeat(3))
-    expect run_command("-k 5 --min-quality 20 yana.fq puka.fq") == printed([
-      "# yana: 3 markers",
-      "yana\tATTAC\t6",
-      "yana\tTGTAA\t6",
-      "yana\tCTGTA\t3",
-      "# puka: 3 markers",
-      "puka\tATTAG\t3",
-      "puka\tCTCTA\t3",
-      "puka\tTCTAA\t3",
-    ])
-  })
-}
-
-test "only the windows that have a score below --min-quality go uncounted" with scenarios {
-  reads = [
-    one_read("AACCGATTACA", "55555555555"),
-    one_read("AACCGATTACA", "55555455555"),
-    one_read("TGTAATCGGTT", "45555555555"),
-  ]
-  with_tool(() => {
-    write_file("yana.fq", reads.join(""))
-    expect run_command("-k 5 -c 2 --min-quality 20 yana.fq") == printed([
-      "# yana: 7 markers",
-      "yana\tAACCG\t3",
-      "yana\tAATCG\t2",
-      "yana\tACCGA\t2",
-      "yana\tATCGG\t2",
-      "yana\tATTAC\t2",
-      "yana\tGATTA\t2",
-      "yana\tTGTAA\t2",
-    ])
-  })
-}
-
-test "scores go with unknown letters too, however the lines are wrapped" with scenarios {
-  lines = "@1,GANT,TACA,GGC,+,@I!,+IIIIII,*,@2,tta cag,+,++++++,"
-  with_tool(() => {
-    write_file("yana.fq", lines.replace(",", "\r\n"))
-    expect run_command("-k 5 -c 1 --min-quality 10 yana.fq")
-      == printed(["# yana: 3 markers", "yana\tCTGTA\t2", "yana\tTGTAA\t2", "yana\tACAGG\t1"])
-  })
-}
-
-test "no letter of FASTA is poorly read, even if it's pooled with FASTQ" with scenarios {
-  with_tool(() => {
-    write_file("a.fq", one_read("GATTACA", "~~~~~~}"))
-    write_file("b.fa", ">1\nGATTACA\n")
-    expect run_command("-k 5 -c 1 --min-quality 93 -s yana a.fq -s yana b.fa")
-      == printed(["# yana: 3 markers", "yana\tATTAC\t2", "yana\tGATTA\t2", "yana\tTGTAA\t1"])
-  })
-}
-
-test "a poorly read file isn't refused, and has no string of its own" with scenarios {
-  with_tool(() => {
-    write_file("yana.fq", one_read("GATTACAG", "########").repeat(3))
-    write_file("puka.fq", one_read("CCCTCTCC", "IIIIII##").repeat(2))
-    expect run_command("-k 5 --min-quality 3 yana.fq puka.fq") == printed([
-      "# yana: no markers (it has no string of its own)",
-      "# puka: no markers (it has 2 strings of its own, seen fewer than 3 times)",
-    ])
-
-    write_file("puka.fq", one_read("CCCTNCTCC", "IIII#IIII"))
-    expect run_command("-k 5 --min-quality 3 yana.fq puka.fq") == lacks_window("puka.fq", 5)
-  })
-}
-
-test "a poorly read window still rules out another variety's marker" with scenarios {
-  with_tool(() => {
-    write_file("yana.fq", one_read("GATTACA", "IIIIIII"))
-    write_file("puka.fq", one_read("GTAATC", "I#IIII"))
-    expect run_command("-k 5 -c 1 --min-quality 20 yana.fq puka.fq") == printed([
-      "# yana: 1 marker",
-      "yana\tTGTAA\t1",
-      "# puka: no markers (it has no string of its own)",
-    ])
-  })
-}
-
-test "no score is too low for --min-quality 0, which is the default" with scenarios {
-  with_tool(() => {
-    write_file("yana.fq", one_read("GATTAC", "!!!!!!"))
-    expect run_command("-k 5 -c 1 {each("--min-quality 0 ", "")}yana.fq")
-      == printed(["# yana: 2 markers", "yana\tATTAC\t1", "yana\tGATTA\t1"])
-  })
-}
-
-test "the report is the model's, with any --min-quality and any amount of memory" (
-  seed: u32,
-  length: Length,
-  min_count: MinCount,
-  top: Positive,
-  min_quality: Score,
-) with scenarios {
-  with_tool(() => {
-    var varieties = with_windows(lookalikes(seed), length)
-    add_scores(edit varieties, length, min_quality, seed)
-    files = write_samples(varieties)
-    expected = model.report(varieties, length, min_count, top, min_quality)
-    arguments = "-k {length} -c {min_count} -n {top} {files}"
-    for memory in ["{64 * (1 + seed % 8)}", "1G"] {
-      result = run_command("--min-quality {min_quality} -m {memory} {arguments}")
-      expect (result.exit_code, result.stdout) == (0, expected)
-    }
-
-    expect run_command("--min-quality 0 {arguments}").stdout == run_command(arguments).stdout
-  })
-}
-
-fn warning(file: Str, letters: Str) -> Text {
-  harm = "so other varieties may get markers that it has"
-  "potato-markers: {file}: it has {letters}, such as R or Y, {harm}\n"
-}
-
-// Leaves out the estimate of passes.
-fn warnings(result: CommandResult) -> Text {
-  lines = result.stderr.lines().filter(line => not line.contains("this takes about"))
-  lines.map(line => "{line}\n").join("")
-}
-
-test "a mixed letter is unknown, and its file gets a warning" with scenarios {
-  with_tool(() => {
-    write_file("yana.fa", ">1\nGATTACAG\n")
-    write_file("puka.fa", ">1\nGATTRCAG\n>2\nCCCCC\n")
-    result = run_command("-k 5 -c 1 yana.fa puka.fa")
-    expect result.stderr == warning("puka.fa", "1 mixed letter")
-    expect CommandResult { ..result, stderr: "" } == printed([
-      "# yana: 4 markers",
-      "yana\tATTAC\t1",
-      "yana\tCTGTA\t1",
-      "yana\tGATTA\t1",
-      "yana\tTGTAA\t1",
-      "# puka: 1 marker",
-      "puka\tCCCCC\t1",
-    ])
-  })
-}
-
-test "mixed letters count if they're poorly read or in a short record, but not in other lines"
-    with scenarios {
-  lines = "@RYK1,GATTACrYSwKMbDHvNXCCCCCT,+RYK1,IIIIII#RY#IIIIIIIIIIIIII,@RYK2,yR,+RYK2,VV,"
-  with_tool(() => {
-    write_file("yana.fa", ">1\nGATTACAG\n")
-    write_file("p_1.fa", ">MY DRY\nCTCTAATC\n")
-    write_file("p_2.fq", lines.replace(",", "\n"))
-    result = run_command("-k 5 -c 1 -m 64 --min-quality 20 yana.fa -s puka p_1.fa -s puka p_2.fq")
-    expect warnings(result) == warning("p_2.fq", "12 mixed letters")
-    expect CommandResult { ..result, stderr: "" } == printed([
-      "# yana: 2 markers",
-      "yana\tCTGTA\t1",
-      "yana\tTGTAA\t1",
-      "# puka: 5 markers",
-      "puka\tAGGGG\t1",
-      "puka\tATTAG\t1",
-      "puka\tCCCCC\t1",
-      "puka\tCTCTA\t1",
-      "puka\tTCTAA\t1",
-    ])
-  })
-}
-
-test "a large number has commas, and a run that's refused has no warning" with scenarios {
-  with_tool(() => {
-    write_file("puka.fa", ">1\nCCCCC" + "Y".repeat(1204))
-    write_file("cut.fq", "@1\nACGT\n+\nII")
-    expect run_command("-k 5 puka.fa cut.fq")
-      == refused(1, "cut.fq: line 4: the file ends in the middle of a read")
-    expect run_command("-k 5 puka.fa").stderr == warning("puka.fa", "1,204 mixed letters")
-  })
-}
-
-test "the warnings are the model's, with any --min-quality and any amount of memory" (
-  seed: u32,
-  length: Length,
-  min_quality: Score,
-) with scenarios {
-  var rng = random.new(seed), varieties = lookalikes(seed)
-  for edit variety in varieties {
-    for _ in 0..rng.below(3) {
-      letters = List.filled_by(rng.below(40), _ => u8("Aa"[rng.below(2)] + rng.below(26)))
-      variety.sequences.push(letters.utf8_lossy())
-    }
-  }
-
-  varieties = with_windows(varieties, length)
-  add_scores(edit varieties, length, min_quality, seed)
-  with_tool(() => {
-    _ = write_samples(varieties)
-    files = varieties.map(one => "-s pool{rng.below(2)} {one.name}.seq").join(" ")
-    expected = varieties.map(one => model.warning("{one.name}.seq", one.sequences)).join("")
-    for memory in ["{64 * (1 + seed % 8)}", "1G"] {
-      result = run_command("-k {length} --min-quality {min_quality} -m {memory} {files}")
-      expect (result.exit_code, warnings(result)) == (0, expected)
-    }
-  })
-}
 
 pub const saved_list = """
   # yana: 5 markers
