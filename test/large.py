@@ -5,19 +5,14 @@ This runs on real threads, with many batches and bins, which the simulated tests
 To try another size, give the genome's length, and the table sizes to compare.
 """
 import gzip
-import os
 import random
-import subprocess
 import sys
+
+from common import PAIRS, opposite, run
 
 LENGTH = 31
 GENOME_SIZE = int(sys.argv[1]) if len(sys.argv) > 1 else 12_000_000
 TABLE_SIZES = sys.argv[2:] or ["2G", "64M", "12M", "2M"]
-PAIRS = bytes.maketrans(b"ACGT", b"TGCA")
-
-
-def opposite(letters):
-    return letters.translate(PAIRS)[::-1]
 
 
 def random_genome():
@@ -70,9 +65,7 @@ write_reads(open("forward.fq", "wb"), genome)
 write_fasta(open("backward.fa", "wb"), opposite(genome), 80)
 expected += listing("puka", markers, 2)
 
-files = "wira.fa yana.fa.gz -s puka forward.fq -s puka backward.fa".split()
+files = "wira.fa yana.fa.gz -s puka forward.fq -s puka backward.fa"
 for size in TABLE_SIZES:
-    command = [os.environ["PROGRAM"], "--all", "--min-count", "1", "--memory", size, *files]
-    report = subprocess.run(command, check=True, stdout=subprocess.PIPE, text=True).stdout
-    if report != expected:
+    if run(f"--all --min-count 1 --memory {size} {files}").stdout != expected:
         sys.exit(f"with --memory {size}, the markers aren't the ones that were planted")

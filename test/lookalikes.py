@@ -1,20 +1,15 @@
 #!/usr/bin/env python3
 """Compares the whole report with a plain count, on real threads."""
 import gzip
-import os
 import random
-import subprocess
 import sys
 from collections import Counter
 
-PAIRS = str.maketrans("ACGT", "TGCA")
+from common import opposite, run
+
 MIXED = "RYSWKMBDHVryswkmbdhv"
 MIXED_AS_UNKNOWN = str.maketrans(MIXED, "N" * len(MIXED))
 rng = random.Random(1)
-
-
-def opposite(letters):
-    return letters.translate(PAIRS)[::-1]
 
 
 def any_letters(size):
@@ -92,8 +87,7 @@ def compare(samples, length, min_count, memory_sizes, top=None, min_quality=None
     for size in memory_sizes:
         options = f"-k {length} -c {min_count} -m {size} " + (f"-n {top}" if top else "--all")
         options += f" --min-quality {min_quality}" if min_quality else ""
-        command = [os.environ["PROGRAM"], *options.split(), *files]
-        result = subprocess.run(command, check=True, capture_output=True, text=True)
+        result = run(" ".join([options, *files]))
         if result.stdout != expected:
             sys.exit(f"with {options} and {len(files)} varieties, the report isn't the plain one")
         warnings = [line for line in result.stderr.splitlines() if "this takes about" not in line]
@@ -150,8 +144,7 @@ def try_many_markers():
     genome = any_letters(1_200_000)
     with open("v0.fa", "w") as file:
         file.write(f">1\n{genome}\n")
-    command = [os.environ["PROGRAM"], "-c", "1", "--all", "v0.fa"]
-    report = subprocess.run(command, check=True, capture_output=True, text=True).stdout
+    report = run("-c 1 --all v0.fa").stdout
     if report.count("\n") != 1 + 1_199_970 or report != plain_report([[genome]], 31, 1, None):
         sys.exit("--all didn't list the 1,199,970 markers of one long record")
 

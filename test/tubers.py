@@ -1,22 +1,17 @@
 #!/usr/bin/env python3
 """Names large tubers on real threads, and compares each answer with one that's known beforehand."""
 import gzip
-import os
 import random
-import subprocess
 import sys
 
+from common import opposite, run
+
 LENGTH = 31
-PAIRS = bytes.maketrans(b"ACGT", b"TGCA")
 rng = random.Random(1)
 
 
 def any_letters(size):
     return rng.randbytes(size).translate(b"ACGT" * 64)
-
-
-def opposite(letters):
-    return letters.translate(PAIRS)[::-1]
 
 
 def write_fasta(name, records):
@@ -25,13 +20,8 @@ def write_fasta(name, records):
         file.writelines(b">record\n%b\n" % record for record in records)
 
 
-def run(arguments):
-    command = [os.environ["PROGRAM"], *arguments.split()]
-    return subprocess.run(command, check=True, capture_output=True, text=True).stdout
-
-
 def expect(arguments, lines):
-    answer = run(f"--identify list.txt {arguments}")
+    answer = run(f"--identify list.txt {arguments}").stdout
     if answer != "".join(f"{line}\n" for line in lines):
         sys.exit(f"with {arguments}, the answer began:\n{answer[:1000]}")
 
@@ -48,7 +38,7 @@ def save_list():
     write_fasta("yana.fa", [yana])
     write_fasta("puka.fa", [puka])
     with open("list.txt", "w") as file:
-        file.write(run("-c 1 --all yana.fa puka.fa"))
+        file.write(run("-c 1 --all yana.fa puka.fa").stdout)
 
 
 def try_large_tuber():
