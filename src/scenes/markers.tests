@@ -4,7 +4,7 @@ import /src/dna { Length }
 import /src/findings { Positive }
 import /src/main { with_tool }
 import /src/model
-import ./helpers { MinCount, lookalikes, printed, with_windows, write_samples }
+import ./helpers { MinCount, file_text, lookalikes, printed, with_windows, write_samples }
 
 test "it lists each variety's markers, and names those that have none" with scenarios {
   with_tool(() => {
@@ -26,6 +26,30 @@ test "it lists each variety's markers, and names those that have none" with scen
   })
 }
 
+test "by default a marker has 31 letters and is seen three times, and ten are listed"
+    with scenarios {
+  letters = "GATTACAGGCTTCAACGGATCCTAGTTGACCATGCAAGTCTGA"
+  yana: List<Text> = [letters, letters.lower_ascii(), model.opposite_strand(letters), letters[11..]]
+  with_tool(() => {
+    write_file("yana.fa", file_text(yana, false))
+    write_file("puka.fa", file_text([letters[..31], "C".repeat(32)], false))
+    expect run_command("yana.fa puka.fa") == printed([
+      "# yana: 12 markers, best 10 listed",
+      "yana\tCAACGGATCCTAGTTGACCATGCAAGTCTGA\t4",
+      "yana\tCAGACTTGCATGGTCAACTAGGATCCGTTGA\t4",
+      "yana\tACAGGCTTCAACGGATCCTAGTTGACCATGC\t3",
+      "yana\tACTTGCATGGTCAACTAGGATCCGTTGAAGC\t3",
+      "yana\tAGACTTGCATGGTCAACTAGGATCCGTTGAA\t3",
+      "yana\tAGGCTTCAACGGATCCTAGTTGACCATGCAA\t3",
+      "yana\tATGGTCAACTAGGATCCGTTGAAGCCTGTAA\t3",
+      "yana\tATTACAGGCTTCAACGGATCCTAGTTGACCA\t3",
+      "yana\tCAGGCTTCAACGGATCCTAGTTGACCATGCA\t3",
+      "yana\tCATGGTCAACTAGGATCCGTTGAAGCCTGTA\t3",
+      "# puka: no markers (it has 1 string of its own, seen fewer than 3 times)",
+    ])
+  })
+}
+
 test "--all lists more than the best ten" with scenarios {
   with_tool(() => {
     write_file("muru.fa", ">1\nAAAACCCAGATAGGACTTGC")
@@ -34,6 +58,19 @@ test "--all lists more than the best ten" with scenarios {
     expect (best[0], best.size) == ("# muru: 13 markers, best 10 listed", 11)
     expect (all[0], all.size) == ("# muru: 13 markers", 14)
     expect all[1..11] == best[1..]
+  })
+}
+
+test "a window that's its own opposite strand counts once" with scenarios {
+  with_tool(() => {
+    write_file("yana.fa", ">1\nAACGTT\n>2\nGGATCC\n>3\nACGT\n")
+    expect run_command("-k 9 -c 7 -n 1 --all -k 4 -c 1 yana.fa") == printed([
+      "# yana: 4 markers",
+      "yana\tAACG\t2",
+      "yana\tACGT\t2",
+      "yana\tATCC\t2",
+      "yana\tGATC\t1",
+    ])
   })
 }
 

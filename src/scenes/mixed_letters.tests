@@ -59,6 +59,24 @@ test "mixed letters count if they're poorly read or in a short record, but not i
   })
 }
 
+test "a pooled copy doubles the support, and the warnings for --sample come last" with scenarios {
+  with_tool(() => {
+    write_file("y.fa", ">1\nGATTACRY\n")
+    write_file("copy.fa", ">1\nGATTACRY\n")
+    write_file("puka.fa", ">1\nCTCTAATCK\n")
+    result = run_command("-k 5 -c 2 -s yana y.fa -s yana copy.fa puka.fa")
+    expect result.stderr
+      == warning("puka.fa", "1 mixed letter")
+        + warning("y.fa", "2 mixed letters")
+        + warning("copy.fa", "2 mixed letters")
+    expect CommandResult { ..result, stderr: "" } == printed([
+      "# puka: no markers (it has 3 strings of its own, seen fewer than 2 times)",
+      "# yana: 1 marker",
+      "yana\tATTAC\t2",
+    ])
+  })
+}
+
 test "a large number has commas, and a run that's refused has no warning" with scenarios {
   with_tool(() => {
     write_file("puka.fa", ">1\nCCCCC" + "Y".repeat(1204))

@@ -103,3 +103,32 @@ test "the help says that only --sample can be repeated" with scenarios {
     expect repeatable.size == 1 and repeatable[0].contains("--sample")
   })
 }
+
+test "the help has every option, with its range and its default" with scenarios {
+  with_tool(() => {
+    expect run_command("--help") == printed([
+      "usage: potato-markers [options] [FILE...]",
+      "Finds short DNA strings that only one variety has, on either strand.",
+      "  FILE                    FASTA or FASTQ, plain or gzipped: one variety, named after "
+        + "the file",
+      "  -s, --sample NAME FILE  a file of the variety NAME; repeat a name to pool its files "
+        + "(can be repeated)",
+      "  --identify LIST         take the files as tubers, and name them from a report made "
+        + "with --all",
+      "  -k, --length N          letters in a marker; 31 by default, and not for --identify "
+        + "(1 to 32)",
+      "  -c, --min-count N       times a marker must be seen; 3 by default, but use 1 for "
+        + "assembled genomes; 1 with --identify (at least 1)",
+      "  --min-quality N         count no window that has a FASTQ score below this; 0 by "
+        + "default, and not for --identify (0 to 93)",
+      "  --min-share N           with --identify, percent of its markers for a variety to "
+        + "match; 80 by default (1 to 100)",
+      "  -n, --top N             markers to list for each variety, or varieties for each "
+        + "tuber (at least 1) (10 by default)",
+      "  --all                   list them all, whatever --top says",
+      "  -m, --memory SIZE       the most that stored strings may take; less means more "
+        + "passes (2G by default)",
+      "  -h, --help",
+    ])
+  })
+}

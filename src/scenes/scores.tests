@@ -92,6 +92,19 @@ test "a poorly read window still rules out another variety's marker" with scenar
   })
 }
 
+test "a read whose scores are all 0 still rules markers out" with scenarios {
+  with_tool(() => {
+    write_file("yana.fq", "@1\nGATTACAG\n+\nIIIIIIII\n")
+    write_file("puka.fq", "@1\nCTGTAA\n+\n!!!!!!\n")
+    expect run_command("-k 5 -c 1 --min-quality 20 yana.fq puka.fq") == printed([
+      "# yana: 2 markers",
+      "yana\tATTAC\t1",
+      "yana\tGATTA\t1",
+      "# puka: no markers (it has no string of its own)",
+    ])
+  })
+}
+
 test "no score is too low for --min-quality 0, which is the default" with scenarios {
   with_tool(() => {
     write_file("yana.fq", one_read("GATTAC", "!!!!!!"))

@@ -143,6 +143,26 @@ test "a tuber gets ten shares, unless --top or --all says otherwise" with scenar
   })
 }
 
+test "a variety with 999 markers has the caution, and one with 1,000 doesn't" with scenarios {
+  strings = List.filled_by(4096, n => dna.spell(u64(n), 6))
+  markers = strings.filter(string => string <= model.opposite_strand(string))
+  (y, p) = (markers[..1000], markers[1000..1999])
+  list = [model.Listed { name: "y", markers: y }, model.Listed { name: "p", markers: p }]
+  with_list(() => {
+    write_file("list.txt", list.map(variety => list_text(variety)).join(""))
+    write_file("t1.fa", file_text(y[..10] + p[..9], false))
+    write_file("t2.fa", file_text(p[..10] + y[..9], false))
+    expect run_command("--identify list.txt --min-share 1 t1.fa t2.fa") == printed([
+      "# t1: matches y",
+      "t1\ty\t10\t1000\t1.0",
+      "t1\tp\t9\t999\t0.9",
+      "# t2: matches p (which has only 999 markers, so a stranger may match too)",
+      "t2\tp\t10\t999\t1.0",
+      "t2\ty\t9\t1000\t0.9",
+    ])
+  })
+}
+
 test "the answer is the model's, with any amount of memory" (
   seed: u32,
   length: Length,

@@ -6,6 +6,35 @@ import server/scenarios { run_command, write_file }
 import /src/main { with_list, with_tool }
 import ./helpers { printed, refused }
 
+test "a variety is named after its file, and those that only --sample names come last"
+    with scenarios {
+  with_tool(() => {
+    // What a file is called says nothing about its format.
+    write_file("w.fa", ">1\nGATTAC\n")
+    write_file("field.2/cv.yana.fa.gz", "\u{feff}>1\nGATTACAG\n")
+    write_file("puka", ">1\rCTCT\rAATC\r")
+    expect run_command("-k 5 -c 1 -s wira w.fa field.2/cv.yana.fa.gz puka") == printed([
+      "# cv.yana: 2 markers",
+      "cv.yana\tCTGTA\t1",
+      "cv.yana\tTGTAA\t1",
+      "# puka: 3 markers",
+      "puka\tATTAG\t1",
+      "puka\tCTCTA\t1",
+      "puka\tTCTAA\t1",
+      "# wira: no markers (it has no string of its own)",
+    ])
+  })
+}
+
+test "two files that would have one name are refused" with scenarios {
+  with_tool(() => {
+    write_file("a/reads.fa", ">1\nGATTACAG\n")
+    write_file("b/reads.fq", "@1\nCTCTAATC\n+\nIIIIIIII\n")
+    expect run_command("-k 5 -c 1 a/reads.fa b/reads.fq")
+      == refused(2, "two files would both be the variety reads; name them with --sample")
+  })
+}
+
 test "a variety's files are pooled, and no window runs from one into the next" with scenarios {
   with_tool(() => {
     write_file("1.fa", ">1\nGATTACC")
