@@ -6,6 +6,7 @@ import ./dna { Length }
 import ./findings { Positive }
 import ./hashing { Hash, hash }
 import ./lookup { Capacity, Index, Position, Repeated, Selection }
+import ./messages
 import ./reader { Reader }
 import ./roster { Roster }
 import ./samples { Source, Unusable }
@@ -45,7 +46,7 @@ pub fn search_tubers(
   contents = catalog.read(list, _ => {})
   marker_count = contents.headings.sum(heading => heading.marker_count)
   capacity = lookup.capacity_of(max_bytes)
-  if marker_count > capacity { search.log_passes(marker_count.ceil_div(capacity)) }
+  if marker_count > capacity { messages.log_passes(marker_count.ceil_div(capacity)) }
 
   files = tubers.grouped_sources()
   var found = List.filled(files.size, Found()), span = spans.whole

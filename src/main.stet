@@ -6,13 +6,13 @@
 import cli
 import io
 import settings
-import system
 import ./answer
 import ./catalog { Heading }
 import ./counter
 import ./dna { Length }
 import ./findings { Criteria, Finding, Positive }
 import ./identify
+import ./messages
 import ./quality { Score }
 import ./report
 import ./roster { Roster }
@@ -115,15 +115,9 @@ fn print_answer(
   })
 }
 
-// Prints the message on standard error, with any control characters escaped, and returns the code.
 fn report_error(exit_code: u8, message: Str) -> u8 {
-  io.report(exit_code, "potato-markers: {system.unquoted_line(message)}")
-}
-
-fn warn_of_mixed(file: Str, count: Int) {
-  cause = "it has {count.with_noun("mixed letter")}, such as R or Y"
-  message = "{file}: {cause}, so other varieties may get markers that it has"
-  Log.line("potato-markers: {system.unquoted_line(message)}")
+  messages.log(message)
+  exit_code
 }
 
 fn list_markers(options: Options, top: Positive, memory: Size) -> u8 {
@@ -136,7 +130,9 @@ fn list_markers(options: Options, top: Positive, memory: Size) -> u8 {
 
   // The warnings come first, since a reader such as `head` may end the program during the report.
   for number, sample in varieties.samples {
-    if mixed_counts[number] > 0 { warn_of_mixed(sample.source.name, mixed_counts[number]) }
+    if mixed_counts[number] > 0 {
+      messages.log(report.mixed_warning(sample.source.name, mixed_counts[number]))
+    }
   }
 
   print_report(varieties.names, found, length, criteria) catch e {
@@ -178,7 +174,7 @@ fn main() -> u8 {
     }
   }
 
-  options = cli.read<Options>("potato-markers", prints_help: false) catch e {
+  options = cli.read<Options>(messages.program_name, prints_help: false) catch e {
     return if e.reason == :help { print_help(e.help) } else { cli.report(e) }
   }
 

@@ -37,3 +37,9 @@ fn summary(finding: Finding, criteria: Criteria) -> Text {
   rare = finding.rare_count().with_noun("string")
   "no markers (it has {rare} of its own, seen fewer than {criteria.min_count} times)"
 }
+
+// This goes to standard error, for a file that has mixed letters.
+pub fn mixed_warning(file: Str, count: Int) -> Text {
+  cause = "it has {count.with_noun("mixed letter")}, such as R or Y"
+  "{file}: {cause}, so other varieties may get markers that it has"
+}

@@ -3,6 +3,7 @@ import cores
 import ./counter { Counter }
 import ./dna { Length }
 import ./findings { Criteria, Finding, Findings }
+import ./messages
 import ./outbox { SparePages }
 import ./quality { Score }
 import ./reader { Reader }
@@ -60,7 +61,7 @@ pub fn find_markers(
     mixed_counts = reading.mixed_counts()  // Every whole pass finds the same.
     for part in counts.count(nothing, (edit own, slots) => own.add(slots)) { found.join(part) }
     span = counts.next_span() else break
-    if is_first_pass { log_passes(1 + span.passes_to_end()) }
+    if is_first_pass { messages.log_passes(1 + span.passes_to_end()) }
     counts.begin_pass(span)
     is_first_pass = false
   }
@@ -68,10 +69,6 @@ pub fn find_markers(
   // A file that was still being written may have grown since it was read to its end.
   for source in sources { source.check_unchanged() }
   (found.into_list(), mixed_counts)
-}
-
-pub fn log_passes(passes: i128) {
-  Log.line("potato-markers: this takes about {passes} passes; more --memory would need fewer")
 }
 
 // Returns false if the pass has to begin again.
