@@ -5,69 +5,18 @@
 // a saved list of them.
 import cli
 import io
-import settings
 import ./answer
 import ./catalog { Heading }
-import ./counter
+import ./command_line { Options }
 import ./dna { Length }
 import ./findings { Criteria, Finding, Positive }
 import ./identify
 import ./messages
-import ./quality { Score }
 import ./report
 import ./roster { Roster }
 import ./samples { Source }
 import ./search
 import ./shares { Found, Percent }
-
-// Finds short DNA strings that only one variety has, on either strand.
-data Options {
-  files: List<cli.File>,  // FASTA or FASTQ, plain or gzipped: one variety, named after the file
-  samples: List<(Text, cli.File)>,  // a file of the variety NAME; repeat a name to pool its files
-  // take the files as tubers, and name them from a report made with --all
-  identify: List<cli.File>,
-  length: Length?,  // letters in a marker; 31 by default, and not for --identify
-  // times a marker must be seen; 3 by default, but use 1 for assembled genomes; 1 with --identify
-  min_count: Positive?,
-  // count no window that has a FASTQ score below this; 0 by default, and not for --identify
-  min_quality: Score?,
-  // with --identify, percent of its markers for a variety to match; 80 by default
-  min_share: Percent?,
-  top: Positive = 10,   // markers to list for each variety, or varieties for each tuber
-  all: Bool,            // list them all, whatever --top says
-  memory: Text = "2G",  // the most that stored strings may take; less means more passes
-}
-  where files.size + samples.size > 0, "give a sequence file for each variety",
-    identify.is_empty() or length is none,
-    "--length can't go with --identify, which uses the list's",
-    identify.is_empty() or min_quality is none, "--min-quality can't go with --identify",
-    not identify.is_empty() or min_share is none, "--min-share needs --identify"
-
-Options is cli.Cli {
-  files as "FILE",
-  samples as "-s --sample NAME FILE",
-  identify as "--identify LIST",
-  length as "-k --length",
-  min_count as "-c --min-count",
-  top as "-n --top",
-  memory as "-m --memory SIZE"
-}
-
-// --identify is only a List so that a second one is noticed, but std/cli's help would invite that.
-fn print_help(lines: [LogLine]) -> u8 {
-  for line in lines {
-    text: Text = "{line}"
-    is_list = text.contains("--identify LIST")
-    Console.print(if is_list { text.trim_suffix(" (can be repeated)") } else { text })
-  }
-
-  0
-}
-
-fn parse_memory(text: Str) -> Size? {
-  bytes = try settings.SizeBase.binary.parse_size(text)
-  if bytes < counter.min_bytes { none } else { Size.of(bytes) }
-}
 
 fn read_roster(options: Options) -> Roster {
   var varieties = Roster.new()
@@ -174,24 +123,18 @@ fn main() -> u8 {
     }
   }
 
-  options = cli.read<Options>(messages.program_name, prints_help: false) catch e {
-    return if e.reason == :help { print_help(e.help) } else { cli.report(e) }
-  }
-
-  top = if options.all { Int.max_value() } else { options.top }
-  memory = parse_memory(options.memory) else return report_error(
-    2,
-    "--memory has to be a size such as 500M or 8G, and at least 64 bytes",
-  )
-
   {
-    match options.identify[..] {
-      [] => list_markers(options, top, memory)
-      [list] => name_tubers(list, options, top, memory)
-      else => report_error(2, "--identify can be given only once")
+    options = command_line.read()
+    top = if options.all { Int.max_value() } else { options.top }
+    memory = options.max_bytes()
+    match options.saved_list() {
+      none => list_markers(options, top, memory)
+      some(list) => name_tubers(list, options, top, memory)
     }
   } catch e {
     match e {
+      cli.Error(stop) => command_line.explain(stop)
+      command_line.Mistake(mistake) => report_error(2, mistake.message)
       roster.Refused(refused) => report_error(2, refused.message)
       samples.Unusable(unusable) => report_error(1, "{unusable.file}: {unusable.reason}")
       io.Error(error) => report_error(1, "{error.unquoted()}")

@@ -13,8 +13,6 @@ pub fn with_tool(scene: fn()) {
   scenarios.run(main, autostart: false, files: files, scene)
 }
 
-expect parse_memory("2G") == 2 * 1024 * 1024 * 1024
-
 pub const saved_list = """
   # yana: 5 markers
   yana\tACAGG\t1
