@@ -1,8 +1,11 @@
 // Reads a saved report, as a list of markers. Its markers may not fit in memory, so they're handed
 // on one at a time, and only its headings are kept.
+import streams
+import system
+import ./decoder { byte_order_mark }
 import ./dna { Length, Word }
 import ./roster
-import ./samples { Source, Unusable }
+import ./samples { Source }
 
 const digits = ascii_set("0123456789")
 
@@ -18,14 +21,29 @@ pub data Listed { word: Word, variety: Int, line: Int }
 pub fn read(list: Source, visit: fn(Listed)) -> Catalog {
   var reading = Parser {}
   {
-    list.each_line(line => {
+    each_line(list, line => {
       if reading.read_line(line) is some(marker) { visit(marker) }
     })
 
     reading.finish()
   } catch Malformed(malformed) {
-    fail Unusable { file: list.name, reason: malformed.reason }
+    fail list.unusable(malformed.reason)
   }
+}
+
+// Visits each line, without its LF or CR LF.
+fn each_line<E>(list: Source, visit: fn([u8]) fails E) {
+  file = list.open()
+  list.check_same(file)
+
+  var lines = streams.LineReader.new_fail_fast(system.no_limit)
+  while file.next_line(edit lines) {
+    line = lines.line()
+    visit(if lines.number == 1 { line.strip_prefix(byte_order_mark) else line } else { line })
+  }
+
+  list.check_same(file)
+  if lines.at != list.stat.size { fail list.wrong_size() }
 }
 
 data Malformed { reason: Text }

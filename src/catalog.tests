@@ -1,6 +1,7 @@
 import io
 import system { FakeDisk }
 import ./packing { gzipped }
+import ./samples { Unusable }
 
 with Fs, Disk, FileInfo, FileControl = FakeDisk.new()
 

@@ -9,7 +9,7 @@ import ./lookup { Capacity, Index, Position, Repeated, Selection }
 import ./messages
 import ./reader { Reader }
 import ./roster { Roster }
-import ./samples { Source, Unusable }
+import ./samples { Source }
 import ./search { batch_size }
 import ./shares { Found }
 import ./spans
@@ -69,7 +69,7 @@ pub fn search_tubers(
 fn read_index(list: Source, take selection: Selection) -> Index {
   _ = catalog.read(list, marker => selection.add(marker.word, u64(marker.variety)))
   Index.new(selection) catch Repeated(repeated) {
-    fail Unusable { file: list.name, reason: describe_repeat(list, repeated.hash) }
+    fail list.unusable(describe_repeat(list, repeated.hash))
   }
 }
 

@@ -1,10 +1,8 @@
 // Reads the letters of sequence files, in batches, so that their size doesn't matter.
 import gzip
 import io
-import streams
-import system
 import ./bgzip
-import ./decoder { Decoder, byte_order_mark }
+import ./decoder { Decoder }
 import ./dna { Length }
 import ./mixed
 import ./parser
@@ -12,7 +10,6 @@ import ./quality { Score }
 
 const max_read_size = 1 << 17
 const gzip_magic: [u8] = [0x1f, 0x8b]
-const wrong_size = "it isn't the size that the system says it is"
 
 pub data Unusable { file: Text, reason: Text }
 
@@ -39,25 +36,31 @@ pub fn Source.new(path: Path, name: Str) -> Source {
   Source { path, name, stat, is_gzipped, lacks_final_block }
 }
 
+pub fn Source.open(self) -> io.File { io.open(@path) }
+
 // Fails if the file isn't as it was when the run began.
-pub fn Source.check_unchanged(self) {
-  file = io.open(@path)
+pub fn Source.check_unchanged(self) { @check_same(@open()) }
+
+// The same check, for a caller that has the file open.
+pub fn Source.check_same(self, file: io.File) {
   if file.stat() != @stat { fail file.error(:changed) }
 }
 
-// Visits each line of a text file, without its LF or CR LF.
-pub fn Source.each_line<E>(self, visit: fn([u8]) fails E) {
-  file = io.open(@path)
-  if file.stat() != @stat { fail file.error(:changed) }
+// Reads the bytes from `at` on, and returns how many there were.
+fn Source.read_at(self, file: io.File, at: Size, edit input: [u8]) -> Int {
+  size = file.read_at(at, edit input)
 
-  var lines = streams.LineReader.new_fail_fast(system.no_limit)
-  while file.next_line(edit lines) {
-    line = lines.line()
-    visit(if lines.number == 1 { line.strip_prefix(byte_order_mark) else line } else { line })
-  }
+  // Passes that read different contents could miss that a string is shared.
+  @check_same(file)
+  if size != min(input.size, @stat.size - at) { fail @wrong_size() }
+  size
+}
 
-  if file.stat() != @stat { fail file.error(:changed) }
-  if lines.at != @stat.size { fail Unusable { file: @name, reason: wrong_size } }
+pub fn Source.unusable(self, reason: Str) -> Unusable { Unusable { file: @name, reason } }
+
+// A change to a file that isn't the size that it's said to be couldn't be noticed.
+pub fn Source.wrong_size(self) -> Unusable {
+  @unusable("it isn't the size that the system says it is")
 }
 
 // A thread's room for a file's bytes and for their letters, which stays in its own cache.
@@ -115,21 +118,22 @@ pub fn Stream.read_batch(edit self, source: Source, edit buffers: Buffers) {
   buffers.batch.extend(@overlap)
 
   // It's opened for each batch, so that a file that has been replaced is noticed.
-  file = io.open(source.path)
+  file = source.open()
   while buffers.batch.size < @overlap.size + buffers.batch_size and not @is_finished() {
     size = if @decoding.state == :hungry {
-      @read_input(source, file, edit buffers.input)
+      source.read_at(file, @at, edit buffers.input)
     } else {
       0
     }
 
+    @at += size
     @decoding.advance(buffers.input[..size], edit buffers.batch) catch e {
       reason = match e {
         parser.Malformed(malformed) => "line {malformed.line}: {malformed.problem.message}"
         gzip.Error(damage) => "{damage}"
       }
 
-      fail Unusable { file: source.name, reason }
+      fail source.unusable(reason)
     }
   }
 
@@ -143,26 +147,10 @@ pub fn Stream.read_batch(edit self, source: Source, edit buffers: Buffers) {
 fn Stream.check_usable(self, source: Source) {
   // A cut in FASTQ nearly always falls inside a read, which the parser refuses.
   if source.lacks_final_block and @decoding.is_fasta() {
-    reason = "bgzip's final block is missing, so the file may have been cut short"
-    fail Unusable { file: source.name, reason }
+    fail source.unusable("bgzip's final block is missing, so the file may have been cut short")
   }
 
   if not @has_window {
-    reason = "it has no string of {@length} known letters, so it can rule nothing out"
-    fail Unusable { file: source.name, reason }
+    fail source.unusable("it has no string of {@length} known letters, so it can rule nothing out")
   }
-}
-
-// Reads the file's next bytes, and returns how many there were.
-fn Stream.read_input(edit self, source: Source, file: io.File, edit input: [u8]) -> Int {
-  size = file.read_at(@at, edit input)
-
-  // Passes that read different contents could miss that a string is shared.
-  if file.stat() != source.stat { fail file.error(:changed) }
-  if size != min(input.size, source.stat.size - @at) {
-    fail Unusable { file: source.name, reason: wrong_size }
-  }
-
-  @at += size
-  size
 }
