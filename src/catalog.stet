@@ -5,7 +5,7 @@ import system
 import ./decoder { byte_order_mark }
 import ./dna { Length, Word }
 import ./roster
-import ./samples { Source }
+import ./source { Source }
 
 const digits = ascii_set("0123456789")
 

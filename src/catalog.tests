@@ -1,7 +1,7 @@
 import io
 import system { FakeDisk }
 import ./packing { gzipped }
-import ./samples { Unusable }
+import ./source { Unusable }
 
 with Fs, Disk, FileInfo, FileControl = FakeDisk.new()
 

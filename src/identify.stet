@@ -9,9 +9,9 @@ import ./lookup { Capacity, Index, Position, Repeated, Selection }
 import ./messages
 import ./reader { Reader }
 import ./roster { Roster }
-import ./samples { Source }
 import ./search { batch_size }
 import ./shares { Found }
+import ./source { Source }
 import ./spans
 
 // The threads stop to have their hits counted once they have this many between them.

@@ -14,9 +14,9 @@ import ./identify
 import ./messages
 import ./report
 import ./roster { Roster }
-import ./samples { Source }
 import ./search
 import ./shares { Found, Percent }
+import ./source { Source, Unusable }
 
 fn read_roster(options: Options) -> Roster {
   var varieties = Roster.new()
@@ -136,7 +136,7 @@ fn main() -> u8 {
       cli.Error(stop) => command_line.explain(stop)
       command_line.Mistake(mistake) => report_error(2, mistake.message)
       roster.Refused(refused) => report_error(2, refused.message)
-      samples.Unusable(unusable) => report_error(1, "{unusable.file}: {unusable.reason}")
+      Unusable(unusable) => report_error(1, "{unusable.file}: {unusable.reason}")
       io.Error(error) => report_error(1, "{error.unquoted()}")
     }
   }

@@ -7,7 +7,8 @@ import io
 import tasks
 import ./dna { Length }
 import ./quality { Score }
-import ./samples { Buffers, Source, Stream, Unusable }
+import ./source { Source, Unusable }
+import ./stream { Buffers, Stream }
 
 // Lookalikes that are read side by side soon show which of their strings are shared.
 const min_streams = 8

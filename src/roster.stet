@@ -1,6 +1,6 @@
 // The varieties to compare, and the files that belong to each.
 import ./owners { Variety, max_varieties }
-import ./samples { Source }
+import ./source { Source }
 
 pub data Sample { variety: Variety, source: Source }
 

@@ -9,7 +9,7 @@ import ./quality { Score }
 import ./reader { Reader }
 import ./roster { Roster }
 import ./runs { run_bytes }
-import ./samples { Source }
+import ./source { Source }
 
 pub const batch_size = 1 << 18
 

@@ -3,6 +3,7 @@ import system { FakeDisk }
 import tasks
 import ./made_up { any_letters }
 import ./packing { bgzip_block, final_block, gzipped, gzipped_with }
+import ./source { Unusable }
 
 with Fs, Disk, FileInfo, FileControl = FakeDisk.new()
 
