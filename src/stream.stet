@@ -61,33 +61,41 @@ pub fn Stream.read_batch(edit self, source: Source, edit buffers: Buffers) {
     @mixed_count == old @mixed_count + mixed.count(buffers.batch[(old @overlap).size..])
   }
 
+  @fill(source, edit buffers)
+  @note_letters(buffers.batch)
+  @overlap = buffers.batch.last_items(@length - 1)
+  if @is_finished() { @check_usable(source) }
+}
+
+// Puts the overlap in the batch, and then new letters until it's full or the file has ended.
+fn Stream.fill(edit self, source: Source, edit buffers: Buffers) {
   buffers.batch.clear()
   buffers.batch.extend(@overlap)
 
   // It's opened for each batch, so that a file that has been replaced is noticed.
   file = source.open()
   while buffers.batch.size < @overlap.size + buffers.batch_size and not @is_finished() {
-    size = if @decoding.state == :hungry {
-      source.read_at(file, @at, edit buffers.input)
-    } else {
-      0
-    }
-
+    is_hungry = @decoding.state == :hungry
+    size = if is_hungry { source.read_at(file, @at, edit buffers.input) } else { 0 }
     @at += size
-    @decoding.advance(buffers.input[..size], edit buffers.batch) catch e {
-      reason = match e {
-        parser.Malformed(malformed) => "line {malformed.line}: {malformed.problem.message}"
-        gzip.Error(damage) => "{damage}"
-      }
-
-      fail source.unusable(reason)
-    }
+    @decode(source, buffers.input[..size], edit buffers.batch)
   }
+}
 
-  @mixed_count += mixed.count(buffers.batch[@overlap.size..])
-  @overlap = buffers.batch.last_items(@length - 1)
-  @has_window = @has_window or dna.has_window(quality.unmarked(buffers.batch), @length)
-  if @is_finished() { @check_usable(source) }
+// Appends some more letters, or fails with what's wrong with the file, in a user's words.
+fn Stream.decode(edit self, source: Source, input: [u8], edit letters: List<u8>) {
+  @decoding.advance(input, edit letters) catch e {
+    fail source.unusable(match e {
+      parser.Malformed(malformed) => "line {malformed.line}: {malformed.problem.message}"
+      gzip.Error(damage) => "{damage}"
+    })
+  }
+}
+
+// Counts the new mixed letters of a batch that begins with the overlap, and looks for a window.
+fn Stream.note_letters(edit self, batch: [u8]) {
+  @mixed_count += mixed.count(batch[@overlap.size..])
+  @has_window = @has_window or dna.has_window(quality.unmarked(batch), @length)
 }
 
 // Fails if a well-formed file lacks letters, since other varieties could get markers that it has.
