@@ -1,6 +1,6 @@
 // What --identify prints: for each tuber a line that begins with #, and then a line for each share.
 import ./catalog { Heading }
-import ./findings { Positive }
+import ./numbers { Positive }
 import ./shares { Found, Percent, Share, Verdict }
 
 // A variety with fewer markers than this is only named with a caution.

@@ -3,8 +3,8 @@ import cli
 import settings
 import ./counter
 import ./dna { Length }
-import ./findings { Positive }
 import ./messages
+import ./numbers { Positive }
 import ./quality { Score }
 import ./shares { Percent }
 

@@ -3,14 +3,13 @@ import masks
 import parallel
 import cpu/simd512
 import ./dna { Word }
+import ./numbers { Positive }
 import ./owners { Owner, shared_mark }
 import ./table { Slot }
 
 part proofs/findings
 
 const lanes = 16
-
-pub type Positive = Int where it >= 1
 
 // What counts as a marker, and how many of them to list for each variety.
 pub data Criteria { min_count: Positive, top: Positive }

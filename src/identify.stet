@@ -1,15 +1,13 @@
 // Looks for a list's markers in each tuber, in as many passes as the markers take.
-import cores
 import ./catalog { Catalog }
 import ./cutter { Cutter }
 import ./dna { Length }
-import ./findings { Positive }
 import ./hashing { Hash, hash }
 import ./lookup { Capacity, Index, Position, Repeated, Selection }
 import ./messages
+import ./numbers { Positive }
 import ./reader { Reader }
 import ./roster { Roster }
-import ./search { batch_size }
 import ./shares { Found }
 import ./source { Source }
 import ./spans
@@ -86,8 +84,7 @@ fn describe_repeat(list: Source, repeated: Hash) -> Text {
 
 // Returns how many times one tuber's files have each of the index's markers.
 fn count_markers(index: Index, sources: [Source], length: Length) -> List<Int> {
-  thread_count = min(cores.count(), search.most_windows(sources) / batch_size + 1)
-  var reading = Reader.new(sources, length, batch_size, thread_count)
+  var reading = Reader.new(sources, length, reader.usual_batch_size, reader.useful_threads(sources))
   var counts = List.filled(index.entries.size, 0)
   while not reading.is_finished() {
     workers = reading.read(

@@ -9,9 +9,10 @@ import ./answer
 import ./catalog { Heading }
 import ./command_line { Options }
 import ./dna { Length }
-import ./findings { Criteria, Finding, Positive }
+import ./findings { Criteria, Finding }
 import ./identify
 import ./messages
+import ./numbers { Positive }
 import ./report
 import ./roster { Roster }
 import ./search

@@ -10,6 +10,10 @@ import ./quality { Score }
 import ./source { Source, Unusable }
 import ./stream { Buffers, Stream }
 
+pub const usual_batch_size = 1 << 18
+
+const windows_per_gzipped_byte = 5
+
 // Lookalikes that are read side by side soon show which of their strings are shared.
 const min_streams = 8
 
@@ -37,6 +41,18 @@ type Lender {
 }
 
 locked port Streams = Lender { borrow, give_back, give_up, spend, hand_over }
+
+// For gzipped files this is a guess, and a wrong one only costs time.
+pub fn most_windows(sources: [Source]) -> Int {
+  sources.sum(
+    source => source.stat.size * if source.is_gzipped { windows_per_gzipped_byte } else { 1 }
+  )
+}
+
+// Returns how many threads the sources can keep busy, which is at most one for each batch.
+pub fn useful_threads(sources: [Source]) -> Int {
+  min(cores.count(), most_windows(sources) / usual_batch_size + 1)
+}
 
 // One reading of all the sources.
 pub type Reader {

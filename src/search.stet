@@ -1,5 +1,4 @@
 // Reads every sample and collects the markers, in as many passes as that takes.
-import cores
 import ./counter { Counter }
 import ./dna { Length }
 import ./findings { Criteria, Finding, Findings }
@@ -10,10 +9,6 @@ import ./reader { Reader }
 import ./roster { Roster }
 import ./runs { run_bytes }
 import ./source { Source }
-
-pub const batch_size = 1 << 18
-
-const windows_per_gzipped_byte = 5
 
 // Returns a finding for each variety, in the order of their numbers, and how many mixed letters
 // each sample has.
@@ -45,18 +40,17 @@ pub fn find_markers(
   claim if succeeds { Source.check_unchanged never failed }
 
   sources = varieties.samples.map(sample => sample.source)
-  windows = most_windows(sources)
-  thread_count = min(min(cores.count(), counter.max_threads(max_bytes)), windows / batch_size + 1)
+  thread_count = min(reader.useful_threads(sources), counter.max_threads(max_bytes))
 
   // Each window could be a run of its own, and the counter keeps some room to spare.
-  ample_bytes = 2 * run_bytes * windows + counter.min_bytes
+  ample_bytes = 2 * run_bytes * reader.most_windows(sources) + counter.min_bytes
   var counts = Counter.new(length, min(max_bytes, ample_bytes), thread_count)
   nothing = Findings.new(varieties.names.size, criteria)
   var found = copy nothing, mixed_counts = List<Int>(), is_first_pass = true
   loop {
     invariant found.variety_count() == varieties.names.size and found.criteria == criteria
 
-    var reading = Reader.new(sources, length, batch_size, thread_count, min_quality)
+    var reading = Reader.new(sources, length, reader.usual_batch_size, thread_count, min_quality)
     if not read_pass(varieties, edit reading, edit counts) { continue }
     mixed_counts = reading.mixed_counts()  // Every whole pass finds the same.
     for part in counts.count(nothing, (edit own, slots) => own.add(slots)) { found.join(part) }
@@ -86,11 +80,4 @@ fn read_pass(varieties: Roster, edit reading: Reader, edit counts: Counter) -> B
   }
 
   true
-}
-
-// For gzipped files this is a guess, and a wrong one only costs time.
-pub fn most_windows(sources: [Source]) -> Int {
-  sources.sum(
-    source => source.stat.size * if source.is_gzipped { windows_per_gzipped_byte } else { 1 }
-  )
 }

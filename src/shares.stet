@@ -1,6 +1,6 @@
 // Judges a tuber by how much of each variety's markers it has.
 import ./catalog { Heading }
-import ./findings { Positive }
+import ./numbers { Positive }
 
 pub type Percent = Int where 1 <= it <= 100
 

@@ -1,9 +1,9 @@
 // The report, and that --memory has no part in it.
 import server/scenarios { CommandResult, run_command, start_command, write_file }
 import /src/dna { Length }
-import /src/findings { Positive }
 import /src/main { with_tool }
 import /src/model
+import /src/numbers { Positive }
 import ./helpers { MinCount, file_text, lookalikes, printed, with_windows, write_samples }
 
 test "it lists each variety's markers, and names those that have none" with scenarios {

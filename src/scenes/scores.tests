@@ -1,9 +1,9 @@
 // --min-quality, which leaves poorly read windows uncounted.
 import server/scenarios { run_command, write_file }
 import /src/dna { Length }
-import /src/findings { Positive }
 import /src/main { with_tool }
 import /src/model
+import /src/numbers { Positive }
 import /src/quality { Score }
 import ./helpers {
   MinCount, add_scores, lacks_window, lookalikes, one_read, printed, with_windows, write_samples,

@@ -2,9 +2,9 @@
 import random
 import server/scenarios { CommandResult, run_command, write_file }
 import /src/dna { Length }
-import /src/findings { Positive }
 import /src/main { with_list }
 import /src/model
+import /src/numbers { Positive }
 import /src/quality { Score }
 import /src/shares { Percent }
 import ./helpers {
