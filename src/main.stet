@@ -75,17 +75,14 @@ fn list_markers(options: Options, top: Positive, memory: Size) -> u8 {
   criteria = Criteria { min_count: options.min_count else 3, top }
   varieties = read_roster(options)
   varieties.check_apart()
-  (found, mixed_counts) =
-    search.find_markers(varieties, length, options.min_quality else 0, criteria, memory)
+  survey = search.find_markers(varieties, length, options.min_quality else 0, criteria, memory)
 
   // The warnings come first, since a reader such as `head` may end the program during the report.
-  for number, sample in varieties.samples {
-    if mixed_counts[number] > 0 {
-      messages.log(report.mixed_warning(sample.source.name, mixed_counts[number]))
-    }
+  for mixed in survey.mixed_counts {
+    if mixed.count > 0 { messages.log(report.mixed_warning(mixed)) }
   }
 
-  print_report(varieties.names, found, length, criteria) catch e {
+  print_report(varieties.names, survey.findings, length, criteria) catch e {
     return report_error(101, "the report is incomplete: {e.text()}")
   }
 

@@ -2,6 +2,9 @@
 // the strings that they stand for rule nothing out.
 import ./quality
 
+// How many mixed letters the file with this name has.
+pub data MixedCount { file: Text, count: Int }
+
 // Has the bit that all letters share, at each mixed one's position in the alphabet.
 const by_position: [u8; 32] = position_table()
 

@@ -6,6 +6,7 @@ import cores
 import io
 import tasks
 import ./dna { Length }
+import ./mixed { MixedCount }
 import ./quality { Score }
 import ./source { Source, Unusable }
 import ./stream { Buffers, Stream }
@@ -85,11 +86,13 @@ pub fn Reader.progress(self) -> F64 {
   F64(@lending.bytes_read) / F64(@sources.sum(source => source.stat.size) + 1)
 }
 
-// Returns how many mixed letters each source has.
-pub fn Reader.mixed_counts(self) -> [Int] {
+// Returns how many mixed letters each source has, in their order.
+pub fn Reader.mixed_counts(self) -> List<MixedCount> {
   require @is_finished()
 
-  @lending.mixed_counts
+  List.filled_by(@sources.size, number => {
+    MixedCount { file: @sources[number].name, count: @lending.mixed_counts[number] }
+  })
 }
 
 // Reads batches of letters, and visits each with the position of its source. Each thread has a

@@ -56,7 +56,8 @@ test "files that several threads read side by side each get their own count of m
   simulate(only: [], () => {
     var reading = Reader.new(sources, 3, 10, thread_count)
     while not reading.is_finished() { _ = reading.read(quota, () => 0, (edit _own, _, _) => 1) }
-    expect reading.mixed_counts() == expected
+    expect reading.mixed_counts()
+      == List.filled_by(expected.size, at => MixedCount { file: "{at}", count: expected[at] })
   })
 }
 

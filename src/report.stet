@@ -1,6 +1,7 @@
 // The report: for each variety a line that begins with #, and then a line for each marker.
 import ./dna { Length }
 import ./findings { Criteria, Finding, Marker }
+import ./mixed { MixedCount }
 
 pub fn write_variety<E>(
   name: Str,
@@ -39,7 +40,7 @@ fn summary(finding: Finding, criteria: Criteria) -> Text {
 }
 
 // This goes to standard error, for a file that has mixed letters.
-pub fn mixed_warning(file: Str, count: Int) -> Text {
-  cause = "it has {count.with_noun("mixed letter")}, such as R or Y"
-  "{file}: {cause}, so other varieties may get markers that it has"
+pub fn mixed_warning(letters: MixedCount) -> Text {
+  cause = "it has {letters.count.with_noun("mixed letter")}, such as R or Y"
+  "{letters.file}: {cause}, so other varieties may get markers that it has"
 }

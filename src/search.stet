@@ -3,6 +3,7 @@ import ./counter { Counter }
 import ./dna { Length }
 import ./findings { Criteria, Finding, Findings }
 import ./messages
+import ./mixed { MixedCount }
 import ./outbox { SparePages }
 import ./quality { Score }
 import ./reader { Reader }
@@ -10,21 +11,24 @@ import ./roster { Roster }
 import ./runs { run_bytes }
 import ./source { Source }
 
-// Returns a finding for each variety, in the order of their numbers, and how many mixed letters
-// each sample has.
+pub data Survey {
+  findings: List<Finding>,         // for each variety, in the order of their numbers
+  mixed_counts: List<MixedCount>,  // for each file
+}
+
 pub fn find_markers(
   varieties: Roster,
   length: Length,
   min_quality: Score,
   criteria: Criteria,
   max_bytes: Size,
-) -> (List<Finding>, List<Int>) {
+) -> Survey {
   // A file that stood for two varieties would rule out its own markers.
   proved require roster.are_apart(varieties.samples)
 
-  claim if succeeds { result.0.size == varieties.names.size }
+  claim if succeeds { result.findings.size == varieties.names.size }
   claim if succeeds {
-    every finding in result.0 { finding.can_list(finding.marker_count(), criteria) }
+    every finding in result.findings { finding.can_list(finding.marker_count(), criteria) }
   }
 
   // If any reading fails, so does the search.
@@ -46,7 +50,7 @@ pub fn find_markers(
   ample_bytes = 2 * run_bytes * reader.most_windows(sources) + counter.min_bytes
   var counts = Counter.new(length, min(max_bytes, ample_bytes), thread_count)
   nothing = Findings.new(varieties.names.size, criteria)
-  var found = copy nothing, mixed_counts = List<Int>(), is_first_pass = true
+  var found = copy nothing, mixed_counts = List<MixedCount>(), is_first_pass = true
   loop {
     invariant found.variety_count() == varieties.names.size and found.criteria == criteria
 
@@ -62,7 +66,7 @@ pub fn find_markers(
 
   // A file that was still being written may have grown since it was read to its end.
   for source in sources { source.check_unchanged() }
-  (found.into_list(), mixed_counts)
+  Survey { findings: found.into_list(), mixed_counts }
 }
 
 // Returns false if the pass has to begin again.
