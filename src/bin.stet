@@ -2,7 +2,7 @@
 import cpu/simd512
 import ./cutter { Cut }
 import ./dna { Length, Word }
-import ./duplicates { Index }
+import ./duplicates { Merger }
 import ./minimizers { Key, find_keys }
 import ./owners { Variety, shared_mark }
 import ./pages { Pages, Spare }
@@ -126,7 +126,7 @@ pub type Scratch {
   list: List<Run> = [],
   other: List<Run> = [],
   keys: List<Key> = [],
-  index: Index = Index.new(),
+  merger: Merger = Merger.new(),
   sifting: Sieve,
   counts: Table,
   pub spare: Spare = Spare.new(),
@@ -322,7 +322,7 @@ fn Bin.take_merged(edit self, edit scratch: Scratch, is_thorough: Bool) {
 
   @take_sifted(edit scratch, is_thorough)
   spec sifted = scratch.list
-  merge_equal(edit scratch.list, edit scratch.index, edit @carries, scratch.length)
+  merge_equal(edit scratch.list, edit scratch.merger, edit @carries, scratch.length)
   proof rest_is_untouched(@runs(), sifted, old @carries, scratch.list, @carries, scratch.length)
   proof merges_follow_on(
     (old self).runs(),
@@ -398,7 +398,7 @@ simd fn set_shared_aside(edit list: [Run], edit aside: [Run]) -> (Int, Int) {
 
 simd fn merge_equal(
   edit list: List<Run>,
-  edit index: Index,
+  edit merger: Merger,
   edit carries: Carries,
   length: Length,
 ) {
@@ -406,7 +406,7 @@ simd fn merge_equal(
   claim have_own_letters(list)
 
   simd512.enable()
-  index.merge_equal(
+  merger.merge_equal(
     edit list,
     (run, odd) => run.hash(odd),
     (edit first, edit second) => {

@@ -19,15 +19,15 @@ pub data Listed { word: Word, variety: Int, line: Int }
 // Visits each marker in turn, and fails if the list is malformed. It doesn't notice a marker that
 // comes twice, which takes memory.
 pub fn read(list: Source, visit: fn(Listed)) -> Catalog {
-  var reading = Parser {}
+  var reading = ListParser {}
   {
     each_line(list, line => {
       if reading.read_line(line) is some(marker) { visit(marker) }
     })
 
     reading.finish()
-  } catch Malformed(malformed) {
-    fail list.unusable(malformed.reason)
+  } catch Fault(fault) {
+    fail list.unusable(fault.reason)
   }
 }
 
@@ -46,11 +46,11 @@ fn each_line<E>(list: Source, visit: fn([u8]) fails E) {
   if lines.at != list.stat.size { fail list.wrong_size() }
 }
 
-data Malformed { reason: Text }
+data Fault { reason: Text }
 
-fn fault_at(line: Int, problem: Str) -> Malformed { Malformed { reason: "line {line}: {problem}" } }
+fn fault_at(line: Int, problem: Str) -> Fault { Fault { reason: "line {line}: {problem}" } }
 
-type Parser {
+type ListParser {
   line: Int = 0,
   headings: List<Heading> = [],
   names: Set<Text> = Set(),
@@ -59,7 +59,7 @@ type Parser {
 }
 
 // Returns the line's marker, if it has one.
-fn Parser.read_line(edit self, line: [u8]) -> Listed? {
+fn ListParser.read_line(edit self, line: [u8]) -> Listed? {
   @line += 1
   if line.is_empty() { return none }
 
@@ -69,7 +69,7 @@ fn Parser.read_line(edit self, line: [u8]) -> Listed? {
   none
 }
 
-fn Parser.read_heading(edit self, text: Str) {
+fn ListParser.read_heading(edit self, text: Str) {
   // A name may have a colon, and a summary never does.
   (name, some(summary)) = text.cut_last_text(": ") else fail @not_in_form()
   if not roster.is_name(name) { fail @not_in_form() }
@@ -84,7 +84,7 @@ fn Parser.read_heading(edit self, text: Str) {
   @marker_count = 0
 }
 
-fn Parser.read_marker(edit self, text: Str) -> Listed {
+fn ListParser.read_marker(edit self, text: Str) -> Listed {
   (name, some(columns)) = text.cut('\t') else fail @not_in_form()
   (letters, some(count)) = columns.cut('\t') else fail @not_in_form()
   word = dna.read_word(letters) else fail @not_in_form()
@@ -104,20 +104,20 @@ fn Parser.read_marker(edit self, text: Str) -> Listed {
   Listed { word, variety: @headings.size - 1, line: @line }
 }
 
-fn Parser.finish(self) -> Catalog {
+fn ListParser.finish(self) -> Catalog {
   @check_marker_count()
-  length = @length else fail Malformed { reason: "it has no markers" }
+  length = @length else fail Fault { reason: "it has no markers" }
   Catalog { headings: @headings, length }
 }
 
-fn Parser.check_marker_count(self) {
+fn ListParser.check_marker_count(self) {
   if @headings.last() is some(heading) and heading.marker_count != @marker_count {
     (given, listed) = (heading.marker_count.with_noun("marker"), @marker_count.with_commas())
     fail fault_at(heading.line, "the heading gives {given}, but it has {listed} under it")
   }
 }
 
-fn Parser.not_in_form(self) -> Malformed {
+fn ListParser.not_in_form(self) -> Fault {
   fault_at(@line, "this is neither a heading nor a marker's line of a report")
 }
 

@@ -28,7 +28,7 @@ type Bitmap = [u8; bitmap_bytes]
 // The block's packed letters, followed by those of its opposite strand.
 type Packed = [u8; 2 * packed_bytes + 16]
 
-type Position = u16 where it < block_windows
+type WindowStart = u16 where it < block_windows
 
 // The windows that one run has.
 data Piece { start: u16, size: RunSize }
@@ -504,7 +504,7 @@ simd fn Cutter.measure_runs(edit self, start_count: Int) -> Int {
     }
 
     spec waiting = @starts[i..count]
-    start = Int(Position(@starts[i]))
+    start = Int(WindowStart(@starts[i]))
     var size = windows_to_end(@ends, start)
     if size > max_size {
       size = max_size

@@ -20,14 +20,14 @@ pub trait Mergeable {
 data Loss { loser: u32, winner: u32 }
 
 // Scratch space, which grows to suit the longest list.
-pub type Index { cells: List<u32> = [], homes: List<u32> = [], losses: List<Loss> = [] }
+pub type Merger { cells: List<u32> = [], homes: List<u32> = [], losses: List<Loss> = [] }
 
-pub fn Index.new() -> Index { Index {} }
+pub fn Merger.new() -> Merger { Merger {} }
 
 // Merges each item into the first that equals it. `hash` mixes an item with the odd number that
 // it's given, and only its top bits are used. If two items are equal, `merge` adds the second to
 // the first, marks the second as unused and returns true.
-pub inline fn Index.merge_equal<T: Plain + Mergeable>(
+pub inline fn Merger.merge_equal<T: Plain + Mergeable>(
   edit self,
   edit items: [T],
   hash: fn(T, u64) -> u64,

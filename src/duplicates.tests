@@ -6,9 +6,9 @@ Item is Mergeable {
   spec fn is_used(self) -> Bool { @count != 0 }
 }
 
-fn merged(keys: [u8], edit index: Index, hash: fn(u8, u64) -> u64) -> List<(u8, Int)> {
+fn merged(keys: [u8], edit merger: Merger, hash: fn(u8, u64) -> u64) -> List<(u8, Int)> {
   var items = keys.map(key => Item { key, count: 1 })
-  index.merge_equal(
+  merger.merge_equal(
     edit items,
     (item, odd) => hash(item.key, odd),
     (edit first, edit second) => {
@@ -29,13 +29,13 @@ fn plain_merged(keys: [u8]) -> List<(u8, Int)> {
 test "each item is merged into the first that equals it, whatever the cells held before" (
   lists: List<List<u8>>,
 ) {
-  var index = Index.new()
+  var merger = Merger.new()
   for keys in lists {
-    expect merged(keys, edit index, (key, odd) => u64(key) *% odd) == plain_merged(keys)
+    expect merged(keys, edit merger, (key, odd) => u64(key) *% odd) == plain_merged(keys)
   }
 }
 
 test "that holds even if every item has the same hash" (keys: List<u8>) {
-  var index = Index.new()
-  expect merged(keys, edit index, (_, _) => 0) == plain_merged(keys)
+  var merger = Merger.new()
+  expect merged(keys, edit merger, (_, _) => 0) == plain_merged(keys)
 }

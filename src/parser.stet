@@ -25,7 +25,7 @@ pub data Malformed { line: Int, problem: Problem }
 
 type Format = fasta | fastq
 
-type Place =
+type Stage =
   | before_record
   | header
   | header_end  // This follows a CR, which may or may not have an LF after it.
@@ -38,7 +38,7 @@ type Place =
 pub type Parser {
   min_quality: Score,
   format: Format? = none,  // The first record decides this.
-  place: Place = :before_record,
+  stage: Stage = :before_record,
   lf_count: Int = 0,
   cr_count: Int = 0,
   scores_due: Int = 0,  // the record's letters, less the quality scores that have been read
@@ -59,9 +59,9 @@ fn Parser.uses_scores(self) -> Bool { @min_quality > 0 and @format == :fastq }
 pub fn Parser.feed(edit self, chunk: [u8], edit letters: List<u8>) {
   var at = 0
   while at < chunk.size {
-    if @format == :fastq and @place == :before_record {
+    if @format == :fastq and @stage == :before_record {
       at += @read_usual_records(chunk[at..], edit letters)
-    } else if @format == :fasta and @place == :line_start {
+    } else if @format == :fasta and @stage == :line_start {
       at += @read_usual_lines(chunk[at..], edit letters)
     }
 
@@ -160,7 +160,7 @@ pub fn Parser.finish(self) {
     fail Malformed { line, problem: :split_header }
   }
 
-  is_complete = match @place {
+  is_complete = match @stage {
     :before_record => true
     :header | :header_end | :line_start | :sequence => @format == :fasta
     :quality_header | :quality_start | :quality => @scores_due == 0
@@ -171,7 +171,7 @@ pub fn Parser.finish(self) {
 
 // Empty lines mean nothing, so CR LF can be read as two line ends. Returns the bytes that it used.
 fn Parser.end_line(edit self, byte: u8) -> Int {
-  @place = match @place {
+  @stage = match @stage {
     :before_record => :before_record
     :header | :header_end => if byte == '\r' { :header_end } else { :line_start }
     :line_start | :sequence => :line_start
@@ -188,17 +188,17 @@ fn Parser.end_line(edit self, byte: u8) -> Int {
 
 // Reads bytes of one kind, from a line that hasn't ended, and returns how many it used.
 fn Parser.read_run(edit self, rest: [u8], edit letters: List<u8>) -> Int {
-  match @place {
+  match @stage {
     :before_record => @begin_record(rest[0], edit letters)
     :header | :quality_header => rest.find_in_or_end(line_ends)
     :header_end => {
       @split_header_line = @split_header_line else (@lf_count + 1)
-      @place = :line_start
+      @stage = :line_start
       0
     }
     :line_start if rest[0] == '>' and @format == :fasta => @begin_record(rest[0], edit letters)
     :line_start if rest[0] == '+' and @format == :fastq => {
-      @place = :quality_header
+      @stage = :quality_header
       1
     }
     :line_start | :sequence => {
@@ -206,15 +206,15 @@ fn Parser.read_run(edit self, rest: [u8], edit letters: List<u8>) -> Int {
       if size == 0 { fail @malformed(:not_a_letter) }
       if @uses_scores() { @held.extend(rest[..size]) } else { letters.extend(rest[..size]) }
       @scores_due += size
-      if @place == :line_start { @letter_lines += 1 }
-      @place = :sequence
+      if @stage == :line_start { @letter_lines += 1 }
+      @stage = :sequence
       size
     }
     :quality_start => {
       // Otherwise a read that lacks scores could take the next read's lines for them.
       if @letter_lines == 1 and @score_lines == 1 { fail @malformed(:wrapped_quality) }
       @score_lines += 1
-      @place = :quality
+      @stage = :quality
       0
     }
     :quality => {
@@ -242,7 +242,7 @@ fn Parser.begin_record(edit self, mark: u8, edit letters: List<u8>) -> Int {
   letters.push(record_break)
   @held.clear()
   (@scores_due, @letter_lines, @score_lines) = (0, 0, 0)
-  @place = :header
+  @stage = :header
   1
 }
 

@@ -4,7 +4,7 @@
 // The slots are dense: there's one for each window, in a row, and equal words are then merged.
 import cpu/simd512
 import ./dna { Length, Word }
-import ./duplicates { Index, Mergeable }
+import ./duplicates { Merger, Mergeable }
 import ./hashing { hash }
 import ./owners { Owner, Variety }
 import ./runs { Carries, Run }
@@ -39,7 +39,7 @@ pub type Table {
   pub readonly length: Length,
   slots: List<Slot> = [],
   size: Size = 0,
-  index: Index = Index.new(),
+  merger: Merger = Merger.new(),
 }
 
 pub fn Table.new(length: Length) -> Table { Table { length } }
@@ -240,7 +240,7 @@ fn Table.fill(edit self, group: [Run], carries: Carries, capacity: Size, wanted:
     if done < group.size and @size < capacity * 3 / 4 { continue }
 
     spec unmerged = @slots[..@size]
-    merge_equal(edit @slots[..@size], edit @index)
+    merge_equal(edit @slots[..@size], edit @merger)
     proof merging_keeps_sightings(unmerged, @slots[..@size], group[..done], carries, @length, span)
     if done == group.size { return span }
 
@@ -316,13 +316,13 @@ inline fn tally_of(count: Int, owner: Owner) -> u64 {
   (u64(count) << count_shift) | used_bit | u64(owner)
 }
 
-simd fn merge_equal(edit slots: [Slot], edit index: Index) {
+simd fn merge_equal(edit slots: [Slot], edit merger: Merger) {
   proved require are_used(slots)
   claim are_alike(slots, old slots)
   claim every word: Word { slots_with(slots, word) <= 1 }
 
   simd512.enable()
-  index.merge_equal(
+  merger.merge_equal(
     edit slots,
     (slot, odd) => slot.word *% odd,
     (edit first, edit second) => {
