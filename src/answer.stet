@@ -1,7 +1,7 @@
 // What --identify prints: for each tuber a line that begins with #, and then a line for each share.
 import ./catalog { Heading }
 import ./numbers { Positive }
-import ./shares { Found, Percent, Share, Verdict }
+import ./shares { Evidence, Percent, Share, Verdict }
 
 // A variety with fewer markers than this is only named with a caution.
 const ample_markers = 1000
@@ -15,22 +15,22 @@ pub fn write_unrecognizable<E>(headings: [Heading], add: fn([u8]) fails E) {
 
 pub fn write_tuber<E>(
   tuber: Str,
-  found: Found,
+  evidence: Evidence,
   headings: [Heading],
   min_share: Percent,
   top: Positive,
   add: fn([u8]) fails E,
 ) {
   // The heading goes by all the varieties, however few of their lines are asked for.
-  claim before heading_line(_, given, _) { given == shares.verdict(headings, found, min_share) }
-  claim before share_line(_, share, _) { share.is_from(headings, found) }
+  claim before heading_line(_, given, _) { given == shares.verdict(headings, evidence, min_share) }
+  claim before share_line(_, share, _) { share.is_from(headings, evidence) }
   claim if succeeds {
     heading_line.calls.size == 1
       and share_line.calls.size == min(headings.count(heading => heading.marker_count > 0), top)
   }
 
-  add(heading_line(tuber, shares.verdict(headings, found, min_share), headings))
-  for share in shares.highest(shares.shares_of(headings, found), top) {
+  add(heading_line(tuber, shares.verdict(headings, evidence, min_share), headings))
+  for share in shares.highest(shares.shares_of(headings, evidence), top) {
     add(share_line(tuber, share, headings))
   }
 }

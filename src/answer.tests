@@ -1,13 +1,13 @@
 // Returns the lines for a tuber that has so many, out of so many, of each variety's markers.
 fn lines_for(counts: [(Int, Size)], min_share: Percent = 80, top: Positive = 10) -> List<Text> {
-  var headings = List<Heading>(), found = Found(), text = List<u8>()
+  var headings = List<Heading>(), evidence = Evidence(), text = List<u8>()
   for variety, (count, marker_count) in counts {
     headings.push(Heading { name: "v{variety}", marker_count, line: 0 })
-    if count > 0 { found[variety] = count }
+    if count > 0 { evidence[variety] = count }
   }
 
   write_unrecognizable(headings, bytes => text.extend(bytes))
-  write_tuber("t", found, headings, min_share, top, bytes => text.extend(bytes))
+  write_tuber("t", evidence, headings, min_share, top, bytes => text.extend(bytes))
   text.utf8_lossy().lines().map(line => Text(line))
 }
 

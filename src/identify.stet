@@ -8,7 +8,7 @@ import ./messages
 import ./numbers { Positive }
 import ./reader { Reader }
 import ./roster { Roster }
-import ./shares { Found }
+import ./shares { Evidence }
 import ./source { Source }
 import ./spans
 
@@ -21,7 +21,7 @@ pub fn search_tubers(
   tubers: Roster,
   min_count: Positive,
   max_bytes: Size,
-) -> (Catalog, List<Found>) {
+) -> (Catalog, List<Evidence>) {
   // If any reading fails, or a marker comes twice, so does the search.
   claim if succeeds { Reader.read never failed and catalog.read never failed }
   claim if succeeds { Index.new never failed }
@@ -47,12 +47,12 @@ pub fn search_tubers(
   if marker_count > capacity { messages.log_passes(marker_count.ceil_div(capacity)) }
 
   files = tubers.grouped_sources()
-  var found = List.filled(files.size, Found()), span = spans.whole
+  var evidence = List.filled(files.size, Evidence()), span = spans.whole
   loop {
     index = read_index(list, Selection.new(span, capacity, marker_count))
     for tuber, sources in files {
       counts = count_markers(index, sources, contents.length)
-      add_found(edit found[tuber], index, counts, min_count)
+      add_evidence(edit evidence[tuber], index, counts, min_count)
     }
 
     span = index.span.following(index.entries.size, capacity) else break
@@ -61,7 +61,7 @@ pub fn search_tubers(
   // A file that was still being written may have grown since it was read to its end.
   list.check_unchanged()
   for sample in tubers.samples { sample.source.check_unchanged() }
-  (contents, found)
+  (contents, evidence)
 }
 
 fn read_index(list: Source, take selection: Selection) -> Index {
@@ -111,19 +111,19 @@ fn Worker.add(edit self, index: Index, letters: [u8]) -> Int {
   @hits.size - earlier
 }
 
-fn add_found(edit found: Found, index: Index, counts: [Int], min_count: Positive) {
+fn add_evidence(edit evidence: Evidence, index: Index, counts: [Int], min_count: Positive) {
   require counts.size == index.entries.size
 
   // A variety gains one for each of its markers that was seen often enough, and nothing else.
   claim every variety: Int {
-    (found.get(variety) else 0) == min(
-      ((old found).get(variety) else 0) + range_list(0, counts.size)
+    (evidence.get(variety) else 0) == min(
+      ((old evidence).get(variety) else 0) + range_list(0, counts.size)
         .count(at => counts[at] >= min_count and index.entries[at].variety == variety),
       Int.max_value(),
     )
   }
 
   for at, count in counts {
-    if count >= min_count { found.increment(Int(index.entries[at].variety)) }
+    if count >= min_count { evidence.increment(Int(index.entries[at].variety)) }
   }
 }

@@ -16,7 +16,7 @@ import ./numbers { Positive }
 import ./report
 import ./roster { Roster }
 import ./search
-import ./shares { Found, Percent }
+import ./shares { Evidence, Percent }
 import ./source { Source, Unusable }
 
 fn read_roster(options: Options) -> Roster {
@@ -46,21 +46,21 @@ fn print_report(names: [Text], found: [Finding], length: Length, criteria: Crite
 
 fn print_answer(
   tubers: [Text],
-  found: [Found],
+  evidence: [Evidence],
   headings: [Heading],
   min_share: Percent,
   top: Positive,
 ) {
-  // Each tuber is judged by its own findings.
+  // Each tuber is judged by its own evidence.
   claim if succeeds { answer.write_tuber.calls.size == tubers.size }
   claim before answer.write_tuber(name, own, _, _, _, _) {
-    name == tubers[answer.write_tuber.calls.size] and own == found[answer.write_tuber.calls.size]
+    name == tubers[answer.write_tuber.calls.size] and own == evidence[answer.write_tuber.calls.size]
   }
 
   io.with_stdout(add => {
     answer.write_unrecognizable(headings, add)
     for tuber, name in tubers {
-      answer.write_tuber(name, found[tuber], headings, min_share, top, add)
+      answer.write_tuber(name, evidence[tuber], headings, min_share, top, add)
     }
   })
 }
@@ -92,8 +92,8 @@ fn list_markers(options: Options, top: Positive, memory: Size) -> u8 {
 fn name_tubers(list: cli.File, options: Options, top: Positive, memory: Size) -> u8 {
   tubers = read_roster(options)
   source = Source.new(list.path(), list.text())
-  (contents, found) = identify.search_tubers(source, tubers, options.min_count else 1, memory)
-  print_answer(tubers.names, found, contents.headings, options.min_share else 80, top) catch e {
+  (contents, evidence) = identify.search_tubers(source, tubers, options.min_count else 1, memory)
+  print_answer(tubers.names, evidence, contents.headings, options.min_share else 80, top) catch e {
     return report_error(101, "the answer is incomplete: {e.text()}")
   }
 

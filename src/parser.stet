@@ -70,7 +70,7 @@ pub fn Parser.feed(edit self, chunk: [u8], edit letters: List<u8>) {
       '\n' | '\r' => @end_line(rest[0])
       // A window that a stray space hid would look absent from this sample, so it joins across one.
       ' ' | '\t' => 1
-      else => @read_run(rest, edit letters)
+      else => @read_in_line(rest, edit letters)
     }
   }
 }
@@ -187,7 +187,7 @@ fn Parser.end_line(edit self, byte: u8) -> Int {
 }
 
 // Reads bytes of one kind, from a line that hasn't ended, and returns how many it used.
-fn Parser.read_run(edit self, rest: [u8], edit letters: List<u8>) -> Int {
+fn Parser.read_in_line(edit self, rest: [u8], edit letters: List<u8>) -> Int {
   match @stage {
     :before_record => @begin_record(rest[0], edit letters)
     :header | :quality_header => rest.find_in_or_end(line_ends)

@@ -6,28 +6,33 @@ pub type Percent = Int where 1 <= it <= 100
 
 // How many markers a tuber has of each variety, by its number. Those with none are left out, since
 // there can be a great many tubers and varieties.
-pub type Found = Map<Int, Int>
+pub type Evidence = Map<Int, Int>
 
 pub data Share { variety: Int, found: Int, total: Positive }
 
 pub type Verdict = no_match | named(variety: Int) | mixture(match_count: Int)
 
 // The variety has markers, and the tuber has at least `min_share` percent of them.
-pub spec fn is_match(variety: Int, headings: [Heading], found: Found, min_share: Int) -> Bool {
+pub spec fn is_match(
+  variety: Int,
+  headings: [Heading],
+  evidence: Evidence,
+  min_share: Int,
+) -> Bool {
   0 <= variety < headings.size
     and headings[variety].marker_count > 0
-    and 100 * (found.get(variety) else 0) >= min_share * headings[variety].marker_count
+    and 100 * (evidence.get(variety) else 0) >= min_share * headings[variety].marker_count
 }
 
 // How many of the first `end` varieties match.
-pub spec fn match_count(end: Int, headings: [Heading], found: Found, min_share: Int) -> Int {
-  range_list(0, end).count(variety => is_match(variety, headings, found, min_share))
+pub spec fn match_count(end: Int, headings: [Heading], evidence: Evidence, min_share: Int) -> Int {
+  range_list(0, end).count(variety => is_match(variety, headings, evidence, min_share))
 }
 
-pub spec fn Share.is_from(self, headings: [Heading], found: Found) -> Bool {
+pub spec fn Share.is_from(self, headings: [Heading], evidence: Evidence) -> Bool {
   0 <= @variety < headings.size
     and @total == headings[@variety].marker_count
-    and @found == (found.get(@variety) else 0)
+    and @found == (evidence.get(@variety) else 0)
 }
 
 spec fn are_in_list_order(shares: [Share]) -> Bool {
@@ -37,8 +42,8 @@ spec fn are_in_list_order(shares: [Share]) -> Bool {
 }
 
 // Returns a share for each variety that has markers, in the list's order.
-pub fn shares_of(headings: [Heading], found: Found) -> List<Share> {
-  claim are_in_list_order(result) and every share in result { share.is_from(headings, found) }
+pub fn shares_of(headings: [Heading], evidence: Evidence) -> List<Share> {
+  claim are_in_list_order(result) and every share in result { share.is_from(headings, evidence) }
   claim result.size == headings.count(heading => heading.marker_count > 0)
   claim every variety, heading in headings {
     heading.marker_count == 0 or any share in result { share.variety == variety }
@@ -46,50 +51,50 @@ pub fn shares_of(headings: [Heading], found: Found) -> List<Share> {
 
   claim every min_share: Percent {
     result.count(share => share.matches(min_share))
-      == match_count(headings.size, headings, found, min_share)
+      == match_count(headings.size, headings, evidence, min_share)
   }
 
   var shares = List<Share>()
   for variety, heading in headings {
     invariant every min_share: Percent {
       shares.count(share => share.matches(min_share))
-        == match_count(variety, headings, found, min_share)
+        == match_count(variety, headings, evidence, min_share)
     }
 
     if heading.marker_count == 0 { continue }
-    shares.push(Share { variety, found: found.get(variety) else 0, total: heading.marker_count })
+    shares.push(Share { variety, found: evidence.get(variety) else 0, total: heading.marker_count })
   }
 
   shares
 }
 
-pub fn verdict(headings: [Heading], found: Found, min_share: Percent) -> Verdict {
+pub fn verdict(headings: [Heading], evidence: Evidence, min_share: Percent) -> Verdict {
   // A tuber is given a variety's name exactly when that variety matches, and no other does.
   claim every variety: Int {
     (result is :named(given) and given == variety)
-      == (is_match(variety, headings, found, min_share) and every other in 0..headings.size {
-        other == variety or not is_match(other, headings, found, min_share)
+      == (is_match(variety, headings, evidence, min_share) and every other in 0..headings.size {
+        other == variety or not is_match(other, headings, evidence, min_share)
       })
   }
 
   claim (result is :no_match)
-    == every variety in 0..headings.size { not is_match(variety, headings, found, min_share) }
+    == every variety in 0..headings.size { not is_match(variety, headings, evidence, min_share) }
 
   claim if result is :mixture(count) {
-    count == match_count(headings.size, headings, found, min_share)
+    count == match_count(headings.size, headings, evidence, min_share)
   }
 
   // A tuber is never given the name of a variety that it has nothing of, or if it has every marker
   // of another.
   claim if result is :named(given) {
-    (found.get(given) else 0) > 0 and every other, heading in headings {
+    (evidence.get(given) else 0) > 0 and every other, heading in headings {
       other == given
         or heading.marker_count == 0
-        or (found.get(other) else 0) < heading.marker_count
+        or (evidence.get(other) else 0) < heading.marker_count
     }
   }
 
-  matching = shares_of(headings, found).filter(share => share.matches(min_share))
+  matching = shares_of(headings, evidence).filter(share => share.matches(min_share))
   match matching[..] {
     [] => :no_match
     [only] => :named(only.variety)
