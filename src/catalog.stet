@@ -19,13 +19,13 @@ pub data Listed { word: Word, variety: Int, line: Int }
 // Visits each marker in turn, and fails if the list is malformed. It doesn't notice a marker that
 // comes twice, which takes memory.
 pub fn read(list: Source, visit: fn(Listed)) -> Catalog {
-  var reading = ListParser {}
+  var parser = ListParser {}
   {
     each_line(list, line => {
-      if reading.read_line(line) is some(marker) { visit(marker) }
+      if parser.read_line(line) is some(marker) { visit(marker) }
     })
 
-    reading.finish()
+    parser.finish()
   } catch Fault(fault) {
     fail list.unusable(fault.reason)
   }

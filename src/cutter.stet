@@ -153,7 +153,7 @@ inline fn Cutter.cut_block(edit self, block: [u8], variety: Variety, first: Key,
   spec ranks = @rows
   find_minimizers(@length, edit @rows)
   proof least_ranks_are_minimizers(@rows, ranks, @packed, @length)
-  @mark_windows(first, last - first)
+  @flag_windows(first, last - first)
   spec unknown_letters = @unknown
   @spread_unknown()
   proof known_windows_are_words(@packed, unknown_letters, @unknown, block, @length)
@@ -289,16 +289,16 @@ simd fn find_minimizers(length: Length, edit rows: [Row]) {
   }
 }
 
-// Marks the windows whose key is at most `reach` past `first`, and those where a minimizer ends.
-simd fn Cutter.mark_windows(edit self, first: Key, reach: u32) {
-  claim every at in 0..block_windows { is_marked(@wanted, @ends, at, @rows, first, reach) }
+// Flags the windows whose key is at most `reach` past `first`, and those where a minimizer ends.
+simd fn Cutter.flag_windows(edit self, first: Key, reach: u32) {
+  claim every at in 0..block_windows { is_flagged(@wanted, @ends, at, @rows, first, reach) }
 
   for word in 0..stretch / 32 {
-    (wanted, ends) = mark_rows(@rows, 32 * word, first, reach)
+    (wanted, ends) = flag_rows(@rows, 32 * word, first, reach)
     for k in 0..lanes {
       invariant every at in 0..block_windows {
         if at % stretch < 32 * word or (at % stretch < 32 * word + 32 and at < k * stretch) {
-          is_marked(@wanted, @ends, at, @rows, first, reach)
+          is_flagged(@wanted, @ends, at, @rows, first, reach)
         }
       }
 
@@ -308,10 +308,10 @@ simd fn Cutter.mark_windows(edit self, first: Key, reach: u32) {
   }
 }
 
-// Returns both kinds of mark for 32 windows of each stretch.
-inline fn mark_rows(rows: [Row], start: Int, first: Key, reach: u32) -> (Row, Row) {
+// Returns both kinds of flag for 32 windows of each stretch.
+inline fn flag_rows(rows: [Row], start: Int, first: Key, reach: u32) -> (Row, Row) {
   require 0 <= start <= stretch - 32, rows.size == row_count
-  claim have_marks(result.0, result.1, 32, rows, start, first, reach)
+  claim have_flags(result.0, result.1, 32, rows, start, first, reach)
 
   var wanted: Row = [0; lanes], ends: Row = [0; lanes]
   for bit in 0..32 {
@@ -327,17 +327,17 @@ inline fn is_wanted(minimizer: Rank, first: Key, reach: u32) -> Bool {
   key_of(minimizer) -% first <= reach
 }
 
-inline fn set_where(edit marks: Row, bit: Int, is_true: fn(masks.Lane16) -> Bool) {
+inline fn set_where(edit flags: Row, bit: Int, is_true: fn(masks.Lane16) -> Bool) {
   require 0 <= bit < 32
   claim every k in 0..lanes {
     every at in 0..32 {
-      has_bit32(marks[k], at) == (has_bit32((old marks)[k], at) or (at == bit and is_true(k)))
+      has_bit32(flags[k], at) == (has_bit32((old flags)[k], at) or (at == bit and is_true(k)))
     }
   }
 
   for k in 0..lanes {
     is_on = is_true(k)
-    marks[k] |= if is_on { u32(1) <<% bit } else { 0 }
+    flags[k] |= if is_on { u32(1) <<% bit } else { 0 }
   }
 }
 
@@ -364,7 +364,7 @@ inline fn load_64(bitmap: Bitmap, start: Int, shift: Int = 0) -> u64 {
   (low >> shift) | (high <<% 1 <<% (63 - shift))
 }
 
-// Turns the mark for each unknown letter into marks for the windows that have it.
+// Turns the flag for each unknown letter into flags for the windows that have it.
 simd fn Cutter.spread_unknown(edit self) {
   claim every at in 0..block_windows { is_set(@unknown, at) == any_set(old @unknown, at, @length) }
 
@@ -429,7 +429,7 @@ simd fn Cutter.find_starts(edit self) -> Int {
   count
 }
 
-// For 64 windows, marks those that start a wanted run, and those that can't have another after them
+// For 64 windows, flags those that start a wanted run, and those that can't have another after them
 // in a run.
 inline fn starts_and_ends(
   wanted: u64,

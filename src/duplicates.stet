@@ -26,7 +26,7 @@ pub fn Merger.new() -> Merger { Merger {} }
 
 // Merges each item into the first that equals it. `hash` mixes an item with the odd number that
 // it's given, and only its top bits are used. If two items are equal, `merge` adds the second to
-// the first, marks the second as unused and returns true.
+// the first, leaves the second unused and returns true.
 pub inline fn Merger.merge_equal<T: Plain + Mergeable>(
   edit self,
   edit items: [T],

@@ -6,7 +6,7 @@ import ./hashing { Hash, hash }
 import ./lookup { Capacity, Index, Position, Repeated, Selection }
 import ./messages
 import ./numbers { Positive }
-import ./reader { Reader }
+import ./reader { Reader, useful_threads, usual_batch_size }
 import ./roster { Roster }
 import ./shares { Evidence }
 import ./source { Source }
@@ -84,10 +84,10 @@ fn describe_repeat(list: Source, repeated: Hash) -> Text {
 
 // Returns how many times one tuber's files have each of the index's markers.
 fn count_markers(index: Index, sources: [Source], length: Length) -> List<Int> {
-  var reading = Reader.new(sources, length, reader.usual_batch_size, reader.useful_threads(sources))
+  var reader = Reader.new(sources, length, usual_batch_size, useful_threads(sources))
   var counts = List.filled(index.entries.size, 0)
-  while not reading.is_finished() {
-    workers = reading.read(
+  while not reader.is_finished() {
+    workers = reader.read(
       hits_per_round,
       () => Worker { cutting: Box.of(Cutter.new(length)) },
       (edit worker, _, letters) => worker.add(index, letters),

@@ -231,9 +231,9 @@ fn Parser.read_in_line(edit self, rest: [u8], edit letters: List<u8>) -> Int {
   }
 }
 
-fn Parser.begin_record(edit self, mark: u8, edit letters: List<u8>) -> Int {
-  if @format == :fastq and mark != '@' { fail @malformed(:no_header) }
-  @format = match mark {
+fn Parser.begin_record(edit self, first: u8, edit letters: List<u8>) -> Int {
+  if @format == :fastq and first != '@' { fail @malformed(:no_header) }
+  @format = match first {
     '>' => :fasta
     '@' => :fastq
     else => fail @malformed(:not_sequences)

@@ -135,10 +135,10 @@ fn read_batch(
   min_quality: Score,
   edit buffers: Buffers,
 ) -> Bool {
-  Loan { number, stream } = take loan
-  var reading = stream else Stream.new(source, length, min_quality)
-  start = reading.at
-  reading.read_batch(source, edit buffers) catch e {
+  Loan { number, stream: begun } = take loan
+  var stream = begun else Stream.new(source, length, min_quality)
+  start = stream.at
+  stream.read_batch(source, edit buffers) catch e {
     Streams.give_up(number, match e {
       io.Error(error) => :unreadable(error)
       Unusable(unusable) => :unusable(unusable)
@@ -147,7 +147,7 @@ fn read_batch(
     return false
   }
 
-  Streams.give_back(number, reading.at - start, reading)
+  Streams.give_back(number, stream.at - start, stream)
   true
 }
 

@@ -14,9 +14,9 @@ fn sources_of(texts: [Text]) -> List<Source> {
 
 // Returns each window of three letters with its source's position, and how many rounds it took.
 fn windows(sources: [Source], thread_count: Size, quota: Int) -> (List<(Int, Text)>, Int) {
-  var reading = Reader.new(sources, 3, 10, thread_count), found = List<(Int, Text)>(), rounds = 0
-  while not reading.is_finished() {
-    states = reading.read(
+  var reader = Reader.new(sources, 3, 10, thread_count), found = List<(Int, Text)>(), rounds = 0
+  while not reader.is_finished() {
+    states = reader.read(
       quota,
       () => List<(Int, Text)>(),
       (edit own, number, letters) => {
@@ -54,9 +54,9 @@ test "files that several threads read side by side each get their own count of m
   sources = sources_of(expected.map(count => ">\nACG" + "Rn".repeat(count)))
   (thread_count, quota) = (each(1, 3), each(1, 1000))
   simulate(only: [], () => {
-    var reading = Reader.new(sources, 3, 10, thread_count)
-    while not reading.is_finished() { _ = reading.read(quota, () => 0, (edit _own, _, _) => 1) }
-    expect reading.mixed_counts()
+    var reader = Reader.new(sources, 3, 10, thread_count)
+    while not reader.is_finished() { _ = reader.read(quota, () => 0, (edit _own, _, _) => 1) }
+    expect reader.mixed_counts()
       == List.filled_by(expected.size, at => MixedCount { file: "{at}", count: expected[at] })
   })
 }

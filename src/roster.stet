@@ -1,4 +1,6 @@
-// The varieties to compare, and the files that belong to each.
+// The plants on the command line, and the files that belong to each. They're the varieties to
+// compare, or with --identify the tubers to name. Both are named and pooled by the same rules, with
+// the same messages, so here "variety" stands for a tuber too.
 import ./owners { Variety, max_varieties }
 import ./source { Source }
 

@@ -91,10 +91,10 @@ pub inline fn Run.sighting(
   }
 
   (low_mask, high_mask) = letter_masks(Int(size), length)
-  marks = (u64(size) << size_shift) | (1 << count_shift) | (u64(variety) << owner_shift)
+  fields = (u64(size) << size_shift) | (1 << count_shift) | (u64(variety) << owner_shift)
   Run {
     low: letters_from(low, high, skipped) & low_mask,
-    high: ((high >> (2 * skipped)) & high_mask) | marks,
+    high: ((high >> (2 * skipped)) & high_mask) | fields,
   }
 }
 

@@ -6,7 +6,7 @@ import ./messages
 import ./mixed { MixedCount }
 import ./outbox { SparePages }
 import ./quality { Score }
-import ./reader { Reader }
+import ./reader { Reader, most_windows, useful_threads, usual_batch_size }
 import ./roster { Roster }
 import ./runs { run_bytes }
 import ./source { Source }
@@ -44,19 +44,19 @@ pub fn find_markers(
   claim if succeeds { Source.check_unchanged never failed }
 
   sources = varieties.samples.map(sample => sample.source)
-  thread_count = min(reader.useful_threads(sources), counter.max_threads(max_bytes))
+  thread_count = min(useful_threads(sources), counter.max_threads(max_bytes))
 
   // Each window could be a run of its own, and the counter keeps some room to spare.
-  ample_bytes = 2 * run_bytes * reader.most_windows(sources) + counter.min_bytes
+  ample_bytes = 2 * run_bytes * most_windows(sources) + counter.min_bytes
   var counts = Counter.new(length, min(max_bytes, ample_bytes), thread_count)
   nothing = Findings.new(varieties.names.size, criteria)
   var found = copy nothing, mixed_counts = List<MixedCount>(), is_first_pass = true
   loop {
     invariant found.variety_count() == varieties.names.size and found.criteria == criteria
 
-    var reading = Reader.new(sources, length, reader.usual_batch_size, thread_count, min_quality)
-    if not read_pass(varieties, edit reading, edit counts) { continue }
-    mixed_counts = reading.mixed_counts()  // Every whole pass finds the same.
+    var reader = Reader.new(sources, length, usual_batch_size, thread_count, min_quality)
+    if not read_pass(varieties, edit reader, edit counts) { continue }
+    mixed_counts = reader.mixed_counts()  // Every whole pass finds the same.
     for part in counts.count(nothing, (edit own, slots) => own.add(slots)) { found.join(part) }
     span = counts.next_span() else break
     if is_first_pass { messages.log_passes(1 + span.passes_to_end()) }
@@ -70,17 +70,17 @@ pub fn find_markers(
 }
 
 // Returns false if the pass has to begin again.
-fn read_pass(varieties: Roster, edit reading: Reader, edit counts: Counter) -> Bool {
-  while not reading.is_finished() {
+fn read_pass(varieties: Roster, edit reader: Reader, edit counts: Counter) -> Bool {
+  while not reader.is_finished() {
     outboxes = with SparePages = counts.take_spare() {
-      reading.read(
+      reader.read(
         counts.room(),
         () => counts.new_outbox(),
         (edit outbox, number, letters) => outbox.add(letters, varieties.samples[number].variety),
       )
     }
 
-    if not counts.add(outboxes, reading.progress()) { return false }
+    if not counts.add(outboxes, reader.progress()) { return false }
   }
 
   true

@@ -1,7 +1,7 @@
 // Why the runs of a block have each of its wanted windows once.
 part of cutter
 
-spec fn is_marked(
+spec fn is_flagged(
   wanted: Bitmap,
   ends: Bitmap,
   at: Int,
@@ -16,7 +16,7 @@ spec fn is_marked(
     and is_set(ends, at) == (minimizer != rows[at % stretch + 1][at / stretch])
 }
 
-spec fn have_marks(
+spec fn have_flags(
   wanted: Row,
   ends: Row,
   count: Int,

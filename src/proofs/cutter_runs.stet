@@ -283,7 +283,10 @@ proof fn pieces_cover(cutting: Cutter, starts: [u16], changes: Bitmap, first: Ke
   )
 
   require first <= last, have_minimizers(rows, packed, length)
-  require every at in 0..block_windows { is_marked(wanted, changes, at, rows, first, last - first) }
+  require every at in 0..block_windows {
+    is_flagged(wanted, changes, at, rows, first, last - first)
+  }
+
   require every at in 0..block_windows {
     is_set(ends, at) == (is_end(changes, unknown, at) or at == block_windows - 1)
   }
@@ -302,7 +305,7 @@ proof fn pieces_cover(cutting: Cutter, starts: [u16], changes: Bitmap, first: Ke
     is_set(wanted, at) == (first <= key_in(packed, at, length) <= last)
       and (is_set(changes, at) or key_in(packed, at, length) == key_in(packed, at + 1, length))
   } by {
-    marks_follow_keys(cutting, changes, at, first, last)
+    flags_follow_keys(cutting, changes, at, first, last)
   }
 
   prove every at in 0..block_windows {
@@ -321,14 +324,14 @@ proof fn pieces_cover(cutting: Cutter, starts: [u16], changes: Bitmap, first: Ke
   }
 }
 
-proof fn marks_follow_keys(cutting: Cutter, changes: Bitmap, at: Int, first: Key, last: Key) {
+proof fn flags_follow_keys(cutting: Cutter, changes: Bitmap, at: Int, first: Key, last: Key) {
   spec (length, rows, packed, wanted) =
     (cutting.length, cutting.rows, cutting.packed, cutting.wanted)
 
   require first <= last,
     0 <= at < block_windows,
     have_minimizers(rows, packed, length),
-    is_marked(wanted, changes, at, rows, first, last - first)
+    is_flagged(wanted, changes, at, rows, first, last - first)
 
   claim key_of(rows[at % stretch][at / stretch]) == key_in(packed, at, length)
   claim is_set(wanted, at) == (first <= key_in(packed, at, length) <= last)
