@@ -1,5 +1,5 @@
 #!/bin/sh
-# Times PROGRAM on the loads of TICKET.md, and prints a checksum of each report.
+# Times PROGRAM on the loads that bench/load.stet makes up, and prints a checksum of each report.
 #
 #   bench/time.sh PROGRAM FOLDER
 #

@@ -124,7 +124,8 @@ fn ListParser.not_in_form(self) -> Fault {
 // Says whether it's a summary such as "12 markers, best 10 listed".
 fn is_partial(summary: Str) -> Bool { summary.contains(", best ") and summary.ends_with(" listed") }
 
-// Returns how many markers a summary gives, if it's one of a whole list.
+// Returns how many markers a summary gives, if it's one of a whole list. It has to read
+// whatever `summary` in report.stet writes.
 fn total_in(summary: Str) -> Size? {
   if summary == "no markers (it has no string of its own)" { return 0 }
 

@@ -1,4 +1,6 @@
 // The report: for each variety a line that begins with #, and then a line for each marker.
+//
+// A saved report is the list for --identify, so catalog.stet has to read these lines back.
 import ./dna { Length }
 import ./findings { Criteria, Finding, Marker }
 import ./mixed { MixedCount }
@@ -26,6 +28,8 @@ fn marker_line(name: Str, marker: Marker, length: Length) -> Text {
   "{name}\t{dna.spell(marker.word, length)}\t{marker.count}\n"
 }
 
+// `total_in` and `is_partial` in catalog.stet know these by their exact words. To reword one,
+// change them too, and have them still read the lists that users have saved.
 fn summary(finding: Finding, criteria: Criteria) -> Text {
   proved require finding.marker_count() >= 0
   claim result.starts_with("no markers") == (finding.marker_count() == 0)

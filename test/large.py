@@ -2,7 +2,7 @@
 """Plants known differences in copies of one large genome, and expects just those as markers.
 
 This runs on real threads, with many batches and bins, which the simulated tests don't.
-To try another size, give the genome's length, and the table sizes to compare.
+To try another size, give the genome's length, and the values of --memory to compare.
 """
 import gzip
 import random
@@ -12,7 +12,7 @@ from common import PAIRS, opposite, run
 
 LENGTH = 31
 GENOME_SIZE = int(sys.argv[1]) if len(sys.argv) > 1 else 12_000_000
-TABLE_SIZES = sys.argv[2:] or ["2G", "64M", "12M", "2M"]
+MEMORY_SIZES = sys.argv[2:] or ["2G", "64M", "12M", "2M"]
 
 
 def random_genome():
@@ -66,6 +66,6 @@ write_fasta(open("backward.fa", "wb"), opposite(genome), 80)
 expected += listing("puka", markers, 2)
 
 files = "wira.fa yana.fa.gz -s puka forward.fq -s puka backward.fa"
-for size in TABLE_SIZES:
+for size in MEMORY_SIZES:
     if run(f"--all --min-count 1 --memory {size} {files}").stdout != expected:
         sys.exit(f"with --memory {size}, the markers aren't the ones that were planted")

@@ -82,7 +82,7 @@ test "a reader that goes away ends the tool with 141" with scenarios {
   })
 }
 
-test "a small table takes more passes, and says so" with scenarios {
+test "a small --memory takes more passes, and says so" with scenarios {
   with_tool(() => {
     whole = run_command("-k 3 -c 1 yana.fa field/puka.fq")
     expect run_command("-k 3 -c 1 --memory 64 yana.fa field/puka.fq") == CommandResult {

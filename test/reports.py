@@ -1,5 +1,5 @@
 #!/usr/bin/env python3
-"""Compares the whole report with a plain count, on real threads."""
+"""Compares the whole report and its warnings with a plain count, on real threads."""
 import gzip
 import random
 import sys
