@@ -56,8 +56,8 @@ None.
 - One window is enough for a file, even if it's shared, poorly read or seen too seldom. Each file
   that `--sample` pools needs its own. A malformed file is refused as malformed, whether or not it
   has one.
-- FASTA that begins with a bgzip block is also refused if ordinary gzip or a padding of zeros follows
-  its final block. A cut inside a block is reported as truncated gzip data.
+- FASTA that begins with a bgzip block is also refused if ordinary gzip or a padding of zeros
+  follows its final block. A cut inside a block is reported as truncated gzip data.
 
 ### The report
 - Varieties are reported in the order given, with those that only `--sample` names last. Markers

@@ -1,13 +1,22 @@
 # potato-markers
 
-Finds short DNA strings that tell potato varieties apart. A *marker* is a string that's seen often
-enough in one variety, and never in any other that you supply, on either strand. A saved list of
-markers can then name an unknown tuber.
+Many native potatoes look alike. This command tells their varieties apart by their DNA, and it does
+two jobs:
 
-## Running it
+1. **It finds markers.** You give it the sequence files of your varieties. A *marker* is a short
+   string of DNA letters that's seen often enough in one variety, and never in any of the others.
+2. **It names a tuber.** You give it a saved list of markers and the sequence file of an unknown
+   tuber, and it says which variety's markers the tuber has.
 
-Build it with `stet build -o potato-markers`. Then give it a FASTA or FASTQ file, plain or gzipped,
-for each variety:
+It reads FASTA and FASTQ files, plain or gzipped. DNA has two strands, and a string counts as the
+same whichever of them was read.
+
+Build it with `stet build -o potato-markers`, and then try the examples below in the same folder.
+
+## Finding markers
+
+Give it one file for each variety, and it names the variety after the file. These files are tiny,
+so the example asks for markers of 5 letters that are seen at least twice:
 
     $ printf '>1\nGATTACAG\n>2\nTTACAGNN\n' > yana.fa
     $ printf '>1\nCTCTAATC\n' > puka.fa
@@ -19,77 +28,15 @@ for each variety:
     # puka: no markers (it has 3 strings of its own, seen fewer than 2 times)
     # wira: no markers (it has no string of its own)
 
-A marker's line has its variety, its letters and its count, with tabs between. The most often seen
-come first. Each is spelled as whichever of its two strands is first in the alphabet.
+Each variety gets a heading that begins with `#`. Each line under it has the variety, a marker and
+the number of times that it was seen, with tabs between. Here yana has two markers. Puka's own
+strings were seen too seldom, and wira has nothing that yana lacks.
 
-| Option | Default | Meaning |
-|-|-|-|
-| `-k`, `--length N` | 31 | Letters in a marker, from 1 to 32 |
-| `-c`, `--min-count N` | 3 | Times that a marker must be seen. **Use 1 for assembled genomes** |
-| `--min-quality N` | 0 | The lowest FASTQ score, from 0 to 93, that a counted window may have |
-| `-n`, `--top N` | 10 | Markers to list for each variety. `--all` lists every one |
-| `-s`, `--sample NAME FILE` | | One file of the variety NAME. Repeat it with that name to pool files, such as paired reads |
-| `-m`, `--memory SIZE` | 2G | The most that the stored strings may take. With less, the files are read in more passes |
+With real reads you can leave both options out. A marker then has 31 letters, and has to be seen
+three times. **For assembled genomes, use `--min-count 1`,** since they have most strings only once.
 
-**Each `--sample` takes just one file.** So write `-s yana y1.fa -s yana y2.fa`, since in
-`-s yana y1.fa y2.fa`, y2 is another variety, and rules out yana's markers. One file that's given
-for two varieties, by any spelling or link, is refused as a wrong command line. That happens if
-`*.fa` takes in a pooled file too. A copy is another file, and isn't noticed.
-
-It exits with 1 if a file can't be used, with 2 for a wrong command line, and with 101 if the report
-couldn't be written, or 141 if that's because a pipe was closed.
-
-A marker is only as good as the samples: if another variety was read thinly, it may have the string
-in a part that wasn't read. A file that hasn't one window of `--length` known letters, such as an
-empty one, is refused, since it could rule nothing out.
-
-**Use reads, or a sequence for each separate copy of the genome, in place of a consensus.** A
-consensus has R where a plant has both A and G, and so on. These *mixed letters* are R, Y, S, W, K,
-M, B, D, H and V, in either case. They're unknown letters, so the strings that they stand for rule
-nothing out. With a report, each file that has any gets a line on standard error:
-
-    potato-markers: puka.fa: it has 1,204 mixed letters, such as R or Y, so other varieties may get markers that it has
-
-A file that was cut short is refused if the cut is inside a FASTQ read or inside one part of gzip
-data. So is FASTA that begins with a bgzip block, and doesn't end with bgzip's final, empty one.
-These cuts can't be noticed, so check a download against its checksum:
-- Plain FASTA that's cut anywhere, or plain FASTQ that's cut between two reads. The same goes for
-  a file that was cut before it was packed.
-- A cut between two gzip parts, if the first part is ordinary gzip, or the file is FASTQ. In FASTQ
-  it has to fall between two reads as well.
-- Joined bgzip files that are cut just where one of them ends, or of which one was cut between two
-  blocks before a whole one was added.
-
-If a FASTQ read's letters are on one line, its scores have to be on one line too, not counting empty
-lines. If its letters are wrapped, its scores are only counted. So **a wrapped read that has lost
-scores can swallow the next read,** if the lines that follow have just as many characters as it
-lacks. That can't be noticed, and the swallowed read then rules nothing out.
-
-A file that changes during the run is refused too. But a rewrite in place that keeps its size and
-its modification time isn't noticed, and the report can then mix both versions.
-
-## Leaving out poorly read letters
-
-A reading mistake can pass for a marker, but FASTQ says which letters are doubtful. A letter's *score*
-is the ASCII code of its quality character, less 33, so `!` is 0, `5` is 20 and `~` is 93. With
-`--min-quality N`, a letter is *poorly read* if its score is below N, and a window that has one isn't
-counted. The read's other windows count as usual.
-
-    $ printf '@1\nGATTACAC\n+\nIIIIIII#\n' > yana.fq
-    $ printf '@1\nGATTA\n+\nII#II\n' > puka.fq
-    $ ./potato-markers --length 5 --min-count 1 --min-quality 20 yana.fq puka.fq
-    # yana: 2 markers
-    yana	ATTAC	1
-    yana	TGTAA	1
-    # puka: no markers (it has no string of its own)
-
-**A poorly read window still rules a marker out for other varieties,** as puka's GATTA does here,
-since it may have been read correctly. So the option never adds a marker. A string whose count is
-zero isn't among a heading's "strings of its own", and no file is refused for its low scores. FASTA
-has no scores, so all of its windows count, even if it's pooled with FASTQ.
-
-**Old files whose scores start at 64 aren't told apart.** Their scores are taken as 31 higher than
-they are, so convert such a file first.
+**A marker is only as good as the samples.** If another variety was read thinly, it may have the
+string in a part that wasn't read.
 
 ## Naming a tuber
 
@@ -115,9 +62,137 @@ a file for each tuber. The collection isn't read again.
     sack	yana	5	5	100.0
     sack	puka	3	3	100.0
 
-Under a tuber's heading, each line has the tuber, a variety, how many of that variety's markers were
-found, how many it has, and that *share* in percent, rounded down. The highest exact share comes
-first, and ties keep the list's order. It exits with 0 whatever the headings say.
+Each line under a tuber's heading has the tuber, a variety, how many of that variety's markers were
+found, how many it has, and that *share* in percent. A variety matches if its share is at least 80
+percent. Here t1 matches yana, t2 matches nothing, and the sack matches both yana and puka.
+
+**A match isn't certain.** A close relative or a plant that isn't in the list can match, and a
+thinly read tuber may match nothing. So look at the shares as well as the heading.
+
+## What's proved, and what's only tested
+
+Stet's compiler can prove that a piece of code keeps a rule for every input, while a test only tries
+some inputs. **No proof here goes all the way from your files to what's printed.** Single steps are
+proved, each on the condition that the steps before it gave it the right input. These are the main
+things that are proved:
+- Two strings are counted as one exactly when they're equal, or are each other's opposite strand.
+- The step that counts strings credits one to a variety exactly when, among the strings that it was
+  handed, that variety has it and no other does.
+- The report has as many headings as there are varieties. A heading says "no markers" exactly when
+  none were counted, and each listed marker's count reaches `--min-count`.
+- Once a tuber's markers have been counted, it's given a variety's name exactly when that variety
+  matches and no other does.
+- There's no report or answer once the search has been told that a file is bad or has changed.
+- The search for markers never begins with one file standing for two varieties.
+- The program can only read the files on its command line.
+
+Reading the files, noticing that one is bad, handing each step's results to the next, and printing
+them are only tested. So the promises that matter most are only tested as a whole, mostly by
+comparing the output with that of a slow and simple version of the program:
+- A marker is in its variety and in no other sample, and its count is exact.
+- With `--min-quality`, only well-read strings are counted, and the others still rule markers out.
+  `--min-quality 0` changes nothing.
+- `--memory` never changes the report or the answer.
+- With a report, each file that has mixed letters, such as R for "A or G", gets one warning with
+  their exact number.
+- A tuber's answer doesn't depend on other tubers.
+- A variety's own files have all of its markers, and no other variety's.
+
+The rest of this page has the detail. Read its warnings before you rely on a result. The
+[last part](#the-proofs-and-tests-in-detail) is for programmers.
+
+## More about finding markers
+
+The program looks at every *window* of a sequence, which is `--length` letters in a row. It skips a
+window that has an unknown letter, such as N. The markers that were seen most often come first, and
+each is spelled as whichever of its two strands is first in the alphabet.
+
+| Option | Default | Meaning |
+|-|-|-|
+| `-k`, `--length N` | 31 | Letters in a marker, from 1 to 32 |
+| `-c`, `--min-count N` | 3 | Times that a marker must be seen. **Use 1 for assembled genomes** |
+| `--min-quality N` | 0 | The lowest FASTQ score, from 0 to 93, that a counted window may have |
+| `-n`, `--top N` | 10 | Markers to list for each variety. `--all` lists every one |
+| `-s`, `--sample NAME FILE` | | One file of the variety NAME. Repeat it with that name to pool files, such as paired reads |
+| `-m`, `--memory SIZE` | 2G | The most that the stored strings may take. With less, the files are read in more passes |
+
+It exits with 1 if a file can't be used, with 2 for a wrong command line, and with 101 if the report
+couldn't be written, or 141 if that's because a pipe was closed.
+
+### Giving each variety its files
+
+**Each `--sample` takes just one file.** So write `-s yana y1.fa -s yana y2.fa`, since in
+`-s yana y1.fa y2.fa`, y2 is another variety, and rules out yana's markers. One file that's given
+for two varieties, by any spelling or link, is refused as a wrong command line. That happens if
+`*.fa` takes in a pooled file too. A copy is another file, and isn't noticed.
+
+**The same reads, pooled twice as a file and its copy, double their support.** A string that was
+read once then counts as seen twice, and a reading mistake can pass for a marker. The same goes for
+a gzipped copy.
+
+**Names are compared by their bytes, so two spellings of piña are two varieties.** The ñ can be one
+character, or an n followed by a combining tilde. The two look the same, but each gets a heading,
+and they rule out each other's markers.
+
+### Mixed letters
+
+**Use reads, or a sequence for each separate copy of the genome, in place of a consensus.** A
+consensus has R where a plant has both A and G, and so on. These *mixed letters* are R, Y, S, W, K,
+M, B, D, H and V, in either case. They're unknown letters, so the strings that they stand for rule
+nothing out. With a report, each file that has any gets a line on standard error:
+
+    potato-markers: puka.fa: it has 1,204 mixed letters, such as R or Y, so other varieties may get markers that it has
+
+### Files that are empty, cut short or changed
+
+A file that has no window of known letters, such as an empty one, is refused, since it could rule
+nothing out.
+
+A file that was cut short is refused if the cut is inside a FASTQ read or inside one part of gzip
+data. So is FASTA that begins with a bgzip block, and doesn't end with bgzip's final, empty one.
+**These cuts can't be noticed,** so check a download against its checksum:
+- Plain FASTA that's cut anywhere, or plain FASTQ that's cut between two reads. The same goes for
+  a file that was cut before it was packed.
+- A cut between two gzip parts, if the first part is ordinary gzip, or the file is FASTQ. In FASTQ
+  it has to fall between two reads as well.
+- Joined bgzip files that are cut just where one of them ends, or of which one was cut between two
+  blocks before a whole one was added.
+
+If a FASTQ read's letters are on one line, its scores have to be on one line too, not counting empty
+lines. If its letters are wrapped, its scores are only counted. So **a wrapped read that has lost
+scores can swallow the next read,** if the lines that follow have just as many characters as it
+lacks. That can't be noticed, and the swallowed read then rules nothing out.
+
+A file that changes during the run is refused too. But **a rewrite in place that keeps its size and
+its modification time isn't noticed,** and the report can then mix both versions.
+
+### Leaving out poorly read letters
+
+A reading mistake can pass for a marker, but FASTQ says which letters are doubtful. A letter's *score*
+is the ASCII code of its quality character, less 33, so `!` is 0, `5` is 20 and `~` is 93. With
+`--min-quality N`, a letter is *poorly read* if its score is below N, and a window that has one isn't
+counted. The read's other windows count as usual.
+
+    $ printf '@1\nGATTACAC\n+\nIIIIIII#\n' > yana.fq
+    $ printf '@1\nGATTA\n+\nII#II\n' > puka.fq
+    $ ./potato-markers --length 5 --min-count 1 --min-quality 20 yana.fq puka.fq
+    # yana: 2 markers
+    yana	ATTAC	1
+    yana	TGTAA	1
+    # puka: no markers (it has no string of its own)
+
+**A poorly read window still rules a marker out for other varieties,** as puka's GATTA does here,
+since it may have been read correctly. So the option never adds a marker. A string whose count is
+zero isn't among a heading's "strings of its own", and no file is refused for its low scores. FASTA
+has no scores, so all of its windows count, even if it's pooled with FASTQ.
+
+**Old files whose scores start at 64 aren't told apart.** Their scores are taken as 31 higher than
+they are, so convert such a file first.
+
+## More about naming a tuber
+
+A share is rounded down when it's shown. The highest exact share comes first, and ties keep the
+list's order. The program exits with 0 whatever the headings say.
 
 Tubers are named, pooled with `--sample`, read and refused as varieties are, but two of them may
 share a file. The length is that of the list's markers, so `--length` can't be given. Nor can
@@ -130,6 +205,8 @@ share a file. The length is that of the list's markers, so `--length` can't be g
 | `-n`, `--top N` | 10 | Lines for each tuber. `--all` gives every one. Neither changes a heading |
 | `-m`, `--memory SIZE` | 2G | The most that the stored markers may take. With less, there are more passes |
 
+### How far to trust a name
+
 No share settles every tuber. On made-up reads at a depth of 15, the right variety got 87 to 90
 percent, and a seedling got 78 for its parent. At a depth of 5, the right one got 56. So **a close
 relative can match**, and **a thinly read tuber may match nothing**. Look at the shares too.
@@ -138,6 +215,8 @@ If the variety that's named has fewer than 1,000 markers in the list, the headin
 stranger may easily have so few. Two lookalikes that differ in one letter get just 31 each. But no
 number settles this: **a plant that isn't in the list can match even a variety with many markers.**
 Against a list made with `--min-quality 20`, a variety's seedling got 84, and so matched its parent.
+
+### The saved list
 
 The list is plain text in a regular file, which mustn't change during the run. Its markers may come
 in any order under their heading, on either strand, and their counts are unused. It's refused, with
@@ -153,11 +232,8 @@ a tuber of one of them may get no match, and a mixture may get one name.
 
 ## Speed and memory
 
-Neighboring windows are kept together in *runs* of about ten, which take 16 bytes. Equal runs are
-merged, and one that's already known to be shared is dropped. If the runs don't fit in `--memory`,
-some are left for another pass over the files. At the end of a pass the windows are counted in a hash
-table, a small part at a time, so that it stays in the processor's cache. Each slot has a packed
-string, a count, and an owner or a shared mark.
+If the strings don't fit in `--memory`, some are left for another *pass* over the files. That takes
+longer, and gives the same result.
 
 These times are for made-up data, on four cores with AVX-512. `bench/time.sh` measures the first five.
 
@@ -169,6 +245,11 @@ These times are for made-up data, on four cores with AVX-512. `bench/time.sh` me
 | The same, not gzipped | `--memory 16G` | 2.0 s | 1.1 GB |
 | Four genomes of 200 million letters | `--min-count 1` | 1.0 s | 0.88 GB |
 | Four files that each cover a potato's 840 million letters | `--min-count 1 --all` | 6.2 s | 2.4 GB |
+
+**Reads with many adapters are slower than these times.** With adapters in half of the reads, 3.6
+billion letters took 25 s, against 9 s with none. With `--memory 128M`, it estimated 7 passes, but
+read the files about 20 times. Short markers are slower too. With `--min-quality 20`, 600 million
+letters took 1.5 s at the default length, 3.5 s at 16 and 7.4 s at 12.
 
 Buffers and each thread's working space come on top of `--memory`. So do the markers to be listed,
 so `--all` takes up to about 50 bytes more for each, if one variety has most of them. With
@@ -186,25 +267,22 @@ Buffers, the varieties' names and each tuber's totals come on top.
 | 300 million letters, in which every window is a marker | A million | | 6 s | 53 MB |
 | A genome of 200 million letters | 206 million | | 60 s | 1.8 GB |
 
-## What's proved, and what's tested
+## The proofs and tests in detail
 
-**No proof goes all the way from the files to the report or the answer.** Single stages are proved,
-each given the right input. So the rules that matter most are only tested as a whole:
-- A marker is in its variety and in no other sample, and its count is exact.
-- With `--min-quality`, just the well-read windows count, and the others still rule markers out.
-  `--min-quality 0` changes nothing.
-- `--memory` never changes the report or the answer.
-- With a report, each file that has mixed letters gets one warning, with their exact number.
-- A tuber's answer doesn't depend on other tubers.
-- A variety's own files have all of its markers, and no other variety's.
-
-The claims are beside the code, and most of their lemmas are in src/proofs/.
+The claims are beside the code, and most of their lemmas are in src/proofs/. They use these words
+for how the program works:
+- A file's letters are read a piece at a time, and each piece is a *batch*.
+- Each string has a *key*, which is a number that's worked out from its letters. Neighboring windows
+  often have the same key.
+- A batch is cut into *runs*. A run holds about ten neighboring windows with one key, in 16 bytes.
+- A run waits in the *bin* that its key picks. There equal runs are merged, and one that's already
+  known to be shared by two varieties is dropped.
+- Each pass takes one *range* of the strings, and narrows it if its runs don't fit in `--memory`.
+- At the end of a pass, the windows are counted in a hash table, a small part at a time, so that it
+  stays in the processor's cache. Each of the table's *slots* has a packed string, a count, and
+  either the variety that owns it or a mark that says it's shared.
 
 ### Proved for finding markers
-
-A file's letters are read in *batches*, and cut into runs of windows. Each string has a *key*, a
-number that picks the *bin* where its runs wait. A bin's equal runs are merged, and its strings are
-then counted in the table's *slots*. Each pass takes one range of the strings.
 
 - **One variety for a file.** The search never begins with one file for two varieties, going by the
   device and inode that the system gave. That check refuses nothing else.
@@ -279,6 +357,12 @@ These are only tested:
   run that the table counts, and the order of a pass's markers.
 
 ### The tests
+
+`stet test --scripts` runs them all. A module's own tests are beside it. Those of the whole command
+are in src/scenes/, with a file for each subject, and the scripts in test/ run the built program on
+real threads. src/model.tests and src/plain.tests are the slow and simple versions that the program
+is compared with. They're kept apart from the code that they check, so that one slip can't change
+both.
 
 For finding markers:
 - The whole report equals that of a plain model, which searches the letters on both strands, for
